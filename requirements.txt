@@ -1,0 +1,1 @@
+# The Python code uses only the standard library.

@@ -1,0 +1,87 @@
+"""The Python side of html_reader.stet. It decodes and splits a file, and decides nothing about cards."""
+
+import codecs
+import re
+from html.parser import HTMLParser
+
+from stet import Tag, Token
+
+BYTE_ORDER_MARKS = [
+    (codecs.BOM_UTF8, "utf-8-sig"),
+    (codecs.BOM_UTF16_LE, "utf-16"),
+    (codecs.BOM_UTF16_BE, "utf-16"),
+]
+DECLARED_ENCODING = re.compile(rb"<meta[^<>]*charset\s*=\s*[\"']?([\w-]+)", re.IGNORECASE)
+UTF8_PUNCTUATION = b"\xe2\x80"  # How curly quotes and dashes begin in UTF-8.
+
+# A browser doesn't show the text of these elements.
+UNSHOWN = {"script", "style", "template", "title", "xml"}
+
+
+def legacy_encoding(file):
+    """Returns the encoding of a file that has no byte order mark and isn't valid UTF-8."""
+    declared = DECLARED_ENCODING.search(file)
+    if not declared:
+        # Reading damaged UTF-8 as Windows-1252 would garble the apostrophe in "don't", and hide a negation.
+        return "utf-8" if UTF8_PUNCTUATION in file else "cp1252"
+
+    # As in a browser, these two labels mean Windows-1252.
+    name = codecs.lookup(declared[1].decode("ascii")).name
+    return "cp1252" if name in ("ascii", "iso8859-1") else name
+
+
+def decode(file):
+    for mark, encoding in BYTE_ORDER_MARKS:
+        if file.startswith(mark):
+            return file.decode(encoding)
+
+    if b"\0" in file or file.startswith((b"%PDF", b"{\\rtf")):
+        raise ValueError("it isn't HTML, so export it as a web page first")
+
+    try:
+        return file.decode("utf-8")
+    except UnicodeDecodeError:
+        return file.decode(legacy_encoding(file))
+
+
+class Tokenizer(HTMLParser):
+    def __init__(self):
+        super().__init__(convert_charrefs=True)
+        self.tokens = []
+        self.unshown = []  # The names of the open elements that are in UNSHOWN.
+
+    def handle_starttag(self, tag, attrs):
+        # If an attribute is repeated, the first one counts.
+        values = {name: value or "" for name, value in reversed(attrs)}
+        if tag in UNSHOWN:
+            self.unshown.append(tag)
+        elif self.unshown:
+            pass
+        elif tag == "link" and "stylesheet" in values.get("rel", "").lower().split():
+            self.tokens.append(Token.linked_sheet(values.get("href", "")))
+        else:
+            classes = values.get("class", "").split()
+            start = Tag(tag, values.get("id", ""), classes, values.get("style", ""), "hidden" in values)
+            self.tokens.append(Token.start(start))
+
+    def handle_endtag(self, tag):
+        if not self.unshown:
+            self.tokens.append(Token.end(tag))
+        elif self.unshown[-1] == tag:
+            self.unshown.pop()
+
+    def handle_data(self, data):
+        if not self.unshown:
+            self.tokens.append(Token.text(data))
+        elif self.unshown == ["style"]:
+            self.tokens.append(Token.style_sheet(data))
+
+
+def tokens(file: bytes) -> list[Token]:
+    tokenizer = Tokenizer()
+    tokenizer.feed(decode(file))
+    tokenizer.close()
+    if tokenizer.unshown:
+        raise ValueError(f"a <{tokenizer.unshown[0]}> is never closed, which hides the rest of the file")
+
+    return tokenizer.tokens

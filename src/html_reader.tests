@@ -1,0 +1,50 @@
+// These tests call the real Python, in its sandbox.
+
+fn text_of(file: [u8]) -> Text {
+  var shown = ""
+  for token in HtmlReader.tokens(file) {
+    if token is :text(text) { shown.add(text) }
+  }
+
+  shown
+}
+
+test "tags keep the attributes that affect how they look" {
+  expect HtmlReader.tokens("<SPAN id=a class='b  c' STYLE='d:e' style=f hidden>x &amp; y</Span>")
+    == [
+      :start(Tag { name: "span", id: "a", classes: ["b", "c"], style: "d:e", is_hidden: true }),
+      :text("x & y"),
+      :end("span"),
+    ]
+}
+
+test "style sheets are kept apart from text" {
+  expect HtmlReader.tokens("<style>a > b</style><link rel=Stylesheet href=a.css>")
+    == [:style_sheet("a > b"), :linked_sheet("a.css")]
+}
+
+test "what a browser doesn't show is left out" {
+  expect text_of("<title>a</title>b<script>c</script><!-- d --><template><p>e</p></template>f")
+    == "bf"
+  expect text_of("<!--[if gte mso 9]><xml>a</xml><![endif]--><![if !supportLists]>b<![endif]>")
+    == "b"
+}
+
+test "the encodings that Word exports are decoded" {
+  expect text_of("don’t") == "don’t"
+  expect text_of([0xef, 0xbb, 0xbf, 'a']) == "a"
+  expect text_of([0xff, 0xfe, 'a', 0, 0x19, 0x20]) == "a’"
+  expect text_of(concat(["don", [0x92], "t"])) == "don’t"
+  expect text_of(concat(["<meta charset=iso-8859-1>don", [0x92], "t"])) == "don’t"
+  expect text_of(concat(["<meta content='text/html; charset=macintosh'>don", [0xd5], "t"]))
+    == "don’t"
+}
+
+test "a file that can't be read faithfully is refused" {
+  expect text_of(concat(["<meta charset=utf-8>", [0x92]])) fails glue.LibraryError { .. }
+  expect text_of(concat(["don’t", [0xe9]])) fails glue.LibraryError { .. }
+  expect text_of(concat(["<meta charset=runes>", [0x92]])) fails glue.LibraryError { .. }
+  expect text_of("PK\x03\x04\0\0") fails glue.LibraryError { .. }
+  expect text_of("%PDF-1.7") fails glue.LibraryError { .. }
+  expect text_of("a<script>b<p>c") fails glue.LibraryError { .. }
+}

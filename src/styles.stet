@@ -1,0 +1,197 @@
+// Works out from a file's CSS whether an element is highlighted or hidden.
+import colors
+import html/css_syntax
+import ./html_reader { Tag }
+
+// Paper covers a highlight that's behind it, while a clear background lets it show through.
+pub type Background = highlight | paper | clear
+
+pub data Look { background: Background, is_hidden: Bool }
+
+type Effect = background(Background) | hidden(Bool)
+type Declaration { effect: Effect, is_important: Bool }
+
+// One part of a selector, such as `span.read`.
+type Compound { name: Text?, ids: List<Text>, classes: List<Text> }
+
+// `div.card span.read` has one ancestor.
+type Selector { ancestors: List<Compound>, subject: Compound }
+type Rule { selector: Selector, declarations: List<Declaration> }
+
+pub type Styles {
+  rules: List<Rule> = [],                       // The weakest comes first.
+  pub readonly unsupported: Set<Text> = Set(),  // CSS that may highlight text, but isn't applied.
+}
+
+// Text that's pasted from the web often brings an off-white background with it.
+const min_paper_channel = 0xe8
+
+const selector_marks = ascii_set(".#")
+
+fn background_of(color: colors.Color) -> Background {
+  if color.alpha() == 0 { return :clear }
+
+  darkest = min(color.red(), min(color.green(), color.blue()))
+  if darkest >= min_paper_channel { :paper } else { :highlight }
+}
+
+fn Styles.parse_effect(edit self, property: Str, value: Str) -> Effect? {
+  if property == "display" { return :hidden(value == "none") }
+  if not ["background", "background-color", "mso-highlight"].has(property) { return none }
+
+  parts = css_syntax.split_at_spaces(value)
+  if parts.filter_map(part => colors.parse(part)).first() is some(color) {
+    return :background(background_of(color))
+  }
+
+  if parts.any(part => part.has('(') and not part.starts_with("url(")) {
+    @unsupported.add("{property}: {value}")
+    return none
+  }
+
+  // Word's `mso-highlight: none` says nothing about the shading that's behind the text.
+  if property == "mso-highlight" { none } else { :background(:clear) }
+}
+
+fn Styles.parse_declarations(edit self, css: Str) -> List<Declaration> {
+  var declarations = List<Declaration>()
+  lowered = css_syntax.strip_comments(css).lower_ascii()
+  for declaration in css_syntax.split_outside(lowered, ";") {
+    (property, some(rest)) = declaration.cut(':') else continue
+    (value, priority) = css_syntax.cut_outside(rest, "!")
+    effect = @parse_effect(property.trim(), value.trim()) else continue
+    declarations.push(Declaration { effect, is_important: priority is not none })
+  }
+
+  declarations
+}
+
+fn parse_compound(css: Str) -> Compound? {
+  var compound = Compound { name: none, ids: [], classes: [] }, at = 0
+  for index, name in css.split_in(selector_marks) {
+    if index == 0 {
+      if name != "" and name != "*" { compound.name = name.lower_ascii() }
+    } else if css[at - 1] == '#' {
+      compound.ids.push(name)
+    } else {
+      compound.classes.push(name)
+    }
+
+    if name != "*" and not name.bytes.all(byte => css_syntax.is_ident_byte(byte)) { return none }
+    at += name.size + 1
+  }
+
+  compound
+}
+
+// Returns none unless the selector has only names, classes and ids.
+fn parse_selector(css: Str) -> Selector? {
+  var ancestors = List<Compound>()
+  for part in css.words() { ancestors.push(try parse_compound(part)) }
+  subject = try ancestors.pop()
+  Selector { ancestors, subject }
+}
+
+fn Selector.specificity(self) -> (Int, Int, Int) {
+  parts = @ancestors + [@subject]
+  (
+    parts.sum(part => part.ids.size),
+    parts.sum(part => part.classes.size),
+    parts.count(part => part.name is not none),
+  )
+}
+
+fn Styles.add_rule(edit self, selectors: Str, body: Str) {
+  if selectors.starts_with("@") {
+    if body.lower_ascii().contains("background") { @unsupported.add(selectors) }
+    return
+  }
+
+  declarations = @parse_declarations(body)
+  if declarations.is_empty() { return }
+
+  for css in css_syntax.split_outside(selectors, ",") {
+    if parse_selector(css) is some(selector) {
+      @rules.push(Rule { selector, declarations })
+    } else if declarations.any(declaration => declaration.effect is :background(_)) {
+      @unsupported.add(css)
+    }
+  }
+}
+
+// Returns the block that `css` is inside of, and what follows its closing brace.
+fn cut_block(css: Str) -> (Str, Str) {
+  var depth = 1, at = 0
+  while at < css.size {
+    if css[at] == '{' { depth += 1 }
+    if css[at] == '}' { depth -= 1 }
+    if depth == 0 { return (css[..at], css[at + 1..]) }
+    at = if css[at] is '"' | '\'' { css_syntax.skip_token(css, at) } else { at + 1 }
+  }
+
+  (css, "")
+}
+
+pub fn Styles.new(sheets: [Text]) -> Styles {
+  var styles = Styles {}
+  for sheet in sheets {
+    // Word wraps its style sheet in an HTML comment.
+    css = css_syntax.strip_comments(sheet).replace("<!--", " ").replace("-->", " ")
+    var rest: Str = css
+    while css_syntax.cut_outside(rest, "\{") is (prelude, some(inside)) {
+      (body, after) = cut_block(inside)
+
+      // Statements such as @import may come before the selectors.
+      if css_syntax.split_outside(prelude, ";").last() is some(selectors) {
+        styles.add_rule(selectors, body)
+      }
+
+      rest = after
+    }
+  }
+
+  styles.rules.sort_by(rule => rule.selector.specificity())
+  styles
+}
+
+fn Compound.matches(self, tag: Tag) -> Bool {
+  if @name is some(name) and name != tag.name { return false }
+  @ids.all(id => id == tag.id) and @classes.all(class => tag.classes.has(class))
+}
+
+fn Selector.matches(self, tag: Tag, ancestors: [Tag]) -> Bool {
+  if not @subject.matches(tag) { return false }
+
+  var rest = ancestors
+  for part in @ancestors {
+    at = rest.find_where(ancestor => part.matches(ancestor)) else return false
+    rest = rest[at + 1..]
+  }
+
+  true
+}
+
+// Returns the element's own look, before it inherits anything. The outermost ancestor comes first.
+pub fn Styles.look_of(edit self, tag: Tag, ancestors: [Tag]) -> Look {
+  var declarations = List<Declaration>()
+  for rule in @rules {
+    if rule.selector.matches(tag, ancestors) { declarations.extend(rule.declarations) }
+  }
+
+  declarations.append(@parse_declarations(tag.style))
+  declarations.sort_by(declaration => declaration.is_important)
+
+  var look = Look {
+    background: if tag.name == "mark" { :highlight } else { :clear },
+    is_hidden: tag.is_hidden or tag.name == "del",
+  }
+
+  for declaration in declarations {
+    match declaration.effect {
+      :background(background) => look.background = background
+      :hidden(is_hidden) => look.is_hidden = is_hidden
+    }
+  }
+
+  look
+}

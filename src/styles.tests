@@ -1,0 +1,73 @@
+// The look of <span id=x class="a b"> inside <div class=card><p>.
+fn span_look(sheet: Str, style: Str = "") -> Look {
+  var styles = Styles([sheet])
+  ancestors = [Tag { name: "div", classes: ["card"] }, Tag { name: "p" }]
+  styles.look_of(Tag { name: "span", id: "x", classes: ["a", "b"], style }, ancestors)
+}
+
+fn span_background(sheet: Str, style: Str = "") -> Background { span_look(sheet, style).background }
+
+test "any visible color is a highlight" {
+  style = each(
+    "background:yellow;mso-highlight:yellow",
+    "BACKGROUND-COLOR: #0F0",
+    "color:red; background: url(a;b.png) rgb(0, 255, 255) repeat",
+    "background:white;mso-highlight:silver",
+    "background:yellow;mso-highlight:none",
+  )
+
+  expect span_background("", style) == :highlight
+}
+
+expect span_background("", each("background:white", "background:#f8f9fa")) == :paper
+expect span_background("", each("", "color:yellow", "background:rgba(9,9,9,0)")) == :clear
+
+expect span_background(`.a{background:red}`, each("background:none", "background:transparent"))
+  == :clear
+
+test "a selector matches by name, class, id and ancestors" {
+  selector = each("SPAN", ".a", "span.b.a", "#x", "*", "i, .b", ".card .a", "div p span")
+  expect span_background(selector + `{background:red}`) == :highlight
+}
+
+test "other selectors don't match" {
+  selector = each("p", ".A", "p.a", ".a.c", "#y", "p div span", ".a .b", "")
+  expect span_background(selector + `{background:red}`) == :clear
+}
+
+test "the strongest declaration wins" {
+  expect span_background(`.a{background:red} .b{background:white}`) == :paper
+  expect span_background(`span.a{background:red} .b{background:white}`) == :highlight
+  expect span_background(`#x{background:red} span.a.b{background:white}`) == :highlight
+  expect span_background(`#x{background:red}`, "background:white") == :paper
+  expect span_background(`.a{background:red !important}`, "background:white") == :highlight
+}
+
+test "rules are found among comments, strings and at-rules" {
+  before = each(
+    `<!-- /* Font Definitions */ @font-face {font-family:"a}"}`,
+    `@import url('fonts?a;b');`,
+    `li:before{content:"{"}`,
+    `@media print { .a { color: red } }`,
+  )
+
+  expect span_background(before + ` .a{background:red} -->`) == :highlight
+}
+
+expect span_look(`.a{display:none}`).is_hidden
+expect not span_look(`.a{display:none}`, "display:inline").is_hidden
+
+test "CSS that could highlight text but isn't applied is remembered" {
+  styles = Styles([
+    `p > b{background:red} a:hover{color:red}`,
+    `.a{background:var(--read)} @media print{.a{background:red}}`,
+  ])
+
+  expect styles.unsupported.keys() == ["p > b", "background: var(--read)", "@media print"]
+}
+
+test "damaged CSS never panics" (pieces: List<u8>) {
+  fragments = [`{`, `}`, `"`, `\`, "(", ";", ",", ".", "#", "é", " ", "@", "/*", "background:red"]
+  css = pieces.map(piece => fragments[Int(piece) % fragments.size]).join("")
+  _ = span_look(css, css)
+}

@@ -1,0 +1,88 @@
+import ./notation { starred }
+
+fn reads_as(html: Str, expected: [Str]) -> Bool {
+  parse(html).paragraphs.map(paragraph => paragraph.glyphs) == expected.map(text => starred(text))
+}
+
+test "a highlight lasts through the tags inside it" {
+  expect reads_as("a <mark>b <b>c <mark>d</mark></b> e</mark> f", ["a *b c d e* f"])
+  expect reads_as("<mark>a <i style='background:transparent'>b</i></mark>", ["*a b*"])
+}
+
+test "the innermost background decides" {
+  expect reads_as("<mark>a <i style='background:#fff'>b <mark>c</mark> d</i> e</mark>", [
+    "*a* b *c* d *e*",
+  ])
+
+  expect reads_as("<mark style='background:none'>a</mark>", ["a"])
+}
+
+test "a style sheet applies wherever it is in the file" {
+  expect reads_as(`<p>a <span class=c1>b</span></p><style>p .c1{background:#ff0}</style>`, [
+    "a *b*",
+  ])
+}
+
+test "a paragraph can be highlighted, but the page's color isn't a highlight" {
+  expect reads_as("<body style='background:tan'>a<p style='background:lime'>b", ["a", "*b*"])
+}
+
+test "hidden and deleted text is never read" {
+  expect reads_as("<mark>a <del>b</del> <i hidden><mark>c</mark></i> d</mark>", ["*a* b c *d*"])
+}
+
+test "tags that are unclosed, stray or crossed don't spread a highlight" {
+  expect reads_as("<p><mark>a</p>b", ["*a*", "b"])
+  expect reads_as("<p><mark>a<p>b<li><mark>c<li>d", ["*a*", "b", "*c*", "d"])
+  expect reads_as("<mark>a</span> <b>b</mark> c</b>", ["*a b* c"])
+  expect reads_as("<img style='background:red'>a", ["a"])
+}
+
+test "spaces collapse, and invisible characters are dropped" {
+  expect reads_as("<p> a \n&nbsp;b <br> c<br></p><p>&nbsp;</p>", ["a b\nc"])
+  expect reads_as("n&shy;o\x1bt\u{202e}&#x200b;now", ["not now"])
+}
+
+test "a heading keeps its level, and an empty one is dropped" {
+  paragraphs = parse("<h1>a</h1><h3> </h3>b<h4><div>c</div></h4><h2>d<p>e").paragraphs
+  expect paragraphs.map(paragraph => paragraph.heading_level) == [1, none, 4, 2, none]
+}
+
+test "styles that aren't applied are listed" {
+  expect parse("<link rel=stylesheet href=a.css><i style='background:var(--a)'>").unsupported_styles
+    == ["linked style sheet a.css", "background: var(--a)"]
+}
+
+// `paints` says whether the tag turns highlighting on or off, or leaves it alone.
+table Wrapper | name: Str | attributes: Str              | paints: Bool? {
+  mark        | "mark"    | ""                           | true
+  word        | "span"    | "style='mso-highlight:aqua'" | true
+  by_class    | "span"    | "class=read"                 | true
+  white       | "span"    | "style='background:white'"   | false
+  white_mark  | "mark"    | "class=unread"               | false
+  clear       | "span"    | "style='background:none'"    | none
+  bold        | "b"       | ""                           | none
+}
+
+type Step = open(Wrapper) | close | write
+
+test "a letter is highlighted if the nearest tag that paints says so" (steps: List<Step>) {
+  var html = `<style>.read{background:#0f0}.unread{background:#fff}</style>`
+  var open = List<Wrapper>(), expected = List<Bool>()
+  for step in steps {
+    match step {
+      :open(wrapper) => {
+        html.add("<{wrapper.name} {wrapper.attributes}>")
+        open.push(wrapper)
+      }
+      :close => if open.pop() is some(wrapper) { html.add("</{wrapper.name}>") }
+      :write => {
+        html.add("x")
+        expected.push(open.filter_map(wrapper => wrapper.paints).last() == true)
+      }
+    }
+  }
+
+  all_glyphs = parse(html).paragraphs.flat_map(paragraph => paragraph.glyphs)
+  expect all_glyphs.map(glyph => glyph.is_highlighted) == expected
+}

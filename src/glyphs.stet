@@ -1,0 +1,35 @@
+// Text that remembers, for each character, whether it's highlighted. A cut can split a word.
+import unicode
+
+pub data Glyph { char: Char, is_highlighted: Bool }
+
+pub fn Glyph.is_spoken(self) -> Bool { @is_highlighted and not @char.is_space() }
+
+pub fn has_spoken(glyphs: [Glyph]) -> Bool { glyphs.any(glyph => glyph.is_spoken()) }
+
+// Returns all of the text, on one line.
+pub fn full_text(glyphs: [Glyph]) -> Text {
+  var text = ""
+  for glyph in glyphs {
+    text.push_char(if glyph.char == '\n' { ' ' } else { glyph.char })
+  }
+
+  text
+}
+
+// Returns the highlighted text, on one line. Skipped letters close up, so "do[es]n't" is read as
+// "don't", and any other gap becomes one space.
+pub fn spoken_text(glyphs: [Glyph]) -> Text {
+  var text = "", needs_space = false
+  for glyph in glyphs {
+    if glyph.is_spoken() {
+      if needs_space and not text.is_empty() { text.push(' ') }
+      text.push_char(glyph.char)
+      needs_space = false
+    } else if not unicode.is_letter(glyph.char) {
+      needs_space = true
+    }
+  }
+
+  text
+}

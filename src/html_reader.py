@@ -4,7 +4,7 @@ import codecs
 import re
 from html.parser import HTMLParser
 
-from stet import Tag, Token
+from stet import Tag, Token, Unreadable
 
 BYTE_ORDER_MARKS = [
     (codecs.BOM_UTF8, "utf-8-sig"),
@@ -36,7 +36,7 @@ def decode(file):
             return file.decode(encoding)
 
     if b"\0" in file or file.startswith((b"%PDF", b"{\\rtf")):
-        raise ValueError("it isn't HTML, so export it as a web page first")
+        raise Unreadable("it isn't HTML, so export it as a web page first")
 
     try:
         return file.decode("utf-8")
@@ -78,10 +78,17 @@ class Tokenizer(HTMLParser):
 
 
 def tokens(file: bytes) -> list[Token]:
+    try:
+        text = decode(file)
+    except UnicodeDecodeError as error:
+        raise Unreadable(f"byte {error.start} isn't valid in the file's encoding") from error
+    except LookupError as error:
+        raise Unreadable("it declares an unknown encoding") from error
+
     tokenizer = Tokenizer()
-    tokenizer.feed(decode(file))
+    tokenizer.feed(text)
     tokenizer.close()
     if tokenizer.unshown:
-        raise ValueError(f"a <{tokenizer.unshown[0]}> is never closed, which hides the rest of the file")
+        raise Unreadable(f"a <{tokenizer.unshown[0]}> is never closed, which hides the rest of the file")
 
     return tokenizer.tokens

@@ -14,7 +14,10 @@ pub data Tag {
 // Tags come as they're written, so they needn't be balanced.
 pub type Token = start(Tag) | end(Text) | text(Text) | style_sheet(Text) | linked_sheet(Text)
 
+pub data Unreadable { reason: Text }
+
 pub port HtmlReader {
-  // Works out the file's encoding, and replaces character references.
-  tokens(file: [u8]) readonly -> List<Token> fails glue.LibraryError
+  // Works out the file's encoding, and replaces character references. html.parser gives up on a
+  // few malformed declarations, which is a LibraryError.
+  tokens(file: [u8]) readonly -> List<Token> fails Unreadable | glue.LibraryError
 }

@@ -41,10 +41,11 @@ test "the encodings that Word exports are decoded" {
 }
 
 test "a file that can't be read faithfully is refused" {
-  expect text_of(concat(["<meta charset=utf-8>", [0x92]])) fails glue.LibraryError { .. }
-  expect text_of(concat(["don’t", [0xe9]])) fails glue.LibraryError { .. }
-  expect text_of(concat(["<meta charset=runes>", [0x92]])) fails glue.LibraryError { .. }
-  expect text_of("PK\x03\x04\0\0") fails glue.LibraryError { .. }
-  expect text_of("%PDF-1.7") fails glue.LibraryError { .. }
-  expect text_of("a<script>b<p>c") fails glue.LibraryError { .. }
+  expect text_of(concat(["<meta charset=utf-8>", [0x92]])) fails Unreadable { .. }
+  expect text_of(concat(["don’t", [0xe9]])) fails Unreadable { .. }
+  expect text_of(concat(["<meta charset=runes>", [0x92]])) fails Unreadable { .. }
+  expect text_of("PK\x03\x04\0\0") fails Unreadable { .. }
+  expect text_of("%PDF-1.7") fails Unreadable { .. }
+  expect text_of("a<script>b<p>c") fails Unreadable { .. }
+  expect text_of("<![runes[a]]>") fails glue.LibraryError { .. }
 }

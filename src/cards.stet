@@ -1,0 +1,95 @@
+// Groups a document's paragraphs into cards. A claim is a heading, its citation is the paragraph
+// after it, and its passage is the rest, up to the next heading.
+import unicode
+import ./document { Paragraph }
+import ./glyphs { Glyph, full_text, has_spoken, spoken_text }
+
+// A claim with nothing under it is the debater's own argument, which is read too.
+pub data Card {
+  file: Text = "",
+  claim_text: Text? = none,
+  citation: Text? = none,
+  passage: List<Glyph> = [],  // There's a '\n' between its paragraphs.
+}
+
+// Debate templates use Heading 4 for a claim, and the larger headings for sections.
+const usual_claim_level = 4
+
+fn claim_level(paragraphs: [Paragraph]) -> Int {
+  levels = paragraphs.filter_map(paragraph => paragraph.heading_level)
+  if levels.has(usual_claim_level) {
+    usual_claim_level
+  } else {
+    levels.max() else usual_claim_level
+  }
+}
+
+pub fn has_digit(text: Str) -> Bool { text.bytes.any(byte => byte.is_digit()) }
+
+// Says whether text is just names and a date, as "Smith et al. 19" is.
+fn is_author_and_date(text: Str) -> Bool {
+  has_digit(text) and text.words().all(word => {
+    word is "and" | "et" | "al" | "al." | "al.," | "de" | "van" | "von" | "in"
+      or not word.char_list().first_items(1).any(char => unicode.is_lower(char))
+  })
+}
+
+// Taking a passage for a citation would hide its cuts from the review, so any highlighting in a
+// citation has to look like an author and a date.
+fn could_be_citation(text: [Glyph]) -> Bool {
+  not has_spoken(text) or is_author_and_date(spoken_text(text))
+}
+
+// Returns how much of a card's first paragraph is its citation: all, the first line, or none.
+fn citation_size(paragraph: [Glyph]) -> Size {
+  if could_be_citation(paragraph) { return paragraph.size }
+
+  line_end = paragraph.find_where(glyph => glyph.char == '\n') else return 0
+  if could_be_citation(paragraph[..line_end]) { line_end } else { 0 }
+}
+
+fn make_card(file: Str, claim_text: Text?, body: [Paragraph]) -> Card {
+  var text = List<Glyph>()
+  for paragraph in body {
+    if not text.is_empty() { text.push(Glyph { char: '\n', is_highlighted: false }) }
+    text.extend(paragraph.glyphs)
+  }
+
+  size = if body.first() is some(first) { citation_size(first.glyphs) } else { 0 }
+  if size == 0 { return Card { file, claim_text, passage: text } }
+
+  passage = if size == text.size { text[..0] } else { text[size + 1..] }
+  Card { file, claim_text, citation: full_text(text[..size]), passage }
+}
+
+// A heading, and the paragraphs that come before the next one.
+type Section { heading: Paragraph?, body: List<Paragraph> }
+
+// A heading that's smaller than a claim is a subtitle in the passage, and doesn't start a section.
+fn split_sections(paragraphs: [Paragraph], smallest_level: Int) -> List<Section> {
+  var sections: List<Section> = [Section { heading: none, body: [] }]
+  for paragraph in paragraphs {
+    if paragraph.heading_level is some(level) and level <= smallest_level {
+      sections.push(Section { heading: paragraph, body: [] })
+    } else {
+      sections[sections.size - 1].body.push(paragraph)
+    }
+  }
+
+  sections
+}
+
+// Highlighted text that has no claim above it still makes a card, so that it isn't lost.
+pub fn find_cards(file: Str, paragraphs: [Paragraph]) -> List<Card> {
+  level = claim_level(paragraphs)
+  var cards = List<Card>()
+  for section in split_sections(paragraphs, level) {
+    if section.heading is some(heading) and heading.heading_level == level {
+      cards.push(make_card(file, full_text(heading.glyphs), section.body))
+    } else if section.body.any(paragraph => has_spoken(paragraph.glyphs)) {
+      cards.push(make_card(file, none, section.body))
+    }
+  }
+
+  cards
+}

@@ -1,0 +1,69 @@
+import ./notation { starred }
+
+// Each line is a paragraph, and a heading begins with a # for each level.
+fn cards_in(lines: [Str]) -> List<Card> {
+  paragraphs = lines.map(line => {
+    text = line.trim_start_chars("#")
+    level = line.size - text.size
+    Paragraph { heading_level: if level > 0 { level } else { none }, glyphs: starred(text) }
+  })
+
+  find_cards("", paragraphs)
+}
+
+fn card(claim_text: Text?, citation: Text?, passage: Str) -> Card {
+  Card { claim_text, citation, passage: starred(passage) }
+}
+
+test "a card runs from its claim to the next heading" {
+  expect cards_in([
+    "#Case", "notes", "####A", "Li 19", "*a*", "#####b", "###Block", "notes", "####B",
+  ]) == [card("A", "Li 19", "*a*\nb"), card("B", none, "")]
+}
+
+test "in a file with no fourth-level headings, the smallest ones are the claims" {
+  expect cards_in(["#Case", "##A", "Li 19", "*a*"]) == [card("A", "Li 19", "*a*")]
+}
+
+test "cards that share a claim stay apart" {
+  expect cards_in(["####A", "Li 19", "*a*", "####A", "Li 19", "*b*"])
+    == [card("A", "Li 19", "*a*"), card("A", "Li 19", "*b*")]
+}
+
+test "highlighted text with no claim is kept" {
+  expect cards_in(["*a*", "###Block", "Li 19", "*b*", "####A"])
+    == [card(none, none, "*a*"), card(none, "Li 19", "*b*"), card("A", none, "")]
+}
+
+test "a citation's author and date may be highlighted" {
+  expect cards_in(["####A", "*Li et al. ’19*, a chemist", "*a*"])
+    == [card("A", "Li et al. ’19, a chemist", "*a*")]
+}
+
+test "a highlighted passage isn't taken for a citation" {
+  passage = each("*In 2019 it did* not *rise*", "*China* won't")
+  expect cards_in(["####A", passage, "*b*"]) == [card("A", none, "{passage}\n*b*")]
+}
+
+test "a line break may end a citation, or be inside it" {
+  expect cards_in(["####A", "Li 19\nnot\n*a*"]) == [card("A", "Li 19", "not\n*a*")]
+  expect cards_in(["####A", "Li 19\nNature", "*a*"]) == [card("A", "Li 19 Nature", "*a*")]
+}
+
+table Line   | text: Str {
+  section    | "##Section"
+  claim_line | "####Claim"
+  subtitle   | "#####*sub*title"
+  citation   | "Li 19"
+  joined     | "Li 19\n*one* two"
+  passage    | "*three* four *five*"
+}
+
+test "whatever the layout, the passages have all that's highlighted, in order" (lines: List<Line>) {
+  // With a claim at the usual level, a subtitle is never taken for one.
+  texts = lines.map(line => line.text) + [Line.claim_line.text]
+  written = texts.flat_map(text => starred(text)).filter(glyph => glyph.is_highlighted)
+  expect cards_in(texts)
+      .flat_map(each_card => each_card.passage.filter(glyph => glyph.is_highlighted))
+    == written
+}

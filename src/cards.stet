@@ -3,10 +3,12 @@
 import unicode
 import ./document { Paragraph }
 import ./glyphs { Glyph, full_text, has_spoken, spoken_text }
+import ./speakers { Convention }
 
 // A claim with nothing under it is the debater's own argument, which is read too.
 pub data Card {
   file: Text = "",
+  speaker: Text = "",
   claim_text: Text? = none,
   citation: Text? = none,
   passage: List<Glyph> = [],  // There's a '\n' between its paragraphs.
@@ -48,7 +50,7 @@ fn citation_size(paragraph: [Glyph]) -> Size {
   if could_be_citation(paragraph[..line_end]) { line_end } else { 0 }
 }
 
-fn make_card(file: Str, claim_text: Text?, body: [Paragraph]) -> Card {
+fn make_card(file: Str, speaker: Str, claim_text: Text?, body: [Paragraph]) -> Card {
   var text = List<Glyph>()
   for paragraph in body {
     if not text.is_empty() { text.push(Glyph { char: '\n', is_highlighted: false }) }
@@ -56,10 +58,10 @@ fn make_card(file: Str, claim_text: Text?, body: [Paragraph]) -> Card {
   }
 
   size = if body.first() is some(first) { citation_size(first.glyphs) } else { 0 }
-  if size == 0 { return Card { file, claim_text, passage: text } }
+  if size == 0 { return Card { file, speaker, claim_text, passage: text } }
 
   passage = if size == text.size { text[..0] } else { text[size + 1..] }
-  Card { file, claim_text, citation: full_text(text[..size]), passage }
+  Card { file, speaker, claim_text, citation: full_text(text[..size]), passage }
 }
 
 // A heading, and the paragraphs that come before the next one.
@@ -79,15 +81,24 @@ fn split_sections(paragraphs: [Paragraph], smallest_level: Int) -> List<Section>
   sections
 }
 
-// Highlighted text that has no claim above it still makes a card, so that it isn't lost.
+// Highlighted text that has no claim above it still makes a card, so that it isn't lost. Until a
+// heading names a speaker, the file's name stands for one.
 pub fn find_cards(file: Str, paragraphs: [Paragraph]) -> List<Card> {
   level = claim_level(paragraphs)
-  var cards = List<Card>()
+  convention = Convention.used_in(paragraphs)
+  var cards = List<Card>(), speaker: Text = file
   for section in split_sections(paragraphs, level) {
-    if section.heading is some(heading) and heading.heading_level == level {
-      cards.push(make_card(file, full_text(heading.glyphs), section.body))
-    } else if section.body.any(paragraph => has_spoken(paragraph.glyphs)) {
-      cards.push(make_card(file, none, section.body))
+    var claim_text: Text? = none
+    if section.heading is some(heading) {
+      if convention.speaker_in(heading) is some(name) {
+        speaker = name
+      } else if heading.heading_level == level {
+        claim_text = full_text(heading.glyphs)
+      }
+    }
+
+    if claim_text is not none or section.body.any(paragraph => has_spoken(paragraph.glyphs)) {
+      cards.push(make_card(file, speaker, claim_text, section.body))
     }
   }
 

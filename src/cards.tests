@@ -50,6 +50,19 @@ test "a line break may end a citation, or be inside it" {
   expect cards_in(["####A", "Li 19\nNature", "*a*"]) == [card("A", "Li 19 Nature", "*a*")]
 }
 
+fn speakers_in(lines: [Str]) -> List<Text> { cards_in(lines).map(each_card => each_card.speaker) }
+
+test "a speaker reads until the next one is named" {
+  expect speakers_in(["####A", "#Speaker: Ana", "##1AC", "####B", "####speaker : Ben", "####C"])
+    == ["", "Ana", "Ben"]
+}
+
+test "without names, the largest headings that begin with a speech stand for speakers" {
+  expect speakers_in(["#1ac—Smog", "####A", "#2AC", "##1NC Costs", "####B", "#1ACRE", "####C"])
+    == ["1AC", "2AC", "2AC"]
+  expect speakers_in(["###1NC", "####A", "Speaker: Ana", "####B"]) == ["", ""]
+}
+
 table Line   | text: Str {
   section    | "##Section"
   claim_line | "####Claim"

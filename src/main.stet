@@ -1,4 +1,4 @@
-// cardcheck FILE...
+// cardcheck [OPTIONS] FILE...
 //
 // Reads debate case files that were exported as HTML, and prints a report for the coach.
 import cli
@@ -10,13 +10,22 @@ import ./cards { Card }
 import ./document
 import ./html_reader { Unreadable }
 import ./script
+import ./timing { Pace, Paces }
 
-// Prints the reading script of debate cases that were exported as HTML.
-data Options { files: Files }
+// Prints the reading script and timing of debate cases that were exported as HTML.
+data Options {
+  files: Files,
+  wpm: Pace = 200,           // how many words a speaker reads in a minute
+  pace: List<(Text, Pace)>,  // the same, for one speaker
+  only: Part?,               // print just one part of the report
+}
 
 type Files = List<cli.File> where it.size > 0
+type Part = script | timing
 
-Options is cli.Cli { files as "FILE" }
+Options is cli.Cli {
+  files as "FILE", wpm as "--wpm N", pace as "--pace SPEAKER=N", only as "--only"
+}
 
 // Each case holds the message for the user.
 type Failure = bad_input(Text) | write_failed(Text)
@@ -39,10 +48,28 @@ fn read_cards(file: cli.File) -> List<Card> {
   found
 }
 
+// A misspelled name would otherwise leave its speaker at the usual pace, unnoticed.
+fn checked_paces(options: Options, all_cards: [Card]) -> Paces {
+  for (name, _) in options.pace {
+    if not all_cards.any(card => timing.is_same_speaker(card.speaker, name)) {
+      fail Failure.bad_input("--pace: no speaker is named {name}")
+    }
+  }
+
+  Paces { usual: options.wpm, by_speaker: options.pace }
+}
+
 fn run(options: Options) {
   // Nothing is printed until every file has been read, so a report never leaves one out.
   all_cards = options.files.flat_map(file => read_cards(file))
-  io.with_stdout(add => add(script.write(all_cards))) catch e {
+  paces = checked_paces(options, all_cards)
+  parts = Part.all.filter(part => options.only is none or options.only == part)
+  texts = parts.map(part => match part {
+    :script => script.write(all_cards)
+    :timing => timing.write(timing.time_speakers(all_cards, paces))
+  })
+
+  io.with_stdout(add => add(texts.join("\n"))) catch e {
     fail Failure.write_failed("the output is incomplete: {e.text()}")
   }
 }

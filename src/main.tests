@@ -2,6 +2,7 @@
 import server/scenarios { CommandResult, run_command, start_command }
 
 const first_file = """
+  <h1>Speaker: Ana</h1>
   <h4>The ban works</h4>
   <p><b>Li 19</b>, a chemist</p>
   <p><mark>The ban will</mark> not <mark>cut smog</mark>. Costs are low.</p>
@@ -36,11 +37,15 @@ test "the script has each card's claim, citation and highlighted words" with sce
   expected = """
     READING SCRIPT
 
+    == Ana ==
+
     1. The ban works
        Li 19, a chemist
        > The ban will cut smog
 
     2. So vote for it
+
+    == b.html ==
 
     3. The ban works
        Roy 21
@@ -49,7 +54,31 @@ test "the script has each card's claim, citation and highlighted words" with sce
     """
 
   with_tool(() => {
-    expect run_command("a.html b.html") == CommandResult { stdout: expected }
+    expect run_command("--only script a.html b.html") == CommandResult { stdout: expected }
+  })
+}
+
+test "each speaker is timed" with scenarios {
+  expected = """
+    TIMING
+
+    Speaker  Cards  Words  Words/min  Time
+    Ana          2     14         10  1:24
+    b.html       1      8        100  0:05
+
+    """
+
+  with_tool(() => {
+    expect run_command("--only timing --wpm 100 --pace ana=10 a.html b.html")
+      == CommandResult { stdout: expected }
+  })
+}
+
+test "a pace has to be positive, and for someone who speaks" with scenarios {
+  with_tool(() => {
+    expect run_command("--pace Anna=300 a.html") == refusal("--pace: no speaker is named Anna")
+    expect run_command("--pace Ana=0 a.html").exit_code == 2
+    expect run_command("--wpm 0 a.html").exit_code == 2
   })
 }
 

@@ -16,6 +16,13 @@ fn card_script(index: Size, card: Card) -> Text {
 
 pub fn write(cards: [Card]) -> Text {
   var text = "READING SCRIPT\n"
-  for index, card in cards { text.add(card_script(index, card)) }
+  for index, card in cards {
+    if index == 0 or card.speaker != cards[index - 1].speaker {
+      text.add("\n== {card.speaker} ==\n")
+    }
+
+    text.add(card_script(index, card))
+  }
+
   text
 }

@@ -1,0 +1,73 @@
+// Works out how long each speaker needs.
+import unicode
+import ./cards { Card, has_digit }
+import ./glyphs { spoken_text }
+
+// Words per minute.
+pub type Pace = Int where it >= 1, "has to be at least 1"
+
+pub data Paces { usual: Pace, by_speaker: List<(Text, Pace)> = [] }
+
+pub data SpeakerTime { speaker: Text, card_count: Int, word_count: Int, pace: Pace, seconds: Int }
+
+pub fn is_same_speaker(a: Str, b: Str) -> Bool { unicode.name_key(a) == unicode.name_key(b) }
+
+fn Paces.of_speaker(self, speaker: Str) -> Pace {
+  @by_speaker.last_where(((name, _)) => is_same_speaker(name, speaker))?.1 else @usual
+}
+
+fn spoken_words(text: Str) -> List<Str> {
+  unicode.split_where(text, char => char.is_space() or char == '—').filter(part => {
+    part.char_list().any(char => unicode.is_letter(char) or unicode.is_digit(char))
+  })
+}
+
+// A debater reads a citation as far as its date, and leaves out the title and address after that.
+fn citation_word_count(citation: Str) -> Int {
+  words = spoken_words(citation)
+  if words.find_where(word => has_digit(word)) is some(date) { date + 1 } else { words.size }
+}
+
+fn word_count(card: Card) -> Int {
+  spoken_words(card.claim_text else "").size
+    + citation_word_count(card.citation else "")
+    + spoken_words(spoken_text(card.passage)).size
+}
+
+fn seconds_to_read(words: Int, pace: Pace) -> Int {
+  // The time is the fewest whole seconds that are enough.
+  claim result * pace >= words * 60 > (result - 1) * pace
+
+  (words * 60).ceil_div(pace)
+}
+
+// Speakers come in the order in which they first read.
+pub fn time_speakers(all_cards: [Card], paces: Paces) -> List<SpeakerTime> {
+  var times = List<SpeakerTime>()
+  for _, own in all_cards.group_by(card => unicode.name_key(card.speaker)) {
+    speaker = own[0].speaker
+    words = own.sum(card => word_count(card))
+    pace = paces.of_speaker(speaker)
+    seconds = seconds_to_read(words, pace)
+    times.push(SpeakerTime { speaker, card_count: own.size, word_count: words, pace, seconds })
+  }
+
+  times
+}
+
+fn clock_text(seconds: Int) -> Text { "{seconds / 60}:{(seconds % 60).zero_pad(2)}" }
+
+pub fn write(times: [SpeakerTime]) -> Text {
+  var rows: List<List<Text>> = [["Speaker", "Cards", "Words", "Words/min", "Time"]]
+  for time in times {
+    rows.push([
+      time.speaker,
+      "{time.card_count}",
+      "{time.word_count}",
+      "{time.pace}",
+      clock_text(time.seconds),
+    ])
+  }
+
+  "TIMING\n\n" + unicode.format_table(rows, [:left, :right, :right, :right, :right])
+}

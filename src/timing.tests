@@ -1,0 +1,37 @@
+import ./notation { starred }
+
+expect spoken_words("Costs—all $5 of them — aren't well-known.").size == 7
+
+expect citation_word_count("Li ’19 (Mei Li, “Smog,” Nature, 4 May)") == 2
+expect citation_word_count("Mei Li, no date") == 4
+
+test "a card's words are its claim, its author and date, and what's highlighted" {
+  passage = starred("*It will* not *cut* any *smog*.")
+  expect word_count(Card { claim_text: "Bans work", citation: "Li 19, a chemist", passage }) == 8
+}
+
+expect seconds_to_read(200, 200) == 60 and seconds_to_read(201, 200) == 61
+expect seconds_to_read(0, 1) == 0 and seconds_to_read(1, Int.max_value()) == 1
+expect clock_text(5) == "0:05" and clock_text(3_661) == "61:01"
+
+table Name | text: Str | person: Str {
+  ana      | "Ana"     | "ana"
+  loud_ana | "ANA"     | "ana"
+  ben      | "Ben"     | "ben"
+}
+
+test "each card is timed once, for its own speaker, at that speaker's pace" (
+  turns: List<(Name, u8)>,
+) {
+  all_cards =
+    turns.map(((name, size)) => Card { speaker: name.text, claim_text: "a ".repeat(size) })
+  times = time_speakers(all_cards, Paces { usual: 60, by_speaker: [("Ben", 5), ("ben", 30)] })
+  expect times.sum(time => time.card_count) == turns.size
+
+  for time in times {
+    own = turns.filter(((name, _)) => name.person == time.speaker.lower_ascii())
+    words = own.sum(((_, size)) => Int(size))
+    expect time.card_count == own.size and time.word_count == words
+    expect time.seconds == if time.speaker == "Ben" { words * 2 } else { words }
+  }
+}

@@ -1,0 +1,69 @@
+// Splits a passage into sentences. A false boundary could part a negation from the words that it
+// governs, so where there's doubt, the sentence goes on.
+import unicode
+import ./glyphs { Glyph, full_text }
+
+// A capitalized word this short, before a period, may be an abbreviation such as "Sen." or "Corp."
+const max_short_word_size = 4
+
+const other_abbreviations = """
+  al approx ca calif cf ch co eg esp est etc excl fig govt ie incl messrs pp subsec univ viz vol vs
+  """
+
+fn is_closer(char: Char) -> Bool { char is '"' | '\'' | '”' | '’' | ')' | ']' }
+fn is_opener(char: Char) -> Bool { char is '"' | '\'' | '“' | '‘' }
+
+// `word` is what comes before the period.
+fn may_be_abbreviation(word: [Glyph]) -> Bool {
+  start = if word.find_last_where(glyph => not unicode.is_letter(glyph.char)) is some(at) {
+    at + 1
+  } else {
+    0
+  }
+
+  letters = word[start..]
+  has_another_period = start > 0 and word[start - 1].char == '.'
+  word.is_empty()
+    or letters.size == 1
+    or has_another_period
+    or (1 <= letters.size <= max_short_word_size and unicode.is_upper(letters[0].char))
+    or other_abbreviations.words().has(full_text(letters).lower_ascii())
+}
+
+fn ends_sentence(word: [Glyph]) -> Bool {
+  last = word.find_last_where(glyph => not is_closer(glyph.char)) else return false
+  match word[last].char {
+    '!' | '?' => true
+    '.' => not may_be_abbreviation(word[..last])
+    else => false
+  }
+}
+
+fn starts_sentence(rest: [Glyph]) -> Bool {
+  rest.first_where(glyph => not is_opener(glyph.char)) is some(first)
+    and unicode.is_upper(first.char)
+}
+
+// The end of a paragraph isn't enough to end a sentence, since text that's pasted from a PDF has
+// one on every line, and a list may finish the sentence that introduces it.
+pub fn split(passage: [Glyph]) -> List<List<Glyph>> {
+  var sentences = List<List<Glyph>>(), start = 0, word_start = 0, open_brackets = 0
+  for at, glyph in passage {
+    if glyph.char is '(' | '[' { open_brackets += 1 }
+    if glyph.char is ')' | ']' and open_brackets > 0 { open_brackets -= 1 }
+    if glyph.char == '\n' { open_brackets = 0 }
+    if not glyph.char.is_space() { continue }
+
+    if open_brackets == 0
+        and ends_sentence(passage[word_start..at])
+        and starts_sentence(passage[at + 1..]) {
+      sentences.push(passage[start..at + 1])
+      start = at + 1
+    }
+
+    word_start = at + 1
+  }
+
+  if start < passage.size { sentences.push(passage[start..]) }
+  sentences
+}

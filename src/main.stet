@@ -9,10 +9,11 @@ import system
 import ./cards { Card }
 import ./document
 import ./html_reader { Unreadable }
+import ./review
 import ./script
 import ./timing { Pace, Paces }
 
-// Prints the reading script and timing of debate cases that were exported as HTML.
+// Prints a reading script, timing and cards to review, from debate cases exported as HTML.
 data Options {
   files: Files,
   wpm: Pace = 200,           // how many words a speaker reads in a minute
@@ -21,7 +22,7 @@ data Options {
 }
 
 type Files = List<cli.File> where it.size > 0
-type Part = script | timing
+type Part = script | timing | review
 
 Options is cli.Cli {
   files as "FILE", wpm as "--wpm N", pace as "--pace SPEAKER=N", only as "--only"
@@ -67,6 +68,7 @@ fn run(options: Options) {
   texts = parts.map(part => match part {
     :script => script.write(all_cards)
     :timing => timing.write(timing.time_speakers(all_cards, paces))
+    :review => review.write(all_cards)
   })
 
   io.with_stdout(add => add(texts.join("\n"))) catch e {

@@ -82,6 +82,29 @@ test "a pace has to be positive, and for someone who speaks" with scenarios {
   })
 }
 
+test "a skipped negation is shown beside its source" with scenarios {
+  expected = """
+    CARDS TO REVIEW: 1 of 3
+
+    1. The ban works (Ana, a.html)
+       - Skips the negation "not".
+         Source: The ban will not cut smog.
+         Read:   The ban will cut smog
+
+    """
+
+  with_tool(() => {
+    expect run_command("--only review a.html b.html") == CommandResult { stdout: expected }
+  })
+}
+
+test "the whole report is the script, the timing and the review" with scenarios {
+  with_tool(() => {
+    parts = ["script", "timing", "review"].map(part => run_command("--only {part} a.html").stdout)
+    expect run_command("a.html") == CommandResult { stdout: parts.join("\n") }
+  })
+}
+
 test "if any file can't be read, there's no report" with scenarios {
   with_tool(() => {
     expect run_command("a.html x") == refusal("x: no such file or folder")

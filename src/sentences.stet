@@ -22,10 +22,12 @@ fn may_be_abbreviation(word: [Glyph]) -> Bool {
   }
 
   letters = word[start..]
-  has_another_period = start > 0 and word[start - 1].char == '.'
+  before = word[..start].last()?.char
+  if before is some('\'' | '’') and letters.size == 1 { return false }  // As in "It won't."
+
   word.is_empty()
     or letters.size == 1
-    or has_another_period
+    or before == '.'
     or (1 <= letters.size <= max_short_word_size and unicode.is_upper(letters[0].char))
     or other_abbreviations.words().has(full_text(letters).lower_ascii())
 }

@@ -26,3 +26,4 @@ test "where there's doubt, the sentence goes on" {
 }
 
 expect texts("It rose (or fell.\nIt rose. It fell.").size == 3
+expect texts("It won’t. It is the state's. It is.").size == 3

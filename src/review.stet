@@ -1,0 +1,60 @@
+// Lists the cards that the coach should look at, and why.
+import ./cards { Card, has_digit }
+import ./cuts { Finding, Risk }
+import ./glyphs { full_text, has_spoken, spoken_text }
+import ./script
+
+table wording(risk: Risk) -> Str {
+  :negation  => "Skips the negation"
+  :condition => "Skips the condition"
+  :hedge     => "Skips the hedge"
+}
+
+fn finding_lines(finding: Finding) -> List<Text> {
+  sentence = finding.sentence
+  reasons = finding.flags.map(flag => {
+    "{wording(flag.risk)} \"{full_text(cuts.word_around(sentence, flag.at))}\"."
+  })
+
+  [
+    "- {reasons.join(" ")}",
+    "  Source: {full_text(sentence).trim()}",
+    "  Read:   {spoken_text(sentence)}",
+  ]
+}
+
+// These are also how a card that was split up wrongly comes to the coach's notice.
+fn layout_lines(card: Card) -> List<Text> {
+  var lines = List<Text>()
+  if card.claim_text is none { lines.push("- It has no claim.") }
+  if card.citation is some(citation) {
+    if not has_digit(citation) { lines.push("- Its citation has no date.") }
+    if card.passage.is_empty() { lines.push("- It has no passage.") }
+  } else if not card.passage.is_empty() {
+    lines.push("- It has no citation.")
+  }
+
+  if not card.passage.is_empty() and not has_spoken(card.passage) {
+    lines.push("- Nothing in its passage is highlighted.")
+  }
+
+  lines
+}
+
+fn place(card: Card) -> Text {
+  if card.speaker == card.file { card.file } else { "{card.speaker}, {card.file}" }
+}
+
+pub fn write(all_cards: [Card]) -> Text {
+  var entries = "", count = 0
+  for index, card in all_cards {
+    lines = cuts.check(card.passage).flat_map(each => finding_lines(each)) + layout_lines(card)
+    if lines.is_empty() { continue }
+
+    count += 1
+    entries.add("\n{script.card_title(index, card)} ({place(card)})\n")
+    for line in lines { entries.add("   {line}\n") }
+  }
+
+  "CARDS TO REVIEW: {count} of {all_cards.size}\n{entries}"
+}

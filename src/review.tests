@@ -1,0 +1,15 @@
+import ./notation { starred }
+
+const whole = Card { claim_text: "Bans work", citation: "Li 19", passage: starred("*They do*") }
+
+expect write([whole]) == "CARDS TO REVIEW: 0 of 1\n"
+
+test "a card with a missing part is listed, but a debater's own argument isn't" {
+  expect layout_lines(Card { claim_text: "Bans work" }) == []
+  expect layout_lines(Card { ..whole, claim_text: none }) == ["- It has no claim."]
+  expect layout_lines(Card { ..whole, citation: none }) == ["- It has no citation."]
+  expect layout_lines(Card { ..whole, citation: "Li" }) == ["- Its citation has no date."]
+  expect layout_lines(Card { ..whole, passage: [] }) == ["- It has no passage."]
+  expect layout_lines(Card { ..whole, passage: starred("They do") })
+    == ["- Nothing in its passage is highlighted."]
+}

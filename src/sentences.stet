@@ -23,7 +23,8 @@ fn may_be_abbreviation(word: [Glyph]) -> Bool {
 
   letters = word[start..]
   before = word[..start].last()?.char
-  if before is some('\'' | '’') and letters.size == 1 { return false }  // As in "It won't."
+  is_contraction = start > 1 and before is some('\'' | '’')  // As in "It won't."
+  if is_contraction and letters.size == 1 { return false }
 
   word.is_empty()
     or letters.size == 1

@@ -13,6 +13,7 @@ test "where there's doubt, the sentence goes on" {
   passage = each(
     "Not even the U.S. Senate agrees.",
     "Not even Sen. Li or Prof. J. Roy agrees.",
+    "Not even 'J. Roy' agrees.",
     "Not in Roe v. Wade, e.g. Texas, or Li et al. Nature.",
     "Not even Calif. Democrats or a Ph.D. Student.",
     "Not by 1.5 degrees. or so",

@@ -1,10 +1,18 @@
 // Finds the cuts that may change what a passage said.
 import unicode
-import ./glyphs { Glyph, has_spoken }
+import ./glyphs { Glyph, full_text, has_spoken, spoken_text }
 import ./sentences
-import ./word_lists { conditions, contraction, hedges, negations }
+import ./word_lists {
+  conditions, contraction, hedges, negations, negative_prefixes, negative_suffix,
+}
 
-pub type Risk = negation | condition | hedge
+pub type Risk =
+  | negation
+  | condition
+  | hedge
+  | reversed_word    // "[un]safe"
+  | made_negation    // "not[able]"
+  | passed_negation  // It's in an unread sentence, between two halves of a spoken one.
 
 // `at` is a position in the sentence, inside the word that's at fault.
 pub data Flag { risk: Risk, at: Size }
@@ -48,20 +56,103 @@ fn is_month_at(sentence: [Glyph], at: Size) -> Bool {
   sentence[at..].first_items(4).map(glyph => glyph.char) is ['M', 'a', 'y', ' ' | ',' | '.']
 }
 
+fn is_unread(sentence: [Glyph], at: Size, size: Size) -> Bool {
+  not has_spoken(sentence[at..at + size])
+}
+
+fn is_read_letter(sentence: [Glyph], at: Int) -> Bool {
+  sentence.get(at) is some(glyph) and glyph.is_highlighted and unicode.is_letter(glyph.char)
+}
+
+// Debaters shorten words all the time, as in "nuc[lear]", so only these parts are worth a flag.
+fn reversed_words(sentence: [Glyph]) -> List<Size> {
+  folded = sentence.map(glyph => fold(glyph.char))
+  var found = List<Size>()
+  for at, glyph in sentence {
+    if glyph.is_highlighted { continue }
+
+    drops_prefix = not is_letter_at(folded, at - 1) and negative_prefixes.any(prefix => {
+      folded[at..].starts_with(prefix)
+        and is_unread(sentence, at, prefix.size)
+        and is_read_letter(sentence, at + prefix.size)
+    })
+
+    drops_suffix = is_read_letter(sentence, at - 1) and folded[at..].starts_with(negative_suffix)
+    if drops_prefix or drops_suffix { found.push(at) }
+  }
+
+  found
+}
+
+// Returns where words begin that aren't negations, but are cut down to one.
+fn made_negations(sentence: [Glyph]) -> List<Size> {
+  var found = List<Size>(), at = 0
+  for run in sentence.chunks_by(glyph => unicode.is_letter(glyph.char)) {
+    is_cut = has_spoken(run) and run.any(glyph => not glyph.is_highlighted)
+    if is_cut
+        and negations.has(spoken_text(run).lower_ascii())
+        and not negations.has(full_text(run).lower_ascii()) {
+      found.push(at)
+    }
+
+    at += run.size
+  }
+
+  found
+}
+
 fn flags_of(risk: Risk, positions: [Size]) -> List<Flag> { positions.map(at => Flag { risk, at }) }
 
 fn spoken_sentence_flags(sentence: [Glyph]) -> List<Flag> {
   flags_of(:negation, skipped_words(sentence, negations))
     + flags_of(:condition, skipped_words(sentence, conditions))
     + flags_of(:hedge, skipped_words(sentence, hedges).filter(at => not is_month_at(sentence, at)))
+    + flags_of(:reversed_word, reversed_words(sentence))
+    + flags_of(:made_negation, made_negations(sentence))
+}
+
+fn is_in_word(glyph: Glyph) -> Bool {
+  unicode.is_letter(glyph.char) or unicode.is_digit(glyph.char)
+}
+
+// Says whether the reading leaves one sentence before its end and enters the other after its start,
+// so that a listener hears them as one.
+fn are_spliced(first: [Glyph], second: [Glyph]) -> Bool {
+  first.last_where(glyph => is_in_word(glyph))?.is_highlighted == false
+    and second.first_where(glyph => is_in_word(glyph))?.is_highlighted == false
+}
+
+// Says of each sentence whether it's unread, and lies between two that are spliced.
+fn find_passed_over(all_sentences: [List<Glyph>]) -> List<Bool> {
+  var is_passed = List.filled(all_sentences.size, false), last_spoken: Size? = none
+  for index, sentence in all_sentences {
+    if not has_spoken(sentence) { continue }
+
+    if last_spoken is some(last) and are_spliced(all_sentences[last], sentence) {
+      for between in last + 1..index { is_passed[between] = true }
+    }
+
+    last_spoken = index
+  }
+
+  is_passed
+}
+
+fn sentence_flags(sentence: [Glyph], is_passed_over: Bool) -> List<Flag> {
+  if has_spoken(sentence) { return spoken_sentence_flags(sentence) }
+  if is_passed_over {
+    flags_of(:passed_negation, skipped_words(sentence, negations))
+  } else {
+    []
+  }
 }
 
 pub fn check(passage: [Glyph]) -> List<Finding> {
+  all_sentences = sentences.split(passage)
+  is_passed = find_passed_over(all_sentences)
   var findings = List<Finding>()
-  for sentence in sentences.split(passage) {
-    if not has_spoken(sentence) { continue }
-
-    flags = spoken_sentence_flags(sentence)
+  for index, sentence in all_sentences {
+    flags = sentence_flags(sentence, is_passed[index])
     if not flags.is_empty() { findings.push(Finding { sentence, flags }) }
   }
 

@@ -46,6 +46,21 @@ test "a sentence that isn't read isn't flagged" {
   expect flagged("It is not cheap. *It works*. It might not last.") == []
 }
 
+test "a negation is flagged between two sentences that are read as one" {
+  expect flagged("*The ban will* come. It might not work. Never. Taxes *cut smog*.")
+    == ["passed_negation not", "passed_negation Never"]
+  expect flagged("*The ban will come*. It won't work. Taxes *cut smog*.") == []
+  expect flagged("*The ban will* come. It won't work. *Taxes cut smog*.") == []
+}
+
+test "a cut that reverses a word is flagged, but an abbreviation isn't" {
+  expect flagged("*It is* un*safe and harm*less")
+    == ["reversed_word unsafe", "reversed_word harmless"]
+  expect flagged("*It is* anti-*war*") == ["reversed_word anti"]
+  expect flagged("*It is not*able, *we* k*no*w") == ["made_negation notable", "made_negation know"]
+  expect flagged("*The U*nited *S*tates *has* inter*national nuc*lear *unrest* in *it*") == []
+}
+
 table Word | text: Str | risk: Str? {
   plain    | "bans"    | none
   similar  | "notes"   | none
@@ -55,14 +70,24 @@ table Word | text: Str | risk: Str? {
   doubt    | "might"   | "hedge"
 }
 
+fn is_read(sentence: [(Word, Bool)]) -> Bool { sentence.any(word => word.1) }
+
 test "matches a model that works on whole words" (passage: List<List<(Word, Bool)>>) {
   var text = "", expected = List<Text>()
-  for sentence in passage {
+  for index, sentence in passage {
+    // No sentence is read from its start, since "Today" isn't highlighted.
+    is_inside_splice = passage[..index].last_where(earlier => is_read(earlier)) is some(earlier)
+      and not earlier[earlier.size - 1].1
+      and passage[index..].any(later => is_read(later))
+
     text.add("Today")
-    for (word, is_read) in sentence {
-      text.add(if is_read { " *{word.text}*" } else { " {word.text}" })
-      if word.risk is some(risk) and not is_read and sentence.any(other => other.1) {
-        expected.push("{risk} {word.text}")
+    for (word, is_highlighted) in sentence {
+      text.add(if is_highlighted { " *{word.text}*" } else { " {word.text}" })
+      risk = word.risk else continue
+      if is_read(sentence) {
+        if not is_highlighted { expected.push("{risk} {word.text}") }
+      } else if is_inside_splice and risk == "negation" {
+        expected.push("passed_negation {word.text}")
       }
     }
 

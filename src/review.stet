@@ -5,9 +5,12 @@ import ./glyphs { full_text, has_spoken, spoken_text }
 import ./script
 
 table wording(risk: Risk) -> Str {
-  :negation  => "Skips the negation"
-  :condition => "Skips the condition"
-  :hedge     => "Skips the hedge"
+  :negation        => "Skips the negation"
+  :condition       => "Skips the condition"
+  :hedge           => "Skips the hedge"
+  :reversed_word   => "Skips the negative part of"
+  :made_negation   => "Makes a negation out of"
+  :passed_negation => "Joins two sentences across the negation"
 }
 
 fn finding_lines(finding: Finding) -> List<Text> {
@@ -16,11 +19,9 @@ fn finding_lines(finding: Finding) -> List<Text> {
     "{wording(flag.risk)} \"{full_text(cuts.word_around(sentence, flag.at))}\"."
   })
 
-  [
-    "- {reasons.join(" ")}",
-    "  Source: {full_text(sentence).trim()}",
-    "  Read:   {spoken_text(sentence)}",
-  ]
+  var lines: List<Text> = ["- {reasons.join(" ")}", "  Source: {full_text(sentence).trim()}"]
+  if has_spoken(sentence) { lines.push("  Read:   {spoken_text(sentence)}") }
+  lines
 }
 
 // These are also how a card that was split up wrongly comes to the coach's notice.

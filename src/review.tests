@@ -13,3 +13,9 @@ test "a card with a missing part is listed, but a debater's own argument isn't" 
   expect layout_lines(Card { ..whole, passage: starred("They do") })
     == ["- Nothing in its passage is highlighted."]
 }
+
+test "a sentence that's passed over is shown with no reading" {
+  findings = cuts.check(starred("*Bans* fail. None work. Taxes *cut smog*."))
+  expect findings.flat_map(finding => finding_lines(finding))
+    == ["- Joins two sentences across the negation \"None\".", "  Source: None work."]
+}

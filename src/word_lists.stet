@@ -17,4 +17,8 @@ pub const hedges: List<Text> = list("""
   arguably sometimes almost nearly
   """)
 
+// These reverse the rest of a word, as in "unsafe" and "harmless".
+pub const negative_prefixes: List<Text> = list("un in im il ir dis mis non anti anti-")
+pub const negative_suffix = "less"
+
 fn list(words: Str) -> List<Text> { words.words().map(word => "{word}") }

@@ -111,15 +111,11 @@ fn spoken_sentence_flags(sentence: [Glyph]) -> List<Flag> {
     + flags_of(:made_negation, made_negations(sentence))
 }
 
-fn is_in_word(glyph: Glyph) -> Bool {
-  unicode.is_letter(glyph.char) or unicode.is_digit(glyph.char)
-}
-
 // Says whether the reading leaves one sentence before its end and enters the other after its start,
 // so that a listener hears them as one.
 fn are_spliced(first: [Glyph], second: [Glyph]) -> Bool {
-  first.last_where(glyph => is_in_word(glyph))?.is_highlighted == false
-    and second.first_where(glyph => is_in_word(glyph))?.is_highlighted == false
+  first.last_where(glyph => glyph.is_in_word())?.is_highlighted == false
+    and second.first_where(glyph => glyph.is_in_word())?.is_highlighted == false
 }
 
 // Says of each sentence whether it's unread, and lies between two that are spliced.

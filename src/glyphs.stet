@@ -5,6 +5,8 @@ pub data Glyph { char: Char, is_highlighted: Bool }
 
 pub fn Glyph.is_spoken(self) -> Bool { @is_highlighted and not @char.is_space() }
 
+pub fn Glyph.is_in_word(self) -> Bool { unicode.is_letter(@char) or unicode.is_digit(@char) }
+
 pub fn has_spoken(glyphs: [Glyph]) -> Bool { glyphs.any(glyph => glyph.is_spoken()) }
 
 // Returns all of the text, on one line.

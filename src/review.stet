@@ -2,6 +2,7 @@
 import ./cards { Card, has_digit }
 import ./cuts { Finding, Risk }
 import ./glyphs { full_text, has_spoken, spoken_text }
+import ./overlaps { Overlap }
 import ./script
 
 table wording(risk: Risk) -> Str {
@@ -42,14 +43,29 @@ fn layout_lines(card: Card) -> List<Text> {
   lines
 }
 
+fn overlap_lines(overlap: Overlap, all_cards: [Card]) -> List<Text> {
+  shared = overlap.shared.map((other, count) => {
+    "- Shares {count.with_noun("word", "words")} with the passage of card {other + 1} ({place(all_cards[other])})."
+  })
+
+  reread = overlap.reread.map((other, count) => {
+    "- Reads {count.with_noun("word", "words")} that card {other + 1} has already read."
+  })
+
+  shared + reread
+}
+
 fn place(card: Card) -> Text {
   if card.speaker == card.file { card.file } else { "{card.speaker}, {card.file}" }
 }
 
 pub fn write(all_cards: [Card]) -> Text {
+  all_overlaps = overlaps.find(all_cards.map(card => card.passage[..]))
   var entries = "", count = 0
   for index, card in all_cards {
-    lines = cuts.check(card.passage).flat_map(each => finding_lines(each)) + layout_lines(card)
+    lines = cuts.check(card.passage).flat_map(each => finding_lines(each))
+      + overlap_lines(all_overlaps[index], all_cards)
+      + layout_lines(card)
     if lines.is_empty() { continue }
 
     count += 1

@@ -19,3 +19,23 @@ test "a sentence that's passed over is shown with no reading" {
   expect findings.flat_map(finding => finding_lines(finding))
     == ["- Joins two sentences across the negation \"None\".", "  Source: None work."]
 }
+
+test "cards are linked by their passages, and never by their claims or citations" {
+  same_claim = Card { ..whole, passage: starred("*Smog fell*") }
+  same_passage = Card {
+    file: "b.html",
+    speaker: "b.html",
+    claim_text: "Other",
+    citation: "Roy 21",
+    passage: starred("They *do*"),
+  }
+
+  expect write([Card { ..whole, file: "a.html", speaker: "Ana" }, same_claim, same_passage]) == """
+    CARDS TO REVIEW: 1 of 3
+
+    3. Other (b.html)
+       - Shares 2 words with the passage of card 1 (Ana, a.html).
+       - Reads 1 word that card 1 has already read.
+
+    """
+}

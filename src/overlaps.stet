@@ -1,0 +1,70 @@
+// Finds cards that cut the same passage. This module is never given a claim or a citation.
+import unicode
+import ./glyphs { Glyph, full_text, has_spoken }
+
+// Unrelated sources often share a shorter phrase, such as the name of a treaty.
+const min_shared_words = 10
+
+// A word's position, among all of the passages.
+data Place { card: Size, word: Size }
+
+// A run of words that has appeared before.
+data Repeat { earlier: Place, later: Place, size: Size }
+
+// What a card has in common with earlier ones. Each map goes from a card's index to a number of
+// words, and a word is counted once, for the first card that has it or reads it.
+pub data Overlap { shared: Map<Size, Int> = Map(), reread: Map<Size, Int> = Map() }
+
+// A passage that's too short for a full run only matches as a whole.
+fn find_repeats(passages: [List<Text>]) -> List<Repeat> {
+  var first_seen = Map<[Text], Place>(), repeats = List<Repeat>()
+  for card, words in passages {
+    if words.is_empty() { continue }
+
+    size = min(words.size, min_shared_words)
+    for word in 0..words.size - size + 1 {
+      later = Place { card, word }
+      earlier = first_seen.get_or_insert(words[word..word + size], later)
+      if earlier.card != card { repeats.push(Repeat { earlier, later, size }) }
+    }
+  }
+
+  repeats
+}
+
+// Copies of a source often differ in their punctuation, spacing and case, so those are ignored.
+fn split_words(passage: [Glyph]) -> List<[Glyph]> {
+  passage.split_where(glyph => not glyph.is_in_word()).filter(word => not word.is_empty())
+}
+
+// Returns an Overlap for each passage.
+pub fn find(passages: [[Glyph]]) -> List<Overlap> {
+  keys = passages.map(passage => split_words(passage).map(word => unicode.lower(full_text(word))))
+  var overlaps = List.filled(passages.size, Overlap {})
+
+  // Where each word that's a repeat first appeared.
+  var origins = Map<Place, Place>()
+  for repeat in find_repeats(keys) {
+    for offset in 0..repeat.size {
+      later = Place { ..repeat.later, word: repeat.later.word + offset }
+      if origins.has(later) { continue }
+
+      earlier = Place { ..repeat.earlier, word: repeat.earlier.word + offset }
+      origins[later] = origins.get(earlier) else earlier
+      overlaps[later.card].shared.increment(earlier.card)
+    }
+  }
+
+  var first_readers = Map<Place, Size>()
+  for card, passage in passages {
+    for word, text in split_words(passage) {
+      if not has_spoken(text) { continue }
+
+      place = Place { card, word }
+      reader = first_readers.get_or_insert(origins.get(place) else place, card)
+      if reader != card { overlaps[card].reread.increment(reader) }
+    }
+  }
+
+  overlaps
+}

@@ -1,0 +1,60 @@
+import ./notation { starred }
+
+// Describes each overlap, as in "1 shares 10 with 0".
+fn found(texts: [Str]) -> List<Text> {
+  passages = texts.map(text => starred(text))
+  var lines = List<Text>()
+  for card, overlap in find(passages.map(passage => passage[..])) {
+    for other, count in overlap.shared { lines.push("{card} shares {count} with {other}") }
+    for other, count in overlap.reread { lines.push("{card} rereads {count} of {other}") }
+  }
+
+  lines
+}
+
+test "excerpts overlap if they have ten words in a row in common" {
+  expect found(["x a b c d e f g h i j k", "a b c d e f g h i j k y"]) == ["1 shares 11 with 0"]
+  expect found(["x a b c d e f g h i j", "A, b-c d\ne “f” g h i j. y"]) == ["1 shares 10 with 0"]
+  expect found(["x a b c d e f g h i", "a b c d e f g h i y"]) == []
+}
+
+test "short passages overlap only if they're the same" {
+  expect found(["It works.", "It fails.", "it works", "", ""]) == ["2 shares 2 with 0"]
+}
+
+expect found(["a b c d e f g h i j a b c d e f g h i j"]) == []
+
+test "words that are read again are counted against the first card to read them" {
+  expect found(["*a b* c d", "a *b c* d", "a b *c d*"])
+    == ["1 shares 4 with 0", "1 rereads 1 of 0", "2 shares 4 with 0", "2 rereads 1 of 1"]
+}
+
+type Position = Int where 0 <= it < 20
+type Length = Int where 10 <= it < 25
+
+test "excerpts of one source overlap just where their ranges do" (
+  first: (Position, Length),
+  second: (Position, Length),
+) {
+  var texts = List<Text>()
+  for (start, size) in [first, second] {
+    texts.push(
+      List
+        .filled_by(size, at => if (start + at) % 2 == 0 {
+          "*w{start + at}*"
+        } else {
+          "w{start + at}"
+        })
+        .join(" ")
+    )
+  }
+
+  start = max(first.0, second.0)
+  common = min(first.0 + first.1, second.0 + second.1) - start
+  if common < 10 {
+    expect found([texts[0], texts[1]]) == []
+  } else {
+    even = List.filled_by(common, at => start + at).count(at => at % 2 == 0)
+    expect found([texts[0], texts[1]]) == ["1 shares {common} with 0", "1 rereads {even} of 0"]
+  }
+}

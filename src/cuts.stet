@@ -155,11 +155,16 @@ pub fn check(passage: [Glyph]) -> List<Finding> {
   findings
 }
 
-// Returns the whole word that a flag points into.
+// Text that has lost its spaces is one long word, which would otherwise be quoted for every flag.
+const max_quoted_reach = 30
+
+// Returns the word that a flag points into.
 pub fn word_around(sentence: [Glyph], at: Size) -> [Glyph] {
+  first = max(at - max_quoted_reach, 0)
+  last = min(at + max_quoted_reach, sentence.size)
   var start = at, end = at
-  while start > 0 and unicode.is_letter(sentence[start - 1].char) { start -= 1 }
-  while end < sentence.size and continues_word(sentence, end) { end += 1 }
+  while start > first and unicode.is_letter(sentence[start - 1].char) { start -= 1 }
+  while end < last and continues_word(sentence, end) { end += 1 }
   sentence[start..end]
 }
 

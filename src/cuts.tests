@@ -61,6 +61,10 @@ test "a cut that reverses a word is flagged, but an abbreviation isn't" {
   expect flagged("*The U*nited *S*tates *has* inter*national nuc*lear *unrest* in *it*") == []
 }
 
+test "a very long word is only quoted near its flag" {
+  expect flagged("*a*less".repeat(100)).map(flag => flag.size).max() == "reversed_word ".size + 60
+}
+
 table Word | text: Str | risk: Str? {
   plain    | "bans"    | none
   similar  | "notes"   | none

@@ -1,0 +1,43 @@
+#!/usr/bin/env python3
+"""Runs the built program, $PROGRAM, on a season's worth of cards, and checks its whole report."""
+
+import os
+import random
+import subprocess
+import sys
+
+CARD_COUNT = int(sys.argv[1]) if len(sys.argv) > 1 else 2000
+COPY_EVERY = 50  # Each card with such a number has the same passage as the one before it.
+
+rng = random.Random(1)
+vocabulary = ["".join(rng.choices("bcdfgkpqxz", k=6)) for _ in range(5000)]
+page = ["<style>.c1{background-color:#ffff00}.c2{font-weight:700}</style><h1>Speaker: Ana</h1>"]
+script = ["READING SCRIPT\n\n== Ana ==\n"]
+word_count = negation_count = 0
+
+for number in range(1, CARD_COUNT + 1):
+    if number % COPY_EVERY != 0:
+        sentences = [rng.choices(vocabulary, k=20) for _ in range(25)]
+
+    page.append("<h4>Same claim</h4><p>Li 19, a chemist<p>")
+    spoken = []
+    for words in sentences:
+        skips_negation = rng.random() < 0.02
+        page.append(f"Then <span class=c1>{' '.join(words[:3])} <span class=c2>{words[3]}</span></span> ")
+        page.append(f"{' '.join(words[4:])}{' not' if skips_negation else ''}. ")
+        spoken += words[:4]
+        negation_count += skips_negation
+
+    script.append(f"\n{number}. Same claim\n   Li 19, a chemist\n   > {' '.join(spoken)}\n")
+    word_count += 4 + len(spoken)
+
+with open("season.html", "w") as file:
+    file.write("".join(page))
+
+report = subprocess.run([os.environ["PROGRAM"], "season.html"], capture_output=True, text=True, check=True).stdout
+assert report.startswith("".join(script) + "\nTIMING\n")
+
+timing = report.split("\nTIMING\n")[1].splitlines()[2].split()
+assert timing[:3] == ["Ana", str(CARD_COUNT), str(word_count)], timing
+assert report.count('Skips the negation "not"') == negation_count
+assert report.count("- Shares ") == CARD_COUNT // COPY_EVERY

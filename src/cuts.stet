@@ -22,6 +22,12 @@ pub data Finding { sentence: List<Glyph>, flags: List<Flag> }
 // Gives each character one byte, so that a sentence can be compared with the listed words. A letter
 // that isn't ASCII becomes an underscore.
 fn fold(char: Char) -> u8 {
+  // Case and the style of an apostrophe don't matter, and only a letter can join two words.
+  claim if char is 'a'..='z' { result == Int(char) }
+  claim if char is 'A'..='Z' { result == Int(char) + 32 }
+  claim if char is '\'' | '’' { result == '\'' }
+  claim if is_folded_letter(result) { char is 'a'..='z' | 'A'..='Z' or unicode.is_letter(char) }
+
   if char is '\'' | '’' | '‘' | 'ʼ' | '`' | '´' | '′' { return '\'' }
   if char is 'a'..='z' | 'A'..='Z' { return u8(Int(char)).lower_ascii() }
   if unicode.is_letter(char) { '_' } else if char == '-' { '-' } else { ' ' }
@@ -36,8 +42,30 @@ fn is_word_at(folded: [u8], at: Size, word: Str) -> Bool {
     and (word == contraction or not is_letter_at(folded, at - 1))
 }
 
+// The listed word stands at this position, with no letter joined to it, and isn't read in full.
+spec fn skips(sentence: [Glyph], at: Int, word: [u8]) -> Bool {
+  end = at + word.size
+  0 <= at < end <= sentence.size
+    and (every k in 0..word.size { fold(sentence[at + k].char) == word[k] })
+    and (at == 0 or word == "n't".bytes or not is_folded_letter(fold(sentence[at - 1].char)))
+    and (end == sentence.size or not is_folded_letter(fold(sentence[end].char)))
+    and (any k in at..end { not sentence[k].is_highlighted })
+}
+
+spec fn is_folded_letter(byte: u8) -> Bool { 'a' <= byte <= 'z' or byte == '_' }
+
 // Returns where listed words begin, if any part of them is skipped, as in "can[not]".
 fn skipped_words(sentence: [Glyph], listed: [Text]) -> List<Size> {
+  claim every at in 0..sentence.size {
+    every word in listed {
+      if skips(sentence, at, word) { result.has(at) }
+    }
+  }
+
+  claim every at in result {
+    any word in listed { skips(sentence, at, word) }
+  }
+
   folded = sentence.map(glyph => fold(glyph.char))
   var found = List<Size>()
   for at in 0..sentence.size {
@@ -135,6 +163,8 @@ fn find_passed_over(all_sentences: [List<Glyph>]) -> List<Bool> {
 }
 
 fn sentence_flags(sentence: [Glyph], is_passed_over: Bool) -> List<Flag> {
+  claim if has_spoken(sentence) { flags_negations(result, sentence) }
+
   if has_spoken(sentence) { return spoken_sentence_flags(sentence) }
   if is_passed_over {
     flags_of(:passed_negation, skipped_words(sentence, negations))
@@ -143,11 +173,36 @@ fn sentence_flags(sentence: [Glyph], is_passed_over: Bool) -> List<Flag> {
   }
 }
 
+// Each negation that the sentence skips has a flag.
+spec fn flags_negations(flags: [Flag], sentence: [Glyph]) -> Bool {
+  every at in 0..sentence.size {
+    every word in negations {
+      if skips(sentence, at, word) { flags.has(Flag { risk: :negation, at }) }
+    }
+  }
+}
+
+// If any of the sentence is read, either it skips no negation, or a finding flags them all.
+spec fn is_covered(findings: [Finding], sentence: [Glyph]) -> Bool {
+  if any glyph in sentence { glyph.is_highlighted and not glyph.char.is_space() } {
+    flags_negations([], sentence) or any finding in findings {
+      finding.sentence == sentence and flags_negations(finding.flags, sentence)
+    }
+  } else {
+    true
+  }
+}
+
 pub fn check(passage: [Glyph]) -> List<Finding> {
+  // A listed negation that's skipped in a sentence that's read from is always flagged.
+  claim every sentence in sentences.split(passage) { is_covered(result, sentence) }
+
   all_sentences = sentences.split(passage)
   is_passed = find_passed_over(all_sentences)
   var findings = List<Finding>()
   for index, sentence in all_sentences {
+    invariant every done in all_sentences[..index] { is_covered(findings, done) }
+
     flags = sentence_flags(sentence, is_passed[index])
     if not flags.is_empty() { findings.push(Finding { sentence, flags }) }
   }

@@ -38,6 +38,12 @@ test "every listed negation is flagged when it's skipped, and not when it's read
   }
 }
 
+test "the common negations are listed" {
+  expect ["not", "no", "never", "nor", "neither", "none", "cannot", "n't"].all(
+    word => negations.has(word)
+  )
+}
+
 test "words that only look listed aren't flagged" {
   expect flagged("*It* is another notable knot in Noël’s canton, in May 2019, that *works*") == []
 }

@@ -19,11 +19,22 @@ pub fn full_text(glyphs: [Glyph]) -> Text {
   text
 }
 
+pub spec fn highlighted_codes(glyphs: [Glyph]) -> [Int] {
+  glyphs
+    .filter(glyph => glyph.is_highlighted and not glyph.char.is_space())
+    .map(glyph => Int(glyph.char))
+}
+
 // Returns the highlighted text, on one line. Skipped letters close up, so "do[es]n't" is read as
 // "don't", and any other gap becomes one space.
 pub fn spoken_text(glyphs: [Glyph]) -> Text {
+  // Spaces aside, it has every highlighted character, in order, and no other.
+  claim utf8_chars(result).filter(code => code != ' ') == highlighted_codes(glyphs)
+
   var text = "", needs_space = false
-  for glyph in glyphs {
+  for at, glyph in glyphs {
+    invariant utf8_chars(text).filter(code => code != ' ') == highlighted_codes(glyphs[..at])
+
     if glyph.is_spoken() {
       if needs_space and not text.is_empty() { text.push(' ') }
       text.push_char(glyph.char)

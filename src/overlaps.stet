@@ -15,14 +15,49 @@ data Repeat { earlier: Place, later: Place, size: Size }
 // words, and a word is counted once, for the first card that has it or reads it.
 pub data Overlap { shared: Map<Size, Int> = Map(), reread: Map<Size, Int> = Map() }
 
+// The run is at this place, and is ten words long or else the whole passage.
+spec fn has_run(passages: [List<Text>], place: Place, run: [Text]) -> Bool {
+  place.card < passages.size
+    and place.word + run.size <= passages[place.card].size
+    and passages[place.card][place.word..place.word + run.size] == run
+    and (run.size == 10 or 0 < run.size == passages[place.card].size)
+}
+
+spec fn is_real(passages: [List<Text>], repeat: Repeat) -> Bool {
+  repeat.earlier.card < repeat.later.card < passages.size
+    and repeat.later.word + repeat.size <= passages[repeat.later.card].size
+    and has_run(
+      passages,
+      repeat.later,
+      passages[repeat.later.card][repeat.later.word..repeat.later.word + repeat.size],
+    )
+    and has_run(
+      passages,
+      repeat.earlier,
+      passages[repeat.later.card][repeat.later.word..repeat.later.word + repeat.size],
+    )
+}
+
 // A passage that's too short for a full run only matches as a whole.
 fn find_repeats(passages: [List<Text>]) -> List<Repeat> {
+  // Two cards are only linked by text that's in both passages: ten words, or the whole of each.
+  claim every repeat in result { is_real(passages, repeat) }
+
   var first_seen = Map<[Text], Place>(), repeats = List<Repeat>()
   for card, words in passages {
+    invariant every run, place in first_seen { place.card < card and has_run(passages, place, run) }
+    invariant every repeat in repeats { is_real(passages, repeat) }
+
     if words.is_empty() { continue }
 
     size = min(words.size, min_shared_words)
     for word in 0..words.size - size + 1 {
+      invariant every run, place in first_seen {
+        place.card <= card and has_run(passages, place, run)
+      }
+
+      invariant every repeat in repeats { is_real(passages, repeat) }
+
       later = Place { card, word }
       earlier = first_seen.get_or_insert(words[word..word + size], later)
       if earlier.card != card { repeats.push(Repeat { earlier, later, size }) }

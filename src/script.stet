@@ -7,22 +7,30 @@ pub fn card_title(index: Size, card: Card) -> Text {
   "{index + 1}. {card.claim_text else "(no claim)"}"
 }
 
-fn card_script(index: Size, card: Card) -> Text {
-  var text = "\n{card_title(index, card)}\n"
+fn card_script(all_cards: [Card], index: Size) -> Text {
+  require index < all_cards.size
+
+  card = all_cards[index]
+  var text = ""
+  if index == 0 or card.speaker != all_cards[index - 1].speaker {
+    text.add("\n== {card.speaker} ==\n")
+  }
+
+  text.add("\n{card_title(index, card)}\n")
   if card.citation is some(citation) { text.add("   {citation}\n") }
   if has_spoken(card.passage) { text.add("   > {spoken_text(card.passage)}\n") }
   text
 }
 
-pub fn write(cards: [Card]) -> Text {
-  var text = "READING SCRIPT\n"
-  for index, card in cards {
-    if index == 0 or card.speaker != cards[index - 1].speaker {
-      text.add("\n== {card.speaker} ==\n")
-    }
-
-    text.add(card_script(index, card))
+pub fn write(all_cards: [Card]) -> Text {
+  // Every card has one entry, in order, whatever it has in common with the others.
+  claim if every index in 0..all_cards.size { card_script(all_cards, index) returns _ } {
+    result.bytes
+      == "READING SCRIPT\n".bytes
+        + range_list(0, all_cards.size).flat_map(index => card_script(all_cards, index).bytes)
   }
 
+  var text = "READING SCRIPT\n"
+  for index in 0..all_cards.size { text.add(card_script(all_cards, index)) }
   text
 }

@@ -50,8 +50,14 @@ fn starts_sentence(rest: [Glyph]) -> Bool {
 // The end of a paragraph isn't enough to end a sentence, since text that's pasted from a PDF has
 // one on every line, and a list may finish the sentence that introduces it.
 pub fn split(passage: [Glyph]) -> List<List<Glyph>> {
+  // Every character is in exactly one sentence.
+  claim result.flat_map(sentence => sentence) == passage
+
   var sentences = List<List<Glyph>>(), start = 0, word_start = 0, open_brackets = 0
   for at, glyph in passage {
+    invariant start <= word_start <= at
+      and sentences.flat_map(sentence => sentence) == passage[..start]
+
     if glyph.char is '(' | '[' { open_brackets += 1 }
     if glyph.char is ')' | ']' and open_brackets > 0 { open_brackets -= 1 }
     if glyph.char == '\n' { open_brackets = 0 }

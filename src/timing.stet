@@ -43,9 +43,30 @@ fn seconds_to_read(words: Int, pace: Pace) -> Int {
 
 // Speakers come in the order in which they first read.
 pub fn time_speakers(all_cards: [Card], paces: Paces) -> List<SpeakerTime> {
+  // Every card's speaker has a time, which is enough for the words of all of that speaker's cards.
+  claim every card in all_cards {
+    any time in result { is_same_speaker(card.speaker, time.speaker) }
+  }
+
+  claim every time in result {
+    time.word_count == all_cards
+      .filter(card => is_same_speaker(card.speaker, time.speaker))
+      .sum(card => word_count(card))
+  }
+
+  claim every time in result { time.seconds * time.pace >= time.word_count * 60 }
+
+  // No speaker is listed twice.
+  claim every i in 0..result.size {
+    every j in 0..i { not is_same_speaker(result[i].speaker, result[j].speaker) }
+  }
+
   var times = List<SpeakerTime>()
-  for _, own in all_cards.group_by(card => unicode.name_key(card.speaker)) {
-    speaker = own[0].speaker
+  for first in all_cards {
+    speaker = first.speaker
+    if times.any(time => is_same_speaker(speaker, time.speaker)) { continue }
+
+    own = all_cards.filter(card => is_same_speaker(card.speaker, speaker))
     words = own.sum(card => word_count(card))
     pace = paces.of_speaker(speaker)
     seconds = seconds_to_read(words, pace)

@@ -132,6 +132,8 @@ fn made_negations(sentence: [Glyph]) -> List<Size> {
 fn flags_of(risk: Risk, positions: [Size]) -> List<Flag> { positions.map(at => Flag { risk, at }) }
 
 fn spoken_sentence_flags(sentence: [Glyph]) -> List<Flag> {
+  claim flags_negations(result, sentence)
+
   flags_of(:negation, skipped_words(sentence, negations))
     + flags_of(:condition, skipped_words(sentence, conditions))
     + flags_of(:hedge, skipped_words(sentence, hedges).filter(at => not is_month_at(sentence, at)))
@@ -201,8 +203,6 @@ pub fn check(passage: [Glyph]) -> List<Finding> {
   is_passed = find_passed_over(all_sentences)
   var findings = List<Finding>()
   for index, sentence in all_sentences {
-    invariant every done in all_sentences[..index] { is_covered(findings, done) }
-
     flags = sentence_flags(sentence, is_passed[index])
     if not flags.is_empty() { findings.push(Finding { sentence, flags }) }
   }

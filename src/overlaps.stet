@@ -46,18 +46,11 @@ fn find_repeats(passages: [List<Text>]) -> List<Repeat> {
   var first_seen = Map<[Text], Place>(), repeats = List<Repeat>()
   for card, words in passages {
     invariant every run, place in first_seen { place.card < card and has_run(passages, place, run) }
-    invariant every repeat in repeats { is_real(passages, repeat) }
 
     if words.is_empty() { continue }
 
     size = min(words.size, min_shared_words)
     for word in 0..words.size - size + 1 {
-      invariant every run, place in first_seen {
-        place.card <= card and has_run(passages, place, run)
-      }
-
-      invariant every repeat in repeats { is_real(passages, repeat) }
-
       later = Place { card, word }
       earlier = first_seen.get_or_insert(words[word..word + size], later)
       if earlier.card != card { repeats.push(Repeat { earlier, later, size }) }

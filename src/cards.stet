@@ -10,7 +10,7 @@ pub data Card {
   file: Text = "",
   speaker: Text = "",
   claim_text: Text? = none,
-  citation: Text? = none,
+  citation: List<Glyph> = [],
   passage: List<Glyph> = [],  // There's a '\n' between its paragraphs.
 }
 
@@ -36,8 +36,8 @@ fn is_author_and_date(text: Str) -> Bool {
   })
 }
 
-// Taking a passage for a citation would hide its cuts from the review, so any highlighting in a
-// citation has to look like an author and a date.
+// A card may lack its citation, so a first paragraph is part of the passage if it has highlighting
+// that doesn't look like an author and a date.
 fn could_be_citation(text: [Glyph]) -> Bool {
   not has_spoken(text) or is_author_and_date(spoken_text(text))
 }
@@ -58,10 +58,8 @@ fn make_card(file: Str, speaker: Str, claim_text: Text?, body: [Paragraph]) -> C
   }
 
   size = if body.first() is some(first) { citation_size(first.glyphs) } else { 0 }
-  if size == 0 { return Card { file, speaker, claim_text, passage: text } }
-
-  passage = if size == text.size { text[..0] } else { text[size + 1..] }
-  Card { file, speaker, claim_text, citation: full_text(text[..size]), passage }
+  passage = if 0 < size < text.size { text[size + 1..] } else { text[size..] }  // Drops the '\n'.
+  Card { file, speaker, claim_text, citation: text[..size], passage }
 }
 
 // A heading, and the paragraphs that come before the next one.

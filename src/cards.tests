@@ -12,7 +12,7 @@ fn cards_in(lines: [Str]) -> List<Card> {
 }
 
 fn card(claim_text: Text?, citation: Text?, passage: Str) -> Card {
-  Card { claim_text, citation, passage: starred(passage) }
+  Card { claim_text, citation: starred(citation else ""), passage: starred(passage) }
 }
 
 test "a card runs from its claim to the next heading" {
@@ -37,7 +37,7 @@ test "highlighted text with no claim is kept" {
 
 test "a citation's author and date may be highlighted" {
   expect cards_in(["####A", "*Li et al. ’19*, a chemist", "*a*"])
-    == [card("A", "Li et al. ’19, a chemist", "*a*")]
+    == [card("A", "*Li et al. ’19*, a chemist", "*a*")]
 }
 
 test "a highlighted passage isn't taken for a citation" {
@@ -47,7 +47,7 @@ test "a highlighted passage isn't taken for a citation" {
 
 test "a line break may end a citation, or be inside it" {
   expect cards_in(["####A", "Li 19\nnot\n*a*"]) == [card("A", "Li 19", "not\n*a*")]
-  expect cards_in(["####A", "Li 19\nNature", "*a*"]) == [card("A", "Li 19 Nature", "*a*")]
+  expect cards_in(["####A", "Li 19\nNature", "*a*"]) == [card("A", "Li 19\nNature", "*a*")]
 }
 
 fn speakers_in(lines: [Str]) -> List<Text> { cards_in(lines).map(each_card => each_card.speaker) }

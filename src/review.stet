@@ -25,12 +25,18 @@ fn finding_lines(finding: Finding) -> List<Text> {
   lines
 }
 
+// What was taken for a citation may really be the start of the passage, so its cuts are checked
+// too.
+fn cut_lines(card: Card) -> List<Text> {
+  (cuts.check(card.citation) + cuts.check(card.passage)).flat_map(finding => finding_lines(finding))
+}
+
 // These are also how a card that was split up wrongly comes to the coach's notice.
 fn layout_lines(card: Card) -> List<Text> {
   var lines = List<Text>()
   if card.claim_text is none { lines.push("- It has no claim.") }
-  if card.citation is some(citation) {
-    if not has_digit(citation) { lines.push("- Its citation has no date.") }
+  if not card.citation.is_empty() {
+    if not has_digit(full_text(card.citation)) { lines.push("- Its citation has no date.") }
     if card.passage.is_empty() { lines.push("- It has no passage.") }
   } else if not card.passage.is_empty() {
     lines.push("- It has no citation.")
@@ -63,9 +69,7 @@ pub fn write(all_cards: [Card]) -> Text {
   all_overlaps = overlaps.find(all_cards.map(card => card.passage[..]))
   var entries = "", count = 0
   for index, card in all_cards {
-    lines = cuts.check(card.passage).flat_map(each => finding_lines(each))
-      + overlap_lines(all_overlaps[index], all_cards)
-      + layout_lines(card)
+    lines = cut_lines(card) + overlap_lines(all_overlaps[index], all_cards) + layout_lines(card)
     if lines.is_empty() { continue }
 
     count += 1

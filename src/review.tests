@@ -1,14 +1,18 @@
 import ./notation { starred }
 
-const whole = Card { claim_text: "Bans work", citation: "Li 19", passage: starred("*They do*") }
+const whole = Card {
+  claim_text: "Bans work",
+  citation: starred("Li 19"),
+  passage: starred("*They do*"),
+}
 
 expect write([whole]) == "CARDS TO REVIEW: 0 of 1\n"
 
 test "a card with a missing part is listed, but a debater's own argument isn't" {
   expect layout_lines(Card { claim_text: "Bans work" }) == []
   expect layout_lines(Card { ..whole, claim_text: none }) == ["- It has no claim."]
-  expect layout_lines(Card { ..whole, citation: none }) == ["- It has no citation."]
-  expect layout_lines(Card { ..whole, citation: "Li" }) == ["- Its citation has no date."]
+  expect layout_lines(Card { ..whole, citation: [] }) == ["- It has no citation."]
+  expect layout_lines(Card { ..whole, citation: starred("Li") }) == ["- Its citation has no date."]
   expect layout_lines(Card { ..whole, passage: [] }) == ["- It has no passage."]
   expect layout_lines(Card { ..whole, passage: starred("They do") })
     == ["- Nothing in its passage is highlighted."]
@@ -26,7 +30,7 @@ test "cards are linked by their passages, and never by their claims or citations
     file: "b.html",
     speaker: "b.html",
     claim_text: "Other",
-    citation: "Roy 21",
+    citation: starred("Roy 21"),
     passage: starred("They *do*"),
   }
 
@@ -38,4 +42,9 @@ test "cards are linked by their passages, and never by their claims or citations
        - Reads 1 word that card 1 has already read.
 
     """
+}
+
+test "a negation is flagged even in a passage that looks like a citation" {
+  card = Card { ..whole, citation: starred("*China* will not act by *2030*.") }
+  expect write([card]).contains("Skips the negation \"not\".")
 }

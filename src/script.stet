@@ -1,6 +1,6 @@
 // Writes the reading script.
 import ./cards { Card }
-import ./glyphs { has_spoken, spoken_text }
+import ./glyphs { full_text, has_spoken, spoken_text }
 
 // Cards are numbered from 1, through all of the files.
 pub fn card_title(index: Size, card: Card) -> Text {
@@ -17,7 +17,7 @@ fn card_script(all_cards: [Card], index: Size) -> Text {
   }
 
   text.add("\n{card_title(index, card)}\n")
-  if card.citation is some(citation) { text.add("   {citation}\n") }
+  if not card.citation.is_empty() { text.add("   {full_text(card.citation)}\n") }
   if has_spoken(card.passage) { text.add("   > {spoken_text(card.passage)}\n") }
   text
 }

@@ -1,7 +1,7 @@
 // Works out how long each speaker needs.
 import unicode
 import ./cards { Card, has_digit }
-import ./glyphs { spoken_text }
+import ./glyphs { full_text, spoken_text }
 
 // Words per minute.
 pub type Pace = Int where it >= 1, "has to be at least 1"
@@ -30,7 +30,7 @@ fn citation_word_count(citation: Str) -> Int {
 
 fn word_count(card: Card) -> Int {
   spoken_words(card.claim_text else "").size
-    + citation_word_count(card.citation else "")
+    + citation_word_count(full_text(card.citation))
     + spoken_words(spoken_text(card.passage)).size
 }
 

@@ -7,7 +7,11 @@ expect citation_word_count("Mei Li, no date") == 4
 
 test "a card's words are its claim, its author and date, and what's highlighted" {
   passage = starred("*It will* not *cut* any *smog*.")
-  expect word_count(Card { claim_text: "Bans work", citation: "Li 19, a chemist", passage }) == 8
+  expect word_count(Card {
+    claim_text: "Bans work",
+    citation: starred("Li 19, a chemist"),
+    passage,
+  }) == 8
 }
 
 expect seconds_to_read(200, 200) == 60 and seconds_to_read(201, 200) == 61

@@ -25,11 +25,13 @@ type Files = List<cli.File> where it.size > 0
 type Part = script | timing | review
 
 Options is cli.Cli {
-  files as "FILE", wpm as "--wpm N", pace as "--pace SPEAKER=N", only as "--only"
+  files as "FILE", wpm as "--wpm N", pace as "--pace SPEAKER=N", only as "--only PART"
 }
 
 // Each case holds the message for the user.
 type Failure = bad_input(Text) | write_failed(Text)
+
+fn print_message(message: Str) { Log.line("cardcheck: {system.unquoted_line(message)}") }
 
 fn read_cards(file: cli.File) -> List<Card> {
   name = printf.replace_control_chars(file.text())
@@ -39,6 +41,10 @@ fn read_cards(file: cli.File) -> List<Card> {
       Unreadable(problem) => "{name}: {problem.reason}"
       glue.LibraryError(problem) => "{name}: its HTML can't be parsed ({problem.message})"
     })
+  }
+
+  for style in parsed.unsupported_styles {
+    print_message("{name}: highlighting may be wrong, since this CSS isn't applied: {style}")
   }
 
   found = cards.find_cards(name, parsed.paragraphs)
@@ -77,7 +83,8 @@ fn run(options: Options) {
 }
 
 fn report_error(exit_code: u8, message: Str) -> u8 {
-  io.report(exit_code, "cardcheck: {system.unquoted_line(message)}")
+  print_message(message)
+  exit_code
 }
 
 fn main() -> u8 {

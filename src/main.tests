@@ -22,6 +22,7 @@ fn with_tool(scene: fn()) {
     files: [
       ("a.html", first_file),
       ("b.html", second_file),
+      ("linked.html", "<link rel=stylesheet href=a.css><h4>A</h4>"),
       ("notes.html", "<p>Bring snacks</p>"),
       ("case.docx", "PK\x03\x04\0\0"),
     ],
@@ -113,6 +114,15 @@ test "if any file can't be read, there's no report" with scenarios {
     expect run_command("a.html case.docx")
       == refusal("case.docx: it isn't HTML, so export it as a web page first")
     expect run_command("").exit_code == 2
+  })
+}
+
+test "CSS that isn't applied gets a warning" with scenarios {
+  with_tool(() => {
+    outcome = run_command("linked.html")
+    expect outcome.exit_code == 0 and outcome.stdout.contains("1. A")
+    expect outcome.stderr
+      == "cardcheck: linked.html: highlighting may be wrong, since this CSS isn't applied: linked style sheet a.css\n"
   })
 }
 

@@ -12,3 +12,19 @@
 3. Two cards are never treated as one because they share a claim. Only shared passage text links them.
 4. Every card is timed once, for the speaker who reads it, and a time is never rounded down.
 5. If a file can't be read, I'm told, and I get no report that looks complete.
+
+## Other rules
+- A transparent background lets the highlight around it show through, as in a browser. "Nearly white" means that red, green and blue are all at least E8.
+- A paragraph's own background is a highlight. That of the page, a `div`, a list or a table isn't.
+- Text that's hidden (`hidden`, `display: none`) or deleted (`<del>`) counts as unhighlighted. Underlining and bold mean nothing.
+- CSS selectors may use names, classes, ids and ancestors. A background under any other selector or in an at-rule, a computed color and a linked style sheet aren't applied, and get a warning on standard error.
+- A file is read by its byte order mark, or else as UTF-8 if it's valid, or else in its declared encoding, or else as Windows-1252. One that's damaged, isn't HTML or has no cards is refused.
+- In the script, skipped letters inside a word close up, and any other gap is one space. Control characters and invisible ones are dropped.
+- A claim with nothing under it is the debater's own argument. It's read and timed, and isn't flagged.
+- Highlighted text with no claim above it makes a card, shown as "(no claim)". Highlighting in a heading is ignored.
+- A card's first paragraph is passage, and not citation, if it has highlighting other than names and a date. If only its later lines do, its first line is the citation. A highlighted citation is checked for cuts too.
+- A citation's date is its first word with a digit. With none, the whole citation is timed.
+- A speaker reads until another is named or the file ends. Speakers with the same name, in any case and any file, are timed together. `--pace` for a name that never speaks is refused.
+- A sentence ends at `.`, `!` or `?` before a capital, outside brackets. It goes on past a possible abbreviation (including any capitalized word of up to four letters), an ellipsis, and the end of a paragraph that has no such stop.
+- "May" with a capital is taken for the month, and isn't a hedge.
+- Overlaps ignore case and punctuation, and are reported on the later card. Each word is counted against the first card that has it, or reads it.

@@ -14,6 +14,10 @@ test "a card's words are its claim, its author and date, and what's highlighted"
   }) == 8
 }
 
+test "what's highlighted after a citation's date is timed" {
+  expect word_count(Card { citation: starred("*Li 24* (Mei Li, *Yale*)") }) == 3
+}
+
 expect seconds_to_read(200, 200) == 60 and seconds_to_read(201, 200) == 61
 expect seconds_to_read(0, 1) == 0 and seconds_to_read(1, Int.max_value()) == 1
 expect clock_text(5) == "0:05" and clock_text(3_661) == "61:01"

@@ -1,3 +1,4 @@
+import ./glyphs { Glyph }
 import ./notation { starred }
 
 expect spoken_words("Costs—all $5 of them — aren't well-known.").size == 7
@@ -16,6 +17,43 @@ test "a card's words are its claim, its author and date, and what's highlighted"
 
 test "what's highlighted after a citation's date is timed" {
   expect word_count(Card { citation: starred("*Li 24* (Mei Li, *Yale*)") }) == 3
+}
+
+table Piece | text: Str    | is_word: Bool {
+  author    | "Éire"       | true
+  compound  | "well-known" | true
+  year      | "’19,"       | true
+  symbol    | "&"          | false
+}
+
+table Gap | text: Str {
+  space   | " "
+  line    | "\n"
+  dash    | "—"
+}
+
+// Each piece is highlighted or not, and has a gap after it.
+type Written = List<(Piece, Bool, Gap)>
+
+fn glyphs_of(written: Written) -> List<Glyph> {
+  written.flat_map(((piece, is_highlighted, gap)) => {
+    star = if is_highlighted { "*" } else { "" }
+    starred("{star}{piece.text}{star}{gap.text}")
+  })
+}
+
+test "each highlighted word is timed once, and so is the rest of a citation up to its date" (
+  citation: Written,
+  passage: Written,
+) {
+  var expected = 0, is_past_date = false
+  for (piece, is_highlighted, _) in citation {
+    if piece.is_word and (is_highlighted or not is_past_date) { expected += 1 }
+    if piece == :year { is_past_date = true }
+  }
+
+  expected += passage.count(((piece, is_highlighted, _)) => piece.is_word and is_highlighted)
+  expect word_count(Card { citation: glyphs_of(citation), passage: glyphs_of(passage) }) == expected
 }
 
 expect seconds_to_read(200, 200) == 60 and seconds_to_read(201, 200) == 61

@@ -10,7 +10,7 @@
 1. The script has exactly the words that I highlighted, in order, under their own claim and citation.
 2. If I skip a listed negation in a sentence that I read from, the card is flagged.
 3. Two cards are never treated as one because they share a claim. Only shared passage text links them.
-4. Every card is timed once, for the speaker who reads it, and a time is never rounded down.
+4. Every card is timed once, for the speaker who reads it, and a time is never rounded down. Each highlighted word under a claim is timed exactly once, whether it's in the citation or the passage.
 5. If a file can't be read, I'm told, and I get no report that looks complete.
 
 ## Other rules

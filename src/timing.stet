@@ -1,7 +1,7 @@
 // Works out how long each speaker needs.
 import unicode
-import ./cards { Card, has_digit }
-import ./glyphs { full_text, spoken_text }
+import ./cards { Card }
+import ./glyphs { Glyph, full_text, spoken_text }
 
 // Words per minute.
 pub type Pace = Int where it >= 1, "has to be at least 1"
@@ -16,21 +16,30 @@ fn Paces.of_speaker(self, speaker: Str) -> Pace {
   @by_speaker.last_where(((name, _)) => is_same_speaker(name, speaker))?.1 else @usual
 }
 
+fn is_word_break(char: Char) -> Bool { char.is_space() or char == '—' }
+
 fn spoken_words(text: Str) -> List<Str> {
-  unicode.split_where(text, char => char.is_space() or char == '—').filter(part => {
+  unicode.split_where(text, char => is_word_break(char)).filter(part => {
     part.char_list().any(char => unicode.is_letter(char) or unicode.is_digit(char))
   })
 }
 
-// A debater reads a citation as far as its date, and leaves out the title and address after that.
-fn citation_word_count(citation: Str) -> Int {
-  words = spoken_words(citation)
-  if words.find_where(word => has_digit(word)) is some(date) { date + 1 } else { words.size }
+// Returns where the first word with a digit ends. With no such word, that's the citation's end.
+fn date_end(citation: [Glyph]) -> Size {
+  digit = citation.find_where(glyph => glyph.char.is_digit()) else return citation.size
+  size = citation[digit..].find_where(glyph => is_word_break(glyph.char)) else return citation.size
+  digit + size
+}
+
+// A debater reads a citation as far as its date, and after that only what's highlighted.
+fn citation_word_count(citation: [Glyph]) -> Int {
+  end = date_end(citation)
+  spoken_words(full_text(citation[..end])).size + spoken_words(spoken_text(citation[end..])).size
 }
 
 fn word_count(card: Card) -> Int {
   spoken_words(card.claim_text else "").size
-    + citation_word_count(full_text(card.citation))
+    + citation_word_count(card.citation)
     + spoken_words(spoken_text(card.passage)).size
 }
 

@@ -1,10 +1,10 @@
-import ./glyphs { Glyph }
 import ./notation { starred }
 
 expect spoken_words("Costs—all $5 of them — aren't well-known.").size == 7
 
-expect citation_word_count("Li ’19 (Mei Li, “Smog,” Nature, 4 May)") == 2
-expect citation_word_count("Mei Li, no date") == 4
+expect citation_word_count(starred("Li ’19 (Mei Li, “Smog,” Nature, 4 May)")) == 2
+expect citation_word_count(starred("Mei Li, no date")) == 4
+expect citation_word_count(starred("*Li* 20*19*b, *prof*essor at *U*C*LA*")) == 4
 
 test "a card's words are its claim, its author and date, and what's highlighted" {
   passage = starred("*It will* not *cut* any *smog*.")

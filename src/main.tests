@@ -1,5 +1,5 @@
 // These tests run the real main, with the real Python, on a simulated machine.
-import server/scenarios { CommandResult, run_command, start_command }
+import server/scenarios { CommandResult, run_command, start_command, write_file }
 
 const first_file = """
   <h1>Speaker: Ana</h1>
@@ -28,6 +28,14 @@ fn with_tool(scene: fn()) {
     ],
     scene,
   )
+}
+
+// Runs the tool on a file named case.html, and checks all that it prints.
+fn expect_report(arguments: Str, html: Str, expected: Str) {
+  with_tool(() => {
+    write_file("case.html", html)
+    expect run_command(arguments) == CommandResult { stdout: expected }
+  })
 }
 
 fn refusal(message: Str) -> CommandResult {
@@ -97,6 +105,29 @@ test "a skipped negation is shown beside its source" with scenarios {
   with_tool(() => {
     expect run_command("--only review a.html b.html") == CommandResult { stdout: expected }
   })
+}
+
+test "an issue number isn't a negation in a citation, but is in a passage" with scenarios {
+  html = """
+    <h4>Trade is good</h4>
+    <p><mark>Lee 21</mark> (Ann Lee, World Politics, Vol. 10, No. 3)</p>
+    <p>Some say that <mark>trade stops war</mark>.</p>
+    <h4>Trade is cheap</h4>
+    <p><mark>Roy 23</mark> (Sam Roy, Trade Review, no.4)</p>
+    <p><mark>China is</mark> no. <mark>1 in exports</mark>.</p>
+    """
+
+  expected = """
+    CARDS TO REVIEW: 1 of 2
+
+    2. Trade is cheap (case.html)
+       - Skips the negation "no".
+         Source: China is no. 1 in exports.
+         Read:   China is 1 in exports
+
+    """
+
+  expect_report("--only review case.html", html, expected)
 }
 
 test "the whole report is the script, the timing and the review" with scenarios {

@@ -48,3 +48,34 @@ test "a negation is flagged even in a passage that looks like a citation" {
   card = Card { ..whole, citation: starred("*China* will not act by *2030*.") }
   expect write([card]).contains("Skips the negation \"not\".")
 }
+
+table Phrase    | text: Str     | is_issue_number: Bool | is_flagged_in_passage: Bool {
+  volume        | "Vol. 10"     | false                 | false
+  issue         | "No. 3"       | true                  | true
+  lower_issue   | "no. 12"      | true                  | true
+  unspaced      | "(no.4)"      | true                  | true
+  capitals      | "NO. 3"       | false                 | true
+  no_period     | "No 3"        | false                 | true
+  no_digit      | "no. three"   | false                 | true
+  bare          | "no."         | false                 | true
+  other_word    | "not. 3"      | false                 | true
+  longer_word   | "Reno. 3"     | false                 | false
+  title         | "Why Not War" | false                 | true
+  hedge         | "it might"    | false                 | true
+  reversed_word | "un*safe*"    | false                 | true
+}
+
+fn flag_count(card: Card) -> Int { cut_lines(card).sum(line => line.count("Skips the")) }
+
+test "a citation has the flags of a passage, except for its issue numbers" (phrases: List<Phrase>) {
+  text = starred("*Li 19*" + phrases.map(phrase => ", {phrase.text}").join(""))
+  flagged = phrases.filter(phrase => phrase.is_flagged_in_passage)
+  expect flag_count(Card { ..whole, passage: text }) == flagged.size
+  expect flag_count(Card { ..whole, citation: text })
+    == flagged.count(phrase => not phrase.is_issue_number)
+}
+
+test "an issue number isn't a negation between two sentences of a citation" {
+  citation = starred("*Li 19*, a chemist. Nature, No. 3, online. At *Yale*")
+  expect cut_lines(Card { ..whole, citation }) == []
+}

@@ -22,7 +22,7 @@
 - In the script, skipped letters inside a word close up, and any other gap is one space. Control characters and invisible ones are dropped.
 - A claim with nothing under it is the debater's own argument. It's read and timed, and isn't flagged.
 - Highlighted text with no claim above it makes a card, shown as "(no claim)". Highlighting in a heading is ignored.
-- A card's first paragraph is passage, and not citation, if it has highlighting other than names and a date. If only its later lines do, its first line is the citation. A highlighted citation is checked for cuts too.
+- A card's first paragraph is passage, and not citation, if it has highlighting other than names and a date. If only its later lines do, its first line is the citation.
 - A citation's date is its first word with a digit. With none, the whole citation is timed.
 - A speaker reads until another is named or the file ends. Speakers with the same name, in any case and any file, are timed together. `--pace` for a name that never speaks is refused.
 - A sentence ends at `.`, `!` or `?` before a capital, outside brackets. It goes on past a possible abbreviation (including any capitalized word of up to four letters), an ellipsis, and the end of a paragraph that has no such stop.

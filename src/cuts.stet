@@ -210,6 +210,38 @@ pub fn check(passage: [Glyph]) -> List<Finding> {
   findings
 }
 
+// Says whether "No." or "no." stands here before a digit, as in "Vol. 10, No. 3".
+fn is_issue_number_at(text: [Glyph], at: Size) -> Bool {
+  require at <= text.size
+
+  match text[at..].first_items(5).map(glyph => glyph.char) {
+    ['N' | 'n', 'o', '.', '0'..='9', ..] => true
+    ['N' | 'n', 'o', '.', gap, '0'..='9'] => gap.is_space()
+    else => false
+  }
+}
+
+spec fn has_flag(findings: [Finding], sentence: [Glyph], flag: Flag) -> Bool {
+  any finding in findings { finding.sentence == sentence and finding.flags.has(flag) }
+}
+
+pub fn check_citation(citation: [Glyph]) -> List<Finding> {
+  // It has every flag that the same text would have as a passage, except those on issue numbers.
+  claim every finding in check(citation) {
+    every flag in finding.flags {
+      is_issue_number_at(finding.sentence, flag.at) or has_flag(result, finding.sentence, flag)
+    }
+  }
+
+  var findings = List<Finding>()
+  for finding in check(citation) {
+    flags = finding.flags.filter(flag => not is_issue_number_at(finding.sentence, flag.at))
+    if not flags.is_empty() { findings.push(Finding { ..finding, flags }) }
+  }
+
+  findings
+}
+
 // Text that has lost its spaces is one long word, which would otherwise be quoted for every flag.
 const max_quoted_reach = 30
 

@@ -28,7 +28,8 @@ fn finding_lines(finding: Finding) -> List<Text> {
 // What was taken for a citation may really be the start of the passage, so its cuts are checked
 // too.
 fn cut_lines(card: Card) -> List<Text> {
-  (cuts.check(card.citation) + cuts.check(card.passage)).flat_map(finding => finding_lines(finding))
+  findings = cuts.check_citation(card.citation) + cuts.check(card.passage)
+  findings.flat_map(finding => finding_lines(finding))
 }
 
 // These are also how a card that was split up wrongly comes to the coach's notice.

@@ -130,6 +130,21 @@ test "an issue number isn't a negation in a citation, but is in a passage" with 
   expect_report("--only review case.html", html, expected)
 }
 
+test "a negation is flagged in a sentence whose first line is taken for a citation" with scenarios {
+  html = "<h4>Prices rose</h4><p>In 2019 prices did not<br><mark>rise</mark>.</p>"
+  expected = """
+    CARDS TO REVIEW: 1 of 1
+
+    1. Prices rose (case.html)
+       - Skips the negation "not".
+         Source: In 2019 prices did not rise.
+         Read:   rise
+
+    """
+
+  expect_report("--only review case.html", html, expected)
+}
+
 test "the whole report is the script, the timing and the review" with scenarios {
   with_tool(() => {
     parts = ["script", "timing", "review"].map(part => run_command("--only {part} a.html").stdout)

@@ -1,3 +1,4 @@
+import ./document { Paragraph }
 import ./notation { starred }
 
 const whole = Card {
@@ -78,4 +79,39 @@ test "a citation has the flags of a passage, except for its issue numbers" (phra
 test "an issue number isn't a negation between two sentences of a citation" {
   citation = starred("*Li 19*, a chemist. Nature, No. 3, online. At *Yale*")
   expect cut_lines(Card { ..whole, citation }) == []
+}
+
+// Makes a card from its text as a file would, with a blank line between paragraphs.
+fn card_from(body: Str) -> Card {
+  heading = Paragraph { heading_level: 4, glyphs: starred("Claim") }
+  paragraphs =
+    body.split_text("\n\n").map(text => Paragraph { heading_level: none, glyphs: starred(text) })
+  cards.find_cards("", [heading] + paragraphs)[0]
+}
+
+table Word | text: Str {
+  plain    | "prices"
+  negation | "not"
+}
+
+table Gap   | text: Str {
+  space     | " "
+  line      | "\n"
+  paragraph | "\n\n"
+}
+
+fn marked(text: Str, is_highlighted: Bool) -> Text {
+  if is_highlighted { "*{text}*" } else { text }
+}
+
+test "wherever a sentence's lines break, each negation that it skips is flagged once" (
+  is_start_read: Bool,
+  words: List<(Gap, Word, Bool)>,
+) {
+  var body = marked("In 2019", is_start_read)
+  for (gap, word, is_read) in words { body.add(gap.text + marked(word.text, is_read)) }
+
+  is_read_from = is_start_read or words.any(((_, _, is_read)) => is_read)
+  skipped = words.count(((_, word, is_read)) => word == :negation and not is_read)
+  expect flag_count(card_from("{body}. *Wages rose*.")) == if is_read_from { skipped } else { 0 }
 }

@@ -26,5 +26,6 @@
 - A citation's date is its first word with a digit. With none, the whole citation is timed.
 - A speaker reads until another is named or the file ends. Speakers with the same name, in any case and any file, are timed together. `--pace` for a name that never speaks is refused.
 - A sentence ends at `.`, `!` or `?` before a capital, outside brackets. It goes on past a possible abbreviation (including any capitalized word of up to four letters), an ellipsis, and the end of a paragraph that has no such stop.
+- A sentence goes on from a citation into a passage that begins in lower case, since the citation may really be its first line.
 - "May" with a capital is taken for the month, and isn't a hedge.
 - Overlaps ignore case and punctuation, and are reported on the later card. Each word is counted against the first card that has it, or reads it.

@@ -50,6 +50,12 @@ fn citation_size(paragraph: [Glyph]) -> Size {
   if could_be_citation(paragraph[..line_end]) { line_end } else { 0 }
 }
 
+// Says whether the citation may really be the start of the passage, which goes on from it.
+pub fn Card.may_run_on(self) -> Bool {
+  first = @passage.first_where(glyph => glyph.is_in_word()) else return false
+  not @citation.is_empty() and unicode.is_lower(first.char)
+}
+
 fn make_card(file: Str, speaker: Str, claim_text: Text?, body: [Paragraph]) -> Card {
   var text = List<Glyph>()
   for paragraph in body {

@@ -17,7 +17,8 @@ pub type Risk =
 // `at` is a position in the sentence, inside the word that's at fault.
 pub data Flag { risk: Risk, at: Size }
 
-pub data Finding { sentence: List<Glyph>, flags: List<Flag> }
+// `start` is the sentence's position in the text that was checked.
+pub data Finding { start: Size, sentence: List<Glyph>, flags: List<Flag> }
 
 // Gives each character one byte, so that a sentence can be compared with the listed words. A letter
 // that isn't ASCII becomes an underscore.
@@ -201,24 +202,36 @@ pub fn check(passage: [Glyph]) -> List<Finding> {
 
   all_sentences = sentences.split(passage)
   is_passed = find_passed_over(all_sentences)
-  var findings = List<Finding>()
+  var findings = List<Finding>(), start = 0
   for index, sentence in all_sentences {
     flags = sentence_flags(sentence, is_passed[index])
-    if not flags.is_empty() { findings.push(Finding { sentence, flags }) }
+    if not flags.is_empty() { findings.push(Finding { start, sentence, flags }) }
+    start += sentence.size
   }
 
   findings
 }
 
 // Says whether "No." or "no." stands here before a digit, as in "Vol. 10, No. 3".
-fn is_issue_number_at(text: [Glyph], at: Size) -> Bool {
-  require at <= text.size
+fn is_issue_number_at(citation: [Glyph], at: Int) -> Bool {
+  if at >= citation.size { return false }
 
-  match text[at..].first_items(5).map(glyph => glyph.char) {
+  match citation[at..].first_items(5).map(glyph => glyph.char) {
     ['N' | 'n', 'o', '.', '0'..='9', ..] => true
     ['N' | 'n', 'o', '.', gap, '0'..='9'] => gap.is_space()
     else => false
   }
+}
+
+// Drops the flags at some positions in the text that was checked.
+fn without_flags(findings: [Finding], is_dropped_at: fn(Int) -> Bool) -> List<Finding> {
+  var kept = List<Finding>()
+  for finding in findings {
+    flags = finding.flags.filter(flag => not is_dropped_at(finding.start + flag.at))
+    if not flags.is_empty() { kept.push(Finding { ..finding, flags }) }
+  }
+
+  kept
 }
 
 spec fn has_flag(findings: [Finding], sentence: [Glyph], flag: Flag) -> Bool {
@@ -229,17 +242,28 @@ pub fn check_citation(citation: [Glyph]) -> List<Finding> {
   // It has every flag that the same text would have as a passage, except those on issue numbers.
   claim every finding in check(citation) {
     every flag in finding.flags {
-      is_issue_number_at(finding.sentence, flag.at) or has_flag(result, finding.sentence, flag)
+      is_issue_number_at(citation, finding.start + flag.at)
+        or has_flag(result, finding.sentence, flag)
     }
   }
 
-  var findings = List<Finding>()
-  for finding in check(citation) {
-    flags = finding.flags.filter(flag => not is_issue_number_at(finding.sentence, flag.at))
-    if not flags.is_empty() { findings.push(Finding { ..finding, flags }) }
-  }
+  without_flags(check(citation), at => is_issue_number_at(citation, at))
+}
 
-  findings
+fn flagged_positions(text: [Glyph]) -> Set<Int> {
+  Set.of(check(text).flat_map(finding => finding.flags.map(flag => finding.start + flag.at)))
+}
+
+// Finds the cuts that only show when a citation and its passage are taken as one text.
+pub fn check_across(citation: [Glyph], passage: [Glyph]) -> List<Finding> {
+  in_citation = flagged_positions(citation)
+  in_passage = flagged_positions(passage)
+  joined = citation + [Glyph { char: '\n', is_highlighted: false }] + passage
+  without_flags(check(joined), at => {
+    is_issue_number_at(citation, at)
+      or in_citation.has(at)
+      or in_passage.has(at - citation.size - 1)
+  })
 }
 
 // Text that has lost its spaces is one long word, which would otherwise be quoted for every flag.

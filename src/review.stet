@@ -28,7 +28,9 @@ fn finding_lines(finding: Finding) -> List<Text> {
 // What was taken for a citation may really be the start of the passage, so its cuts are checked
 // too.
 fn cut_lines(card: Card) -> List<Text> {
-  findings = cuts.check_citation(card.citation) + cuts.check(card.passage)
+  var findings = cuts.check_citation(card.citation)
+  if card.may_run_on() { findings += cuts.check_across(card.citation, card.passage) }
+  findings += cuts.check(card.passage)
   findings.flat_map(finding => finding_lines(finding))
 }
 

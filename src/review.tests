@@ -115,3 +115,15 @@ test "wherever a sentence's lines break, each negation that it skips is flagged 
   skipped = words.count(((_, word, is_read)) => word == :negation and not is_read)
   expect flag_count(card_from("{body}. *Wages rose*.")) == if is_read_from { skipped } else { 0 }
 }
+
+test "a citation's sentence doesn't go on into a passage that begins with a capital" {
+  body =
+    each("Li 19, Why Not War\n\n*Trade works*.", "*Li 19*, a chemist\n\nNot so. *Trade works*.")
+  expect cut_lines(card_from(body)) == []
+}
+
+test "an issue number has to be wholly in the citation, even where a sentence goes on from it" {
+  expect flag_count(card_from("Li 19, No. 3\n\n*trade works*.")) == 0
+  expect flag_count(card_from("*Li 19*\n\nwe are no. 1. *Trade works*.")) == 1
+  expect flag_count(card_from("*Li 19*, no.\n\n*3 bans work*.")) == 1
+}

@@ -107,6 +107,201 @@ test "a skipped negation is shown beside its source" with scenarios {
   })
 }
 
+test "a highlighted citation is printed as the citation" with scenarios {
+  html = """
+    <h4>Trade is good</h4>
+    <p><mark>Department of Energy 21</mark> (Annual Report)</p>
+    <p>Some say that <mark>trade stops war</mark>.</p>
+    """
+
+  expected = """
+    READING SCRIPT
+
+    == case.html ==
+
+    1. Trade is good
+       Department of Energy 21 (Annual Report)
+       > trade stops war
+
+    TIMING
+
+    Speaker    Cards  Words  Words/min  Time
+    case.html      1     10        200  0:03
+
+    CARDS TO REVIEW: 0 of 1
+
+    """
+
+  expect_report("case.html", html, expected)
+}
+
+test "any part of a citation may be highlighted, and is timed" with scenarios {
+  html = """
+    <h4>Trade is good</h4>
+    <p><mark>Smith 19</mark> (John Smith, <mark>professor of law</mark> at Yale)</p>
+    <p>Some say that <mark>trade stops war</mark>.</p>
+    <h4>Trade is cheap</h4>
+    <p><mark>Roy</mark> 23 (Sam Roy, economist)</p>
+    <p><mark>Prices fell</mark> last year.</p>
+    <h4>Trade is quick</h4>
+    <p><mark>Li 24</mark> (Mei Li, <mark>Yale</mark>)</p>
+    <p><mark>Ships are fast</mark> now.</p>
+    """
+
+  expected = """
+    READING SCRIPT
+
+    == case.html ==
+
+    1. Trade is good
+       Smith 19 (John Smith, professor of law at Yale)
+       > trade stops war
+
+    2. Trade is cheap
+       Roy 23 (Sam Roy, economist)
+       > Prices fell
+
+    3. Trade is quick
+       Li 24 (Mei Li, Yale)
+       > Ships are fast
+
+    TIMING
+
+    Speaker    Cards  Words  Words/min  Time
+    case.html      3     27        200  0:09
+
+    CARDS TO REVIEW: 0 of 3
+
+    """
+
+  expect_report("case.html", html, expected)
+}
+
+test "a line break ends a highlighted citation" with scenarios {
+  html = """
+    <h4>Trade is good</h4>
+    <p><mark>van der Berg 21</mark><br>Some say that <mark>trade stops war</mark>.</p>
+    <p>It <mark>also feeds people</mark>.</p>
+    """
+
+  expected = """
+    READING SCRIPT
+
+    == case.html ==
+
+    1. Trade is good
+       van der Berg 21
+       > trade stops war also feeds people
+
+    TIMING
+
+    Speaker    Cards  Words  Words/min  Time
+    case.html      1     13        200  0:04
+
+    CARDS TO REVIEW: 0 of 1
+
+    """
+
+  expect_report("case.html", html, expected)
+}
+
+test "a highlighted citation doesn't link two cards" with scenarios {
+  html = """
+    <h4>Trade is good</h4>
+    <p><mark>Center for American Progress 21</mark> (Annual Report on Trade and Security in the Pacific)</p>
+    <p>Some say that <mark>trade stops war</mark>.</p>
+    <h4>Trade is good</h4>
+    <p><mark>Center for American Progress 21</mark> (Annual Report on Trade and Security in the Pacific)</p>
+    <p><mark>Prices fell</mark> last year.</p>
+    """
+
+  expected = """
+    CARDS TO REVIEW: 0 of 2
+
+    """
+
+  expect_report("--only review case.html", html, expected)
+}
+
+test "a highlighted citation has a digit in its first ten words, and more after it" with scenarios {
+  html = """
+    <h4>Tenth word</h4>
+    <p><mark>Kim, a professor of law and politics at Yale, 2019</mark></p>
+    <p>Some say that <mark>trade stops war</mark>.</p>
+    <h4>Eleventh word</h4>
+    <p><mark>Prices fell</mark> in each of the ports that we studied 40 times.</p>
+    <p><mark>Wages rose</mark> too.</p>
+    <h4>Nothing follows</h4>
+    <p>Since 1945 <mark>ships have grown</mark>.</p>
+    """
+
+  expected = """
+    READING SCRIPT
+
+    == case.html ==
+
+    1. Tenth word
+       Kim, a professor of law and politics at Yale, 2019
+       > trade stops war
+
+    2. Eleventh word
+       > Prices fell Wages rose
+
+    3. Nothing follows
+       > ships have grown
+
+    TIMING
+
+    Speaker    Cards  Words  Words/min  Time
+    case.html      3     26        200  0:08
+
+    CARDS TO REVIEW: 2 of 3
+
+    2. Eleventh word (case.html)
+       - It has no citation.
+
+    3. Nothing follows (case.html)
+       - It has no citation.
+
+    """
+
+  expect_report("case.html", html, expected)
+}
+
+test "a passage's first line that's taken for a citation still has its cuts flagged"
+    with scenarios {
+  html = """
+    <h4>Prices rose</h4>
+    <p><mark>In 2019 prices did</mark> not <mark>rise</mark>.</p>
+    <p><mark>Wages rose</mark> too.</p>
+    """
+
+  expected = """
+    READING SCRIPT
+
+    == case.html ==
+
+    1. Prices rose
+       In 2019 prices did not rise.
+       > Wages rose
+
+    TIMING
+
+    Speaker    Cards  Words  Words/min  Time
+    case.html      1      9        200  0:03
+
+    CARDS TO REVIEW: 1 of 1
+
+    1. Prices rose (case.html)
+       - Skips the negation "not".
+         Source: In 2019 prices did not rise.
+         Read:   In 2019 prices did rise
+
+    """
+
+  expect_report("case.html", html, expected)
+}
+
 test "an issue number isn't a negation in a citation, but is in a passage" with scenarios {
   html = """
     <h4>Trade is good</h4>

@@ -50,6 +50,52 @@ test "a line break may end a citation, or be inside it" {
   expect cards_in(["####A", "Li 19\nNature", "*a*"]) == [card("A", "Li 19\nNature", "*a*")]
 }
 
+table Piece | text: Str {
+  author    | "Li"
+  lower     | "report"
+  year      | "’21"
+  symbol    | "&"  // It isn't a word.
+}
+
+type Sequel = nothing | next_line | next_paragraph
+type Padding = Int where 0 <= it <= 11  // It brings a date near the tenth word.
+
+test "a first line is the citation if it's unread, is names and a date, or has an early digit" (
+  padding: Padding,
+  pieces: List<(Piece, Bool)>,
+  sequel: Sequel,
+) {
+  written = List.filled(padding, (Piece.lower, false)) + pieces + [(Piece.author, false)]
+  line = written
+    .map(((piece, is_highlighted)) => if is_highlighted {
+      "*{piece.text}*"
+    } else {
+      "{piece.text}"
+    })
+    .join(" ")
+
+  highlighted = written.filter(each => each.1).map(each => each.0)
+  words = written.map(each => each.0).filter(piece => piece != :symbol)
+  is_citation = highlighted.is_empty()
+    or (highlighted.has(:year) and not highlighted.has(:lower))
+    or (words.first_items(10).has(:year) and sequel != :nothing)
+
+  rest = "*trade stops war*"
+  found = match sequel {
+    :nothing => cards_in(["####A", line])
+    :next_line => cards_in(["####A", "{line}\n{rest}"])
+    :next_paragraph => cards_in(["####A", line, rest])
+  }
+
+  parts: List<Text> = if sequel == :nothing { [line] } else { [line, rest] }
+  expect found
+    == if is_citation {
+      [card("A", line, parts[1..].join("\n"))]
+    } else {
+      [card("A", none, parts.join("\n"))]
+    }
+}
+
 fn speakers_in(lines: [Str]) -> List<Text> { cards_in(lines).map(each_card => each_card.speaker) }
 
 test "a speaker reads until the next one is named" {

@@ -12,6 +12,7 @@
 3. Two cards are never treated as one because they share a claim. Only shared passage text links them.
 4. Every card is timed once, for the speaker who reads it, and a time is never rounded down. Each highlighted word under a claim is timed exactly once, whether it's in the citation or the passage.
 5. If a file can't be read, I'm told, and I get no report that looks complete.
+6. A card's citation is printed as its citation, and none of it is among the passage's words or links two cards.
 
 ## Other rules
 - A transparent background lets the highlight around it show through, as in a browser. "Nearly white" means that red, green and blue are all at least E8.
@@ -22,10 +23,9 @@
 - In the script, skipped letters inside a word close up, and any other gap is one space. Control characters and invisible ones are dropped.
 - A claim with nothing under it is the debater's own argument. It's read and timed, and isn't flagged.
 - Highlighted text with no claim above it makes a card, shown as "(no claim)". Highlighting in a heading is ignored.
-- A card's first paragraph is passage, and not citation, if it has highlighting other than names and a date. If only its later lines do, its first line is the citation.
 - A citation's date is its first word with a digit. With none, the whole citation is timed.
 - A speaker reads until another is named or the file ends. Speakers with the same name, in any case and any file, are timed together. `--pace` for a name that never speaks is refused.
 - A sentence ends at `.`, `!` or `?` before a capital, outside brackets. It goes on past a possible abbreviation (including any capitalized word of up to four letters), an ellipsis, and the end of a paragraph that has no such stop.
-- A sentence goes on from a citation into a passage that begins in lower case, since the citation may really be its first line.
+- A sentence can go on from a citation into its passage, since the citation may really be the passage's first line. It does if the passage begins in lower case. From a line that's only a citation because of an early digit, it always can, unless the line ends with a bracket, or with a name and a date, and the passage begins with a capital.
 - "May" with a capital is taken for the month, and isn't a hedge.
 - Overlaps ignore case and punctuation, and are reported on the later card. Each word is counted against the first card that has it, or reads it.

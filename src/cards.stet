@@ -2,7 +2,7 @@
 // after it, and its passage is the rest, up to the next heading.
 import unicode
 import ./document { Paragraph }
-import ./glyphs { Glyph, full_text, has_spoken, spoken_text }
+import ./glyphs { Glyph, full_text, has_spoken, spoken_text, spoken_words }
 import ./speakers { Convention }
 
 // A claim with nothing under it is the debater's own argument, which is read too.
@@ -28,32 +28,55 @@ fn claim_level(paragraphs: [Paragraph]) -> Int {
 
 pub fn has_digit(text: Str) -> Bool { text.bytes.any(byte => byte.is_digit()) }
 
+fn is_lower_case(word: Str) -> Bool {
+  word.char_list().first_items(1).any(char => unicode.is_lower(char))
+}
+
 // Says whether text is just names and a date, as "Smith et al. 19" is.
 fn is_author_and_date(text: Str) -> Bool {
   has_digit(text) and text.words().all(word => {
     word is "and" | "et" | "al" | "al." | "al.," | "de" | "van" | "von" | "in"
-      or not word.char_list().first_items(1).any(char => unicode.is_lower(char))
+      or not is_lower_case(word)
   })
 }
 
-// A card may lack its citation, so a first paragraph is part of the passage if it has highlighting
-// that doesn't look like an author and a date.
-fn could_be_citation(text: [Glyph]) -> Bool {
+// A card may lack its citation, and a passage usually has more highlighted than an author and date.
+fn is_marked_like_citation(text: [Glyph]) -> Bool {
   not has_spoken(text) or is_author_and_date(spoken_text(text))
 }
 
-// Returns how much of a card's first paragraph is its citation: all, the first line, or none.
-fn citation_size(paragraph: [Glyph]) -> Size {
-  if could_be_citation(paragraph) { return paragraph.size }
+const max_words_to_date = 10
 
-  line_end = paragraph.find_where(glyph => glyph.char == '\n') else return 0
-  if could_be_citation(paragraph[..line_end]) { line_end } else { 0 }
+fn has_early_date(line: [Glyph]) -> Bool {
+  spoken_words(full_text(line)).first_items(max_words_to_date).any(word => has_digit(word))
+}
+
+// Returns how much of a card's first paragraph is its citation: all, the first line, or none.
+fn citation_size(paragraph: [Glyph], card_size: Size) -> Size {
+  if is_marked_like_citation(paragraph) { return paragraph.size }
+
+  line = paragraph[..paragraph.find_where(glyph => glyph.char == '\n') else paragraph.size]
+  is_citation = is_marked_like_citation(line) or (line.size < card_size and has_early_date(line))
+  if is_citation { line.size } else { 0 }
+}
+
+// Says whether text ends with a bracket, or with a name and a date, as in "of Energy 21".
+fn ends_like_citation(text: Str) -> Bool {
+  text.trim_suffix(".").bytes.last() is some(')' | ']')
+    or (spoken_words(text).last_items(2) is [name, date]
+      and not is_lower_case(name)
+      and has_digit(date))
 }
 
 // Says whether the citation may really be the start of the passage, which goes on from it.
 pub fn Card.may_run_on(self) -> Bool {
+  if @citation.is_empty() { return false }
+
   first = @passage.first_where(glyph => glyph.is_in_word()) else return false
-  not @citation.is_empty() and unicode.is_lower(first.char)
+  if is_marked_like_citation(@citation) { return unicode.is_lower(first.char) }
+
+  // Only a digit made this line the citation, so where there's doubt, it goes on.
+  not (ends_like_citation(full_text(@citation)) and unicode.is_upper(first.char))
 }
 
 fn make_card(file: Str, speaker: Str, claim_text: Text?, body: [Paragraph]) -> Card {
@@ -63,7 +86,7 @@ fn make_card(file: Str, speaker: Str, claim_text: Text?, body: [Paragraph]) -> C
     text.extend(paragraph.glyphs)
   }
 
-  size = if body.first() is some(first) { citation_size(first.glyphs) } else { 0 }
+  size = if body.first() is some(first) { citation_size(first.glyphs, text.size) } else { 0 }
   passage = if 0 < size < text.size { text[size + 1..] } else { text[size..] }  // Drops the '\n'.
   Card { file, speaker, claim_text, citation: text[..size], passage }
 }

@@ -40,9 +40,20 @@ test "a citation's author and date may be highlighted" {
     == [card("A", "*Li et al. ’19*, a chemist", "*a*")]
 }
 
-test "a highlighted passage isn't taken for a citation" {
-  passage = each("*In 2019 it did* not *rise*", "*China* won't")
-  expect cards_in(["####A", passage, "*b*"]) == [card("A", none, "{passage}\n*b*")]
+test "a highlighted passage isn't taken for a citation, unless it opens with a number" {
+  expect cards_in(["####A", "*China* won't", "*b*"]) == [card("A", none, "*China* won't\n*b*")]
+  expect cards_in(["####A", "*China* won't\nby 2030"])
+    == [card("A", none, "*China* won't\nby 2030")]
+  expect cards_in(["####A", "*In 2019 it did* not *rise*", "*b*"])
+    == [card("A", "*In 2019 it did* not *rise*", "*b*")]
+}
+
+test "words before a date are counted as they are for timing" {
+  tenth = "*a* b c d e f g well-known & i 19"
+  expect cards_in(["####A", tenth, "*b*"]) == [card("A", tenth, "*b*")]
+
+  eleventh = "*a* b c d e f g h—i j 19"
+  expect cards_in(["####A", eleventh, "*b*"]) == [card("A", none, "{eleventh}\n*b*")]
 }
 
 test "a line break may end a citation, or be inside it" {

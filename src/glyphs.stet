@@ -46,3 +46,12 @@ pub fn spoken_text(glyphs: [Glyph]) -> Text {
 
   text
 }
+
+pub fn is_word_break(char: Char) -> Bool { char.is_space() or char == '—' }
+
+// Splits text into the words that are timed.
+pub fn spoken_words(text: Str) -> List<Str> {
+  unicode.split_where(text, char => is_word_break(char)).filter(part => {
+    part.char_list().any(char => unicode.is_letter(char) or unicode.is_digit(char))
+  })
+}

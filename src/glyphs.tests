@@ -10,3 +10,5 @@ expect spoken_text(starred("nothing * *")) == ""
 
 // Closing up these gaps would make a number that the source doesn't have.
 expect spoken_text(starred("*1*.*5* or *2*0*4*")) == "1 5 2 4"
+
+expect spoken_words("Costs—all $5 of them — aren't well-known.").size == 7

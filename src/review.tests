@@ -117,9 +117,36 @@ test "wherever a sentence's lines break, each negation that it skips is flagged 
 }
 
 test "a citation's sentence doesn't go on into a passage that begins with a capital" {
-  body =
-    each("Li 19, Why Not War\n\n*Trade works*.", "*Li 19*, a chemist\n\nNot so. *Trade works*.")
+  body = each(
+    "Li 19, Why Not War\n\n*Trade works*.",
+    "*Li 19*, a chemist\n\nNot so. *Trade works*.",
+    "*Department of Energy 21*\n\nNot so. *Trade works*.",
+    "*Department of Energy 21* (Annual Report)\n\n“Not so.” *Trade works*.",
+    "*Roy* 23 [an economist].\n\nNot so. Today *trade works*.",
+  )
+
   expect cut_lines(card_from(body)) == []
+}
+
+test "a line that only has a digit in common with a citation goes on, whatever follows it" {
+  body = each(
+    "*In 2019 the*\nSenate did not act. *Wages rose*.",
+    "*After the crash of 2008*\n\nCongress did not act. *Wages rose*.",
+    "*In 2019 prices* (in dollars)\ndid not rise. *Wages rose*.",
+    "*In 2019 the ports* (all of them)\n3 times did not open. *Wages rose*.",
+    "*In 2019 the ban will* come.\n\nIt won't work. Taxes *cut smog*.",
+    "*In 2019 the ban will* come. It won't work.\n\nTaxes *cut smog*.",
+  )
+
+  expect cut_lines(card_from(body)).count(line => line.contains("the negation")) == 1
+}
+
+test "a cut in the passage is shown without a citation that may run on into it" {
+  expect cut_lines(card_from("*Roy* 23, an economist\n\n*Trade does* not *work*.")) == [
+    "- Skips the negation \"not\".",
+    "  Source: Trade does not work.",
+    "  Read:   Trade does work",
+  ]
 }
 
 test "an issue number has to be wholly in the citation, even where a sentence goes on from it" {

@@ -1,7 +1,7 @@
 // Works out how long each speaker needs.
 import unicode
 import ./cards { Card }
-import ./glyphs { Glyph, full_text, spoken_text }
+import ./glyphs { Glyph, full_text, is_word_break, spoken_text, spoken_words }
 
 // Words per minute.
 pub type Pace = Int where it >= 1, "has to be at least 1"
@@ -14,14 +14,6 @@ pub fn is_same_speaker(a: Str, b: Str) -> Bool { unicode.name_key(a) == unicode.
 
 fn Paces.of_speaker(self, speaker: Str) -> Pace {
   @by_speaker.last_where(((name, _)) => is_same_speaker(name, speaker))?.1 else @usual
-}
-
-fn is_word_break(char: Char) -> Bool { char.is_space() or char == '—' }
-
-fn spoken_words(text: Str) -> List<Str> {
-  unicode.split_where(text, char => is_word_break(char)).filter(part => {
-    part.char_list().any(char => unicode.is_letter(char) or unicode.is_digit(char))
-  })
 }
 
 // Returns where the first word with a digit ends. With no such word, that's the citation's end.

@@ -1,7 +1,5 @@
 import ./notation { starred }
 
-expect spoken_words("Costs—all $5 of them — aren't well-known.").size == 7
-
 expect citation_word_count(starred("Li ’19 (Mei Li, “Smog,” Nature, 4 May)")) == 2
 expect citation_word_count(starred("Mei Li, no date")) == 4
 expect citation_word_count(starred("*Li* 20*19*b, *prof*essor at *U*C*LA*")) == 4

@@ -1,10 +1,7 @@
 # Notes
 
 ## Open questions about the spec
-- **What is a "spoken sentence"?** It could be a sentence of the source that's partly read, or a sentence that the reader builds from several. Both are taken: a sentence counts if any word of it is read, or if the reading breaks off in the middle of an earlier sentence and resumes in the middle of a later one. A negation in any other unread sentence isn't flagged.
-- **Which negations are "listed"?** The spec names only "not", with "unless" and "might". The lists are in README.md.
-- **How does a file mark its cards and speakers?** The spec doesn't say. Cards follow the layout of the Verbatim template, and speakers come from headings (README.md).
-- **Should cards with the same passage be merged?** They aren't. Each stays in the script, and the overlap is reported.
+- **When does a sentence go on from a citation into its passage?** If it always did, a negation in an unread opening sentence would be flagged on ordinary cards. If it never did, one could be missed on a card with no citation. The rule under "Other rules" is between the two. It still misses a negation when a line that looks like a citation breaks off before a capital, as with a highlighted "In March 2019", and then an unread "Congress did not act."
 
 ## Rules that must always hold
 1. The script has exactly the words that I highlighted, in order, under their own claim and citation.
@@ -25,7 +22,9 @@
 - Highlighted text with no claim above it makes a card, shown as "(no claim)". Highlighting in a heading is ignored.
 - A citation's date is its first word with a digit. With none, the whole citation is timed.
 - A speaker reads until another is named or the file ends. Speakers with the same name, in any case and any file, are timed together. `--pace` for a name that never speaks is refused.
+- A sentence is read from if any word of it is read, or if the reading breaks off in the middle of an earlier sentence and resumes in the middle of a later one. A negation in any other unread sentence isn't flagged.
 - A sentence ends at `.`, `!` or `?` before a capital, outside brackets. It goes on past a possible abbreviation (including any capitalized word of up to four letters), an ellipsis, and the end of a paragraph that has no such stop.
 - A sentence can go on from a citation into its passage, since the citation may really be the passage's first line. It does if the passage begins in lower case. From a line that's only a citation because of an early digit, it always can, unless the line ends with a bracket, or with a name and a date, and the passage begins with a capital.
 - "May" with a capital is taken for the month, and isn't a hedge.
+- Cards with the same passage aren't merged. Each stays in the script.
 - Overlaps ignore case and punctuation, and are reported on the later card. Each word is counted against the first card that has it, or reads it.

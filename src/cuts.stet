@@ -254,15 +254,27 @@ fn flagged_positions(text: [Glyph]) -> Set<Int> {
   Set.of(check(text).flat_map(finding => finding.flags.map(flag => finding.start + flag.at)))
 }
 
+// Returns a passage as far as the end of the first sentence that's read from.
+fn opening_of(passage: [Glyph]) -> [Glyph] {
+  var size = 0
+  for sentence in sentences.split(passage) {
+    size += sentence.size
+    if has_spoken(sentence) { break }
+  }
+
+  passage[..size]
+}
+
 // Finds the cuts that only show when a citation and its passage are taken as one text.
 pub fn check_across(citation: [Glyph], passage: [Glyph]) -> List<Finding> {
+  opening = opening_of(passage)  // What comes before the passage can't change any later flag.
   in_citation = flagged_positions(citation)
-  in_passage = flagged_positions(passage)
-  joined = citation + [Glyph { char: '\n', is_highlighted: false }] + passage
+  in_opening = flagged_positions(opening)
+  joined = citation + [Glyph { char: '\n', is_highlighted: false }] + opening
   without_flags(check(joined), at => {
     is_issue_number_at(citation, at)
       or in_citation.has(at)
-      or in_passage.has(at - citation.size - 1)
+      or in_opening.has(at - citation.size - 1)
   })
 }
 

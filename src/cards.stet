@@ -91,14 +91,26 @@ fn make_card(file: Str, speaker: Str, claim_text: Text?, body: [Paragraph]) -> C
   Card { file, speaker, claim_text, citation: text[..size], passage }
 }
 
+// What a file's headings stand for.
+type Layout { claim_level: Int, convention: Convention }
+
+fn Layout.of(paragraphs: [Paragraph]) -> Layout {
+  Layout { claim_level: claim_level(paragraphs), convention: Convention.used_in(paragraphs) }
+}
+
+// A heading that's smaller than a claim is a subtitle in the passage, unless it names a speaker.
+fn Layout.starts_section(self, paragraph: Paragraph) -> Bool {
+  paragraph.heading_level is some(level)
+    and (level <= @claim_level or @convention.speaker_in(paragraph) is not none)
+}
+
 // A heading, and the paragraphs that come before the next one.
 type Section { heading: Paragraph?, body: List<Paragraph> }
 
-// A heading that's smaller than a claim is a subtitle in the passage, and doesn't start a section.
-fn split_sections(paragraphs: [Paragraph], smallest_level: Int) -> List<Section> {
+fn split_sections(paragraphs: [Paragraph], layout: Layout) -> List<Section> {
   var sections: List<Section> = [Section { heading: none, body: [] }]
   for paragraph in paragraphs {
-    if paragraph.heading_level is some(level) and level <= smallest_level {
+    if layout.starts_section(paragraph) {
       sections.push(Section { heading: paragraph, body: [] })
     } else {
       sections[sections.size - 1].body.push(paragraph)
@@ -111,15 +123,14 @@ fn split_sections(paragraphs: [Paragraph], smallest_level: Int) -> List<Section>
 // Highlighted text that has no claim above it still makes a card, so that it isn't lost. Until a
 // heading names a speaker, the file's name stands for one.
 pub fn find_cards(file: Str, paragraphs: [Paragraph]) -> List<Card> {
-  level = claim_level(paragraphs)
-  convention = Convention.used_in(paragraphs)
+  layout = Layout.of(paragraphs)
   var cards = List<Card>(), speaker: Text = file
-  for section in split_sections(paragraphs, level) {
+  for section in split_sections(paragraphs, layout) {
     var claim_text: Text? = none
     if section.heading is some(heading) {
-      if convention.speaker_in(heading) is some(name) {
+      if layout.convention.speaker_in(heading) is some(name) {
         speaker = name
-      } else if heading.heading_level == level {
+      } else if heading.heading_level == layout.claim_level {
         claim_text = full_text(heading.glyphs)
       }
     }

@@ -114,6 +114,14 @@ test "a speaker reads until the next one is named" {
     == ["", "Ana", "Ben"]
 }
 
+test "a speaker's heading may be of any size" {
+  hashes = "#".repeat(each(1..=6))
+  expect cards_in(["{hashes}Speaker: Ana", "####A", "*a*", "{hashes}Speaker: Ben", "####B"]) == [
+    Card { ..card("A", none, "*a*"), speaker: "Ana" },
+    Card { ..card("B", none, ""), speaker: "Ben" },
+  ]
+}
+
 test "without names, the largest headings that begin with a speech stand for speakers" {
   expect speakers_in(["#1ac—Smog", "####A", "#2AC", "##1NC Costs", "####B", "#1ACRE", "####C"])
     == ["1AC", "2AC", "2AC"]

@@ -16,7 +16,7 @@
 - A paragraph's own background is a highlight. That of the page, a `div`, a list or a table isn't.
 - Text that's hidden (`hidden`, `display: none`) or deleted (`<del>`) counts as unhighlighted. Underlining and bold mean nothing.
 - CSS selectors may use names, classes, ids and ancestors. A background under any other selector or in an at-rule, a computed color and a linked style sheet aren't applied, and get a warning on standard error.
-- A file is read by its byte order mark, or else as UTF-8 if it's valid, or else in its declared encoding, or else as Windows-1252. One that's damaged, isn't HTML or has no cards is refused.
+- A file is read by its byte order mark, or else as UTF-8 if it's valid, or else in its declared encoding, or else as Windows-1252. One that isn't valid in that encoding, ends inside a tag or a comment, isn't HTML or has no cards is refused. One that's cut off anywhere else can't be told from a whole file.
 - In the script, skipped letters inside a word close up, and any other gap is one space. Control characters and invisible ones are dropped.
 - A claim with nothing under it is the debater's own argument. It's read and timed, and isn't flagged.
 - Highlighted text with no claim above it makes a card, shown as "(no claim)". Highlighting in a heading is ignored.

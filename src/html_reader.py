@@ -13,6 +13,7 @@ BYTE_ORDER_MARKS = [
 ]
 DECLARED_ENCODING = re.compile(rb"<meta[^<>]*charset\s*=\s*[\"']?([\w-]+)", re.IGNORECASE)
 UTF8_PUNCTUATION = b"\xe2\x80"  # How curly quotes and dashes begin in UTF-8.
+MARKUP_START = re.compile(r"<[A-Za-z/!?]")
 
 # A browser doesn't show the text of these elements.
 UNSHOWN = {"script", "style", "template", "title", "xml"}
@@ -87,8 +88,11 @@ def tokens(file: bytes) -> list[Token]:
 
     tokenizer = Tokenizer()
     tokenizer.feed(text)
+    unparsed = tokenizer.rawdata  # close() would turn this into text, or drop it.
     tokenizer.close()
     if tokenizer.unshown:
         raise Unreadable(f"a <{tokenizer.unshown[0]}> is never closed, which hides the rest of the file")
+    if MARKUP_START.match(unparsed):
+        raise Unreadable("it ends inside a tag or a comment, so it's damaged or cut off")
 
     return tokenizer.tokens

@@ -49,3 +49,19 @@ test "a file that can't be read faithfully is refused" {
   expect text_of("a<script>b<p>c") fails Unreadable { .. }
   expect text_of("<![runes[a]]>") fails glue.LibraryError { .. }
 }
+
+test "a file is refused if it ends inside a tag or a comment" {
+  rest = each(
+    "<span style='backg",
+    "</mar",
+    "<p class='a>b<h4>C</h4>",
+    "<!-- a <h4>B</h4>",
+    "<![CDATA[<h4>B</h4>",
+  )
+  expect text_of("<p>a{rest}") fails Unreadable { .. }
+}
+
+test "text that only looks cut off is kept" {
+  text = each("AT&T", "1 < 2", "1 <2", "a <")
+  expect text_of("<p>{text}") == text
+}

@@ -22,6 +22,8 @@ table heading_level(name: Str) -> Int? {
   else => none
 }
 
+fn is_heading(name: Str) -> Bool { heading_level(name) is not none }
+
 const containers = """
   address article aside blockquote body caption center dd details div dl dt fieldset figcaption
   figure footer form header hr html li main nav ol pre section summary table tbody td tfoot th thead
@@ -33,9 +35,7 @@ const container_names: Set<Text> = Set.of(containers.words().map(name => "{name}
 // A container's background is the color of the page, and isn't a highlight.
 fn is_container(name: Str) -> Bool { container_names.has(name) }
 
-fn is_block(name: Str) -> Bool {
-  name == "p" or heading_level(name) is not none or is_container(name)
-}
+fn is_block(name: Str) -> Bool { name == "p" or is_heading(name) or is_container(name) }
 
 fn is_void(name: Str) -> Bool {
   name is "area" | "base" | "br" | "col" | "embed" | "hr" | "img" | "input" | "link" | "meta"
@@ -44,7 +44,31 @@ fn is_void(name: Str) -> Bool {
 
 // Says whether a block ends where the next one starts, since HTML lets some end tags be left out.
 fn is_ended_by(open: Str, next: Str) -> Bool {
-  open == "p" or (open == next and open is "li" | "dd" | "dt" | "td" | "th")
+  match open {
+    "p" => true
+    "li" => next == "li"
+    "dd" | "dt" => next is "dd" | "dt"
+    "td" | "th" => next is "td" | "th" | "tr" | "tbody" | "tfoot"
+    "tr" => next is "tr" | "tbody" | "tfoot"
+    else => is_heading(open) and is_heading(next)
+  }
+}
+
+// Returns how many elements stay open when a block starts. A new row ends both a cell and its row.
+fn depth_before_block(open: [Tag], name: Str) -> Size {
+  parent = open.find_last_where(tag => is_block(tag.name) and not is_ended_by(tag.name, name))
+  inside = if parent is some(at) { at + 1 } else { 0 }
+  if open[inside..].find_where(tag => is_block(tag.name)) is some(at) {
+    inside + at
+  } else {
+    open.size
+  }
+}
+
+// Returns how many elements stay open after an end tag. Any heading's end tag closes any heading.
+fn depth_after_end(open: [Tag], name: Str) -> Size {
+  open.find_last_where(tag => tag.name == name or (is_heading(name) and is_heading(tag.name)))
+    else open.size
 }
 
 type Reader {
@@ -74,9 +98,7 @@ fn Reader.close_from(edit self, depth: Size) {
 fn Reader.start_block(edit self, name: Str) {
   @end_paragraph()
   if heading_level(name) is some(level) { @current.heading_level = level }
-
-  depth = @open_tags.find_last_where(tag => is_block(tag.name)) else return
-  if is_ended_by(@open_tags[depth].name, name) { @close_from(depth) }
+  @close_from(depth_before_block(@open_tags, name))
 }
 
 fn Reader.start(edit self, tag: Tag) {
@@ -97,8 +119,8 @@ fn Reader.start(edit self, tag: Tag) {
 fn Reader.end(edit self, name: Str) {
   if name == "br" { @gap = '\n' }  // A browser reads </br> as <br>.
   if is_block(name) { @end_paragraph() }
-  if heading_level(name) is not none { @current.heading_level = none }
-  if @open_tags.find_last_where(tag => tag.name == name) is some(depth) { @close_from(depth) }
+  if is_heading(name) { @current.heading_level = none }
+  @close_from(depth_after_end(@open_tags, name))
 }
 
 // Hidden text is kept, unhighlighted, so that hiding a negation counts as skipping it.

@@ -38,6 +38,29 @@ test "tags that are unclosed, stray or crossed don't spread a highlight" {
   expect reads_as("<img style='background:red'>a", ["a"])
 }
 
+test "a highlight ends with its cell, row or list item, even if the end tag is left out" {
+  html = each(
+    "<table><tr><td><mark>a<tr><td>b",
+    "<table><tr><th><mark>a<td>b",
+    "<table><thead><tr><th><mark><p>a<tbody><tr><td>b",
+    "<ul><li><mark><p>a<li>b",
+    "<dl><dt><mark>a<dd>b",
+  )
+
+  expect reads_as(html, ["*a*", "b"])
+}
+
+test "a highlight lasts through a list or a table that's inside it" {
+  inner = each("<ul><li>b<li>c</ul>", "<table><tr><td>b<tr><td>c</table>")
+  outer = each("<ul><li>", "<table><tr><td>")
+  expect reads_as("{outer}<mark>a{inner}d", ["*a*", "*b*", "*c*", "*d*"])
+}
+
+test "a heading's highlight ends at any heading's end tag, or at the next heading" {
+  expect reads_as("<h4><mark>a</h3>b", ["*a*", "b"])
+  expect reads_as("<h4 style='background:red'>a<h4>b</h4>c", ["*a*", "b", "c"])
+}
+
 test "spaces collapse, and invisible characters are dropped" {
   expect reads_as("<p> a \n&nbsp;b <br> c<br></p><p>&nbsp;</p>", ["a b\nc"])
   expect reads_as("n&shy;o\x1bt\u{202e}&#x200b;now", ["not now"])

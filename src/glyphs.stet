@@ -9,14 +9,43 @@ pub fn Glyph.is_in_word(self) -> Bool { unicode.is_letter(@char) or unicode.is_d
 
 pub fn has_spoken(glyphs: [Glyph]) -> Bool { glyphs.any(glyph => glyph.is_spoken()) }
 
+pub spec fn whole_line(glyphs: [Glyph]) -> [u8] {
+  glyphs.flat_map(glyph => if glyph.char == '\n' { " ".bytes } else { "{glyph.char}".bytes })
+}
+
 // Returns all of the text, on one line.
 pub fn full_text(glyphs: [Glyph]) -> Text {
+  claim result.bytes == whole_line(glyphs)
+
   var text = ""
-  for glyph in glyphs {
+  for at, glyph in glyphs {
+    invariant text.bytes == whole_line(glyphs[..at])
+
     text.push_char(if glyph.char == '\n' { ' ' } else { glyph.char })
   }
 
   text
+}
+
+pub spec fn is_read(glyph: Glyph) -> Bool { glyph.is_highlighted and not glyph.char.is_space() }
+
+// Something other than a letter has been skipped since the last character that's read.
+spec fn ends_in_gap(glyphs: [Glyph]) -> Bool {
+  last = glyphs.last() else return false
+  not is_read(last) and (not unicode.is_letter(last.char) or ends_in_gap(glyphs[..glyphs.size - 1]))
+}
+
+// The characters that are read, with one space for each gap between them.
+pub spec fn spoken_line(glyphs: [Glyph]) -> [u8] {
+  last = glyphs.last() else return []
+  before = glyphs[..glyphs.size - 1]
+  line = spoken_line(before)
+  if not is_read(last) { return line }
+  if line.size > 0 and ends_in_gap(before) {
+    line + " ".bytes + "{last.char}".bytes
+  } else {
+    line + "{last.char}".bytes
+  }
 }
 
 pub spec fn highlighted_codes(glyphs: [Glyph]) -> [Int] {
@@ -31,9 +60,13 @@ pub fn spoken_text(glyphs: [Glyph]) -> Text {
   // Spaces aside, it has every highlighted character, in order, and no other.
   claim utf8_chars(result).filter(code => code != ' ') == highlighted_codes(glyphs)
 
+  // No word is split, and no two are run together.
+  claim result.bytes == spoken_line(glyphs)
+
   var text = "", needs_space = false
   for at, glyph in glyphs {
     invariant utf8_chars(text).filter(code => code != ' ') == highlighted_codes(glyphs[..at])
+    invariant text.bytes == spoken_line(glyphs[..at]) and needs_space == ends_in_gap(glyphs[..at])
 
     if glyph.is_spoken() {
       if needs_space and not text.is_empty() { text.push(' ') }

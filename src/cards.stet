@@ -2,7 +2,7 @@
 // after it, and its passage is the rest, up to the next heading.
 import unicode
 import ./document { Paragraph }
-import ./glyphs { Glyph, full_text, has_spoken, spoken_text, spoken_words }
+import ./glyphs { Glyph, full_text, has_spoken, line_break, read_glyphs, spoken_text, spoken_words }
 import ./speakers { Convention }
 
 // A claim with nothing under it is the debater's own argument, which is read too.
@@ -53,6 +53,11 @@ fn has_early_date(line: [Glyph]) -> Bool {
 
 // Returns how much of a card's first paragraph is its citation: all, the first line, or none.
 fn citation_size(paragraph: [Glyph], card_size: Size) -> Size {
+  claim result == 0
+    or result == paragraph.size
+    or (result < paragraph.size and paragraph[result].char == '\n')
+  claim if read_glyphs(paragraph).size == 0 { result == paragraph.size }
+
   if is_marked_like_citation(paragraph) { return paragraph.size }
 
   line = paragraph[..paragraph.find_where(glyph => glyph.char == '\n') else paragraph.size]
@@ -79,13 +84,58 @@ pub fn Card.may_run_on(self) -> Bool {
   not (ends_like_citation(full_text(@citation)) and unicode.is_upper(first.char))
 }
 
-fn make_card(file: Str, speaker: Str, claim_text: Text?, body: [Paragraph]) -> Card {
+spec fn text_of(body: [Paragraph]) -> [Glyph] {
+  last = body.last() else return []
+  before = text_of(body[..body.size - 1])
+  if before.size == 0 { last.glyphs } else { before + [line_break] + last.glyphs }
+}
+
+fn join_paragraphs(body: [Paragraph]) -> List<Glyph> {
+  claim result == text_of(body)
+  claim read_glyphs(result) == body.flat_map(paragraph => read_glyphs(paragraph.glyphs))
+  claim if body.first() is some(first) {
+    first.glyphs.is_prefix_of(result)
+      and (first.glyphs.size == 0
+        or result.size == first.glyphs.size
+        or result[first.glyphs.size] == line_break)
+  }
+
   var text = List<Glyph>()
   for paragraph in body {
-    if not text.is_empty() { text.push(Glyph { char: '\n', is_highlighted: false }) }
+    if not text.is_empty() { text.push(line_break) }
     text.extend(paragraph.glyphs)
   }
 
+  text
+}
+
+// The text is the citation and then the passage. Only a line break between them is in neither.
+spec fn is_split_of(card: Card, text: [Glyph]) -> Bool {
+  size = card.citation.size
+  if size == 0 { return card.passage == text }
+
+  card.citation.is_prefix_of(text)
+    and if size == text.size {
+      card.passage.size == 0
+    } else {
+      text[size].char == '\n' and card.passage == text[size + 1..]
+    }
+}
+
+spec fn read_in(card: Card) -> [Glyph] { read_glyphs(card.citation) + read_glyphs(card.passage) }
+
+fn make_card(file: Str, speaker: Str, claim_text: Text?, body: [Paragraph]) -> Card {
+  claim result.file == file and result.speaker == speaker and result.claim_text == claim_text
+  claim is_split_of(result, text_of(body))
+  claim read_in(result) == body.flat_map(paragraph => read_glyphs(paragraph.glyphs))
+
+  // A citation never goes past the first paragraph, and is all of it if none of it is highlighted.
+  claim if body.first() is some(first) {
+    result.citation.is_prefix_of(first.glyphs)
+      and (read_glyphs(first.glyphs).size > 0 or result.citation == first.glyphs)
+  }
+
+  text = join_paragraphs(body)
   size = if body.first() is some(first) { citation_size(first.glyphs, text.size) } else { 0 }
   passage = if 0 < size < text.size { text[size + 1..] } else { text[size..] }  // Drops the '\n'.
   Card { file, speaker, claim_text, citation: text[..size], passage }

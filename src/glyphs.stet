@@ -3,11 +3,18 @@ import unicode
 
 pub data Glyph { char: Char, is_highlighted: Bool }
 
+// It stands between two paragraphs.
+pub const line_break = Glyph { char: '\n', is_highlighted: false }
+
 pub fn Glyph.is_spoken(self) -> Bool { @is_highlighted and not @char.is_space() }
 
 pub fn Glyph.is_in_word(self) -> Bool { unicode.is_letter(@char) or unicode.is_digit(@char) }
 
-pub fn has_spoken(glyphs: [Glyph]) -> Bool { glyphs.any(glyph => glyph.is_spoken()) }
+pub fn has_spoken(glyphs: [Glyph]) -> Bool {
+  claim result == (read_glyphs(glyphs).size > 0)
+
+  glyphs.any(glyph => glyph.is_spoken())
+}
 
 pub spec fn whole_line(glyphs: [Glyph]) -> [u8] {
   glyphs.flat_map(glyph => if glyph.char == '\n' { " ".bytes } else { "{glyph.char}".bytes })
@@ -28,6 +35,8 @@ pub fn full_text(glyphs: [Glyph]) -> Text {
 }
 
 pub spec fn is_read(glyph: Glyph) -> Bool { glyph.is_highlighted and not glyph.char.is_space() }
+
+pub spec fn read_glyphs(glyphs: [Glyph]) -> [Glyph] { glyphs.filter(glyph => is_read(glyph)) }
 
 // Something other than a letter has been skipped since the last character that's read.
 spec fn ends_in_gap(glyphs: [Glyph]) -> Bool {

@@ -3,7 +3,7 @@
 import unicode
 import ./document { Paragraph }
 import ./glyphs { Glyph, full_text, has_spoken, line_break, read_glyphs, spoken_text, spoken_words }
-import ./speakers { Convention }
+import ./sections { Layout, Section, read_in_section, read_outside_headings, split_sections }
 
 // A claim with nothing under it is the debater's own argument, which is read too.
 pub data Card {
@@ -12,18 +12,6 @@ pub data Card {
   claim_text: Text? = none,
   citation: List<Glyph> = [],
   passage: List<Glyph> = [],  // There's a '\n' between its paragraphs.
-}
-
-// Debate templates use Heading 4 for a claim, and the larger headings for sections.
-const usual_claim_level = 4
-
-fn claim_level(paragraphs: [Paragraph]) -> Int {
-  levels = paragraphs.filter_map(paragraph => paragraph.heading_level)
-  if levels.has(usual_claim_level) {
-    usual_claim_level
-  } else {
-    levels.max() else usual_claim_level
-  }
 }
 
 pub fn has_digit(text: Str) -> Bool { text.bytes.any(byte => byte.is_digit()) }
@@ -141,54 +129,68 @@ fn make_card(file: Str, speaker: Str, claim_text: Text?, body: [Paragraph]) -> C
   Card { file, speaker, claim_text, citation: text[..size], passage }
 }
 
-// What a file's headings stand for.
-type Layout { claim_level: Int, convention: Convention }
-
-fn Layout.of(paragraphs: [Paragraph]) -> Layout {
-  Layout { claim_level: claim_level(paragraphs), convention: Convention.used_in(paragraphs) }
+// The last speaker that these sections name.
+spec fn speaker_after(sections: [Section], file: [u8]) -> [u8] {
+  last = sections.last() else return file
+  if last.heading is :speaker(name) {
+    name.bytes
+  } else {
+    speaker_after(sections[..sections.size - 1], file)
+  }
 }
 
-// A heading that's smaller than a claim is a subtitle in the passage, unless it names a speaker.
-fn Layout.starts_section(self, paragraph: Paragraph) -> Bool {
-  paragraph.heading_level is some(level)
-    and (level <= @claim_level or @convention.speaker_in(paragraph) is not none)
-}
-
-// A heading, and the paragraphs that come before the next one.
-type Section { heading: Paragraph?, body: List<Paragraph> }
-
-fn split_sections(paragraphs: [Paragraph], layout: Layout) -> List<Section> {
-  var sections: List<Section> = [Section { heading: none, body: [] }]
-  for paragraph in paragraphs {
-    if layout.starts_section(paragraph) {
-      sections.push(Section { heading: paragraph, body: [] })
-    } else {
-      sections[sections.size - 1].body.push(paragraph)
-    }
+// In order, there's one card for each section that has a claim or any highlighted text.
+spec fn are_cards_of(cards: [Card], sections: [Section], file: [u8]) -> Bool {
+  section = sections.last() else return cards.size == 0
+  earlier = sections[..sections.size - 1]
+  if section.heading is not :card_claim(_) and read_in_section(section).size == 0 {
+    return are_cards_of(cards, earlier, file)
   }
 
-  sections
+  card = cards.last() else return false
+  card.file.bytes == file
+    and card.speaker.bytes == speaker_after(sections, file)
+    and (if section.heading is :card_claim(text) {
+      card.claim_text == text
+    } else {
+      card.claim_text is none
+    })
+    and is_split_of(card, text_of(section.body))
+    and are_cards_of(cards[..cards.size - 1], earlier, file)
 }
 
-// Highlighted text that has no claim above it still makes a card, so that it isn't lost. Until a
-// heading names a speaker, the file's name stands for one.
-pub fn find_cards(file: Str, paragraphs: [Paragraph]) -> List<Card> {
-  layout = Layout.of(paragraphs)
-  var cards = List<Card>(), speaker: Text = file
-  for section in split_sections(paragraphs, layout) {
-    var claim_text: Text? = none
-    if section.heading is some(heading) {
-      if layout.convention.speaker_in(heading) is some(name) {
-        speaker = name
-      } else if heading.heading_level == layout.claim_level {
-        claim_text = full_text(heading.glyphs)
-      }
-    }
+fn cards_of(file: Str, sections: [Section]) -> List<Card> {
+  claim are_cards_of(result, sections, file)
+  claim result.flat_map(card => read_in(card))
+    == sections.flat_map(section => read_in_section(section))
 
+  var cards = List<Card>(), speaker: Text = file
+  for at, section in sections {
+    invariant are_cards_of(cards, sections[..at], file)
+    invariant speaker.bytes == speaker_after(sections[..at], file)
+    invariant cards.flat_map(card => read_in(card))
+      == sections[..at].flat_map(section => read_in_section(section))
+
+    if section.heading is :speaker(name) { speaker = name }
+    claim_text: Text? = if section.heading is :card_claim(text) { text } else { none }
     if claim_text is not none or section.body.any(paragraph => has_spoken(paragraph.glyphs)) {
       cards.push(make_card(file, speaker, claim_text, section.body))
     }
   }
 
   cards
+}
+
+// Highlighted text that has no claim above it still makes a card, so that it isn't lost. Until a
+// heading names a speaker, the file's name stands for one.
+pub fn find_cards(file: Str, paragraphs: [Paragraph]) -> List<Card> {
+  // Each section with a claim or highlighted text is one card, with that section's claim, speaker
+  // and text.
+  claim are_cards_of(result, split_sections(paragraphs, Layout.of(paragraphs)), file)
+
+  // No highlighted character outside a heading is lost, doubled or moved, and none is added.
+  claim result.flat_map(card => read_in(card))
+    == read_outside_headings(paragraphs, Layout.of(paragraphs))
+
+  cards_of(file, split_sections(paragraphs, Layout.of(paragraphs)))
 }

@@ -12,7 +12,7 @@ const smallest_speech_level = 2
 pub type Convention = names | speeches(level: Int) | no_speakers
 
 // Reads a heading such as "Speaker: Ana".
-fn named_speaker(paragraph: Paragraph) -> Text? {
+pub fn named_speaker(paragraph: Paragraph) -> Text? {
   if paragraph.heading_level is none { return none }
 
   text = full_text(paragraph.glyphs)

@@ -35,7 +35,7 @@ fn background_of(color: colors.Color) -> Background {
   if darkest >= min_paper_channel { :paper } else { :highlight }
 }
 
-fn Styles.parse_effect(edit self, property: Str, value: Str) -> Effect? {
+fn parse_effect(property: Str, value: Str, edit unsupported: Set<Text>) -> Effect? {
   if property == "display" { return :hidden(value == "none") }
   if not ["background", "background-color", "mso-highlight"].has(property) { return none }
 
@@ -45,7 +45,7 @@ fn Styles.parse_effect(edit self, property: Str, value: Str) -> Effect? {
   }
 
   if parts.any(part => part.has('(') and not part.starts_with("url(")) {
-    @unsupported.add("{property}: {value}")
+    unsupported.add("{property}: {value}")
     return none
   }
 
@@ -53,13 +53,13 @@ fn Styles.parse_effect(edit self, property: Str, value: Str) -> Effect? {
   if property == "mso-highlight" { none } else { :background(:clear) }
 }
 
-fn Styles.parse_declarations(edit self, css: Str) -> List<Declaration> {
+fn parse_declarations(css: Str, edit unsupported: Set<Text>) -> List<Declaration> {
   var declarations = List<Declaration>()
   lowered = css_syntax.strip_comments(css).lower_ascii()
   for declaration in css_syntax.split_outside(lowered, ";") {
     (property, some(rest)) = declaration.cut(':') else continue
     (value, priority) = css_syntax.cut_outside(rest, "!")
-    effect = @parse_effect(property.trim(), value.trim()) else continue
+    effect = parse_effect(property.trim(), value.trim(), edit unsupported) else continue
     declarations.push(Declaration { effect, is_important: priority is not none })
   }
 
@@ -107,7 +107,7 @@ fn Styles.add_rule(edit self, selectors: Str, body: Str) {
     return
   }
 
-  declarations = @parse_declarations(body)
+  declarations = parse_declarations(body, edit @unsupported)
   if declarations.is_empty() { return }
 
   for css in css_syntax.split_outside(selectors, ",") {
@@ -132,7 +132,8 @@ fn cut_block(css: Str) -> (Str, Str) {
   (css, "")
 }
 
-pub fn Styles.new(sheets: [Text]) -> Styles {
+// `inline_styles` are the file's style attributes, which are only checked for unsupported CSS here.
+pub fn Styles.new(sheets: [Text], inline_styles: Set<Text> = Set()) -> Styles {
   var styles = Styles {}
   for sheet in sheets {
     // Word wraps its style sheet in an HTML comment.
@@ -149,6 +150,8 @@ pub fn Styles.new(sheets: [Text]) -> Styles {
       rest = after
     }
   }
+
+  for style in inline_styles { _ = parse_declarations(style, edit styles.unsupported) }
 
   styles.rules.sort_by(rule => rule.selector.specificity())
   styles
@@ -172,13 +175,14 @@ fn Selector.matches(self, tag: Tag, ancestors: [Tag]) -> Bool {
 }
 
 // Returns the element's own look, before it inherits anything. The outermost ancestor comes first.
-pub fn Styles.look_of(edit self, tag: Tag, ancestors: [Tag]) -> Look {
+pub fn Styles.look_of(self, tag: Tag, ancestors: [Tag]) -> Look {
   var declarations = List<Declaration>()
   for rule in @rules {
     if rule.selector.matches(tag, ancestors) { declarations.extend(rule.declarations) }
   }
 
-  declarations.append(@parse_declarations(tag.style))
+  var already_noted = Set<Text>()
+  declarations.append(parse_declarations(tag.style, edit already_noted))
   declarations.sort_by(declaration => declaration.is_important)
 
   var look = Look {

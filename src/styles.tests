@@ -1,6 +1,6 @@
 // The look of <span id=x class="a b"> inside <div class=card><p>.
 fn span_look(sheet: Str, style: Str = "") -> Look {
-  var styles = Styles([sheet])
+  styles = Styles([sheet])
   ancestors = [Tag { name: "div", classes: ["card"] }, Tag { name: "p" }]
   styles.look_of(Tag { name: "span", id: "x", classes: ["a", "b"], style }, ancestors)
 }

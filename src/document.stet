@@ -2,7 +2,10 @@
 import unicode
 import ./glyphs { Glyph }
 import ./html_reader { HtmlReader, Tag, Token }
-import ./nesting { Nesting, heading_level, is_block, is_heading, is_void }
+import ./nesting {
+  Nesting, heading_level, is_block, is_heading, is_highlighted_in, is_void, open_after_end,
+  open_after_start,
+}
 import ./styles { Styles }
 
 // A paragraph is never empty, and has no space at either end or twice in a row. A <br> is a '\n'.
@@ -13,14 +16,63 @@ pub data Document {
   unsupported_styles: List<Text>,  // Highlighting may be missing because of these.
 }
 
+// A character that takes up ink: not a space, a control character or an invisible one.
+spec fn is_visible(char: Char) -> Bool {
+  not (char.is_space()
+    or char == '\u{200b}'
+    or char.is_unsafe_to_print()
+    or unicode.is_default_ignorable(char))
+}
+
+spec fn visible_glyphs(chars: [Char], is_highlighted: Bool) -> [Glyph] {
+  chars.filter(char => is_visible(char)).map(char => Glyph { char, is_highlighted })
+}
+
+spec fn without_spaces(glyphs: [Glyph]) -> [Glyph] {
+  glyphs.filter(glyph => not glyph.char.is_space())
+}
+
+spec fn glyphs_of(paragraphs: [Paragraph]) -> [Glyph] {
+  paragraphs.flat_map(paragraph => without_spaces(paragraph.glyphs))
+}
+
+spec fn open_after(tokens: [Token]) -> [Tag] {
+  require tokens.size <= Size.max_items()
+  claim result.size <= tokens.size
+
+  last = tokens.last() else return []
+  open = open_after(tokens[..tokens.size - 1])
+  match last {
+    :start(tag) => open_after_start(open, tag)
+    :end(name) => open_after_end(open, name)
+    else => open
+  }
+}
+
+// Every visible character of the file's text, highlighted or not by the elements around it.
+spec fn marked_text(tokens: [Token], styles: Styles) -> [Glyph] {
+  require tokens.size <= Size.max_items()
+
+  last = tokens.last() else return []
+  before = tokens[..tokens.size - 1]
+  :text(text) = last else return marked_text(before, styles)
+  marked_text(before, styles)
+    + visible_glyphs(text.chars.remaining(), is_highlighted_in(open_after(before), styles))
+}
+
 type Reader {
   nesting: Nesting,
   current: Paragraph = Paragraph { heading_level: none, glyphs: [] },
   gap: Char? = none,  // The space or line break that comes before the next character.
   paragraphs: List<Paragraph> = [],
 }
+  claim @gap is none | some(' ' | '\n')
+
+spec fn Reader.written(self) -> [Glyph] { glyphs_of(@paragraphs) + without_spaces(@current.glyphs) }
 
 fn Reader.end_paragraph(edit self) {
+  claim @written() == (old self).written() and @current.glyphs.is_empty()
+
   if @current.glyphs.is_empty() { return }
   @paragraphs.push(replace(edit @current, Paragraph { heading_level: none, glyphs: [] }))
 }
@@ -41,8 +93,15 @@ fn Reader.end(edit self, name: Str) {
 
 // Hidden text is kept, unhighlighted, so that hiding a negation counts as skipping it.
 fn Reader.add_text(edit self, text: Str) {
+  claim @written()
+    == (old self).written()
+      + visible_glyphs(text.chars.remaining(), is_highlighted_in(@nesting.open, @nesting.styles))
+
   is_highlighted = @nesting.is_highlighted()
   for char in text.chars {
+    invariant @written() + visible_glyphs(_rest.chars.remaining(), is_highlighted)
+      == (old self).written() + visible_glyphs(text.chars.remaining(), is_highlighted)
+
     if char.is_space() or char == '\u{200b}' {
       @gap = @gap else ' '
     } else if not char.is_unsafe_to_print() and not unicode.is_default_ignorable(char) {
@@ -66,8 +125,15 @@ fn styles_in(tokens: [Token]) -> Styles {
 }
 
 fn read_paragraphs(tokens: [Token], styles: Styles) -> List<Paragraph> {
+  // Spaces aside, the paragraphs have each character once, in order, with the right highlighting.
+  claim glyphs_of(result) == marked_text(tokens, styles)
+
   var reader = Reader { nesting: Nesting(styles) }
-  for token in tokens {
+  for at, token in tokens {
+    invariant reader.nesting.open == open_after(tokens[..at])
+      and identical(reader.nesting.styles, styles)
+    invariant reader.written() == marked_text(tokens[..at], styles)
+
     match token {
       :start(tag) => reader.start(tag)
       :end(name) => reader.end(name)
@@ -81,6 +147,8 @@ fn read_paragraphs(tokens: [Token], styles: Styles) -> List<Paragraph> {
 }
 
 fn from_tokens(tokens: [Token]) -> Document {
+  claim glyphs_of(result.paragraphs) == marked_text(tokens, styles_in(tokens))
+
   styles = styles_in(tokens)
   links = tokens.filter_map(token => if token is :linked_sheet(address) {
     "linked style sheet {address}"
@@ -94,4 +162,12 @@ fn from_tokens(tokens: [Token]) -> Document {
   }
 }
 
-pub fn parse(file: [u8]) -> Document { from_tokens(HtmlReader.tokens(file)) }
+pub fn parse(file: [u8]) -> Document {
+  claim if succeeds {
+    any HtmlReader.tokens(given) returned tokens {
+      given == file and glyphs_of(result.paragraphs) == marked_text(tokens, styles_in(tokens))
+    }
+  }
+
+  from_tokens(HtmlReader.tokens(file))
+}

@@ -1,6 +1,6 @@
 // Finds the cuts that may change what a passage said.
 import unicode
-import ./glyphs { Glyph, full_text, has_spoken, spoken_text }
+import ./glyphs { Glyph, full_text, has_spoken, read_glyphs, spoken_text }
 import ./sentences
 import ./word_lists {
   conditions, contraction, hedges, negations, negative_prefixes, negative_suffix,
@@ -186,7 +186,7 @@ spec fn flags_negations(flags: [Flag], sentence: [Glyph]) -> Bool {
 }
 
 // If any of the sentence is read, either it skips no negation, or a finding flags them all.
-spec fn is_covered(findings: [Finding], sentence: [Glyph]) -> Bool {
+pub spec fn is_covered(findings: [Finding], sentence: [Glyph]) -> Bool {
   if any glyph in sentence { glyph.is_highlighted and not glyph.char.is_space() } {
     flags_negations([], sentence) or any finding in findings {
       finding.sentence == sentence and flags_negations(finding.flags, sentence)
@@ -196,86 +196,54 @@ spec fn is_covered(findings: [Finding], sentence: [Glyph]) -> Bool {
   }
 }
 
+// A listed negation begins at this position of the text, and is skipped in a sentence that's read
+// from.
+pub spec fn skips_negation_at(all_sentences: [List<Glyph>], position: Int) -> Bool {
+  last = all_sentences.last() else return false
+  earlier = all_sentences[..all_sentences.size - 1]
+  start = earlier.flat_map(sentence => sentence).size
+  skips_negation_at(earlier, position)
+    or (read_glyphs(last).size > 0
+      and any word in negations { skips(last, position - start, word) })
+}
+
+pub spec fn has_flag_at(findings: [Finding], position: Int) -> Bool {
+  any finding in findings {
+    any flag in finding.flags { finding.start + flag.at == position }
+  }
+}
+
+// The finding's sentence really is at that place in the text.
+pub spec fn quotes(finding: Finding, text: [Glyph]) -> Bool {
+  end = finding.start + finding.sentence.size
+  end <= text.size and text[finding.start..end] == finding.sentence
+}
+
 pub fn check(passage: [Glyph]) -> List<Finding> {
   // A listed negation that's skipped in a sentence that's read from is always flagged.
   claim every sentence in sentences.split(passage) { is_covered(result, sentence) }
+  claim every position in 0..passage.size {
+    if skips_negation_at(sentences.split(passage), position) { has_flag_at(result, position) }
+  }
+
+  claim every finding in result { quotes(finding, passage) }
 
   all_sentences = sentences.split(passage)
   is_passed = find_passed_over(all_sentences)
   var findings = List<Finding>(), start = 0
   for index, sentence in all_sentences {
+    invariant start == all_sentences[..index].flat_map(each => each).size
+    invariant every finding in findings { quotes(finding, passage) }
+    invariant every position in 0..passage.size {
+      if skips_negation_at(all_sentences[..index], position) { has_flag_at(findings, position) }
+    }
+
     flags = sentence_flags(sentence, is_passed[index])
     if not flags.is_empty() { findings.push(Finding { start, sentence, flags }) }
     start += sentence.size
   }
 
   findings
-}
-
-// Says whether "No." or "no." stands here before a digit, as in "Vol. 10, No. 3".
-fn is_issue_number_at(citation: [Glyph], at: Int) -> Bool {
-  if at >= citation.size { return false }
-
-  match citation[at..].first_items(5).map(glyph => glyph.char) {
-    ['N' | 'n', 'o', '.', '0'..='9', ..] => true
-    ['N' | 'n', 'o', '.', gap, '0'..='9'] => gap.is_space()
-    else => false
-  }
-}
-
-// Drops the flags at some positions in the text that was checked.
-fn without_flags(findings: [Finding], is_dropped_at: fn(Int) -> Bool) -> List<Finding> {
-  var kept = List<Finding>()
-  for finding in findings {
-    flags = finding.flags.filter(flag => not is_dropped_at(finding.start + flag.at))
-    if not flags.is_empty() { kept.push(Finding { ..finding, flags }) }
-  }
-
-  kept
-}
-
-spec fn has_flag(findings: [Finding], sentence: [Glyph], flag: Flag) -> Bool {
-  any finding in findings { finding.sentence == sentence and finding.flags.has(flag) }
-}
-
-pub fn check_citation(citation: [Glyph]) -> List<Finding> {
-  // It has every flag that the same text would have as a passage, except those on issue numbers.
-  claim every finding in check(citation) {
-    every flag in finding.flags {
-      is_issue_number_at(citation, finding.start + flag.at)
-        or has_flag(result, finding.sentence, flag)
-    }
-  }
-
-  without_flags(check(citation), at => is_issue_number_at(citation, at))
-}
-
-fn flagged_positions(text: [Glyph]) -> Set<Int> {
-  Set.of(check(text).flat_map(finding => finding.flags.map(flag => finding.start + flag.at)))
-}
-
-// Returns a passage as far as the end of the first sentence that's read from.
-fn opening_of(passage: [Glyph]) -> [Glyph] {
-  var size = 0
-  for sentence in sentences.split(passage) {
-    size += sentence.size
-    if has_spoken(sentence) { break }
-  }
-
-  passage[..size]
-}
-
-// Finds the cuts that only show when a citation and its passage are taken as one text.
-pub fn check_across(citation: [Glyph], passage: [Glyph]) -> List<Finding> {
-  opening = opening_of(passage)  // What comes before the passage can't change any later flag.
-  in_citation = flagged_positions(citation)
-  in_opening = flagged_positions(opening)
-  joined = citation + [Glyph { char: '\n', is_highlighted: false }] + opening
-  without_flags(check(joined), at => {
-    is_issue_number_at(citation, at)
-      or in_citation.has(at)
-      or in_opening.has(at - citation.size - 1)
-  })
 }
 
 // Text that has lost its spaces is one long word, which would otherwise be quoted for every flag.

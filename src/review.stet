@@ -1,4 +1,5 @@
 // Lists the cards that the coach should look at, and why.
+import ./card_cuts { check_card }
 import ./cards { Card, has_digit }
 import ./cuts { Finding, Risk }
 import ./glyphs { full_text, has_spoken, spoken_text }
@@ -25,13 +26,8 @@ fn finding_lines(finding: Finding) -> List<Text> {
   lines
 }
 
-// What was taken for a citation may really be the start of the passage, so its cuts are checked
-// too.
 fn cut_lines(card: Card) -> List<Text> {
-  var findings = cuts.check_citation(card.citation)
-  if card.may_run_on() { findings += cuts.check_across(card.citation, card.passage) }
-  findings += cuts.check(card.passage)
-  findings.flat_map(finding => finding_lines(finding))
+  check_card(card).flat_map(finding => finding_lines(finding))
 }
 
 // These are also how a card that was split up wrongly comes to the coach's notice.

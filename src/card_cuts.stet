@@ -1,0 +1,153 @@
+// Checks the cuts of a whole card. What was taken for a citation may really be the start of the
+// passage, so its cuts are checked too.
+import ./cards { Card }
+import ./cuts { Finding, Flag, check, has_flag_at, is_covered, quotes, skips_negation_at }
+import ./glyphs { Glyph, has_spoken, line_break, read_glyphs }
+import ./sentences
+
+// Says whether "No." or "no." stands here before a digit, as in "Vol. 10, No. 3".
+pub fn is_issue_number_at(citation: [Glyph], at: Int) -> Bool {
+  if at >= citation.size { return false }
+
+  match citation[at..].first_items(5).map(glyph => glyph.char) {
+    ['N' | 'n', 'o', '.', '0'..='9', ..] => true
+    ['N' | 'n', 'o', '.', gap, '0'..='9'] => gap.is_space()
+    else => false
+  }
+}
+
+// Drops the flags at some positions in the text that was checked.
+fn without_flags(findings: [Finding], is_dropped_at: fn(Int) -> Bool) -> List<Finding> {
+  claim every finding in findings {
+    every flag in finding.flags {
+      is_dropped_at(finding.start + flag.at) or any each in result {
+        each.start == finding.start and each.sentence == finding.sentence and each.flags.has(flag)
+      }
+    }
+  }
+
+  var kept = List<Finding>()
+  for finding in findings {
+    flags = finding.flags.filter(flag => not is_dropped_at(finding.start + flag.at))
+    if not flags.is_empty() { kept.push(Finding { ..finding, flags }) }
+  }
+
+  kept
+}
+
+spec fn has_flag(findings: [Finding], sentence: [Glyph], flag: Flag) -> Bool {
+  any finding in findings { finding.sentence == sentence and finding.flags.has(flag) }
+}
+
+fn check_citation(citation: [Glyph]) -> List<Finding> {
+  // It has every flag that the same text would have as a passage, except those on issue numbers.
+  claim every finding in check(citation) {
+    every flag in finding.flags {
+      is_issue_number_at(citation, finding.start + flag.at)
+        or has_flag(result, finding.sentence, flag)
+    }
+  }
+
+  claim every position in 0..citation.size {
+    if skips_negation_at(sentences.split(citation), position) {
+      is_issue_number_at(citation, position) or has_flag_at(result, position)
+    }
+  }
+
+  claim every finding in result { quotes(finding, citation) }
+
+  without_flags(check(citation), at => is_issue_number_at(citation, at))
+}
+
+// Returns a passage as far as the end of the first sentence that's read from.
+fn opening_of(passage: [Glyph]) -> [Glyph] {
+  claim result.is_prefix_of(passage) and (result == passage or read_glyphs(result).size > 0)
+
+  all_sentences = sentences.split(passage)
+  var size = 0
+  for index, sentence in all_sentences {
+    invariant size == all_sentences[..index].flat_map(each => each).size
+
+    prove passage[size..size + sentence.size] == sentence
+    size += sentence.size
+    if has_spoken(sentence) { break }
+  }
+
+  passage[..size]
+}
+
+// What comes before the passage can't change any flag after its opening.
+pub fn citation_and_opening(card: Card) -> List<Glyph> {
+  // It has the whole citation, and some of the passage that's read, unless it has all the passage.
+  claim result.size > card.citation.size
+    and result.is_prefix_of(card.citation + [line_break] + card.passage)
+  claim result[card.citation.size + 1..] == card.passage
+    or read_glyphs(result[card.citation.size + 1..]).size > 0
+
+  card.citation + [line_break] + opening_of(card.passage)
+}
+
+fn flagged_positions(findings: [Finding]) -> Set<Int> {
+  claim every position in result { has_flag_at(findings, position) }
+
+  var positions = Set<Int>()
+  for finding in findings {
+    for flag in finding.flags { positions.add(finding.start + flag.at) }
+  }
+
+  positions
+}
+
+// Finds the cuts that only show when a citation and its passage are taken as one text.
+fn check_across(card: Card, known: [Finding]) -> List<Finding> {
+  claim every position in 0..citation_and_opening(card).size {
+    if skips_negation_at(sentences.split(citation_and_opening(card)), position) {
+      is_issue_number_at(card.citation, position)
+        or has_flag_at(known, position)
+        or has_flag_at(result, position)
+    }
+  }
+
+  claim every finding in result { quotes(finding, citation_and_opening(card)) }
+
+  flagged = flagged_positions(known)
+  without_flags(
+    check(citation_and_opening(card)),
+    at => is_issue_number_at(card.citation, at) or flagged.has(at),
+  )
+}
+
+// Positions count from the start of the citation, with a line break before the passage.
+pub fn check_card(card: Card) -> List<Finding> {
+  // A listed negation that's skipped in a sentence that's read from is flagged: in the passage,
+  claim every sentence in sentences.split(card.passage) { is_covered(result, sentence) }
+
+  // in the citation, unless it's an issue number,
+  claim every position in 0..card.citation.size {
+    if skips_negation_at(sentences.split(card.citation), position) {
+      is_issue_number_at(card.citation, position) or has_flag_at(result, position)
+    }
+  }
+
+  // and in a sentence that goes on from one into the other.
+  claim if card.may_run_on() {
+    every position in 0..citation_and_opening(card).size {
+      if skips_negation_at(sentences.split(citation_and_opening(card)), position) {
+        is_issue_number_at(card.citation, position) or has_flag_at(result, position)
+      }
+    }
+  }
+
+  claim every finding in result { quotes(finding, card.citation + [line_break] + card.passage) }
+
+  in_citation = check_citation(card.citation)
+  in_passage = check(card.passage)
+    .map(finding => Finding { ..finding, start: card.citation.size + 1 + finding.start })
+  across: List<Finding> = if card.may_run_on() {
+    check_across(card, in_citation + in_passage)
+  } else {
+    []
+  }
+
+  in_citation + across + in_passage
+}

@@ -1,0 +1,51 @@
+import ./notation { starred }
+
+table Word  | text: Str {
+  plain     | "prices"
+  capital   | "Congress"
+  stop      | "rose."
+  opener    | "(see"
+  closer    | "below)"
+  quote     | "“We"
+  line      | "and\n"
+  negation  | "not"
+  last_word | "Never."
+  hedge     | "might"
+}
+
+fn glyphs_of(words: [(Word, Bool)]) -> List<Glyph> {
+  starred(
+    words.map(((word, is_read)) => if is_read { "*{word.text}*" } else { "{word.text}" }).join(" ")
+  )
+}
+
+fn positions_of(findings: [Finding]) -> List<Int> {
+  findings.flat_map(finding => finding.flags.map(flag => finding.start + flag.at))
+}
+
+// The proof stops at the passage's opening, so this covers the rest.
+test "a card that runs on has each flag of its parts and of its whole text, once" (
+  first_line: List<(Word, Bool)>,
+  rest: List<(Word, Bool)>,
+) {
+  citation = starred("*in 2019* ") + glyphs_of(first_line)
+  passage = starred("the ") + glyphs_of(rest)
+  card = Card { citation, passage }
+  expect card.may_run_on()
+
+  expected = positions_of(check(citation))
+    + positions_of(check(passage)).map(at => citation.size + 1 + at)
+    + positions_of(check(citation + [line_break] + passage))
+
+  expect positions_of(check_card(card)).sorted() == Set.of(expected).keys().sorted()
+}
+
+test "a sentence that's only read from after unread ones still joins the citation's" {
+  card = Card {
+    citation: starred("*In 2019 the ban will* come"),
+    passage: starred("soon. It will not work. Taxes *cut smog*. They might *pay*."),
+  }
+
+  expect check_card(card).flat_map(finding => finding.flags.map(flag => flag.risk))
+    == [:passed_negation, :hedge]
+}

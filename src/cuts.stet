@@ -251,6 +251,10 @@ const max_quoted_reach = 30
 
 // Returns the word that a flag points into.
 pub fn word_around(sentence: [Glyph], at: Size) -> [Glyph] {
+  require at <= sentence.size
+  claim never panics
+  claim terminates
+
   first = max(at - max_quoted_reach, 0)
   last = min(at + max_quoted_reach, sentence.size)
   var start = at, end = at

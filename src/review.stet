@@ -1,8 +1,8 @@
 // Lists the cards that the coach should look at, and why.
 import ./card_cuts { check_card }
 import ./cards { Card, has_digit }
-import ./cuts { Finding, Risk }
-import ./glyphs { full_text, has_spoken, spoken_text }
+import ./cuts { Finding, Flag, Risk }
+import ./glyphs { Glyph, full_text, has_spoken, read_glyphs, spoken_line, spoken_text, whole_line }
 import ./overlaps { Overlap }
 import ./script
 
@@ -15,19 +15,52 @@ table wording(risk: Risk) -> Str {
   :passed_negation => "Joins two sentences across the negation"
 }
 
-fn finding_lines(finding: Finding) -> List<Text> {
-  sentence = finding.sentence
-  reasons = finding.flags.map(flag => {
-    "{wording(flag.risk)} \"{full_text(cuts.word_around(sentence, flag.at))}\"."
-  })
+spec fn reason_of(flag: Flag, sentence: [Glyph]) -> [u8] {
+  if sentence.size > Size.max_items() or flag.at > sentence.size { return [] }
+  "{wording(flag.risk)} \"".bytes + whole_line(cuts.word_around(sentence, flag.at)) + "\".".bytes
+}
 
+// Each flag's reason, then the source's sentence, and then what's read of it.
+spec fn lines_of(finding: Finding) -> [[u8]] {
+  sentence = finding.sentence
+  reasons = finding.flags.map(flag => reason_of(flag, sentence))
+  reading = if read_glyphs(sentence).size > 0 {
+    ["  Read:   ".bytes + spoken_line(sentence)]
+  } else {
+    []
+  }
+
+  ["- ".bytes + reasons.join(" "), "  Source: ".bytes + whole_line(sentence).trim()] + reading
+}
+
+fn reason(flag: Flag, sentence: [Glyph]) -> Text {
+  claim result.bytes == reason_of(flag, sentence)
+
+  "{wording(flag.risk)} \"{full_text(cuts.word_around(sentence, flag.at))}\"."
+}
+
+fn finding_lines(finding: Finding) -> List<Text> {
+  claim result.map(line => line.bytes) == lines_of(finding)
+
+  sentence = finding.sentence
+  reasons = finding.flags.map(flag => reason(flag, sentence))
   var lines: List<Text> = ["- {reasons.join(" ")}", "  Source: {full_text(sentence).trim()}"]
   if has_spoken(sentence) { lines.push("  Read:   {spoken_text(sentence)}") }
   lines
 }
 
 fn cut_lines(card: Card) -> List<Text> {
-  check_card(card).flat_map(finding => finding_lines(finding))
+  claim result.map(line => line.bytes) == check_card(card).flat_map(finding => lines_of(finding))
+
+  findings = check_card(card)
+  var lines = List<Text>()
+  for at, finding in findings {
+    invariant lines.map(line => line.bytes) == findings[..at].flat_map(each => lines_of(each))
+
+    lines.append(finding_lines(finding))
+  }
+
+  lines
 }
 
 // These are also how a card that was split up wrongly comes to the coach's notice.
@@ -64,16 +97,70 @@ fn place(card: Card) -> Text {
   if card.speaker == card.file { card.file } else { "{card.speaker}, {card.file}" }
 }
 
+// The card's number, claim and place, with every one of these findings below them.
+spec fn listing_of(index: Int, card: Card, findings: [Finding]) -> [u8] {
+  place = if card.speaker == card.file {
+    card.file.bytes
+  } else {
+    "{card.speaker}, {card.file}".bytes
+  }
+
+  "\n".bytes
+    + script.title_of(index, card)
+    + " (".bytes
+    + place
+    + ")\n".bytes
+    + indented(findings.flat_map(finding => lines_of(finding)))
+}
+
+spec fn indented(lines: [[u8]]) -> [u8] { lines.flat_map(line => "   ".bytes + line + "\n".bytes) }
+
+fn indent(lines: [Text]) -> Text {
+  claim result.bytes == indented(lines.map(line => line.bytes))
+
+  var text = ""
+  for at, line in lines {
+    invariant text.bytes == indented(lines[..at].map(each => each.bytes))
+
+    text.add("   {line}\n")
+  }
+
+  text
+}
+
+// Returns none if there's nothing to review.
+fn card_entry(index: Size, card: Card, other_lines: [Text]) -> Text? {
+  claim (result is none) == (check_card(card).is_empty() and other_lines.is_empty())
+  claim if result is some(entry) {
+    entry.bytes
+      == listing_of(index, card, check_card(card)) + indented(other_lines.map(line => line.bytes))
+  }
+
+  lines = cut_lines(card) + other_lines
+  if lines.is_empty() { return none }
+
+  "\n{script.card_title(index, card)} ({place(card)})\n{indent(lines)}"
+}
+
+pub spec fn lists_findings(review: [u8], index: Int, card: Card, findings: [Finding]) -> Bool {
+  findings.size == 0 or review.contains(listing_of(index, card, findings))
+}
+
 pub fn write(all_cards: [Card]) -> Text {
+  // A card that has findings is in the review, with all of them.
+  claim every index, card in all_cards { lists_findings(result, index, card, check_card(card)) }
+
   all_overlaps = overlaps.find(all_cards.map(card => card.passage[..]))
   var entries = "", count = 0
   for index, card in all_cards {
-    lines = cut_lines(card) + overlap_lines(all_overlaps[index], all_cards) + layout_lines(card)
-    if lines.is_empty() { continue }
+    invariant every done in 0..index {
+      lists_findings(entries, done, all_cards[done], check_card(all_cards[done]))
+    }
 
+    other_lines = overlap_lines(all_overlaps[index], all_cards) + layout_lines(card)
+    entry = card_entry(index, card, other_lines) else continue
     count += 1
-    entries.add("\n{script.card_title(index, card)} ({place(card)})\n")
-    for line in lines { entries.add("   {line}\n") }
+    entries.add(entry)
   }
 
   "CARDS TO REVIEW: {count} of {all_cards.size}\n{entries}"

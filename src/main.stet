@@ -6,6 +6,7 @@ import glue
 import io
 import printf
 import system
+import ./card_cuts { check_card }
 import ./cards { Card }
 import ./document
 import ./html_reader { Unreadable }
@@ -34,6 +35,17 @@ type Failure = bad_input(Text) | write_failed(Text)
 fn print_message(message: Str) { Log.line("cardcheck: {system.unquoted_line(message)}") }
 
 fn read_cards(file: cli.File) -> List<Card> {
+  // The cards are those of the file's own contents, and a file that gives none is refused.
+  claim if succeeds {
+    result.size > 0 and any io.read(path, _) returned contents {
+      path == file.path() and any document.parse(given) returned parsed {
+        given == contents and any cards.find_cards(_, paragraphs) returned found {
+          paragraphs == parsed.paragraphs and result == found
+        }
+      }
+    }
+  }
+
   name = printf.replace_control_chars(file.text())
   contents = io.read(file.path()) catch e { fail Failure.bad_input(e.unquoted()) }
   parsed = document.parse(contents) catch e {
@@ -66,18 +78,60 @@ fn checked_paces(options: Options, all_cards: [Card]) -> Paces {
   Paces { usual: options.wpm, by_speaker: options.pace }
 }
 
-fn run(options: Options) {
-  // Nothing is printed until every file has been read, so a report never leaves one out.
-  all_cards = options.files.flat_map(file => read_cards(file))
-  paces = checked_paces(options, all_cards)
-  parts = Part.all.filter(part => options.only is none or options.only == part)
+fn read_files(files: [cli.File]) -> List<Card> {
+  // It has the cards of every file, in order, and fails if any can't be read.
+  claim before read_cards(file) { file == files[read_cards.calls.size] }
+  claim if succeeds {
+    read_cards never failed and read_cards.calls.size == files.size
+  }
+
+  claim if succeeds {
+    result == read_cards.calls.flat_map(call => call.result else [])
+  }
+
+  files.flat_map(file => read_cards(file))
+}
+
+fn report(all_cards: [Card], paces: Paces, only: Part?) -> Text {
+  claim if only is none | some(:script) { result.bytes.starts_with(script.script_of(all_cards)) }
+  claim if only is none | some(:timing) {
+    result.contains(timing.write(timing.time_speakers(all_cards, paces)))
+  }
+
+  claim if only is none | some(:review) {
+    every index, card in all_cards { review.lists_findings(result, index, card, check_card(card)) }
+  }
+
+  parts = Part.all.filter(part => only is none or only == part)
   texts = parts.map(part => match part {
     :script => script.write(all_cards)
     :timing => timing.write(timing.time_speakers(all_cards, paces))
     :review => review.write(all_cards)
   })
 
-  io.with_stdout(add => add(texts.join("\n"))) catch e {
+  texts.join("\n")
+}
+
+fn run(options: Options) {
+  // Nothing is printed until every file has been read, so a report never leaves one out.
+  claim before io.with_stdout(_) { read_files(options.files) returned _ }
+  claim never uses Stdout except [io.with_stdout]
+
+  // What's printed is the report on all of those cards.
+  claim if succeeds {
+    any read_files(_) returned all_cards {
+      io.printed()
+        == report(
+          all_cards,
+          Paces { usual: options.wpm, by_speaker: options.pace },
+          options.only,
+        ).bytes
+    }
+  }
+
+  all_cards = read_files(options.files)
+  text = report(all_cards, checked_paces(options, all_cards), options.only)
+  io.with_stdout(add => add(text)) catch e {
     fail Failure.write_failed("the output is incomplete: {e.text()}")
   }
 }
@@ -88,6 +142,10 @@ fn report_error(exit_code: u8, message: Str) -> u8 {
 }
 
 fn main() -> u8 {
+  // If there's no complete report, the user is told, and the exit code says so.
+  claim if run failed _ { result != 0 }
+  claim after run(_) failed _ { print_message called }
+
   options = cli.read<Options>("cardcheck") catch e { return cli.report(e) }
   run(options) catch failure {
     return match failure {

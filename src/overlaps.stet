@@ -65,15 +65,49 @@ fn split_words(passage: [Glyph]) -> List<[Glyph]> {
   passage.split_where(glyph => not glyph.is_in_word()).filter(word => not word.is_empty())
 }
 
+fn word_keys(passages: [[Glyph]]) -> List<List<Text>> {
+  passages.map(passage => split_words(passage).map(word => unicode.lower(full_text(word))))
+}
+
+spec fn share_run(passages: [List<Text>], earlier: Int, later: Int) -> Bool {
+  any repeat: Repeat {
+    repeat.earlier.card == earlier and repeat.later.card == later and is_real(passages, repeat)
+  }
+}
+
 // Returns an Overlap for each passage.
 pub fn find(passages: [[Glyph]]) -> List<Overlap> {
-  keys = passages.map(passage => split_words(passage).map(word => unicode.lower(full_text(word))))
+  claim result.size == passages.size
+
+  // A card is only said to share words with an earlier one whose passage has a run of them.
+  claim every card, overlap in result {
+    every other, _ in overlap.shared { share_run(word_keys(passages), other, card) }
+  }
+
+  // A card that shares no words isn't said to read any again.
+  claim every overlap in result {
+    if overlap.shared.is_empty() { overlap.reread.is_empty() }
+  }
+
+  keys = word_keys(passages)
   var overlaps = List.filled(passages.size, Overlap {})
 
   // Where each word that's a repeat first appeared.
   var origins = Map<Place, Place>()
   for repeat in find_repeats(keys) {
+    invariant every place, origin in origins {
+      origin.card < place.card < overlaps.size and not overlaps[place.card].shared.is_empty()
+    }
+
+    invariant every overlap in overlaps { overlap.reread.is_empty() }
+
     for offset in 0..repeat.size {
+      invariant every place, origin in origins {
+        origin.card < place.card < overlaps.size and not overlaps[place.card].shared.is_empty()
+      }
+
+      invariant every overlap in overlaps { overlap.reread.is_empty() }
+
       later = Place { ..repeat.later, word: repeat.later.word + offset }
       if origins.has(later) { continue }
 
@@ -85,7 +119,27 @@ pub fn find(passages: [[Glyph]]) -> List<Overlap> {
 
   var first_readers = Map<Place, Size>()
   for card, passage in passages {
+    invariant every each, origin in origins {
+      origin.card < each.card < overlaps.size and not overlaps[each.card].shared.is_empty()
+    }
+
+    invariant every overlap in overlaps {
+      if overlap.shared.is_empty() { overlap.reread.is_empty() }
+    }
+
+    invariant every origin, first in first_readers { origin.card <= first < card }
+
     for word, text in split_words(passage) {
+      invariant every each, origin in origins {
+        origin.card < each.card < overlaps.size and not overlaps[each.card].shared.is_empty()
+      }
+
+      invariant every overlap in overlaps {
+        if overlap.shared.is_empty() { overlap.reread.is_empty() }
+      }
+
+      invariant every origin, first in first_readers { origin.card <= first <= card }
+
       if not has_spoken(text) { continue }
 
       place = Place { card, word }

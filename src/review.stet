@@ -150,6 +150,12 @@ pub fn write(all_cards: [Card]) -> Text {
   // A card that has findings is in the review, with all of them.
   claim every index, card in all_cards { lists_findings(result, index, card, check_card(card)) }
 
+  // Cards are compared by their passages alone, and never by a claim or a citation.
+  claim before overlaps.find(passages) {
+    passages.size == all_cards.size
+      and every index, card in all_cards { passages[index] == card.passage }
+  }
+
   all_overlaps = overlaps.find(all_cards.map(card => card.passage[..]))
   var entries = "", count = 0
   for index, card in all_cards {

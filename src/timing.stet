@@ -57,6 +57,18 @@ pub fn time_speakers(all_cards: [Card], paces: Paces) -> List<SpeakerTime> {
 
   claim every time in result { time.seconds * time.pace >= time.word_count * 60 }
 
+  // It's less than a second over, and is at a pace given for that speaker, or else the usual one.
+  claim every time in result { (time.seconds - 1) * time.pace < time.word_count * 60 }
+  claim every time in result {
+    if any given in paces.by_speaker { is_same_speaker(given.0, time.speaker) } {
+      any given in paces.by_speaker {
+        is_same_speaker(given.0, time.speaker) and given.1 == time.pace
+      }
+    } else {
+      time.pace == paces.usual
+    }
+  }
+
   // No speaker is listed twice.
   claim every i in 0..result.size {
     every j in 0..i { not is_same_speaker(result[i].speaker, result[j].speaker) }

@@ -374,3 +374,103 @@ test "a reader that goes away ends the tool with 141" with scenarios {
     expect process.wait_for_exit(1m) == 141
   })
 }
+
+// Each `~` stands for the word.
+table Marking  | html: Str                            | is_read: Bool {
+  plain        | "~"                                  | false
+  mark         | "<mark>~</mark>"                     | true
+  nested       | "<span class=read><b><mark>~</mark></b></span>" | true
+  white_inside | "<mark><span style='background:white'>~</span></mark>" | false
+  clear_inside | "<span class=read><i style='background:none'>~</i></span>" | true
+  hidden       | "<span hidden><mark>~</mark></span>" | false
+}
+
+table Speaker | heading: Str            | person: Str {
+  ana         | "<h1>Speaker: Ana</h1>" | "Ana"
+  ben         | "<h5>Speaker: Ben</h5>" | "Ben"
+}
+
+// It's "Ships do not sink.", with the first word read, and the last one different on each card.
+data DrawnSentence { verb: Marking, negation: Marking, last: Marking }
+
+data DrawnCard {
+  new_speaker: Speaker?,
+  is_citation_read: Bool,
+  first: DrawnSentence,
+  second: DrawnSentence?,
+}
+
+type DrawnCards = List<DrawnCard> where 1 <= it.size <= 6
+
+test "the whole report matches a model, though every card has the same claim" (drawn: DrawnCards)
+    with scenarios {
+  var html = `<style>.read{background:lime}</style>`, speaker = "case.html"
+  var script_text = "READING SCRIPT\n", review_text = "", flagged = 0
+  var totals = Map<Text, (Int, Int)>()  // Each speaker's cards and words.
+  for index, card in drawn {
+    before = speaker
+    if card.new_speaker is some(next) {
+      html.add(next.heading)
+      speaker = next.person
+    }
+
+    if index == 0 or speaker != before { script_text.add("\n== {speaker} ==\n") }
+
+    author = if card.is_citation_read { "<mark>Li {index}</mark>" } else { "Li {index}" }
+    html.add("<h4>Trade works</h4><p>{author}, a chemist<p>")
+    var spoken = List<Text>(), findings = ""
+    for sentence in [card.first, card.second].filter_map(each => each) {
+      words = [
+        ("Ships", Marking.mark),
+        ("do", sentence.verb),
+        ("not", sentence.negation),
+        ("sink{index}", sentence.last),
+      ]
+      html.add(words.map(((word, marking)) => marking.html.replace("~", word)).join(" ") + ". ")
+      read = words.filter(((_, marking)) => marking.is_read).map(((word, _)) => "{word}")
+      spoken += read
+      if not sentence.negation.is_read {
+        findings.add("   - Skips the negation \"not\".\n")
+        findings.add("     Source: Ships do not sink{index}.\n     Read:   {read.join(" ")}\n")
+      }
+    }
+
+    title = "\n{index + 1}. Trade works"
+    script_text.add("{title}\n   Li {index}, a chemist\n   > {spoken.join(" ")}\n")
+    (card_count, word_count) = totals.get(speaker) else (0, 0)
+    totals[speaker] = (card_count + 1, word_count + 4 + spoken.size)
+    if not findings.is_empty() {
+      flagged += 1
+      place = if speaker == "case.html" { "case.html" } else { "{speaker}, case.html" }
+      review_text.add("{title} ({place})\n{findings}")
+    }
+  }
+
+  // At 7 words a minute, most times are over a minute and have to be rounded up.
+  rows = totals.map((name, total) => {
+    seconds = (total.1 * 60 + 6) / 7
+    "{name} {total.0} {total.1} 7 {seconds / 60}:{seconds % 60 / 10}{seconds % 10}"
+  })
+
+  with_tool(() => {
+    write_file("case.html", html)
+    outcome = run_command("--wpm 7 case.html")
+    expect outcome.exit_code == 0 and outcome.stderr == ""
+    expect outcome.stdout.split_text("\nTIMING\n\n").list() is [printed_script, rest]
+      and rest.split_text("\nCARDS TO REVIEW: ").list() is [table_text, printed_review]
+      and printed_script == script_text
+      and table_text.lines()[1..].map(row => row.words().list().join(" ")) == rows
+      and printed_review == "{flagged} of {drawn.size}\n{review_text}"
+  })
+}
+
+test "a bad file stops the report, wherever it comes and whichever part is asked for"
+    with scenarios {
+  files = each("cut.html a.html", "a.html cut.html b.html", "a.html cut.html")
+  only = each("", "--only script ", "--only timing ", "--only review ")
+  with_tool(() => {
+    write_file("cut.html", "<h4>A</h4><p>Li 19<p><mark>a</mark> <span sty")
+    expect run_command(only + files)
+      == refusal("cut.html: it ends inside a tag or a comment, so it's damaged or cut off")
+  })
+}

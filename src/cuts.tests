@@ -44,6 +44,46 @@ test "the common negations are listed" {
   )
 }
 
+// These are written out from README.md, so that a word can't drop out of a list unnoticed.
+const promised_negations = """
+  not cannot no non none nobody nothing nowhere never neither nor without hardly scarcely barely
+  rarely seldom unlikely unable impossible
+  """
+
+const promised_contractions = """
+  ain't aren't can't couldn't didn't doesn't don't hadn't hasn't haven't isn't shouldn't wasn't
+  weren't won't wouldn't
+  """
+
+const promised_conditions = "unless if except until only assuming although though"
+
+const promised_hedges = """
+  might may could perhaps maybe possibly potentially probably likely allegedly supposedly reportedly
+  arguably sometimes almost nearly
+  """
+
+test "each word that README.md lists is flagged" {
+  (risk, words) = each(
+    ("negation", promised_negations),
+    ("condition", promised_conditions),
+    ("hedge", promised_hedges),
+  )
+  for word in words.words() { expect flagged("*It* {word} *works*") == ["{risk} {word}"] }
+}
+
+test "a contraction is flagged with any kind of apostrophe, or with none" {
+  apostrophe = each("'", "’", "‘", "ʼ", "`", "´", "′", "")
+  for word in promised_contractions.words() {
+    typed = word.replace("'", apostrophe)
+    expect flagged("*It* {typed} *work*") == ["negation {typed}"]
+  }
+}
+
+test "skipping any negative prefix is flagged" {
+  prefix = each("un", "in", "im", "il", "ir", "dis", "mis", "non", "anti")
+  expect flagged("*It is* {prefix}*legal*") == ["reversed_word {prefix}legal"]
+}
+
 test "words that only look listed aren't flagged" {
   expect flagged("*It* is another notable knot in Noël’s canton, in May 2019, that *works*") == []
 }

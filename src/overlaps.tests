@@ -29,6 +29,17 @@ test "words that are read again are counted against the first card to read them"
     == ["1 shares 4 with 0", "1 rereads 1 of 0", "2 shares 4 with 0", "2 rereads 1 of 1"]
 }
 
+test "a word that's read again is traced to its first card through the excerpts between" {
+  expect found([
+    "a b c d e f g h i *j*",
+    "a b c d e f g h i j k l m n o p q r s",
+    "*j* k l m n o p q r s",
+  ]) == ["1 shares 10 with 0", "2 shares 10 with 1", "2 rereads 1 of 0"]
+}
+
+expect found(["ÉIRE agreed", "Éire agreed", "éire agreed"])
+  == ["1 shares 2 with 0", "2 shares 2 with 0"]
+
 type Position = Int where 0 <= it < 20
 type Length = Int where 10 <= it < 25
 

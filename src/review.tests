@@ -19,6 +19,19 @@ test "a card with a missing part is listed, but a debater's own argument isn't" 
     == ["- Nothing in its passage is highlighted."]
 }
 
+test "each kind of flag has its own words" {
+  passage = starred("*It* might not *be* un*safe* unless *we* k*no*w")
+  expect cut_lines(Card { ..whole, passage })[0]
+    == `- Skips the negation "not". Skips the condition "unless". Skips the hedge "might". `
+      + `Skips the negative part of "unsafe". Makes a negation out of "know".`
+}
+
+test "a card with no claim, and a passage with no words, can still be listed" {
+  expect write([
+    Card { file: "a", speaker: "a", citation: starred("Li 19"), passage: starred("*…*") },
+  ]) == "CARDS TO REVIEW: 1 of 1\n\n1. (no claim) (a)\n   - It has no claim.\n"
+}
+
 test "a sentence that's passed over is shown with no reading" {
   findings = cuts.check(starred("*Bans* fail. None work. Taxes *cut smog*."))
   expect findings.flat_map(finding => finding_lines(finding))

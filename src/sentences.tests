@@ -26,5 +26,10 @@ test "where there's doubt, the sentence goes on" {
   expect texts(passage).size == 1
 }
 
+test "a usual abbreviation doesn't end a sentence" {
+  words = "al approx ca calif cf ch co eg esp est etc excl fig govt ie incl messrs pp subsec univ viz vol vs"
+  for word in words.words() { expect texts("Not the {word}. Report").size == 1 }
+}
+
 expect texts("It rose (or fell.\nIt rose. It fell.").size == 3
 expect texts("It won’t. It is the state's. It is.").size == 3

@@ -40,6 +40,11 @@ test "a citation's author and date may be highlighted" {
     == [card("A", "*Li et al. ’19*, a chemist", "*a*")]
 }
 
+test "a name may have small words in it" {
+  name = each("Li and Roy", "Li et al", "Li et al.,", "de Gaulle", "van Dam", "von Mises", "Li in")
+  expect cards_in(["####A", "*{name} 19*"]) == [card("A", "*{name} 19*", "")]
+}
+
 test "a highlighted passage isn't taken for a citation, unless it opens with a number" {
   expect cards_in(["####A", "*China* won't", "*b*"]) == [card("A", none, "*China* won't\n*b*")]
   expect cards_in(["####A", "*China* won't\nby 2030"])
@@ -126,6 +131,15 @@ test "without names, the largest headings that begin with a speech stand for spe
   expect speakers_in(["#1ac—Smog", "####A", "#2AC", "##1NC Costs", "####B", "#1ACRE", "####C"])
     == ["1AC", "2AC", "2AC"]
   expect speakers_in(["###1NC", "####A", "Speaker: Ana", "####B"]) == ["", ""]
+}
+
+test "each speech stands for a speaker, in a Heading 1 or 2" {
+  speech = each("1AC", "1NC", "2AC", "2NC", "1NR", "1AR", "2NR", "2AR")
+  expect speakers_in(["{each("#", "##")}{speech} Smog", "####A"]) == [speech]
+}
+
+test "a heading with another label, or with no name, doesn't name a speaker" {
+  expect speakers_in([each("#Speaker:", "#Speakers: Ana", "#Topic: Smog"), "####A"]) == [""]
 }
 
 table Line   | text: Str {

@@ -27,6 +27,16 @@ test "a paragraph can be highlighted, but the page's color isn't a highlight" {
   expect reads_as("<body style='background:tan'>a<p style='background:lime'>b", ["a", "*b*"])
 }
 
+test "a container's color isn't a highlight, and it parts the text around it" {
+  name = each("div", "ul", "ol", "li", "table", "tr", "td", "th", "section", "blockquote")
+  expect reads_as("a<{name} style='background:tan'>b</{name}>c", ["a", "b", "c"])
+}
+
+test "an element that can't hold text never highlights or hides what follows it" {
+  name = each("img", "meta", "link", "input", "col", "wbr")
+  expect reads_as("<{name} style='background:red'>a <{name} hidden><mark>b</mark>", ["a *b*"])
+}
+
 test "hidden and deleted text is never read" {
   expect reads_as("<mark>a <del>b</del> <i hidden><mark>c</mark></i> d</mark>", ["*a* b c *d*"])
 }
@@ -63,6 +73,7 @@ test "a heading's highlight ends at any heading's end tag, or at the next headin
 
 test "spaces collapse, and invisible characters are dropped" {
   expect reads_as("<p> a \n&nbsp;b <br> c<br></p><p>&nbsp;</p>", ["a b\nc"])
+  expect reads_as("a</br>b", ["a\nb"])
   expect reads_as("n&shy;o\x1bt\u{202e}&#x200b;now", ["not now"])
 }
 
@@ -71,7 +82,13 @@ test "a heading keeps its level, and an empty one is dropped" {
   expect paragraphs.map(paragraph => paragraph.heading_level) == [1, none, 4, 2, none]
 }
 
+test "each size of heading has its level" {
+  level = each(1..=6)
+  expect parse("<h{level}>a").paragraphs.map(paragraph => paragraph.heading_level) == [level]
+}
+
 test "styles that aren't applied are listed" {
+  expect parse("<span style='background:var(--a)'>").unsupported_styles == ["background: var(--a)"]
   expect parse("<link rel=stylesheet href=a.css><i style='background:var(--a)'>").unsupported_styles
     == ["linked style sheet a.css", "background: var(--a)"]
 }

@@ -26,6 +26,7 @@ test "style sheets are kept apart from text" {
 test "what a browser doesn't show is left out" {
   expect text_of("<title>a</title>b<script>c</script><!-- d --><template><p>e</p></template>f")
     == "bf"
+  expect text_of("<xml><o:Author>a</o:Author></xml>b") == "b"
   expect text_of("<!--[if gte mso 9]><xml>a</xml><![endif]--><![if !supportLists]>b<![endif]>")
     == "b"
 }
@@ -34,6 +35,7 @@ test "the encodings that Word exports are decoded" {
   expect text_of("don’t") == "don’t"
   expect text_of([0xef, 0xbb, 0xbf, 'a']) == "a"
   expect text_of([0xff, 0xfe, 'a', 0, 0x19, 0x20]) == "a’"
+  expect text_of([0xfe, 0xff, 0, 'a', 0x20, 0x19]) == "a’"
   expect text_of(concat(["don", [0x92], "t"])) == "don’t"
   expect text_of(concat(["<meta charset=iso-8859-1>don", [0x92], "t"])) == "don’t"
   expect text_of(concat(["<meta content='text/html; charset=macintosh'>don", [0xd5], "t"]))
@@ -46,6 +48,7 @@ test "a file that can't be read faithfully is refused" {
   expect text_of(concat(["<meta charset=runes>", [0x92]])) fails Unreadable { .. }
   expect text_of("PK\x03\x04\0\0") fails Unreadable { .. }
   expect text_of("%PDF-1.7") fails Unreadable { .. }
+  expect text_of(`{\rtf1 a}`) fails Unreadable { .. }
   expect text_of("a<script>b<p>c") fails Unreadable { .. }
   expect text_of("<![runes[a]]>") fails glue.LibraryError { .. }
 }

@@ -358,6 +358,15 @@ test "if any file can't be read, there's no report" with scenarios {
   })
 }
 
+test "there's no report if Python gives up on a file" with scenarios {
+  with_tool(() => {
+    write_file("odd.html", "<h4>A</h4><![runes[a]]>")
+    outcome = run_command("a.html odd.html")
+    expect outcome.exit_code == 2 and outcome.stdout == ""
+    expect outcome.stderr.starts_with("cardcheck: odd.html: its HTML can't be parsed (")
+  })
+}
+
 test "CSS that isn't applied gets a warning" with scenarios {
   with_tool(() => {
     outcome = run_command("linked.html")

@@ -25,6 +25,11 @@ expect span_background("", each("", "color:yellow", "background:rgba(9,9,9,0)"))
 expect span_background(`.a{background:red}`, each("background:none", "background:transparent"))
   == :clear
 
+test "a color is nearly white if red, green and blue are all at least E8" {
+  expect span_background("", "background:#e8e8e8") == :paper
+  expect span_background("", "background:#{each("e7ffff", "ffe7ff", "ffffe7")}") == :highlight
+}
+
 test "a selector matches by name, class, id and ancestors" {
   selector = each("SPAN", ".a", "span.b.a", "#x", "*", "i, .b", ".card .a", "div p span")
   expect span_background(selector + `{background:red}`) == :highlight

@@ -58,6 +58,8 @@ expect seconds_to_read(200, 200) == 60 and seconds_to_read(201, 200) == 61
 expect seconds_to_read(0, 1) == 0 and seconds_to_read(1, Int.max_value()) == 1
 expect clock_text(5) == "0:05" and clock_text(3_661) == "61:01"
 
+expect is_same_speaker("Zoë", "ZOË") and not is_same_speaker("Zoë", "Zoe")
+
 table Name | text: Str | person: Str {
   ana      | "Ana"     | "ana"
   loud_ana | "ANA"     | "ana"

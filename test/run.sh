@@ -23,6 +23,12 @@ printf '<h4>Claim</h4><p>Li 19<p><span style="background:lime">It can</span>\222
 expect_exit 0 "$PROGRAM" in
 expect_text out '> It can work'
 
+# A full disk mustn't pass for a complete report.
+if [ -w /dev/full ]; then
+  expect_exit 3 sh -c '"$PROGRAM" in > /dev/full'
+  expect_text err 'the output is incomplete'
+fi
+
 expect_exit 2 "$PROGRAM" missing
 expect_text err 'no such file or folder'
 

@@ -139,7 +139,8 @@ test "each speech stands for a speaker, in a Heading 1 or 2" {
 }
 
 test "a heading with another label, or with no name, doesn't name a speaker" {
-  expect speakers_in([each("#Speaker:", "#Speakers: Ana", "#Topic: Smog"), "####A"]) == [""]
+  heading = each("#Speaker:", "#Speakers: Ben", "#Topic: Smog")
+  expect speakers_in(["#Speaker: Ana", heading, "####A"]) == ["Ana"]
 }
 
 table Line   | text: Str {

@@ -25,9 +25,7 @@ pub fn full_text(glyphs: [Glyph]) -> Text {
   claim result.bytes == whole_line(glyphs)
 
   var text = ""
-  for at, glyph in glyphs {
-    invariant text.bytes == whole_line(glyphs[..at])
-
+  for glyph in glyphs {
     text.push_char(if glyph.char == '\n' { ' ' } else { glyph.char })
   }
 
@@ -79,6 +77,10 @@ pub fn spoken_text(glyphs: [Glyph]) -> Text {
 
     if glyph.is_spoken() {
       if needs_space and not text.is_empty() { text.push(' ') }
+
+      // These two steps keep the proof quick.
+      prove utf8_chars(text).filter(code => code != ' ') == highlighted_codes(glyphs[..at])
+      proof utf8_push(text, Int(glyph.char))
       text.push_char(glyph.char)
       needs_space = false
     } else if not unicode.is_letter(glyph.char) {

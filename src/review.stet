@@ -119,11 +119,7 @@ fn indent(lines: [Text]) -> Text {
   claim result.bytes == indented(lines.map(line => line.bytes))
 
   var text = ""
-  for at, line in lines {
-    invariant text.bytes == indented(lines[..at].map(each => each.bytes))
-
-    text.add("   {line}\n")
-  }
+  for line in lines { text.add("   {line}\n") }
 
   text
 }

@@ -6,7 +6,7 @@ import ./glyphs { Glyph, has_spoken, line_break, read_glyphs }
 import ./sentences
 
 // Says whether "No." or "no." stands here before a digit, as in "Vol. 10, No. 3".
-pub fn is_issue_number_at(citation: [Glyph], at: Int) -> Bool {
+fn is_issue_number_at(citation: [Glyph], at: Int) -> Bool {
   if at >= citation.size { return false }
 
   match citation[at..].first_items(5).map(glyph => glyph.char) {
@@ -77,7 +77,7 @@ fn opening_of(passage: [Glyph]) -> [Glyph] {
 }
 
 // What comes before the passage can't change any flag after its opening.
-pub fn citation_and_opening(card: Card) -> List<Glyph> {
+fn citation_and_opening(card: Card) -> List<Glyph> {
   // It has the whole citation, and some of the passage that's read, unless it has all the passage.
   claim result.size > card.citation.size
     and result.is_prefix_of(card.citation + [line_break] + card.passage)
@@ -135,6 +135,14 @@ pub fn check_card(card: Card) -> List<Finding> {
       if skips_negation_at(sentences.split(citation_and_opening(card)), position) {
         is_issue_number_at(card.citation, position) or has_flag_at(result, position)
       }
+    }
+  }
+
+  // No other flag of the citation or the passage is dropped, and each finding quotes this card.
+  claim check_citation(card.citation).is_prefix_of(result)
+  claim every finding in check(card.passage) {
+    any kept in result {
+      kept.sentence == finding.sentence and kept.flags == finding.flags
     }
   }
 

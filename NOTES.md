@@ -16,11 +16,11 @@
 - A paragraph's own background is a highlight. That of the page, a `div`, a list or a table isn't.
 - A highlight that's left open ends with the element around it. As in a browser, a paragraph, list item, cell, row or heading ends where the next one begins, even with no end tag.
 - Text that's hidden (`hidden`, `display: none`) or deleted (`<del>`) counts as unhighlighted. Underlining and bold mean nothing.
-- CSS selectors may use names, classes, ids and ancestors. A background under any other selector or in an at-rule, a computed color and a linked style sheet aren't applied, and get a warning on standard error.
+- CSS selectors may use names, classes, ids and ancestors. A background under any other selector or in an at-rule, a computed color and a linked style sheet aren't applied, and get a warning on standard error. An `@import` isn't applied either, and gets no warning.
 - A file is read by its byte order mark, or else as UTF-8 if it's valid, or else in its declared encoding, or else as Windows-1252. One that isn't valid in that encoding, ends inside a tag or a comment, isn't HTML or has no cards is refused. One that's cut off anywhere else can't be told from a whole file.
-- In the script, skipped letters inside a word close up, and any other gap is one space. Control characters and invisible ones are dropped.
+- In the script, skipped letters inside a word close up, and any other gap is one space. Control characters and invisible ones are dropped, except that a zero-width space counts as a space.
 - A claim with nothing under it is the debater's own argument. It's read and timed, and isn't flagged.
-- Highlighted text with no claim above it makes a card, shown as "(no claim)". Highlighting in a heading is ignored.
+- Highlighted text with no claim above it makes a card, shown as "(no claim)". Highlighting in a heading is ignored, unless the heading is smaller than a claim and names no speaker, which makes it part of the card's text.
 - A citation's date is its first word with a digit. With none, the whole citation is timed.
 - A speaker reads until another is named or the file ends. Speakers with the same name, in any case and any file, are timed together. `--pace` for a name that never speaks is refused.
 - A sentence is read from if any word of it is read, or if the reading breaks off in the middle of an earlier sentence and resumes in the middle of a later one. A negation in any other unread sentence isn't flagged.

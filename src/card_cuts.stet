@@ -26,6 +26,12 @@ fn without_flags(findings: [Finding], is_dropped_at: fn(Int) -> Bool) -> List<Fi
     }
   }
 
+  claim every each in result {
+    any finding in findings {
+      each.start == finding.start and each.sentence == finding.sentence
+    }
+  }
+
   var kept = List<Finding>()
   for finding in findings {
     flags = finding.flags.filter(flag => not is_dropped_at(finding.start + flag.at))

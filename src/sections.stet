@@ -36,7 +36,10 @@ pub type Heading = speaker(Text) | card_claim(Text) | other
 
 // A heading that's smaller than a claim is a subtitle in the passage, unless it names a speaker.
 fn Layout.heading(self, paragraph: Paragraph) -> Heading? {
-  claim if paragraph.heading_level is none { result is none }
+  claim (result is not none)
+    == (paragraph.heading_level is some(size)
+      and (size <= @claim_level or @convention.speaker_in(paragraph) is not none))
+  claim if result is some(:speaker(name)) { @convention.speaker_in(paragraph) == name }
   claim if result is some(:card_claim(text)) {
     paragraph.heading_level == @claim_level and text.bytes == whole_line(paragraph.glyphs)
   }

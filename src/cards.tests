@@ -160,3 +160,10 @@ test "whatever the layout, the passages have all that's highlighted, in order" (
       .flat_map(each_card => each_card.passage.filter(glyph => glyph.is_highlighted))
     == written
 }
+
+test "a speaker's heading doesn't set the size of a claim" {
+  expect cards_in(["####Speaker: Ana", "#####A", "Li 19", "*a*", "#####B", "Roy 21", "*b*"]) == [
+    Card { ..card("A", "Li 19", "*a*"), speaker: "Ana" },
+    Card { ..card("B", "Roy 21", "*b*"), speaker: "Ana" },
+  ]
+}

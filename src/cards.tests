@@ -167,3 +167,23 @@ test "a speaker's heading doesn't set the size of a claim" {
     Card { ..card("B", "Roy 21", "*b*"), speaker: "Ana" },
   ]
 }
+
+type Level = Int where 1 <= it <= 6
+
+test "whatever the sizes of the headings, naming speakers changes no card's text" (
+  claim_size: Level,
+  speaker_sizes: List<Level?>,
+) {
+  var lines = List<Text>(), expected = List<Card>(), speaker = ""
+  for index, speaker_size in speaker_sizes {
+    if speaker_size is some(size) {
+      speaker = "Ana {index}"
+      lines.push("#".repeat(size) + "Speaker: {speaker}")
+    }
+
+    lines += ["#".repeat(claim_size) + "Same claim", "Li {index}", "*a*"]
+    expected.push(Card { ..card("Same claim", "Li {index}", "*a*"), speaker })
+  }
+
+  expect cards_in(lines.map(line => line[..])) == expected
+}

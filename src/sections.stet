@@ -7,7 +7,12 @@ import ./speakers { Convention, named_speaker }
 const usual_claim_level = 4
 
 fn claim_level(paragraphs: [Paragraph]) -> Int {
-  levels = paragraphs.filter_map(paragraph => paragraph.heading_level)
+  levels = paragraphs.filter_map(paragraph => if named_speaker(paragraph) is none {
+    paragraph.heading_level
+  } else {
+    none
+  })
+
   if levels.has(usual_claim_level) {
     usual_claim_level
   } else {

@@ -146,3 +146,15 @@ test "matches a model that works on whole words" (passage: List<List<(Word, Bool
 
   expect flagged(text).sorted() == expected.sorted()
 }
+
+test "a negation is flagged past a stop that doesn't end its sentence" {
+  passage = each(
+    "States may not:\n1. *Torture prisoners*.",
+    "It's not the Nat'l. *Guard that helps*.",
+    "It's not Assoc. *Professor Li who agrees*.",
+    "It's not art. *III that allows it*.",
+    "It's not Yahoo! *Finance that expects growth*.",
+  )
+
+  expect flagged(passage).has("negation not")
+}

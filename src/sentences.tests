@@ -33,3 +33,33 @@ test "a usual abbreviation doesn't end a sentence" {
 
 expect texts("It rose (or fell.\nIt rose. It fell.").size == 3
 expect texts("It won’t. It is the state's. It is.").size == 3
+
+// Each has a stop, but leaves its sentence unfinished.
+table Interruption | text: Str {
+  numbered         | "these:\n1."
+  numbered_in_line | "these: 12."
+  next_item        | "this; 2."
+  after_item       | "torture prisoners.\n2."
+  roman            | "these:\niv."
+  contracted       | "the Nat’l."
+  contracted_lower | "the gov't."
+  title            | "Assoc."
+  article          | "art."
+  initials         | "the U.S."
+  brand            | "Yahoo!"
+  bracket          | "it (as was shown. See below)"
+}
+
+test "a sentence ends at its own stop, whatever interrupts it" (written: List<List<Interruption>>) {
+  expected = written.map(parts => {
+    "Not" + parts.map(part => " {part.text} Congress").join("") + " agreed. "
+  })
+
+  expect texts(expected.join("")) == expected
+}
+
+test "a number, a contraction or an exclamation can still end a sentence" {
+  first =
+    each("It rose by 5.", "It rose in\n2019.", "It ISN'T.", "We'll.", "It is Li's.", "It rose!")
+  expect texts("{first} Wages fell.").size == 2
+}

@@ -24,7 +24,7 @@
 - A citation's date is its first word with a digit. With none, the whole citation is timed.
 - A speaker reads until another is named or the file ends. Speakers with the same name, in any case and any file, are timed together. `--pace` for a name that never speaks is refused.
 - A sentence is read from if any word of it is read, or if the reading breaks off in the middle of an earlier sentence and resumes in the middle of a later one. A negation in any other unread sentence isn't flagged.
-- A sentence ends at `.`, `!` or `?` before a capital, outside brackets. It goes on past a possible abbreviation (including any capitalized word of up to four letters), an ellipsis, and the end of a paragraph that has no such stop.
+- A sentence ends at `.`, `!` or `?` before a capital, outside any brackets that were opened on that line. It goes on past a possible abbreviation (a usual one, one like "Nat'l.", or any capitalized word of up to four letters), a list item's number, "Yahoo!", an ellipsis, and the end of a paragraph that has no such stop.
 - A sentence can go on from a citation into its passage, since the citation may really be the passage's first line. It does if the passage begins in lower case. From a line that's only a citation because of an early digit, it always can, unless the line ends with a bracket, or with a name and a date, and the passage begins with a capital.
 - "May" with a capital is taken for the month, and isn't a hedge.
 - Cards with the same passage aren't merged. Each stays in the script.

@@ -7,7 +7,8 @@ import ./glyphs { Glyph, full_text }
 const max_short_word_size = 4
 
 const other_abbreviations = """
-  al approx ca calif cf ch co eg esp est etc excl fig govt ie incl messrs pp subsec univ viz vol vs
+  admin al amend approx art assoc ca calif cf ch co const dept eg envtl esp est etc excl fig govt ie
+  incl messrs para pp sec sq subsec univ viz vol vs
   """
 
 fn is_closer(char: Char) -> Bool { char is '"' | '\'' | '”' | '’' | ')' | ']' }
@@ -23,8 +24,11 @@ fn may_be_abbreviation(word: [Glyph]) -> Bool {
 
   letters = word[start..]
   before = word[..start].last()?.char
-  is_contraction = start > 1 and before is some('\'' | '’')  // As in "It won't."
-  if is_contraction and letters.size == 1 { return false }
+  if start > 1 and letters.size == 1 and before is some('\'' | '’') {
+    // "It won't." is a whole sentence, but "Gov't." and "Nat'l." are abbreviations.
+    ending = (word[start - 2].char.lower_ascii(), letters[0].char.lower_ascii())
+    return ending is not (('n', 't') | (_, 's' | 'd' | 'm'))
+  }
 
   word.is_empty()
     or letters.size == 1
@@ -33,10 +37,24 @@ fn may_be_abbreviation(word: [Glyph]) -> Bool {
     or other_abbreviations.words().has(full_text(letters).lower_ascii())
 }
 
+// Says whether a word such as "2." or "iv." numbers an item of a list. `before` is the text so far.
+fn is_item_number(before: [Glyph], word: [Glyph]) -> Bool {
+  if word.last()?.char != '.' { return false }
+
+  number = word[..word.size - 1]
+  is_number = (number.size <= 2 and number.all(glyph => glyph.char.is_digit()))
+    or number.all(glyph => glyph.char is 'i' | 'v' | 'x')
+  is_number and match before.last_items(2).map(glyph => glyph.char) {
+    [] | [_, '\n'] | [':' | ';' | '.', _] => true
+    else => false
+  }
+}
+
 fn ends_sentence(word: [Glyph]) -> Bool {
   last = word.find_last_where(glyph => not is_closer(glyph.char)) else return false
   match word[last].char {
-    '!' | '?' => true
+    '?' => true
+    '!' => not full_text(word).contains("Yahoo!")
     '.' => not may_be_abbreviation(word[..last])
     else => false
   }
@@ -65,6 +83,7 @@ pub fn split(passage: [Glyph]) -> List<List<Glyph>> {
 
     if open_brackets == 0
         and ends_sentence(passage[word_start..at])
+        and not is_item_number(passage[..word_start], passage[word_start..at])
         and starts_sentence(passage[at + 1..]) {
       sentences.push(passage[start..at + 1])
       start = at + 1

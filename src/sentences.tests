@@ -27,7 +27,11 @@ test "where there's doubt, the sentence goes on" {
 }
 
 test "a usual abbreviation doesn't end a sentence" {
-  words = "al approx ca calif cf ch co eg esp est etc excl fig govt ie incl messrs pp subsec univ viz vol vs"
+  words = """
+    admin al amend approx art assoc ca calif cf ch co const dept eg envtl esp est etc excl fig govt
+    ie incl messrs para pp sec sq subsec univ viz vol vs
+    """
+
   for word in words.words() { expect texts("Not the {word}. Report").size == 1 }
 }
 
@@ -55,7 +59,7 @@ test "a sentence ends at its own stop, whatever interrupts it" (written: List<Li
     "Not" + parts.map(part => " {part.text} Congress").join("") + " agreed. "
   })
 
-  expect texts(expected.join("")) == expected
+  expect texts(expected.join("")) == expected.map(sentence => sentence.replace("\n", " "))
 }
 
 test "a number, a contraction or an exclamation can still end a sentence" {

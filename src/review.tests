@@ -167,3 +167,13 @@ test "an issue number has to be wholly in the citation, even where a sentence go
   expect flag_count(card_from("*Li 19*\n\nwe are no. 1. *Trade works*.")) == 1
   expect flag_count(card_from("*Li 19*, no.\n\n*3 bans work*.")) == 1
 }
+
+test "a line that's plainly half a sentence goes on, though it looks like a citation" {
+  body = each(
+    "*In March 2019*\n\nCongress did not act. *Wages rose*.",
+    "Reports from 2019 do not show that\n\n*China grew*.",
+    "In 2019 prices did not rise\n*3 percent*.",
+  )
+
+  expect flag_count(card_from(body)) == 1
+}

@@ -104,6 +104,8 @@ fn card_from(body: Str) -> Card {
 
 table Word | text: Str {
   plain    | "prices"
+  name     | "Congress"
+  number   | "3"
   negation | "not"
 }
 
@@ -113,15 +115,22 @@ table Gap   | text: Str {
   paragraph | "\n\n"
 }
 
+table Start | text: Str {
+  year      | "In 2019"
+  month     | "By March 2030"
+  quoted    | "“Since 1945"
+}
+
 fn marked(text: Str, is_highlighted: Bool) -> Text {
   if is_highlighted { "*{text}*" } else { text }
 }
 
 test "wherever a sentence's lines break, each negation that it skips is flagged once" (
+  start: Start,
   is_start_read: Bool,
   words: List<(Gap, Word, Bool)>,
 ) {
-  var body = marked("In 2019", is_start_read)
+  var body = marked(start.text, is_start_read)
   for (gap, word, is_read) in words { body.add(gap.text + marked(word.text, is_read)) }
 
   is_read_from = is_start_read or words.any(((_, _, is_read)) => is_read)
@@ -176,4 +185,11 @@ test "a line that's plainly half a sentence goes on, though it looks like a cita
   )
 
   expect flag_count(card_from(body)) == 1
+}
+
+test "a line that breaks off at a joining word goes on, whatever is read of it" {
+  last = each("that", "the", "of", "by", "to", "and", "is", "not")
+  first_line = each("Reports from 2019 never say {last}", "Reports from *2019* never say {last}")
+  expect cut_lines(card_from("{first_line}\n{each("*China*", "*3*", "*trade*")} grew."))
+    .any(line => { line.contains(`Skips the negation "never"`) })
 }

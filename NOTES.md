@@ -1,7 +1,7 @@
 # Notes
 
 ## Open questions about the spec
-- **When does a sentence go on from a citation into its passage?** If it always did, a negation in an unread opening sentence would be flagged on ordinary cards. If it never did, one could be missed on a card with no citation. The rule under "Other rules" is between the two. It still misses a negation when a line that looks like a citation breaks off before a capital, as with a highlighted "In March 2019", and then an unread "Congress did not act."
+- **When does a sentence go on from a citation into its passage?** If it always did, a negation in an unread opening sentence would be flagged on ordinary cards. If it never did, one could be missed on a card with no citation. The rule under "Other rules" is between the two. It still misses a negation when a line that looks like a citation breaks off at an ordinary word, before a capital or a digit, as with an unread "The 2019 law does not let", and then a highlighted "Congress act."
 
 ## Rules that must always hold
 1. The script has exactly the words that I highlighted, in order, under their own claim and citation.
@@ -25,7 +25,7 @@
 - A speaker reads until another is named or the file ends. Speakers with the same name, in any case and any file, are timed together. `--pace` for a name that never speaks is refused.
 - A sentence is read from if any word of it is read, or if the reading breaks off in the middle of an earlier sentence and resumes in the middle of a later one. A negation in any other unread sentence isn't flagged.
 - A sentence ends at `.`, `!` or `?` before a capital, outside any brackets that were opened on that line. It goes on past a possible abbreviation (a usual one, one like "Nat'l.", or any capitalized word of up to four letters), a list item's number, "Yahoo!", an ellipsis, and the end of a paragraph that has no such stop.
-- A sentence can go on from a citation into its passage, since the citation may really be the passage's first line. It does if the passage begins in lower case. From a line that's only a citation because of an early digit, it always can, unless the line ends with a bracket, or with a name and a date, and the passage begins with a capital.
+- A sentence can go on from a citation into its passage, since the citation may really be the passage's first line. It does if the passage begins in lower case, or if the citation opens with a word such as "In" or "Since", or breaks off at one such as "that" or "of". From a line that's only a citation because of an early digit, it always can, unless the line ends with a bracket, or with a name and a date, and the passage begins with a capital.
 - "May" with a capital is taken for the month, and isn't a hedge.
 - Cards with the same passage aren't merged. Each stays in the script.
 - Overlaps ignore case and punctuation, and are reported on the later card. Each word is counted against the first card that has it, or reads it.

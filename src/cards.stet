@@ -4,6 +4,7 @@ import unicode
 import ./document { Paragraph }
 import ./glyphs { Glyph, full_text, has_spoken, line_break, read_glyphs, spoken_text, spoken_words }
 import ./sections { Layout, Section, read_in_section, read_outside_headings, split_sections }
+import ./word_lists { joining_words, sentence_openers }
 
 // A claim with nothing under it is the debater's own argument, which is read too.
 pub data Card {
@@ -61,11 +62,20 @@ fn ends_like_citation(text: Str) -> Bool {
       and has_digit(date))
 }
 
+// Says whether text opens as a sentence does, or breaks off in the middle of one.
+fn is_worded_like_sentence(text: Str) -> Bool {
+  words = spoken_words(text)
+  first = words.first() else return false
+  sentence_openers.has(first.trim_prefix("“").trim_prefix("\"").lower_ascii())
+    or joining_words.has(words[words.size - 1])
+}
+
 // Says whether the citation may really be the start of the passage, which goes on from it.
 pub fn Card.may_run_on(self) -> Bool {
   if @citation.is_empty() { return false }
 
   first = @passage.first_where(glyph => glyph.is_in_word()) else return false
+  if is_worded_like_sentence(full_text(@citation)) { return true }
   if is_marked_like_citation(@citation) { return unicode.is_lower(first.char) }
 
   // Only a digit made this line the citation, so where there's doubt, it goes on.

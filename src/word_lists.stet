@@ -1,5 +1,4 @@
-// The words that change a sentence when they're skipped. They're in lower case, and README.md
-// repeats them.
+// The words that the checks look for, in lower case. README.md repeats those that are flagged.
 
 // Stands for every word that ends in it, such as "don't".
 pub const contraction = "n't"
@@ -20,5 +19,17 @@ pub const hedges: List<Text> = list("""
 // These reverse the rest of a word, as in "unsafe" and "harmless".
 pub const negative_prefixes: List<Text> = list("un in im il ir dis mis non anti anti-")
 pub const negative_suffix = "less"
+
+// A citation doesn't open with one of these, as "In March 2019" does,
+pub const sentence_openers: List<Text> = list("""
+  after although as at because before between by despite during even from if in on since though
+  through unless until when while within
+  """)
+
+// or break off at one of these.
+pub const joining_words: List<Text> = list("""
+  a an the and but or nor that which who than as at by for from in into of on to with is are was
+  were be been has have had will would can could not
+  """)
 
 fn list(words: Str) -> List<Text> { words.words().map(word => "{word}") }

@@ -158,3 +158,7 @@ test "a negation is flagged past a stop that doesn't end its sentence" {
 
   expect flagged(passage).has("negation not")
 }
+
+test "a hyphen from the end of a line doesn't hide a negation" {
+  expect flagged("*It* nev-\ner *works*") == ["negation nev- er"]
+}

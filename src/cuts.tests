@@ -162,3 +162,24 @@ test "a negation is flagged past a stop that doesn't end its sentence" {
 test "a hyphen from the end of a line doesn't hide a negation" {
   expect flagged("*It* nev-\ner *works*") == ["negation nev- er"]
 }
+
+test "wherever a listed word is hyphenated, it's flagged once if it's skipped, and not if it's read" {
+  hyphen = each("-\n", "- ", "-")
+  for (risk, words) in [
+    ("negation", promised_negations),
+    ("condition", promised_conditions),
+    ("hedge", promised_hedges),
+  ] {
+    for word in words.words() {
+      for at in 2..word.size - 1 {
+        broken = word[..at] + hyphen + word[at..]
+        expect flagged("*It* {broken} *works*").count(flag => flag.starts_with(risk)) == 1
+        expect flagged("It *{broken} works*") == []
+      }
+    }
+  }
+}
+
+test "other hyphenated words aren't flagged" {
+  expect flagged("*It is* an-other with-it clev- er - er note-\nbook -") == []
+}

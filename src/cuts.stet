@@ -81,6 +81,42 @@ fn skipped_words(sentence: [Glyph], listed: [Text]) -> List<Size> {
   found
 }
 
+// Returns where listed words begin that a hyphen parts, as in "nev- er" from a PDF, if any letter
+// is skipped. A half that's listed itself, as in "can- not", is left to `skipped_words`.
+fn skipped_hyphenated_words(sentence: [Glyph], listed: [Text]) -> List<Size> {
+  var found = List<Size>()
+  for at, glyph in sentence {
+    if glyph.char != '-' { continue }
+
+    first = last_letters(sentence[..at])
+    gap = if sentence.get(at + 1)?.char is some(' ' | '\n') { 1 } else { 0 }
+    second = first_letters(sentence[at + 1 + gap..])
+    if is_listed(first + second, listed)
+        and not is_listed(first, listed)
+        and not is_listed(second, listed)
+        and (first + second).any(letter => not letter.is_highlighted) {
+      found.push(at - first.size)
+    }
+  }
+
+  found
+}
+
+fn first_letters(text: [Glyph]) -> [Glyph] {
+  text[..text.find_where(glyph => not unicode.is_letter(glyph.char)) else text.size]
+}
+
+fn last_letters(text: [Glyph]) -> [Glyph] {
+  before = text.find_last_where(glyph => not unicode.is_letter(glyph.char)) else return text
+  text[before + 1..]
+}
+
+fn is_listed(word: [Glyph], listed: [Text]) -> Bool { listed.has(full_text(word).lower_ascii()) }
+
+fn all_skipped(sentence: [Glyph], listed: [Text]) -> List<Size> {
+  skipped_words(sentence, listed) + skipped_hyphenated_words(sentence, listed)
+}
+
 fn is_month_at(sentence: [Glyph], at: Size) -> Bool {
   sentence[at..].first_items(4).map(glyph => glyph.char) is ['M', 'a', 'y', ' ' | ',' | '.']
 }
@@ -118,9 +154,7 @@ fn made_negations(sentence: [Glyph]) -> List<Size> {
   var found = List<Size>(), at = 0
   for run in sentence.chunks_by(glyph => unicode.is_letter(glyph.char)) {
     is_cut = has_spoken(run) and run.any(glyph => not glyph.is_highlighted)
-    if is_cut
-        and negations.has(spoken_text(run).lower_ascii())
-        and not negations.has(full_text(run).lower_ascii()) {
+    if is_cut and negations.has(spoken_text(run).lower_ascii()) and not is_listed(run, negations) {
       found.push(at)
     }
 
@@ -135,9 +169,9 @@ fn flags_of(risk: Risk, positions: [Size]) -> List<Flag> { positions.map(at => F
 fn spoken_sentence_flags(sentence: [Glyph]) -> List<Flag> {
   claim flags_negations(result, sentence)
 
-  flags_of(:negation, skipped_words(sentence, negations))
-    + flags_of(:condition, skipped_words(sentence, conditions))
-    + flags_of(:hedge, skipped_words(sentence, hedges).filter(at => not is_month_at(sentence, at)))
+  flags_of(:negation, all_skipped(sentence, negations))
+    + flags_of(:condition, all_skipped(sentence, conditions))
+    + flags_of(:hedge, all_skipped(sentence, hedges).filter(at => not is_month_at(sentence, at)))
     + flags_of(:reversed_word, reversed_words(sentence))
     + flags_of(:made_negation, made_negations(sentence))
 }
@@ -169,11 +203,7 @@ fn sentence_flags(sentence: [Glyph], is_passed_over: Bool) -> List<Flag> {
   claim if has_spoken(sentence) { flags_negations(result, sentence) }
 
   if has_spoken(sentence) { return spoken_sentence_flags(sentence) }
-  if is_passed_over {
-    flags_of(:passed_negation, skipped_words(sentence, negations))
-  } else {
-    []
-  }
+  if is_passed_over { flags_of(:passed_negation, all_skipped(sentence, negations)) } else { [] }
 }
 
 // Each negation that the sentence skips has a flag.
@@ -268,4 +298,14 @@ fn continues_word(sentence: [Glyph], at: Size) -> Bool {
     or (fold(sentence[at].char) == '\''
       and sentence.get(at + 1) is some(next)
       and unicode.is_letter(next.char))
+    or is_line_hyphen(sentence, at)
+    or is_line_hyphen(sentence, at - 1)
+}
+
+// Says whether a hyphen here ends a line in the middle of a word.
+fn is_line_hyphen(sentence: [Glyph], at: Int) -> Bool {
+  sentence.get(at)?.char == '-'
+    and sentence.get(at + 1)?.char is some(' ' | '\n')
+    and sentence.get(at + 2) is some(next)
+    and unicode.is_lower(next.char)
 }

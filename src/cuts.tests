@@ -183,3 +183,5 @@ test "wherever a listed word is hyphenated, it's flagged once if it's skipped, a
 test "other hyphenated words aren't flagged" {
   expect flagged("*It is* an-other with-it clev- er - er note-\nbook -") == []
 }
+
+expect flagged("*It is* un-*American*") == ["reversed_word un"]

@@ -82,6 +82,13 @@ test "a contraction is flagged with any kind of apostrophe, or with none" {
 test "skipping any negative prefix is flagged" {
   prefix = each("un", "in", "im", "il", "ir", "dis", "mis", "non", "anti")
   expect flagged("*It is* {prefix}*legal*") == ["reversed_word {prefix}legal"]
+
+  // "In-depth" isn't negative, and "non-" is a negation in its own right.
+  expect flagged("*It is* {prefix}-*legal*") == match prefix {
+    "in" => []
+    "non" => ["negation non"]
+    else => ["reversed_word {prefix}"]
+  }
 }
 
 test "words that only look listed aren't flagged" {

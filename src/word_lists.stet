@@ -17,7 +17,9 @@ pub const hedges: List<Text> = list("""
   """)
 
 // These reverse the rest of a word, as in "unsafe" and "harmless".
-pub const negative_prefixes: List<Text> = list("un in im il ir dis mis non anti anti-")
+pub const negative_prefixes: List<Text> =
+  list("un in im il ir dis mis non anti un- im- il- ir- dis- mis- anti-")
+
 pub const negative_suffix = "less"
 
 // A citation doesn't open with one of these, as "In March 2019" does,

@@ -483,3 +483,18 @@ test "a bad file stops the report, wherever it comes and whichever part is asked
       == refusal("cut.html: it ends inside a tag or a comment, so it's damaged or cut off")
   })
 }
+
+test "a negation that a tracked change replaces is flagged" with scenarios {
+  html = "<h4>A</h4><p>Li 19<p><mark>It will <del>not</del><ins>soon</ins> work</mark>."
+  expected = """
+    CARDS TO REVIEW: 1 of 1
+
+    1. A (case.html)
+       - Skips the negation "not".
+         Source: It will not soon work.
+         Read:   It will soon work
+
+    """
+
+  expect_report("--only review case.html", html, expected)
+}

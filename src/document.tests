@@ -126,3 +126,24 @@ test "a letter is highlighted if the nearest tag that paints says so" (steps: Li
   all_glyphs = parse(html).paragraphs.flat_map(paragraph => paragraph.glyphs)
   expect all_glyphs.map(glyph => glyph.is_highlighted) == expected
 }
+
+table Change | html: Str                              | reading: Str {
+  kept       | "word"                                 | "*word*"
+  deleted    | "<del>not</del>"                       | "not"
+  inserted   | "<ins>soon</ins>"                      | "*soon*"
+  replaced   | "<del>not</del><ins>soon</ins>"        | "not *soon*"
+  by_word    | "<span><del><b>can't</b></del></span><span><ins>can</ins></span>" | "can't *can*"
+  respelled  | "gr<del>a</del><ins>e</ins>y"          | "*gr*a*ey*"
+  lengthened | "work<ins>s</ins>"                     | "*works*"
+  shortened  | "<del>un</del>safe"                    | "un*safe*"
+  twice      | "<del>a</del><ins>b</ins><ins>c</ins>" | "a *bc*"
+}
+
+test "a replaced word stays apart from its replacement, and no word that's read is split" (
+  changes: List<Change>,
+) {
+  html = changes.map(change => " {change.html}").join("")
+  expect reads_as("<mark>It{html}", ["*It*" + changes.map(change => " {change.reading}").join("")])
+}
+
+expect reads_as("Smi<ins>th</ins> <del>x</del> 1<ins>9</ins>", ["Smith x 19"])

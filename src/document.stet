@@ -63,7 +63,8 @@ spec fn marked_text(tokens: [Token], styles: Styles) -> [Glyph] {
 type Reader {
   nesting: Nesting,
   current: Paragraph = Paragraph { heading_level: none, glyphs: [] },
-  gap: Char? = none,  // The space or line break that comes before the next character.
+  gap: Char? = none,               // The space or line break that comes before the next character.
+  follows_deletion: Bool = false,  // No text has come since a </del>.
   paragraphs: List<Paragraph> = [],
 }
   claim @gap is none | some(' ' | '\n')
@@ -77,7 +78,15 @@ fn Reader.end_paragraph(edit self) {
   @paragraphs.push(replace(edit @current, Paragraph { heading_level: none, glyphs: [] }))
 }
 
+// Says whether none of the word that's being written is highlighted.
+fn Reader.is_in_unread_word(self) -> Bool {
+  last = @current.glyphs.last_where(glyph => glyph.is_highlighted or glyph.char.is_space())
+  last?.is_highlighted != true
+}
+
 fn Reader.start(edit self, tag: Tag) {
+  // A replaced word stays apart from its replacement, or "not" could be lost in "notsoon".
+  if tag.name == "ins" and @follows_deletion and @is_in_unread_word() { @gap = @gap else ' ' }
   if tag.name == "br" { @gap = '\n' }
   if is_block(tag.name) { @end_paragraph() }
   if heading_level(tag.name) is some(level) { @current.heading_level = level }
@@ -87,6 +96,7 @@ fn Reader.start(edit self, tag: Tag) {
 fn Reader.end(edit self, name: Str) {
   if name == "br" { @gap = '\n' }  // A browser reads </br> as <br>.
   if is_block(name) { @end_paragraph() }
+  if name == "del" { @follows_deletion = true }
   if is_heading(name) { @current.heading_level = none }
   @nesting.end(name)
 }
@@ -97,6 +107,7 @@ fn Reader.add_text(edit self, text: Str) {
     == (old self).written()
       + visible_glyphs(text.chars.remaining(), is_highlighted_in(@nesting.open, @nesting.styles))
 
+  @follows_deletion = false
   is_highlighted = @nesting.is_highlighted()
   for char in text.chars {
     invariant @written() + visible_glyphs(_rest.chars.remaining(), is_highlighted)

@@ -147,3 +147,8 @@ test "a replaced word stays apart from its replacement, and no word that's read 
 }
 
 expect reads_as("Smi<ins>th</ins> <del>x</del> 1<ins>9</ins>", ["Smith x 19"])
+
+test "invisible text isn't read, and no style brings back deleted text" {
+  expect reads_as("<mark>a <i style='visibility:hidden'>not</i> b", ["*a* not *b*"])
+  expect reads_as("<mark>a <del style='display:inline'>not</del> b", ["*a* not *b*"])
+}

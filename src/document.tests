@@ -152,3 +152,22 @@ test "invisible text isn't read, and no style brings back deleted text" {
   expect reads_as("<mark>a <i style='visibility:hidden'>not</i> b", ["*a* not *b*"])
   expect reads_as("<mark>a <del style='display:inline'>not</del> b", ["*a* not *b*"])
 }
+
+// Nothing inside an element that `removes` is shown. Otherwise the innermost `shows` decides.
+table Cover | start_tag: Str                                     | removes: Bool | shows: Bool? {
+  plain     | "<i style='display:inline'>"                       | false         | none
+  attribute | "<i hidden>"                                       | true          | none
+  no_box    | "<i style='display:none;visibility:visible'>"      | true          | true
+  deleted   | "<del style='display:inline'>"                     | true          | none
+  invisible | "<i style='visibility:hidden;display:inline'>"     | false         | false
+  collapsed | "<i style='visibility:collapse'>"                  | false         | false
+  visible   | "<i style='visibility:visible'>"                   | false         | true
+  inherited | "<i style='visibility:hidden;visibility:inherit'>" | false         | none
+}
+
+test "highlighted text is read just if it's shown" (covers: List<Cover>) {
+  html = "<mark>" + covers.map(cover => cover.start_tag).join("") + "a"
+  is_shown = not covers.any(cover => cover.removes)
+    and covers.filter_map(cover => cover.shows).last() != false
+  expect reads_as(html, [if is_shown { "*a*" } else { "a" }])
+}

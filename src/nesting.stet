@@ -1,6 +1,6 @@
 // Follows which elements are open, and works out whether the text inside them is highlighted.
 import ./html_reader { Tag }
-import ./styles { Background, Look, Styles }
+import ./styles { Background, Look, Styles, Visibility }
 
 pub table heading_level(name: Str) -> Int? {
   "h1" => 1
@@ -91,8 +91,17 @@ spec fn is_hidden_in(open: [Tag], styles: Styles) -> Bool {
   own_look(open, styles)?.is_hidden == true or is_hidden_in(open[..open.size - 1], styles)
 }
 
+// The innermost visibility that isn't inherited decides.
+spec fn visibility_in(open: [Tag], styles: Styles) -> Visibility {
+  if open.size == 0 { return :visible }
+  if own_look(open, styles) is some(own) and own.visibility != :inherited { return own.visibility }
+  visibility_in(open[..open.size - 1], styles)
+}
+
 pub spec fn is_highlighted_in(open: [Tag], styles: Styles) -> Bool {
-  background_in(open, styles) == :highlight and not is_hidden_in(open, styles)
+  background_in(open, styles) == :highlight
+    and not is_hidden_in(open, styles)
+    and visibility_in(open, styles) == :visible
 }
 
 pub spec fn open_after_start(open: [Tag], tag: Tag) -> [Tag] {
@@ -110,6 +119,7 @@ pub type Nesting {
   claim @looks.size == @open.size and every depth, look in @looks {
     look.background == background_in(@open[..depth + 1], @styles)
       and look.is_hidden == is_hidden_in(@open[..depth + 1], @styles)
+      and look.visibility == visibility_in(@open[..depth + 1], @styles)
   }
 
 pub fn Nesting.new(take styles: Styles) -> Nesting {
@@ -119,14 +129,14 @@ pub fn Nesting.new(take styles: Styles) -> Nesting {
 }
 
 fn Nesting.look(self) -> Look {
-  @looks.last() else Look { background: :paper, is_hidden: false }
+  @looks.last() else Look { background: :paper, is_hidden: false, visibility: :visible }
 }
 
 pub fn Nesting.is_highlighted(self) -> Bool {
   claim result == is_highlighted_in(@open, @styles)
 
   look = @look()
-  look.background == :highlight and not look.is_hidden
+  look.background == :highlight and not look.is_hidden and look.visibility == :visible
 }
 
 // Closes an element, and any that were left open inside it.
@@ -147,6 +157,7 @@ pub fn Nesting.start(edit self, tag: Tag) {
   @looks.push(Look {
     background: if own.background == :clear { outer.background } else { own.background },
     is_hidden: outer.is_hidden or own.is_hidden,
+    visibility: if own.visibility == :inherited { outer.visibility } else { own.visibility },
   })
 }
 

@@ -6,9 +6,12 @@ import ./html_reader { Tag }
 // Paper covers a highlight that's behind it, while a clear background lets it show through.
 pub type Background = highlight | paper | clear
 
-pub data Look { background: Background, is_hidden: Bool }
+// Nothing inside a hidden element is shown, but a visible one shows inside an invisible one.
+pub type Visibility = visible | invisible | inherited
 
-type Effect = background(Background) | hidden(Bool)
+pub data Look { background: Background, is_hidden: Bool, visibility: Visibility }
+
+type Effect = background(Background) | hidden(Bool) | visibility(Visibility)
 type Declaration { effect: Effect, is_important: Bool }
 
 // One part of a selector, such as `span.read`.
@@ -35,8 +38,15 @@ fn background_of(color: colors.Color) -> Background {
   if darkest >= min_paper_channel { :paper } else { :highlight }
 }
 
+table visibility_of(value: Str) -> Visibility {
+  "hidden" or "collapse" => :invisible
+  "visible" or "initial" => :visible
+  else                   => :inherited
+}
+
 fn parse_effect(property: Str, value: Str, edit unsupported: Set<Text>) -> Effect? {
   if property == "display" { return :hidden(value == "none") }
+  if property == "visibility" { return :visibility(visibility_of(value)) }
   if not ["background", "background-color", "mso-highlight"].has(property) { return none }
 
   parts = css_syntax.split_at_spaces(value)
@@ -187,15 +197,18 @@ pub fn Styles.look_of(self, tag: Tag, ancestors: [Tag]) -> Look {
 
   var look = Look {
     background: if tag.name == "mark" { :highlight } else { :clear },
-    is_hidden: tag.is_hidden or tag.name == "del",
+    is_hidden: tag.is_hidden,
+    visibility: :inherited,
   }
 
   for declaration in declarations {
     match declaration.effect {
       :background(background) => look.background = background
       :hidden(is_hidden) => look.is_hidden = is_hidden
+      :visibility(visibility) => look.visibility = visibility
     }
   }
 
+  if tag.name == "del" { look.is_hidden = true }
   look
 }

@@ -76,3 +76,8 @@ test "damaged CSS never panics" (pieces: List<u8>) {
   css = pieces.map(piece => fragments[Int(piece) % fragments.size]).join("")
   _ = span_look(css, css)
 }
+
+test "a misspelled color doesn't clear a highlight, and a faint tint isn't one" {
+  expect span_background(`.a{background:yellow}`, "background:yelow") == :highlight
+  expect span_background("", "background:rgba(0,0,0,0.02)") == :clear
+}

@@ -81,3 +81,32 @@ test "a misspelled color doesn't clear a highlight, and a faint tint isn't one" 
   expect span_background(`.a{background:yellow}`, "background:yelow") == :highlight
   expect span_background("", "background:rgba(0,0,0,0.02)") == :clear
 }
+
+// A value with no `background` can't be worked out.
+table Paint  | css: Str                                      | background: Background? {
+  yellow     | "background:yellow"                           | :highlight
+  tinted     | "background:rgba(255,255,0,0.3)"              | :highlight
+  white      | "background-color:#fff"                       | :paper
+  veil       | "background:rgba(255,255,255,0.9)"            | :paper
+  faint      | "background:rgba(0,0,0,0.05)"                 | :clear
+  faint_veil | "background:rgba(255,255,255,0.05)"           | :clear
+  reset      | "background-color:initial"                    | :clear
+  pasted     | "background:none 0% 0px / auto repeat scroll" | :clear
+  pictures   | "background:url(a.png) top left, url(b.png)"  | :clear
+  misspelled | "background:yelow"                            | none
+  bad_digits | "background-color:#ffff0"                     | none
+  no_hash    | "background:00ff00"                           | none
+  no_color   | "background-color:none"                       | none
+  empty      | "background:"                                 | none
+  current    | "background:currentcolor"                     | none
+}
+
+test "the last background that can be worked out decides, and any other gets a warning" (
+  paints: List<Paint>,
+) {
+  style = paints.map(paint => paint.css).join(";")
+  expect span_background("", style)
+    == (paints.filter_map(paint => paint.background).last() else :clear)
+  expect Styles([], Set.of([style])).unsupported.size
+    == Set.of(paints.filter(paint => paint.background is none).map(paint => paint.name)).size
+}

@@ -31,11 +31,33 @@ const min_paper_channel = 0xe8
 
 const selector_marks = ascii_set(".#")
 
+// A color is judged by how it looks on white. A pale one covers what's behind it if it's half
+// opaque.
 fn background_of(color: colors.Color) -> Background {
-  if color.alpha() == 0 { return :clear }
+  darkest = Int(min(color.red(), min(color.green(), color.blue())))
+  on_white = 255 - (255 - darkest) * Int(color.alpha()) / 255
+  if on_white < min_paper_channel { return :highlight }
+  if color.alpha() >= 128 { :paper } else { :clear }
+}
 
-  darkest = min(color.red(), min(color.green(), color.blue()))
-  if darkest >= min_paper_channel { :paper } else { :highlight }
+const reset_words = "inherit initial unset"
+
+// What `background` may have besides a color or a picture. The units come without their numbers.
+const layout_words = """
+  none auto repeat repeat-x repeat-y no-repeat round space scroll fixed local top bottom left right
+  center cover contain border-box padding-box content-box % px pt em rem
+  """
+
+const number_marks = ascii_set("0123456789.-/,")
+
+// Says whether a value with no color in it is valid, and so takes away the element's color.
+fn clears_color(property: Str, value: Str) -> Bool {
+  if reset_words.words().has(value) { return true }
+
+  property == "background" and value != "" and css_syntax.split_at_spaces(value).all(part => {
+    word = part.trim_chars(number_marks)
+    word == "" or word.starts_with("url(") or layout_words.words().has(word)
+  })
 }
 
 table visibility_of(value: Str) -> Visibility {
@@ -54,13 +76,12 @@ fn parse_effect(property: Str, value: Str, edit unsupported: Set<Text>) -> Effec
     return :background(background_of(color))
   }
 
-  if parts.any(part => part.has('(') and not part.starts_with("url(")) {
-    unsupported.add("{property}: {value}")
-    return none
-  }
-
   // Word's `mso-highlight: none` says nothing about the shading that's behind the text.
-  if property == "mso-highlight" { none } else { :background(:clear) }
+  if property == "mso-highlight" { return none }
+  if clears_color(property, value) { return :background(:clear) }
+
+  unsupported.add("{property}: {value}")
+  none
 }
 
 fn parse_declarations(css: Str, edit unsupported: Set<Text>) -> List<Declaration> {

@@ -171,3 +171,8 @@ test "highlighted text is read just if it's shown" (covers: List<Cover>) {
     and covers.filter_map(cover => cover.shows).last() != false
   expect reads_as(html, [if is_shown { "*a*" } else { "a" }])
 }
+
+test "an imported sheet gets a warning, and a sheet for printing isn't applied" {
+  expect parse(`<style>@import "a.css";</style>`).unsupported_styles == [`@import "a.css"`]
+  expect reads_as(`<style media=print>b{background:red}</style><b>a`, ["a"])
+}

@@ -176,3 +176,34 @@ test "an imported sheet gets a warning, and a sheet for printing isn't applied" 
   expect parse(`<style>@import "a.css";</style>`).unsupported_styles == [`@import "a.css"`]
   expect reads_as(`<style media=print>b{background:red}</style><b>a`, ["a"])
 }
+
+// Each `~` stands for a declaration.
+table Placing | html: Str                                        | is_applied: Bool {
+  plain       | `<style>mark{~}</style>`                         | true
+  for_screen  | `<style media="print, Screen">mark{~}</style>`   | true
+  for_all     | `<style media=all>mark{~}</style>`               | true
+  after_fonts | `<style>@import url(https://a.example/fonts/css?kit=b);mark{~}</style>` | true
+  for_print   | `<style media=print>mark{~}</style>`             | false
+  for_phones  | `<style media="(max-width:9px)">mark{~}</style>` | false
+  at_rule     | `<style>@media screen{mark{~}}</style>`          | false
+  child       | `<style>p > mark{~}</style>`                     | false
+  nested      | `<style>p{mark{~}}</style>`                      | false
+  wrapped     | `<style><![CDATA[ mark{~} ]]></style>`           | false
+  imported    | `<style>@import "a.css";b{color:red}</style>`    | false
+  linked      | `<link rel=stylesheet href=a.css>`               | false
+}
+
+test "CSS that would change what's read is either applied or gets a warning" {
+  placing = each(Placing.all)
+  declaration = each("background:white", "DISPLAY: none", "visibility:hidden")
+  html = placing.html.replace("~", declaration) + "<p><mark>a"
+  expect reads_as(html, [if placing.is_applied { "a" } else { "*a*" }])
+  expect parse(html).unsupported_styles.is_empty() == placing.is_applied
+}
+
+test "a gradient gets a warning, but CSS that can't change what's read gets none" {
+  expect parse("<i style='background-image:linear-gradient(red,red)'>").unsupported_styles.size == 1
+  expect parse(
+    `<style>p > b{display:block} @page{margin:0} p{b{color:red}}</style>`
+  ).unsupported_styles == []
+}

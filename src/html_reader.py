@@ -45,17 +45,26 @@ def decode(file):
         return file.decode(legacy_encoding(file))
 
 
+def with_media(css, media):
+    """Returns a style sheet, inside an at-rule if its media attribute doesn't cover every screen."""
+    if {query.strip() for query in media.lower().split(",")} & {"", "all", "screen"}:
+        return css
+    return f"@media {media} {{{css}}}"
+
+
 class Tokenizer(HTMLParser):
     def __init__(self):
         super().__init__(convert_charrefs=True)
         self.tokens = []
         self.unshown = []  # The names of the open elements that are in UNSHOWN.
+        self.media = ""  # The media attribute of the last of those to open.
 
     def handle_starttag(self, tag, attrs):
         # If an attribute is repeated, the first one counts.
         values = {name: value or "" for name, value in reversed(attrs)}
         if tag in UNSHOWN:
             self.unshown.append(tag)
+            self.media = values.get("media", "")
         elif self.unshown:
             pass
         elif tag == "link" and "stylesheet" in values.get("rel", "").lower().split():
@@ -75,7 +84,7 @@ class Tokenizer(HTMLParser):
         if not self.unshown:
             self.tokens.append(Token.text(data))
         elif self.unshown == ["style"]:
-            self.tokens.append(Token.style_sheet(data))
+            self.tokens.append(Token.style_sheet(with_media(data, self.media)))
 
 
 def tokens(file: bytes) -> list[Token]:

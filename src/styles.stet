@@ -23,7 +23,7 @@ type Rule { selector: Selector, declarations: List<Declaration> }
 
 pub type Styles {
   rules: List<Rule> = [],                       // The weakest comes first.
-  pub readonly unsupported: Set<Text> = Set(),  // CSS that may highlight text, but isn't applied.
+  pub readonly unsupported: Set<Text> = Set(),  // CSS that may matter, but isn't applied.
 }
 
 // Text that's pasted from the web often brings an off-white background with it.
@@ -69,6 +69,10 @@ table visibility_of(value: Str) -> Visibility {
 fn parse_effect(property: Str, value: Str, edit unsupported: Set<Text>) -> Effect? {
   if property == "display" { return :hidden(value == "none") }
   if property == "visibility" { return :visibility(visibility_of(value)) }
+  if property == "background-image" and value.contains("gradient(") {
+    unsupported.add("{property}: {value}")
+  }
+
   if not ["background", "background-color", "mso-highlight"].has(property) { return none }
 
   parts = css_syntax.split_at_spaces(value)
@@ -132,11 +136,26 @@ fn Selector.specificity(self) -> (Int, Int, Int) {
   )
 }
 
-fn Styles.add_rule(edit self, selectors: Str, body: Str) {
-  if selectors.starts_with("@") {
-    if body.lower_ascii().contains("background") { @unsupported.add(selectors) }
-    return
+// Says whether CSS that isn't applied might have highlighted or hidden anything.
+fn may_change_reading(css: Str) -> Bool {
+  packed = css.lower_ascii().words().list().join("")
+  ["background", "mso-highlight", "display:none", "visibility:"].any(sign => packed.contains(sign))
+}
+
+// Google Docs begins its style sheet with an import that only has fonts.
+fn Styles.note_imports(edit self, statements: [Str]) {
+  for statement in statements {
+    if statement.lower_ascii().starts_with("@import") and not statement.contains("/fonts/css") {
+      @unsupported.add(statement)
+    }
   }
+}
+
+fn Styles.add_rule(edit self, selectors: Str, body: Str) {
+  is_at_rule = selectors.starts_with("@")
+  has_nested_rule = css_syntax.cut_outside(body, "\{").1 is not none
+  if (is_at_rule or has_nested_rule) and may_change_reading(body) { @unsupported.add(selectors) }
+  if is_at_rule { return }
 
   declarations = parse_declarations(body, edit @unsupported)
   if declarations.is_empty() { return }
@@ -144,7 +163,7 @@ fn Styles.add_rule(edit self, selectors: Str, body: Str) {
   for css in css_syntax.split_outside(selectors, ",") {
     if parse_selector(css) is some(selector) {
       @rules.push(Rule { selector, declarations })
-    } else if declarations.any(declaration => declaration.effect is :background(_)) {
+    } else if may_change_reading(body) {
       @unsupported.add(css)
     }
   }
@@ -174,11 +193,16 @@ pub fn Styles.new(sheets: [Text], inline_styles: Set<Text> = Set()) -> Styles {
       (body, after) = cut_block(inside)
 
       // Statements such as @import may come before the selectors.
-      if css_syntax.split_outside(prelude, ";").last() is some(selectors) {
-        styles.add_rule(selectors, body)
-      }
+      statements = css_syntax.split_outside(prelude, ";")
+      styles.note_imports(statements)
+      if statements.last() is some(selectors) { styles.add_rule(selectors, body) }
 
       rest = after
+    }
+
+    styles.note_imports(css_syntax.split_outside(rest, ";"))
+    if rest.has('{') and may_change_reading(rest) {
+      styles.unsupported.add("rules that are inside brackets or quotes")
     }
   }
 

@@ -68,3 +68,9 @@ test "text that only looks cut off is kept" {
   text = each("AT&T", "1 < 2", "1 <2", "a <")
   expect text_of("<p>{text}") == text
 }
+
+test "a web archive is refused" {
+  archive =
+    "MIME-Version: 1.0\r\nContent-Type: multipart/related\r\n\r\n<mark>It does</mark> n=\r\not"
+  expect text_of(archive) fails Unreadable { .. }
+}

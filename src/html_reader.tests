@@ -74,3 +74,11 @@ test "a web archive is refused" {
     "MIME-Version: 1.0\r\nContent-Type: multipart/related\r\n\r\n<mark>It does</mark> n=\r\not"
   expect text_of(archive) fails Unreadable { .. }
 }
+
+test "an archive is told by its headers, and not by text that mentions them" {
+  mark: List<u8> = each([], [0xef, 0xbb, 0xbf])
+  before = each("", "From: <Saved by Blink>\r\nSubject: A long\r\n title\r\n", "Date: today\n")
+  header = each("MIME-Version: 1.0\r\n", "Mime-Version: 1.0\n")
+  expect text_of(concat([mark, before, header, "\n<p>a"])) fails Unreadable { .. }
+  expect text_of(concat([mark, "<p>\n", header])) == "\n{header}"
+}

@@ -13,6 +13,8 @@ BYTE_ORDER_MARKS = [
 ]
 DECLARED_ENCODING = re.compile(rb"<meta[^<>]*charset\s*=\s*[\"']?([\w-]+)", re.IGNORECASE)
 UTF8_PUNCTUATION = b"\xe2\x80"  # How curly quotes and dashes begin in UTF-8.
+# A web archive (.mht) begins with the headers of an e-mail, and its HTML is encoded like one.
+ARCHIVE_START = re.compile(r"(?:(?:[\w-]+:|[ \t]+[^<\s]).*\n)*MIME-Version:", re.IGNORECASE)
 MARKUP_START = re.compile(r"<[A-Za-z/!?]")
 
 # A browser doesn't show the text of these elements.
@@ -94,6 +96,9 @@ def tokens(file: bytes) -> list[Token]:
         raise Unreadable(f"byte {error.start} isn't valid in the file's encoding") from error
     except LookupError as error:
         raise Unreadable("it declares an unknown encoding") from error
+
+    if ARCHIVE_START.match(text):
+        raise Unreadable("it's a web archive (.mht), so export it as a plain web page first")
 
     tokenizer = Tokenizer()
     tokenizer.feed(text)

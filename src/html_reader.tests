@@ -82,3 +82,8 @@ test "an archive is told by its headers, and not by text that mentions them" {
   expect text_of(concat([mark, before, header, "\n<p>a"])) fails Unreadable { .. }
   expect text_of(concat([mark, "<p>\n", header])) == "\n{header}"
 }
+
+test "a file that decodes to half a character is refused" {
+  name = each("unicode_escape", "raw-unicode-escape")
+  expect text_of(concat(["<meta charset={name}>", `\ud800`, [0xe9]])) fails Unreadable { .. }
+}

@@ -92,6 +92,9 @@ class Tokenizer(HTMLParser):
 def tokens(file: bytes) -> list[Token]:
     try:
         text = decode(file)
+        text.encode("utf-8")  # Some of Python's own encodings can give half of a surrogate pair.
+    except UnicodeEncodeError as error:
+        raise Unreadable("it isn't valid text in the encoding that it declares") from error
     except UnicodeDecodeError as error:
         raise Unreadable(f"byte {error.start} isn't valid in the file's encoding") from error
     except LookupError as error:

@@ -29,6 +29,10 @@ if [ -w /dev/full ]; then
   expect_text err 'the output is incomplete'
 fi
 
+# A damaged file is refused at once, however much of it is unfinished.
+{ printf '<h4>Claim</h4>'; yes '<a ' | head -n 40000; } > damaged
+expect_exit 2 timeout 20 "$PROGRAM" damaged
+
 expect_exit 2 "$PROGRAM" missing
 expect_text err 'no such file or folder'
 

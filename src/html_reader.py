@@ -105,11 +105,12 @@ def tokens(file: bytes) -> list[Token]:
 
     tokenizer = Tokenizer()
     tokenizer.feed(text)
-    unparsed = tokenizer.rawdata  # close() would turn this into text, or drop it.
-    tokenizer.close()
     if tokenizer.unshown:
         raise Unreadable(f"a <{tokenizer.unshown[0]}> is never closed, which hides the rest of the file")
-    if MARKUP_START.match(unparsed):
+
+    # close() would turn unfinished markup into text, or drop it, and can take minutes to do so.
+    if MARKUP_START.match(tokenizer.rawdata):
         raise Unreadable("it ends inside a tag or a comment, so it's damaged or cut off")
 
+    tokenizer.close()
     return tokenizer.tokens

@@ -69,3 +69,13 @@ test "excerpts of one source overlap just where their ranges do" (
     expect found([texts[0], texts[1]]) == ["1 shares {common} with 0", "1 rereads {even} of 0"]
   }
 }
+
+test "punctuation inside a word neither hides an overlap nor makes one" {
+  expect found([
+    "x the US has long said that it doesnt owe them",
+    "the U.S. has long said that it doesn’t owe them y",
+  ]) == ["1 shares 10 with 0"]
+
+  expect found(["x the U.S. doesn't owe 1,000,000 yet", "the U.S. doesn't owe 1,000,000 yet y"])
+    == []
+}

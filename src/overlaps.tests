@@ -79,3 +79,22 @@ test "punctuation inside a word neither hides an overlap nor makes one" {
   expect found(["x the U.S. doesn't owe 1,000,000 yet", "the U.S. doesn't owe 1,000,000 yet y"])
     == []
 }
+
+// Two ways to type the same words.
+table Typing | first: Str   | second: Str  | word_count: Int {
+  plain      | "trade"      | "“Trade,”"   | 1
+  contracted | "doesn’t"    | "doesn't"    | 1
+  owned      | "China's"    | "Chinas"     | 1
+  initials   | "U.S."       | "US"         | 1
+  number     | "1,000.5"    | "1000.5"     | 1
+  compound   | "well-known" | "well known" | 2
+  unspaced   | "rose.Then"  | "rose. Then" | 2
+  footnote   | "rose.12"    | "rose. 12"   | 2
+}
+
+test "however a passage is typed, each of its words is counted once" (words: List<Typing>) {
+  first = "*It " + words.map(word => word.first).join(" ")
+  second = "*It " + words.map(word => word.second).join(" ")
+  count = 1 + words.sum(word => word.word_count)
+  expect found([first, second]) == ["1 shares {count} with 0", "1 rereads {count} of 0"]
+}

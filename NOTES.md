@@ -29,4 +29,4 @@
 - A cut reverses a word if it skips -less, or un-, in-, im-, il-, ir-, dis-, mis-, non- or anti-, and reads on from there. "In-" with a hyphen, as in "in-depth", doesn't count.
 - "May" with a capital is taken for the month, and isn't a hedge.
 - Cards with the same passage aren't merged. Each stays in the script.
-- Overlaps ignore case and punctuation, and are reported on the later card. Each word is counted against the first card that has it, or reads it.
+- Overlaps ignore case and punctuation, and are reported on the later card. "Don't", "U.S." and "1,000" are one word each, and "well-known" is two. Each word is counted against the first card that has it, or reads it.

@@ -60,13 +60,41 @@ fn find_repeats(passages: [List<Text>]) -> List<Repeat> {
   repeats
 }
 
-// Copies of a source often differ in their punctuation, spacing and case, so those are ignored.
+fn is_in_word_at(passage: [Glyph], at: Int) -> Bool { passage.get(at)?.is_in_word() == true }
+
+// Says whether punctuation stands inside a word here, as in "don't", "1,000" and "U.S".
+fn is_inner_mark(passage: [Glyph], at: Size) -> Bool {
+  if not is_in_word_at(passage, at - 1) or not is_in_word_at(passage, at + 1) { return false }
+
+  is_in_number = passage[at - 1].char.is_digit() and passage[at + 1].char.is_digit()
+  is_in_initials = not is_in_word_at(passage, at - 2) and not is_in_word_at(passage, at + 2)
+  match passage[at].char {
+    '\'' | '’' => true
+    ',' => is_in_number
+    '.' => is_in_number or is_in_initials
+    else => false
+  }
+}
+
 fn split_words(passage: [Glyph]) -> List<[Glyph]> {
-  passage.split_where(glyph => not glyph.is_in_word()).filter(word => not word.is_empty())
+  var words = List<[Glyph]>(), start = 0
+  for at in 0..=passage.size {
+    if is_in_word_at(passage, at) or is_inner_mark(passage, at) { continue }
+
+    if start < at { words.push(passage[start..at]) }
+    start = at + 1
+  }
+
+  words
+}
+
+// Copies of a source often differ in their punctuation, spacing and case, so those are ignored.
+fn word_key(word: [Glyph]) -> Text {
+  unicode.lower(full_text(word.filter(glyph => glyph.is_in_word())))
 }
 
 fn word_keys(passages: [[Glyph]]) -> List<List<Text>> {
-  passages.map(passage => split_words(passage).map(word => unicode.lower(full_text(word))))
+  passages.map(passage => split_words(passage).map(word => word_key(word)))
 }
 
 spec fn share_run(passages: [List<Text>], earlier: Int, later: Int) -> Bool {

@@ -50,7 +50,13 @@ fn is_item_number(before: [Glyph], word: [Glyph]) -> Bool {
   }
 }
 
+spec fn has_stop(text: [Glyph]) -> Bool {
+  any glyph in text { glyph.char is '.' | '!' | '?' }
+}
+
 fn ends_sentence(word: [Glyph]) -> Bool {
+  claim if result { has_stop(word) }
+
   last = word.find_last_where(glyph => not is_closer(glyph.char)) else return false
   match word[last].char {
     '?' => true
@@ -65,16 +71,24 @@ fn starts_sentence(rest: [Glyph]) -> Bool {
     and unicode.is_upper(first.char)
 }
 
+spec fn is_finished(sentence: [Glyph]) -> Bool {
+  has_stop(sentence) and sentence.last() is some(last) and last.char.is_space()
+}
+
 // The end of a paragraph isn't enough to end a sentence, since text that's pasted from a PDF has
 // one on every line, and a list may finish the sentence that introduces it.
 pub fn split(passage: [Glyph]) -> List<List<Glyph>> {
   // Every character is in exactly one sentence.
   claim result.flat_map(sentence => sentence) == passage
 
+  // A sentence never ends in the middle of a word, or without a stop, unless the passage does.
+  claim every index in 0..result.size - 1 { is_finished(result[index]) }
+
   var sentences = List<List<Glyph>>(), start = 0, word_start = 0, open_brackets = 0
   for at, glyph in passage {
     invariant start <= word_start <= at
       and sentences.flat_map(sentence => sentence) == passage[..start]
+    invariant every sentence in sentences { is_finished(sentence) }
 
     if glyph.char is '(' | '[' { open_brackets += 1 }
     if glyph.char is ')' | ']' and open_brackets > 0 { open_brackets -= 1 }

@@ -86,7 +86,10 @@ fn Reader.is_in_unread_word(self) -> Bool {
 
 fn Reader.start(edit self, tag: Tag) {
   // A replaced word stays apart from its replacement, or "not" could be lost in "notsoon".
-  if tag.name == "ins" and @follows_deletion and @is_in_unread_word() { @gap = @gap else ' ' }
+  if tag.name == "ins" and @follows_deletion and @gap is none and @is_in_unread_word() {
+    @gap = ' '
+  }
+
   if tag.name == "br" { @gap = '\n' }
   if is_block(tag.name) { @end_paragraph() }
   if heading_level(tag.name) is some(level) { @current.heading_level = level }

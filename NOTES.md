@@ -2,6 +2,11 @@
 
 ## Open questions about the spec
 - **When does a sentence go on from a citation into its passage?** If it always did, a negation in an unread opening sentence would be flagged on ordinary cards. If it never did, one could be missed on a card with no citation. The rule under "Other rules" is between the two. It still misses a negation when a line that looks like a citation breaks off at an ordinary word, before a capital or a digit, as with an unread "The 2019 law does not let", and then a highlighted "Congress act."
+- **Can one claim have two sources under it?** Today a card runs to the next heading. So with "Li 19", a passage, "Roy 21" and a second passage, Roy's words are read under Li's citation, and nothing is flagged. The alternative is to start a new card, or raise a flag, at an unread paragraph that looks like a citation, which a subtitle with a year in it can too. Likewise a citation's second paragraph counts as passage, and can link two cards.
+- **Should the script show what's highlighted in a citation?** Today a citation is printed whole. If it shares its paragraph with the start of the passage, as in "Li 19 (Nature) Trade is very good.", those words are printed with it, read or not. The alternative is a second line with just the highlighted ones.
+- **Should hidden or deleted text be left out of claims and citations?** Today it only counts as unhighlighted, so the claim "It is `<del>not</del>` good" is printed and timed as "It is not good", and a hidden card's claim is still listed. The alternative is to drop such text outside passages.
+- **Is highlighted text that's struck through read aloud?** Today it is, unless it's in a `<del>`. The alternative is to count it as skipped.
+- **Should a negation in the sentence just before one that's read be flagged?** Today it isn't, so one is missed wherever a sentence seems to end early: at an unknown abbreviation ("No Bldgs. Department agrees"), at a title's question mark, or in a list whose items have full stops and no numbers. The alternative closes that gap, but would flag many fair cards.
 
 ## Rules that must always hold
 1. The script has exactly the words that I highlighted, in order, under their own claim and citation.
@@ -15,9 +20,10 @@
 - A transparent background lets the highlight around it show through, as in a browser. "Nearly white" means that red, green and blue are all at least E8, on a white page. Such a color counts as transparent if it's less than half opaque.
 - A paragraph's own background is a highlight. That of the page, a `div`, a list or a table isn't.
 - A highlight that's left open ends with the element around it. As in a browser, a paragraph, list item, cell, row or heading ends where the next one begins, even with no end tag.
-- Text that's hidden (`hidden`, `display: none`, `visibility: hidden`) or deleted (`<del>`) counts as unhighlighted. A deleted word and the `<ins>` that replaces it are two words. Underlining and bold mean nothing.
+- Text that's hidden (`hidden`, `display: none`, `visibility: hidden`) or deleted (`<del>`) counts as unhighlighted. A deleted word and the `<ins>` that replaces it are two words. Underlining, striking through and bold mean nothing.
 - CSS selectors may use names, classes, ids and ancestors. These aren't applied, and get a warning on standard error: a background or a way of hiding text under any other selector, in an at-rule, in a nested rule or in a `<style>` that isn't for every screen; a computed or unknown color; a gradient; and a linked or imported style sheet, other than Google Docs' fonts.
 - A file is read by its byte order mark, or else as UTF-8 if it's valid, or else in its declared encoding, or else as Windows-1252. One that isn't valid in that encoding, ends inside a tag or a comment, isn't HTML (as a .mht web archive isn't) or has no cards is refused. One that's cut off anywhere else can't be told from a whole file.
+- A comment ends where Python's parser ends it. Unlike in a browser, `<!-->` and `--!>` don't close one, so the text up to the next `-->` is left out.
 - In the script, skipped letters inside a word close up, and any other gap is one space. Control characters and invisible ones are dropped, except that a zero-width space counts as a space.
 - A claim with nothing under it is the debater's own argument. It's read and timed, and isn't flagged.
 - Highlighted text with no claim above it makes a card, shown as "(no claim)". Highlighting in a heading is ignored, unless the heading is smaller than a claim and names no speaker, which makes it part of the card's text.
@@ -27,6 +33,7 @@
 - A sentence ends at `.`, `!` or `?` before a capital, outside any brackets that were opened on that line. It goes on past a possible abbreviation (a usual one, one like "Nat'l.", or any capitalized word of up to four letters), a list item's number, "Yahoo!", an ellipsis, and the end of a paragraph that has no such stop.
 - A sentence can go on from a citation into its passage, since the citation may really be the passage's first line. It does if the passage begins in lower case, or if the citation opens with a word such as "In" or "Since", or breaks off at one such as "that" or "of". From a line that's only a citation because of an early digit, it always can, unless the line ends with a bracket, or with a name and a date, and the passage begins with a capital.
 - A cut reverses a word if it skips -less, or un-, in-, im-, il-, ir-, dis-, mis-, non- or anti-, and reads on from there. "In-" with a hyphen, as in "in-depth", doesn't count.
+- A listed word isn't seen if another letter is joined to it, even a footnote's raised letter. A digit does no harm.
 - "May" with a capital is taken for the month, and isn't a hedge.
 - Cards with the same passage aren't merged. Each stays in the script.
 - Overlaps ignore case and punctuation, and are reported on the later card. "Don't", "U.S." and "1,000" are one word each, and "well-known" is two. Each word is counted against the first card that has it, or reads it.

@@ -133,10 +133,14 @@ test "wherever a sentence's lines break, each negation that it skips is flagged 
   var body = marked(start.text, is_start_read)
   for (gap, word, is_read) in words { body.add(gap.text + marked(word.text, is_read)) }
 
-  is_read_from = is_start_read or words.any(((_, _, is_read)) => is_read)
+  // A last "3." that begins its line numbers a list's item, so the sentence takes in "Wages rose".
+  ends_in_item = words.last() is some((:line | :paragraph, :number, _))
+  is_read_from = is_start_read or ends_in_item or words.any(((_, _, is_read)) => is_read)
   skipped = words.count(((_, word, is_read)) => word == :negation and not is_read)
   expect flag_count(card_from("{body}. *Wages rose*.")) == if is_read_from { skipped } else { 0 }
 }
+
+expect flag_count(card_from("Since 1945 not\n3. *Wages rose*.")) == 1
 
 test "a citation's sentence doesn't go on into a passage that begins with a capital" {
   body = each(

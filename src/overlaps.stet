@@ -103,14 +103,18 @@ spec fn share_run(passages: [List<Text>], earlier: Int, later: Int) -> Bool {
   }
 }
 
+spec fn are_shares_real(passages: [List<Text>], overlaps: [Overlap]) -> Bool {
+  every card, overlap in overlaps {
+    every other, _ in overlap.shared { share_run(passages, other, card) }
+  }
+}
+
 // Returns an Overlap for each passage.
 pub fn find(passages: [[Glyph]]) -> List<Overlap> {
   claim result.size == passages.size
 
   // A card is only said to share words with an earlier one whose passage has a run of them.
-  claim every card, overlap in result {
-    every other, _ in overlap.shared { share_run(word_keys(passages), other, card) }
-  }
+  claim are_shares_real(word_keys(passages), result)
 
   // A card that shares no words isn't said to read any again.
   claim every overlap in result {
@@ -129,7 +133,12 @@ pub fn find(passages: [[Glyph]]) -> List<Overlap> {
 
     invariant every overlap in overlaps { overlap.reread.is_empty() }
 
+    // These keep the proof quick.
+    invariant are_shares_real(keys, overlaps)
+
+    prove share_run(keys, repeat.earlier.card, repeat.later.card)
     for offset in 0..repeat.size {
+      invariant are_shares_real(keys, overlaps)
       invariant every place, origin in origins {
         origin.card < place.card < overlaps.size and not overlaps[place.card].shared.is_empty()
       }
@@ -147,6 +156,7 @@ pub fn find(passages: [[Glyph]]) -> List<Overlap> {
 
   var first_readers = Map<Place, Size>()
   for card, passage in passages {
+    invariant are_shares_real(keys, overlaps)
     invariant every each, origin in origins {
       origin.card < each.card < overlaps.size and not overlaps[each.card].shared.is_empty()
     }
@@ -158,6 +168,7 @@ pub fn find(passages: [[Glyph]]) -> List<Overlap> {
     invariant every origin, first in first_readers { origin.card <= first < card }
 
     for word, text in split_words(passage) {
+      invariant are_shares_real(keys, overlaps)
       invariant every each, origin in origins {
         origin.card < each.card < overlaps.size and not overlaps[each.card].shared.is_empty()
       }

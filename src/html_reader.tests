@@ -87,3 +87,24 @@ test "a file that decodes to half a character is refused" {
   name = each("unicode_escape", "raw-unicode-escape")
   expect text_of(concat(["<meta charset={name}>", `\ud800`, [0xe9]])) fails Unreadable { .. }
 }
+
+table Comment | html: Str {
+  usual       | "<!-- a -->"
+  empty       | "<!---->"
+  abrupt      | "<!-->"
+  one_dash    | "<!--->"
+  bang        | "<!-- a --!>"
+  empty_bang  | "<!----!>"
+  many_dashes | "<!-- a ---!>"
+  early_bang  | "<!--!> a -->"
+  dash_bang   | "<!---!> a -->"
+  near_ends   | "<!-- > -> -!> --! > --!!> a -->"
+  nested      | "<!-- <p>a\n<!-->"
+  spaced      | "<!-- a -- >"  // Python's parser ends a comment here, though a browser doesn't.
+}
+
+test "however comments end, all of the text between them is kept, and none inside" (
+  comments: List<Comment>,
+) {
+  expect text_of(comments.map(comment => "{comment.html}x").join("")) == "x".repeat(comments.size)
+}

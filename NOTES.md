@@ -23,7 +23,7 @@
 - Text that's hidden (`hidden`, `display: none`, `visibility: hidden`) or deleted (`<del>`) counts as unhighlighted. A deleted word and the `<ins>` that replaces it are two words. Underlining, striking through and bold mean nothing.
 - CSS selectors may use names, classes, ids and ancestors. These aren't applied, and get a warning on standard error: a background or a way of hiding text under any other selector, in an at-rule, in a nested rule or in a `<style>` that isn't for every screen; a computed or unknown color; a gradient; and a linked or imported style sheet, other than Google Docs' fonts.
 - A file is read by its byte order mark, or else as UTF-8 if it's valid, or else in its declared encoding, or else as Windows-1252. One that isn't valid in that encoding, ends inside a tag or a comment, isn't HTML (as a .mht web archive isn't) or has no cards is refused. One that's cut off anywhere else can't be told from a whole file.
-- A comment ends where Python's parser ends it. Unlike in a browser, `<!-->` and `--!>` don't close one, so the text up to the next `-->` is left out.
+- As in a browser, a comment ends at `-->` or `--!>`, and `<!-->` and `<!--->` are whole comments. Unlike in a browser, one also ends at `-- >`.
 - In the script, skipped letters inside a word close up, and any other gap is one space. Control characters and invisible ones are dropped, except that a zero-width space counts as a space.
 - A claim with nothing under it is the debater's own argument. It's read and timed, and isn't flagged.
 - Highlighted text with no claim above it makes a card, shown as "(no claim)". Highlighting in a heading is ignored, unless the heading is smaller than a claim and names no speaker, which makes it part of the card's text.

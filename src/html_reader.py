@@ -16,6 +16,8 @@ UTF8_PUNCTUATION = b"\xe2\x80"  # How curly quotes and dashes begin in UTF-8.
 # A web archive (.mht) begins with the headers of an e-mail, and its HTML is encoded like one.
 ARCHIVE_START = re.compile(r"(?:(?:[\w-]+:|[ \t]+[^<\s]).*\n)*MIME-Version:", re.IGNORECASE)
 MARKUP_START = re.compile(r"<[A-Za-z/!?]")
+# html.parser only knows the last of these ends. A browser also ends a comment at the others.
+COMMENT = re.compile(r"<!--(?:-?>|.*?--(?:!|\s*)>)", re.DOTALL)
 
 # A browser doesn't show the text of these elements.
 UNSHOWN = {"script", "style", "template", "title", "xml"}
@@ -60,6 +62,11 @@ class Tokenizer(HTMLParser):
         self.tokens = []
         self.unshown = []  # The names of the open elements that are in UNSHOWN.
         self.media = ""  # The media attribute of the last of those to open.
+
+    def parse_comment(self, i, report=True):
+        """Returns where the comment that starts at i ends, or -1 if it never does."""
+        comment = COMMENT.match(self.rawdata, i)
+        return comment.end() if comment else -1
 
     def handle_starttag(self, tag, attrs):
         # If an attribute is repeated, the first one counts.

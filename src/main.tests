@@ -531,3 +531,38 @@ test "words after an odd comment are read and checked" with scenarios {
 
   expect_report("case.html", html, expected)
 }
+
+test "highlighted words that a class strikes through aren't read, and count as skipped"
+    with scenarios {
+  html = """
+    <style>.c1\{background-color:#ffff00}.c2\{background-color:#ffff00;text-decoration:line-through}.c3\{text-decoration:none}</style>
+    <h4>Aid is good</h4>
+    <p>Li 19</p>
+    <p><span class="c1">Aid does </span><span class="c2"><span class="c3">never</span></span><span class="c1"> work</span>.</p>
+    """
+
+  expected = """
+    READING SCRIPT
+
+    == case.html ==
+
+    1. Aid is good
+       Li 19
+       > Aid does work
+
+    TIMING
+
+    Speaker    Cards  Words  Words/min  Time
+    case.html      1      8        200  0:03
+
+    CARDS TO REVIEW: 1 of 1
+
+    1. Aid is good (case.html)
+       - Skips the negation "never".
+         Source: Aid does never work.
+         Read:   Aid does work
+
+    """
+
+  expect_report("case.html", html, expected)
+}

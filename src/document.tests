@@ -133,6 +133,8 @@ table Change | html: Str                              | reading: Str {
   inserted   | "<ins>soon</ins>"                      | "*soon*"
   replaced   | "<del>not</del><ins>soon</ins>"        | "not *soon*"
   by_word    | "<span><del><b>can't</b></del></span><span><ins>can</ins></span>" | "can't *can*"
+  struck     | "<s>not</s><ins>soon</ins>"            | "not *soon*"
+  by_style   | "<i style='text-decoration:line-through'><b>no</b><ins>t</ins></i><ins>so</ins>" | "not *so*"
   respelled  | "gr<del>a</del><ins>e</ins>y"          | "*gr*a*ey*"
   lengthened | "work<ins>s</ins>"                     | "*works*"
   shortened  | "<del>un</del>safe"                    | "un*safe*"
@@ -154,18 +156,27 @@ test "invisible text isn't read, and no style brings back deleted text" {
 }
 
 // Nothing inside an element that `removes` is shown. Otherwise the innermost `shows` decides.
-table Cover | start_tag: Str                                     | removes: Bool | shows: Bool? {
-  plain     | "<i style='display:inline'>"                       | false         | none
-  attribute | "<i hidden>"                                       | true          | none
-  no_box    | "<i style='display:none;visibility:visible'>"      | true          | true
-  deleted   | "<del style='display:inline'>"                     | true          | none
-  invisible | "<i style='visibility:hidden;display:inline'>"     | false         | false
-  collapsed | "<i style='visibility:collapse'>"                  | false         | false
-  visible   | "<i style='visibility:visible'>"                   | false         | true
-  inherited | "<i style='visibility:hidden;visibility:inherit'>" | false         | none
+table Cover | start_tag: Str                                     | removes: Bool                | shows: Bool? {
+  plain     | "<i style='display:inline'>"                       | false                        | none
+  attribute | "<i hidden>"                                       | true                         | none
+  no_box    | "<i style='display:none;visibility:visible'>"      | true                         | true
+  deleted   | "<del style='display:inline'>"                     | true                         | none
+  invisible | "<i style='visibility:hidden;display:inline'>"     | false                        | false
+  collapsed | "<i style='visibility:collapse'>"                  | false                        | false
+  visible   | "<i style='visibility:visible'>"                   | false                        | true
+  inherited | "<i style='visibility:hidden;visibility:inherit'>" | false                        | none
+  struck    | "<s style='display:inline'>"                       | true                         | none
+  old_tag   | "<strike>"                                         | true                         | none
+  shorthand | "<i style='text-decoration:underline LINE-THROUGH red'>" | true                   | none
+  longhand  | "<i style='text-decoration:none;text-decoration-line:line-through'>" | true       | none
+  insisted  | "<i style='text-decoration:line-through!important;text-decoration:none'>" | true  | none
+  dotted    | "<i style='text-decoration:line-through;text-decoration-style:dotted'>" | true    | none
+  no_line   | "<i style='text-decoration:none'>"                 | false                        | none
+  replaced  | "<i style='text-decoration-line:line-through;text-decoration:underline'>" | false | none
+  unstruck  | "<s style='text-decoration:none'>"                 | false                        | none
 }
 
-test "highlighted text is read just if it's shown" (covers: List<Cover>) {
+test "highlighted text is read just if it's shown, and isn't crossed out" (covers: List<Cover>) {
   html = "<mark>" + covers.map(cover => cover.start_tag).join("") + "a"
   is_shown = not covers.any(cover => cover.removes)
     and covers.filter_map(cover => cover.shows).last() != false
@@ -195,7 +206,8 @@ table Placing | html: Str                                        | is_applied: B
 
 test "CSS that would change what's read is either applied or gets a warning" {
   placing = each(Placing.all)
-  declaration = each("background:white", "DISPLAY: none", "visibility:hidden")
+  declaration =
+    each("background:white", "DISPLAY: none", "visibility:hidden", "text-decoration: line-through")
   html = placing.html.replace("~", declaration) + "<p><mark>a"
   expect reads_as(html, [if placing.is_applied { "a" } else { "*a*" }])
   expect parse(html).unsupported_styles.is_empty() == placing.is_applied
@@ -205,5 +217,10 @@ test "a gradient gets a warning, but CSS that can't change what's read gets none
   expect parse("<i style='background-image:linear-gradient(red,red)'>").unsupported_styles.size == 1
   expect parse(
     `<style>p > b{display:block} @page{margin:0} p{b{color:red}}</style>`
+  ).unsupported_styles == []
+
+  // Word's style sheets have such rules.
+  expect parse(
+    `<style>a:link,span.a{text-decoration:underline} @list l0{text-line-through:none}</style>`
   ).unsupported_styles == []
 }

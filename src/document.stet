@@ -64,7 +64,7 @@ type Reader {
   nesting: Nesting,
   current: Paragraph = Paragraph { heading_level: none, glyphs: [] },
   gap: Char? = none,               // The space or line break that comes before the next character.
-  follows_deletion: Bool = false,  // No text has come since a </del>.
+  follows_deletion: Bool = false,  // No text has come since a deletion ended.
   paragraphs: List<Paragraph> = [],
 }
   claim @gap is none | some(' ' | '\n')
@@ -99,9 +99,11 @@ fn Reader.start(edit self, tag: Tag) {
 fn Reader.end(edit self, name: Str) {
   if name == "br" { @gap = '\n' }  // A browser reads </br> as <br>.
   if is_block(name) { @end_paragraph() }
-  if name == "del" { @follows_deletion = true }
   if is_heading(name) { @current.heading_level = none }
+
+  was_deleted = @nesting.is_deleted()
   @nesting.end(name)
+  if name == "del" or (was_deleted and not @nesting.is_deleted()) { @follows_deletion = true }
 }
 
 // Hidden text is kept, unhighlighted, so that hiding a negation counts as skipping it.

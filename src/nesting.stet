@@ -139,6 +139,8 @@ pub fn Nesting.is_highlighted(self) -> Bool {
   look.background == :highlight and not look.is_hidden and look.visibility == :visible
 }
 
+pub fn Nesting.is_deleted(self) -> Bool { @look().is_deleted }
+
 // Closes an element, and any that were left open inside it.
 fn Nesting.close_from(edit self, depth: Size) {
   @open.truncate(depth)
@@ -158,6 +160,7 @@ pub fn Nesting.start(edit self, tag: Tag) {
     background: if own.background == :clear { outer.background } else { own.background },
     is_hidden: outer.is_hidden or own.is_hidden,
     visibility: if own.visibility == :inherited { outer.visibility } else { own.visibility },
+    is_deleted: outer.is_deleted or own.is_deleted,
   })
 }
 

@@ -9,9 +9,15 @@ pub type Background = highlight | paper | clear
 // Nothing inside a hidden element is shown, but a visible one shows inside an invisible one.
 pub type Visibility = visible | invisible | inherited
 
-pub data Look { background: Background, is_hidden: Bool, visibility: Visibility }
+// Deleted text, which includes struck text, is hidden too.
+pub data Look {
+  background: Background,
+  is_hidden: Bool,
+  visibility: Visibility,
+  is_deleted: Bool = false,
+}
 
-type Effect = background(Background) | hidden(Bool) | visibility(Visibility)
+type Effect = background(Background) | hidden(Bool) | visibility(Visibility) | struck(Bool)
 type Declaration { effect: Effect, is_important: Bool }
 
 // One part of a selector, such as `span.read`.
@@ -69,6 +75,10 @@ table visibility_of(value: Str) -> Visibility {
 fn parse_effect(property: Str, value: Str, edit unsupported: Set<Text>) -> Effect? {
   if property == "display" { return :hidden(value == "none") }
   if property == "visibility" { return :visibility(visibility_of(value)) }
+  if property is "text-decoration" | "text-decoration-line" {
+    return :struck(value.words().has("line-through"))
+  }
+
   if property == "background-image" and value.contains("gradient(") {
     unsupported.add("{property}: {value}")
   }
@@ -136,10 +146,12 @@ fn Selector.specificity(self) -> (Int, Int, Int) {
   )
 }
 
-// Says whether CSS that isn't applied might have highlighted or hidden anything.
+// Says whether CSS that isn't applied might have highlighted, hidden or struck anything.
 fn may_change_reading(css: Str) -> Bool {
   packed = css.lower_ascii().words().list().join("")
   ["background", "mso-highlight", "display:none", "visibility:"].any(sign => packed.contains(sign))
+    // That's Word's own property.
+    or packed.count("line-through") > packed.count("text-line-through")
 }
 
 // Google Docs begins its style sheet with an import that only has fonts.
@@ -244,6 +256,7 @@ pub fn Styles.look_of(self, tag: Tag, ancestors: [Tag]) -> Look {
     background: if tag.name == "mark" { :highlight } else { :clear },
     is_hidden: tag.is_hidden,
     visibility: :inherited,
+    is_deleted: tag.name is "s" | "strike",
   }
 
   for declaration in declarations {
@@ -251,9 +264,11 @@ pub fn Styles.look_of(self, tag: Tag, ancestors: [Tag]) -> Look {
       :background(background) => look.background = background
       :hidden(is_hidden) => look.is_hidden = is_hidden
       :visibility(visibility) => look.visibility = visibility
+      :struck(is_struck) => look.is_deleted = is_struck
     }
   }
 
-  if tag.name == "del" { look.is_hidden = true }
+  if tag.name == "del" { look.is_deleted = true }
+  if look.is_deleted { look.is_hidden = true }
   look
 }

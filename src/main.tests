@@ -566,3 +566,68 @@ test "highlighted words that a class strikes through aren't read, and count as s
 
   expect_report("case.html", html, expected)
 }
+
+test "deleted words are left out of a claim and a citation, and so is a hidden card"
+    with scenarios {
+  html = """
+    <h4>It is <del>not</del> good</h4>
+    <p>Li <del>09</del><ins>19</ins> (Nature)</p>
+    <p><mark>Trade stops war</mark>.</p>
+    <div hidden><h4>Old card</h4>
+    <p>Roy 21</p>
+    <p><mark>Old words</mark></p></div>
+    """
+
+  expected = """
+    READING SCRIPT
+
+    == case.html ==
+
+    1. It is good
+       Li 19 (Nature)
+       > Trade stops war
+
+    TIMING
+
+    Speaker    Cards  Words  Words/min  Time
+    case.html      1      8        200  0:03
+
+    CARDS TO REVIEW: 0 of 1
+
+    """
+
+  expect_report("case.html", html, expected)
+}
+
+test "struck words are left out of a claim, and are skipped in a passage" with scenarios {
+  html = """
+    <h4>Trade helps <s>mankind</s> people</h4>
+    <p>Li 19</p>
+    <p><mark>Trade does <s>not</s> stop war</mark>.</p>
+    """
+
+  expected = """
+    READING SCRIPT
+
+    == case.html ==
+
+    1. Trade helps people
+       Li 19
+       > Trade does stop war
+
+    TIMING
+
+    Speaker    Cards  Words  Words/min  Time
+    case.html      1      9        200  0:03
+
+    CARDS TO REVIEW: 1 of 1
+
+    1. Trade helps people (case.html)
+       - Skips the negation "not".
+         Source: Trade does not stop war.
+         Read:   Trade does stop war
+
+    """
+
+  expect_report("case.html", html, expected)
+}

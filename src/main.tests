@@ -631,3 +631,53 @@ test "struck words are left out of a claim, and are skipped in a passage" with s
 
   expect_report("case.html", html, expected)
 }
+
+fn report_on(html: Str, only: Part) -> Text {
+  found = cards.find_cards("case.html", document.parse(html).paragraphs)
+  report(found, Paces { usual: 200 }, only)
+}
+
+// Each `~` stands for the text.
+table Removal | html: Str {
+  deleted     | "<del>~</del>"
+  replaced    | "<del>~</del><ins></ins>"
+  struck      | "<s>~</s>"
+  hidden      | "<span hidden><mark>~</mark></span>"
+  invisible   | "<i style='visibility:hidden'>~</i>"
+}
+
+table Fragment | html: Str {
+  letters      | "un"
+  spaced       | " not "
+  space        | " "
+  digits       | "20"
+  comma        | ","
+  line         | "<br>"
+}
+
+type Edited = List<(Fragment, Removal?)>
+
+fn as_written(edited: Edited) -> Text {
+  edited.map(((fragment, removal)) => (removal?.html else "~").replace("~", fragment.html)).join("")
+}
+
+fn as_left(edited: Edited) -> Text { as_written(edited.filter(each => each.1 is none)) }
+
+test "claims and citations are printed and timed as if their removed text weren't there" (
+  claim_text: Edited,
+  citation: Edited,
+) {
+  written = "<h4>{as_written(claim_text)}</h4><p>{as_written(citation)}<p><mark>trade works"
+  left = "<h4>{as_left(claim_text)}</h4><p>{as_left(citation)}<p><mark>trade works"
+  for part in [Part.script, :timing] { expect report_on(written, part) == report_on(left, part) }
+}
+
+test "a claim with nothing left ends the card before it, and starts none of its own" {
+  gone = each(Removal.all).html
+  first = "<h4>A</h4><p>Li 19<p><mark>a</mark></p><h4>{gone.replace("~", "Old")}</h4>"
+  hidden_card = "<p>{gone.replace("~", "Roy 21")}<p>{gone.replace("~", "<mark>b</mark>")}"
+  start = "READING SCRIPT\n\n== case.html ==\n\n1. A\n   Li 19\n   > a\n"
+  expect report_on("{first}{hidden_card}<h4>B", :script) == "{start}\n2. B\n"
+  expect report_on("{first}<p>Roy 21<p><mark>b", :script)
+    == "{start}\n2. (no claim)\n   Roy 21\n   > b\n"
+}

@@ -4,7 +4,6 @@
 - **When does a sentence go on from a citation into its passage?** If it always did, a negation in an unread opening sentence would be flagged on ordinary cards. If it never did, one could be missed on a card with no citation. The rule under "Other rules" is between the two. It still misses a negation when a line that looks like a citation breaks off at an ordinary word, before a capital or a digit, as with an unread "The 2019 law does not let", and then a highlighted "Congress act."
 - **Can one claim have two sources under it?** Today a card runs to the next heading. So with "Li 19", a passage, "Roy 21" and a second passage, Roy's words are read under Li's citation, and nothing is flagged. The alternative is to start a new card, or raise a flag, at an unread paragraph that looks like a citation, which a subtitle with a year in it can too. Likewise a citation's second paragraph counts as passage, and can link two cards.
 - **Should the script show what's highlighted in a citation?** Today a citation is printed whole. If it shares its paragraph with the start of the passage, as in "Li 19 (Nature) Trade is very good.", those words are printed with it, read or not. The alternative is a second line with just the highlighted ones.
-- **Should hidden or deleted text be left out of claims and citations?** Today it only counts as unhighlighted, so the claim "It is `<del>not</del>` good" is printed and timed as "It is not good", and a hidden card's claim is still listed. The alternative is to drop such text outside passages.
 - **Should a negation in the sentence just before one that's read be flagged?** Today it isn't, so one is missed wherever a sentence seems to end early: at an unknown abbreviation ("No Bldgs. Department agrees"), at a title's question mark, or in a list whose items have full stops and no numbers. The alternative closes that gap, but would flag many fair cards.
 
 ## Rules that must always hold
@@ -20,6 +19,8 @@
 - A paragraph's own background is a highlight. That of the page, a `div`, a list or a table isn't.
 - A highlight that's left open ends with the element around it. As in a browser, a paragraph, list item, cell, row or heading ends where the next one begins, even with no end tag.
 - Text that's hidden (`hidden`, `display: none`, `visibility: hidden`) or deleted (`<del>`, or struck through by `<s>`, `<strike>` or `line-through`) counts as unhighlighted. As in a browser, an element's own `text-decoration` can undo its strike, but one inside it can't. A deleted word and the `<ins>` that replaces it are two words. Underlining and bold mean nothing.
+- Claims and citations are printed and timed as if their hidden and deleted text weren't there, with single spaces. In a citation's cuts, it still counts as skipped. A citation that it leaves with no date, or with nothing, is flagged for lacking that.
+- A claim with nothing left ends the card before it, and what follows has no claim. So a wholly hidden card isn't listed, numbered or timed.
 - CSS selectors may use names, classes, ids and ancestors. These aren't applied, and get a warning on standard error: a background or a way of hiding or striking text under any other selector, in an at-rule, in a nested rule or in a `<style>` that isn't for every screen; a computed or unknown color; a gradient; and a linked or imported style sheet, other than Google Docs' fonts.
 - A file is read by its byte order mark, or else as UTF-8 if it's valid, or else in its declared encoding, or else as Windows-1252. One that isn't valid in that encoding, ends inside a tag or a comment, isn't HTML (as a .mht web archive isn't) or has no cards is refused. One that's cut off anywhere else can't be told from a whole file.
 - As in a browser, a comment ends at `-->` or `--!>`, and `<!-->` and `<!--->` are whole comments. Unlike in a browser, one also ends at `-- >`.

@@ -1,10 +1,10 @@
 // Turns an HTML file into paragraphs, and resolves its nested highlighting.
 import unicode
-import ./glyphs { Glyph }
+import ./glyphs { Glyph, without_spaces }
 import ./html_reader { HtmlReader, Tag, Token }
 import ./nesting {
-  Nesting, heading_level, is_block, is_heading, is_highlighted_in, is_void, open_after_end,
-  open_after_start,
+  Nesting, heading_level, is_block, is_heading, is_highlighted_in, is_removed_in, is_void,
+  open_after_end, open_after_start,
 }
 import ./styles { Styles }
 
@@ -24,12 +24,10 @@ spec fn is_visible(char: Char) -> Bool {
     or unicode.is_default_ignorable(char))
 }
 
-spec fn visible_glyphs(chars: [Char], is_highlighted: Bool) -> [Glyph] {
-  chars.filter(char => is_visible(char)).map(char => Glyph { char, is_highlighted })
-}
-
-spec fn without_spaces(glyphs: [Glyph]) -> [Glyph] {
-  glyphs.filter(glyph => not glyph.char.is_space())
+spec fn visible_glyphs(chars: [Char], open: [Tag], styles: Styles) -> [Glyph] {
+  is_highlighted = is_highlighted_in(open, styles)
+  is_removed = is_removed_in(open, styles)
+  chars.filter(char => is_visible(char)).map(char => Glyph { char, is_highlighted, is_removed })
 }
 
 spec fn glyphs_of(paragraphs: [Paragraph]) -> [Glyph] {
@@ -49,25 +47,24 @@ spec fn open_after(tokens: [Token]) -> [Tag] {
   }
 }
 
-// Every visible character of the file's text, highlighted or not by the elements around it.
+// Every visible character of the file's text, highlighted or removed by the elements around it.
 spec fn marked_text(tokens: [Token], styles: Styles) -> [Glyph] {
   require tokens.size <= Size.max_items()
 
   last = tokens.last() else return []
   before = tokens[..tokens.size - 1]
   :text(text) = last else return marked_text(before, styles)
-  marked_text(before, styles)
-    + visible_glyphs(text.chars.remaining(), is_highlighted_in(open_after(before), styles))
+  marked_text(before, styles) + visible_glyphs(text.chars.remaining(), open_after(before), styles)
 }
 
 type Reader {
   nesting: Nesting,
   current: Paragraph = Paragraph { heading_level: none, glyphs: [] },
-  gap: Char? = none,               // The space or line break that comes before the next character.
+  gap: Glyph? = none,              // The space or line break that comes before the next character.
   follows_deletion: Bool = false,  // No text has come since a deletion ended.
   paragraphs: List<Paragraph> = [],
 }
-  claim @gap is none | some(' ' | '\n')
+  claim @gap?.char is none | some(' ' | '\n')
 
 spec fn Reader.written(self) -> [Glyph] { glyphs_of(@paragraphs) + without_spaces(@current.glyphs) }
 
@@ -84,20 +81,31 @@ fn Reader.is_in_unread_word(self) -> Bool {
   last?.is_highlighted != true
 }
 
+// Spaces in a row make one gap, which only counts as removed if all of them are.
+fn Reader.add_gap(edit self, char: Char, is_removed: Bool) {
+  require char is ' ' | '\n'
+
+  @gap = Glyph {
+    char: if @gap?.char == '\n' { '\n' } else { char },
+    is_highlighted: false,
+    is_removed: is_removed and @gap?.is_removed != false,
+  }
+}
+
 fn Reader.start(edit self, tag: Tag) {
   // A replaced word stays apart from its replacement, or "not" could be lost in "notsoon".
   if tag.name == "ins" and @follows_deletion and @gap is none and @is_in_unread_word() {
-    @gap = ' '
+    @add_gap(' ', is_removed: true)
   }
 
-  if tag.name == "br" { @gap = '\n' }
+  if tag.name == "br" { @add_gap('\n', @nesting.is_removed()) }
   if is_block(tag.name) { @end_paragraph() }
   if heading_level(tag.name) is some(level) { @current.heading_level = level }
   @nesting.start(tag)
 }
 
 fn Reader.end(edit self, name: Str) {
-  if name == "br" { @gap = '\n' }  // A browser reads </br> as <br>.
+  if name == "br" { @add_gap('\n', @nesting.is_removed()) }  // A browser reads </br> as <br>.
   if is_block(name) { @end_paragraph() }
   if is_heading(name) { @current.heading_level = none }
 
@@ -109,23 +117,21 @@ fn Reader.end(edit self, name: Str) {
 // Hidden text is kept, unhighlighted, so that hiding a negation counts as skipping it.
 fn Reader.add_text(edit self, text: Str) {
   claim @written()
-    == (old self).written()
-      + visible_glyphs(text.chars.remaining(), is_highlighted_in(@nesting.open, @nesting.styles))
+    == (old self).written() + visible_glyphs(text.chars.remaining(), @nesting.open, @nesting.styles)
 
   @follows_deletion = false
   is_highlighted = @nesting.is_highlighted()
+  is_removed = @nesting.is_removed()
   for char in text.chars {
-    invariant @written() + visible_glyphs(_rest.chars.remaining(), is_highlighted)
-      == (old self).written() + visible_glyphs(text.chars.remaining(), is_highlighted)
+    invariant @written() + visible_glyphs(_rest.chars.remaining(), @nesting.open, @nesting.styles)
+      == (old self).written()
+        + visible_glyphs(text.chars.remaining(), @nesting.open, @nesting.styles)
 
     if char.is_space() or char == '\u{200b}' {
-      @gap = @gap else ' '
+      @add_gap(' ', is_removed)
     } else if not char.is_unsafe_to_print() and not unicode.is_default_ignorable(char) {
-      if @gap.take() is some(gap) and not @current.glyphs.is_empty() {
-        @current.glyphs.push(Glyph { char: gap, is_highlighted: false })
-      }
-
-      @current.glyphs.push(Glyph { char, is_highlighted })
+      if @gap.take() is some(gap) and not @current.glyphs.is_empty() { @current.glyphs.push(gap) }
+      @current.glyphs.push(Glyph { char, is_highlighted, is_removed })
     }
   }
 }
@@ -141,7 +147,7 @@ fn styles_in(tokens: [Token]) -> Styles {
 }
 
 fn read_paragraphs(tokens: [Token], styles: Styles) -> List<Paragraph> {
-  // Spaces aside, the paragraphs have each character once, in order, with the right highlighting.
+  // Spaces aside, the paragraphs have each character once, in order, and rightly marked.
   claim glyphs_of(result) == marked_text(tokens, styles)
 
   var reader = Reader { nesting: Nesting(styles) }

@@ -1,7 +1,12 @@
 import ./notation { starred }
 
+fn highlighting(text: [Glyph]) -> List<(Char, Bool)> {
+  text.map(glyph => (glyph.char, glyph.is_highlighted))
+}
+
 fn reads_as(html: Str, expected: [Str]) -> Bool {
-  parse(html).paragraphs.map(paragraph => paragraph.glyphs) == expected.map(text => starred(text))
+  parse(html).paragraphs.map(paragraph => highlighting(paragraph.glyphs))
+    == expected.map(text => highlighting(starred(text)))
 }
 
 test "a highlight lasts through the tags inside it" {

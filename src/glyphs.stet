@@ -1,7 +1,11 @@
 // Text that remembers, for each character, whether it's highlighted. A cut can split a word.
 import unicode
 
-pub data Glyph { char: Char, is_highlighted: Bool }
+pub data Glyph {
+  char: Char,
+  is_highlighted: Bool,
+  is_removed: Bool = false,  // It's hidden or deleted, and is only kept for the flags.
+}
 
 // It stands between two paragraphs.
 pub const line_break = Glyph { char: '\n', is_highlighted: false }
@@ -14,6 +18,34 @@ pub fn has_spoken(glyphs: [Glyph]) -> Bool {
   claim result == (read_glyphs(glyphs).size > 0)
 
   glyphs.any(glyph => glyph.is_spoken())
+}
+
+pub spec fn without_spaces(glyphs: [Glyph]) -> [Glyph] {
+  glyphs.filter(glyph => not glyph.char.is_space())
+}
+
+// Returns text as if its hidden and deleted parts weren't there, with single spaces.
+pub fn without_removed(glyphs: [Glyph]) -> List<Glyph> {
+  claim without_spaces(result) == without_spaces(glyphs).filter(glyph => not glyph.is_removed)
+  claim every at, glyph in result {
+    if glyph.char.is_space() {
+      0 < at < result.size - 1 and not result[at + 1].char.is_space()
+    }
+  }
+
+  var left = List<Glyph>(), gap: Glyph? = none
+  for glyph in glyphs {
+    if glyph.is_removed { continue }
+
+    if glyph.char.is_space() {
+      gap = glyph
+    } else {
+      if gap.take() is some(space) and not left.is_empty() { left.push(space) }
+      left.push(glyph)
+    }
+  }
+
+  left
 }
 
 pub spec fn whole_line(glyphs: [Glyph]) -> [u8] {

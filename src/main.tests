@@ -681,3 +681,15 @@ test "a claim with nothing left ends the card before it, and starts none of its 
   expect report_on("{first}<p>Roy 21<p><mark>b", :script)
     == "{start}\n2. (no claim)\n   Roy 21\n   > b\n"
 }
+
+test "a citation's removed text counts as skipped, and can leave it with no date, or with nothing" {
+  gone = each(Removal.all).html
+  (citation, text, flag) = each(
+    ("<mark>Li 19</mark> did ~ agree", "not", `Skips the negation "not".`),
+    ("Li ~", "19", "Its citation has no date."),
+    ("~", "Li 19", "It has no citation."),
+  )
+  html = "<h4>A</h4><p>{citation.replace("~", gone.replace("~", text))}<p><mark>Trade works"
+  expect report_on(html, :review).lines().filter(line => line.starts_with("   - "))
+    == ["   - {flag}"]
+}

@@ -98,10 +98,12 @@ spec fn visibility_in(open: [Tag], styles: Styles) -> Visibility {
   visibility_in(open[..open.size - 1], styles)
 }
 
+pub spec fn is_removed_in(open: [Tag], styles: Styles) -> Bool {
+  is_hidden_in(open, styles) or visibility_in(open, styles) != :visible
+}
+
 pub spec fn is_highlighted_in(open: [Tag], styles: Styles) -> Bool {
-  background_in(open, styles) == :highlight
-    and not is_hidden_in(open, styles)
-    and visibility_in(open, styles) == :visible
+  background_in(open, styles) == :highlight and not is_removed_in(open, styles)
 }
 
 pub spec fn open_after_start(open: [Tag], tag: Tag) -> [Tag] {
@@ -135,8 +137,14 @@ fn Nesting.look(self) -> Look {
 pub fn Nesting.is_highlighted(self) -> Bool {
   claim result == is_highlighted_in(@open, @styles)
 
+  @look().background == :highlight and not @is_removed()
+}
+
+pub fn Nesting.is_removed(self) -> Bool {
+  claim result == is_removed_in(@open, @styles)
+
   look = @look()
-  look.background == :highlight and not look.is_hidden and look.visibility == :visible
+  look.is_hidden or look.visibility != :visible
 }
 
 pub fn Nesting.is_deleted(self) -> Bool { @look().is_deleted }

@@ -2,7 +2,9 @@
 import ./card_cuts { check_card }
 import ./cards { Card, has_digit }
 import ./cuts { Finding, Flag, Risk }
-import ./glyphs { Glyph, full_text, has_spoken, read_glyphs, spoken_line, spoken_text, whole_line }
+import ./glyphs {
+  Glyph, full_text, has_spoken, read_glyphs, spoken_line, spoken_text, whole_line, without_removed,
+}
 import ./overlaps { Overlap }
 import ./script
 
@@ -67,8 +69,10 @@ fn cut_lines(card: Card) -> List<Text> {
 fn layout_lines(card: Card) -> List<Text> {
   var lines = List<Text>()
   if card.claim_text is none { lines.push("- It has no claim.") }
-  if not card.citation.is_empty() {
-    if not has_digit(full_text(card.citation)) { lines.push("- Its citation has no date.") }
+
+  citation = without_removed(card.citation)
+  if not citation.is_empty() {
+    if not has_digit(full_text(citation)) { lines.push("- Its citation has no date.") }
     if card.passage.is_empty() { lines.push("- It has no passage.") }
   } else if not card.passage.is_empty() {
     lines.push("- It has no citation.")

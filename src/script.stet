@@ -1,6 +1,8 @@
 // Writes the reading script.
 import ./cards { Card }
-import ./glyphs { full_text, has_spoken, is_read, spoken_line, spoken_text, whole_line }
+import ./glyphs {
+  full_text, has_spoken, is_read, spoken_line, spoken_text, whole_line, without_removed,
+}
 
 pub spec fn title_of(index: Int, card: Card) -> [u8] {
   "{index + 1}. ".bytes
@@ -14,13 +16,10 @@ pub fn card_title(index: Size, card: Card) -> Text {
   "{index + 1}. {card.claim_text else "(no claim)"}"
 }
 
-// A card's own claim, then its whole citation, and then what's highlighted in its passage.
+// A card's own claim, then what's left of its citation, and then what's highlighted in its passage.
 spec fn entry_of(index: Int, card: Card) -> [u8] {
-  citation = if card.citation.size > 0 {
-    "   ".bytes + whole_line(card.citation) + "\n".bytes
-  } else {
-    []
-  }
+  left = without_removed(card.citation)
+  citation = if left.size > 0 { "   ".bytes + whole_line(left) + "\n".bytes } else { [] }
 
   is_read_from = any glyph in card.passage { is_read(glyph) }
   reading = if is_read_from { "   > ".bytes + spoken_line(card.passage) + "\n".bytes } else { [] }
@@ -49,7 +48,8 @@ fn card_script(all_cards: [Card], index: Size) -> Text {
   }
 
   text.add("\n{card_title(index, card)}\n")
-  if not card.citation.is_empty() { text.add("   {full_text(card.citation)}\n") }
+  citation = without_removed(card.citation)
+  if not citation.is_empty() { text.add("   {full_text(citation)}\n") }
   if has_spoken(card.passage) { text.add("   > {spoken_text(card.passage)}\n") }
   text
 }

@@ -1,6 +1,6 @@
 // Cuts a document's paragraphs into sections, at the headings of claims, speakers and blocks.
 import ./document { Paragraph }
-import ./glyphs { Glyph, full_text, read_glyphs, whole_line }
+import ./glyphs { Glyph, full_text, read_glyphs, whole_line, without_removed }
 import ./speakers { Convention, named_speaker }
 
 // Debate templates use Heading 4 for a claim, and the larger headings for sections.
@@ -24,19 +24,24 @@ fn claim_level(paragraphs: [Paragraph]) -> Int {
 pub type Layout { claim_level: Int, convention: Convention }
 
 pub fn Layout.of(paragraphs: [Paragraph]) -> Layout {
-  // A heading such as "Speaker: Ana" always names a speaker, and any other Heading 4 is a claim.
+  // A heading such as "Speaker: Ana" always names a speaker, and any other Heading 4 is a claim,
+  // unless it has nothing left.
   claim every paragraph in paragraphs {
     if named_speaker(paragraph) is some(name) {
       result.heading(paragraph) == :speaker(name)
     } else if paragraph.heading_level == 4 {
-      result.heading(paragraph) is some(:card_claim(_))
+      if without_removed(paragraph.glyphs).is_empty() {
+        result.heading(paragraph) == :other
+      } else {
+        result.heading(paragraph) is some(:card_claim(_))
+      }
     }
   }
 
   Layout { claim_level: claim_level(paragraphs), convention: Convention.used_in(paragraphs) }
 }
 
-// `other` is a section's title, or stands for the top of the file.
+// `other` is a section's title or a claim with nothing left, or stands for the top of the file.
 pub type Heading = speaker(Text) | card_claim(Text) | other
 
 // A heading that's smaller than a claim is a subtitle in the passage, unless it names a speaker.
@@ -46,15 +51,21 @@ fn Layout.heading(self, paragraph: Paragraph) -> Heading? {
       and (size <= @claim_level or @convention.speaker_in(paragraph) is not none))
   claim if result is some(:speaker(name)) { @convention.speaker_in(paragraph) == name }
   claim if result is some(:card_claim(text)) {
-    paragraph.heading_level == @claim_level and text.bytes == whole_line(paragraph.glyphs)
+    paragraph.heading_level == @claim_level
+      and text.bytes == whole_line(without_removed(paragraph.glyphs))
   }
 
-  claim if paragraph.heading_level == @claim_level { result is some(:card_claim(_) | :speaker(_)) }
+  claim if paragraph.heading_level == @claim_level
+      and not without_removed(paragraph.glyphs).is_empty() {
+    result is some(:card_claim(_) | :speaker(_))
+  }
 
   level = try paragraph.heading_level
   if @convention.speaker_in(paragraph) is some(name) { return :speaker(name) }
-  if level == @claim_level { return :card_claim(full_text(paragraph.glyphs)) }
-  if level < @claim_level { :other } else { none }
+  if level > @claim_level { return none }
+
+  left = without_removed(paragraph.glyphs)
+  if level == @claim_level and not left.is_empty() { :card_claim(full_text(left)) } else { :other }
 }
 
 // A heading, and the paragraphs that come before the next one.

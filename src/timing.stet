@@ -1,7 +1,7 @@
 // Works out how long each speaker needs.
 import unicode
 import ./cards { Card }
-import ./glyphs { Glyph, full_text, is_word_break, spoken_text, spoken_words }
+import ./glyphs { Glyph, full_text, is_word_break, spoken_text, spoken_words, without_removed }
 
 // Words per minute.
 pub type Pace = Int where it >= 1, "has to be at least 1"
@@ -31,7 +31,7 @@ fn citation_word_count(citation: [Glyph]) -> Int {
 
 fn word_count(card: Card) -> Int {
   spoken_words(card.claim_text else "").size
-    + citation_word_count(card.citation)
+    + citation_word_count(without_removed(card.citation))
     + spoken_words(spoken_text(card.passage)).size
 }
 

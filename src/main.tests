@@ -693,3 +693,36 @@ test "a citation's removed text counts as skipped, and can leave it with no date
   expect report_on(html, :review).lines().filter(line => line.starts_with("   - "))
     == ["   - {flag}"]
 }
+
+test "a footnote's letter doesn't hide a negation" with scenarios {
+  html = """
+    <h4>Trade is good</h4>
+    <p>Li 19</p>
+    <p><mark>Aid does</mark> not<sup>iv</sup> <mark>work</mark>. <mark>It grew in the 21<sup>st</sup> century</mark>.</p>
+    """
+
+  expected = """
+    READING SCRIPT
+
+    == case.html ==
+
+    1. Trade is good
+       Li 19
+       > Aid does work It grew in the 21st century
+
+    TIMING
+
+    Speaker    Cards  Words  Words/min  Time
+    case.html      1     14        200  0:05
+
+    CARDS TO REVIEW: 1 of 1
+
+    1. Trade is good (case.html)
+       - Skips the negation "not".
+         Source: Aid does notiv work.
+         Read:   Aid does work
+
+    """
+
+  expect_report("case.html", html, expected)
+}

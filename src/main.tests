@@ -726,3 +726,63 @@ test "a footnote's letter doesn't hide a negation" with scenarios {
 
   expect_report("case.html", html, expected)
 }
+
+table Footnote | html: Str {
+  absent       | ""
+  roman        | "<sup>iv</sup>"
+  linked       | "<sup><a style='vertical-align:baseline'>é</a></sup>"
+  styled       | "<span style='VERTICAL-ALIGN: super'>b</span>"
+  by_class     | "<span class=note>c</span>"
+  several      | "<sup>a,b</sup>"
+  read         | "<sup><mark>d</mark></sup>"
+}
+
+table Cut    | html: Str               | reason: Str {
+  negation   | "not"                   | `Skips the negation "not".`
+  contracted | "<mark>does</mark>n’t"  | `Skips the negation "doesn’t".`
+  hyphenated | "nev- er"               | `Skips the negation "nev- er".`
+  condition  | "unless"                | `Skips the condition "unless".`
+  hedge      | "might"                 | `Skips the hedge "might".`
+  prefix     | "un<mark>safe</mark>"   | `Skips the negative part of "unsafe".`
+  suffix     | "<mark>harm</mark>less" | `Skips the negative part of "harmless".`
+  shortened  | "k<mark>no</mark>w"     | `Makes a negation out of "know".`
+  fair       | "<mark>not</mark>"      | ""
+  similar    | "notable"               | ""
+  month      | "May"                   | ""
+}
+
+// Returns the reasons for the flags on a sentence that has this in its middle.
+fn reasons_for(html: Str) -> Text {
+  card = "<h4>A</h4><p>Li 19<p><mark>Aid</mark> {html} <mark>works</mark>."
+  report_on(`<style>.note{vertical-align:super}</style>` + card, :review)
+    .lines()
+    .filter_map(line => line.strip_prefix("   - "))
+    .join("\n")
+}
+
+test "a word has the same flag whatever footnotes touch it" (
+  cuts: List<(Footnote, Cut, Footnote)>,
+) {
+  html = cuts.map(((before, cut, after)) => "{before.html}{cut.html}{after.html}").join(" ")
+  expect reasons_for(html)
+    == cuts.map(each => each.1.reason).filter(reason => reason != "").join(" ")
+}
+
+test "a footnote doesn't hide a word that it parts, or joins to another" {
+  cut = each(Cut.negation, :contracted, :hyphenated, :prefix, :suffix)
+  expect reasons_for("it<sup>a</sup>{cut.html}<sup>b</sup>so") == cut.reason
+  expect reasons_for("nev<sup>a</sup>er") == Cut.negation.reason.replace("not", "never")
+}
+
+test "raised letters can still spell a listed word, and no other letters count as raised" {
+  (html, word) = each(
+    ("<sup>not</sup>", "not"),
+    ("n<sup>o</sup>", "no"),
+    ("<mark>can</mark><sup>not</sup>", "cannot"),
+    ("can<sup>ʼ</sup>t", "canʼt"),
+  )
+  expect reasons_for(html) == "Skips the negation \"{word}\"."
+  expect reasons_for(
+    "<sup>note</sup> not<sub>e</sub> not<i class=note style='vertical-align:top'>e</i>"
+  ) == ""
+}

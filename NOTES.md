@@ -8,7 +8,7 @@
 
 ## Rules that must always hold
 1. The script has exactly the passage words that I highlighted and that aren't hidden or crossed out, in order, under their own claim and citation.
-2. If I skip or cross out a listed negation in a sentence that I read from, the card is flagged.
+2. If I skip or cross out a listed negation in a sentence that I read from, the card is flagged, even with a footnote's mark on the word.
 3. Two cards are never treated as one because they share a claim. Only shared passage text links them.
 4. Every card is timed once, for the speaker who reads it, and a time is never rounded down. Each highlighted word under a claim is timed exactly once, whether it's in the citation or the passage.
 5. If a file can't be read, I'm told, and I get no report that looks complete.
@@ -21,7 +21,7 @@
 - Text that's hidden (`hidden`, `display: none`, `visibility: hidden`) or deleted (`<del>`, or struck through by `<s>`, `<strike>` or `line-through`) counts as unhighlighted. As in a browser, an element's own `text-decoration` can undo its strike, but one inside it can't. A deleted word and the `<ins>` that replaces it are two words. Underlining and bold mean nothing.
 - Claims and citations are printed and timed as if their hidden and deleted text weren't there, with single spaces. In a citation's cuts, it still counts as skipped. A citation that it leaves with no date, or with nothing, is flagged for lacking that.
 - A claim with nothing left ends the card before it, and what follows has no claim. So a wholly hidden card isn't listed, numbered or timed.
-- CSS selectors may use names, classes, ids and ancestors. These aren't applied, and get a warning on standard error: a background or a way of hiding or striking text under any other selector, in an at-rule, in a nested rule or in a `<style>` that isn't for every screen; a computed or unknown color; a gradient; and a linked or imported style sheet, other than Google Docs' fonts.
+- CSS selectors may use names, classes, ids and ancestors. These aren't applied, and get a warning on standard error: a background or a way of hiding, striking or raising text under any other selector, in an at-rule, in a nested rule or in a `<style>` that isn't for every screen; a computed or unknown color; a gradient; and a linked or imported style sheet, other than Google Docs' fonts.
 - A file is read by its byte order mark, or else as UTF-8 if it's valid, or else in its declared encoding, or else as Windows-1252. One that isn't valid in that encoding, ends inside a tag or a comment, isn't HTML (as a .mht web archive isn't) or has no cards is refused. One that's cut off anywhere else can't be told from a whole file.
 - As in a browser, a comment ends at `-->` or `--!>`, and `<!-->` and `<!--->` are whole comments. Unlike in a browser, one also ends at `-- >`.
 - In the script, skipped letters inside a word close up, and any other gap is one space. Control characters and invisible ones are dropped, except that a zero-width space counts as a space.
@@ -33,7 +33,7 @@
 - A sentence ends at `.`, `!` or `?` before a capital, outside any brackets that were opened on that line. It goes on past a possible abbreviation (a usual one, one like "Nat'l.", or any capitalized word of up to four letters), a list item's number, "Yahoo!", an ellipsis, and the end of a paragraph that has no such stop.
 - A sentence can go on from a citation into its passage, since the citation may really be the passage's first line. It does if the passage begins in lower case, or if the citation opens with a word such as "In" or "Since", or breaks off at one such as "that" or "of". From a line that's only a citation because of an early digit, it always can, unless the line ends with a bracket, or with a name and a date, and the passage begins with a capital.
 - A cut reverses a word if it skips -less, or un-, in-, im-, il-, ir-, dis-, mis-, non- or anti-, and reads on from there. "In-" with a hyphen, as in "in-depth", doesn't count.
-- A listed word isn't seen if another letter is joined to it, even a footnote's raised letter. A digit does no harm.
+- A listed word isn't seen if another letter is joined to it, even where just one of the two is crossed out. A digit does no harm, and nor do raised letters (`<sup>`, or `vertical-align: super`), which the flag's reason leaves out. A character such as "ᵃ" doesn't count as raised.
 - "May" with a capital is taken for the month, and isn't a hedge.
 - Cards with the same passage aren't merged. Each stays in the script.
 - Overlaps ignore case and punctuation, and are reported on the later card. "Don't", "U.S." and "1,000" are one word each, and "well-known" is two. Each word is counted against the first card that has it, or reads it.

@@ -37,10 +37,24 @@ fn fold(char: Char) -> u8 {
 // A digit isn't a letter, so a footnote's number doesn't hide the word that it follows.
 fn is_letter_at(folded: [u8], at: Int) -> Bool { folded.get(at) is some('a'..='z' | '_') }
 
-fn is_word_at(folded: [u8], at: Size, word: Str) -> Bool {
+fn is_raised_letter(glyph: Glyph) -> Bool {
+  glyph.is_raised and fold(glyph.char) is 'a'..='z' | '_'
+}
+
+// Says whether a word goes on past its `edge`. A raised letter beside it may be a footnote's.
+fn goes_on(sentence: [Glyph], folded: [u8], edge: Int, beside: Int) -> Bool {
+  is_letter_at(folded, beside) and (not sentence[beside].is_raised or sentence[edge].is_raised)
+}
+
+fn is_word_at(sentence: [Glyph], folded: [u8], at: Size, word: Str) -> Bool {
   folded[at..].starts_with(word)
-    and not is_letter_at(folded, at + word.size)
-    and (word == contraction or not is_letter_at(folded, at - 1))
+    and not goes_on(sentence, folded, at + word.size - 1, at + word.size)
+    and (word == contraction or not goes_on(sentence, folded, at, at - 1))
+}
+
+// Only a letter joins a word, and a raised one doesn't join a letter that's on the line.
+spec fn is_joined(edge: Glyph, beside: Glyph) -> Bool {
+  is_folded_letter(fold(beside.char)) and not (beside.is_raised and not edge.is_raised)
 }
 
 // The listed word stands at this position, with no letter joined to it, and isn't read in full.
@@ -48,8 +62,8 @@ spec fn skips(sentence: [Glyph], at: Int, word: [u8]) -> Bool {
   end = at + word.size
   0 <= at < end <= sentence.size
     and (every k in 0..word.size { fold(sentence[at + k].char) == word[k] })
-    and (at == 0 or word == "n't".bytes or not is_folded_letter(fold(sentence[at - 1].char)))
-    and (end == sentence.size or not is_folded_letter(fold(sentence[end].char)))
+    and (at == 0 or word == "n't".bytes or not is_joined(sentence[at], sentence[at - 1]))
+    and (end == sentence.size or not is_joined(sentence[end - 1], sentence[end]))
     and (any k in at..end { not sentence[k].is_highlighted })
 }
 
@@ -71,7 +85,7 @@ fn skipped_words(sentence: [Glyph], listed: [Text]) -> List<Size> {
   var found = List<Size>()
   for at in 0..sentence.size {
     is_skipped = listed.any(word => {
-      is_word_at(folded, at, word)
+      is_word_at(sentence, folded, at, word)
         and sentence[at..at + word.size].any(glyph => not glyph.is_highlighted)
     })
 
@@ -81,16 +95,24 @@ fn skipped_words(sentence: [Glyph], listed: [Text]) -> List<Size> {
   found
 }
 
-// Returns where listed words begin that a hyphen parts, as in "nev- er" from a PDF, if any letter
-// is skipped. A half that's listed itself, as in "can- not", is left to `skipped_words`.
-fn skipped_hyphenated_words(sentence: [Glyph], listed: [Text]) -> List<Size> {
-  var found = List<Size>()
-  for at, glyph in sentence {
-    if glyph.char != '-' { continue }
+// Returns the size of the hyphen, with any space after it, or of the footnote, that begins here.
+fn parting_size(sentence: [Glyph], at: Size) -> Size? {
+  if sentence[at].char == '-' {
+    return if sentence.get(at + 1)?.char is some(' ' | '\n') { 2 } else { 1 }
+  }
 
+  is_footnote = is_raised_letter(sentence[at]) and sentence.get(at - 1)?.is_raised == false
+  if is_footnote { first_letters(sentence[at..]).size } else { none }
+}
+
+// Returns where listed words begin that are in two halves, as "nev- er" from a PDF is, if any
+// letter is skipped. A half that's listed itself, as in "can- not", is left to `skipped_words`.
+fn skipped_parted_words(sentence: [Glyph], listed: [Text]) -> List<Size> {
+  var found = List<Size>()
+  for at in 0..sentence.size {
+    gap = parting_size(sentence, at) else continue
     first = last_letters(sentence[..at])
-    gap = if sentence.get(at + 1)?.char is some(' ' | '\n') { 1 } else { 0 }
-    second = first_letters(sentence[at + 1 + gap..])
+    second = first_letters(sentence[at + gap..])
     if is_listed(first + second, listed)
         and not is_listed(first, listed)
         and not is_listed(second, listed)
@@ -102,23 +124,30 @@ fn skipped_hyphenated_words(sentence: [Glyph], listed: [Text]) -> List<Size> {
   found
 }
 
+fn are_level_letters(a: Glyph, b: Glyph) -> Bool {
+  unicode.is_letter(a.char) and unicode.is_letter(b.char) and a.is_raised == b.is_raised
+}
+
 fn first_letters(text: [Glyph]) -> [Glyph] {
-  text[..text.find_where(glyph => not unicode.is_letter(glyph.char)) else text.size]
+  text[..text.find_where(glyph => not are_level_letters(glyph, text[0])) else text.size]
 }
 
 fn last_letters(text: [Glyph]) -> [Glyph] {
-  before = text.find_last_where(glyph => not unicode.is_letter(glyph.char)) else return text
+  before = text.find_last_where(glyph => not are_level_letters(glyph, text[text.size - 1]))
+    else return text
   text[before + 1..]
 }
 
 fn is_listed(word: [Glyph], listed: [Text]) -> Bool { listed.has(full_text(word).lower_ascii()) }
 
 fn all_skipped(sentence: [Glyph], listed: [Text]) -> List<Size> {
-  skipped_words(sentence, listed) + skipped_hyphenated_words(sentence, listed)
+  skipped_words(sentence, listed) + skipped_parted_words(sentence, listed)
 }
 
 fn is_month_at(sentence: [Glyph], at: Size) -> Bool {
-  sentence[at..].first_items(4).map(glyph => glyph.char) is ['M', 'a', 'y', ' ' | ',' | '.']
+  start = sentence[at..].first_items(4)
+  start.map(glyph => glyph.char) is ['M', 'a', 'y', next]
+    and (next is ' ' | ',' | '.' or is_raised_letter(start[3]))
 }
 
 fn is_unread(sentence: [Glyph], at: Size, size: Size) -> Bool {
@@ -136,7 +165,7 @@ fn reversed_words(sentence: [Glyph]) -> List<Size> {
   for at, glyph in sentence {
     if glyph.is_highlighted { continue }
 
-    drops_prefix = not is_letter_at(folded, at - 1) and negative_prefixes.any(prefix => {
+    drops_prefix = not goes_on(sentence, folded, at, at - 1) and negative_prefixes.any(prefix => {
       folded[at..].starts_with(prefix)
         and is_unread(sentence, at, prefix.size)
         and is_read_letter(sentence, at + prefix.size)
@@ -152,7 +181,7 @@ fn reversed_words(sentence: [Glyph]) -> List<Size> {
 // Returns where words begin that aren't negations, but are cut down to one.
 fn made_negations(sentence: [Glyph]) -> List<Size> {
   var found = List<Size>(), at = 0
-  for run in sentence.chunks_by(glyph => unicode.is_letter(glyph.char)) {
+  for run in sentence.chunks_by(glyph => (unicode.is_letter(glyph.char), glyph.is_raised)) {
     is_cut = has_spoken(run) and run.any(glyph => not glyph.is_highlighted)
     if is_cut and negations.has(spoken_text(run).lower_ascii()) and not is_listed(run, negations) {
       found.push(at)
@@ -279,8 +308,29 @@ pub fn check(passage: [Glyph]) -> List<Finding> {
 // Text that has lost its spaces is one long word, which would otherwise be quoted for every flag.
 const max_quoted_reach = 30
 
-// Returns the word that a flag points into.
-pub fn word_around(sentence: [Glyph], at: Size) -> [Glyph] {
+// Returns the word that a flag points into. It leaves out raised letters, unless it needs them.
+pub fn word_around(sentence: [Glyph], at: Size) -> List<Glyph> {
+  require at <= sentence.size
+  claim never panics
+  claim terminates
+
+  whole = letters_around(sentence, at)
+  if sentence.get(at)?.is_raised == true { return whole }
+
+  before = sentence[..at].last_items(max_quoted_reach)
+  after = sentence[at..].first_items(max_quoted_reach)
+  start = before.find_last_where(is_raised_letter).map(mark => at - before.size + mark + 1) else 0
+  end = after.find_where(is_raised_letter).map(mark => at + mark) else sentence.size
+  between_marks = letters_around(sentence[start..end], at - start)
+  unmarked = whole.filter(glyph => not is_raised_letter(glyph))
+  [between_marks, unmarked[..], whole].first_where(word => is_in_any_list(word)) else between_marks
+}
+
+fn is_in_any_list(word: [Glyph]) -> Bool {
+  is_listed(word, negations) or is_listed(word, conditions) or is_listed(word, hedges)
+}
+
+fn letters_around(sentence: [Glyph], at: Size) -> [Glyph] {
   require at <= sentence.size
   claim never panics
   claim terminates

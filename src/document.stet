@@ -3,8 +3,8 @@ import unicode
 import ./glyphs { Glyph, without_spaces }
 import ./html_reader { HtmlReader, Tag, Token }
 import ./nesting {
-  Nesting, heading_level, is_block, is_heading, is_highlighted_in, is_removed_in, is_void,
-  open_after_end, open_after_start,
+  Nesting, heading_level, is_block, is_heading, is_highlighted_in, is_raised_in, is_removed_in,
+  is_void, open_after_end, open_after_start,
 }
 import ./styles { Styles }
 
@@ -27,7 +27,10 @@ spec fn is_visible(char: Char) -> Bool {
 spec fn visible_glyphs(chars: [Char], open: [Tag], styles: Styles) -> [Glyph] {
   is_highlighted = is_highlighted_in(open, styles)
   is_removed = is_removed_in(open, styles)
-  chars.filter(char => is_visible(char)).map(char => Glyph { char, is_highlighted, is_removed })
+  is_raised = is_raised_in(open, styles)
+  chars
+    .filter(char => is_visible(char))
+    .map(char => Glyph { char, is_highlighted, is_removed, is_raised })
 }
 
 spec fn glyphs_of(paragraphs: [Paragraph]) -> [Glyph] {
@@ -47,7 +50,8 @@ spec fn open_after(tokens: [Token]) -> [Tag] {
   }
 }
 
-// Every visible character of the file's text, highlighted or removed by the elements around it.
+// Every visible character of the file's text, highlighted, removed or raised by the elements around
+// it.
 spec fn marked_text(tokens: [Token], styles: Styles) -> [Glyph] {
   require tokens.size <= Size.max_items()
 
@@ -122,6 +126,7 @@ fn Reader.add_text(edit self, text: Str) {
   @follows_deletion = false
   is_highlighted = @nesting.is_highlighted()
   is_removed = @nesting.is_removed()
+  is_raised = @nesting.is_raised()
   for char in text.chars {
     invariant @written() + visible_glyphs(_rest.chars.remaining(), @nesting.open, @nesting.styles)
       == (old self).written()
@@ -131,7 +136,7 @@ fn Reader.add_text(edit self, text: Str) {
       @add_gap(' ', is_removed)
     } else if not char.is_unsafe_to_print() and not unicode.is_default_ignorable(char) {
       if @gap.take() is some(gap) and not @current.glyphs.is_empty() { @current.glyphs.push(gap) }
-      @current.glyphs.push(Glyph { char, is_highlighted, is_removed })
+      @current.glyphs.push(Glyph { char, is_highlighted, is_removed, is_raised })
     }
   }
 }

@@ -218,6 +218,8 @@ test "CSS that would change what's read is either applied or gets a warning" {
   expect parse(html).unsupported_styles.is_empty() == placing.is_applied
 }
 
+expect parse(`<style>p > b{vertical-align: super}</style>`).unsupported_styles == ["p > b"]
+
 test "a gradient gets a warning, but CSS that can't change what's read gets none" {
   expect parse("<i style='background-image:linear-gradient(red,red)'>").unsupported_styles.size == 1
   expect parse(

@@ -5,6 +5,7 @@ pub data Glyph {
   char: Char,
   is_highlighted: Bool,
   is_removed: Bool = false,  // It's hidden or deleted, and is only kept for the flags.
+  is_raised: Bool = false,
 }
 
 // It stands between two paragraphs.

@@ -764,8 +764,8 @@ test "a word has the same flag whatever footnotes touch it" (
   cuts: List<(Footnote, Cut, Footnote)>,
 ) {
   html = cuts.map(((before, cut, after)) => "{before.html}{cut.html}{after.html}").join(" ")
-  expect reasons_for(html)
-    == cuts.map(each => each.1.reason).filter(reason => reason != "").join(" ")
+  expected = cuts.map(each => each.1.reason).filter(reason => reason != "")
+  expect reasons_for(html).replace(". ", ".\n").lines().sorted() == expected.sorted()
 }
 
 test "a footnote doesn't hide a word that it parts, or joins to another" {

@@ -91,6 +91,11 @@ spec fn is_hidden_in(open: [Tag], styles: Styles) -> Bool {
   own_look(open, styles)?.is_hidden == true or is_hidden_in(open[..open.size - 1], styles)
 }
 
+pub spec fn is_raised_in(open: [Tag], styles: Styles) -> Bool {
+  if open.size == 0 { return false }
+  own_look(open, styles)?.is_raised == true or is_raised_in(open[..open.size - 1], styles)
+}
+
 // The innermost visibility that isn't inherited decides.
 spec fn visibility_in(open: [Tag], styles: Styles) -> Visibility {
   if open.size == 0 { return :visible }
@@ -121,6 +126,7 @@ pub type Nesting {
   claim @looks.size == @open.size and every depth, look in @looks {
     look.background == background_in(@open[..depth + 1], @styles)
       and look.is_hidden == is_hidden_in(@open[..depth + 1], @styles)
+      and look.is_raised == is_raised_in(@open[..depth + 1], @styles)
       and look.visibility == visibility_in(@open[..depth + 1], @styles)
   }
 
@@ -147,6 +153,12 @@ pub fn Nesting.is_removed(self) -> Bool {
   look.is_hidden or look.visibility != :visible
 }
 
+pub fn Nesting.is_raised(self) -> Bool {
+  claim result == is_raised_in(@open, @styles)
+
+  @look().is_raised
+}
+
 pub fn Nesting.is_deleted(self) -> Bool { @look().is_deleted }
 
 // Closes an element, and any that were left open inside it.
@@ -169,6 +181,7 @@ pub fn Nesting.start(edit self, tag: Tag) {
     is_hidden: outer.is_hidden or own.is_hidden,
     visibility: if own.visibility == :inherited { outer.visibility } else { own.visibility },
     is_deleted: outer.is_deleted or own.is_deleted,
+    is_raised: outer.is_raised or own.is_raised,
   })
 }
 

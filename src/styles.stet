@@ -15,9 +15,16 @@ pub data Look {
   is_hidden: Bool,
   visibility: Visibility,
   is_deleted: Bool = false,
+  is_raised: Bool = false,
 }
 
-type Effect = background(Background) | hidden(Bool) | visibility(Visibility) | struck(Bool)
+type Effect =
+  | background(Background)
+  | hidden(Bool)
+  | visibility(Visibility)
+  | struck(Bool)
+  | raised(Bool)
+
 type Declaration { effect: Effect, is_important: Bool }
 
 // One part of a selector, such as `span.read`.
@@ -75,6 +82,7 @@ table visibility_of(value: Str) -> Visibility {
 fn parse_effect(property: Str, value: Str, edit unsupported: Set<Text>) -> Effect? {
   if property == "display" { return :hidden(value == "none") }
   if property == "visibility" { return :visibility(visibility_of(value)) }
+  if property == "vertical-align" { return :raised(value == "super") }
   if property is "text-decoration" | "text-decoration-line" {
     return :struck(value.words().has("line-through"))
   }
@@ -146,10 +154,12 @@ fn Selector.specificity(self) -> (Int, Int, Int) {
   )
 }
 
-// Says whether CSS that isn't applied might have highlighted, hidden or struck anything.
+// Says whether CSS that isn't applied might have highlighted, hidden, struck or raised anything.
 fn may_change_reading(css: Str) -> Bool {
   packed = css.lower_ascii().words().list().join("")
-  ["background", "mso-highlight", "display:none", "visibility:"].any(sign => packed.contains(sign))
+  ["background", "mso-highlight", "display:none", "visibility:", "vertical-align:super"].any(
+    sign => packed.contains(sign)
+  )
     // That's Word's own property.
     or packed.count("line-through") > packed.count("text-line-through")
 }
@@ -265,9 +275,11 @@ pub fn Styles.look_of(self, tag: Tag, ancestors: [Tag]) -> Look {
       :hidden(is_hidden) => look.is_hidden = is_hidden
       :visibility(visibility) => look.visibility = visibility
       :struck(is_struck) => look.is_deleted = is_struck
+      :raised(is_raised) => look.is_raised = is_raised
     }
   }
 
+  if tag.name == "sup" { look.is_raised = true }  // Many style sheets raise it in another way.
   if tag.name == "del" { look.is_deleted = true }
   if look.is_deleted { look.is_hidden = true }
   look

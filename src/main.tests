@@ -786,3 +786,51 @@ test "raised letters can still spell a listed word, and no other letters count a
     "<sup>note</sup> not<sub>e</sub> not<i class=note style='vertical-align:top'>e</i>"
   ) == ""
 }
+
+test "a bracketed line after a citation belongs to it" with scenarios {
+  html = """
+    <h4>Trade is good</h4>
+    <p><mark>Li 19</mark></p>
+    <p>(Mei Li, professor of economics at the University of Chicago, Urban Review, Vol. 3, No. 2)</p>
+    <p><mark>Trade stops war</mark>.</p>
+    <h4>Aid is good</h4>
+    <p><mark>Li 19</mark><br>(Mei Li, professor of economics at the University of Chicago, Urban Review, Vol. 3, No. 2) //AB</p>
+    <p><mark>Aid works</mark>.</p>
+    <h4>Entry is free</h4>
+    <p>Act 52</p>
+    <p>(a) No person shall (ever) <mark>enter the port</mark>.</p>
+    """
+
+  expected = """
+    READING SCRIPT
+
+    == case.html ==
+
+    1. Trade is good
+       Li 19 (Mei Li, professor of economics at the University of Chicago, Urban Review, Vol. 3, No. 2)
+       > Trade stops war
+
+    2. Aid is good
+       Li 19 (Mei Li, professor of economics at the University of Chicago, Urban Review, Vol. 3, No. 2) //AB
+       > Aid works
+
+    3. Entry is free
+       Act 52
+       > enter the port
+
+    TIMING
+
+    Speaker    Cards  Words  Words/min  Time
+    case.html      3     23        200  0:07
+
+    CARDS TO REVIEW: 1 of 3
+
+    3. Entry is free (case.html)
+       - Skips the negation "No".
+         Source: (a) No person shall (ever) enter the port.
+         Read:   enter the port
+
+    """
+
+  expect_report("case.html", html, expected)
+}

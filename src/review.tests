@@ -197,3 +197,69 @@ test "a line that breaks off at a joining word goes on, whatever is read of it" 
   expect cut_lines(card_from("{first_line}\n{each("*China*", "*3*", "*trade*")} grew."))
     .any(line => { line.contains(`Skips the negation "never"`) })
 }
+
+table NextLine | text: Str                                | is_citation: Bool {
+  round        | "(Mei Li, Vol. 3, No. 2)"                | true
+  square       | "[Mei Li, 1) chemist]"                   | true
+  nested       | "(Mei Li (Yale) in [the] Urban Review)." | true
+  signed       | "(Mei Li) // AB"                         | true
+  edited       | "~see~ (Mei Li) ~cut by~ AB"             | true
+  crossed_out  | "~(Mei Li)~"                             | true
+  two_words    | "(Mei Li) by AB"                         | false
+  subsection   | "(a) People shall (always)"              | false
+  unclosed     | "(Mei Li (Yale)"                         | false
+  mismatched   | "(Mei Li]"                               | false
+  late         | "Mei (Li)"                               | false
+  highlighted  | "(Mei *Li*)"                             | false
+  read_after   | "(a) *Trade*"                            | false
+  negated      | "(a) ~No law says~"                      | false
+}
+
+table Author | text: Str {
+  unread     | "Li 19"
+  read       | "*Li 19*"
+  long       | "*Bank of Japan 19*"
+}
+
+type Break = Gap where it != :space
+
+test "a citation takes the one line after it, just if that's unread and in brackets" (
+  author: Author,
+  first_break: Break,
+  next: NextLine,
+  later: List<NextLine>,
+  last_break: Break,
+) {
+  rest = ["*Trade works*."] + later.map(line => line.text)
+  gap = if author == :unread { Gap.paragraph } else { first_break }
+  card = card_from("{author.text}{gap.text}{next.text}{last_break.text}{rest.join("\n")}")
+  lines = [author.text, next.text] + rest
+  size = if next.is_citation { 2 } else { 1 }
+  expect card.citation == starred(lines[..size].join("\n"))
+  expect card.passage == starred(lines[size..].join("\n"))
+}
+
+test "a citation's second paragraph may have several lines, but there's no third" {
+  card = card_from("Li 19\n\n(Mei Li,\nYale)\n\n(Nature)\n\n*Trade works*.")
+  expect card.citation == starred("Li 19\n(Mei Li,\nYale)")
+  expect card_from("*Trade works*\n\n(a lot)").citation == []
+}
+
+test "no part of a citation links two cards" {
+  details = "(Mei Li, professor of economics at the University of Chicago, Urban Review)"
+  citation = "{each(Author.all).text}{each("\n", "\n\n")}{details}"
+  expect not write([
+    card_from("{citation}\n\n*Trade works*."),
+    card_from("{citation}\n\n*Aid works*."),
+  ]).contains("Shares")
+}
+
+test "a line in brackets doesn't stop a sentence from going on into the passage" {
+  body = each(
+    "Reports from 2019 do not show that\n\n(in dollars)\n\n*China grew*.",
+    "*Reports from 2019 say*\n(In Chinese)\nCongress did not act. *Wages rose*.",
+    "Li 19\n\n[Not]\n\n*all trade works*.",
+  )
+
+  expect flag_count(card_from(body)) == 1
+}

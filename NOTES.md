@@ -27,6 +27,7 @@
 - In the script, skipped letters inside a word close up, and any other gap is one space. Control characters and invisible ones are dropped, except that a zero-width space counts as a space.
 - A claim with nothing under it is the debater's own argument. It's read and timed, and isn't flagged.
 - Highlighted text with no claim above it makes a card, shown as "(no claim)". Highlighting in a heading is ignored, unless the heading is smaller than a claim and names no speaker, which makes it part of the card's text.
+- In a citation's second line, only brackets of the kind that opens it are counted, and words are counted as for timing. Its hidden and deleted words needn't count, unless one is a negation. A sentence that would go on from the citation without that line still does.
 - A citation's date is its first word with a digit. With none, the whole citation is timed.
 - A speaker reads until another is named or the file ends. Speakers with the same name, in any case and any file, are timed together. `--pace` for a name that never speaks is refused.
 - A sentence is read from if any word of it is read, or if the reading breaks off in the middle of an earlier sentence and resumes in the middle of a later one. A negation in any other unread sentence isn't flagged.

@@ -1,8 +1,11 @@
 // Groups a document's paragraphs into cards. A claim is a heading, its citation is the paragraph
-// after it, and its passage is the rest, up to the next heading.
+// after it, perhaps with a second line, and its passage is the rest, up to the next heading.
 import unicode
+import ./cuts
 import ./document { Paragraph }
-import ./glyphs { Glyph, full_text, has_spoken, line_break, read_glyphs, spoken_text, spoken_words }
+import ./glyphs {
+  Glyph, full_text, has_spoken, line_break, read_glyphs, spoken_text, spoken_words, without_removed,
+}
 import ./sections { Layout, Section, read_in_section, read_outside_headings, split_sections }
 import ./word_lists { joining_words, sentence_openers }
 
@@ -12,7 +15,8 @@ pub data Card {
   speaker: Text = "",
   claim_text: Text? = none,
   citation: List<Glyph> = [],
-  passage: List<Glyph> = [],  // There's a '\n' between its paragraphs.
+  first_part_size: Size? = none,  // If the citation has a second line, this much comes before it.
+  passage: List<Glyph> = [],      // There's a '\n' between its paragraphs.
 }
 
 pub fn has_digit(text: Str) -> Bool { text.bytes.any(byte => byte.is_digit()) }
@@ -40,6 +44,10 @@ fn has_early_date(line: [Glyph]) -> Bool {
   spoken_words(full_text(line)).first_items(max_words_to_date).any(word => has_digit(word))
 }
 
+fn first_line(text: [Glyph]) -> [Glyph] {
+  text[..text.find_where(glyph => glyph.char == '\n') else text.size]
+}
+
 // Returns how much of a card's first paragraph is its citation: all, the first line, or none.
 fn citation_size(paragraph: [Glyph], card_size: Size) -> Size {
   claim result == 0
@@ -49,9 +57,50 @@ fn citation_size(paragraph: [Glyph], card_size: Size) -> Size {
 
   if is_marked_like_citation(paragraph) { return paragraph.size }
 
-  line = paragraph[..paragraph.find_where(glyph => glyph.char == '\n') else paragraph.size]
+  line = first_line(paragraph)
   is_citation = is_marked_like_citation(line) or (line.size < card_size and has_early_date(line))
   if is_citation { line.size } else { 0 }
+}
+
+table closing_bracket(opening: Char) -> Char? {
+  '('  => ')'
+  '['  => ']'
+  else => none
+}
+
+// Says whether text opens with a bracket, and has at most one word after that closes.
+fn is_bracketed(text: [Glyph]) -> Bool {
+  opening = text.first()?.char else return false
+  closing = closing_bracket(opening) else return false
+  var depth = 0
+  for at, glyph in text {
+    if glyph.char == opening { depth += 1 }
+    if glyph.char == closing { depth -= 1 }
+    if depth == 0 { return spoken_words(full_text(text[at + 1..])).size <= 1 }
+  }
+
+  false
+}
+
+// Removed words needn't count, but a negation among them may belong to the passage's first
+// sentence.
+fn is_second_line(text: [Glyph]) -> Bool {
+  not has_spoken(text)
+    and (is_bracketed(text)
+      or (is_bracketed(without_removed(text)) and not cuts.removes_negation(text)))
+}
+
+// Returns how much of the paragraph after a citation belongs to it: all, the first line, or none.
+fn second_line_size(paragraph: [Glyph]) -> Size? {
+  claim if result is some(size) {
+    (size == paragraph.size or (size < paragraph.size and paragraph[size].char == '\n'))
+      and read_glyphs(paragraph[..size]).size == 0
+  }
+
+  if is_second_line(paragraph) { return paragraph.size }
+
+  line = first_line(paragraph)
+  if is_second_line(line) { line.size } else { none }
 }
 
 // Says whether text ends with a bracket, or with a name and a date, as in "of Energy 21".
@@ -70,16 +119,24 @@ fn is_worded_like_sentence(text: Str) -> Bool {
     or joining_words.has(words[words.size - 1])
 }
 
+// `first` is the passage's first letter or digit.
+fn may_lead_into(citation: [Glyph], first: Char) -> Bool {
+  if is_worded_like_sentence(full_text(citation)) { return true }
+  if is_marked_like_citation(citation) { return unicode.is_lower(first) }
+
+  // Only a digit made this line the citation, so where there's doubt, it goes on.
+  not (ends_like_citation(full_text(citation)) and unicode.is_upper(first))
+}
+
 // Says whether the citation may really be the start of the passage, which goes on from it.
 pub fn Card.may_run_on(self) -> Bool {
   if @citation.is_empty() { return false }
 
   first = @passage.first_where(glyph => glyph.is_in_word()) else return false
-  if is_worded_like_sentence(full_text(@citation)) { return true }
-  if is_marked_like_citation(@citation) { return unicode.is_lower(first.char) }
 
-  // Only a digit made this line the citation, so where there's doubt, it goes on.
-  not (ends_like_citation(full_text(@citation)) and unicode.is_upper(first.char))
+  // A second line may be an aside in the middle of the sentence.
+  may_lead_into(@citation, first.char)
+    or (@first_part_size is some(size) and may_lead_into(@citation[..size], first.char))
 }
 
 spec fn text_of(body: [Paragraph]) -> [Glyph] {
@@ -107,6 +164,27 @@ fn join_paragraphs(body: [Paragraph]) -> List<Glyph> {
   text
 }
 
+// Returns what's left of the paragraph that has this position of the joined text.
+fn rest_of_paragraph(body: [Paragraph], at: Size) -> [Glyph] {
+  claim if at <= text_of(body).size {
+    result.is_prefix_of(text_of(body)[at..]) and is_line_end(text_of(body), at + result.size)
+  }
+
+  var start = 0
+  for paragraph in body {
+    end = start + paragraph.glyphs.size
+    if end == 0 { continue }
+    if at <= end { return paragraph.glyphs[at - start..] }
+    start = end + 1
+  }
+
+  []
+}
+
+spec fn is_line_end(text: [Glyph], at: Int) -> Bool {
+  at == text.size or text.get(at)?.char == '\n'
+}
+
 // The text is the citation and then the passage. Only a line break between them is in neither.
 spec fn is_split_of(card: Card, text: [Glyph]) -> Bool {
   size = card.citation.size
@@ -127,16 +205,25 @@ fn make_card(file: Str, speaker: Str, claim_text: Text?, body: [Paragraph]) -> C
   claim is_split_of(result, text_of(body))
   claim read_in(result) == body.flat_map(paragraph => read_glyphs(paragraph.glyphs))
 
-  // A citation never goes past the first paragraph, and is all of it if none of it is highlighted.
+  // A citation has all of the first paragraph if none of that is highlighted, and has nothing
+  // that's highlighted after it.
   claim if body.first() is some(first) {
-    result.citation.is_prefix_of(first.glyphs)
-      and (read_glyphs(first.glyphs).size > 0 or result.citation == first.glyphs)
+    read_glyphs(result.citation).is_prefix_of(read_glyphs(first.glyphs))
+      and (read_glyphs(first.glyphs).size > 0 or first.glyphs.is_prefix_of(result.citation))
   }
 
   text = join_paragraphs(body)
-  size = if body.first() is some(first) { citation_size(first.glyphs, text.size) } else { 0 }
+  first_size = if body.first() is some(first) { citation_size(first.glyphs, text.size) } else { 0 }
+  second_size = if first_size > 0 {
+    second_line_size(rest_of_paragraph(body, first_size + 1))
+  } else {
+    none
+  }
+
+  size = if second_size is some(more) { first_size + 1 + more } else { first_size }
+  first_part_size = second_size.map(_ => first_size)
   passage = if 0 < size < text.size { text[size + 1..] } else { text[size..] }  // Drops the '\n'.
-  Card { file, speaker, claim_text, citation: text[..size], passage }
+  Card { file, speaker, claim_text, citation: text[..size], first_part_size, passage }
 }
 
 // The last speaker that these sections name.

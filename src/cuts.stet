@@ -144,6 +144,12 @@ fn all_skipped(sentence: [Glyph], listed: [Text]) -> List<Size> {
   skipped_words(sentence, listed) + skipped_parted_words(sentence, listed)
 }
 
+// Says whether text has a listed negation that's hidden or deleted, wholly or partly.
+pub fn removes_negation(text: [Glyph]) -> Bool {
+  as_if_read = text.map(glyph => Glyph { ..glyph, is_highlighted: not glyph.is_removed })
+  not all_skipped(as_if_read, negations).is_empty()
+}
+
 fn is_month_at(sentence: [Glyph], at: Size) -> Bool {
   start = sentence[at..].first_items(4)
   start.map(glyph => glyph.char) is ['M', 'a', 'y', next]

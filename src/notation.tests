@@ -10,7 +10,11 @@ pub fn starred(text: Str) -> List<Glyph> {
     } else if char == '~' {
       is_removed = not is_removed
     } else {
-      marked.push(Glyph { char, is_highlighted: is_highlighted and not char.is_space(), is_removed })
+      marked.push(Glyph {
+        char,
+        is_highlighted: is_highlighted and not char.is_space(),
+        is_removed,
+      })
     }
   }
 

@@ -231,8 +231,10 @@ test "a citation takes the one line after it, just if that's unread and in brack
   last_break: Break,
 ) {
   rest = ["*Trade works*."] + later.map(line => line.text)
-  gap = if author == :unread { Gap.paragraph } else { first_break }
-  card = card_from("{author.text}{gap.text}{next.text}{last_break.text}{rest.join("\n")}")
+
+  // A first paragraph with only a name and a date highlighted is all citation, so that one goes on.
+  gap = if author != :long and first_break == :line { Gap.line } else { last_break }
+  card = card_from("{author.text}{first_break.text}{next.text}{gap.text}{rest.join("\n")}")
   lines = [author.text, next.text] + rest
   size = if next.is_citation { 2 } else { 1 }
   expect card.citation == starred(lines[..size].join("\n"))

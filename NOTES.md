@@ -2,7 +2,6 @@
 
 ## Open questions about the spec
 - **When does a sentence go on from a citation into its passage?** If it always did, a negation in an unread opening sentence would be flagged on ordinary cards. If it never did, one could be missed on a card with no citation. The rule under "Other rules" is between the two. It still misses a negation when a line that looks like a citation breaks off at an ordinary word, before a capital or a digit, as with an unread "The 2019 law does not let", and then a highlighted "Congress act."
-- **Can one claim have two sources under it?** Today a card runs to the next heading. So with "Li 19", a passage, "Roy 21" and a second passage, Roy's words are read under Li's citation, and nothing is flagged. The alternative is to start a new card, or raise a flag, at an unread paragraph that looks like a citation, which a subtitle with a year in it can too. Likewise a citation's second paragraph counts as passage, and can link two cards.
 - **Should the script show what's highlighted in a citation?** Today a citation is printed whole. If it shares its paragraph with the start of the passage, as in "Li 19 (Nature) Trade is very good.", those words are printed with it, read or not. The alternative is a second line with just the highlighted ones.
 - **Should a negation in the sentence just before one that's read be flagged?** Today it isn't, so one is missed wherever a sentence seems to end early: at an unknown abbreviation ("No Bldgs. Department agrees"), at a title's question mark, or in a list whose items have full stops and no numbers. The alternative closes that gap, but would flag many fair cards.
 
@@ -28,6 +27,7 @@
 - A claim with nothing under it is the debater's own argument. It's read and timed, and isn't flagged.
 - Highlighted text with no claim above it makes a card, shown as "(no claim)". Highlighting in a heading is ignored, unless the heading is smaller than a claim and names no speaker, which makes it part of the card's text.
 - In a citation's second line, only brackets of the kind that opens it are counted, and words are counted as for timing. Its hidden and deleted words needn't count, unless one is a negation. A sentence that would go on from the citation without that line still does.
+- A line is flagged as a second citation if it opens with names and a year either with its hidden and deleted text or without it. A space has to come before the year, so "Roy’21" isn't one.
 - A citation's date is its first word with a digit. With none, the whole citation is timed.
 - A speaker reads until another is named or the file ends. Speakers with the same name, in any case and any file, are timed together. `--pace` for a name that never speaks is refused.
 - A sentence is read from if any word of it is read, or if the reading breaks off in the middle of an earlier sentence and resumes in the middle of a later one. A negation in any other unread sentence isn't flagged.

@@ -1,6 +1,6 @@
 // Finds the cuts that may change what a passage said.
 import unicode
-import ./glyphs { Glyph, full_text, has_spoken, read_glyphs, spoken_text }
+import ./glyphs { Glyph, full_text, has_spoken, is_apostrophe, read_glyphs, spoken_text }
 import ./sentences
 import ./word_lists {
   conditions, contraction, hedges, negations, negative_prefixes, negative_suffix,
@@ -29,7 +29,7 @@ fn fold(char: Char) -> u8 {
   claim if char is '\'' | '’' { result == '\'' }
   claim if is_folded_letter(result) { char is 'a'..='z' | 'A'..='Z' or unicode.is_letter(char) }
 
-  if char is '\'' | '’' | '‘' | 'ʼ' | '`' | '´' | '′' { return '\'' }
+  if is_apostrophe(char) { return '\'' }
   if char is 'a'..='z' | 'A'..='Z' { return u8(Int(char)).lower_ascii() }
   if unicode.is_letter(char) { '_' } else if char == '-' { '-' } else { ' ' }
 }

@@ -124,6 +124,8 @@ pub fn spoken_text(glyphs: [Glyph]) -> Text {
   text
 }
 
+pub fn is_apostrophe(char: Char) -> Bool { char is '\'' | '’' | '‘' | 'ʼ' | '`' | '´' | '′' }
+
 pub fn is_word_break(char: Char) -> Bool { char.is_space() or char == '—' }
 
 // Splits text into the words that are timed.

@@ -7,6 +7,7 @@ import ./glyphs {
 }
 import ./overlaps { Overlap }
 import ./script
+import ./second_citations
 
 table wording(risk: Risk) -> Str {
   :negation        => "Skips the negation"
@@ -83,6 +84,10 @@ fn layout_lines(card: Card) -> List<Text> {
   }
 
   lines
+}
+
+fn second_citation_lines(card: Card) -> List<Text> {
+  second_citations.find(card.passage).map(quote => "- It may have a second citation: \"{quote}\".")
 }
 
 fn overlap_lines(overlap: Overlap, all_cards: [Card]) -> List<Text> {
@@ -163,7 +168,9 @@ pub fn write(all_cards: [Card]) -> Text {
       lists_findings(entries, done, all_cards[done], check_card(all_cards[done]))
     }
 
-    other_lines = overlap_lines(all_overlaps[index], all_cards) + layout_lines(card)
+    other_lines = overlap_lines(all_overlaps[index], all_cards)
+      + layout_lines(card)
+      + second_citation_lines(card)
     entry = card_entry(index, card, other_lines) else continue
     count += 1
     entries.add(entry)

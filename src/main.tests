@@ -893,3 +893,21 @@ test "an ordinary opening isn't a second citation, and nor is one with nothing r
 
   expect_report("--only review case.html", html, expected)
 }
+
+test "a citation that replaces a crossed-out one is the card's citation" {
+  old_lines = each(["Li 09"], ["Li 09", "(Vol. 3, No. 2)", "Its old passage."])
+  gone = each(Removal.all).html
+  gap = each("<p>", "<br>")
+  rest =
+    "{each("Li 19", "<mark>Li 19</mark>, <mark>a chemist</mark>")}{gap}(Yale){gap}<mark>Trade works"
+  written = old_lines.map(line => gone.replace("~", line) + gap).join("")
+  for part in Part.all {
+    expect report_on("<h4>A</h4><p>{written}{rest}", part) == report_on("<h4>A</h4><p>{rest}", part)
+  }
+}
+
+test "a passage's first line doesn't take the place of a crossed-out citation" {
+  line = each("An unread opening.", "<mark>Prices rose 5 percent</mark>.")
+  expect report_on("<h4>A</h4><p><s>Li 19</s><p>{line}<p><mark>b", :review)
+    .ends_with("It has no citation.\n")
+}

@@ -4,8 +4,10 @@ import unicode
 import ./cuts
 import ./document { Paragraph }
 import ./glyphs {
-  Glyph, full_text, has_spoken, line_break, read_glyphs, spoken_text, spoken_words, without_removed,
+  Glyph, full_text, has_spoken, is_read, line_break, read_glyphs, spoken_text, spoken_words,
+  without_removed,
 }
+import ./second_citations { year_end }
 import ./sections { Layout, Section, read_in_section, read_outside_headings, split_sections }
 import ./word_lists { joining_words, sentence_openers }
 
@@ -15,8 +17,9 @@ pub data Card {
   speaker: Text = "",
   claim_text: Text? = none,
   citation: List<Glyph> = [],
-  first_part_size: Size? = none,  // If the citation has a second line, this much comes before it.
-  passage: List<Glyph> = [],      // There's a '\n' between its paragraphs.
+  // Where the break before the citation's second line is, if it has one.
+  second_line_at: Size? = none,
+  passage: List<Glyph> = [],  // There's a '\n' between its paragraphs.
 }
 
 pub fn has_digit(text: Str) -> Bool { text.bytes.any(byte => byte.is_digit()) }
@@ -136,7 +139,7 @@ pub fn Card.may_run_on(self) -> Bool {
 
   // A second line may be an aside in the middle of the sentence.
   may_lead_into(@citation, first.char)
-    or (@first_part_size is some(size) and may_lead_into(@citation[..size], first.char))
+    or (@second_line_at is some(at) and may_lead_into(@citation[..at], first.char))
 }
 
 spec fn text_of(body: [Paragraph]) -> [Glyph] {
@@ -185,6 +188,24 @@ spec fn is_line_end(text: [Glyph], at: Int) -> Bool {
   at == text.size or text.get(at)?.char == '\n'
 }
 
+// If the first lines have nothing left, and the next opens with names and a year, returns its
+// start.
+fn replacement_start(text: [Glyph]) -> Size? {
+  left = try text.find_where(glyph => not glyph.is_removed and not glyph.char.is_space())
+  start = 1 + try text[..left].find_last_where(glyph => glyph.char == '\n')
+  if year_end(without_removed(first_line(text[start..]))) is none { none } else { start }
+}
+
+// Returns the size of the citation without any second line. It includes any lines that it replaces.
+fn first_part_size(body: [Paragraph], text: [Glyph]) -> Size {
+  if replacement_start(text) is some(start) {
+    size = citation_size(rest_of_paragraph(body, start), text.size - start)
+    if size > 0 { return start + size }
+  }
+
+  if body.first() is some(first) { citation_size(first.glyphs, text.size) } else { 0 }
+}
+
 // The text is the citation and then the passage. Only a line break between them is in neither.
 spec fn is_split_of(card: Card, text: [Glyph]) -> Bool {
   size = card.citation.size
@@ -205,15 +226,19 @@ fn make_card(file: Str, speaker: Str, claim_text: Text?, body: [Paragraph]) -> C
   claim is_split_of(result, text_of(body))
   claim read_in(result) == body.flat_map(paragraph => read_glyphs(paragraph.glyphs))
 
-  // A citation has all of the first paragraph if none of that is highlighted, and has nothing
-  // that's highlighted after it.
-  claim if body.first() is some(first) {
-    read_glyphs(result.citation).is_prefix_of(read_glyphs(first.glyphs))
-      and (read_glyphs(first.glyphs).size > 0 or first.glyphs.is_prefix_of(result.citation))
+  // A citation has all of the first paragraph if none of that is highlighted.
+  claim if body.first() is some(first) and read_glyphs(first.glyphs).size == 0 {
+    first.glyphs.is_prefix_of(result.citation)
+  }
+
+  // It has nothing that's highlighted after that paragraph, if any of the paragraph is left.
+  claim if body.first() is some(first)
+      and any glyph in first.glyphs { not glyph.is_removed and not glyph.char.is_space() } {
+    every at in first.glyphs.size..result.citation.size { not is_read(result.citation[at]) }
   }
 
   text = join_paragraphs(body)
-  first_size = if body.first() is some(first) { citation_size(first.glyphs, text.size) } else { 0 }
+  first_size = first_part_size(body, text)
   second_size = if first_size > 0 {
     second_line_size(rest_of_paragraph(body, first_size + 1))
   } else {
@@ -221,9 +246,9 @@ fn make_card(file: Str, speaker: Str, claim_text: Text?, body: [Paragraph]) -> C
   }
 
   size = if second_size is some(more) { first_size + 1 + more } else { first_size }
-  first_part_size = second_size.map(_ => first_size)
+  second_line_at = second_size.map(_ => first_size)
   passage = if 0 < size < text.size { text[size + 1..] } else { text[size..] }  // Drops the '\n'.
-  Card { file, speaker, claim_text, citation: text[..size], first_part_size, passage }
+  Card { file, speaker, claim_text, citation: text[..size], second_line_at, passage }
 }
 
 // The last speaker that these sections name.

@@ -24,7 +24,7 @@ fn may_follow_year(rest: [Glyph]) -> Bool {
 }
 
 // If a line opens with names and a year, returns where the year ends.
-fn year_end(line: [Glyph]) -> Size? {
+pub fn year_end(line: [Glyph]) -> Size? {
   digit = try line.find_where(glyph => glyph.char.is_digit())
   size = line[digit..].find_where(glyph => not glyph.char.is_digit()) else line.size - digit
   start = if digit > 0 and is_apostrophe(line[digit - 1].char) { digit - 1 } else { digit }

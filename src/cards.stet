@@ -98,6 +98,7 @@ fn second_line_size(paragraph: [Glyph]) -> Size? {
   claim if result is some(size) {
     (size == paragraph.size or (size < paragraph.size and paragraph[size].char == '\n'))
       and read_glyphs(paragraph[..size]).size == 0
+      and is_second_line(paragraph[..size])
   }
 
   if is_second_line(paragraph) { return paragraph.size }
@@ -167,14 +168,31 @@ fn join_paragraphs(body: [Paragraph]) -> List<Glyph> {
   text
 }
 
+// The text of the first paragraphs is some whole lines of the text of all of them.
+proof fn lines_of_first(body: [Paragraph], count: Int) {
+  require 0 <= count <= body.size
+  claim text_of(body[..count]).is_prefix_of(text_of(body))
+  claim text_of(body[..count]).size == 0 or is_line_end(text_of(body), text_of(body[..count]).size)
+
+  if count < body.size { lines_of_first(body[..body.size - 1], count) }
+}
+
 // Returns what's left of the paragraph that has this position of the joined text.
 fn rest_of_paragraph(body: [Paragraph], at: Size) -> [Glyph] {
   claim if at <= text_of(body).size {
     result.is_prefix_of(text_of(body)[at..]) and is_line_end(text_of(body), at + result.size)
   }
 
+  claim if body.first() is some(first) and at < first.glyphs.size { result == first.glyphs[at..] }
+
   var start = 0
-  for paragraph in body {
+  for index, paragraph in body {
+    invariant start <= at
+      and start
+        == if text_of(body[..index]).size == 0 { 0 } else { text_of(body[..index]).size + 1 }
+    invariant index == 0 or at >= body[0].glyphs.size
+
+    proof lines_of_first(body, index + 1)
     end = start + paragraph.glyphs.size
     if end == 0 { continue }
     if at <= end { return paragraph.glyphs[at - start..] }
@@ -188,16 +206,30 @@ spec fn is_line_end(text: [Glyph], at: Int) -> Bool {
   at == text.size or text.get(at)?.char == '\n'
 }
 
+fn is_left(glyph: Glyph) -> Bool { not glyph.is_removed and not glyph.char.is_space() }
+
 // If the first lines have nothing left, and the next opens with names and a year, returns its
 // start.
 fn replacement_start(text: [Glyph]) -> Size? {
-  left = try text.find_where(glyph => not glyph.is_removed and not glyph.char.is_space())
+  claim if result is some(start) {
+    start < text.size and every at in 0..start { not is_left(text[at]) }
+  }
+
+  left = try text.find_where(glyph => is_left(glyph))
   start = 1 + try text[..left].find_last_where(glyph => glyph.char == '\n')
   if year_end(without_removed(first_line(text[start..]))) is none { none } else { start }
 }
 
 // Returns the size of the citation without any second line. It includes any lines that it replaces.
 fn first_part_size(body: [Paragraph], text: [Glyph]) -> Size {
+  proved require text == text_of(body)
+  claim result == 0 or is_line_end(text, result)
+  claim if body.first() is some(first) {
+    (read_glyphs(first.glyphs).size > 0 or result >= first.glyphs.size)
+      and (result <= first.glyphs.size or every glyph in first.glyphs { not is_left(glyph) })
+  }
+
+  proof lines_of_first(body, min(body.size, 1))
   if replacement_start(text) is some(start) {
     size = citation_size(rest_of_paragraph(body, start), text.size - start)
     if size > 0 { return start + size }
@@ -232,9 +264,17 @@ fn make_card(file: Str, speaker: Str, claim_text: Text?, body: [Paragraph]) -> C
   }
 
   // It has nothing that's highlighted after that paragraph, if any of the paragraph is left.
-  claim if body.first() is some(first)
-      and any glyph in first.glyphs { not glyph.is_removed and not glyph.char.is_space() } {
+  claim if body.first() is some(first) and any glyph in first.glyphs { is_left(glyph) } {
     every at in first.glyphs.size..result.citation.size { not is_read(result.citation[at]) }
+  }
+
+  // All that it then has after that paragraph is a second line, which is unread and in brackets.
+  claim if body.first() is some(first) and any glyph in first.glyphs { is_left(glyph) } {
+    (result.second_line_at else result.citation.size) <= first.glyphs.size
+  }
+
+  claim if result.second_line_at is some(at) {
+    at < result.citation.size and is_second_line(result.citation[at + 1..])
   }
 
   text = join_paragraphs(body)

@@ -35,7 +35,11 @@ pub fn without_removed(glyphs: [Glyph]) -> List<Glyph> {
   }
 
   var left = List<Glyph>(), gap: Glyph? = none
-  for glyph in glyphs {
+  for at, glyph in glyphs {
+    invariant gap?.char.is_space() != false
+    invariant without_spaces(left)
+      == without_spaces(glyphs[..at]).filter(each => not each.is_removed)
+
     if glyph.is_removed { continue }
 
     if glyph.char.is_space() {

@@ -190,7 +190,6 @@ fn rest_of_paragraph(body: [Paragraph], at: Size) -> [Glyph] {
     invariant start <= at
       and start
         == if text_of(body[..index]).size == 0 { 0 } else { text_of(body[..index]).size + 1 }
-    invariant index == 0 or at >= body[0].glyphs.size
 
     proof lines_of_first(body, index + 1)
     end = start + paragraph.glyphs.size

@@ -35,10 +35,8 @@ pub fn without_removed(glyphs: [Glyph]) -> List<Glyph> {
   }
 
   var left = List<Glyph>(), gap: Glyph? = none
-  for at, glyph in glyphs {
+  for glyph in glyphs {
     invariant gap?.char.is_space() != false
-    invariant without_spaces(left)
-      == without_spaces(glyphs[..at]).filter(each => not each.is_removed)
 
     if glyph.is_removed { continue }
 

@@ -192,3 +192,17 @@ test "other hyphenated words aren't flagged" {
 }
 
 expect flagged("*It is* un-*American*") == ["reversed_word un"]
+
+test "a crossed-out negation is flagged once, even with no space before or after it" {
+  before = each("", "soon")
+  after = each("", "soon")
+  for word in negations {
+    expect flagged("*It {before}*~{word}~*{after} works*").size == 1
+  }
+}
+
+test "a word that's partly crossed out has the flags that skipping that part would give" {
+  word =
+    each("*can*~not~", "~non~*violent*", "~no~*thing*", "*does*~n’t~", "~un~*safe*", "~note~*book*")
+  expect flagged("*It* {word}") == flagged("*It* {word.replace("~", "")}")
+}

@@ -35,7 +35,7 @@
 - A sentence ends at `.`, `!` or `?` before a capital, outside any brackets that were opened on that line. It goes on past a possible abbreviation (a usual one, one like "Nat'l.", or any capitalized word of up to four letters), a list item's number, "Yahoo!", an ellipsis, and the end of a paragraph that has no such stop.
 - A sentence can go on from a citation into its passage, since the citation may really be the passage's first line. It does if the passage begins in lower case, or if the citation opens with a word such as "In" or "Since", or breaks off at one such as "that" or "of". From a line that's only a citation because of an early digit, it always can, unless the line ends with a bracket, or with a name and a date, and the passage begins with a capital.
 - A cut reverses a word if it skips -less, or un-, in-, im-, il-, ir-, dis-, mis-, non- or anti-, and reads on from there. "In-" with a hyphen, as in "in-depth", doesn't count.
-- A listed word isn't seen if another letter is joined to it, even where just one of the two is crossed out. A digit does no harm, and nor do raised letters (`<sup>`, or `vertical-align: super`), which the flag's reason leaves out. A character such as "ᵃ" doesn't count as raised.
+- A listed word isn't seen if another letter is joined to it, unless it's a negation that's hidden or crossed out and that letter isn't. A digit does no harm, and nor do raised letters (`<sup>`, or `vertical-align: super`), which the flag's reason leaves out. A character such as "ᵃ" doesn't count as raised.
 - "May" with a capital is taken for the month, and isn't a hedge.
 - Cards with the same passage aren't merged. Each stays in the script.
 - Overlaps ignore case and punctuation, and are reported on the later card. "Don't", "U.S." and "1,000" are one word each, and "well-known" is two. Each word is counted against the first card that has it, or reads it.

@@ -199,16 +199,39 @@ fn made_negations(sentence: [Glyph]) -> List<Size> {
   found
 }
 
+// Returns where crossed-out negations begin that run into other letters, as into a replacement. A
+// word that has one of the `flags` already, such as "can[not]", gets no other.
+fn joined_negations(sentence: [Glyph], flags: [Flag]) -> List<Size> {
+  flagged_words = Set.of(flags.map(flag => word_start(sentence, flag.at)))
+  var found = List<Size>(), start = 0
+  for run in sentence.chunks_by(glyph => glyph.is_removed) {
+    if run[0].is_removed {
+      for at in all_skipped(run, negations) {
+        if not flagged_words.has(word_start(sentence, start + at)) { found.push(start + at) }
+      }
+    }
+
+    start += run.size
+  }
+
+  found
+}
+
+fn word_start(sentence: [Glyph], at: Size) -> Int {
+  at - last_letters(sentence[..at].last_items(max_quoted_reach)).size
+}
+
 fn flags_of(risk: Risk, positions: [Size]) -> List<Flag> { positions.map(at => Flag { risk, at }) }
 
 fn spoken_sentence_flags(sentence: [Glyph]) -> List<Flag> {
   claim flags_negations(result, sentence)
 
-  flags_of(:negation, all_skipped(sentence, negations))
+  flags = flags_of(:negation, all_skipped(sentence, negations))
     + flags_of(:condition, all_skipped(sentence, conditions))
     + flags_of(:hedge, all_skipped(sentence, hedges).filter(at => not is_month_at(sentence, at)))
     + flags_of(:reversed_word, reversed_words(sentence))
     + flags_of(:made_negation, made_negations(sentence))
+  flags + flags_of(:negation, joined_negations(sentence, flags))
 }
 
 // Says whether the reading leaves one sentence before its end and enters the other after its start,

@@ -1,9 +1,8 @@
 # Notes
 
 ## Open questions about the spec
-- **When does a sentence go on from a citation into its passage?** If it always did, a negation in an unread opening sentence would be flagged on ordinary cards. If it never did, one could be missed on a card with no citation. The rule under "Other rules" is between the two. It still misses a negation when a line that looks like a citation breaks off at an ordinary word, before a capital or a digit, as with an unread "The 2019 law does not let", and then a highlighted "Congress act."
-- **Should the script show what's highlighted in a citation?** Today a citation is printed whole. If it shares its paragraph with the start of the passage, as in "Li 19 (Nature) Trade is very good.", those words are printed with it, read or not. The alternative is a second line with just the highlighted ones.
-- **Should a negation in the sentence just before one that's read be flagged?** Today it isn't, so one is missed wherever a sentence seems to end early: at an unknown abbreviation ("No Bldgs. Department agrees"), at a title's question mark, or in a list whose items have full stops and no numbers. The alternative closes that gap, but would flag many fair cards.
+- **Should a card be flagged when its citation, or just its date, is crossed out?** Today it's said to have no citation, or no date, since the script shows none. The alternative is to treat that text as merely skipped, and raise no flag.
+- **Should a possible second citation be left out of overlaps?** Today it's passage, since text can't settle what it is, so a long one can link two cards. Leaving it out could hide a real overlap in a line such as "Last May 21, prices rose".
 
 ## Rules that must always hold
 1. The script has exactly the passage words that I highlighted and that aren't hidden or crossed out, in order, under their own claim and citation.
@@ -18,7 +17,7 @@
 - A paragraph's own background is a highlight. That of the page, a `div`, a list or a table isn't.
 - A highlight that's left open ends with the element around it. As in a browser, a paragraph, list item, cell, row or heading ends where the next one begins, even with no end tag.
 - Text that's hidden (`hidden`, `display: none`, `visibility: hidden`) or deleted (`<del>`, or struck through by `<s>`, `<strike>` or `line-through`) counts as unhighlighted. As in a browser, an element's own `text-decoration` can undo its strike, but one inside it can't. A deleted word and the `<ins>` that replaces it are two words. Underlining and bold mean nothing.
-- Claims and citations are printed and timed as if their hidden and deleted text weren't there, with single spaces. In a citation's cuts, it still counts as skipped. A citation that it leaves with no date, or with nothing, is flagged for lacking that.
+- Claims and citations are printed and timed as if their hidden and deleted text weren't there, with single spaces. In a citation's cuts, it still counts as skipped. A speaker's heading is read with all of its text.
 - If a card's first lines have nothing left, and the next opens with names and a year, that one is taken for the card's first line.
 - A claim with nothing left ends the card before it, and what follows has no claim. So a wholly hidden card isn't listed, numbered or timed.
 - CSS selectors may use names, classes, ids and ancestors. These aren't applied, and get a warning on standard error: a background or a way of hiding, striking or raising text under any other selector, in an at-rule, in a nested rule or in a `<style>` that isn't for every screen; a computed or unknown color; a gradient; and a linked or imported style sheet, other than Google Docs' fonts.

@@ -1,8 +1,7 @@
 # Notes
 
 ## Open questions about the spec
-- **Should a card be flagged when its citation, or just its date, is crossed out?** Today it's said to have no citation, or no date, since the script shows none. The alternative is to treat that text as merely skipped, and raise no flag.
-- **Should a possible second citation be left out of overlaps?** Today it's passage, since text can't settle what it is, so a long one can link two cards. Leaving it out could hide a real overlap in a line such as "Last May 21, prices rose".
+- **Should hidden or crossed-out text count in a speech's heading?** Today it does, as in a speaker's, so `<del>1AC</del> 1AR` heads the 1AC and gets its limit. Leaving that text out would change who the speaker is in a file with no `Speaker:` headings.
 
 ## Rules that must always hold
 1. The script has exactly the passage words that I highlighted and that aren't hidden or crossed out, in order, under their own claim and citation.
@@ -11,13 +10,15 @@
 4. Every card is timed once, for the speaker who reads it, and a time is never rounded down. Each highlighted word under a claim is timed exactly once, whether it's in the citation or the passage.
 5. If a file can't be read, I'm told, and I get no report that looks complete.
 6. A card's citation is printed as its citation, and none of it is among the passage's words or links two cards.
+7. A speech is said to fit just when all of its words can be read within its limit. Cutting as I'm told, or reading at the pace given, makes it fit.
+8. Every card is counted once, in one speech or in none, and the words add up to the timing table's.
 
 ## Other rules
 - A transparent background lets the highlight around it show through, as in a browser. "Nearly white" means that red, green and blue are all at least E8, on a white page. Such a color counts as transparent if it's less than half opaque.
 - A paragraph's own background is a highlight. That of the page, a `div`, a list or a table isn't.
 - A highlight that's left open ends with the element around it. As in a browser, a paragraph, list item, cell, row or heading ends where the next one begins, even with no end tag.
 - Text that's hidden (`hidden`, `display: none`, `visibility: hidden`) or deleted (`<del>`, or struck through by `<s>`, `<strike>` or `line-through`) counts as unhighlighted. As in a browser, an element's own `text-decoration` can undo its strike, but one inside it can't. A deleted word and the `<ins>` that replaces it are two words. Underlining and bold mean nothing.
-- Claims and citations are printed and timed as if their hidden and deleted text weren't there, with single spaces. In a citation's cuts, it still counts as skipped. A speaker's heading is read with all of its text.
+- Claims and citations are printed and timed as if their hidden and deleted text weren't there, with single spaces. In a citation's cuts, it still counts as skipped. If it leaves a card with no citation or no date, the card is flagged for that. A speaker's or a speech's heading is read with all of its text.
 - If a card's first lines have nothing left, and the next opens with names and a year, that one is taken for the card's first line.
 - A claim with nothing left ends the card before it, and what follows has no claim. So a wholly hidden card isn't listed, numbered or timed.
 - CSS selectors may use names, classes, ids and ancestors. These aren't applied, and get a warning on standard error: a background or a way of hiding, striking or raising text under any other selector, in an at-rule, in a nested rule or in a `<style>` that isn't for every screen; a computed or unknown color; a gradient; and a linked or imported style sheet, other than Google Docs' fonts.
@@ -27,9 +28,14 @@
 - A claim with nothing under it is the debater's own argument. It's read and timed, and isn't flagged.
 - Highlighted text with no claim above it makes a card, shown as "(no claim)". Highlighting in a heading is ignored, unless the heading is smaller than a claim and names no speaker, which makes it part of the card's text.
 - In a citation's second line, only brackets of the kind that opens it are counted, and words are counted as for timing. Its hidden and deleted words needn't count, unless one is a negation. A sentence that would go on from the citation without that line still does.
-- A line is flagged as a second citation if it opens with names and a year either with its hidden and deleted text or without it. A space has to come before the year, so "Roy’21" isn't one.
+- A line is flagged as a second citation if it opens with names and a year either with its hidden and deleted text or without it. A space has to come before the year, so "Roy’21" isn't one. The line is still passage for overlaps.
 - A citation's date is its first word with a digit. With none, the whole citation is timed.
 - A speaker reads until another is named or the file ends. Speakers with the same name, in any case and any file, are timed together. `--pace` for a name that never speaks is refused.
+- If a Heading 1 begins with a speech, no Heading 2 in that file stands for one. In a file with `Speaker:` headings, nor does a heading of a claim's size, even one with nothing left.
+- Speeches are listed in the order of their first cards, and one with no cards isn't listed. The speaker is spelled as on the first card, and is left out if it's the speech's or the file's name, in any case. Files are told apart by the names given, so one that's given twice has each card twice in the same speech.
+- The time beside a card is that of the speech's words so far, rounded up. The words that fit are the most that can be wholly read within the limit, and a speech that fits exactly has 0:00 to spare.
+- Time runs out at the first word that doesn't fit, in the order claim, citation, passage. Five timed words are quoted from there, with their punctuation, or fewer if the card ends.
+- A `--limit` has one or two digits of minutes and two of seconds. It may be for a speech that no file has, and the last for a name wins.
 - A sentence is read from if any word of it is read, or if the reading breaks off in the middle of an earlier sentence and resumes in the middle of a later one. A negation in any other unread sentence isn't flagged.
 - A sentence ends at `.`, `!` or `?` before a capital, outside any brackets that were opened on that line. It goes on past a possible abbreviation (a usual one, one like "Nat'l.", or any capitalized word of up to four letters), a list item's number, "Yahoo!", an ellipsis, and the end of a paragraph that has no such stop.
 - A sentence can go on from a citation into its passage, since the citation may really be the passage's first line. It does if the passage begins in lower case, or if the citation opens with a word such as "In" or "Since", or breaks off at one such as "that" or "of". From a line that's only a citation because of an early digit, it always can, unless the line ends with a bracket, or with a name and a date, and the passage begins with a capital.

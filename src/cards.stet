@@ -3,6 +3,7 @@
 import unicode
 import ./cuts
 import ./document { Paragraph }
+import ./formats { SpeechName }
 import ./glyphs {
   Glyph, full_text, has_spoken, is_read, line_break, read_glyphs, spoken_text, spoken_words,
   without_removed,
@@ -15,6 +16,7 @@ import ./word_lists { joining_words, sentence_openers }
 pub data Card {
   file: Text = "",
   speaker: Text = "",
+  speech: SpeechName? = none,
   claim_text: Text? = none,
   citation: List<Glyph> = [],
   // Where the break before the citation's second line is, if it has one.
@@ -252,8 +254,15 @@ spec fn is_split_of(card: Card, text: [Glyph]) -> Bool {
 
 spec fn read_in(card: Card) -> [Glyph] { read_glyphs(card.citation) + read_glyphs(card.passage) }
 
-fn make_card(file: Str, speaker: Str, claim_text: Text?, body: [Paragraph]) -> Card {
-  claim result.file == file and result.speaker == speaker and result.claim_text == claim_text
+fn make_card(
+  file: Str,
+  speaker: Str,
+  speech: SpeechName?,
+  claim_text: Text?,
+  body: [Paragraph],
+) -> Card {
+  claim result.file == file and result.speaker == speaker and result.speech == speech
+  claim result.claim_text == claim_text
   claim is_split_of(result, text_of(body))
   claim read_in(result) == body.flat_map(paragraph => read_glyphs(paragraph.glyphs))
 
@@ -287,17 +296,23 @@ fn make_card(file: Str, speaker: Str, claim_text: Text?, body: [Paragraph]) -> C
   size = if second_size is some(more) { first_size + 1 + more } else { first_size }
   second_line_at = second_size.map(_ => first_size)
   passage = if 0 < size < text.size { text[size + 1..] } else { text[size..] }  // Drops the '\n'.
-  Card { file, speaker, claim_text, citation: text[..size], second_line_at, passage }
+  Card { file, speaker, speech, claim_text, citation: text[..size], second_line_at, passage }
 }
 
 // The last speaker that these sections name.
 spec fn speaker_after(sections: [Section], file: [u8]) -> [u8] {
   last = sections.last() else return file
-  if last.heading is :speaker(name) {
-    name.bytes
-  } else {
-    speaker_after(sections[..sections.size - 1], file)
+  match last.heading {
+    :speaker(name) => name.bytes
+    :speech(name, true) => name.label.bytes
+    else => speaker_after(sections[..sections.size - 1], file)
   }
+}
+
+// The last speech that these sections name.
+spec fn speech_after(sections: [Section]) -> SpeechName? {
+  last = try sections.last()
+  if last.heading is :speech(name, _) { name } else { speech_after(sections[..sections.size - 1]) }
 }
 
 // In order, there's one card for each section that has a claim or any highlighted text.
@@ -311,6 +326,7 @@ spec fn are_cards_of(cards: [Card], sections: [Section], file: [u8]) -> Bool {
   card = cards.last() else return false
   card.file.bytes == file
     and card.speaker.bytes == speaker_after(sections, file)
+    and card.speech == speech_after(sections)
     and (if section.heading is :card_claim(text) {
       card.claim_text == text
     } else {
@@ -325,17 +341,23 @@ fn cards_of(file: Str, sections: [Section]) -> List<Card> {
   claim result.flat_map(card => read_in(card))
     == sections.flat_map(section => read_in_section(section))
 
-  var cards = List<Card>(), speaker: Text = file
+  var cards = List<Card>(), speaker: Text = file, speech: SpeechName? = none
   for at, section in sections {
     invariant are_cards_of(cards, sections[..at], file)
     invariant speaker.bytes == speaker_after(sections[..at], file)
+    invariant speech == speech_after(sections[..at])
     invariant cards.flat_map(card => read_in(card))
       == sections[..at].flat_map(section => read_in_section(section))
 
     if section.heading is :speaker(name) { speaker = name }
+    if section.heading is :speech(name, is_speaker) {
+      speech = name
+      if is_speaker { speaker = name.label }
+    }
+
     claim_text: Text? = if section.heading is :card_claim(text) { text } else { none }
     if claim_text is not none or section.body.any(paragraph => has_spoken(paragraph.glyphs)) {
-      cards.push(make_card(file, speaker, claim_text, section.body))
+      cards.push(make_card(file, speaker, speech, claim_text, section.body))
     }
   }
 
@@ -345,8 +367,8 @@ fn cards_of(file: Str, sections: [Section]) -> List<Card> {
 // Highlighted text that has no claim above it still makes a card, so that it isn't lost. Until a
 // heading names a speaker, the file's name stands for one.
 pub fn find_cards(file: Str, paragraphs: [Paragraph]) -> List<Card> {
-  // Each section with a claim or highlighted text is one card, with that section's claim, speaker
-  // and text.
+  // Each section with a claim or highlighted text is one card, with that section's claim, speaker,
+  // speech and text.
   claim are_cards_of(result, split_sections(paragraphs, Layout.of(paragraphs)), file)
 
   // No highlighted character outside a heading is lost, doubled or moved, and none is added.

@@ -143,6 +143,34 @@ test "a heading with another label, or with no name, doesn't name a speaker" {
   expect speakers_in(["#Speaker: Ana", heading, "####A"]) == ["Ana"]
 }
 
+// Gives each card as "claim/speaker/speech".
+fn places_in(lines: [Str]) -> List<Text> {
+  cards_in(lines)
+    .map(each => "{each.claim_text else ""}/{each.speaker}/{each.speech?.label else ""}")
+}
+
+test "a speech holds until the next one, whoever is named in between" {
+  expect places_in([
+    "####A", "#1AC", "####B", "##Speaker: Ana", "####C", "#Notes", "#Speaker: Ben", "####D",
+    "#2ac: Costs", "*e*",
+  ]) == ["A//", "B//1AC", "C/Ana/1AC", "D/Ben/1AC", "/Ben/2AC"]
+}
+
+test "the same headings stand for speeches, with named speakers or without" {
+  (top, speaker) = each(("Notes", "1AR"), ("#Speaker: Ana", "Ana"))
+  expect places_in([top, "#1AR", "##2AC answers", "#1ACRE", "####A"]) == ["A/{speaker}/1AR"]
+  expect places_in([top, "#Case", "##1AR", "###1NC #3", "####A"]) == ["A/{speaker}/1AR"]
+}
+
+test "where speakers are named, a claim that begins with a speech is still a claim" {
+  expect places_in(["###Speaker: Ana", "{each("#", "##", "####")}1NC is old"])
+    == ["1NC is old/Ana/"]
+  expect places_in(["#Speaker: Ana", "#2AC", "##1NC is old", "##A"])
+    == ["1NC is old/Ana/2AC", "A/Ana/2AC"]
+  expect places_in(["#Speaker: Ana", "##~1NC is old~", "##A"]) == ["A/Ana/"]
+  expect places_in(["##1NC is old", "##A"]) == ["A/1NC/1NC"]
+}
+
 table Line   | text: Str {
   section    | "##Section"
   claim_line | "####Claim"

@@ -1,5 +1,7 @@
-// Cuts a document's paragraphs into sections, at the headings of claims, speakers and blocks.
+// Cuts a document's paragraphs into sections, at the headings of claims, speakers, speeches and
+// blocks.
 import ./document { Paragraph }
+import ./formats { SpeechName }
 import ./glyphs { Glyph, full_text, read_glyphs, whole_line, without_removed }
 import ./speakers { Convention, named_speaker }
 
@@ -38,18 +40,25 @@ pub fn Layout.of(paragraphs: [Paragraph]) -> Layout {
     }
   }
 
-  Layout { claim_level: claim_level(paragraphs), convention: Convention.used_in(paragraphs) }
+  level = claim_level(paragraphs)
+  Layout { claim_level: level, convention: Convention.used_in(paragraphs, level) }
 }
 
 // `other` is a section's title or a claim with nothing left, or stands for the top of the file.
-pub type Heading = speaker(Text) | card_claim(Text) | other
+pub type Heading = speaker(Text) | speech(SpeechName, is_speaker: Bool) | card_claim(Text) | other
 
 // A heading that's smaller than a claim is a subtitle in the passage, unless it names a speaker.
 fn Layout.heading(self, paragraph: Paragraph) -> Heading? {
   claim (result is not none)
     == (paragraph.heading_level is some(size)
-      and (size <= @claim_level or @convention.speaker_in(paragraph) is not none))
-  claim if result is some(:speaker(name)) { @convention.speaker_in(paragraph) == name }
+      and (size <= @claim_level
+        or named_speaker(paragraph) is not none
+        or @convention.speech_in(paragraph) is not none))
+  claim if result is some(:speaker(name)) { named_speaker(paragraph) == name }
+  claim if result is some(:speech(name, is_speaker)) {
+    @convention.speech_in(paragraph) == name and is_speaker == not @convention.has_names
+  }
+
   claim if result is some(:card_claim(text)) {
     paragraph.heading_level == @claim_level
       and text.bytes == whole_line(without_removed(paragraph.glyphs))
@@ -57,11 +66,15 @@ fn Layout.heading(self, paragraph: Paragraph) -> Heading? {
 
   claim if paragraph.heading_level == @claim_level
       and not without_removed(paragraph.glyphs).is_empty() {
-    result is some(:card_claim(_) | :speaker(_))
+    result is some(:card_claim(_) | :speaker(_) | :speech(_, _))
   }
 
   level = try paragraph.heading_level
-  if @convention.speaker_in(paragraph) is some(name) { return :speaker(name) }
+  if named_speaker(paragraph) is some(name) { return :speaker(name) }
+  if @convention.speech_in(paragraph) is some(name) {
+    return :speech(name, is_speaker: not @convention.has_names)
+  }
+
   if level > @claim_level { return none }
 
   left = without_removed(paragraph.glyphs)

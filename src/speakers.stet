@@ -1,15 +1,13 @@
-// Finds the headings that say who reads the cards below them.
+// Finds the headings that say who reads the cards below them, and in which speech.
 import ./document { Paragraph }
+import ./formats { SpeechName }
 import ./glyphs { full_text }
-
-// The speeches of policy and Lincoln-Douglas debate.
-const speeches = ["1AC", "1NC", "2AC", "2NC", "1NR", "1AR", "2NR", "2AR"]
 
 // A smaller heading, such as "1NC #3", often names the speech that's being answered.
 const smallest_speech_level = 2
 
-// A file uses one of these throughout.
-pub type Convention = names | speeches(level: Int) | no_speakers
+// A file uses one convention throughout. If it names no speaker, each speech stands for one.
+pub data Convention { has_names: Bool, speech_level: Int? }
 
 // Reads a heading such as "Speaker: Ana".
 pub fn named_speaker(paragraph: Paragraph) -> Text? {
@@ -22,28 +20,27 @@ pub fn named_speaker(paragraph: Paragraph) -> Text? {
 }
 
 // Reads a heading such as "1AC: Warming".
-fn speech(paragraph: Paragraph) -> Text? {
+fn speech(paragraph: Paragraph) -> SpeechName? {
   text = full_text(paragraph.glyphs).upper_ascii()
-  name = try speeches.first_where(each => text.starts_with(each))
-  if text.get(name.size) is some(next) and next.is_letter() { none } else { "{name}" }
+  name = try SpeechName.all.first_where(each => text.starts_with(each.label))
+  if text.get(name.label.size) is some(next) and next.is_letter() { none } else { name }
 }
 
-pub fn Convention.used_in(paragraphs: [Paragraph]) -> Convention {
-  if paragraphs.any(paragraph => named_speaker(paragraph) is not none) { return :names }
-
+pub fn Convention.used_in(paragraphs: [Paragraph], claim_level: Int) -> Convention {
+  has_names = paragraphs.any(paragraph => named_speaker(paragraph) is not none)
   for level in 1..=smallest_speech_level {
+    // Where speakers have names, a claim that begins with a speech is still a claim.
+    if has_names and level == claim_level { continue }
+
     if paragraphs.any(each => each.heading_level == level and speech(each) is not none) {
-      return :speeches(level)
+      return Convention { has_names, speech_level: level }
     }
   }
 
-  :no_speakers
+  Convention { has_names, speech_level: none }
 }
 
-pub fn Convention.speaker_in(self, heading: Paragraph) -> Text? {
-  match self {
-    :names => named_speaker(heading)
-    :speeches(level) => if heading.heading_level == level { speech(heading) } else { none }
-    :no_speakers => none
-  }
+pub fn Convention.speech_in(self, heading: Paragraph) -> SpeechName? {
+  level = try @speech_level
+  if heading.heading_level == level { speech(heading) } else { none }
 }

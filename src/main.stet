@@ -12,6 +12,7 @@ import ./document
 import ./html_reader { Unreadable }
 import ./review
 import ./script
+import ./speeches
 import ./timing { Pace, Paces }
 
 // Prints a reading script, timing and cards to review, from debate cases exported as HTML.
@@ -23,7 +24,7 @@ data Options {
 }
 
 type Files = List<cli.File> where it.size > 0
-type Part = script | timing | review
+type Part = script | timing | speeches | review
 
 Options is cli.Cli {
   files as "FILE", wpm as "--wpm N", pace as "--pace SPEAKER=N", only as "--only PART"
@@ -92,6 +93,12 @@ fn read_files(files: [cli.File]) -> List<Card> {
   files.flat_map(file => read_cards(file))
 }
 
+fn is_printed(part: Part, only: Part?, all_cards: [Card]) -> Bool {
+  if only is some(chosen) { return part == chosen }
+
+  part != :speeches or all_cards.any(card => card.speech is not none)
+}
+
 fn report(all_cards: [Card], paces: Paces, only: Part?) -> Text {
   claim if only is none | some(:script) { result.bytes.starts_with(script.script_of(all_cards)) }
   claim if only is none | some(:timing) {
@@ -102,10 +109,11 @@ fn report(all_cards: [Card], paces: Paces, only: Part?) -> Text {
     every index, card in all_cards { review.lists_findings(result, index, card, check_card(card)) }
   }
 
-  parts = Part.all.filter(part => only is none or only == part)
+  parts = Part.all.filter(part => is_printed(part, only, all_cards))
   texts = parts.map(part => match part {
     :script => script.write(all_cards)
     :timing => timing.write(timing.time_speakers(all_cards, paces))
+    :speeches => speeches.write(speeches.time_speeches(all_cards, paces), all_cards)
     :review => review.write(all_cards)
   })
 

@@ -30,12 +30,16 @@ fn with_tool(scene: fn()) {
   )
 }
 
-// Runs the tool on a file named case.html, and checks all that it prints.
-fn expect_report(arguments: Str, html: Str, expected: Str) {
+// Runs the tool on some files, each a name and its HTML, and checks all that it prints.
+fn expect_output(arguments: Str, files: [(Str, Str)], expected: Str) {
   with_tool(() => {
-    write_file("case.html", html)
+    for (name, html) in files { write_file("./{name}", html) }
     expect run_command(arguments) == CommandResult { stdout: expected }
   })
+}
+
+fn expect_report(arguments: Str, html: Str, expected: Str) {
+  expect_output(arguments, [("case.html", html)], expected)
 }
 
 fn refusal(message: Str) -> CommandResult {
@@ -476,7 +480,7 @@ test "the whole report matches a model, though every card has the same claim" (d
 test "a bad file stops the report, wherever it comes and whichever part is asked for"
     with scenarios {
   files = each("cut.html a.html", "a.html cut.html b.html", "a.html cut.html")
-  only = each("", "--only script ", "--only timing ", "--only review ")
+  only = each("", "--only script ", "--only timing ", "--only speeches ", "--only review ")
   with_tool(() => {
     write_file("cut.html", "<h4>A</h4><p>Li 19<p><mark>a</mark> <span sty")
     expect run_command(only + files)
@@ -910,4 +914,18 @@ test "a passage's first line doesn't take the place of a crossed-out citation" {
   line = each("An unread opening.", "<mark>Prices rose 5 percent</mark>.")
   expect report_on("<h4>A</h4><p><s>Li 19</s><p>{line}<p><mark>b", :review)
     .ends_with("It has no citation.\n")
+}
+
+test "the speeches come between the timing and the review, if any card is in one" with scenarios {
+  with_tool(() => {
+    write_file("in.html", "<h1>1AC</h1><h4>A</h4>")
+    write_file("empty.html", "<h4>A</h4><h1>1AC</h1>")
+    parts = ["script", "timing", "speeches", "review"].map(
+      part => run_command("--only {part} a.html in.html").stdout
+    )
+    expect run_command("a.html in.html") == CommandResult { stdout: parts.join("\n") }
+    expect not run_command("a.html empty.html").stdout.contains("SPEECHES")
+    expect run_command("--only speeches a.html empty.html")
+      == CommandResult { stdout: "SPEECHES\n\nIn no speech: 3 cards, 15 words\n" }
+  })
 }

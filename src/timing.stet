@@ -12,7 +12,7 @@ pub data SpeakerTime { speaker: Text, card_count: Int, word_count: Int, pace: Pa
 
 pub fn is_same_speaker(a: Str, b: Str) -> Bool { unicode.name_key(a) == unicode.name_key(b) }
 
-fn Paces.of_speaker(self, speaker: Str) -> Pace {
+pub fn Paces.of_speaker(self, speaker: Str) -> Pace {
   @by_speaker.last_where(((name, _)) => is_same_speaker(name, speaker))?.1 else @usual
 }
 
@@ -29,13 +29,13 @@ fn citation_word_count(citation: [Glyph]) -> Int {
   spoken_words(full_text(citation[..end])).size + spoken_words(spoken_text(citation[end..])).size
 }
 
-fn word_count(card: Card) -> Int {
+pub fn word_count(card: Card) -> Int {
   spoken_words(card.claim_text else "").size
     + citation_word_count(without_removed(card.citation))
     + spoken_words(spoken_text(card.passage)).size
 }
 
-fn seconds_to_read(words: Int, pace: Pace) -> Int {
+pub fn seconds_to_read(words: Int, pace: Pace) -> Int {
   // The time is the fewest whole seconds that are enough.
   claim result * pace >= words * 60 > (result - 1) * pace
 
@@ -89,7 +89,7 @@ pub fn time_speakers(all_cards: [Card], paces: Paces) -> List<SpeakerTime> {
   times
 }
 
-fn clock_text(seconds: Int) -> Text { "{seconds / 60}:{(seconds % 60).zero_pad(2)}" }
+pub fn clock_text(seconds: Int) -> Text { "{seconds / 60}:{(seconds % 60).zero_pad(2)}" }
 
 pub fn write(times: [SpeakerTime]) -> Text {
   var rows: List<List<Text>> = [["Speaker", "Cards", "Words", "Words/min", "Time"]]

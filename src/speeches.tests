@@ -1,0 +1,52 @@
+// A card of so many words.
+fn card_in(speech: SpeechName?, speaker: Str, file: Str, words: Size = 1) -> Card {
+  Card { file, speaker, speech, claim_text: "a ".repeat(words).trim() }
+}
+
+fn lines_for(all_cards: [Card], paces: Paces = Paces { usual: 60 }) -> List<Text> {
+  write(time_speeches(all_cards, paces), all_cards).lines()[2..].map(line => "{line}")
+}
+
+fn titles_for(all_cards: [Card]) -> List<Text> {
+  lines_for(all_cards)
+    .filter(line => line != "" and not line.starts_with(" "))
+    .map(line => "{line.cut(':').0}")
+}
+
+test "a speech is one speaker's cards under one name in one file" {
+  all_cards = [
+    card_in(:second_negative, "ana", "a"),
+    card_in(:first_negative, "Ana", "a"),
+    card_in(none, "Ana", "a"),
+    card_in(:second_negative, "Ben", "a"),
+    card_in(:second_negative, "ANA", "a"),
+    card_in(:second_negative, "Ana", "A"),
+    card_in(none, "Ben", "A"),
+  ]
+
+  round = time_speeches(all_cards, Paces { usual: 60 })
+  expect round.speeches.map(speech => speech.cards.map(card => card.index))
+    == [[0, 4], [1], [3], [5]]
+  expect round.other_cards.map(card => card.index) == [2, 6]
+  expect titles_for(all_cards)
+    == ["2NC (ana, a)", "1NC (Ana, a)", "2NC (Ben, a)", "2NC (Ana, A)", "In no speech"]
+}
+
+test "a speaker is left out if it's the speech's own name or the file's" {
+  expect titles_for([card_in(:first_negative, each("1NC", "1nc", "a", "A"), "a")]) == ["1NC (a)"]
+  expect titles_for([card_in(:first_negative, "2NC", "a")]) == ["1NC (2NC, a)"]
+}
+
+test "a card's time is that of the words so far, at its speaker's pace, and is right-aligned" {
+  all_cards = [2, 0, 1, 67].map(words => card_in(:first_negative, "Ana", "a", words))
+  lines = lines_for(all_cards, Paces { usual: 200, by_speaker: [("ana", 7)] })
+  expect lines[1..4]
+    == ["    0:18  1. a a (2 words)", "    0:18  2.  (0 words)", "    0:26  3. a (1 word)"]
+  expect lines[4].starts_with("   10:00  4. a a")
+}
+
+test "the last line counts the cards that are in no speech" {
+  expect lines_for([card_in(none, "Ana", "a")]) == ["In no speech: 1 card, 1 word"]
+  expect lines_for([card_in(none, "Ana", "a", 999), card_in(none, "Ben", "b")])
+    == ["In no speech: 2 cards, 1000 words"]
+}

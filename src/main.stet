@@ -9,6 +9,7 @@ import system
 import ./card_cuts { check_card }
 import ./cards { Card }
 import ./document
+import ./formats { Format, Limits }
 import ./html_reader { Unreadable }
 import ./review
 import ./script
@@ -20,6 +21,7 @@ data Options {
   files: Files,
   wpm: Pace = 200,           // how many words a speaker reads in a minute
   pace: List<(Text, Pace)>,  // the same, for one speaker
+  format: Format = :policy,  // whose time limits the speeches have
   only: Part?,               // print just one part of the report
 }
 
@@ -27,7 +29,11 @@ type Files = List<cli.File> where it.size > 0
 type Part = script | timing | speeches | review
 
 Options is cli.Cli {
-  files as "FILE", wpm as "--wpm N", pace as "--pace SPEAKER=N", only as "--only PART"
+  files as "FILE",
+  wpm as "--wpm N",
+  pace as "--pace SPEAKER=N",
+  format as "--format NAME",
+  only as "--only PART"
 }
 
 // Each case holds the message for the user.
@@ -99,7 +105,7 @@ fn is_printed(part: Part, only: Part?, all_cards: [Card]) -> Bool {
   part != :speeches or all_cards.any(card => card.speech is not none)
 }
 
-fn report(all_cards: [Card], paces: Paces, only: Part?) -> Text {
+fn report(all_cards: [Card], paces: Paces, limits: Limits, only: Part?) -> Text {
   claim if only is none | some(:script) { result.bytes.starts_with(script.script_of(all_cards)) }
   claim if only is none | some(:timing) {
     result.contains(timing.write(timing.time_speakers(all_cards, paces)))
@@ -113,7 +119,7 @@ fn report(all_cards: [Card], paces: Paces, only: Part?) -> Text {
   texts = parts.map(part => match part {
     :script => script.write(all_cards)
     :timing => timing.write(timing.time_speakers(all_cards, paces))
-    :speeches => speeches.write(speeches.time_speeches(all_cards, paces), all_cards)
+    :speeches => speeches.write(speeches.time_speeches(all_cards, paces, limits), all_cards)
     :review => review.write(all_cards)
   })
 
@@ -132,13 +138,15 @@ fn run(options: Options) {
         == report(
           all_cards,
           Paces { usual: options.wpm, by_speaker: options.pace },
+          Limits { format: options.format },
           options.only,
         ).bytes
     }
   }
 
   all_cards = read_files(options.files)
-  text = report(all_cards, checked_paces(options, all_cards), options.only)
+  limits = Limits { format: options.format }
+  text = report(all_cards, checked_paces(options, all_cards), limits, options.only)
   io.with_stdout(add => add(text)) catch e {
     fail Failure.write_failed("the output is incomplete: {e.text()}")
   }

@@ -638,7 +638,7 @@ test "struck words are left out of a claim, and are skipped in a passage" with s
 
 fn report_on(html: Str, only: Part) -> Text {
   found = cards.find_cards("case.html", document.parse(html).paragraphs)
-  report(found, Paces { usual: 200 }, only)
+  report(found, Paces { usual: 200 }, Limits {}, only)
 }
 
 // Each `~` stands for the text.
@@ -928,4 +928,138 @@ test "the speeches come between the timing and the review, if any card is in one
     expect run_command("--only speeches a.html empty.html")
       == CommandResult { stdout: "SPEECHES\n\nIn no speech: 3 cards, 15 words\n" }
   })
+}
+
+test "each of a speaker's speeches is timed against its limit" with scenarios {
+  html = """
+    <h1>Speaker: Ana</h1>
+    <h2>1AC: Smog</h2>
+    <h4>A diesel ban cleans the air</h4>
+    <p>Li 24 (Mei Li, Urban Review)</p>
+    <p><mark>A ban</mark> on diesel cars <mark>cut smog by a third</mark> in five years.</p>
+    <h4>It costs no jobs</h4>
+    <p>Roy 23 (Sam Roy, economist)</p>
+    <p>In most cities, <mark>employment held steady through the first two years</mark> of the ban.</p>
+    <h1>Speaker: Ben</h1>
+    <h2>2AC</h2>
+    <h4>Children gain most</h4>
+    <p>Ng 22 (Al Ng, doctor)</p>
+    <p><mark>Asthma fell</mark> sharply <mark>in schools</mark>.</p>
+    <h1>Speaker: Ana</h1>
+    <h2>1AR</h2>
+    <h4>Extend our evidence</h4>
+    """
+
+  expected = """
+    READING SCRIPT
+
+    == Ana ==
+
+    1. A diesel ban cleans the air
+       Li 24 (Mei Li, Urban Review)
+       > A ban cut smog by a third
+
+    2. It costs no jobs
+       Roy 23 (Sam Roy, economist)
+       > employment held steady through the first two years
+
+    == Ben ==
+
+    3. Children gain most
+       Ng 22 (Al Ng, doctor)
+       > Asthma fell in schools
+
+    == Ana ==
+
+    4. Extend our evidence
+
+    TIMING
+
+    Speaker  Cards  Words  Words/min  Time
+    Ana          3     32        200  0:10
+    Ben          1      9        200  0:03
+
+    SPEECHES
+
+    1AC (Ana, aff.html): 0:09 of 8:00, 7:51 to spare
+       0:05  1. A diesel ban cleans the air (15 words)
+       0:09  2. It costs no jobs (14 words)
+       There's room for 1571 words.
+
+    2AC (Ben, aff.html): 0:03 of 8:00, 7:57 to spare
+       0:03  3. Children gain most (9 words)
+       There's room for 1591 words.
+
+    1AR (Ana, aff.html): 0:01 of 5:00, 4:59 to spare
+       0:01  4. Extend our evidence (3 words)
+       There's room for 997 words.
+
+    CARDS TO REVIEW: 0 of 4
+
+    """
+
+  expect_output("aff.html", [("aff.html", html)], expected)
+}
+
+test "a speech may have several headings, but only one file" with scenarios {
+  first = """
+    <h4>Extend our evidence</h4>
+    <h2>1ac: Smog</h2>
+    <h4>A diesel ban cleans the air</h4>
+    <p>Li 24 (Mei Li, Urban Review)</p>
+    <p><mark>A ban</mark> on diesel cars <mark>cut smog by a third</mark> in five years.</p>
+    <h2>2AC</h2>
+    <h3>1NC #3</h3>
+    <h4>It costs no jobs</h4>
+    <p>Roy 23 (Sam Roy, economist)</p>
+    <p>In most cities, <mark>employment held steady through the first two years</mark> of the ban.</p>
+    <h2>1AC: Health</h2>
+    <h4>Children gain most</h4>
+    <p>Ng 22 (Al Ng, doctor)</p>
+    <p><mark>Asthma fell</mark> sharply <mark>in schools</mark>.</p>
+    """
+
+  second = """
+    <h4>Children gain most</h4>
+    <p>Ng 22 (Al Ng, doctor)</p>
+    <p><mark>Asthma fell</mark> sharply <mark>in schools</mark>.</p>
+    <h1>1AC</h1>
+    <h2>2AC answers</h2>
+    <h4>It costs no jobs</h4>
+    <p>Roy 23 (Sam Roy, economist)</p>
+    <p>In most cities, <mark>employment held steady through the first two years</mark> of the ban.</p>
+    <h1>1AR</h1>
+    <h1>2AR</h1>
+    <h4>Extend our evidence</h4>
+    """
+
+  expected = """
+    SPEECHES
+
+    1AC (a.html): 0:08 of 9:00, 8:52 to spare
+       0:05  2. A diesel ban cleans the air (15 words)
+       0:08  4. Children gain most (9 words)
+       There's room for 1776 words.
+
+    2AC (a.html): 0:05 of 9:00, 8:55 to spare
+       0:05  3. It costs no jobs (14 words)
+       There's room for 1786 words.
+
+    1AC (b.html): 0:05 of 9:00, 8:55 to spare
+       0:05  6. It costs no jobs (14 words)
+       There's room for 1786 words.
+
+    2AR (b.html): 0:01 of 6:00, 5:59 to spare
+       0:01  7. Extend our evidence (3 words)
+       There's room for 1197 words.
+
+    In no speech: 2 cards, 12 words
+
+    """
+
+  expect_output(
+    "--only speeches --format college a.html b.html",
+    [("a.html", first), ("b.html", second)],
+    expected,
+  )
 }

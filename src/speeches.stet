@@ -1,7 +1,7 @@
-// Times each speech, card by card.
+// Times each speech against its limit, card by card.
 import unicode
 import ./cards { Card }
-import ./formats { SpeechName }
+import ./formats { Limit, Limits, SpeechName }
 import ./script
 import ./timing { Pace, Paces, clock_text, is_same_speaker, seconds_to_read, word_count }
 
@@ -9,7 +9,7 @@ import ./timing { Pace, Paces, clock_text, is_same_speaker, seconds_to_read, wor
 pub data TimedCard { index: Size, word_count: Int }
 
 // All that one speaker reads under one speech's name in one file.
-pub data Speech { name: SpeechName, cards: List<TimedCard>, pace: Pace }
+pub data Speech { name: SpeechName, cards: List<TimedCard>, pace: Pace, limit: Limit? }
 
 pub data Round { speeches: List<Speech>, other_cards: List<TimedCard> }
 
@@ -22,7 +22,7 @@ fn speech_key(card: Card) -> SpeechKey? {
 fn total_words(cards: [TimedCard]) -> Int { cards.sum(card => card.word_count) }
 
 // Speeches come in the order of their first cards.
-pub fn time_speeches(all_cards: [Card], paces: Paces) -> Round {
+pub fn time_speeches(all_cards: [Card], paces: Paces, limits: Limits) -> Round {
   var timed = List<TimedCard>()
   for index, card in all_cards {
     timed.push(TimedCard { index, word_count: word_count(card) })
@@ -32,7 +32,7 @@ pub fn time_speeches(all_cards: [Card], paces: Paces) -> Round {
   for key, cards in timed.group_by(card => speech_key(all_cards[card.index])) {
     if key?.name is some(name) {
       pace = paces.of_speaker(all_cards[cards[0].index].speaker)
-      speeches.push(Speech { name, cards, pace })
+      speeches.push(Speech { name, cards, pace, limit: limits.of_speech(name) })
     } else {
       other_cards = cards
     }
@@ -41,8 +41,18 @@ pub fn time_speeches(all_cards: [Card], paces: Paces) -> Round {
   Round { speeches, other_cards }
 }
 
+// A pace has no upper bound, so the words that there's room for may not fit in an Int.
+type Verdict = fits(room: i128) | overruns(cut: Int, needed_pace: Int)
+
+fn judge(words: Int, pace: Pace, limit: Limit) -> Verdict {
+  most_words = i128(pace) * limit / 60
+  if words <= most_words { return :fits(room: most_words - words) }
+
+  :overruns(cut: words - Int(most_words), needed_pace: (words * 60).ceil_div(limit))
+}
+
 // Unlike with_noun, this puts no commas in the number.
-fn counted(count: Int, noun: Str) -> Text { "{count} {noun}{if count == 1 { "" } else { "s" }}" }
+fn counted(count: i128, noun: Str) -> Text { "{count} {noun}{if count == 1 { "" } else { "s" }}" }
 
 fn title(name: SpeechName, first: Card) -> Text {
   is_unnamed =
@@ -50,17 +60,35 @@ fn title(name: SpeechName, first: Card) -> Text {
   "{name.label} ({if is_unnamed { "" } else { "{first.speaker}, " }}{first.file})"
 }
 
-fn speech_text(speech: Speech, all_cards: [Card]) -> Text {
-  total = clock_text(seconds_to_read(total_words(speech.cards), speech.pace))
-  var text = "{title(speech.name, all_cards[speech.cards[0].index])}: {total}\n", words = 0
+fn card_lines(speech: Speech, all_cards: [Card], clock_width: Size) -> Text {
+  var text = "", words = 0
   for card in speech.cards {
     words += card.word_count
-    clock = clock_text(seconds_to_read(words, speech.pace)).pad_start(total.size)
+    clock = clock_text(seconds_to_read(words, speech.pace)).pad_start(clock_width)
     card_title = script.card_title(card.index, all_cards[card.index])
     text.add("   {clock}  {card_title} ({counted(card.word_count, "word")})\n")
   }
 
   text
+}
+
+fn speech_text(speech: Speech, all_cards: [Card]) -> Text {
+  words = total_words(speech.cards)
+  seconds = seconds_to_read(words, speech.pace)
+  clock = clock_text(seconds)
+  opening = "{title(speech.name, all_cards[speech.cards[0].index])}: {clock}"
+  lines = card_lines(speech, all_cards, clock.size)
+  limit = speech.limit else return "{opening}, no limit\n{lines}"
+
+  match judge(words, speech.pace, limit) {
+    :fits(room) => "{opening} of {clock_text(limit)}, {clock_text(limit - seconds)} to spare\n"
+      + lines
+      + "   There's room for {counted(room, "word")}.\n"
+    :overruns(cut, needed_pace) =>
+      "{opening} of {clock_text(limit)}, {clock_text(seconds - limit)} over\n"
+        + lines
+        + "   Cut {counted(cut, "word")}, or read at {needed_pace} words a minute.\n"
+  }
 }
 
 pub fn write(round: Round, all_cards: [Card]) -> Text {

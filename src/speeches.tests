@@ -4,7 +4,7 @@ fn card_in(speech: SpeechName?, speaker: Str, file: Str, words: Size = 1) -> Car
 }
 
 fn lines_for(all_cards: [Card], paces: Paces = Paces { usual: 60 }) -> List<Text> {
-  write(time_speeches(all_cards, paces), all_cards).lines()[2..].map(line => "{line}")
+  write(time_speeches(all_cards, paces, Limits {}), all_cards).lines()[2..].map(line => "{line}")
 }
 
 fn titles_for(all_cards: [Card]) -> List<Text> {
@@ -24,7 +24,7 @@ test "a speech is one speaker's cards under one name in one file" {
     card_in(none, "Ben", "A"),
   ]
 
-  round = time_speeches(all_cards, Paces { usual: 60 })
+  round = time_speeches(all_cards, Paces { usual: 60 }, Limits {})
   expect round.speeches.map(speech => speech.cards.map(card => card.index))
     == [[0, 4], [1], [3], [5]]
   expect round.other_cards.map(card => card.index) == [2, 6]
@@ -49,4 +49,27 @@ test "the last line counts the cards that are in no speech" {
   expect lines_for([card_in(none, "Ana", "a")]) == ["In no speech: 1 card, 1 word"]
   expect lines_for([card_in(none, "Ana", "a", 999), card_in(none, "Ben", "b")])
     == ["In no speech: 2 cards, 1000 words"]
+}
+
+test judge {
+  10, 200, 3  => :fits(room: 0)
+  11, 200, 3  => :overruns(cut: 1, needed_pace: 220)
+  38, 130, 10 => :overruns(cut: 17, needed_pace: 228)
+  0, 1, 59    => :fits(room: 0)
+  1, 1, 59    => :overruns(cut: 1, needed_pace: 2)
+}
+
+test "a speech that's a word too long is over, and one that fits exactly isn't" {
+  exact = lines_for([card_in(:first_negative, "Ana", "a", 480)])
+  expect exact[0] == "1NC (Ana, a): 8:00 of 8:00, 0:00 to spare"
+  expect exact.last() == "   There's room for 0 words."
+
+  long = lines_for([card_in(:first_negative, "Ana", "a", 481)])
+  expect long[0] == "1NC (Ana, a): 8:01 of 8:00, 0:01 over"
+  expect long.last() == "   Cut 1 word, or read at 61 words a minute."
+}
+
+test "the room is exact at the highest pace" {
+  expect lines_for([card_in(:first_negative, "Ana", "a")], Paces { usual: Int.max_value() }).last()
+    == "   There's room for 73786976294838206455 words."
 }

@@ -2,8 +2,11 @@
 import unicode
 import ./cards { Card }
 import ./formats { Limit, Limits, SpeechName }
+import ./glyphs { spoken_words }
 import ./script
-import ./timing { Pace, Paces, clock_text, is_same_speaker, seconds_to_read, word_count }
+import ./timing {
+  Pace, Paces, clock_text, is_same_speaker, seconds_to_read, timed_text, word_count,
+}
 
 // `index` is the card's position among the cards of all the files.
 pub data TimedCard { index: Size, word_count: Int }
@@ -51,6 +54,18 @@ fn judge(words: Int, pace: Pace, limit: Limit) -> Verdict {
   :overruns(cut: words - Int(most_words), needed_pace: (words * 60).ceil_div(limit))
 }
 
+// Returns the card that has the speech's word at this position, and how many of its words come
+// before that one.
+fn find_word(cards: [TimedCard], position: Int) -> (TimedCard, Int) {
+  var before = position
+  for card in cards {
+    if before < card.word_count { return (card, before) }
+    before -= card.word_count
+  }
+
+  panic("the speech has a word at this position")
+}
+
 // Unlike with_noun, this puts no commas in the number.
 fn counted(count: i128, noun: Str) -> Text { "{count} {noun}{if count == 1 { "" } else { "s" }}" }
 
@@ -72,6 +87,15 @@ fn card_lines(speech: Speech, all_cards: [Card], clock_width: Size) -> Text {
   text
 }
 
+const max_quoted_words = 5
+
+fn time_up_line(speech: Speech, all_cards: [Card], words_that_fit: Int) -> Text {
+  (card, before) = find_word(speech.cards, words_that_fit)
+  text = timed_text(all_cards[card.index])
+  quote = spoken_words(text)[before..].first_items(max_quoted_words).join(" ")
+  "   Time runs out in card {card.index + 1}, before \"{quote}\".\n"
+}
+
 fn speech_text(speech: Speech, all_cards: [Card]) -> Text {
   words = total_words(speech.cards)
   seconds = seconds_to_read(words, speech.pace)
@@ -87,6 +111,7 @@ fn speech_text(speech: Speech, all_cards: [Card]) -> Text {
     :overruns(cut, needed_pace) =>
       "{opening} of {clock_text(limit)}, {clock_text(seconds - limit)} over\n"
         + lines
+        + time_up_line(speech, all_cards, words - cut)
         + "   Cut {counted(cut, "word")}, or read at {needed_pace} words a minute.\n"
   }
 }

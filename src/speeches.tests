@@ -1,3 +1,5 @@
+import ./notation { starred }
+
 // A card of so many words.
 fn card_in(speech: SpeechName?, speaker: Str, file: Str, words: Size = 1) -> Card {
   Card { file, speaker, speech, claim_text: "a ".repeat(words).trim() }
@@ -72,4 +74,29 @@ test "a speech that's a word too long is over, and one that fits exactly isn't" 
 test "the room is exact at the highest pace" {
   expect lines_for([card_in(:first_negative, "Ana", "a")], Paces { usual: Int.max_value() }).last()
     == "   There's room for 73786976294838206455 words."
+}
+
+test "time runs out at the first word that doesn't fit, and the quote stops with its card" {
+  cited = Card {
+    ..card_in(:first_negative, "Ana", "a", 0),
+    claim_text: "Bans & taxes",
+    citation: starred("Li ~09~ 19, a *chemist* at Yale"),
+    passage: starred("*Smog—and* then\n*soot* un*safe*."),
+  }
+
+  (words_left, number, quote) = each(
+    (0, 3, "Bans taxes Li 19, chemist"),
+    (3, 3, "19, chemist Smog and soot"),
+    (6, 3, "and soot safe"),
+    (8, 3, "safe"),
+    (9, 4, "a"),
+  )
+  all_cards = [
+    card_in(:first_negative, "Ana", "a", 480 - words_left),
+    card_in(:first_negative, "Ana", "a", 0),
+    cited,
+    card_in(:first_negative, "Ana", "a"),
+  ]
+
+  expect lines_for(all_cards)[5] == "   Time runs out in card {number}, before \"{quote}\"."
 }

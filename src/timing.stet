@@ -24,16 +24,18 @@ fn date_end(citation: [Glyph]) -> Size {
 }
 
 // A debater reads a citation as far as its date, and after that only what's highlighted.
-fn citation_word_count(citation: [Glyph]) -> Int {
+fn timed_citation(citation: [Glyph]) -> Text {
   end = date_end(citation)
-  spoken_words(full_text(citation[..end])).size + spoken_words(spoken_text(citation[end..])).size
+  "{full_text(citation[..end])} {spoken_text(citation[end..])}"
 }
 
-pub fn word_count(card: Card) -> Int {
-  spoken_words(card.claim_text else "").size
-    + citation_word_count(without_removed(card.citation))
-    + spoken_words(spoken_text(card.passage)).size
+// Returns all of a card that's timed, in reading order.
+pub fn timed_text(card: Card) -> Text {
+  citation = timed_citation(without_removed(card.citation))
+  "{card.claim_text else ""} {citation} {spoken_text(card.passage)}"
 }
+
+pub fn word_count(card: Card) -> Int { spoken_words(timed_text(card)).size }
 
 pub fn seconds_to_read(words: Int, pace: Pace) -> Int {
   // The time is the fewest whole seconds that are enough.

@@ -1,5 +1,7 @@
 import ./notation { starred }
 
+fn citation_word_count(citation: [Glyph]) -> Int { word_count(Card { citation }) }
+
 expect citation_word_count(starred("Li ’19 (Mei Li, “Smog,” Nature, 4 May)")) == 2
 expect citation_word_count(starred("Mei Li, no date")) == 4
 expect citation_word_count(starred("*Li* 20*19*b, *prof*essor at *U*C*LA*")) == 4

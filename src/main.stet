@@ -9,7 +9,7 @@ import system
 import ./card_cuts { check_card }
 import ./cards { Card }
 import ./document
-import ./formats { Format, Limits }
+import ./formats { Format, Limits, Override }
 import ./html_reader { Unreadable }
 import ./review
 import ./script
@@ -21,7 +21,8 @@ data Options {
   files: Files,
   wpm: Pace = 200,           // how many words a speaker reads in a minute
   pace: List<(Text, Pace)>,  // the same, for one speaker
-  format: Format = :policy,  // whose time limits the speeches have
+  format: List<Format>,      // whose time limits apply, policy's by default
+  limit: List<Override>,     // another limit, for one speech
   only: Part?,               // print just one part of the report
 }
 
@@ -33,6 +34,7 @@ Options is cli.Cli {
   wpm as "--wpm N",
   pace as "--pace SPEAKER=N",
   format as "--format NAME",
+  limit as "--limit SPEECH=M:SS",
   only as "--only PART"
 }
 
@@ -83,6 +85,11 @@ fn checked_paces(options: Options, all_cards: [Card]) -> Paces {
   }
 
   Paces { usual: options.wpm, by_speaker: options.pace }
+}
+
+// `format` is a list because cli would only check the last value of any other option.
+fn Options.limits(self) -> Limits {
+  Limits { format: @format.last() else :policy, overrides: @limit }
 }
 
 fn read_files(files: [cli.File]) -> List<Card> {
@@ -138,15 +145,14 @@ fn run(options: Options) {
         == report(
           all_cards,
           Paces { usual: options.wpm, by_speaker: options.pace },
-          Limits { format: options.format },
+          options.limits(),
           options.only,
         ).bytes
     }
   }
 
   all_cards = read_files(options.files)
-  limits = Limits { format: options.format }
-  text = report(all_cards, checked_paces(options, all_cards), limits, options.only)
+  text = report(all_cards, checked_paces(options, all_cards), options.limits(), options.only)
   io.with_stdout(add => add(text)) catch e {
     fail Failure.write_failed("the output is incomplete: {e.text()}")
   }

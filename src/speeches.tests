@@ -1,3 +1,5 @@
+import ./document
+import ./formats { Override }
 import ./notation { starred }
 
 // A card of so many words.
@@ -99,4 +101,140 @@ test "time runs out at the first word that doesn't fit, and the quote stops with
   ]
 
   expect lines_for(all_cards)[5] == "   Time runs out in card {number}, before \"{quote}\"."
+}
+
+// The model goes by the last three columns, and counts seconds and words one at a time.
+table Block | html: Str               | speaker: Str | speech: Str | words: Str {
+  ana       | "<h1>Speaker: Ana</h1>" | "Ana"        | ""          | ""
+  loud_ana  | "<h5>Speaker: ANA</h5>" | "ANA"        | ""          | ""
+  ben       | "<h2>Speaker: Ben</h2>" | "Ben"        | ""          | ""
+  case      | "<h2>1ac: Smog</h2>"    | ""           | "1AC"       | ""
+  answers   | "<h2>2AC</h2>"          | ""           | "2AC"       | ""
+  rebuttal  | "<h2>1AR</h2>"          | ""           | "1AR"       | ""
+  subtitle  | "<h3>1NC #3</h3>"       | ""           | ""          | ""
+  bare      | "<h4>Vote</h4>"         | ""           | ""          | "Vote"
+  cited
+    | "<h4>Vote</h4><p>Li 19, a <mark>chemist</mark><p><mark>Smog—and soot</mark> also <mark>kills</mark></p>"
+    | ""    | ""                      | "Vote Li 19, chemist Smog and soot kills"
+}
+
+type Blocks = List<Block> where it.size <= 16
+type DrawnPace = Int where 1 <= it <= 300
+type DrawnLimit = Int where 1 <= it <= 15
+
+data ModelSpeech { file: Text, name: Text, speaker: Text, cards: List<(Int, Block)> = [] }
+
+// The cards that are in no speech come under an empty name.
+fn model_speeches(files: [(Str, List<Block>)]) -> List<ModelSpeech> {
+  var found = List<ModelSpeech>(), number = 0
+  for (file, blocks) in files {
+    var speaker = file, name: Str = ""
+    for block in blocks {
+      if block.speaker != "" { speaker = block.speaker }
+      if block.speech != "" {
+        name = block.speech
+        if blocks.all(each => each.speaker == "") { speaker = name }
+      }
+
+      if block.words == "" { continue }
+
+      at = found.find_where(each => {
+        each.file == file and each.name == name and each.speaker.equals_no_case_ascii(speaker)
+      }) else found.size
+
+      if at == found.size { found.push(ModelSpeech { file, name, speaker }) }
+      number += 1
+      found[at].cards.push((number, block))
+    }
+  }
+
+  found
+}
+
+fn model_clock(seconds: Int) -> Text { "{seconds / 60}:{seconds % 60 / 10}{seconds % 10}" }
+
+fn model_words(count: Int) -> Text {
+  if count == 1 { "1 word" } else { "{count} words" }
+}
+
+fn first_that(is_enough: fn(Int) -> Bool) -> Int {
+  var number = 0
+  while not is_enough(number) { number += 1 }
+  number
+}
+
+fn model_text(speech: ModelSpeech, pace: Int, limit: Int?) -> Text {
+  words =
+    speech.cards.flat_map(((number, block)) => block.words.words().map(word => (number, "{word}")))
+  seconds = first_that(time => time * pace >= words.size * 60)
+  var lines = ""
+  for (number, block) in speech.cards {
+    so_far = words.count(word => word.0 <= number)
+    clock = model_clock(first_that(time => time * pace >= so_far * 60))
+    padding = " ".repeat(model_clock(seconds).size - clock.size)
+    lines.add("   {padding}{clock}  {number}. Vote ({model_words(block.words.words().count())})\n")
+  }
+
+  who = if speech.speaker is "Ana" | "ANA" | "Ben" { "{speech.speaker}, " } else { "" }
+  opening = "\n{speech.name} ({who}{speech.file}): {model_clock(seconds)}"
+  allowed = limit else return "{opening}, no limit\n{lines}"
+  fit = first_that(count => (count + 1) * 60 > allowed * pace)
+  if fit >= words.size {
+    return "{opening} of {model_clock(allowed)}, {model_clock(allowed - seconds)} to spare\n{lines}"
+      + "   There's room for {model_words(fit - words.size)}.\n"
+  }
+
+  last_card = words[fit].0
+  quote =
+    words[fit..].filter(word => word.0 == last_card).first_items(5).map(word => word.1).join(" ")
+  needed = first_that(faster => faster * allowed >= words.size * 60)
+  "{opening} of {model_clock(allowed)}, {model_clock(seconds - allowed)} over\n{lines}"
+    + "   Time runs out in card {last_card}, before \"{quote}\".\n"
+    + "   Cut {model_words(words.size - fit)}, or read at {needed} words a minute.\n"
+}
+
+test "the speeches of two files match a model, and their words add up to the timing's" (
+  first: Blocks,
+  second: Blocks,
+  usual: DrawnPace,
+  ana_pace: DrawnPace,
+  limit: DrawnLimit,
+) {
+  // Each file ends with a claim, so that no larger heading is taken for one.
+  files: List<(Str, List<Block>)> = [
+    ("a.html", first + [Block.cited]),
+    ("b.html", second + [Block.bare]),
+  ]
+  var expected = "SPEECHES\n", others = List<(Int, Block)>()
+  for speech in model_speeches(files) {
+    if speech.name == "" {
+      others += speech.cards
+      continue
+    }
+
+    pace = if speech.speaker is "Ana" | "ANA" { ana_pace } else { usual }
+    expected.add(model_text(speech, pace, match speech.name {
+      "1AC" => limit
+      "1AR" => 240
+      else => none
+    }))
+  }
+
+  if not others.is_empty() {
+    words = model_words(others.sum(each => each.1.words.words().count()))
+    expected.add(
+      "\nIn no speech: {others.size} card{if others.size > 1 { "s" } else { "" }}, {words}\n"
+    )
+  }
+
+  all_cards = files.flat_map(((file, blocks)) => {
+    cards.find_cards(file, document.parse(blocks.map(block => block.html).join("")).paragraphs)
+  })
+
+  paces = Paces { usual, by_speaker: [("ana", ana_pace)] }
+  overrides = [Override { name: :first_affirmative, limit }]
+  round = time_speeches(all_cards, paces, Limits { format: :ld, overrides })
+  expect write(round, all_cards) == expected
+  expect round.speeches.sum(speech => total_words(speech.cards)) + total_words(round.other_cards)
+    == timing.time_speakers(all_cards, paces).sum(time => time.word_count)
 }

@@ -1,6 +1,7 @@
 #!/usr/bin/env python3
 """Runs the built program, $PROGRAM, on a season's worth of cards, and checks its whole report."""
 
+import math
 import os
 import random
 import subprocess
@@ -11,8 +12,9 @@ COPY_EVERY = 50  # Each card with such a number has the same passage as the one 
 
 rng = random.Random(1)
 vocabulary = ["".join(rng.choices("bcdfgkpqxz", k=6)) for _ in range(5000)]
-page = ["<style>.c1{background-color:#ffff00}.c2{font-weight:700}</style><h1>Speaker: Ana</h1>"]
+page = ["<style>.c1{background-color:#ffff00}.c2{font-weight:700}</style><h1>Speaker: Ana</h1><h2>1AC</h2>"]
 script = ["READING SCRIPT\n\n== Ana ==\n"]
+card_lines = []
 word_count = negation_count = 0
 
 for number in range(1, CARD_COUNT + 1):
@@ -30,6 +32,9 @@ for number in range(1, CARD_COUNT + 1):
 
     script.append(f"\n{number}. Same claim\n   Li 19, a chemist\n   > {' '.join(spoken)}\n")
     word_count += 4 + len(spoken)
+    card_lines.append((word_count, f"{number}. Same claim ({4 + len(spoken)} words)"))
+    if number == 16:
+        late_words = spoken[36:41]  # 8:00 is 1,600 words, and each card has 104.
 
 with open("season.html", "w") as file:
     file.write("".join(page))
@@ -41,3 +46,16 @@ timing = report.split("\nTIMING\n")[1].splitlines()[2].split()
 assert timing[:3] == ["Ana", str(CARD_COUNT), str(word_count)], timing
 assert report.count('Skips the negation "not"') == negation_count
 assert report.count("- Shares ") == CARD_COUNT // COPY_EVERY
+
+
+def clock(words, less_seconds=0):
+    seconds = math.ceil(words * 60 / 200) - less_seconds
+    return f"{seconds // 60}:{seconds % 60:02}"
+
+
+assert report.split("\nSPEECHES\n\n")[1].split("\n\n")[0].splitlines() == [
+    f"1AC (Ana, season.html): {clock(word_count)} of 8:00, {clock(word_count, 480)} over",
+    *(f"   {clock(so_far).rjust(len(clock(word_count)))}  {title}" for so_far, title in card_lines),
+    f'   Time runs out in card 16, before "{" ".join(late_words)}".',
+    f"   Cut {word_count - 1600} words, or read at {math.ceil(word_count / 8)} words a minute.",
+]

@@ -50,6 +50,13 @@ pub Override is FromText {
 pub data Limits { format: Format = :policy, overrides: List<Override> = [] }
 
 pub fn Limits.of_speech(self, name: SpeechName) -> Limit? {
+  // The last limit that's given for a speech is the one that it has.
+  claim every at, given in @overrides {
+    if given.name == name and every later in @overrides[at + 1..] { later.name != name } {
+      result == given.limit
+    }
+  }
+
   if @overrides.last_where(each => each.name == name) is some(given) { return given.limit }
 
   match @format {

@@ -118,6 +118,11 @@ fn report(all_cards: [Card], paces: Paces, limits: Limits, only: Part?) -> Text 
     result.contains(timing.write(timing.time_speakers(all_cards, paces)))
   }
 
+  claim if only == :speeches
+      or (only is none and any card in all_cards { card.speech is not none }) {
+    result.contains(speeches.write(speeches.time_speeches(all_cards, paces, limits), all_cards))
+  }
+
   claim if only is none | some(:review) {
     every index, card in all_cards { review.lists_findings(result, index, card, check_card(card)) }
   }

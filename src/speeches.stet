@@ -47,7 +47,30 @@ pub fn time_speeches(all_cards: [Card], paces: Paces, limits: Limits) -> Round {
 // A pace has no upper bound, so the words that there's room for may not fit in an Int.
 type Verdict = fits(room: i128) | overruns(cut: Int, needed_pace: Int)
 
+spec fn can_read(words: Int, pace: Int, seconds: Int) -> Bool { words * 60 <= pace * seconds }
+
 fn judge(words: Int, pace: Pace, limit: Limit) -> Verdict {
+  require words >= 0
+
+  // A speech fits just when all of it can be read in time, and its room is the most that it can
+  // add.
+  claim (result is :fits(_)) == can_read(words, pace, limit)
+  claim if result is :fits(room) {
+    can_read(words + room, pace, limit) and not can_read(words + room + 1, pace, limit)
+  }
+
+  // The cut and the pace each make it fit, and nothing less would.
+  claim if result is :overruns(cut, needed_pace) {
+    1 <= cut <= words
+      and can_read(words - cut, pace, limit)
+      and not can_read(words - cut + 1, pace, limit)
+      and can_read(words, needed_pace, limit)
+      and not can_read(words, needed_pace - 1, limit)
+  }
+
+  // The time that's printed is never on the other side of the limit.
+  claim (result is :fits(_)) == (seconds_to_read(words, pace) <= limit)
+
   most_words = i128(pace) * limit / 60
   if words <= most_words { return :fits(room: most_words - words) }
 
@@ -57,6 +80,12 @@ fn judge(words: Int, pace: Pace, limit: Limit) -> Verdict {
 // Returns the card that has the speech's word at this position, and how many of its words come
 // before that one.
 fn find_word(cards: [TimedCard], position: Int) -> (TimedCard, Int) {
+  claim any at in 0..cards.size {
+    cards[at] == result.0
+      and cards[..at].sum(card => card.word_count) + result.1 == position
+      and result.1 < result.0.word_count
+  }
+
   var before = position
   for card in cards {
     if before < card.word_count { return (card, before) }
@@ -97,6 +126,18 @@ fn time_up_line(speech: Speech, all_cards: [Card], words_that_fit: Int) -> Text 
 }
 
 fn speech_text(speech: Speech, all_cards: [Card]) -> Text {
+  // What's printed is the verdict on all of the speech's words.
+  claim if speech.limit is some(limit) {
+    match judge(total_words(speech.cards), speech.pace, limit) {
+      :fits(room) => result.contains(" to spare\n")
+        and result.ends_with("   There's room for {counted(room, "word")}.\n")
+      :overruns(cut, needed_pace) => result.contains(" over\n")
+        and result.ends_with(
+          "   Cut {counted(cut, "word")}, or read at {needed_pace} words a minute.\n"
+        )
+    }
+  }
+
   words = total_words(speech.cards)
   seconds = seconds_to_read(words, speech.pace)
   clock = clock_text(seconds)
@@ -117,8 +158,14 @@ fn speech_text(speech: Speech, all_cards: [Card]) -> Text {
 }
 
 pub fn write(round: Round, all_cards: [Card]) -> Text {
+  claim every speech in round.speeches { result.contains(speech_text(speech, all_cards)) }
+
   var text = "SPEECHES\n"
-  for speech in round.speeches { text.add("\n{speech_text(speech, all_cards)}") }
+  for at, speech in round.speeches {
+    invariant every done in round.speeches[..at] { text.contains(speech_text(done, all_cards)) }
+
+    text.add("\n{speech_text(speech, all_cards)}")
+  }
 
   others = round.other_cards
   if not others.is_empty() {

@@ -8,36 +8,127 @@ import ./timing {
   Pace, Paces, clock_text, is_same_speaker, seconds_to_read, timed_text, word_count,
 }
 
+// Two cards are in the same speech if they have the same key.
+pub data SpeechKey { name: SpeechName, file: Text, speaker: Text }
+
 // `index` is the card's position among the cards of all the files.
-pub data TimedCard { index: Size, word_count: Int }
+pub data TimedCard { index: Size, key: SpeechKey?, word_count: Int }
 
 // All that one speaker reads under one speech's name in one file.
 pub data Speech { name: SpeechName, cards: List<TimedCard>, pace: Pace, limit: Limit? }
 
 pub data Round { speeches: List<Speech>, other_cards: List<TimedCard> }
 
-data SpeechKey { name: SpeechName, file: Text, speaker: Text }
-
 fn speech_key(card: Card) -> SpeechKey? {
   SpeechKey { name: try card.speech, file: card.file, speaker: unicode.name_key(card.speaker) }
 }
 
+// Speeches tell speakers apart as the timing does.
+pub proof fn keys_match(a: Card, b: Card) {
+  claim speech_key(a)?.name == a.speech
+  claim if a.speech is not none {
+    (speech_key(a) == speech_key(b))
+      == (a.speech == b.speech and a.file == b.file and is_same_speaker(a.speaker, b.speaker))
+  }
+}
+
 fn total_words(cards: [TimedCard]) -> Int { cards.sum(card => card.word_count) }
+
+spec fn words_in(cards: [TimedCard]) -> Int { cards.sum(card => card.word_count) }
+
+spec fn count_in(cards: [TimedCard], index: Int) -> Int {
+  cards.sum(card => if card.index == index { 1 } else { 0 })
+}
+
+fn time_cards(all_cards: [Card]) -> List<TimedCard> {
+  claim result.size == all_cards.size
+  claim every index, card in result {
+    card.index == index
+      and card.key == speech_key(all_cards[index])
+      and card.word_count == word_count(all_cards[index])
+  }
+
+  claim words_in(result) == all_cards.sum(card => word_count(card))
+  claim every index in 0..all_cards.size { count_in(result, index) == 1 }
+
+  var timed = List<TimedCard>()
+  for index, card in all_cards {
+    timed.push(TimedCard { index, key: speech_key(card), word_count: word_count(card) })
+  }
+
+  timed
+}
+
+type Group = MapEntry<SpeechKey?, List<TimedCard>>
+
+// The cards that are in no speech make one group, whose key is none.
+fn group_cards(timed: [TimedCard]) -> List<Group> {
+  claim every group in result {
+    group.value.size > 0 and group.value == timed.filter(card => card.key == group.key)
+  }
+
+  claim result.sum(group => words_in(group.value)) == words_in(timed)
+  claim every index in 0..timed.size {
+    result.sum(group => count_in(group.value, index)) == count_in(timed, index)
+  }
+
+  groups = timed.group_by(card => card.key)
+  proof sum_by_groups(timed, card => card.key, groups, card => card.word_count)
+  prove every index in 0..timed.size {
+    groups.entry_list().sum(group => count_in(group.value, index)) == count_in(timed, index)
+  } by {
+    sum_by_groups(timed, card => card.key, groups, card => if card.index == index { 1 } else { 0 })
+  }
+
+  groups.entry_list()
+}
+
+spec fn is_whole(speech: Speech, timed: [TimedCard]) -> Bool {
+  first = speech.cards.first() else return false
+  first.key?.name == speech.name and speech.cards == timed.filter(card => card.key == first.key)
+}
 
 // Speeches come in the order of their first cards.
 pub fn time_speeches(all_cards: [Card], paces: Paces, limits: Limits) -> Round {
-  var timed = List<TimedCard>()
-  for index, card in all_cards {
-    timed.push(TimedCard { index, word_count: word_count(card) })
+  // Every card is counted once, in one speech or in none, and the words add up to those of all
+  // cards.
+  claim every index in 0..all_cards.size {
+    result.speeches.sum(speech => count_in(speech.cards, index))
+        + count_in(result.other_cards, index)
+      == 1
   }
 
+  claim result.speeches.sum(speech => words_in(speech.cards)) + words_in(result.other_cards)
+    == all_cards.sum(card => word_count(card))
+
+  // A speech has just the cards with its key, its first card's pace, and the limit for its name.
+  claim every speech in result.speeches { is_whole(speech, time_cards(all_cards)) }
+  claim every speech in result.speeches {
+    speech.cards.first() is some(first)
+      and all_cards.get(first.index) is some(card)
+      and speech.pace == paces.of_speaker(card.speaker)
+      and speech.limit == limits.of_speech(speech.name)
+  }
+
+  claim every card in result.other_cards { card.key is none and time_cards(all_cards).has(card) }
+
+  groups = group_cards(time_cards(all_cards))
   var speeches = List<Speech>(), other_cards = List<TimedCard>()
-  for key, cards in timed.group_by(card => speech_key(all_cards[card.index])) {
-    if key?.name is some(name) {
+  for at, group in groups {
+    invariant every index in 0..all_cards.size {
+      speeches.sum(speech => count_in(speech.cards, index)) + count_in(other_cards, index)
+        == groups[..at].sum(each => count_in(each.value, index))
+    }
+
+    invariant speeches.sum(speech => words_in(speech.cards)) + words_in(other_cards)
+      == groups[..at].sum(each => words_in(each.value))
+
+    cards = group.value
+    if group.key?.name is some(name) {
       pace = paces.of_speaker(all_cards[cards[0].index].speaker)
       speeches.push(Speech { name, cards, pace, limit: limits.of_speech(name) })
     } else {
-      other_cards = cards
+      other_cards += cards
     }
   }
 
@@ -82,7 +173,7 @@ fn judge(words: Int, pace: Pace, limit: Limit) -> Verdict {
 fn find_word(cards: [TimedCard], position: Int) -> (TimedCard, Int) {
   claim any at in 0..cards.size {
     cards[at] == result.0
-      and cards[..at].sum(card => card.word_count) + result.1 == position
+      and words_in(cards[..at]) + result.1 == position
       and result.1 < result.0.word_count
   }
 

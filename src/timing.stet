@@ -44,6 +44,36 @@ pub fn seconds_to_read(words: Int, pace: Pace) -> Int {
   (words * 60).ceil_div(pace)
 }
 
+// The words of the cards whose speakers have one of these keys.
+spec fn words_under(all_cards: [Card], keys: [Text]) -> Int {
+  all_cards.filter(card => keys.has(unicode.name_key(card.speaker))).sum(card => word_count(card))
+}
+
+spec fn words_of(all_cards: [Card], speaker: Text) -> Int {
+  all_cards.filter(card => is_same_speaker(card.speaker, speaker)).sum(card => word_count(card))
+}
+
+proof fn one_more_speaker(all_cards: [Card], keys: [Text], speaker: Text) {
+  require every i in 0..keys.size { keys[i] != unicode.name_key(speaker) }
+  claim words_under(all_cards, keys + [unicode.name_key(speaker)])
+    == words_under(all_cards, keys) + words_of(all_cards, speaker)
+
+  if all_cards.last() is some(last) {
+    rest = all_cards[..all_cards.size - 1]
+    more = keys + [unicode.name_key(speaker)]
+    one_more_speaker(rest, keys, speaker)
+    prove words_of(all_cards, speaker)
+      == words_of(rest, speaker)
+        + if is_same_speaker(last.speaker, speaker) { word_count(last) } else { 0 }
+    prove words_under(all_cards, keys)
+      == words_under(rest, keys)
+        + if keys.has(unicode.name_key(last.speaker)) { word_count(last) } else { 0 }
+    prove words_under(all_cards, more)
+      == words_under(rest, more)
+        + if more.has(unicode.name_key(last.speaker)) { word_count(last) } else { 0 }
+  }
+}
+
 // Speakers come in the order in which they first read.
 pub fn time_speakers(all_cards: [Card], paces: Paces) -> List<SpeakerTime> {
   // Every card's speaker has a time, which is enough for the words of all of that speaker's cards.
@@ -76,11 +106,31 @@ pub fn time_speakers(all_cards: [Card], paces: Paces) -> List<SpeakerTime> {
     every j in 0..i { not is_same_speaker(result[i].speaker, result[j].speaker) }
   }
 
+  // The table's words add up to those of all the cards.
+  claim result.sum(time => time.word_count) == all_cards.sum(card => word_count(card))
+
   var times = List<SpeakerTime>()
-  for first in all_cards {
+  spec var keys: [Text] = []
+  for at, first in all_cards {
+    invariant keys.size == times.size
+      and every i, time in times { keys[i] == unicode.name_key(time.speaker) }
+    invariant every card in all_cards[..at] { keys.has(unicode.name_key(card.speaker)) }
+    invariant every card in all_cards[..at] {
+      any time in times { is_same_speaker(card.speaker, time.speaker) }
+    }
+
+    invariant times.sum(time => time.word_count) == words_under(all_cards, keys)
+
     speaker = first.speaker
     if times.any(time => is_same_speaker(speaker, time.speaker)) { continue }
 
+    prove every i in 0..times.size { not is_same_speaker(speaker, times[i].speaker) }
+    prove every i in 0..keys.size { keys[i] != unicode.name_key(speaker) } by {
+      prove not is_same_speaker(speaker, times[i].speaker)
+    }
+
+    proof one_more_speaker(all_cards, keys, speaker)
+    spec keys = keys + [unicode.name_key(speaker)]
     own = all_cards.filter(card => is_same_speaker(card.speaker, speaker))
     words = own.sum(card => word_count(card))
     pace = paces.of_speaker(speaker)
@@ -88,6 +138,7 @@ pub fn time_speakers(all_cards: [Card], paces: Paces) -> List<SpeakerTime> {
     times.push(SpeakerTime { speaker, card_count: own.size, word_count: words, pace, seconds })
   }
 
+  prove all_cards.filter(card => keys.has(unicode.name_key(card.speaker))) == all_cards
   times
 }
 

@@ -179,6 +179,20 @@ proof fn lines_of_first(body: [Paragraph], count: Int) {
   if count < body.size { lines_of_first(body[..body.size - 1], count) }
 }
 
+// Where the first `count` paragraphs end in the joined text.
+spec fn end_of(body: [Paragraph], count: Int) -> Int {
+  require 0 <= count <= body.size
+
+  text_of(body[..count]).size
+}
+
+proof fn ends_in_order(body: [Paragraph], fewer: Int, more: Int) {
+  require 0 <= fewer <= more <= body.size
+  claim end_of(body, fewer) <= end_of(body, more)
+
+  lines_of_first(body[..more], fewer)
+}
+
 // Returns what's left of the paragraph that has this position of the joined text.
 fn rest_of_paragraph(body: [Paragraph], at: Size) -> [Glyph] {
   claim if at <= text_of(body).size {
@@ -186,6 +200,15 @@ fn rest_of_paragraph(body: [Paragraph], at: Size) -> [Glyph] {
   }
 
   claim if body.first() is some(first) and at < first.glyphs.size { result == first.glyphs[at..] }
+  claim every count in 1..=body.size {
+    if at < end_of(body, count) { at + result.size <= end_of(body, count) }
+  }
+
+  claim every count in 1..=body.size {
+    if end_of(body, count - 1) < at < end_of(body, count) {
+      at + result.size == end_of(body, count)
+    }
+  }
 
   var start = 0
   for index, paragraph in body {
@@ -194,10 +217,24 @@ fn rest_of_paragraph(body: [Paragraph], at: Size) -> [Glyph] {
         == if text_of(body[..index]).size == 0 { 0 } else { text_of(body[..index]).size + 1 }
 
     proof lines_of_first(body, index + 1)
+    prove every count in 0..=index { end_of(body, count) <= end_of(body, index) } by {
+      ends_in_order(body, count, index)
+    }
+
+    prove every count in index + 1..=body.size {
+      end_of(body, index + 1) <= end_of(body, count)
+    } by {
+      ends_in_order(body, index + 1, count)
+    }
+
     end = start + paragraph.glyphs.size
     if end == 0 { continue }
     if at <= end { return paragraph.glyphs[at - start..] }
     start = end + 1
+  }
+
+  prove every count in 0..=body.size { end_of(body, count) <= end_of(body, body.size) } by {
+    ends_in_order(body, count, body.size)
   }
 
   []
@@ -221,17 +258,61 @@ fn replacement_start(text: [Glyph]) -> Size? {
   if year_end(without_removed(first_line(text[start..]))) is none { none } else { start }
 }
 
+spec fn has_left(paragraph: Paragraph) -> Bool {
+  any glyph in paragraph.glyphs { is_left(glyph) }
+}
+
+// A stretch with nothing left, at the start of the text, stops short of any paragraph that has
+// some.
+proof fn starts_before_end(body: [Paragraph], index: Int, start: Int) {
+  require 0 <= index < body.size and 0 <= start <= text_of(body).size
+  require every at in 0..start { not is_left(text_of(body)[at]) }
+  claim if has_left(body[index]) { start < end_of(body, index + 1) }
+
+  lines_of_first(body, index + 1)
+  offset = end_of(body, index + 1) - body[index].glyphs.size
+  prove offset >= 0
+  prove every at, glyph in body[index].glyphs { text_of(body[..index + 1])[offset + at] == glyph }
+  prove every at, glyph in body[index].glyphs { text_of(body)[offset + at] == glyph }
+}
+
 // Returns the size of the citation without any second line. It includes any lines that it replaces.
 fn first_part_size(body: [Paragraph], text: [Glyph]) -> Size {
   proved require text == text_of(body)
   claim result == 0 or is_line_end(text, result)
   claim if body.first() is some(first) {
-    (read_glyphs(first.glyphs).size > 0 or result >= first.glyphs.size)
-      and (result <= first.glyphs.size or every glyph in first.glyphs { not is_left(glyph) })
+    read_glyphs(first.glyphs).size > 0 or result >= first.glyphs.size
+  }
+
+  claim every index, paragraph in body {
+    if has_left(paragraph) { result <= end_of(body, index + 1) }
+  }
+
+  claim if body.first() is some(first) and replacement_start(text) is none {
+    result <= first.glyphs.size
+  }
+
+  claim if replacement_start(text) is some(start) {
+    every count in 1..=body.size {
+      if end_of(body, count - 1) < start < end_of(body, count)
+          and read_glyphs(text[start..end_of(body, count)]).size == 0 {
+        result == end_of(body, count)
+      }
+    }
   }
 
   proof lines_of_first(body, min(body.size, 1))
+  prove every index in 0..body.size { end_of(body, 1) <= end_of(body, index + 1) } by {
+    ends_in_order(body, 1, index + 1)
+  }
+
   if replacement_start(text) is some(start) {
+    prove every index, paragraph in body {
+      if has_left(paragraph) { start < end_of(body, index + 1) }
+    } by {
+      starts_before_end(body, index, start)
+    }
+
     size = citation_size(rest_of_paragraph(body, start), text.size - start)
     if size > 0 { return start + size }
   }
@@ -271,18 +352,38 @@ fn make_card(
     first.glyphs.is_prefix_of(result.citation)
   }
 
-  // It has nothing that's highlighted after that paragraph, if any of the paragraph is left.
-  claim if body.first() is some(first) and any glyph in first.glyphs { is_left(glyph) } {
-    every at in first.glyphs.size..result.citation.size { not is_read(result.citation[at]) }
+  // One that replaces a removed citation has the rest of its own paragraph on the same terms.
+  claim if replacement_start(join_paragraphs(body)) is some(start) {
+    every count in 1..=body.size {
+      if end_of(body, count - 1) < start < end_of(body, count)
+          and read_glyphs(join_paragraphs(body)[start..end_of(body, count)]).size == 0 {
+        result.citation.size >= end_of(body, count)
+      }
+    }
   }
 
-  // All that it then has after that paragraph is a second line, which is unread and in brackets.
-  claim if body.first() is some(first) and any glyph in first.glyphs { is_left(glyph) } {
-    (result.second_line_at else result.citation.size) <= first.glyphs.size
+  // It has nothing that's highlighted after the first paragraph that has anything left, which is
+  // the replacement's if there is one.
+  claim every index, paragraph in body {
+    if has_left(paragraph) {
+      every at in end_of(body, index + 1)..result.citation.size { not is_read(result.citation[at]) }
+    }
+  }
+
+  // All that it has after that paragraph is a second line, which is unread and in brackets.
+  claim every index, paragraph in body {
+    if has_left(paragraph) {
+      (result.second_line_at else result.citation.size) <= end_of(body, index + 1)
+    }
   }
 
   claim if result.second_line_at is some(at) {
     at < result.citation.size and is_second_line(result.citation[at + 1..])
+  }
+
+  // With no replacement, that holds of the very first paragraph, even a wholly removed one.
+  claim if body.first() is some(first) and replacement_start(join_paragraphs(body)) is none {
+    (result.second_line_at else result.citation.size) <= first.glyphs.size
   }
 
   text = join_paragraphs(body)

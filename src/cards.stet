@@ -186,13 +186,6 @@ spec fn end_of(body: [Paragraph], count: Int) -> Int {
   text_of(body[..count]).size
 }
 
-proof fn ends_in_order(body: [Paragraph], fewer: Int, more: Int) {
-  require 0 <= fewer <= more <= body.size
-  claim end_of(body, fewer) <= end_of(body, more)
-
-  lines_of_first(body[..more], fewer)
-}
-
 // Returns what's left of the paragraph that has this position of the joined text.
 fn rest_of_paragraph(body: [Paragraph], at: Size) -> [Glyph] {
   claim if at <= text_of(body).size {
@@ -217,24 +210,13 @@ fn rest_of_paragraph(body: [Paragraph], at: Size) -> [Glyph] {
         == if text_of(body[..index]).size == 0 { 0 } else { text_of(body[..index]).size + 1 }
 
     proof lines_of_first(body, index + 1)
-    prove every count in 0..=index { end_of(body, count) <= end_of(body, index) } by {
-      ends_in_order(body, count, index)
-    }
-
-    prove every count in index + 1..=body.size {
-      end_of(body, index + 1) <= end_of(body, count)
-    } by {
-      ends_in_order(body, index + 1, count)
-    }
+    prove every count in 0..=index { end_of(body, count) <= end_of(body, index) }
+    prove every count in index + 1..=body.size { end_of(body, index + 1) <= end_of(body, count) }
 
     end = start + paragraph.glyphs.size
     if end == 0 { continue }
     if at <= end { return paragraph.glyphs[at - start..] }
     start = end + 1
-  }
-
-  prove every count in 0..=body.size { end_of(body, count) <= end_of(body, body.size) } by {
-    ends_in_order(body, count, body.size)
   }
 
   []
@@ -270,10 +252,6 @@ proof fn starts_before_end(body: [Paragraph], index: Int, start: Int) {
   claim if has_left(body[index]) { start < end_of(body, index + 1) }
 
   lines_of_first(body, index + 1)
-  offset = end_of(body, index + 1) - body[index].glyphs.size
-  prove offset >= 0
-  prove every at, glyph in body[index].glyphs { text_of(body[..index + 1])[offset + at] == glyph }
-  prove every at, glyph in body[index].glyphs { text_of(body)[offset + at] == glyph }
 }
 
 // Returns the size of the citation without any second line. It includes any lines that it replaces.
@@ -302,9 +280,7 @@ fn first_part_size(body: [Paragraph], text: [Glyph]) -> Size {
   }
 
   proof lines_of_first(body, min(body.size, 1))
-  prove every index in 0..body.size { end_of(body, 1) <= end_of(body, index + 1) } by {
-    ends_in_order(body, 1, index + 1)
-  }
+  prove every index in 0..body.size { end_of(body, 1) <= end_of(body, index + 1) }
 
   if replacement_start(text) is some(start) {
     prove every index, paragraph in body {

@@ -32,7 +32,11 @@ pub proof fn keys_match(a: Card, b: Card) {
   }
 }
 
-fn total_words(cards: [TimedCard]) -> Int { cards.sum(card => card.word_count) }
+fn total_words(cards: [TimedCard]) -> Int {
+  claim result == words_in(cards)
+
+  cards.sum(card => card.word_count)
+}
 
 spec fn words_in(cards: [TimedCard]) -> Int { cards.sum(card => card.word_count) }
 

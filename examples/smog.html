@@ -7,6 +7,7 @@
 </style>
 
 <h1>Speaker: Ana</h1>
+<h2>1AC</h2>
 
 <h4>A diesel ban cleans the air</h4>
 <p><b>Li 24</b> (Mei Li, “City Air,” Urban Review)</p>
@@ -18,6 +19,7 @@
 <p>In the U.S. cities that we studied, <mark>employment did</mark> not <mark>recover</mark>.</p>
 
 <h1>Speaker: Ben</h1>
+<h2>2AC</h2>
 
 <h4>The benefits come quickly</h4>
 <p><b>Li 24</b> (Mei Li, “City Air,” Urban Review)</p>

@@ -215,3 +215,23 @@ test "whatever the sizes of the headings, naming speakers changes no card's text
 
   expect cards_in(lines.map(line => line[..])) == expected
 }
+
+test "a heading with nothing left names no speaker and no speech" {
+  expect places_in(["#~1AC~", "##~Speaker: Ben~", "####A"]) == ["A//"]
+  expect places_in(["#Speaker: Ana", "#Speaker: ~Ben~", "####A"]) == ["A/Ana/"]
+
+  // Nor does it decide whether speeches stand for speakers, or the size of their headings.
+  expect places_in(["#~Speaker: Ben~", "#~1AC~", "##2AC", "####A"]) == ["A/2AC/2AC"]
+}
+
+test "a crossed-out speaker's heading ends a card, unless it's smaller than a claim" {
+  expect cards_in(["####A", "*a*", "{each("#", "####")}~Speaker: Ben~", "*b*"])
+    == [card("A", none, "*a*"), card(none, none, "*b*")]
+  expect cards_in(["####A", "*a*", "#####~Speaker: Ben~", "*b*"])
+    == [card("A", none, "*a*\n~Speaker: Ben~\n*b*")]
+}
+
+test "crossing out a speaker's heading doesn't make it set the size of a claim" {
+  expect cards_in(["{each("####", "#####")}~Speaker: Ben~", "###A", "Li 19", "*a*"])
+    == [card("A", "Li 19", "*a*")]
+}

@@ -1300,3 +1300,56 @@ test "an overrun changes neither the exit code nor the other parts" with scenari
     expect run_command("--limit 1AC=0:01 case.html") == CommandResult { stdout: parts.join("\n") }
   })
 }
+
+test "a crossed-out speaker or speech gives way to its replacement" with scenarios {
+  html = """
+    <h1><del>1AC</del> 1AR</h1>
+    <h2>Speaker: <s>Ben</s> Ana</h2>
+    <h4>They dropped the ban</h4>
+    <h1><s>2AR</s></h1>
+    <h2><del>Speaker: Ben</del></h2>
+    <h4>Children gain most</h4>
+    <p>Ng 22</p>
+    <p><mark>Asthma rates fall by half.</mark></p>
+    """
+
+  expected = """
+    READING SCRIPT
+
+    == Ana ==
+
+    1. They dropped the ban
+
+    2. Children gain most
+       Ng 22
+       > Asthma rates fall by half.
+
+    TIMING
+
+    Speaker  Cards  Words  Words/min  Time
+    Ana          2     14        200  0:05
+
+    SPEECHES
+
+    1AR (Ana, case.html): 0:05 of 5:00, 4:55 to spare
+       0:02  1. They dropped the ban (4 words)
+       0:05  2. Children gain most (10 words)
+       There's room for 986 words.
+
+    CARDS TO REVIEW: 0 of 2
+
+    """
+
+  expect_report("case.html", html, expected)
+}
+
+test "speakers and speeches are named as if their removed text weren't there" (
+  before: Edited,
+  after: Edited,
+) {
+  for name in ["1AC", "Speaker:"] {
+    written = "<h1>{as_written(before)}{name}{as_written(after)}</h1><h4>A"
+    left = "<h1>{as_left(before)}{name}{as_left(after)}</h1><h4>A"
+    for part in Part.all { expect report_on(written, part) == report_on(left, part) }
+  }
+}

@@ -3,16 +3,15 @@
 import ./document { Paragraph }
 import ./formats { SpeechName }
 import ./glyphs { Glyph, full_text, read_glyphs, whole_line, without_removed }
-import ./speakers { Convention, named_speaker }
+import ./speakers { Convention, is_speaker_heading, named_speaker }
 
 // Debate templates use Heading 4 for a claim, and the larger headings for sections.
 const usual_claim_level = 4
 
 fn claim_level(paragraphs: [Paragraph]) -> Int {
-  levels = paragraphs.filter_map(paragraph => if named_speaker(paragraph) is none {
-    paragraph.heading_level
-  } else {
-    none
+  levels = paragraphs.filter_map(paragraph => {
+    level = try paragraph.heading_level
+    if is_speaker_heading(paragraph) { none } else { level }
   })
 
   if levels.has(usual_claim_level) {

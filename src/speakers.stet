@@ -1,7 +1,7 @@
 // Finds the headings that say who reads the cards below them, and in which speech.
 import ./document { Paragraph }
 import ./formats { SpeechName }
-import ./glyphs { full_text }
+import ./glyphs { Glyph, full_text, without_removed }
 
 // A smaller heading, such as "1NC #3", often names the speech that's being answered.
 const smallest_speech_level = 2
@@ -13,7 +13,17 @@ pub data Convention { has_names: Bool, speech_level: Int? }
 pub fn named_speaker(paragraph: Paragraph) -> Text? {
   if paragraph.heading_level is none { return none }
 
-  text = full_text(paragraph.glyphs)
+  name_in(without_removed(paragraph.glyphs))
+}
+
+// Says whether a heading names a speaker, or would if it weren't wholly hidden or crossed out.
+pub fn is_speaker_heading(heading: Paragraph) -> Bool {
+  named_speaker(heading) is not none
+    or (without_removed(heading.glyphs).is_empty() and name_in(heading.glyphs) is not none)
+}
+
+fn name_in(heading: [Glyph]) -> Text? {
+  text = full_text(heading)
   (label, some(name)) = text.cut(':') else return none
   if not label.trim().equals_no_case_ascii("speaker") or name.is_blank() { return none }
   name.trim()
@@ -21,7 +31,7 @@ pub fn named_speaker(paragraph: Paragraph) -> Text? {
 
 // Reads a heading such as "1AC: Warming".
 fn speech(paragraph: Paragraph) -> SpeechName? {
-  text = full_text(paragraph.glyphs).upper_ascii()
+  text = full_text(without_removed(paragraph.glyphs)).upper_ascii()
   name = try SpeechName.all.first_where(each => text.starts_with(each.label))
   if text.get(name.label.size) is some(next) and next.is_letter() { none } else { name }
 }

@@ -96,7 +96,7 @@ fn skipped_words(sentence: [Glyph], listed: [Text]) -> List<Size> {
 }
 
 // Returns the size of the hyphen, with any space after it, or of the footnote, that begins here.
-fn parting_size(sentence: [Glyph], at: Size) -> Size? {
+pub fn parting_size(sentence: [Glyph], at: Size) -> Size? {
   if sentence[at].char == '-' {
     return if sentence.get(at + 1)?.char is some(' ' | '\n') { 2 } else { 1 }
   }
@@ -382,7 +382,7 @@ fn continues_word(sentence: [Glyph], at: Size) -> Bool {
 }
 
 // Says whether a hyphen here ends a line in the middle of a word.
-fn is_line_hyphen(sentence: [Glyph], at: Int) -> Bool {
+pub fn is_line_hyphen(sentence: [Glyph], at: Int) -> Bool {
   sentence.get(at)?.char == '-'
     and sentence.get(at + 1)?.char is some(' ' | '\n')
     and sentence.get(at + 2) is some(next)

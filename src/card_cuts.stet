@@ -17,7 +17,7 @@ fn is_issue_number_at(citation: [Glyph], at: Int) -> Bool {
 }
 
 // Drops the flags at some positions in the text that was checked.
-fn without_flags(findings: [Finding], is_dropped_at: fn(Int) -> Bool) -> List<Finding> {
+pub fn without_flags(findings: [Finding], is_dropped_at: fn(Int) -> Bool) -> List<Finding> {
   claim every finding in findings {
     every flag in finding.flags {
       is_dropped_at(finding.start + flag.at) or any each in result {
@@ -93,7 +93,7 @@ fn citation_and_opening(card: Card) -> List<Glyph> {
   card.citation + [line_break] + opening_of(card.passage)
 }
 
-fn flagged_positions(findings: [Finding]) -> Set<Int> {
+pub fn flagged_positions(findings: [Finding]) -> Set<Int> {
   claim every position in result { has_flag_at(findings, position) }
 
   var positions = Set<Int>()

@@ -221,6 +221,16 @@ fn word_start(sentence: [Glyph], at: Size) -> Int {
   at - last_letters(sentence[..at].last_items(max_quoted_reach)).size
 }
 
+// Returns the flags of the words that have a skipped negation. One that's crossed out may only have
+// a flag of another kind, as in "[non]violent".
+pub fn flags_on_negations(finding: Finding) -> List<Flag> {
+  sentence = finding.sentence
+  flagged = finding.flags.filter(flag => flag.risk is :negation | :passed_negation)
+  positions = flagged.map(flag => flag.at) + joined_negations(sentence, flagged)
+  words = Set.of(positions.map(at => word_start(sentence, at)))
+  finding.flags.filter(flag => words.has(word_start(sentence, flag.at)))
+}
+
 fn flags_of(risk: Risk, positions: [Size]) -> List<Flag> { positions.map(at => Flag { risk, at }) }
 
 fn spoken_sentence_flags(sentence: [Glyph]) -> List<Flag> {

@@ -6,11 +6,12 @@ import glue
 import io
 import printf
 import system
-import ./card_cuts { check_card }
 import ./cards { Card }
 import ./document
 import ./formats { Format, Limits, Override }
 import ./html_reader { Unreadable }
+import ./ignoring { sift }
+import ./phrases { Phrase }
 import ./review
 import ./script
 import ./speeches
@@ -23,6 +24,7 @@ data Options {
   pace: List<(Text, Pace)>,  // the same, for one speaker
   format: List<Format>,      // whose time limits apply, policy's by default
   limit: List<Override>,     // another limit, for one speech
+  ignore: List<Phrase>,      // a word or phrase that may be skipped with no flag, except a negation
   only: Part?,               // print just one part of the report
 }
 
@@ -35,6 +37,7 @@ Options is cli.Cli {
   pace as "--pace SPEAKER=N",
   format as "--format NAME",
   limit as "--limit SPEECH=M:SS",
+  ignore as "--ignore TEXT",
   only as "--only PART"
 }
 
@@ -87,6 +90,14 @@ fn checked_paces(options: Options, all_cards: [Card]) -> Paces {
   Paces { usual: options.wpm, by_speaker: options.pace }
 }
 
+fn warn_of_negations(ignored: [Phrase]) {
+  for phrase in ignored {
+    if phrase.has_negation() {
+      print_message("--ignore {phrase}: a skipped negation is always flagged")
+    }
+  }
+}
+
 // `format` is a list because cli would only check the last value of any other option.
 fn Options.limits(self) -> Limits {
   Limits { format: @format.last() else :policy, overrides: @limit }
@@ -112,7 +123,7 @@ fn is_printed(part: Part, only: Part?, all_cards: [Card]) -> Bool {
   part != :speeches or all_cards.any(card => card.speech is not none)
 }
 
-fn report(all_cards: [Card], paces: Paces, limits: Limits, only: Part?) -> Text {
+fn report(all_cards: [Card], paces: Paces, limits: Limits, ignored: [Phrase], only: Part?) -> Text {
   claim if only is none | some(:script) { result.bytes.starts_with(script.script_of(all_cards)) }
   claim if only is none | some(:timing) {
     result.contains(timing.write(timing.time_speakers(all_cards, paces)))
@@ -124,7 +135,9 @@ fn report(all_cards: [Card], paces: Paces, limits: Limits, only: Part?) -> Text 
   }
 
   claim if only is none | some(:review) {
-    every index, card in all_cards { review.lists_findings(result, index, card, check_card(card)) }
+    every index, card in all_cards {
+      review.lists_findings(result, index, card, sift(card, ignored).shown)
+    }
   }
 
   parts = Part.all.filter(part => is_printed(part, only, all_cards))
@@ -132,7 +145,7 @@ fn report(all_cards: [Card], paces: Paces, limits: Limits, only: Part?) -> Text 
     :script => script.write(all_cards)
     :timing => timing.write(timing.time_speakers(all_cards, paces))
     :speeches => speeches.write(speeches.time_speeches(all_cards, paces, limits), all_cards)
-    :review => review.write(all_cards)
+    :review => review.write(all_cards, ignored)
   })
 
   texts.join("\n")
@@ -151,13 +164,21 @@ fn run(options: Options) {
           all_cards,
           Paces { usual: options.wpm, by_speaker: options.pace },
           options.limits(),
+          options.ignore,
           options.only,
         ).bytes
     }
   }
 
+  warn_of_negations(options.ignore)
   all_cards = read_files(options.files)
-  text = report(all_cards, checked_paces(options, all_cards), options.limits(), options.only)
+  text = report(
+    all_cards,
+    checked_paces(options, all_cards),
+    options.limits(),
+    options.ignore,
+    options.only,
+  )
   io.with_stdout(add => add(text)) catch e {
     fail Failure.write_failed("the output is incomplete: {e.text()}")
   }

@@ -636,9 +636,9 @@ test "struck words are left out of a claim, and are skipped in a passage" with s
   expect_report("case.html", html, expected)
 }
 
-fn report_on(html: Str, only: Part) -> Text {
+fn report_on(html: Str, only: Part, ignored: [Phrase] = []) -> Text {
   found = cards.find_cards("case.html", document.parse(html).paragraphs)
-  report(found, Paces { usual: 200 }, Limits {}, only)
+  report(found, Paces { usual: 200 }, Limits {}, ignored, only)
 }
 
 // Each `~` stands for the text.
@@ -1352,4 +1352,192 @@ test "speakers and speeches are named as if their removed text weren't there" (
     left = "<h1>{as_left(before)}{name}{as_left(after)}</h1><h4>A"
     for part in Part.all { expect report_on(written, part) == report_on(left, part) }
   }
+}
+
+test "a card whose flags are all ignored isn't listed" with scenarios {
+  html = """
+    <h4>A diesel ban cleans the air</h4>
+    <p>Li 24</p>
+    <p><mark>A ban</mark> could <mark>cut soot by a third.</mark></p>
+    <h4>It costs few jobs</h4>
+    <p>Roy 23</p>
+    <p><mark>Firms shed</mark> only <mark>two hundred workers.</mark></p>
+    <h4>Children gain most</h4>
+    <p>Ng 22</p>
+    <p><mark>Asthma rates</mark> might <mark>fall by half.</mark></p>
+    """
+
+  expected = """
+    CARDS TO REVIEW: 1 of 3 (2 flags ignored)
+
+    3. Children gain most (case.html)
+       - Skips the hedge "might".
+         Source: Asthma rates might fall by half.
+         Read:   Asthma rates fall by half.
+
+    """
+
+  expect_report("--only review --ignore could --ignore ONLY case.html", html, expected)
+}
+
+test "a sentence and a card keep the flags that aren't ignored" with scenarios {
+  html = """
+    <h4>Fares fall</h4>
+    <p>Li 24</p>
+    <p><mark>Fares</mark> could perhaps <mark>fall.</mark> Only <mark>buses</mark> could <mark>run at night.</mark></p>
+    <h4>Depots are fine</h4>
+    <p>Roy, an economist</p>
+    <p><mark>Depots</mark> could <mark>be</mark> un<mark>safe.</mark></p>
+    """
+
+  expected = """
+    CARDS TO REVIEW: 2 of 2 (4 flags ignored)
+
+    1. Fares fall (case.html)
+       - Skips the hedge "perhaps".
+         Source: Fares could perhaps fall.
+         Read:   Fares fall.
+
+    2. Depots are fine (case.html)
+       - Skips the negative part of "unsafe".
+         Source: Depots could be unsafe.
+         Read:   Depots be safe.
+       - Its citation has no date.
+
+    """
+
+  expect_report("--only review --ignore could --ignore only case.html", html, expected)
+}
+
+test "a phrase's word is only ignored in that phrase" with scenarios {
+  html = """
+    <h4>It's a tax</h4>
+    <p>Li 24</p>
+    <p><mark>The fee is,</mark> if you will, <mark>a tax on soot.</mark> <mark>It works</mark> if you <mark>enforce it.</mark></p>
+    <h4>Drivers pay</h4>
+    <p>Roy 23</p>
+    <p><mark>Drivers pay</mark> if you willingly <mark>charge them.</mark> <mark>They act as</mark><br>if <mark>fuel were free.</mark></p>
+    """
+
+  expected = """
+    CARDS TO REVIEW: 2 of 2 (2 flags ignored)
+
+    1. It's a tax (case.html)
+       - Skips the condition "if".
+         Source: It works if you enforce it.
+         Read:   It works enforce it.
+
+    2. Drivers pay (case.html)
+       - Skips the condition "if".
+         Source: Drivers pay if you willingly charge them.
+         Read:   Drivers pay charge them.
+
+    """
+
+  expect_report("--only review --ignore 'if you will' --ignore 'as if' case.html", html, expected)
+}
+
+test "an ignored flag is counted once, however many options name it" with scenarios {
+  html = """
+    <h4>Soot falls</h4>
+    <p><mark>Li 24</mark> (Why Bans Could Work)</p>
+    <p><mark>Soot fell</mark> near<mark>ly everywhere,</mark> even though<sup>a</sup> <mark>traffic grew.</mark></p>
+    """
+
+  expected = """
+    CARDS TO REVIEW: 0 of 1 (3 flags ignored)
+
+    """
+
+  expect_report(
+    "--only review --ignore could --ignore nearly --ignore though --ignore 'even though' --ignore could case.html",
+    html,
+    expected,
+  )
+}
+
+test "no count is printed if no flag was ignored" with scenarios {
+  html = """
+    <h4>Children gain most</h4>
+    <p>Ng 22</p>
+    <p><mark>Asthma rates</mark> might <mark>fall by half.</mark></p>
+    """
+
+  expected = """
+    CARDS TO REVIEW: 1 of 1
+
+    1. Children gain most (case.html)
+       - Skips the hedge "might".
+         Source: Asthma rates might fall by half.
+         Read:   Asthma rates fall by half.
+
+    """
+
+  expect_report("--only review --ignore could case.html", html, expected)
+}
+
+test "an ignored word is still left out of the script and the times" with scenarios {
+  html = """
+    <h1>1AC</h1>
+    <h2>Speaker: Ana</h2>
+    <h4>A diesel ban cleans the air</h4>
+    <p>Li 24</p>
+    <p><mark>A ban</mark> could <mark>cut soot by a third.</mark></p>
+    <h4>Children gain most</h4>
+    <p>Ng 22</p>
+    <p><mark>Asthma rates</mark> might <mark>fall by half.</mark></p>
+    """
+
+  expected = """
+    READING SCRIPT
+
+    == Ana ==
+
+    1. A diesel ban cleans the air
+       Li 24
+       > A ban cut soot by a third.
+
+    2. Children gain most
+       Ng 22
+       > Asthma rates fall by half.
+
+    TIMING
+
+    Speaker  Cards  Words  Words/min  Time
+    Ana          2     25        200  0:08
+
+    SPEECHES
+
+    1AC (Ana, case.html): 0:08 of 8:00, 7:52 to spare
+       0:05  1. A diesel ban cleans the air (15 words)
+       0:08  2. Children gain most (10 words)
+       There's room for 1575 words.
+
+    CARDS TO REVIEW: 1 of 2 (1 flag ignored)
+
+    2. Children gain most (Ana, case.html)
+       - Skips the hedge "might".
+         Source: Asthma rates might fall by half.
+         Read:   Asthma rates fall by half.
+
+    """
+
+  expect_report("--ignore could case.html", html, expected)
+}
+
+test "text with no listed word can't be ignored" with scenarios {
+  arguments = each("cuold --ignore could", "could --ignore 'you will'", "''")
+  with_tool(() => {
+    outcome = run_command("--only review --ignore {arguments} a.html")
+    expect outcome.exit_code == 2 and outcome.stdout == "" and outcome.stderr.contains("--ignore")
+  })
+}
+
+test "ignoring a negation only gets a warning" with scenarios {
+  with_tool(() => {
+    expect run_command("--ignore NOT a.html") == CommandResult {
+      stdout: run_command("a.html").stdout,
+      stderr: "cardcheck: --ignore not: a skipped negation is always flagged\n",
+    }
+  })
 }

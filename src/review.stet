@@ -1,11 +1,12 @@
 // Lists the cards that the coach should look at, and why.
-import ./card_cuts { check_card }
 import ./cards { Card, has_digit }
 import ./cuts { Finding, Flag, Risk }
 import ./glyphs {
   Glyph, full_text, has_spoken, read_glyphs, spoken_line, spoken_text, whole_line, without_removed,
 }
+import ./ignoring { sift }
 import ./overlaps { Overlap }
+import ./phrases { Phrase }
 import ./script
 import ./second_citations
 
@@ -52,10 +53,9 @@ fn finding_lines(finding: Finding) -> List<Text> {
   lines
 }
 
-fn cut_lines(card: Card) -> List<Text> {
-  claim result.map(line => line.bytes) == check_card(card).flat_map(finding => lines_of(finding))
+fn cut_lines(findings: [Finding]) -> List<Text> {
+  claim result.map(line => line.bytes) == findings.flat_map(finding => lines_of(finding))
 
-  findings = check_card(card)
   var lines = List<Text>()
   for at, finding in findings {
     invariant lines.map(line => line.bytes) == findings[..at].flat_map(each => lines_of(each))
@@ -134,14 +134,13 @@ fn indent(lines: [Text]) -> Text {
 }
 
 // Returns none if there's nothing to review.
-fn card_entry(index: Size, card: Card, other_lines: [Text]) -> Text? {
-  claim (result is none) == (check_card(card).is_empty() and other_lines.is_empty())
+fn card_entry(index: Size, card: Card, findings: [Finding], other_lines: [Text]) -> Text? {
+  claim (result is none) == (findings.is_empty() and other_lines.is_empty())
   claim if result is some(entry) {
-    entry.bytes
-      == listing_of(index, card, check_card(card)) + indented(other_lines.map(line => line.bytes))
+    entry.bytes == listing_of(index, card, findings) + indented(other_lines.map(line => line.bytes))
   }
 
-  lines = cut_lines(card) + other_lines
+  lines = cut_lines(findings) + other_lines
   if lines.is_empty() { return none }
 
   "\n{script.card_title(index, card)} ({place(card)})\n{indent(lines)}"
@@ -151,9 +150,19 @@ pub spec fn lists_findings(review: [u8], index: Int, card: Card, findings: [Find
   findings.size == 0 or review.contains(listing_of(index, card, findings))
 }
 
-pub fn write(all_cards: [Card]) -> Text {
-  // A card that has findings is in the review, with all of them.
-  claim every index, card in all_cards { lists_findings(result, index, card, check_card(card)) }
+fn ignored_note(count: Int) -> Text {
+  match count {
+    0 => ""
+    1 => " (1 flag ignored)"
+    else => " ({count} flags ignored)"
+  }
+}
+
+pub fn write(all_cards: [Card], ignored: [Phrase] = []) -> Text {
+  // A card that has findings left is in the review, with all of them.
+  claim every index, card in all_cards {
+    lists_findings(result, index, card, sift(card, ignored).shown)
+  }
 
   // Cards are compared by their passages alone, and never by a claim or a citation.
   claim before overlaps.find(passages) {
@@ -162,19 +171,21 @@ pub fn write(all_cards: [Card]) -> Text {
   }
 
   all_overlaps = overlaps.find(all_cards.map(card => card.passage[..]))
-  var entries = "", count = 0
+  var entries = "", count = 0, ignored_count = 0
   for index, card in all_cards {
     invariant every done in 0..index {
-      lists_findings(entries, done, all_cards[done], check_card(all_cards[done]))
+      lists_findings(entries, done, all_cards[done], sift(all_cards[done], ignored).shown)
     }
 
     other_lines = overlap_lines(all_overlaps[index], all_cards)
       + layout_lines(card)
       + second_citation_lines(card)
-    entry = card_entry(index, card, other_lines) else continue
+    sifted = sift(card, ignored)
+    ignored_count += sifted.ignored_count
+    entry = card_entry(index, card, sifted.shown, other_lines) else continue
     count += 1
     entries.add(entry)
   }
 
-  "CARDS TO REVIEW: {count} of {all_cards.size}\n{entries}"
+  "CARDS TO REVIEW: {count} of {all_cards.size}{ignored_note(ignored_count)}\n{entries}"
 }

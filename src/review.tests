@@ -7,6 +7,8 @@ const whole = Card {
   passage: starred("*They do*"),
 }
 
+fn lines_for(card: Card) -> List<Text> { cut_lines(sift(card, []).shown) }
+
 expect write([whole]) == "CARDS TO REVIEW: 0 of 1\n"
 
 test "a card with a missing part is listed, but a debater's own argument isn't" {
@@ -21,7 +23,7 @@ test "a card with a missing part is listed, but a debater's own argument isn't" 
 
 test "each kind of flag has its own words" {
   passage = starred("*It* might not *be* un*safe* unless *we* k*no*w")
-  expect cut_lines(Card { ..whole, passage })[0]
+  expect lines_for(Card { ..whole, passage })[0]
     == `- Skips the negation "not". Skips the condition "unless". Skips the hedge "might". `
       + `Skips the negative part of "unsafe". Makes a negation out of "know".`
 }
@@ -63,7 +65,7 @@ test "a negation is flagged even in a passage that looks like a citation" {
   expect write([card]).contains("Skips the negation \"not\".")
 }
 
-table Phrase    | text: Str     | is_issue_number: Bool | is_flagged_in_passage: Bool {
+table Detail    | text: Str     | is_issue_number: Bool | is_flagged_in_passage: Bool {
   volume        | "Vol. 10"     | false                 | false
   issue         | "No. 3"       | true                  | true
   lower_issue   | "no. 12"      | true                  | true
@@ -79,9 +81,9 @@ table Phrase    | text: Str     | is_issue_number: Bool | is_flagged_in_passage:
   reversed_word | "un*safe*"    | false                 | true
 }
 
-fn flag_count(card: Card) -> Int { cut_lines(card).sum(line => line.count("Skips the")) }
+fn flag_count(card: Card) -> Int { lines_for(card).sum(line => line.count("Skips the")) }
 
-test "a citation has the flags of a passage, except for its issue numbers" (phrases: List<Phrase>) {
+test "a citation has the flags of a passage, except for its issue numbers" (phrases: List<Detail>) {
   text = starred("*Li 19*" + phrases.map(phrase => ", {phrase.text}").join(""))
   flagged = phrases.filter(phrase => phrase.is_flagged_in_passage)
   expect flag_count(Card { ..whole, passage: text }) == flagged.size
@@ -91,7 +93,7 @@ test "a citation has the flags of a passage, except for its issue numbers" (phra
 
 test "an issue number isn't a negation between two sentences of a citation" {
   citation = starred("*Li 19*, a chemist. Nature, No. 3, online. At *Yale*")
-  expect cut_lines(Card { ..whole, citation }) == []
+  expect lines_for(Card { ..whole, citation }) == []
 }
 
 // Makes a card from its text as a file would, with a blank line between paragraphs.
@@ -151,7 +153,7 @@ test "a citation's sentence doesn't go on into a passage that begins with a capi
     "*Roy* 23 [an economist].\n\nNot so. Today *trade works*.",
   )
 
-  expect cut_lines(card_from(body)) == []
+  expect lines_for(card_from(body)) == []
 }
 
 test "a line that only has a digit in common with a citation goes on, whatever follows it" {
@@ -164,11 +166,11 @@ test "a line that only has a digit in common with a citation goes on, whatever f
     "*In 2019 the ban will* come. It won't work.\n\nTaxes *cut smog*.",
   )
 
-  expect cut_lines(card_from(body)).count(line => line.contains("the negation")) == 1
+  expect lines_for(card_from(body)).count(line => line.contains("the negation")) == 1
 }
 
 test "a cut in the passage is shown without a citation that may run on into it" {
-  expect cut_lines(card_from("*Roy* 23, an economist\n\n*Trade does* not *work*.")) == [
+  expect lines_for(card_from("*Roy* 23, an economist\n\n*Trade does* not *work*.")) == [
     "- Skips the negation \"not\".",
     "  Source: Trade does not work.",
     "  Read:   Trade does work",
@@ -194,7 +196,7 @@ test "a line that's plainly half a sentence goes on, though it looks like a cita
 test "a line that breaks off at a joining word goes on, whatever is read of it" {
   last = each("that", "the", "of", "by", "to", "and", "is", "not")
   first_line = each("Reports from 2019 never say {last}", "Reports from *2019* never say {last}")
-  expect cut_lines(card_from("{first_line}\n{each("*China*", "*3*", "*trade*")} grew."))
+  expect lines_for(card_from("{first_line}\n{each("*China*", "*3*", "*trade*")} grew."))
     .any(line => { line.contains(`Skips the negation "never"`) })
 }
 
@@ -363,3 +365,5 @@ test "a second citation comes after a card's other flags" {
 
     """)
 }
+
+expect ignored_note(1200) == " (1200 flags ignored)"

@@ -1541,3 +1541,114 @@ test "ignoring a negation only gets a warning" with scenarios {
     }
   })
 }
+
+fn phrases_of(typed: [Str]) -> List<Phrase> {
+  typed.map(text => Phrase.read(text) else panic("it has a listed word"))
+}
+
+// Returns the review's first line, for a sentence that has this in its middle.
+fn count_line(html: Str, typed: Str) -> Text {
+  card = "<h4>A</h4><p>Li 19<p><mark>Aid</mark> {html} <mark>works</mark>."
+  report_on(`<style>.note{vertical-align:super}</style>` + card, :review, phrases_of([typed]))
+    .lines()[0]
+}
+
+const one_ignored = "CARDS TO REVIEW: 0 of 1 (1 flag ignored)"
+
+test "a footnote may touch an ignored word or phrase, but not stand inside a phrase" {
+  (before, after) = (each(Footnote.all).html, each(Footnote.all).html)
+  expect count_line("{before}could{after}", "could") == one_ignored
+  expect count_line("{before}as if{after}", "as if") == one_ignored
+  if after != "" {
+    expect count_line("as{after} if", "as if") == "CARDS TO REVIEW: 1 of 1"
+  }
+}
+
+test "however an ignored word is parted or raised, it has no flag left" {
+  gap = each("", "-", "-<br>", "<sup>a</sup>", "<sup>l</sup>", "<sup>ld</sup>", "<sup>-</sup>")
+  for first in ["cou", "<sup>cou</sup>", "x<sup>cou</sup>", "c<sup>ou</sup>", "x<sup>a</sup>cou"] {
+    for second in ["ld", "<sup>ld</sup>", "l<sup>d</sup>", "<sup>ld</sup>x", "ld<sup>a</sup>x"] {
+      html = first + gap + second
+      is_flagged = reasons_for(html) != ""
+      expect count_line(html, "could")
+        == if is_flagged { one_ignored } else { "CARDS TO REVIEW: 0 of 1" }
+    }
+  }
+}
+
+table Term | text: Str | risk: Str? {
+  as_word  | "as"      | none
+  you      | "you"     | none
+  your     | "your"    | none
+  if_word  | "if"      | "condition"
+  only     | "oNLY"    | "condition"
+  could    | "could"   | "hedge"
+  negation | "not"     | "negation"
+}
+
+table Separator | html: Str {
+  space         | " "
+  line          | "<br>"
+  paragraph     | "<p>"
+  comma         | ", "
+}
+
+table Choice | text: Str {
+  could      | "COULD"
+  if_word    | "if"
+  negation   | "not"
+  as_if      | "as if"
+  if_you     | "if you"
+  not_only   | "not only"
+  if_only_if | "if only if"
+}
+
+data DrawnWord { before: Separator, term: Term, is_read: Bool }
+
+fn is_in_choice(words: [DrawnWord], index: Int, choice: Choice) -> Bool {
+  size = choice.text.words().count()
+  for start in index - size + 1..=index {
+    if start < 0 or start + size > words.size { continue }
+
+    row = words[start..start + size]
+    if row.map(word => word.term.text).join(" ").equals_no_case_ascii(choice.text)
+        and row[1..].all(word => word.before != :comma) {
+      return true
+    }
+  }
+
+  false
+}
+
+// Each card is one sentence, whose first line is taken for a citation.
+test "each flag is printed or counted as ignored, as in a model that works on whole words" (
+  drawn: List<List<DrawnWord>>,
+  choices: List<Choice>,
+) {
+  var html = "<h1>1AC</h1>", expected = List<Text>(), count = 0
+  for words in drawn {
+    html.add("<h4>A</h4><p><mark>In 2019 it</mark>")
+    for index, word in words {
+      text = word.term.text
+      html.add(word.before.html + if word.is_read { "<mark>{text}</mark>" } else { "{text}" })
+      risk = word.term.risk else continue
+      if word.is_read { continue }
+
+      if risk != "negation" and choices.any(choice => is_in_choice(words, index, choice)) {
+        count += 1
+      } else {
+        expected.push("{risk} \"{text}\"")
+      }
+    }
+  }
+
+  ignored = phrases_of(choices.map(choice => choice.text))
+  printed = report_on(html, :review, ignored)
+  reasons = printed.split_text("Skips the ").map(rest => "{rest.cut('.').0}")
+  expect reasons[1..].sorted() == expected.sorted()
+  expect (printed.lines()[0].cut('(').1 else "0").cut(' ').0 == "{count}"
+  expect report_on(html, :review).count("Skips the ") == expected.size + count
+  for part in [Part.script, :timing, :speeches] {
+    expect report_on(html, part, ignored) == report_on(html, part)
+  }
+}

@@ -26,7 +26,7 @@ for number in range(1, CARD_COUNT + 1):
     for words in sentences:
         skips_negation = rng.random() < 0.02
         page.append(f"Then <span class=c1>{' '.join(words[:3])} <span class=c2>{words[3]}</span></span> ")
-        page.append(f"{' '.join(words[4:])}{' not' if skips_negation else ''}. ")
+        page.append(f"could, as if {' '.join(words[4:])}{' not' if skips_negation else ''}. ")
         spoken += words[:4]
         negation_count += skips_negation
 
@@ -59,3 +59,12 @@ assert report.split("\nSPEECHES\n\n")[1].split("\n\n")[0].splitlines() == [
     f'   Time runs out in card 16, before "{" ".join(late_words)}".',
     f"   Cut {word_count - 1600} words, or read at {math.ceil(word_count / 8)} words a minute.",
 ]
+
+# Each sentence skips "could" and "if". Ignoring them leaves the rest of the report as it was.
+ignoring = [os.environ["PROGRAM"], "--ignore", "could", "--ignore", "as if", "season.html"]
+parts, review = subprocess.run(ignoring, capture_output=True, text=True, check=True).stdout.split("CARDS TO REVIEW")
+assert parts == report.split("CARDS TO REVIEW")[0]
+assert review.splitlines()[0].endswith(f"({50 * CARD_COUNT} flags ignored)")
+assert report.count("Skips the") == 50 * CARD_COUNT + negation_count
+assert review.count("Skips the") == review.count('Skips the negation "not"') == negation_count
+assert review.count("- Shares ") == CARD_COUNT // COPY_EVERY

@@ -83,7 +83,7 @@ fn opening_of(passage: [Glyph]) -> [Glyph] {
 }
 
 // What comes before the passage can't change any flag after its opening.
-fn citation_and_opening(card: Card) -> List<Glyph> {
+pub fn citation_and_opening(card: Card) -> List<Glyph> {
   // It has the whole citation, and some of the passage that's read, unless it has all the passage.
   claim result.size > card.citation.size
     and result.is_prefix_of(card.citation + [line_break] + card.passage)

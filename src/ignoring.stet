@@ -1,7 +1,7 @@
 // Leaves out the flags that the coach asked to ignore, and counts them.
-import ./card_cuts { check_card, flagged_positions, without_flags }
+import ./card_cuts { check_card, citation_and_opening, flagged_positions, without_flags }
 import ./cards { Card }
-import ./cuts { Finding, flags_on_negations }
+import ./cuts { Finding, check, flags_on_negations }
 import ./glyphs { line_break }
 import ./phrases { Phrase, positions_in }
 
@@ -18,8 +18,10 @@ fn phrase_positions(card: Card, ignored: [Phrase]) -> List<Int> {
 }
 
 // SPEC.md says that a skipped negation is always flagged, so these can't be ignored.
-fn negation_positions(findings: [Finding]) -> Set<Int> {
-  flagged_positions(findings.map(finding => Finding {
+fn negation_positions(card: Card, findings: [Finding]) -> Set<Int> {
+  // If a negation is parted at the citation's end, `findings` may only have its first half's flag.
+  across: List<Finding> = if card.may_run_on() { check(citation_and_opening(card)) } else { [] }
+  flagged_positions((findings + across).map(finding => Finding {
     ..finding,
     flags: flags_on_negations(finding),
   }))
@@ -31,7 +33,7 @@ pub fn sift(card: Card, ignored: [Phrase]) -> Sifted {
     return Sifted { shown: findings, ignored_count: 0 }
   }
 
-  dropped = Set.of(phrase_positions(card, ignored)).difference(negation_positions(findings))
+  dropped = Set.of(phrase_positions(card, ignored)).difference(negation_positions(card, findings))
   Sifted {
     shown: without_flags(findings, at => dropped.has(at)),
     ignored_count: findings.sum(

@@ -39,6 +39,10 @@ test "a crossed-out negation keeps its flag, even if that's of another kind" {
     == "reversed_word nonviolent, 1 ignored"
 }
 
+test "a negation that's parted at a citation's end keeps the flag of its first half" {
+  expect left_by("could", "nt *work*", citation: "*In 2019 it* could-") == "hedge could, 0 ignored"
+}
+
 test "an ignored word loses every flag that it has" {
   expect left_by("until", "*Wait* un*til then*") == "2 ignored"
   expect left_by("if unsafe", "*Stop* if un*safe* or un*fair*") == "reversed_word unfair, 2 ignored"

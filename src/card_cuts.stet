@@ -1,12 +1,14 @@
 // Checks the cuts of a whole card. What was taken for a citation may really be the start of the
 // passage, so its cuts are checked too.
 import ./cards { Card }
-import ./cuts { Finding, Flag, check, has_flag_at, is_covered, quotes, skips_negation_at }
+import ./cuts {
+  Finding, Flag, check, has_flag_at, has_negation_at, is_covered, quotes, skips_negation_at,
+}
 import ./glyphs { Glyph, has_spoken, line_break, read_glyphs }
 import ./sentences
 
 // Says whether "No." or "no." stands here before a digit, as in "Vol. 10, No. 3".
-fn is_issue_number_at(citation: [Glyph], at: Int) -> Bool {
+pub fn is_issue_number_at(citation: [Glyph], at: Int) -> Bool {
   if at >= citation.size { return false }
 
   match citation[at..].first_items(5).map(glyph => glyph.char) {
@@ -16,12 +18,35 @@ fn is_issue_number_at(citation: [Glyph], at: Int) -> Bool {
   }
 }
 
+// Each flag, with the start of its sentence.
+pub spec fn flags_in(findings: [Finding]) -> [(Size, Flag)] {
+  findings.flat_map(finding => finding.flags.map(flag => (finding.start, flag)))
+}
+
 // Drops the flags at some positions in the text that was checked.
 pub fn without_flags(findings: [Finding], is_dropped_at: fn(Int) -> Bool) -> List<Finding> {
+  claim flags_in(result)
+    == flags_in(findings).filter(((start, flag)) => not is_dropped_at(start + flag.at))
+  claim every each in result { not each.flags.is_empty() }
   claim every finding in findings {
     every flag in finding.flags {
       is_dropped_at(finding.start + flag.at) or any each in result {
         each.start == finding.start and each.sentence == finding.sentence and each.flags.has(flag)
+      }
+    }
+  }
+
+  claim every position: Int {
+    if has_flag_at(findings, position) and not is_dropped_at(position) {
+      has_flag_at(result, position)
+    }
+  }
+
+  // What's left of a finding stays together.
+  claim every finding in findings {
+    (every flag in finding.flags { is_dropped_at(finding.start + flag.at) }) or any each in result {
+      each.sentence == finding.sentence and every flag in finding.flags {
+        is_dropped_at(finding.start + flag.at) or each.flags.has(flag)
       }
     }
   }
@@ -33,8 +58,15 @@ pub fn without_flags(findings: [Finding], is_dropped_at: fn(Int) -> Bool) -> Lis
   }
 
   var kept = List<Finding>()
-  for finding in findings {
+  for index, finding in findings {
+    invariant flags_in(kept)
+      == flags_in(findings[..index]).filter(((start, flag)) => not is_dropped_at(start + flag.at))
+
     flags = finding.flags.filter(flag => not is_dropped_at(finding.start + flag.at))
+    prove flags.map(flag => (finding.start, flag))
+      == finding.flags
+        .map(flag => (finding.start, flag))
+        .filter(((start, flag)) => not is_dropped_at(start + flag.at))
     if not flags.is_empty() { kept.push(Finding { ..finding, flags }) }
   }
 
@@ -56,7 +88,7 @@ fn check_citation(citation: [Glyph]) -> List<Finding> {
 
   claim every position in 0..citation.size {
     if skips_negation_at(sentences.split(citation), position) {
-      is_issue_number_at(citation, position) or has_flag_at(result, position)
+      is_issue_number_at(citation, position) or has_negation_at(result, position)
     }
   }
 
@@ -95,6 +127,9 @@ pub fn citation_and_opening(card: Card) -> List<Glyph> {
 
 pub fn flagged_positions(findings: [Finding]) -> Set<Int> {
   claim every position in result { has_flag_at(findings, position) }
+  claim every finding in findings {
+    every flag in finding.flags { result.has(finding.start + flag.at) }
+  }
 
   var positions = Set<Int>()
   for finding in findings {
@@ -131,7 +166,7 @@ pub fn check_card(card: Card) -> List<Finding> {
   // in the citation, unless it's an issue number,
   claim every position in 0..card.citation.size {
     if skips_negation_at(sentences.split(card.citation), position) {
-      is_issue_number_at(card.citation, position) or has_flag_at(result, position)
+      is_issue_number_at(card.citation, position) or has_negation_at(result, position)
     }
   }
 

@@ -224,6 +224,10 @@ fn word_start(sentence: [Glyph], at: Size) -> Int {
 // Returns the flags of the words that have a skipped negation. One that's crossed out may only have
 // a flag of another kind, as in "[non]violent".
 pub fn flags_on_negations(finding: Finding) -> List<Flag> {
+  claim every flag in finding.flags {
+    if flag.risk is :negation | :passed_negation { result.has(flag) }
+  }
+
   sentence = finding.sentence
   flagged = finding.flags.filter(flag => flag.risk is :negation | :passed_negation)
   positions = flagged.map(flag => flag.at) + joined_negations(sentence, flagged)
@@ -294,6 +298,18 @@ pub spec fn is_covered(findings: [Finding], sentence: [Glyph]) -> Bool {
   }
 }
 
+pub proof fn stays_covered(findings: [Finding], kept: [Finding], sentence: [Glyph]) {
+  require is_covered(findings, sentence)
+  require every finding in findings {
+    (every flag in finding.flags { flag.risk != :negation }) or any each in kept {
+      each.sentence == finding.sentence
+        and every flag in finding.flags { flag.risk != :negation or each.flags.has(flag) }
+    }
+  }
+
+  claim is_covered(kept, sentence)
+}
+
 // A listed negation begins at this position of the text, and is skipped in a sentence that's read
 // from.
 pub spec fn skips_negation_at(all_sentences: [List<Glyph>], position: Int) -> Bool {
@@ -311,6 +327,14 @@ pub spec fn has_flag_at(findings: [Finding], position: Int) -> Bool {
   }
 }
 
+pub spec fn has_negation_at(findings: [Finding], position: Int) -> Bool {
+  any finding in findings {
+    any flag in finding.flags {
+      finding.start + flag.at == position and flag.risk == :negation
+    }
+  }
+}
+
 // The finding's sentence really is at that place in the text.
 pub spec fn quotes(finding: Finding, text: [Glyph]) -> Bool {
   end = finding.start + finding.sentence.size
@@ -321,7 +345,7 @@ pub fn check(passage: [Glyph]) -> List<Finding> {
   // A listed negation that's skipped in a sentence that's read from is always flagged.
   claim every sentence in sentences.split(passage) { is_covered(result, sentence) }
   claim every position in 0..passage.size {
-    if skips_negation_at(sentences.split(passage), position) { has_flag_at(result, position) }
+    if skips_negation_at(sentences.split(passage), position) { has_negation_at(result, position) }
   }
 
   claim every finding in result { quotes(finding, passage) }
@@ -333,7 +357,7 @@ pub fn check(passage: [Glyph]) -> List<Finding> {
     invariant start == all_sentences[..index].flat_map(each => each).size
     invariant every finding in findings { quotes(finding, passage) }
     invariant every position in 0..passage.size {
-      if skips_negation_at(all_sentences[..index], position) { has_flag_at(findings, position) }
+      if skips_negation_at(all_sentences[..index], position) { has_negation_at(findings, position) }
     }
 
     flags = sentence_flags(sentence, is_passed[index])

@@ -124,6 +124,7 @@ fn is_printed(part: Part, only: Part?, all_cards: [Card]) -> Bool {
 }
 
 fn report(all_cards: [Card], paces: Paces, limits: Limits, ignored: [Phrase], only: Part?) -> Text {
+  // The script, the timing and the speeches don't depend on what's ignored.
   claim if only is none | some(:script) { result.bytes.starts_with(script.script_of(all_cards)) }
   claim if only is none | some(:timing) {
     result.contains(timing.write(timing.time_speakers(all_cards, paces)))

@@ -164,6 +164,12 @@ pub fn write(all_cards: [Card], ignored: [Phrase] = []) -> Text {
     lists_findings(result, index, card, sift(card, ignored).shown)
   }
 
+  // No ignored flag is listed, and the first line counts them all.
+  claim before card_entry(_, card, findings, _) { findings == sift(card, ignored).shown }
+  claim any ignored_note(total) returned note {
+    total == all_cards.sum(card => sift(card, ignored).ignored_count) and result.contains(note)
+  }
+
   // Cards are compared by their passages alone, and never by a claim or a citation.
   claim before overlaps.find(passages) {
     passages.size == all_cards.size
@@ -173,6 +179,7 @@ pub fn write(all_cards: [Card], ignored: [Phrase] = []) -> Text {
   all_overlaps = overlaps.find(all_cards.map(card => card.passage[..]))
   var entries = "", count = 0, ignored_count = 0
   for index, card in all_cards {
+    invariant ignored_count == all_cards[..index].sum(each => sift(each, ignored).ignored_count)
     invariant every done in 0..index {
       lists_findings(entries, done, all_cards[done], sift(all_cards[done], ignored).shown)
     }

@@ -30,7 +30,7 @@ pub fn Layout.of(paragraphs: [Paragraph]) -> Layout {
   claim every paragraph in paragraphs {
     if named_speaker(paragraph) is some(name) {
       result.heading(paragraph) == :speaker(name)
-    } else if paragraph.heading_level == 4 {
+    } else if paragraph.heading_level == 4 and not is_speaker_heading(paragraph) {
       if without_removed(paragraph.glyphs).is_empty() {
         result.heading(paragraph) == :other
       } else {
@@ -67,6 +67,9 @@ fn Layout.heading(self, paragraph: Paragraph) -> Heading? {
       and not without_removed(paragraph.glyphs).is_empty() {
     result is some(:card_claim(_) | :speaker(_) | :speech(_, _))
   }
+
+  // One with nothing left names no speaker and no speech.
+  claim if without_removed(paragraph.glyphs).is_empty() { result is none | some(:other) }
 
   level = try paragraph.heading_level
   if named_speaker(paragraph) is some(name) { return :speaker(name) }

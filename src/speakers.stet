@@ -18,6 +18,8 @@ pub fn named_speaker(paragraph: Paragraph) -> Text? {
 
 // Says whether a heading names a speaker, or would if it weren't wholly hidden or crossed out.
 pub fn is_speaker_heading(heading: Paragraph) -> Bool {
+  claim if result and named_speaker(heading) is none { without_removed(heading.glyphs).is_empty() }
+
   named_speaker(heading) is not none
     or (without_removed(heading.glyphs).is_empty() and name_in(heading.glyphs) is not none)
 }

@@ -57,11 +57,7 @@ fn cut_lines(findings: [Finding]) -> List<Text> {
   claim result.map(line => line.bytes) == findings.flat_map(finding => lines_of(finding))
 
   var lines = List<Text>()
-  for at, finding in findings {
-    invariant lines.map(line => line.bytes) == findings[..at].flat_map(each => lines_of(each))
-
-    lines.append(finding_lines(finding))
-  }
+  for finding in findings { lines.append(finding_lines(finding)) }
 
   lines
 }

@@ -72,3 +72,84 @@ I tried each of these. They follow from what README.md or NOTES.md says, but cou
 **`--ignore`**
 - `--ignore 'only $5'` keeps the flag on "only $5", and drops the one on "only 5 deaths". `--ignore "if U.S. forces"` doesn't match those very words. Neither gets a warning.
 - A negation can't be ignored, which is still the open question in NOTES.md.
+
+## 2027-01-07, a second look
+
+The code is the same, so bugs 1 to 5 still stand, and the numbers go on from there. I tried lists, ellipses, parted prefixes, Unicode spaces, 14 declared encodings, misnested tags, more CSS, comments and footnotes, accented names, a pipe, and two documents in one file. I compared the overlaps in 400 random files with known answers (bug 8). Nothing crashed. 300 MB of pictures and a file given 1,001 times each took under 2 seconds, 21 MB of cards with 8,000 selectors took 11, and 104 MB took 37 seconds and 1.5 GB. I had no real export either.
+
+As above, an input is the passage in `<h4>Claim</h4><p>Smith 19</p><p>…</p>`, unless it says otherwise.
+
+### Bugs, worst first
+
+**6. A skipped negation isn't flagged before some list numbers and ellipses.**
+
+    It is not true that: 1. Taxes fail; or 2. <mark>Bans work</mark>.
+    It is not true that: 1. Taxes fail, 2. <mark>Bans work</mark>.
+    It is not true that 1. <mark>Bans work</mark>, or 2. Taxes fail.
+    It is not true that:</p><p>1.1. <mark>Bans work</mark>.
+    It is not true that…. <mark>Bans work</mark>.
+
+- Right: each is flagged (SPEC.md, and rule 2). NOTES.md says that a sentence goes on past "a list item's number" and "an ellipsis", and README.md only warns of lists with no numbers.
+- Got: `> Bans work`, with no flag. The first is flagged without its "or", the fourth with "1.", and the last with four typed dots. A list's first item is also missed if its number is `100.`, `(1).` or `“1.`.
+
+**7. A cut that reverses a word isn't flagged at a line's hyphen, or at any hyphen but the keyboard's.** Bug 2 is about listed negations. These words aren't listed, and the first three have a plain hyphen.
+
+    <mark>It is</mark> un- <mark>safe</mark>.
+    <mark>It is</mark> il-</p><p><mark>legal</mark>.
+    <mark>It is harm</mark>- less.
+    <mark>Voters are</mark> anti&#8209;<mark>nuclear</mark>.
+
+- Right: each is flagged, since it skips -less or a listed prefix and reads the rest (README.md and NOTES.md). Text from a PDF is often parted just there, and the last has a non-breaking hyphen.
+- Got: "It is safe", "It is legal", "It is harm" and "Voters are nuclear", with no flag. `un-<mark>safe</mark>` and `anti-<mark>nuclear</mark>` are flagged.
+- A cut that makes a negation is missed too, in `<mark>It is not</mark>- able <mark>progress</mark>.`
+
+**8. Words that are read twice are missed if a still earlier card has them unread.** Unlike in bug 3, no passage repeats itself. These are three cards' passages:
+
+    <mark>Diesel cars are the main source of smog in our cities.</mark> A ban saves many lives.
+    <mark>A ban saves many lives.</mark> The cost to drivers is small and falls with each year.
+    Diesel cars are the main source of smog in our cities. <mark>A ban saves many lives.</mark> The cost to drivers is small and falls with each year.
+
+- Right: card 3 `Reads 5 words that card 2 has already read`. It has all 16 of card 2's words in a row, and both read the same five. NOTES.md counts a word against the first card that reads it.
+- Got: card 3 shares words with both, but nothing is said to be read twice. Without card 1, the five words are reported.
+- The count was too low in 11 of 266 random files that had three or four cuts of one source, and right in all 134 that had two.
+
+**9. Lines that CSS sets apart run together, which hides a negation.**
+
+    <span style="display:block"><mark>It will</mark> not</span><span style="display:block"><mark>work</mark>.</span>
+
+- Right: "not" is flagged, since it ends one line of the page and "work" begins the next (rule 2).
+- Got: `> It will work`, with no flag and no warning about CSS. Without the " not", the script says `It willwork`.
+
+**10. A claim whose evidence is all crossed out isn't flagged, if that was one paragraph.** The whole file is:
+
+    <h4>Claim</h4><p><s>Smith 19<br><mark>Bans work</mark></s></p>
+
+- Right: `It has no citation.` NOTES.md says that if removed text "leaves a card with no citation or no date, the card is flagged for that".
+- Got: `CARDS TO REVIEW: 0 of 1`. It's flagged if the two lines are paragraphs.
+
+### For the owner to decide
+
+I tried each of these. README.md and NOTES.md allow them or don't say, but they could hurt a user.
+
+**Comments and footnotes count as ordinary text.** I wrote them by hand in Google Docs' style, with a raised mark in place and the text at the file's end.
+- A comment on a speaker's heading makes a new speaker, "Ana[a]", who doesn't get Ana's `--pace`. If Ana has two headings in one speech, it's split, and a speech that's over its limit is reported as two that fit.
+- A highlighted footnote of the first card is printed under the last card's citation and timed in that card's speech, with no flag.
+- If the file ends with the debater's own argument, a comment is printed and timed as its citation. That card is flagged.
+- A footnote's number passes for a date, so the citation `Smith<sup>[1]</sup>` isn't said to lack one.
+
+**A cut gets no flag**
+- After "It is not true that:", reading only the second of two items that have full stops is flagged if they're typed as "1." and "2.", or "a." and "b.". It isn't with "A." and "B.", with "I." and "II.", or in an `<ol>`, whose numbers the coach does see.
+- `It is not true that [...]. <mark>Bans work</mark>.`
+- A damaged contraction, as in `<mark>It does</mark>n’ t <mark>work</mark>.`, or the same with "nâ€™t".
+- A cut inside a number, as in `0.<mark>5%</mark>` or `-<mark>3</mark>`.
+
+**The script or the time is wrong, with no warning**
+- A tracked correction of a digit or an apostrophe splits its word. `<mark>By 20<del>3</del><ins>5</ins>0 it works</mark>` is printed as "By 20 50 it works", and a corrected "doesn’t" as "doesn ’t".
+- Typed dashes and en dashes don't part words, so the claim "Warming---extinction---now" is timed as one word.
+- Highlighted words in a pasted article's own Heading 3 are left out, and nothing says so.
+- Struck words are read if the `<s>` runs past a paragraph's end, as in `<s>old</p><p><mark>struck</mark></s>`.
+- In a file that declares ISO-8859-9 but has Windows' dashes, they're dropped, so "work—ever" becomes "workever".
+
+**Overlaps**
+- Two copies of a 14-word passage aren't linked if one has "signif- icant", the ligature "ﬁ", a footnote's number or a tracked correction in its middle.
+- Hidden text links unrelated sources, as when both have the same 13-word "Share this article…" line.

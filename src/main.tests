@@ -1652,3 +1652,33 @@ test "each flag is printed or counted as ignored, as in a model that works on wh
     expect report_on(html, part, ignored) == report_on(html, part)
   }
 }
+
+test "the month of May isn't a hedge" with scenarios {
+  html = """
+    <h4>Wages rose</h4>
+    <p><mark>Li 19</mark> (Nature, 4 May)</p>
+    <p><mark>Wages rose</mark> in May; <mark>prices fell</mark> in May-June.</p>
+    <p><mark>Rents held</mark> in May</p>
+    <h4>Fares fall</h4>
+    <p>Roy 23</p>
+    <p><mark>Fares</mark> may <mark>fall.</mark> <mark>Tolls</mark> MAY <mark>rise.</mark> Maybe <mark>buses run.</mark></p>
+    """
+
+  expected = """
+    CARDS TO REVIEW: 1 of 2
+
+    2. Fares fall (case.html)
+       - Skips the hedge "may".
+         Source: Fares may fall.
+         Read:   Fares fall.
+       - Skips the hedge "MAY".
+         Source: Tolls MAY rise.
+         Read:   Tolls rise.
+       - Skips the hedge "Maybe".
+         Source: Maybe buses run.
+         Read:   buses run.
+
+    """
+
+  expect_report("--only review case.html", html, expected)
+}

@@ -206,3 +206,12 @@ test "a word that's partly crossed out has the flags that skipping that part wou
     each("*can*~not~", "~non~*violent*", "~no~*thing*", "*does*~n’t~", "~un~*safe*", "~note~*book*")
   expect flagged("*It* {word}") == flagged("*It* {word.replace("~", "")}")
 }
+
+test "only its spelling says whether a skipped may is a hedge" (next: Char) {
+  drawn = if unicode.is_letter(next) or next is '*' | '~' { "" } else { "{next}" }
+  for after in [drawn, drawn + " June", "-June", "- and", "’s", "ʼs", "\n", "19"] {
+    for (word, count) in [("May", 0), ("Ma- y", 0), ("may", 1), ("MAY", 1), ("Maybe", 1)] {
+      expect flagged("*It rose* {word}{after}").size == count
+    }
+  }
+}

@@ -1,7 +1,7 @@
 # Notes
 
 ## Open questions about the spec
-- **Should `--ignore` be able to drop a negation's flag?** Its ticket says that a listed word loses its flag, but SPEC.md and rule 2 say that a skipped negation is always flagged, and the ticket doesn't lift that. So today `--ignore not` is accepted with a warning, and "not" is still flagged. With `--ignore "not only"`, just "only" loses its flag.
+None.
 
 ## Rules that must always hold
 1. The script has exactly the passage words that I highlighted and that aren't hidden or crossed out, in order, under their own claim and citation.
@@ -44,7 +44,6 @@
 - A sentence can go on from a citation into its passage, since the citation may really be the passage's first line. It does if the passage begins in lower case, or if the citation opens with a word such as "In" or "Since", or breaks off at one such as "that" or "of". From a line that's only a citation because of an early digit, it always can, unless the line ends with a bracket, or with a name and a date, and the passage begins with a capital.
 - A cut reverses a word if it skips -less, or un-, in-, im-, il-, ir-, dis-, mis-, non- or anti-, and reads on from there. "In-" with a hyphen, as in "in-depth", doesn't count.
 - A listed word isn't seen if another letter is joined to it, unless it's a negation that's hidden or crossed out and that letter isn't. A digit does no harm, and nor do raised letters (`<sup>`, or `vertical-align: super`), which the flag's reason leaves out. A character such as "ᵃ" doesn't count as raised.
-- "May" with a capital is taken for the month, and isn't a hedge.
 - The TEXT of `--ignore` is split into words at its spaces, and punctuation around a word is dropped. Any kind of apostrophe matches any other.
 - An ignored word is found wherever it could be flagged, as in "could've" or "cou- ld". "Al- though" counts both as "although" and as "though".
 - A phrase's first or last word isn't whole if an apostrophe or a hyphen joins more to it, so "if you" isn't in "if you're". A footnote's mark may touch either end of a phrase, but one between its words breaks it. A phrase can go on from a citation into its passage wherever a sentence can.

@@ -150,10 +150,19 @@ pub fn removes_negation(text: [Glyph]) -> Bool {
   not all_skipped(as_if_read, negations).is_empty()
 }
 
-fn is_month_at(sentence: [Glyph], at: Size) -> Bool {
-  start = sentence[at..].first_items(4)
-  start.map(glyph => glyph.char) is ['M', 'a', 'y', next]
-    and (next is ' ' | ',' | '.' or is_raised_letter(start[3]))
+// Says whether the hedge that begins here is spelled "May". Like any other, it may be parted.
+fn is_month_at(sentence: [Glyph], start: Size) -> Bool {
+  var at = start
+  for char in "May".chars {
+    if sentence[at].char != char { at += (parting_size(sentence, at) else 0) }
+    if sentence.get(at)?.char != char { return false }
+    at += 1
+  }
+
+  next = sentence.get(at) else return true
+  is_apostrophe(next.char)
+    or not unicode.is_letter(next.char)
+    or parting_size(sentence, at) is not none
 }
 
 fn is_unread(sentence: [Glyph], at: Size, size: Size) -> Bool {

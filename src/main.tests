@@ -1682,3 +1682,30 @@ test "the month of May isn't a hedge" with scenarios {
 
   expect_report("--only review case.html", html, expected)
 }
+
+test "a comment on a speaker's heading doesn't make a new speaker" with scenarios {
+  html = """
+    <h1>1AC</h1>
+    <h2>Speaker: Ana<sup><a href="#cmnt1">[a]</a></sup></h2>
+    <h4>Bans work</h4>
+    <p>Li 24</p>
+    <p><mark>A ban cuts soot by half.</mark></p>
+    <h2>Speaker: Ana</h2>
+    <h4>Fares fall</h4>
+    <p>Roy 23</p>
+    <p><mark>Bus fares fell in every city.</mark></p>
+    """
+
+  expected = """
+    SPEECHES
+
+    1AC (Ana, case.html): 0:05 of 0:04, 0:01 over
+       0:03  1. Bans work (10 words)
+       0:05  2. Fares fall (10 words)
+       Time runs out in card 2, before "fell in every city.".
+       Cut 4 words, or read at 300 words a minute.
+
+    """
+
+  expect_report("--only speeches --pace Ana=240 --limit 1AC=0:04 case.html", html, expected)
+}

@@ -1709,3 +1709,43 @@ test "a comment on a speaker's heading doesn't make a new speaker" with scenario
 
   expect_report("--only speeches --pace Ana=240 --limit 1AC=0:04 case.html", html, expected)
 }
+
+table Comment  | html: Str {
+  linked       | `<sup><a href="#cmnt1">[a]</a></sup>`
+  styled       | "<span style='vertical-align:super'>[12]</span>"
+  several      | "<sup>[b][c d]</sup>"
+  low_brackets | "[<sup>e</sup>]"
+  edited       | "<sup>[<del>]</del>f]</sup>"
+}
+
+test "wherever comments stand in a speaker's heading, the report is as it is without them" (
+  comments: List<(u8, Comment)>,
+  is_crossed_out: Bool,
+) {
+  parts = ["", "Speaker", ":", " ", "An", "a ", " Li", " "].map(part => {
+    if is_crossed_out { "<s>{part}</s>" } else { "{part}" }
+  })
+
+  var commented = copy parts
+  for (at, comment) in comments { commented[at % parts.size].add(comment.html) }
+  for tag in ["h2", "h3", "h4", "h5"] {
+    file = "<h1>1AC</h1><h2>Speaker: Ana Li</h2><h3>A</h3><h2>B</h2><{tag}>~</{tag}><h3>C</h3>"
+    for part in Part.all {
+      expect report_on(file.replace("~", commented.join("")), part)
+        == report_on(file.replace("~", parts.join("")), part)
+    }
+  }
+}
+
+test "a speaker keeps any other brackets or raised text, and a claim keeps a comment's mark" {
+  (html, name) = each(
+    ("Ana [B]", "Ana [B]"),
+    ("Ana<sup>2</sup>", "Ana2"),
+    ("Ana<sup>[a</sup>", "Ana[a"),
+    ("Ana [2<sup>nd</sup>]", "Ana [2nd]"),
+    ("Ana [B<sup>[a]</sup>]", "Ana [B]"),
+    ("Ana []", "Ana []"),
+  )
+  expect report_on("<h1>Speaker: {html}</h1><h4>A<sup>[b]</sup>", :script)
+    == "READING SCRIPT\n\n== {name} ==\n\n1. A[b]\n"
+}

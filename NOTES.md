@@ -22,6 +22,7 @@ None.
 - Text that's hidden (`hidden`, `display: none`, `visibility: hidden`) or deleted (`<del>`, or struck through by `<s>`, `<strike>` or `line-through`) counts as unhighlighted. As in a browser, an element's own `text-decoration` can undo its strike, but one inside it can't. A deleted word and the `<ins>` that replaces it are two words. Underlining and bold mean nothing.
 - Claims and citations are printed and timed as if their hidden and deleted text weren't there, with single spaces. In a citation's cuts, it still counts as skipped. If it leaves a card with no citation or no date, the card is flagged for that.
 - A speaker's or a speech's heading is read in the same way, so one with nothing left names neither. It still ends the card before it, unless it's smaller than a claim. A speaker's heading with nothing left doesn't set the size of a claim.
+- The square brackets of a comment's mark needn't be raised, if all that's between them is. A crossed-out speaker's heading that only has such a mark left names nobody and isn't a claim. If it's smaller than a claim, the mark is text of the card above it.
 - If a card's first lines have nothing left, and the next opens with names and a year, that one is taken for the card's first line.
 - A claim with nothing left ends the card before it, and what follows has no claim. So a wholly hidden card isn't listed, numbered or timed.
 - CSS selectors may use names, classes, ids and ancestors. These aren't applied, and get a warning on standard error: a background or a way of hiding, striking or raising text under any other selector, in an at-rule, in a nested rule or in a `<style>` that isn't for every screen; a computed or unknown color; a gradient; and a linked or imported style sheet, other than Google Docs' fonts.

@@ -9,19 +9,48 @@ const smallest_speech_level = 2
 // A file uses one convention throughout. If it names no speaker, each speech stands for one.
 pub data Convention { has_names: Bool, speech_level: Int? }
 
+// Returns text without its raised text in square brackets, which Google Docs leaves for a comment.
+fn without_marks(text: [Glyph]) -> List<Glyph> {
+  var kept = List<Glyph>(), opening: Size? = none
+  for glyph in text {
+    kept.push(glyph)
+    if glyph.char == '[' {
+      opening = kept.size - 1
+    } else if glyph.char == ']' {
+      start = opening.take() else continue
+      if kept[start..].any(each => each.is_raised) { kept.truncate(start) }
+    } else if not glyph.is_raised and not glyph.char.is_space() {
+      opening = none
+    }
+  }
+
+  kept
+}
+
+// Returns what's left of a speaker's heading. The second `without_removed` closes up the spaces
+// around a mark.
+pub fn left_of(heading: Paragraph) -> List<Glyph> {
+  claim if without_removed(heading.glyphs).is_empty() { result.is_empty() }
+
+  without_removed(without_marks(without_removed(heading.glyphs)))
+}
+
 // Reads a heading such as "Speaker: Ana".
 pub fn named_speaker(paragraph: Paragraph) -> Text? {
   if paragraph.heading_level is none { return none }
 
-  name_in(without_removed(paragraph.glyphs))
+  name_in(left_of(paragraph))
 }
 
 // Says whether a heading names a speaker, or would if it weren't wholly hidden or crossed out.
 pub fn is_speaker_heading(heading: Paragraph) -> Bool {
-  claim if result and named_speaker(heading) is none { without_removed(heading.glyphs).is_empty() }
+  claim if result and named_speaker(heading) is none { left_of(heading).is_empty() }
 
-  named_speaker(heading) is not none
-    or (without_removed(heading.glyphs).is_empty() and name_in(heading.glyphs) is not none)
+  if not left_of(heading).is_empty() { return named_speaker(heading) is not none }
+
+  // A mark may have been removed with the heading, or left behind.
+  removed = heading.glyphs.filter(glyph => glyph.is_removed and not glyph.is_raised)
+  (name_in(without_marks(heading.glyphs)) else name_in(removed)) is not none
 }
 
 fn name_in(heading: [Glyph]) -> Text? {

@@ -1749,3 +1749,43 @@ test "a speaker keeps any other brackets or raised text, and a claim keeps a com
   expect report_on("<h1>Speaker: {html}</h1><h4>A<sup>[b]</sup>", :script)
     == "READING SCRIPT\n\n== {name} ==\n\n1. A[b]\n"
 }
+
+test "a list's number or an ellipsis doesn't hide a negation" with scenarios {
+  html = """
+    <h4>Bans work</h4>
+    <p>Li 24</p>
+    <p>It is not true that: 1. Taxes fail; or 2. <mark>Bans work.</mark></p>
+    <h4>Fares fall</h4>
+    <p>Roy 23</p>
+    <p>It is not true that:</p>
+    <p>1.1. <mark>Fares fall.</mark></p>
+    <h4>Buses run</h4>
+    <p>Ng 22</p>
+    <p>It is not true that…. <mark>Buses run.</mark></p>
+    <h4>Depots close</h4>
+    <p>Wu 21</p>
+    <p>The bill did not pass in 2019. <mark>Depots close.</mark></p>
+    """
+
+  expected = """
+    CARDS TO REVIEW: 3 of 4
+
+    1. Bans work (case.html)
+       - Skips the negation "not".
+         Source: It is not true that: 1. Taxes fail; or 2. Bans work.
+         Read:   Bans work.
+
+    2. Fares fall (case.html)
+       - Skips the negation "not".
+         Source: It is not true that: 1.1. Fares fall.
+         Read:   Fares fall.
+
+    3. Buses run (case.html)
+       - Skips the negation "not".
+         Source: It is not true that…. Buses run.
+         Read:   Buses run.
+
+    """
+
+  expect_report("--only review case.html", html, expected)
+}

@@ -45,6 +45,10 @@ table Interruption | text: Str {
   next_item        | "this; 2."
   after_item       | "torture prisoners.\n2."
   roman            | "these:\niv."
+  later_item       | "this; or 2."
+  subsection       | "these:\n1.1."
+  ellipsis         | "that…."
+  spaced_ellipsis  | "that ….”"
   contracted       | "the Nat’l."
   contracted_lower | "the gov't."
   title            | "Assoc."
@@ -66,4 +70,25 @@ test "a number, a contraction or an exclamation can still end a sentence" {
   first =
     each("It rose by 5.", "It rose in\n2019.", "It ISN'T.", "We'll.", "It is Li's.", "It rose!")
   expect texts("{first} Wages fell.").size == 2
+}
+
+type Number = Int where 0 <= it <= 12
+
+test "a sentence goes on past numbers with stops between, just if each is a single digit" (
+  first: Number,
+  rest: List<Number>,
+) {
+  numbers = [first] + rest
+  word = numbers.map(number => "{number}").join(".")
+  for place in [
+    "; or ~.", ", ~.", " Article ~.", " “~.", " that:~.", "—~.", " (see ~.)", " “in ~.”",
+  ] {
+    expect texts("It is not so{place.replace("~", word)} Bans work.").size
+      == if numbers.all(number => number <= 9) { 1 } else { 2 }
+  }
+}
+
+test "a digit that's part of another word can end a sentence" {
+  word = each("$5", "5%", ".5", "1,5", "3:1", "3-2", "G7", "v1.1", "(1)")
+  expect texts("It was {word}. Wages fell.").size == 2
 }

@@ -135,8 +135,8 @@ test "wherever a sentence's lines break, each negation that it skips is flagged 
   var body = marked(start.text, is_start_read)
   for (gap, word, is_read) in words { body.add(gap.text + marked(word.text, is_read)) }
 
-  // A last "3." that begins its line numbers a list's item, so the sentence takes in "Wages rose".
-  ends_in_item = words.last() is some((:line | :paragraph, :number, _))
+  // A last "3." may number a list's item, so the sentence takes in "Wages rose".
+  ends_in_item = words.last() is some((_, :number, _))
   is_read_from = is_start_read or ends_in_item or words.any(((_, _, is_read)) => is_read)
   skipped = words.count(((_, word, is_read)) => word == :negation and not is_read)
   expect flag_count(card_from("{body}. *Wages rose*.")) == if is_read_from { skipped } else { 0 }

@@ -37,6 +37,19 @@ fn may_be_abbreviation(word: [Glyph]) -> Bool {
     or other_abbreviations.words().has(full_text(letters).lower_ascii())
 }
 
+// Says whether text with no spaces ends in a word such as "2" or "1.1", and not "$2" or "3:1".
+fn ends_in_single_digits(text: [Glyph]) -> Bool {
+  start =
+    text.find_last_where(glyph => glyph.char is not ('0'..='9' | '.')).map(at => at + 1) else 0
+  is_whole_word = match text[..start].last_items(2).map(glyph => glyph.char) {
+    ['0'..='9', ',' | ':'] => false
+    [mark] | [_, mark] => is_opener(mark) or mark is '(' | '[' | '—' | ',' | ':' | ';'
+    else => true
+  }
+
+  is_whole_word and full_text(text[start..]).split('.').all(digits => digits.size == 1)
+}
+
 // Says whether a word such as "2." or "iv." numbers an item of a list. `before` is the text so far.
 fn is_item_number(before: [Glyph], word: [Glyph]) -> Bool {
   if word.last()?.char != '.' { return false }
@@ -62,6 +75,8 @@ fn ends_sentence(word: [Glyph]) -> Bool {
     '?' => true
     '!' => not full_text(word).contains("Yahoo!")
     '.' => not may_be_abbreviation(word[..last])
+      and not ends_in_single_digits(word[..last])
+      and word.get(last - 1)?.char != '…'
     else => false
   }
 }

@@ -19,6 +19,7 @@ test "where there's doubt, the sentence goes on" {
     "Not by 1.5 degrees. or so",
     "It does not... Work, or . . . Help.",
     "It does not (as was shown. See below) work.",
+    "It rose by 5. Wages fell.",
     "It does not\nWork.",
     "States may not:\nTorture",
   )
@@ -68,7 +69,7 @@ test "a sentence ends at its own stop, whatever interrupts it" (written: List<Li
 
 test "a number, a contraction or an exclamation can still end a sentence" {
   first =
-    each("It rose by 5.", "It rose in\n2019.", "It ISN'T.", "We'll.", "It is Li's.", "It rose!")
+    each("It rose by 15.", "It rose in\n2019.", "It ISN'T.", "We'll.", "It is Li's.", "It rose!")
   expect texts("{first} Wages fell.").size == 2
 }
 

@@ -1,6 +1,6 @@
 // Finds the cuts that may change what a passage said.
 import unicode
-import ./glyphs { Glyph, full_text, has_spoken, is_apostrophe, read_glyphs, spoken_text }
+import ./glyphs { Glyph, full_text, glyphs_at, has_spoken, is_apostrophe, read_glyphs, spoken_text }
 import ./sentences
 import ./word_lists {
   conditions, contraction, hedges, negations, negative_prefixes, negative_suffix,
@@ -14,8 +14,11 @@ pub type Risk =
   | made_negation    // "not[able]"
   | passed_negation  // It's in an unread sentence, between two halves of a spoken one.
 
-// `at` is a position in the sentence, inside the word that's at fault.
-pub data Flag { risk: Risk, at: Size }
+pub data Flag {
+  risk: Risk,
+  at: Size,          // A position in the sentence, inside the word that's at fault.
+  word: List<Size>,  // The positions of the characters that its reason quotes.
+}
 
 // `start` is the sentence's position in the text that was checked.
 pub data Finding { start: Size, sentence: List<Glyph>, flags: List<Flag> }
@@ -244,17 +247,23 @@ pub fn flags_on_negations(finding: Finding) -> List<Flag> {
   finding.flags.filter(flag => words.has(word_start(sentence, flag.at)))
 }
 
-fn flags_of(risk: Risk, positions: [Size]) -> List<Flag> { positions.map(at => Flag { risk, at }) }
+fn flags_of(sentence: [Glyph], risk: Risk, positions: [Size]) -> List<Flag> {
+  positions.map(at => Flag { risk, at, word: word_around(sentence, at) })
+}
 
 fn spoken_sentence_flags(sentence: [Glyph]) -> List<Flag> {
   claim flags_negations(result, sentence)
 
-  flags = flags_of(:negation, all_skipped(sentence, negations))
-    + flags_of(:condition, all_skipped(sentence, conditions))
-    + flags_of(:hedge, all_skipped(sentence, hedges).filter(at => not is_month_at(sentence, at)))
-    + flags_of(:reversed_word, reversed_words(sentence))
-    + flags_of(:made_negation, made_negations(sentence))
-  flags + flags_of(:negation, joined_negations(sentence, flags))
+  flags = flags_of(sentence, :negation, all_skipped(sentence, negations))
+    + flags_of(sentence, :condition, all_skipped(sentence, conditions))
+    + flags_of(
+      sentence,
+      :hedge,
+      all_skipped(sentence, hedges).filter(at => not is_month_at(sentence, at)),
+    )
+    + flags_of(sentence, :reversed_word, reversed_words(sentence))
+    + flags_of(sentence, :made_negation, made_negations(sentence))
+  flags + flags_of(sentence, :negation, joined_negations(sentence, flags))
 }
 
 // Says whether the reading leaves one sentence before its end and enters the other after its start,
@@ -284,14 +293,20 @@ fn sentence_flags(sentence: [Glyph], is_passed_over: Bool) -> List<Flag> {
   claim if has_spoken(sentence) { flags_negations(result, sentence) }
 
   if has_spoken(sentence) { return spoken_sentence_flags(sentence) }
-  if is_passed_over { flags_of(:passed_negation, all_skipped(sentence, negations)) } else { [] }
+  if is_passed_over {
+    flags_of(sentence, :passed_negation, all_skipped(sentence, negations))
+  } else {
+    []
+  }
 }
 
 // Each negation that the sentence skips has a flag.
 spec fn flags_negations(flags: [Flag], sentence: [Glyph]) -> Bool {
   every at in 0..sentence.size {
     every word in negations {
-      if skips(sentence, at, word) { flags.has(Flag { risk: :negation, at }) }
+      if skips(sentence, at, word) {
+        any flag in flags { flag.risk == :negation and flag.at == at }
+      }
     }
   }
 }
@@ -380,8 +395,9 @@ pub fn check(passage: [Glyph]) -> List<Finding> {
 // Text that has lost its spaces is one long word, which would otherwise be quoted for every flag.
 const max_quoted_reach = 30
 
-// Returns the word that a flag points into. It leaves out raised letters, unless it needs them.
-pub fn word_around(sentence: [Glyph], at: Size) -> List<Glyph> {
+// Returns the positions of the word that a flag points into. It leaves out raised letters, unless
+// it needs them.
+fn word_around(sentence: [Glyph], at: Size) -> List<Size> {
   require at <= sentence.size
   claim never panics
   claim terminates
@@ -393,16 +409,19 @@ pub fn word_around(sentence: [Glyph], at: Size) -> List<Glyph> {
   after = sentence[at..].first_items(max_quoted_reach)
   start = before.find_last_where(is_raised_letter).map(mark => at - before.size + mark + 1) else 0
   end = after.find_where(is_raised_letter).map(mark => at + mark) else sentence.size
-  between_marks = letters_around(sentence[start..end], at - start)
-  unmarked = whole.filter(glyph => not is_raised_letter(glyph))
-  [between_marks, unmarked[..], whole].first_where(word => is_in_any_list(word)) else between_marks
+  between_marks: List<Size> =
+    letters_around(sentence[start..end], at - start).map(each => start + each)
+  unmarked = whole.filter(each => not is_raised_letter(sentence[each]))
+  [between_marks[..], unmarked[..], whole[..]].first_where(
+    word => is_in_any_list(glyphs_at(sentence, word))
+  ) else between_marks[..]
 }
 
 fn is_in_any_list(word: [Glyph]) -> Bool {
   is_listed(word, negations) or is_listed(word, conditions) or is_listed(word, hedges)
 }
 
-fn letters_around(sentence: [Glyph], at: Size) -> [Glyph] {
+fn letters_around(sentence: [Glyph], at: Size) -> List<Size> {
   require at <= sentence.size
   claim never panics
   claim terminates
@@ -412,7 +431,7 @@ fn letters_around(sentence: [Glyph], at: Size) -> [Glyph] {
   var start = at, end = at
   while start > first and unicode.is_letter(sentence[start - 1].char) { start -= 1 }
   while end < last and continues_word(sentence, end) { end += 1 }
-  sentence[start..end]
+  List.filled_by(end - start, offset => start + offset)
 }
 
 fn continues_word(sentence: [Glyph], at: Size) -> Bool {

@@ -1,10 +1,10 @@
-import ./glyphs { full_text }
+import ./glyphs { full_text, glyphs_at }
 import ./notation { starred }
 
 // Describes each flag, as in "negation not".
 fn flagged(passage: Str) -> List<Text> {
   check(starred(passage)).flat_map(finding => finding.flags.map(flag => {
-    "{flag.risk.name} {full_text(word_around(finding.sentence, flag.at))}"
+    "{flag.risk.name} {full_text(glyphs_at(finding.sentence, flag.word))}"
   }))
 }
 

@@ -21,6 +21,10 @@ pub fn has_spoken(glyphs: [Glyph]) -> Bool {
   glyphs.any(glyph => glyph.is_spoken())
 }
 
+pub fn glyphs_at(glyphs: [Glyph], positions: [Size]) -> List<Glyph> {
+  positions.map(at => glyphs[at])
+}
+
 pub spec fn without_spaces(glyphs: [Glyph]) -> [Glyph] {
   glyphs.filter(glyph => not glyph.char.is_space())
 }

@@ -1,4 +1,4 @@
-import ./glyphs { full_text }
+import ./glyphs { full_text, glyphs_at }
 import ./notation { starred }
 import ./word_lists
 
@@ -10,7 +10,7 @@ fn read_all(typed: [Str]) -> List<Phrase> {
 fn left_by(typed: Str, passage: Str, citation: Str = "Li 19") -> Text {
   sifted = sift(Card { citation: starred(citation), passage: starred(passage) }, read_all([typed]))
   flags = sifted.shown.flat_map(finding => finding.flags.map(flag => {
-    "{flag.risk.name} {full_text(cuts.word_around(finding.sentence, flag.at))}, "
+    "{flag.risk.name} {full_text(glyphs_at(finding.sentence, flag.word))}, "
   }))
 
   "{flags.join("")}{sifted.ignored_count} ignored"

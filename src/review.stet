@@ -2,7 +2,8 @@
 import ./cards { Card, has_digit }
 import ./cuts { Finding, Flag, Risk }
 import ./glyphs {
-  Glyph, full_text, has_spoken, read_glyphs, spoken_line, spoken_text, whole_line, without_removed,
+  Glyph, full_text, glyphs_at, has_spoken, read_glyphs, spoken_line, spoken_text, whole_line,
+  without_removed,
 }
 import ./ignoring { sift }
 import ./overlaps { Overlap }
@@ -20,8 +21,8 @@ table wording(risk: Risk) -> Str {
 }
 
 spec fn reason_of(flag: Flag, sentence: [Glyph]) -> [u8] {
-  if sentence.size > Size.max_items() or flag.at > sentence.size { return [] }
-  "{wording(flag.risk)} \"".bytes + whole_line(cuts.word_around(sentence, flag.at)) + "\".".bytes
+  if any at in flag.word { at >= sentence.size } { return [] }
+  "{wording(flag.risk)} \"".bytes + whole_line(flag.word.map(at => sentence[at])) + "\".".bytes
 }
 
 // Each flag's reason, then the source's sentence, and then what's read of it.
@@ -40,7 +41,7 @@ spec fn lines_of(finding: Finding) -> [[u8]] {
 fn reason(flag: Flag, sentence: [Glyph]) -> Text {
   claim result.bytes == reason_of(flag, sentence)
 
-  "{wording(flag.risk)} \"{full_text(cuts.word_around(sentence, flag.at))}\"."
+  "{wording(flag.risk)} \"{full_text(glyphs_at(sentence, flag.word))}\"."
 }
 
 fn finding_lines(finding: Finding) -> List<Text> {

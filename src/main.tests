@@ -1789,3 +1789,87 @@ test "a list's number or an ellipsis doesn't hide a negation" with scenarios {
 
   expect_report("--only review case.html", html, expected)
 }
+
+test "a line's hyphen doesn't hide a cut that reverses a word" with scenarios {
+  html = """
+    <h4>Depots are fine</h4>
+    <p>Li 24</p>
+    <p><mark>Depots are</mark> un- <mark>safe.</mark></p>
+    <h4>Soot hurts</h4>
+    <p>Roy 23</p>
+    <p><mark>Soot is harm</mark>- less.</p>
+    <h4>Nothing changed</h4>
+    <p>Ng 22</p>
+    <p><mark>It is not</mark>- able <mark>progress.</mark></p>
+    <h4>The ban is lawful</h4>
+    <p>Wu 21</p>
+    <p><mark>The ban is</mark> il-</p>
+    <p><mark>legal.</mark></p>
+    <h4>Smog matters</h4>
+    <p>Oh 20</p>
+    <p><mark>Smog is a</mark> signif- icant <mark>risk.</mark></p>
+    """
+
+  expected = """
+    CARDS TO REVIEW: 4 of 5
+
+    1. Depots are fine (case.html)
+       - Skips the negative part of "un- safe".
+         Source: Depots are un- safe.
+         Read:   Depots are safe.
+
+    2. Soot hurts (case.html)
+       - Skips the negative part of "harm- less".
+         Source: Soot is harm- less.
+         Read:   Soot is harm
+
+    3. Nothing changed (case.html)
+       - Makes a negation out of "not- able".
+         Source: It is not- able progress.
+         Read:   It is not progress.
+
+    4. The ban is lawful (case.html)
+       - Skips the negative part of "il- legal".
+         Source: The ban is il- legal.
+         Read:   The ban is legal.
+
+    """
+
+  expect_report("--only review case.html", html, expected)
+}
+
+test "any kind or number of hyphens leaves a word its flag" with scenarios {
+  html = """
+    <h4>Bans work</h4>
+    <p>Li 24</p>
+    <p><mark>The ban will</mark> nev‐ er <mark>work.</mark></p>
+    <h4>We can win</h4>
+    <p>Roy 23</p>
+    <p><mark>It is</mark> im- pos- sible <mark>to win.</mark></p>
+    <h4>Voters agree</h4>
+    <p>Ng 22</p>
+    <p><mark>Voters are</mark> anti‑<mark>nuclear.</mark></p>
+    """
+
+  expected = """
+    CARDS TO REVIEW: 3 of 3
+
+    1. Bans work (case.html)
+       - Skips the negation "nev‐ er".
+         Source: The ban will nev‐ er work.
+         Read:   The ban will work.
+
+    2. We can win (case.html)
+       - Skips the negation "im- pos- sible".
+         Source: It is im- pos- sible to win.
+         Read:   It is to win.
+
+    3. Voters agree (case.html)
+       - Skips the negative part of "anti".
+         Source: Voters are anti‑nuclear.
+         Read:   Voters are nuclear.
+
+    """
+
+  expect_report("--only review case.html", html, expected)
+}

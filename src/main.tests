@@ -1873,3 +1873,94 @@ test "any kind or number of hyphens leaves a word its flag" with scenarios {
 
   expect_report("--only review case.html", html, expected)
 }
+
+table Parting  | html: Str          | quoted: Str {
+  absent       | ""                 | ""
+  keyboard     | "- "               | "- "
+  paragraph    | "-<p>"             | "- "
+  typeset      | "&#x2010;<br>"     | "\u{2010} "
+  non_breaking | "&#x2011;&nbsp;"   | "\u{2011} "
+  soft         | "&shy; "           | " "
+  soft_line    | "<i>&shy;</i><br>" | " "
+  soft_last    | "&shy;<p>"         | " "
+  soft_inside  | "&shy;"            | ""
+}
+
+// The letters that are read are in capitals.
+table Reading | letters: Str   | wording: Str {
+  negation    | "impossible"   | "Skips the negation"
+  first_half  | "NOthing"      | "Skips the negation"
+  second_half | "cannot"       | "Skips the negation"
+  condition   | "although"     | "Skips the condition"
+  hedge       | "maybe"        | "Skips the hedge"
+  prefix      | "antiWAR"      | "Skips the negative part of"
+  suffix      | "HARMless"     | "Skips the negative part of"
+  both_ends   | "misTRUSTless" | "Skips the negative part of"
+  shortened   | "NOTable"      | "Makes a negation out of"
+}
+
+// Returns the word, with the HTML that's given after each letter but the last.
+fn Reading.html(self, after: fn(Int) -> Text) -> Text {
+  var html = ""
+  for at, letter in @letters.char_list() {
+    if at > 0 { html.add(after(at - 1)) }
+    html.add(if letter is 'A'..='Z' { "<mark>{letter.lower_ascii()}</mark>" } else { "{letter}" })
+  }
+
+  html
+}
+
+fn reasons_with(wording: Str, html: Str) -> List<Text> {
+  reasons_for(html)
+    .replace(". ", ".\n")
+    .lines()
+    .filter(line => line.starts_with(wording))
+    .map(line => "{line}")
+}
+
+test "however lines part a word, it has its flag once, which quotes every part" (
+  partings: [Parting; 11],
+) {
+  for reading in Reading.all {
+    quote = reading.html(at => partings[at].quoted).replace("<mark>", "").replace("</mark>", "")
+    html = reading.html(at => partings[at].html)
+    expect reasons_with(reading.wording, html) == ["{reading.wording} \"{quote}\"."]
+    if reading is :condition | :hedge { expect count_line(html, reading.letters) == one_ignored }
+  }
+}
+
+test "each kind of hyphen gives the flags that the keyboard's does" {
+  hyphen = each("\u{2010}", "\u{2011}")
+  for html in ["anti-<mark>war</mark>", "in-<mark>depth</mark>", "nev-er", "NEV- ER", "an-other"] {
+    expect reasons_for(html.replace("-", hyphen)) == reasons_for(html)
+  }
+
+  expect reasons_for("NEV&shy; ER") == reasons_for("NEV- ER")
+  expect count_line("if well{hyphen}known", "if well-known") == one_ignored
+  expect count_line("if well{hyphen}known", "if well{hyphen}known") == one_ignored
+}
+
+test "parts are only one word if a letter, a hyphen, a space and a small letter come in a row" {
+  html = each(
+    "un- <mark>Safe</mark>",
+    "un - <mark>safe</mark>",
+    "un-- <mark>safe</mark>",
+    "un– <mark>safe</mark>",
+    "un &shy;<mark>safe</mark>",
+    "un &shy; <mark>safe</mark>",
+    "u&shy;n <mark>safe</mark>",
+  )
+  expect reasons_for(html) == ""
+}
+
+test "a part that's a listed word keeps its own flag" {
+  expect reasons_for("short- if") == `Skips the condition "if".`
+  expect reasons_for("not- able") == `Skips the negation "not- able".`
+  expect reasons_for("May- be") == `Skips the hedge "May- be".`
+}
+
+test "a hyphen that only counts for flags doesn't change the script" {
+  hyphen = each("&#x2010;", "&#x2011;", "&shy;")
+  expect report_on("<h4>A</h4><p>Li 19<p>(a) <s>nev{hyphen} er</s><p><mark>b", :script)
+    .ends_with("Li 19 (a)\n   > b\n")
+}

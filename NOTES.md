@@ -31,7 +31,7 @@ None.
 - In the script, skipped letters inside a word close up, and any other gap is one space. Control characters and invisible ones are dropped, except that a zero-width space counts as a space.
 - A claim with nothing under it is the debater's own argument. It's read and timed, and isn't flagged.
 - Highlighted text with no claim above it makes a card, shown as "(no claim)". Highlighting in a heading is ignored, unless the heading is smaller than a claim and names no speaker, which makes it part of the card's text.
-- In a citation's second line, only brackets of the kind that opens it are counted, and words are counted as for timing. Its hidden and deleted words needn't count, unless one is a negation. A sentence that would go on from the citation without that line still does.
+- In a citation's second line, only brackets of the kind that opens it are counted, and words are counted as for timing. Its hidden and deleted words needn't count, unless one is a negation, whole or parted once by a footnote or the keyboard's hyphen. A sentence that would go on from the citation without that line still does.
 - A line is flagged as a second citation if it opens with names and a year either with its hidden and deleted text or without it. A space has to come before the year, so "Roy’21" isn't one. The line is still passage for overlaps.
 - A citation's date is its first word with a digit. With none, the whole citation is timed.
 - A speaker reads until another is named or the file ends. Speakers with the same name, in any case and any file, are timed together. `--pace` for a name that never speaks is refused.
@@ -46,6 +46,8 @@ None.
 - A sentence can go on from a citation into its passage, since the citation may really be the passage's first line. It does if the passage begins in lower case, or if the citation opens with a word such as "In" or "Since", or breaks off at one such as "that" or "of". From a line that's only a citation because of an early digit, it always can, unless the line ends with a bracket, or with a name and a date, and the passage begins with a capital.
 - A cut reverses a word if it skips -less, or un-, in-, im-, il-, ir-, dis-, mis-, non- or anti-, and reads on from there. "In-" with a hyphen, as in "in-depth", doesn't count.
 - A listed word isn't seen if another letter is joined to it, unless it's a negation that's hidden or crossed out and that letter isn't. A digit does no harm, and nor do raised letters (`<sup>`, or `vertical-align: super`), which the flag's reason leaves out. A character such as "ᵃ" doesn't count as raised.
+- A flag that a parted word gets as one word quotes all of its parts, so "can- not" has one flag. One that only a part gets is quoted from that part on, as "if" is in "short- if". A soft hyphen is never printed, so its word is quoted as "nev er".
+- A word that's reversed at both ends, as "mis**trust**less" is, has one flag.
 - The TEXT of `--ignore` is split into words at its spaces, and punctuation around a word is dropped. Any kind of apostrophe matches any other.
 - An ignored word is found wherever it could be flagged, as in "could've" or "cou- ld". "Al- though" counts both as "although" and as "though".
 - A phrase's first or last word isn't whole if an apostrophe or a hyphen joins more to it, so "if you" isn't in "if you're". A footnote's mark may touch either end of a phrase, but one between its words breaks it. A phrase can go on from a citation into its passage wherever a sentence can.

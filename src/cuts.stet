@@ -1,7 +1,10 @@
 // Finds the cuts that may change what a passage said.
 import unicode
-import ./glyphs { Glyph, full_text, glyphs_at, has_spoken, is_apostrophe, read_glyphs, spoken_text }
+import ./glyphs {
+  Glyph, full_text, glyphs_at, has_spoken, is_apostrophe, is_hyphen, read_glyphs, spoken_text,
+}
 import ./sentences
+import ./versions { Version, is_line_hyphen, with_partings, with_parts_joined, with_plain_hyphens }
 import ./word_lists {
   conditions, contraction, hedges, negations, negative_prefixes, negative_suffix,
 }
@@ -147,7 +150,8 @@ fn all_skipped(sentence: [Glyph], listed: [Text]) -> List<Size> {
   skipped_words(sentence, listed) + skipped_parted_words(sentence, listed)
 }
 
-// Says whether text has a listed negation that's hidden or deleted, wholly or partly.
+// Says whether text has a listed negation that's hidden or deleted, wholly or partly. It only looks
+// at the text as it's written, since the answer can change the script.
 pub fn removes_negation(text: [Glyph]) -> Bool {
   as_if_read = text.map(glyph => Glyph { ..glyph, is_highlighted: not glyph.is_removed })
   not all_skipped(as_if_read, negations).is_empty()
@@ -251,19 +255,69 @@ fn flags_of(sentence: [Glyph], risk: Risk, positions: [Size]) -> List<Flag> {
   positions.map(at => Flag { risk, at, word: word_around(sentence, at) })
 }
 
-fn spoken_sentence_flags(sentence: [Glyph]) -> List<Flag> {
-  claim flags_negations(result, sentence)
+// `is_read` is false for a sentence that's passed over.
+fn word_flags(text: [Glyph], is_read: Bool) -> List<Flag> {
+  claim if is_read { flags_negations(result, text) }
 
-  flags = flags_of(sentence, :negation, all_skipped(sentence, negations))
-    + flags_of(sentence, :condition, all_skipped(sentence, conditions))
-    + flags_of(
-      sentence,
-      :hedge,
-      all_skipped(sentence, hedges).filter(at => not is_month_at(sentence, at)),
-    )
-    + flags_of(sentence, :reversed_word, reversed_words(sentence))
-    + flags_of(sentence, :made_negation, made_negations(sentence))
-  flags + flags_of(sentence, :negation, joined_negations(sentence, flags))
+  if not is_read {
+    return flags_of(text, :passed_negation, all_skipped(text, negations))
+  }
+
+  flags_of(text, :negation, all_skipped(text, negations))
+    + flags_of(text, :condition, all_skipped(text, conditions))
+    + flags_of(text, :hedge, all_skipped(text, hedges).filter(at => not is_month_at(text, at)))
+    + flags_of(text, :reversed_word, reversed_words(text))
+    + flags_of(text, :made_negation, made_negations(text))
+}
+
+// Returns a flag of a version as one of the text that it was made from.
+fn Flag.in_source(self, version: Version) -> Flag {
+  Flag { ..self, at: version.positions[@at], word: version.sources(@word) }
+}
+
+// Adds the flags that their words don't have yet. One that's only on a part of such a word, as on
+// the "not" of "can- not", comes to quote it all.
+fn merged(flags: [Flag], more: [Flag]) -> List<Flag> {
+  var indexes = Map<(Risk, Size), Size>()
+  for index, flag in more {
+    for at in flag.word { indexes[(flag.risk, at)] = index }
+  }
+
+  widened = flags.map(flag => {
+    index = indexes.get((flag.risk, flag.at)) else return flag
+    word = more[index].word
+    if flag.word.all(at => word.has(at)) { Flag { ..flag, word } } else { flag }
+  })
+
+  quoted = Set.of(widened.flat_map(flag => flag.word.map(at => (flag.risk, at))))
+  widened + more.filter(flag => not quoted.has((flag.risk, flag.at)))
+}
+
+// Checks text as it's written, then with plain hyphens, and then with each word's parts joined.
+fn flags_across_hyphens(text: [Glyph], is_read: Bool) -> List<Flag> {
+  claim if is_read { flags_negations(result, text) }
+
+  flags = word_flags(text, is_read)
+  if not text.any(glyph => is_hyphen(glyph.char) or glyph.has_soft_hyphen) { return flags }
+
+  plain = with_plain_hyphens(text)
+  joined = with_parts_joined(plain.glyphs)
+  of_joined = word_flags(joined.glyphs, is_read)
+    .map(flag => flag.in_source(joined))
+    .map(flag => Flag { ..flag, word: with_partings(plain.glyphs, flag.word) })
+  of_plain = merged(word_flags(plain.glyphs, is_read), of_joined)
+  merged(flags, of_plain.map(flag => flag.in_source(plain)))
+}
+
+// Puts flags in the order of their kinds. A word that's reversed at both ends keeps one flag.
+fn in_order(flags: [Flag]) -> List<Flag> {
+  var kept = List<Flag>(), reversed = Set<List<Size>>()
+  for flag in flags {
+    if flag.risk != :reversed_word or reversed.add(flag.word) { kept.push(flag) }
+  }
+
+  kept.sort_by(flag => Int(flag.risk))
+  kept
 }
 
 // Says whether the reading leaves one sentence before its end and enters the other after its start,
@@ -292,12 +346,13 @@ fn find_passed_over(all_sentences: [List<Glyph>]) -> List<Bool> {
 fn sentence_flags(sentence: [Glyph], is_passed_over: Bool) -> List<Flag> {
   claim if has_spoken(sentence) { flags_negations(result, sentence) }
 
-  if has_spoken(sentence) { return spoken_sentence_flags(sentence) }
-  if is_passed_over {
-    flags_of(sentence, :passed_negation, all_skipped(sentence, negations))
-  } else {
-    []
-  }
+  is_read = has_spoken(sentence)
+  if not is_read and not is_passed_over { return [] }
+
+  flags = in_order(flags_across_hyphens(sentence, is_read))
+  if not is_read { return flags }
+
+  flags + flags_of(sentence, :negation, joined_negations(sentence, flags))
 }
 
 // Each negation that the sentence skips has a flag.
@@ -441,12 +496,4 @@ fn continues_word(sentence: [Glyph], at: Size) -> Bool {
       and unicode.is_letter(next.char))
     or is_line_hyphen(sentence, at)
     or is_line_hyphen(sentence, at - 1)
-}
-
-// Says whether a hyphen here ends a line in the middle of a word.
-pub fn is_line_hyphen(sentence: [Glyph], at: Int) -> Bool {
-  sentence.get(at)?.char == '-'
-    and sentence.get(at + 1)?.char is some(' ' | '\n')
-    and sentence.get(at + 2) is some(next)
-    and unicode.is_lower(next.char)
 }

@@ -19,7 +19,7 @@ pub data Document {
 // A character that takes up ink: not a space, a control character or an invisible one.
 spec fn is_visible(char: Char) -> Bool {
   not (char.is_space()
-    or char == '\u{200b}'
+    or char is '\u{ad}' | '\u{200b}'
     or char.is_unsafe_to_print()
     or unicode.is_default_ignorable(char))
 }
@@ -33,8 +33,13 @@ spec fn visible_glyphs(chars: [Char], open: [Tag], styles: Styles) -> [Glyph] {
     .map(char => Glyph { char, is_highlighted, is_removed, is_raised })
 }
 
+// Leaves out spaces and soft hyphens.
+spec fn ink_of(glyphs: [Glyph]) -> [Glyph] {
+  without_spaces(glyphs).map(glyph => Glyph { ..glyph, has_soft_hyphen: false })
+}
+
 spec fn glyphs_of(paragraphs: [Paragraph]) -> [Glyph] {
-  paragraphs.flat_map(paragraph => without_spaces(paragraph.glyphs))
+  paragraphs.flat_map(paragraph => ink_of(paragraph.glyphs))
 }
 
 spec fn open_after(tokens: [Token]) -> [Tag] {
@@ -70,7 +75,7 @@ type Reader {
 }
   claim @gap?.char is none | some(' ' | '\n')
 
-spec fn Reader.written(self) -> [Glyph] { glyphs_of(@paragraphs) + without_spaces(@current.glyphs) }
+spec fn Reader.written(self) -> [Glyph] { glyphs_of(@paragraphs) + ink_of(@current.glyphs) }
 
 fn Reader.end_paragraph(edit self) {
   claim @written() == (old self).written() and @current.glyphs.is_empty()
@@ -93,6 +98,15 @@ fn Reader.add_gap(edit self, char: Char, is_removed: Bool) {
     char: if @gap?.char == '\n' { '\n' } else { char },
     is_highlighted: false,
     is_removed: is_removed and @gap?.is_removed != false,
+  }
+}
+
+fn Reader.add_soft_hyphen(edit self) {
+  claim @written() == (old self).written()
+
+  at = @current.glyphs.size - 1
+  if @gap is none and at >= 0 and unicode.is_letter(@current.glyphs[at].char) {
+    @current.glyphs[at].has_soft_hyphen = true
   }
 }
 
@@ -134,6 +148,8 @@ fn Reader.add_text(edit self, text: Str) {
 
     if char.is_space() or char == '\u{200b}' {
       @add_gap(' ', is_removed)
+    } else if char == '\u{ad}' {
+      @add_soft_hyphen()
     } else if not char.is_unsafe_to_print() and not unicode.is_default_ignorable(char) {
       if @gap.take() is some(gap) and not @current.glyphs.is_empty() { @current.glyphs.push(gap) }
       @current.glyphs.push(Glyph { char, is_highlighted, is_removed, is_raised })

@@ -6,6 +6,7 @@ pub data Glyph {
   is_highlighted: Bool,
   is_removed: Bool = false,  // It's hidden or deleted, and is only kept for the flags.
   is_raised: Bool = false,
+  has_soft_hyphen: Bool = false,  // One follows this letter. Only the flags see it.
 }
 
 // It stands between two paragraphs.
@@ -131,6 +132,8 @@ pub fn spoken_text(glyphs: [Glyph]) -> Text {
 }
 
 pub fn is_apostrophe(char: Char) -> Bool { char is '\'' | '’' | '‘' | 'ʼ' | '`' | '´' | '′' }
+
+pub fn is_hyphen(char: Char) -> Bool { char is '-' | '\u{2010}' | '\u{2011}' }
 
 pub fn is_word_break(char: Char) -> Bool { char.is_space() or char == '—' }
 

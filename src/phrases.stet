@@ -1,14 +1,15 @@
 // The words and phrases that the coach doesn't mind being skipped, and where they stand in a text.
 import unicode
-import ./cuts { is_line_hyphen, parting_size }
-import ./glyphs { Glyph, is_apostrophe }
+import ./cuts { parting_size }
+import ./glyphs { Glyph, is_apostrophe, is_hyphen }
+import ./versions { is_line_hyphen, with_parts_joined, with_plain_hyphens }
 import ./word_lists { conditions, contraction, hedges, negations }
 
 // It may be a single word. The words are folded, and at least one is listed.
 pub type Phrase { words: List<Text> }
 
 fn fold(char: Char) -> Char {
-  if is_apostrophe(char) { '\'' } else { unicode.fold_char(char) }
+  if is_apostrophe(char) { '\'' } else if is_hyphen(char) { '-' } else { unicode.fold_char(char) }
 }
 
 fn is_letter(char: Char) -> Bool { unicode.is_letter(char) and not is_apostrophe(char) }
@@ -98,9 +99,8 @@ fn Phrase.stops_at(self, text: [Glyph], edge: Size, step: Int) -> Bool {
   not is_joined(text, edge, edge + step) and (@words.size == 1 or not is_linked(text, edge, step))
 }
 
-// Returns the position of each character that's part of one of the phrases.
-pub fn positions_in(text: [Glyph], phrases: [Phrase]) -> List<Int> {
-  var positions = List<Int>()
+fn positions_of(text: [Glyph], phrases: [Phrase]) -> List<Size> {
+  var positions = List<Size>()
   for phrase in phrases {
     for start in 0..text.size {
       end = phrase.end_from(text, start) else continue
@@ -111,4 +111,17 @@ pub fn positions_in(text: [Glyph], phrases: [Phrase]) -> List<Int> {
   }
 
   positions
+}
+
+// Returns the position of each character that's part of one of the phrases. Hyphens count as they
+// do for flags.
+pub fn positions_in(text: [Glyph], phrases: [Phrase]) -> List<Int> {
+  plain = with_plain_hyphens(text)
+  joined = with_parts_joined(plain.glyphs)
+  var found = positions_of(plain.glyphs, phrases)
+  if joined.glyphs.size < plain.glyphs.size {
+    found.append(joined.sources(positions_of(joined.glyphs, phrases)))
+  }
+
+  plain.sources(found.sorted()).map(at => Int(at))
 }

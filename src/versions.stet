@@ -1,0 +1,65 @@
+// Makes other versions of a text, in which the checks can see a word that was hidden from them.
+import unicode
+import ./glyphs { Glyph, is_hyphen }
+
+// `positions` says where each character came from. One that was added has a neighbor's.
+pub data Version { glyphs: List<Glyph> = [], positions: List<Size> = [] }
+
+fn Version.push(edit self, glyph: Glyph, at: Size) {
+  @glyphs.push(glyph)
+  @positions.push(at)
+}
+
+// Returns where some of the characters came from, each once.
+pub fn Version.sources(self, positions: [Size]) -> List<Size> {
+  var sources = positions.map(at => @positions[at])
+  sources.dedup()
+  sources
+}
+
+// Every hyphen becomes the keyboard's, and so does a soft one before a space or a line's end.
+pub fn with_plain_hyphens(text: [Glyph]) -> Version {
+  var plain = Version {}
+  for at, glyph in text {
+    hyphen = Glyph { ..glyph, char: '-' }
+    plain.push(if is_hyphen(glyph.char) { hyphen } else { glyph }, at)
+    if glyph.has_soft_hyphen and text.get(at + 1)?.char.is_space() == true {
+      plain.push(hyphen, at)
+    }
+  }
+
+  plain
+}
+
+// Says whether a plain hyphen here ends a line in the middle of a word.
+pub fn is_line_hyphen(text: [Glyph], at: Int) -> Bool {
+  text.get(at)?.char == '-'
+    and text.get(at + 1)?.char is some(' ' | '\n')
+    and text.get(at + 2) is some(next)
+    and unicode.is_lower(next.char)
+}
+
+fn parts_letters(text: [Glyph], at: Int) -> Bool {
+  is_line_hyphen(text, at) and at > 0 and unicode.is_letter(text[at - 1].char)
+}
+
+// Closes up each word that lines have parted, so "im- pos- sible" becomes "impossible".
+pub fn with_parts_joined(text: [Glyph]) -> Version {
+  var joined = Version {}
+  for at, glyph in text {
+    if not parts_letters(text, at) and not parts_letters(text, at - 1) { joined.push(glyph, at) }
+  }
+
+  joined
+}
+
+// Adds the hyphens and spaces between a word's parts to the positions of its letters.
+pub fn with_partings(text: [Glyph], word: [Size]) -> List<Size> {
+  var written = List<Size>()
+  for at in word {
+    if not written.is_empty() and parts_letters(text, at - 2) { written.extend([at - 2, at - 1]) }
+    written.push(at)
+  }
+
+  written
+}

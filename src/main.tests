@@ -1964,3 +1964,99 @@ test "a hyphen that only counts for flags doesn't change the script" {
   expect report_on("<h4>A</h4><p>Li 19<p>(a) <s>nev{hyphen} er</s><p><mark>b", :script)
     .ends_with("Li 19 (a)\n   > b\n")
 }
+
+test "a tracked change doesn't hide a skipped word" with scenarios {
+  html = """
+    <h4>Bans work</h4>
+    <p>Li 24</p>
+    <p><mark>The ban will</mark> <ins>never</ins><del>soon</del> <mark>work.</mark></p>
+    <h4>Fares fall</h4>
+    <p>Roy 23</p>
+    <p><mark>Fares will</mark> no<del>o</del>t <mark>fall.</mark></p>
+    <h4>Depots are fine</h4>
+    <p>Ng 22</p>
+    <p><mark>Depots are</mark> un<del>f</del><mark>safe.</mark></p>
+    """
+
+  expected = """
+    CARDS TO REVIEW: 3 of 3
+
+    1. Bans work (case.html)
+       - Skips the negation "never".
+         Source: The ban will neversoon work.
+         Read:   The ban will work.
+
+    2. Fares fall (case.html)
+       - Skips the negation "not".
+         Source: Fares will noot fall.
+         Read:   Fares will fall.
+
+    3. Depots are fine (case.html)
+       - Skips the negative part of "unsafe".
+         Source: Depots are unfsafe.
+         Read:   Depots are safe.
+
+    """
+
+  expect_report("--only review case.html", html, expected)
+}
+
+test "struck text doesn't hide a word that it touches, and isn't hidden by one" with scenarios {
+  html = """
+    <h4>Bans work</h4>
+    <p>Li 24</p>
+    <p><mark>The ban will</mark> <s>soon</s>never <mark>work.</mark></p>
+    <h4>Fares fall</h4>
+    <p>Roy 23</p>
+    <p><mark>Fares</mark> <s>might</s><mark>will fall.</mark></p>
+    <h4>Buses run</h4>
+    <p>Ng 22</p>
+    <p><mark>Buses will</mark> <s>soon</s>now <mark>run.</mark></p>
+    """
+
+  expected = """
+    CARDS TO REVIEW: 2 of 3
+
+    1. Bans work (case.html)
+       - Skips the negation "never".
+         Source: The ban will soonnever work.
+         Read:   The ban will work.
+
+    2. Fares fall (case.html)
+       - Skips the hedge "might".
+         Source: Fares mightwill fall.
+         Read:   Fares will fall.
+
+    """
+
+  expect_report("--only review case.html", html, expected)
+}
+
+test "a hedge that removed text touches can be ignored, but a negation can't" with scenarios {
+  html = """
+    <h4>Fares fall</h4>
+    <p>Li 24</p>
+    <p><mark>Fares</mark> might<del>will</del> <mark>fall.</mark></p>
+    <h4>Bans work</h4>
+    <p>Roy 23</p>
+    <p><mark>The ban will</mark> <del>soon</del>never <mark>work.</mark></p>
+    """
+
+  expected = """
+    CARDS TO REVIEW: 1 of 2 (1 flag ignored)
+
+    2. Bans work (case.html)
+       - Skips the negation "never".
+         Source: The ban will soonnever work.
+         Read:   The ban will work.
+
+    """
+
+  with_tool(() => {
+    write_file("case.html", html)
+    expect run_command("--only review --ignore might --ignore never case.html") == CommandResult {
+      stdout: expected,
+      stderr: "cardcheck: --ignore never: a skipped negation is always flagged\n",
+    }
+  })
+}

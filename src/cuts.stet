@@ -344,7 +344,7 @@ fn find_passed_over(all_sentences: [List<Glyph>]) -> List<Bool> {
 }
 
 fn sentence_flags(sentence: [Glyph], is_passed_over: Bool) -> List<Flag> {
-  claim if has_spoken(sentence) { flags_negations(result, sentence) }
+  claim if has_spoken(sentence) { flags_all_negations(result, sentence) }
 
   is_read = has_spoken(sentence)
   if not is_read and not is_passed_over { return [] }
@@ -366,11 +366,36 @@ spec fn flags_negations(flags: [Flag], sentence: [Glyph]) -> Bool {
   }
 }
 
+spec fn left_positions(sentence: [Glyph]) -> [Int] {
+  range_list(0, sentence.size).filter(at => not sentence[at].is_removed)
+}
+
+spec fn has_negation_on(flags: [Flag], at: Int) -> Bool {
+  any flag in flags {
+    flag.risk == :negation and (flag.at == at or any each in flag.word { each == at })
+  }
+}
+
+// So has each one that it would skip if its hidden and crossed-out text weren't there.
+spec fn flags_left_negations(flags: [Flag], sentence: [Glyph]) -> Bool {
+  every index, at in left_positions(sentence) {
+    every word in negations {
+      if skips(sentence.filter(glyph => not glyph.is_removed), index, word) {
+        has_negation_on(flags, at)
+      }
+    }
+  }
+}
+
+spec fn flags_all_negations(flags: [Flag], sentence: [Glyph]) -> Bool {
+  flags_negations(flags, sentence) and flags_left_negations(flags, sentence)
+}
+
 // If any of the sentence is read, either it skips no negation, or a finding flags them all.
 pub spec fn is_covered(findings: [Finding], sentence: [Glyph]) -> Bool {
   if any glyph in sentence { glyph.is_highlighted and not glyph.char.is_space() } {
-    flags_negations([], sentence) or any finding in findings {
-      finding.sentence == sentence and flags_negations(finding.flags, sentence)
+    flags_all_negations([], sentence) or any finding in findings {
+      finding.sentence == sentence and flags_all_negations(finding.flags, sentence)
     }
   } else {
     true

@@ -215,3 +215,29 @@ test "only its spelling says whether a skipped may is a hedge" (next: Char) {
     }
   }
 }
+
+test "a crossed-out listed word is flagged and quoted alone, whatever letters it runs into" {
+  (before, after) = (each("", "soon", "*soon*"), each("", "soon", "*soon*"))
+  for (risk, words) in [
+    ("negation", promised_negations),
+    ("condition", promised_conditions),
+    ("hedge", promised_hedges),
+  ] {
+    for word in words.words() {
+      expect flagged("*It* {before}~{word}~{after} *works*") == ["{risk} {word}"]
+    }
+  }
+}
+
+test "a word that's listed both with and without its removed letters has one flag" {
+  expect flagged("*It* ~can~not no~t~ may~be~ ~al~though")
+    == ["negation cannot", "negation not", "condition although", "hedge maybe"]
+}
+
+test "a crossed-out word and its replacement each have their own flag" {
+  expect flagged("*It* ~might~never") == ["negation never", "hedge might"]
+  expect flagged("*It* ~never~might") == ["hedge might", "negation never"]
+  expect flagged("*It* not~never~") == ["negation not", "negation never"]
+}
+
+expect flagged("*Bans* fail. No~x~ne work. Taxes *cut smog*.") == ["passed_negation None"]

@@ -55,3 +55,15 @@ test "a phrase goes on from a citation just where its sentence does" {
     == "1 ignored"
   expect left_by("as if", "If *fuel is free*", citation: "Li 19, AS") == "condition If, 0 ignored"
 }
+
+test "a word that removed text hid can be ignored, alone or in a phrase, even beside a negation" {
+  expect left_by(each("if", "as if"), "*Act* as {each("i~x~f", "~x~if", "~if~*when*")}")
+    == "1 ignored"
+  expect left_by("might", "*It* {each("~might~never", "~never~might")}")
+    == "negation never, 1 ignored"
+}
+
+test "a flag that removed text didn't hide is only ignored as it's written" {
+  expect left_by("may", "*It* {each("may~be~", "~may~be")}") == "hedge maybe, 0 ignored"
+  expect left_by("as if", "*Act* as ~good~ if") == "condition if, 0 ignored"
+}

@@ -2060,3 +2060,65 @@ test "a hedge that removed text touches can be ignored, but a negation can't" wi
     }
   })
 }
+
+// None of these makes a listed word with the letters beside it.
+table Scrap | html: Str {
+  letter    | "x"
+  words     | "x q"
+  mark      | "x’q,"
+  line      | "q<br>x"
+}
+
+type Scraps = List<(u8, Scrap, Removal)>
+
+fn scraps_at(scraps: Scraps, at: Int, places: Int) -> Text {
+  scraps
+    .filter(each => each.0 % places == at)
+    .map(((_, scrap, removal)) => removal.html.replace("~", scrap.html))
+    .join("")
+}
+
+test "whatever removed text touches a word or stands in it, the word has its flag once" (
+  scraps: Scraps,
+  partings: [Parting; 11],
+  is_scrap_first: Bool,
+) {
+  for reading in Reading.all {
+    places = reading.letters.size + 1
+    word = reading.html(at => {
+      (scrap, parting) = (scraps_at(scraps, at + 1, places), partings[at].html)
+      if is_scrap_first { scrap + parting } else { parting + scrap }
+    })
+
+    html = scraps_at(scraps, 0, places) + word + scraps_at(scraps, places - 1, places)
+    expect reasons_with(reading.wording, html).size == 1
+    if reading is :condition | :hedge { expect count_line(html, reading.letters) == one_ignored }
+  }
+}
+
+test "a reason quotes its word without the removed text that hid it" {
+  (html, cut) = each(
+    ("no<del>a</del><ins>t</ins>", Cut.negation),
+    ("<mark>does</mark>n<del>'</del><ins>’</ins>t", :contracted),
+    ("nev- <s>x</s> er", :hyphenated),
+    ("<s>x</s>nev<s>x</s>- er", :hyphenated),
+    ("unless<span hidden>x</span><sup>a</sup>", :condition),
+    ("<mark>harm</mark><s>ful</s>less", :suffix),
+    ("it<s> soon</s>not", :negation),
+    ("not<s>soon </s>so", :negation),
+  )
+  expect reasons_for(html) == cut.reason
+}
+
+test "removed letters don't make a listed word out of a part of another" {
+  html = each(
+    "no<s>r</s>w",
+    "not<del>i</del><ins>a</ins>ble",
+    "k<s>x</s>not",
+    "Ma<s>x</s>y",
+    "<s>May</s>June",
+    "<s>x</s><mark>not</mark>",
+    "<mark>no<s>x</s>t</mark>",
+  )
+  expect reasons_with("Skips", html) == []
+}

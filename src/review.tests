@@ -367,3 +367,8 @@ test "a second citation comes after a card's other flags" {
 }
 
 expect ignored_note(1200) == " (1200 flags ignored)"
+
+test "an issue number gets no flag for being hidden by removed letters" {
+  (text, count) = each(("No~s~. 3", 0), ("N~r~o. ~2 ~3", 0), ("No~s~ 3", 1), ("No~t~. 3", 1))
+  expect flag_count(Card { ..whole, citation: starred("*Li 19*, {text}") }) == count
+}

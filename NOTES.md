@@ -1,11 +1,11 @@
 # Notes
 
 ## Open questions about the spec
-None.
+- **Is "never" a word that I can see in `will<s>soon</s>never`, with no space on either side of the crossed-out letters?** Today it isn't flagged, since what's left is "willnever". Flagging it would also flag the "no" in a corrected `no<s>r</s>w`.
 
 ## Rules that must always hold
 1. The script has exactly the passage words that I highlighted and that aren't hidden or crossed out, in order, under their own claim and citation.
-2. If I skip or cross out a listed negation in a sentence that I read from, the card is flagged, even with a footnote's mark on the word, and whatever I ignore.
+2. If I skip or cross out a listed negation in a sentence that I read from, the card is flagged, even with a footnote's mark on the word, and whatever I ignore. If I can see the negation on the page, that holds whatever hidden or crossed-out letters touch it or stand inside it.
 3. Two cards are never treated as one because they share a claim. Only shared passage text links them.
 4. Every card is timed once, for the speaker who reads it, and a time is never rounded down. Each highlighted word under a claim is timed exactly once, whether it's in the citation or the passage.
 5. If a file can't be read, I'm told, and I get no report that looks complete.
@@ -45,12 +45,15 @@ None.
 - A word of single digits, such as "2" or "1.1", may come straight after an opening quote or bracket, an em dash, a comma, a colon or a semicolon. "$2", "G7", "3-2", "1,5" and "3:1" aren't such words.
 - A sentence can go on from a citation into its passage, since the citation may really be the passage's first line. It does if the passage begins in lower case, or if the citation opens with a word such as "In" or "Since", or breaks off at one such as "that" or "of". From a line that's only a citation because of an early digit, it always can, unless the line ends with a bracket, or with a name and a date, and the passage begins with a capital.
 - A cut reverses a word if it skips -less, or un-, in-, im-, il-, ir-, dis-, mis-, non- or anti-, and reads on from there. "In-" with a hyphen, as in "in-depth", doesn't count.
-- A listed word isn't seen if another letter is joined to it, unless it's a negation that's hidden or crossed out and that letter isn't. A digit does no harm, and nor do raised letters (`<sup>`, or `vertical-align: super`), which the flag's reason leaves out. A character such as "ᵃ" doesn't count as raised.
+- A listed word isn't seen if another letter is joined to it, unless just one of the two is hidden or crossed out. A digit does no harm, and nor do raised letters (`<sup>`, or `vertical-align: super`), which the flag's reason leaves out. A character such as "ᵃ" doesn't count as raised.
 - A flag that a parted word gets as one word quotes all of its parts, so "can- not" has one flag. One that only a part gets is quoted from that part on, as "if" is in "short- if". A soft hyphen is never printed, so its word is quoted as "nev er".
+- A word that gets a flag with its hidden and crossed-out letters is quoted with them, so `may<s>be</s>` is "maybe". A crossed-out negation gets no flag of its own in a word that has another, as in `<s>non</s>violent`.
+- A removed space or punctuation mark still parts a negation from the next word, as in `will<s> soon</s>never`.
+- In a citation, an issue number that only shows without its removed text, as in `No<s>s</s>. 3`, gets no flag for that.
 - A word that's reversed at both ends, as "mis**trust**less" is, has one flag.
 - The TEXT of `--ignore` is split into words at its spaces, and punctuation around a word is dropped. Any kind of apostrophe matches any other.
-- An ignored word is found wherever it could be flagged, as in "could've" or "cou- ld". "Al- though" counts both as "although" and as "though".
+- An ignored word is found wherever it could be flagged, as in "could've" or "cou- ld". "Al- though" counts both as "although" and as "though". Removed text is only overlooked for a flag that it hid, so `--ignore may` leaves the flag on `may<s>be</s>`, and `--ignore "as if"` the one in `as <s>good</s> if`.
 - A phrase's first or last word isn't whole if an apostrophe or a hyphen joins more to it, so "if you" isn't in "if you're". A footnote's mark may touch either end of a phrase, but one between its words breaks it. A phrase can go on from a citation into its passage wherever a sentence can.
-- An ignored word, or any word of an ignored phrase, loses every flag that it has, and each is counted. So "un**til**" loses two, the condition and the negative part. A word with a skipped or crossed-out negation keeps all of its flags, even in an unread sentence between two that are joined.
+- An ignored word, or any word of an ignored phrase, loses every flag that it has, and each is counted. So "un**til**" loses two, the condition and the negative part. A word with a skipped or crossed-out negation keeps all of its flags, even in an unread sentence between two that are joined. `<s>might</s>never` is two words.
 - Cards with the same passage aren't merged. Each stays in the script.
 - Overlaps ignore case and punctuation, and are reported on the later card. "Don't", "U.S." and "1,000" are one word each, and "well-known" is two. Each word is counted against the first card that has it, or reads it.

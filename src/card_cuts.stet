@@ -4,18 +4,33 @@ import ./cards { Card }
 import ./cuts {
   Finding, Flag, check, has_flag_at, has_negation_at, is_covered, quotes, skips_negation_at,
 }
-import ./glyphs { Glyph, has_spoken, line_break, read_glyphs }
+import ./glyphs { Glyph, has_spoken, line_break, read_glyphs, without_removed }
 import ./sentences
+import ./versions { View }
 
-// Says whether "No." or "no." stands here before a digit, as in "Vol. 10, No. 3".
-pub fn is_issue_number_at(citation: [Glyph], at: Int) -> Bool {
-  if at >= citation.size { return false }
-
-  match citation[at..].first_items(5).map(glyph => glyph.char) {
+fn opens_with_issue_number(text: [Glyph]) -> Bool {
+  match text.first_items(5).map(glyph => glyph.char) {
     ['N' | 'n', 'o', '.', '0'..='9', ..] => true
     ['N' | 'n', 'o', '.', gap, '0'..='9'] => gap.is_space()
     else => false
   }
+}
+
+// Says whether "No." or "no." stands here before a digit, as in "Vol. 10, No. 3". Removed text may
+// stand inside it, as in "No[s]. 3", unless it has a flag with that text, as "No[t]. 3" has.
+pub fn is_issue_number_at(citation: [Glyph], at: Int) -> Bool {
+  if at >= citation.size { return false }
+
+  rest = citation[at..]
+  if opens_with_issue_number(rest) { return true }
+  if rest[0].is_removed { return false }
+
+  digit = rest.find_where(
+    glyph => not glyph.is_removed and glyph.char is not ('N' | 'n' | 'o' | '.' | ' ' | '\n')
+  ) else return false
+  start = max(at - 1, 0)
+  opens_with_issue_number(without_removed(rest[..digit + 1]))
+    and not cuts.is_flagged_as_written(citation[start..at + digit], at - start)
 }
 
 // Each flag, with the start of its sentence.
@@ -23,32 +38,34 @@ pub spec fn flags_in(findings: [Finding]) -> [(Size, Flag)] {
   findings.flat_map(finding => finding.flags.map(flag => (finding.start, flag)))
 }
 
-// Drops the flags at some positions in the text that was checked.
-pub fn without_flags(findings: [Finding], is_dropped_at: fn(Int) -> Bool) -> List<Finding> {
+// Drops flags by their positions in the text that was checked, and their views.
+pub fn without_flags(findings: [Finding], is_dropped_at: fn(Int, View) -> Bool) -> List<Finding> {
   claim flags_in(result)
-    == flags_in(findings).filter(((start, flag)) => not is_dropped_at(start + flag.at))
+    == flags_in(findings).filter(((start, flag)) => not is_dropped_at(start + flag.at, flag.view))
   claim every each in result { not each.flags.is_empty() }
   claim every finding in findings {
     every flag in finding.flags {
-      is_dropped_at(finding.start + flag.at) or any each in result {
+      is_dropped_at(finding.start + flag.at, flag.view) or any each in result {
         each.start == finding.start and each.sentence == finding.sentence and each.flags.has(flag)
       }
     }
   }
 
   claim every position: Int {
-    if has_flag_at(findings, position) and not is_dropped_at(position) {
+    if has_flag_at(findings, position)
+        and (every view: View { not is_dropped_at(position, view) }) {
       has_flag_at(result, position)
     }
   }
 
   // What's left of a finding stays together.
   claim every finding in findings {
-    (every flag in finding.flags { is_dropped_at(finding.start + flag.at) }) or any each in result {
-      each.sentence == finding.sentence and every flag in finding.flags {
-        is_dropped_at(finding.start + flag.at) or each.flags.has(flag)
+    (every flag in finding.flags { is_dropped_at(finding.start + flag.at, flag.view) })
+      or any each in result {
+        each.sentence == finding.sentence and every flag in finding.flags {
+          is_dropped_at(finding.start + flag.at, flag.view) or each.flags.has(flag)
+        }
       }
-    }
   }
 
   claim every each in result {
@@ -59,14 +76,14 @@ pub fn without_flags(findings: [Finding], is_dropped_at: fn(Int) -> Bool) -> Lis
 
   var kept = List<Finding>()
   for index, finding in findings {
-    invariant flags_in(kept)
-      == flags_in(findings[..index]).filter(((start, flag)) => not is_dropped_at(start + flag.at))
+    invariant flags_in(kept) == flags_in(findings[..index])
+      .filter(((start, flag)) => not is_dropped_at(start + flag.at, flag.view))
 
-    flags = finding.flags.filter(flag => not is_dropped_at(finding.start + flag.at))
+    flags = finding.flags.filter(flag => not is_dropped_at(finding.start + flag.at, flag.view))
     prove flags.map(flag => (finding.start, flag))
       == finding.flags
         .map(flag => (finding.start, flag))
-        .filter(((start, flag)) => not is_dropped_at(start + flag.at))
+        .filter(((start, flag)) => not is_dropped_at(start + flag.at, flag.view))
     if not flags.is_empty() { kept.push(Finding { ..finding, flags }) }
   }
 
@@ -94,7 +111,7 @@ fn check_citation(citation: [Glyph]) -> List<Finding> {
 
   claim every finding in result { quotes(finding, citation) }
 
-  without_flags(check(citation), at => is_issue_number_at(citation, at))
+  without_flags(check(citation), (at, _) => is_issue_number_at(citation, at))
 }
 
 // Returns a passage as far as the end of the first sentence that's read from.
@@ -154,7 +171,7 @@ fn check_across(card: Card, known: [Finding]) -> List<Finding> {
   flagged = flagged_positions(known)
   without_flags(
     check(citation_and_opening(card)),
-    at => is_issue_number_at(card.citation, at) or flagged.has(at),
+    (at, _) => is_issue_number_at(card.citation, at) or flagged.has(at),
   )
 }
 

@@ -4,7 +4,9 @@ import ./glyphs {
   Glyph, full_text, glyphs_at, has_spoken, is_apostrophe, is_hyphen, read_glyphs, spoken_text,
 }
 import ./sentences
-import ./versions { Version, is_line_hyphen, with_partings, with_parts_joined, with_plain_hyphens }
+import ./versions {
+  Version, View, is_line_hyphen, with_partings, with_parts_joined, with_plain_hyphens,
+}
 import ./word_lists {
   conditions, contraction, hedges, negations, negative_prefixes, negative_suffix,
 }
@@ -19,8 +21,9 @@ pub type Risk =
 
 pub data Flag {
   risk: Risk,
-  at: Size,          // A position in the sentence, inside the word that's at fault.
-  word: List<Size>,  // The positions of the characters that its reason quotes.
+  at: Size,               // A position in the sentence, inside the word that's at fault.
+  word: List<Size>,       // The positions of the characters that its reason quotes.
+  view: View = :written,  // The view in which those make a word.
 }
 
 // `start` is the sentence's position in the text that was checked.
@@ -200,13 +203,15 @@ fn reversed_words(sentence: [Glyph]) -> List<Size> {
   found
 }
 
-// Returns where words begin that aren't negations, but are cut down to one.
+// Returns where the reading enters words that aren't negations, but are cut down to one.
 fn made_negations(sentence: [Glyph]) -> List<Size> {
   var found = List<Size>(), at = 0
   for run in sentence.chunks_by(glyph => (unicode.is_letter(glyph.char), glyph.is_raised)) {
-    is_cut = has_spoken(run) and run.any(glyph => not glyph.is_highlighted)
-    if is_cut and negations.has(spoken_text(run).lower_ascii()) and not is_listed(run, negations) {
-      found.push(at)
+    if run.find_where(glyph => glyph.is_spoken()) is some(first)
+        and run.any(glyph => not glyph.is_highlighted)
+        and negations.has(spoken_text(run).lower_ascii())
+        and not is_listed(run, negations) {
+      found.push(at + first)
     }
 
     at += run.size
@@ -215,22 +220,11 @@ fn made_negations(sentence: [Glyph]) -> List<Size> {
   found
 }
 
-// Returns where crossed-out negations begin that run into other letters, as into a replacement. A
-// word that has one of the `flags` already, such as "can[not]", gets no other.
-fn joined_negations(sentence: [Glyph], flags: [Flag]) -> List<Size> {
-  flagged_words = Set.of(flags.map(flag => word_start(sentence, flag.at)))
-  var found = List<Size>(), start = 0
-  for run in sentence.chunks_by(glyph => glyph.is_removed) {
-    if run[0].is_removed {
-      for at in all_skipped(run, negations) {
-        if not flagged_words.has(word_start(sentence, start + at)) { found.push(start + at) }
-      }
-    }
+// Returns where crossed-out negations begin, even those that run into other letters.
+fn crossed_out_negations(sentence: [Glyph]) -> List<Size> {
+  if not sentence.any(glyph => glyph.is_removed) { return [] }
 
-    start += run.size
-  }
-
-  found
+  crossed_out_flags(sentence, []).filter(flag => flag.is_negation()).map(flag => flag.at)
 }
 
 fn word_start(sentence: [Glyph], at: Size) -> Int {
@@ -238,17 +232,19 @@ fn word_start(sentence: [Glyph], at: Size) -> Int {
 }
 
 // Returns the flags of the words that have a skipped negation. One that's crossed out may only have
-// a flag of another kind, as in "[non]violent".
+// a flag of another kind, as in "[non]violent". The hedge in "[might]never" is another word.
 pub fn flags_on_negations(finding: Finding) -> List<Flag> {
   claim every flag in finding.flags {
     if flag.risk is :negation | :passed_negation { result.has(flag) }
   }
 
   sentence = finding.sentence
-  flagged = finding.flags.filter(flag => flag.risk is :negation | :passed_negation)
-  positions = flagged.map(flag => flag.at) + joined_negations(sentence, flagged)
+  flagged = finding.flags.filter(flag => flag.is_negation())
+  positions = flagged.map(flag => flag.at) + crossed_out_negations(sentence)
   words = Set.of(positions.map(at => word_start(sentence, at)))
-  finding.flags.filter(flag => words.has(word_start(sentence, flag.at)))
+  finding.flags.filter(flag => {
+    flag.is_negation() or (flag.view == :written and words.has(word_start(sentence, flag.at)))
+  })
 }
 
 fn flags_of(sentence: [Glyph], risk: Risk, positions: [Size]) -> List<Flag> {
@@ -270,13 +266,23 @@ fn word_flags(text: [Glyph], is_read: Bool) -> List<Flag> {
     + flags_of(text, :made_negation, made_negations(text))
 }
 
+pub fn is_flagged_as_written(text: [Glyph], at: Int) -> Bool {
+  word_flags(text, is_read: true).any(flag => flag.at == at)
+}
+
 // Returns a flag of a version as one of the text that it was made from.
 fn Flag.in_source(self, version: Version) -> Flag {
   Flag { ..self, at: version.positions[@at], word: version.sources(@word) }
 }
 
-// Adds the flags that their words don't have yet. One that's only on a part of such a word, as on
-// the "not" of "can- not", comes to quote it all.
+// Returns those of `more` that aren't in a word that's quoted for the same risk already.
+fn new_to(flags: [Flag], more: [Flag]) -> List<Flag> {
+  quoted = Set.of(flags.flat_map(flag => flag.word.map(at => (flag.risk, at))))
+  more.filter(flag => not quoted.has((flag.risk, flag.at)))
+}
+
+// Adds more flags, but gives no word the same one twice. So a flag on a part of a word, as on the
+// "not" of "can- not", comes to quote all of it.
 fn merged(flags: [Flag], more: [Flag]) -> List<Flag> {
   var indexes = Map<(Risk, Size), Size>()
   for index, flag in more {
@@ -285,38 +291,72 @@ fn merged(flags: [Flag], more: [Flag]) -> List<Flag> {
 
   widened = flags.map(flag => {
     index = indexes.get((flag.risk, flag.at)) else return flag
-    word = more[index].word
-    if flag.word.all(at => word.has(at)) { Flag { ..flag, word } } else { flag }
+    Flag { ..flag, word: more[index].word, view: more[index].view }
   })
 
-  quoted = Set.of(widened.flat_map(flag => flag.word.map(at => (flag.risk, at))))
-  widened + more.filter(flag => not quoted.has((flag.risk, flag.at)))
+  widened + new_to(widened, more)
 }
+
+// Removed text only changes a flag's quote if it hid some of that word.
+fn with_new(flags: [Flag], more: [Flag]) -> List<Flag> { merged(flags, new_to(flags, more)) }
 
 // Checks text as it's written, then with plain hyphens, and then with each word's parts joined.
 fn flags_across_hyphens(text: [Glyph], is_read: Bool) -> List<Flag> {
   claim if is_read { flags_negations(result, text) }
 
   flags = word_flags(text, is_read)
-  if not text.any(glyph => is_hyphen(glyph.char) or glyph.has_soft_hyphen) { return flags }
+  if not text.any(glyph => is_hyphen(glyph.char) or glyph.detail == :before_soft_hyphen) {
+    return flags
+  }
 
   plain = with_plain_hyphens(text)
   joined = with_parts_joined(plain.glyphs)
+  if joined.glyphs == text { return flags }
+
   of_joined = word_flags(joined.glyphs, is_read)
     .map(flag => flag.in_source(joined))
     .map(flag => Flag { ..flag, word: with_partings(plain.glyphs, flag.word) })
+  if plain.glyphs == text { return merged(flags, of_joined) }
+
   of_plain = merged(word_flags(plain.glyphs, is_read), of_joined)
   merged(flags, of_plain.map(flag => flag.in_source(plain)))
 }
 
-// Puts flags in the order of their kinds. A word that's reversed at both ends keeps one flag.
+fn flags_in_view(sentence: [Glyph], view: View, is_read: Bool) -> List<Flag> {
+  version = view.version_of(sentence)
+  flags_across_hyphens(version.glyphs, is_read)
+    .map(flag => Flag { ..flag.in_source(version), view })
+}
+
+fn Flag.is_negation(self) -> Bool { @risk is :negation | :passed_negation }
+
+// Flags the crossed-out words that run into other letters, as into a replacement. A negation that's
+// in a word with one of the `written` flags, as in "[non]violent", needs no other.
+fn crossed_out_flags(sentence: [Glyph], written: [Flag]) -> List<Flag> {
+  flagged_words = Set.of(written.map(flag => word_start(sentence, flag.at)))
+  flags_in_view(sentence, :apart, is_read: true).filter(flag => {
+    sentence[flag.at].is_removed and match flag.risk {
+      :negation => not flagged_words.has(word_start(sentence, flag.at))
+      :condition | :hedge => true
+      else => false
+    }
+  })
+}
+
+// Puts flags in the order of their kinds, with those of `crossed_out_flags` last. A word that's
+// reversed at both ends keeps one flag.
 fn in_order(flags: [Flag]) -> List<Flag> {
-  var kept = List<Flag>(), reversed = Set<List<Size>>()
+  var kept = List<Flag>(), reversed = Set<Size>()
   for flag in flags {
-    if flag.risk != :reversed_word or reversed.add(flag.word) { kept.push(flag) }
+    if flag.risk == :reversed_word {
+      if reversed.has(flag.at) { continue }
+      reversed.extend(flag.word)
+    }
+
+    kept.push(flag)
   }
 
-  kept.sort_by(flag => Int(flag.risk))
+  kept.sort_by(flag => (flag.view == :apart, Int(flag.risk)))
   kept
 }
 
@@ -349,10 +389,13 @@ fn sentence_flags(sentence: [Glyph], is_passed_over: Bool) -> List<Flag> {
   is_read = has_spoken(sentence)
   if not is_read and not is_passed_over { return [] }
 
-  flags = in_order(flags_across_hyphens(sentence, is_read))
-  if not is_read { return flags }
+  written = flags_across_hyphens(sentence, is_read)
+  if not sentence.any(glyph => glyph.is_removed) { return in_order(written) }
 
-  flags + flags_of(sentence, :negation, joined_negations(sentence, flags))
+  crossed_out: List<Flag> = if is_read { crossed_out_flags(sentence, written) } else { [] }
+  left = flags_in_view(sentence, :left, is_read)
+  spaced = flags_in_view(sentence, :spaced, is_read).filter(flag => flag.is_negation())
+  in_order(with_new(with_new(written, crossed_out), with_new(left, spaced)))
 }
 
 // Each negation that the sentence skips has a flag.

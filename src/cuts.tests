@@ -224,7 +224,9 @@ test "a crossed-out listed word is flagged and quoted alone, whatever letters it
     ("hedge", promised_hedges),
   ] {
     for word in words.words() {
-      expect flagged("*It* {before}~{word}~{after} *works*") == ["{risk} {word}"]
+      is_prefix = before == "" and word == "non" and after == "*soon*"
+      expect flagged("*It* {before}~{word}~{after} *works*")
+        == [if is_prefix { "reversed_word nonsoon" } else { "{risk} {word}" }]
     }
   }
 }
@@ -232,6 +234,13 @@ test "a crossed-out listed word is flagged and quoted alone, whatever letters it
 test "a word that's listed both with and without its removed letters has one flag" {
   expect flagged("*It* ~can~not no~t~ may~be~ ~al~though")
     == ["negation cannot", "negation not", "condition although", "hedge maybe"]
+  expect flagged("*It* can~x ~no- ~x,~t") == ["negation canno- t"]
+  expect flagged("*It* ~{"x".repeat(30)}~*not*able").size == 1
+}
+
+test "a word that's flagged as it's written is quoted that way" {
+  expect flagged("*It*~ really ~won't *be* un*safe*~ty~")
+    == ["negation won't", "reversed_word unsafety"]
 }
 
 test "a crossed-out word and its replacement each have their own flag" {
@@ -241,3 +250,8 @@ test "a crossed-out word and its replacement each have their own flag" {
 }
 
 expect flagged("*Bans* fail. No~x~ne work. Taxes *cut smog*.") == ["passed_negation None"]
+
+test "a word that's reversed at both ends has one flag, unless it's written as two" {
+  expect flagged("mis*tr*~{"x".repeat(19)}~*ust*less").size == 1
+  expect flagged("mis*tr*~x q~*ust*less") == ["reversed_word mistrx", "reversed_word qustless"]
+}

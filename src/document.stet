@@ -35,7 +35,7 @@ spec fn visible_glyphs(chars: [Char], open: [Tag], styles: Styles) -> [Glyph] {
 
 // Leaves out spaces and soft hyphens.
 spec fn ink_of(glyphs: [Glyph]) -> [Glyph] {
-  without_spaces(glyphs).map(glyph => Glyph { ..glyph, has_soft_hyphen: false })
+  without_spaces(glyphs).map(glyph => Glyph { ..glyph, detail: :plain })
 }
 
 spec fn glyphs_of(paragraphs: [Paragraph]) -> [Glyph] {
@@ -101,19 +101,30 @@ fn Reader.add_gap(edit self, char: Char, is_removed: Bool) {
   }
 }
 
-fn Reader.add_soft_hyphen(edit self) {
+fn Reader.put_soft_hyphen_after(edit self, at: Int) {
   claim @written() == (old self).written()
 
-  at = @current.glyphs.size - 1
-  if @gap is none and at >= 0 and unicode.is_letter(@current.glyphs[at].char) {
-    @current.glyphs[at].has_soft_hyphen = true
+  if at >= 0 and unicode.is_letter(@current.glyphs[at].char) {
+    @current.glyphs[at].detail = :before_soft_hyphen
   }
+}
+
+// It follows the last character, and would follow the last that's left if no removed text were
+// there.
+fn Reader.add_soft_hyphen(edit self, is_removed: Bool) {
+  claim @written() == (old self).written()
+
+  if @gap is none { @put_soft_hyphen_after(@current.glyphs.size - 1) }
+  if is_removed or @gap?.is_removed == false { return }
+
+  left = @current.glyphs.find_last_where(glyph => not glyph.is_removed) else return
+  @put_soft_hyphen_after(left)
 }
 
 fn Reader.start(edit self, tag: Tag) {
   // A replaced word stays apart from its replacement, or "not" could be lost in "notsoon".
   if tag.name == "ins" and @follows_deletion and @gap is none and @is_in_unread_word() {
-    @add_gap(' ', is_removed: true)
+    @gap = Glyph { char: ' ', is_highlighted: false, is_removed: true, detail: :added_space }
   }
 
   if tag.name == "br" { @add_gap('\n', @nesting.is_removed()) }
@@ -149,7 +160,7 @@ fn Reader.add_text(edit self, text: Str) {
     if char.is_space() or char == '\u{200b}' {
       @add_gap(' ', is_removed)
     } else if char == '\u{ad}' {
-      @add_soft_hyphen()
+      @add_soft_hyphen(is_removed)
     } else if not char.is_unsafe_to_print() and not unicode.is_default_ignorable(char) {
       if @gap.take() is some(gap) and not @current.glyphs.is_empty() { @current.glyphs.push(gap) }
       @current.glyphs.push(Glyph { char, is_highlighted, is_removed, is_raised })

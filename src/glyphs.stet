@@ -1,12 +1,18 @@
 // Text that remembers, for each character, whether it's highlighted. A cut can split a word.
 import unicode
 
+// Only the flags look at these. They share a field so that a Glyph fits in eight bytes.
+pub type Detail =
+  | plain
+  | before_soft_hyphen
+  | added_space  // The file doesn't have it. It parts deleted text from its replacement.
+
 pub data Glyph {
   char: Char,
   is_highlighted: Bool,
   is_removed: Bool = false,  // It's hidden or deleted, and is only kept for the flags.
   is_raised: Bool = false,
-  has_soft_hyphen: Bool = false,  // One follows this letter. Only the flags see it.
+  detail: Detail = :plain,
 }
 
 // It stands between two paragraphs.

@@ -10,17 +10,18 @@ import ./cuts {
 import ./glyphs { line_break }
 import ./phrases { Phrase, positions_in }
 import ./sentences
+import ./versions { View }
 
 pub data Sifted { shown: List<Finding>, ignored_count: Int }
 
 // Positions count as they do in `check_card`.
-fn phrase_positions(card: Card, ignored: [Phrase]) -> List<Int> {
+fn phrase_positions(card: Card, ignored: [Phrase], view: View) -> List<Int> {
   if card.may_run_on() {
-    return positions_in(card.citation + [line_break] + card.passage, ignored)
+    return positions_in(card.citation + [line_break] + card.passage, ignored, view)
   }
 
-  positions_in(card.citation, ignored)
-    + positions_in(card.passage, ignored).map(at => card.citation.size + 1 + at)
+  positions_in(card.citation, ignored, view)
+    + positions_in(card.passage, ignored, view).map(at => card.citation.size + 1 + at)
 }
 
 fn negation_positions(findings: [Finding]) -> Set<Int> {
@@ -34,17 +35,41 @@ fn negation_positions(findings: [Finding]) -> Set<Int> {
   }))
 }
 
-// SPEC.md says that a skipped negation is always flagged, so no negation can be ignored.
-fn ignored_positions(card: Card, findings: [Finding], ignored: [Phrase]) -> Set<Int> {
-  claim every position in result {
-    not ignored.is_empty() and phrase_positions(card, ignored).has(position)
+// A flag's word or phrase is looked for in the text as it's written, and in that flag's own view.
+// So "may" doesn't cover the flag on "may[be]".
+fn covered_places(card: Card, findings: [Finding], ignored: [Phrase]) -> List<(Int, View)> {
+  claim every place in result {
+    phrase_positions(card, ignored, :written).has(place.0)
+      or phrase_positions(card, ignored, place.1).has(place.0)
   }
 
-  claim every position in result { not has_negation_at(findings, position) }
+  written = phrase_positions(card, ignored, :written)
+  var places = List<(Int, View)>()
+  for view in View.all {
+    if not findings.any(finding => finding.flags.any(flag => flag.view == view)) { continue }
+
+    places.append(written.map(position => (position, view)))
+    if view != :written {
+      places.append(phrase_positions(card, ignored, view).map(position => (position, view)))
+    }
+  }
+
+  places
+}
+
+// SPEC.md says that a skipped negation is always flagged, so no negation can be ignored.
+fn ignored_places(card: Card, findings: [Finding], ignored: [Phrase]) -> Set<(Int, View)> {
+  claim every place in result {
+    not ignored.is_empty()
+      and (phrase_positions(card, ignored, :written).has(place.0)
+        or phrase_positions(card, ignored, place.1).has(place.0))
+  }
+
+  claim every place in result { not has_negation_at(findings, place.0) }
   claim if card.may_run_on() {
     every position in 0..citation_and_opening(card).size {
       if skips_negation_at(sentences.split(citation_and_opening(card)), position) {
-        not result.has(position)
+        every view: View { not result.has((position, view)) }
       }
     }
   }
@@ -53,13 +78,14 @@ fn ignored_positions(card: Card, findings: [Finding], ignored: [Phrase]) -> Set<
 
   // If a negation is parted at the citation's end, `findings` may only have its first half's flag.
   across: List<Finding> = if card.may_run_on() { check(citation_and_opening(card)) } else { [] }
-  Set.of(phrase_positions(card, ignored)).difference(negation_positions(findings + across))
+  negations = negation_positions(findings + across)
+  Set.of(covered_places(card, findings, ignored).filter(place => not negations.has(place.0)))
 }
 
 pub fn sift(card: Card, ignored: [Phrase]) -> Sifted {
   // Each flag is either shown or counted, and never both.
   claim flags_in(result.shown) == flags_in(check_card(card)).filter(((start, flag)) => {
-    not ignored_positions(card, check_card(card), ignored).has(start + flag.at)
+    not ignored_places(card, check_card(card), ignored).has((start + flag.at, flag.view))
   })
 
   claim flags_in(result.shown).size + result.ignored_count == flags_in(check_card(card)).size
@@ -67,7 +93,10 @@ pub fn sift(card: Card, ignored: [Phrase]) -> Sifted {
   // One that's in no ignored word or phrase is shown, with its own sentence.
   claim every finding in check_card(card) {
     every flag in finding.flags {
-      if ignored.is_empty() or not phrase_positions(card, ignored).has(finding.start + flag.at) {
+      position = finding.start + flag.at
+      if ignored.is_empty()
+          or not (phrase_positions(card, ignored, :written).has(position)
+            or phrase_positions(card, ignored, flag.view).has(position)) {
         any each in result.shown { each.sentence == finding.sentence and each.flags.has(flag) }
       }
     }
@@ -92,11 +121,11 @@ pub fn sift(card: Card, ignored: [Phrase]) -> Sifted {
   }
 
   findings = check_card(card)
-  dropped = ignored_positions(card, findings, ignored)
-  shown = without_flags(findings, at => dropped.has(at))
+  dropped = ignored_places(card, findings, ignored)
+  shown = without_flags(findings, (at, view) => dropped.has((at, view)))
   prove every finding in findings {
     every flag in finding.flags {
-      if flag.risk == :negation { not dropped.has(finding.start + flag.at) }
+      if flag.risk == :negation { not dropped.has((finding.start + flag.at, flag.view)) }
     }
   }
 

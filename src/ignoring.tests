@@ -66,4 +66,5 @@ test "a word that removed text hid can be ignored, alone or in a phrase, even be
 test "a flag that removed text didn't hide is only ignored as it's written" {
   expect left_by("may", "*It* {each("may~be~", "~may~be")}") == "hedge maybe, 0 ignored"
   expect left_by("as if", "*Act* as ~good~ if") == "condition if, 0 ignored"
+  expect left_by("might", "*It* ~might~*not*") == "made_negation mightnot, 1 ignored"
 }

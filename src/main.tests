@@ -1547,10 +1547,13 @@ fn phrases_of(typed: [Str]) -> List<Phrase> {
 }
 
 // Returns the review's first line, for a sentence that has this in its middle.
-fn count_line(html: Str, typed: Str) -> Text {
+fn count_line(html: Str, typed: Str, also: [Str] = []) -> Text {
   card = "<h4>A</h4><p>Li 19<p><mark>Aid</mark> {html} <mark>works</mark>."
-  report_on(`<style>.note{vertical-align:super}</style>` + card, :review, phrases_of([typed]))
-    .lines()[0]
+  report_on(
+    `<style>.note{vertical-align:super}</style>` + card,
+    :review,
+    phrases_of([typed]) + phrases_of(also),
+  ).lines()[0]
 }
 
 const one_ignored = "CARDS TO REVIEW: 0 of 1 (1 flag ignored)"
@@ -2083,7 +2086,8 @@ test "whatever removed text touches a word or stands in it, the word has its fla
   partings: [Parting; 11],
   is_scrap_first: Bool,
 ) {
-  for reading in Reading.all {
+  // A removed space makes two words of one that's reversed at both ends, and each keeps its flag.
+  for reading in Reading.all.filter(each => each != :both_ends) {
     places = reading.letters.size + 1
     word = reading.html(at => {
       (scrap, parting) = (scraps_at(scraps, at + 1, places), partings[at].html)
@@ -2092,7 +2096,11 @@ test "whatever removed text touches a word or stands in it, the word has its fla
 
     html = scraps_at(scraps, 0, places) + word + scraps_at(scraps, places - 1, places)
     expect reasons_with(reading.wording, html).size == 1
-    if reading is :condition | :hedge { expect count_line(html, reading.letters) == one_ignored }
+
+    // Where "may" or "though" stands alone as it's written, the flag is that word's.
+    if reading is :condition | :hedge {
+      expect count_line(html, reading.letters, also: ["may", "though"]) == one_ignored
+    }
   }
 }
 

@@ -2,7 +2,7 @@
 import unicode
 import ./cuts { parting_size }
 import ./glyphs { Glyph, is_apostrophe, is_hyphen }
-import ./versions { is_line_hyphen, with_parts_joined, with_plain_hyphens }
+import ./versions { View, is_line_hyphen, with_parts_joined, with_plain_hyphens }
 import ./word_lists { conditions, contraction, hedges, negations }
 
 // It may be a single word. The words are folded, and at least one is listed.
@@ -115,13 +115,14 @@ fn positions_of(text: [Glyph], phrases: [Phrase]) -> List<Size> {
 
 // Returns the position of each character that's part of one of the phrases. Hyphens count as they
 // do for flags.
-pub fn positions_in(text: [Glyph], phrases: [Phrase]) -> List<Int> {
-  plain = with_plain_hyphens(text)
+pub fn positions_in(text: [Glyph], phrases: [Phrase], view: View = :written) -> List<Int> {
+  viewed = view.version_of(text)
+  plain = with_plain_hyphens(viewed.glyphs)
   joined = with_parts_joined(plain.glyphs)
   var found = positions_of(plain.glyphs, phrases)
   if joined.glyphs.size < plain.glyphs.size {
     found.append(joined.sources(positions_of(joined.glyphs, phrases)))
   }
 
-  plain.sources(found.sorted()).map(at => Int(at))
+  viewed.sources(plain.sources(found.sorted())).map(at => Int(at))
 }

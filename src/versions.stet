@@ -17,13 +17,65 @@ pub fn Version.sources(self, positions: [Size]) -> List<Size> {
   sources
 }
 
-// Every hyphen becomes the keyboard's, and so does a soft one before a space or a line's end.
+// The ways to look at hidden and crossed-out text, which is in brackets here.
+pub type View =
+  | written  // "[soon]never" is "soonnever".
+  | left     // "nev[a]er" is "never".
+  | spaced   // "will[ soon]never" is "will never".
+  | apart    // "[might]will" is "might will".
+
+fn keeping(text: [Glyph], is_kept: fn(Glyph) -> Bool) -> Version {
+  var kept = Version {}
+  for at, glyph in text {
+    if is_kept(glyph) { kept.push(glyph, at) }
+  }
+
+  kept
+}
+
+fn with_removed_apart(text: [Glyph]) -> Version {
+  var apart = Version {}
+  for at, glyph in text {
+    if text.get(at - 1) is some(last)
+        and last.is_removed != glyph.is_removed
+        and last.is_in_word()
+        and glyph.is_in_word() {
+      apart.push(Glyph { char: ' ', is_highlighted: false }, at)
+    }
+
+    apart.push(glyph, at)
+  }
+
+  apart
+}
+
+pub fn View.version_of(self, text: [Glyph]) -> Version {
+  match self {
+    :written => keeping(text, _ => true)
+    :left => keeping(text, glyph => not glyph.is_removed)
+    :spaced => keeping(
+      text,
+      glyph => not (glyph.detail == :added_space or (glyph.is_removed and glyph.is_in_word())),
+    )
+    :apart => with_removed_apart(text)
+  }
+}
+
+// Every hyphen becomes the keyboard's, and so does a soft one before a space or a line's end. A
+// view can have several spaces after one, and only the first is kept.
 pub fn with_plain_hyphens(text: [Glyph]) -> Version {
   var plain = Version {}
   for at, glyph in text {
+    if glyph.char.is_space()
+        and plain.glyphs.last_items(2) is [mark, gap]
+        and mark.char == '-'
+        and gap.char.is_space() {
+      continue
+    }
+
     hyphen = Glyph { ..glyph, char: '-' }
     plain.push(if is_hyphen(glyph.char) { hyphen } else { glyph }, at)
-    if glyph.has_soft_hyphen and text.get(at + 1)?.char.is_space() == true {
+    if glyph.detail == :before_soft_hyphen and text.get(at + 1)?.char.is_space() == true {
       plain.push(hyphen, at)
     }
   }

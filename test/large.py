@@ -68,3 +68,15 @@ assert review.splitlines()[0].endswith(f"({50 * CARD_COUNT} flags ignored)")
 assert report.count("Skips the") == 50 * CARD_COUNT + negation_count
 assert review.count("Skips the") == review.count('Skips the negation "not"') == negation_count
 assert review.count("- Shares ") == CARD_COUNT // COPY_EVERY
+
+# One long sentence is full of words that hyphens and tracked changes hide.
+REPEATS = 10 * CARD_COUNT
+hidden = "<mark>it</mark> nev<del>a</del><ins>e</ins>r un&shy;<br><mark>safe</mark> <s>might</s>will im- pos- sible "
+with open("sentence.html", "w") as file:
+    file.write("<h4>A</h4><p>Li 19<p>So " + hidden * REPEATS)
+
+ignoring = [os.environ["PROGRAM"], "--only", "review", "--ignore", "might", "sentence.html"]
+review = subprocess.run(ignoring, capture_output=True, text=True, check=True, timeout=60).stdout
+assert review.splitlines()[0].endswith(f"({REPEATS} flags ignored)")
+assert review.count("Skips the") == 3 * REPEATS
+assert all(review.count(f'"{word}"') == REPEATS for word in ("never", "un safe", "im- pos- sible"))

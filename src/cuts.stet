@@ -5,7 +5,8 @@ import ./glyphs {
 }
 import ./sentences
 import ./versions {
-  Version, View, is_line_hyphen, with_partings, with_parts_joined, with_plain_hyphens,
+  Version, View, is_line_hyphen, left_positions, with_partings, with_parts_joined,
+  with_plain_hyphens,
 }
 import ./word_lists {
   conditions, contraction, hedges, negations, negative_prefixes, negative_suffix,
@@ -277,28 +278,57 @@ fn Flag.in_source(self, version: Version) -> Flag {
 
 // Returns those of `more` that aren't in a word that's quoted for the same risk already.
 fn new_to(flags: [Flag], more: [Flag]) -> List<Flag> {
+  claim every flag in more {
+    if flag.risk == :negation { result.has(flag) or has_negation_on(flags, flag.at) }
+  }
+
   quoted = Set.of(flags.flat_map(flag => flag.word.map(at => (flag.risk, at))))
   more.filter(flag => not quoted.has((flag.risk, flag.at)))
 }
 
-// Adds more flags, but gives no word the same one twice. So a flag on a part of a word, as on the
-// "not" of "can- not", comes to quote all of it.
-fn merged(flags: [Flag], more: [Flag]) -> List<Flag> {
+spec fn keeps_negations(kept: [Flag], flags: [Flag]) -> Bool {
+  every flag in flags {
+    if flag.risk == :negation {
+      any each in kept { each.risk == :negation and each.at == flag.at }
+    }
+  }
+}
+
+// A flag on a part of a word, as on the "not" of "can- not", comes to quote all of it, if one of
+// the `others` does for the same risk.
+fn widened(flags: [Flag], others: [Flag]) -> List<Flag> {
+  claim keeps_negations(result, flags)
+
   var indexes = Map<(Risk, Size), Size>()
-  for index, flag in more {
+  for index, flag in others {
     for at in flag.word { indexes[(flag.risk, at)] = index }
   }
 
-  widened = flags.map(flag => {
+  flags.map(flag => {
     index = indexes.get((flag.risk, flag.at)) else return flag
-    Flag { ..flag, word: more[index].word, view: more[index].view }
+    Flag { ..flag, word: others[index].word, view: others[index].view }
   })
-
-  widened + new_to(widened, more)
 }
 
-// Removed text only changes a flag's quote if it hid some of that word.
-fn with_new(flags: [Flag], more: [Flag]) -> List<Flag> { merged(flags, new_to(flags, more)) }
+// Adds the flags that hyphens hid, but gives no word the same one twice.
+fn merged(flags: [Flag], more: [Flag]) -> List<Flag> {
+  claim keeps_negations(result, flags)
+
+  kept = widened(flags, more)
+  kept + new_to(kept, more)
+}
+
+// Does the same for those that removed text hid. That only changes a quote if it hid the word's
+// start.
+fn with_new(flags: [Flag], more: [Flag]) -> List<Flag> {
+  claim keeps_negations(result, flags)
+  claim every flag in more {
+    if flag.risk == :negation { has_negation_on(result, flag.at) }
+  }
+
+  kept = widened(flags, new_to(flags, more))
+  kept + new_to(kept, more)
+}
 
 // Checks text as it's written, then with plain hyphens, and then with each word's parts joined.
 fn flags_across_hyphens(text: [Glyph], is_read: Bool) -> List<Flag> {
@@ -323,6 +353,16 @@ fn flags_across_hyphens(text: [Glyph], is_read: Bool) -> List<Flag> {
 }
 
 fn flags_in_view(sentence: [Glyph], view: View, is_read: Bool) -> List<Flag> {
+  claim if is_read and view == :left {
+    every index, at in left_positions(sentence) {
+      every word in negations {
+        if skips(sentence.filter(glyph => not glyph.is_removed), index, word) {
+          any flag in result { flag.risk == :negation and flag.at == at }
+        }
+      }
+    }
+  }
+
   version = view.version_of(sentence)
   flags_across_hyphens(version.glyphs, is_read)
     .map(flag => Flag { ..flag.in_source(version), view })
@@ -346,6 +386,10 @@ fn crossed_out_flags(sentence: [Glyph], written: [Flag]) -> List<Flag> {
 // Puts flags in the order of their kinds, with those of `crossed_out_flags` last. A word that's
 // reversed at both ends keeps one flag.
 fn in_order(flags: [Flag]) -> List<Flag> {
+  claim every flag in flags {
+    if flag.risk != :reversed_word { result.has(flag) }
+  }
+
   var kept = List<Flag>(), reversed = Set<Size>()
   for flag in flags {
     if flag.risk == :reversed_word {
@@ -409,10 +453,6 @@ spec fn flags_negations(flags: [Flag], sentence: [Glyph]) -> Bool {
   }
 }
 
-spec fn left_positions(sentence: [Glyph]) -> [Int] {
-  range_list(0, sentence.size).filter(at => not sentence[at].is_removed)
-}
-
 spec fn has_negation_on(flags: [Flag], at: Int) -> Bool {
   any flag in flags {
     flag.risk == :negation and (flag.at == at or any each in flag.word { each == at })
@@ -445,6 +485,13 @@ pub spec fn is_covered(findings: [Finding], sentence: [Glyph]) -> Bool {
   }
 }
 
+proof fn only_negations_count(flags: [Flag], kept: [Flag], sentence: [Glyph]) {
+  claim if flags_all_negations(flags, sentence)
+      and (every flag in flags { flag.risk != :negation or kept.has(flag) }) {
+    flags_all_negations(kept, sentence)
+  }
+}
+
 pub proof fn stays_covered(findings: [Finding], kept: [Finding], sentence: [Glyph]) {
   require is_covered(findings, sentence)
   require every finding in findings {
@@ -455,6 +502,16 @@ pub proof fn stays_covered(findings: [Finding], kept: [Finding], sentence: [Glyp
   }
 
   claim is_covered(kept, sentence)
+
+  found = findings.first_where(
+    finding => finding.sentence == sentence and flags_all_negations(finding.flags, sentence)
+  ) else return
+  only_negations_count(found.flags, [], sentence)
+  left = kept.first_where(
+    each => each.sentence == sentence
+      and every flag in found.flags { flag.risk != :negation or each.flags.has(flag) }
+  ) else return
+  only_negations_count(found.flags, left.flags, sentence)
 }
 
 // A listed negation begins at this position of the text, and is skipped in a sentence that's read

@@ -24,10 +24,36 @@ pub type View =
   | spaced   // "will[ soon]never" is "will never".
   | apart    // "[might]will" is "might will".
 
-fn keeping(text: [Glyph], is_kept: fn(Glyph) -> Bool) -> Version {
+pub spec fn left_positions(text: [Glyph]) -> [Int] {
+  claim result.size == text.filter(glyph => not glyph.is_removed).size
+  claim if every glyph in text { not glyph.is_removed } { result == range_list(0, text.size) }
+
+  last = text.last() else return []
+  earlier = left_positions(text[..text.size - 1])
+  if last.is_removed { earlier } else { earlier + [text.size - 1] }
+}
+
+pub spec fn is_left_of(version: Version, text: [Glyph]) -> Bool {
+  version.glyphs == text.filter(glyph => not glyph.is_removed)
+    and version.positions == left_positions(text)
+}
+
+fn View.keeps(self, glyph: Glyph) -> Bool {
+  match self {
+    :written | :apart => true
+    :left => not glyph.is_removed
+    :spaced => not (glyph.detail == :added_space or (glyph.is_removed and glyph.is_in_word()))
+  }
+}
+
+fn keeping(text: [Glyph], view: View) -> Version {
+  claim if view == :left { is_left_of(result, text) }
+
   var kept = Version {}
   for at, glyph in text {
-    if is_kept(glyph) { kept.push(glyph, at) }
+    invariant if view == :left { is_left_of(kept, text[..at]) }
+
+    if view.keeps(glyph) { kept.push(glyph, at) }
   }
 
   kept
@@ -50,15 +76,9 @@ fn with_removed_apart(text: [Glyph]) -> Version {
 }
 
 pub fn View.version_of(self, text: [Glyph]) -> Version {
-  match self {
-    :written => keeping(text, _ => true)
-    :left => keeping(text, glyph => not glyph.is_removed)
-    :spaced => keeping(
-      text,
-      glyph => not (glyph.detail == :added_space or (glyph.is_removed and glyph.is_in_word())),
-    )
-    :apart => with_removed_apart(text)
-  }
+  claim if self == :left { is_left_of(result, text) }
+
+  if self == :apart { with_removed_apart(text) } else { keeping(text, self) }
 }
 
 // Every hyphen becomes the keyboard's, and so does a soft one before a space or a line's end. A

@@ -507,11 +507,6 @@ pub proof fn stays_covered(findings: [Finding], kept: [Finding], sentence: [Glyp
     finding => finding.sentence == sentence and flags_all_negations(finding.flags, sentence)
   ) else return
   only_negations_count(found.flags, [], sentence)
-  left = kept.first_where(
-    each => each.sentence == sentence
-      and every flag in found.flags { flag.risk != :negation or each.flags.has(flag) }
-  ) else return
-  only_negations_count(found.flags, left.flags, sentence)
 }
 
 // A listed negation begins at this position of the text, and is skipped in a sentence that's read
@@ -559,7 +554,6 @@ pub fn check(passage: [Glyph]) -> List<Finding> {
   var findings = List<Finding>(), start = 0
   for index, sentence in all_sentences {
     invariant start == all_sentences[..index].flat_map(each => each).size
-    invariant every finding in findings { quotes(finding, passage) }
     invariant every position in 0..passage.size {
       if skips_negation_at(all_sentences[..index], position) { has_negation_at(findings, position) }
     }

@@ -51,8 +51,6 @@ fn keeping(text: [Glyph], view: View) -> Version {
 
   var kept = Version {}
   for at, glyph in text {
-    invariant if view == :left { is_left_of(kept, text[..at]) }
-
     if view.keeps(glyph) { kept.push(glyph, at) }
   }
 

@@ -1,5 +1,7 @@
 # Reviews
 
+Each review describes the program as it was then. Bugs 1, 2, 5 and 7 have since been fixed, and so has 6, apart from `100.` and `(1).`. So have two of the gaps: removed text that touches a listed word, and a comment on a speaker's heading. The owner has confirmed that a negation can't be ignored. **Bugs 3, 4, 8, 9 and 10 and the other gaps still stand.**
+
 ## 2027-01-07, after `--ignore`
 
 I read the code and tried the built program on tracked changes, hidden text, parted words, sentence ends, citations, crossed-out headings, odd CSS, repeated passages, and the edges of `--ignore`, `--wpm` and `--limit`. I also gave it a file twice, a link, a folder, an empty file and one that was cut short. In 300 random files there was no crash, and both of the ticket's "must hold" rules held. Ten large or awkward files (up to 30 MB, 5,000 cards, 3,000 speakers or 3,000 CSS rules) each took under 5 seconds. I had no real export to try.

@@ -2130,3 +2130,289 @@ test "removed letters don't make a listed word out of a part of another" {
   )
   expect reasons_with("Skips", html) == []
 }
+
+test "cards in different files are linked by ten words in a row, or by a whole short passage"
+    with scenarios {
+  first = """
+    <h1>Speaker: Ana</h1>
+    <h4>Bans work</h4>
+    <p>Li 24</p>
+    <p><mark>A ban on diesel cars cut smog</mark> by a third within five years.</p>
+    <h4>Bans work</h4>
+    <p>Roy 23</p>
+    <p><mark>Asthma rates fell by half.</mark></p>
+    """
+
+  second = """
+    <h4>It acts quickly</h4>
+    <p>Li 24</p>
+    <p>We found that a ban on diesel cars <mark>cut smog</mark> by a third, <mark>within five years</mark>.</p>
+    <h4>Children gain</h4>
+    <p>Roy 23</p>
+    <p>ASTHMA rates <mark>fell</mark> by half</p>
+    <h4>Smog fell</h4>
+    <p>Ng 22</p>
+    <p>A ban on diesel cars <mark>cut smog</mark> by a tenth.</p>
+    """
+
+  expected = """
+    CARDS TO REVIEW: 2 of 5
+
+    3. It acts quickly (b.html)
+       - Shares 13 words with the passage of card 1 (Ana, a.html).
+       - Reads 2 words that card 1 has already read.
+
+    4. Children gain (b.html)
+       - Shares 5 words with the passage of card 2 (Ana, a.html).
+       - Reads 1 word that card 2 has already read.
+
+    """
+
+  expect_output("--only review a.html b.html", [("a.html", first), ("b.html", second)], expected)
+}
+
+test "an unread sentence's negation is only reported if the reading is spliced across it"
+    with scenarios {
+  html = """
+    <h4>Bans work</h4>
+    <p>Li 24</p>
+    <p><mark>The ban will</mark> come soon. It will not help. Taxes <mark>cut smog.</mark></p>
+    <h4>Fares fall</h4>
+    <p>Roy 23</p>
+    <p><mark>Fares will fall.</mark> Tolls will not. <mark>Buses will run.</mark></p>
+    """
+
+  expected = """
+    CARDS TO REVIEW: 1 of 2
+
+    1. Bans work (case.html)
+       - Joins two sentences across the negation "not".
+         Source: It will not help.
+
+    """
+
+  expect_report("--only review case.html", html, expected)
+}
+
+test "a card with a missing part is still printed and timed, and is listed for review"
+    with scenarios {
+  html = """
+    <p>Li 24</p>
+    <p><mark>Smog fell.</mark></p>
+    <h4>Fares fall</h4>
+    <p>Roy 23</p>
+    <h4>Buses run</h4>
+    <p>Ng 22</p>
+    <p>Buses do not run.</p>
+    <h4>So vote for us</h4>
+    """
+
+  expected = """
+    READING SCRIPT
+
+    == case.html ==
+
+    1. (no claim)
+       Li 24
+       > Smog fell.
+
+    2. Fares fall
+       Roy 23
+
+    3. Buses run
+       Ng 22
+
+    4. So vote for us
+
+    TIMING
+
+    Speaker    Cards  Words  Words/min  Time
+    case.html      4     16        200  0:05
+
+    CARDS TO REVIEW: 3 of 4
+
+    1. (no claim) (case.html)
+       - It has no claim.
+
+    2. Fares fall (case.html)
+       - It has no passage.
+
+    3. Buses run (case.html)
+       - Nothing in its passage is highlighted.
+
+    """
+
+  expect_report("case.html", html, expected)
+}
+
+test "nested highlights are resolved, apart from CSS that gets a warning" with scenarios {
+  html = """
+    <style>.read\{background:#ff0} .off\{background:#f8f8f8} p > b\{background:lime}</style>
+    <div style="background:tan">
+    <h4>Bans work</h4>
+    <p>Li 24</p>
+    <p><b>Today</b> <span class="read">a ban <span class="off">on <mark>diesel</mark> cars</span> <i style="background:transparent">cuts</i> <span hidden>some</span> smog</span> by half.</p>
+    </div>
+    """
+
+  expected = """
+    READING SCRIPT
+
+    == case.html ==
+
+    1. Bans work
+       Li 24
+       > a ban diesel cuts smog
+
+    """
+
+  with_tool(() => {
+    write_file("case.html", html)
+    expect run_command("--only script case.html") == CommandResult {
+      stdout: expected,
+      stderr: "cardcheck: case.html: highlighting may be wrong, since this CSS isn't applied: p > b\n",
+    }
+  })
+}
+
+test "a reason quotes all of a parted word, and none of the removed text that hid one"
+    with scenarios {
+  html = """
+    <h4>Bans work</h4>
+    <p>Li 24</p>
+    <p><mark>The ban will</mark> nev&shy;<br>er <mark>work.</mark></p>
+    <h4>Fares fall</h4>
+    <p>Roy 23</p>
+    <p><mark>Fares will</mark> nev<del>a</del><ins>e</ins>r <mark>fall.</mark></p>
+    <h4>Buses run</h4>
+    <p>Ng 22</p>
+    <p><mark>Buses will</mark><s> soon</s>never <mark>run.</mark></p>
+    <h4>Tolls rise</h4>
+    <p>Wu 21</p>
+    <p><mark>Tolls</mark> no<s>r</s>w <mark>rise.</mark></p>
+    <h4>Rents hold</h4>
+    <p>Oh 20</p>
+    <p><mark>Rents</mark> can- not <mark>hold.</mark></p>
+    """
+
+  expected = """
+    CARDS TO REVIEW: 4 of 5
+
+    1. Bans work (case.html)
+       - Skips the negation "nev er".
+         Source: The ban will nev er work.
+         Read:   The ban will work.
+
+    2. Fares fall (case.html)
+       - Skips the negation "never".
+         Source: Fares will neva er fall.
+         Read:   Fares will fall.
+
+    3. Buses run (case.html)
+       - Skips the negation "never".
+         Source: Buses will soonnever run.
+         Read:   Buses will run.
+
+    5. Rents hold (case.html)
+       - Skips the negation "can- not".
+         Source: Rents can- not hold.
+         Read:   Rents hold.
+
+    """
+
+  expect_report("--only review case.html", html, expected)
+}
+
+test "a corrected word can be ignored, but not a longer one or a phrase's negation" with scenarios {
+  html = """
+    <h4>Bans work</h4>
+    <p>Li 24</p>
+    <p><mark>Bans will</mark> may<s>be</s> <mark>work.</mark></p>
+    <h4>Fares fall</h4>
+    <p>Roy 23</p>
+    <p><mark>Fares</mark> ma<del>n</del>y <mark>fall.</mark></p>
+    <h4>Buses are cheap</h4>
+    <p>Ng 22</p>
+    <p><mark>Buses are</mark> not only <mark>cheap.</mark></p>
+    <h4>Tolls stay</h4>
+    <p>Wu 21</p>
+    <p><mark>Tolls stay</mark> un<mark>til spring.</mark></p>
+    """
+
+  expected = """
+    CARDS TO REVIEW: 2 of 4 (4 flags ignored)
+
+    1. Bans work (case.html)
+       - Skips the hedge "maybe".
+         Source: Bans will maybe work.
+         Read:   Bans will work.
+
+    3. Buses are cheap (case.html)
+       - Skips the negation "not".
+         Source: Buses are not only cheap.
+         Read:   Buses are cheap.
+
+    """
+
+  with_tool(() => {
+    write_file("case.html", html)
+    expect run_command("--only review --ignore may --ignore 'not only' --ignore until case.html")
+      == CommandResult {
+        stdout: expected,
+        stderr: "cardcheck: --ignore not only: a skipped negation is always flagged\n",
+      }
+  })
+}
+
+test "a sentence's flags come in the order of their kinds, with crossed-out words last"
+    with scenarios {
+  html = """
+    <h4>Depots are safe</h4>
+    <p>Li 24</p>
+    <p><mark>We</mark> k<mark>no</mark>w <mark>depots</mark> might <mark>be</mark> un<mark>safe</mark> if not <mark>guarded.</mark></p>
+    <h4>Fares fall</h4>
+    <p>Roy 23</p>
+    <p><mark>Fares</mark> <s>never</s>might <mark>fall.</mark></p>
+    <h4>Buses run</h4>
+    <p><mark>Ng 22</mark> (Urban Review, No<s>s</s>. 3)</p>
+    <p><mark>Buses run.</mark></p>
+    """
+
+  expected = """
+    CARDS TO REVIEW: 2 of 3
+
+    1. Depots are safe (case.html)
+       - Skips the negation "not". Skips the condition "if". Skips the hedge "might". Skips the negative part of "unsafe". Makes a negation out of "know".
+         Source: We know depots might be unsafe if not guarded.
+         Read:   We no depots be safe guarded.
+
+    2. Fares fall (case.html)
+       - Skips the hedge "might". Skips the negation "never".
+         Source: Fares nevermight fall.
+         Read:   Fares fall.
+
+    """
+
+  expect_report("--only review case.html", html, expected)
+}
+
+test "a file that's cut off inside a tag is refused" with scenarios {
+  whole = """
+    <h4>Bans work</h4>
+    <p>Li 24</p>
+    <p><mark>Smog fell.</mark></p>
+    """
+
+  cut_off = """
+    <h4>Fares fall</h4>
+    <p>Roy 23</p>
+    <p><mark>Fares did</mark> <span sty
+    """
+
+  with_tool(() => {
+    write_file("a.html", whole)
+    write_file("cut.html", cut_off)
+    expect run_command("a.html cut.html")
+      == refusal("cut.html: it ends inside a tag or a comment, so it's damaged or cut off")
+  })
+}

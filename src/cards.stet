@@ -226,30 +226,30 @@ spec fn is_line_end(text: [Glyph], at: Int) -> Bool {
   at == text.size or text.get(at)?.char == '\n'
 }
 
-fn is_left(glyph: Glyph) -> Bool { not glyph.is_removed and not glyph.char.is_space() }
+fn is_remaining_ink(glyph: Glyph) -> Bool { not glyph.is_removed and not glyph.char.is_space() }
 
 // If the first lines have nothing left, and the next opens with names and a year, returns its
 // start.
 fn replacement_start(text: [Glyph]) -> Size? {
   claim if result is some(start) {
-    start < text.size and every at in 0..start { not is_left(text[at]) }
+    start < text.size and every at in 0..start { not is_remaining_ink(text[at]) }
   }
 
-  left = try text.find_where(glyph => is_left(glyph))
-  start = 1 + try text[..left].find_last_where(glyph => glyph.char == '\n')
+  first_ink = try text.find_where(glyph => is_remaining_ink(glyph))
+  start = 1 + try text[..first_ink].find_last_where(glyph => glyph.char == '\n')
   if year_end(without_removed(first_line(text[start..]))) is none { none } else { start }
 }
 
-spec fn has_left(paragraph: Paragraph) -> Bool {
-  any glyph in paragraph.glyphs { is_left(glyph) }
+spec fn has_remaining_ink(paragraph: Paragraph) -> Bool {
+  any glyph in paragraph.glyphs { is_remaining_ink(glyph) }
 }
 
 // A stretch with nothing left, at the start of the text, stops short of any paragraph that has
 // some.
 proof fn starts_before_end(body: [Paragraph], index: Int, start: Int) {
   require 0 <= index < body.size and 0 <= start <= text_of(body).size
-  require every at in 0..start { not is_left(text_of(body)[at]) }
-  claim if has_left(body[index]) { start < end_of(body, index + 1) }
+  require every at in 0..start { not is_remaining_ink(text_of(body)[at]) }
+  claim if has_remaining_ink(body[index]) { start < end_of(body, index + 1) }
 
   lines_of_first(body, index + 1)
 }
@@ -263,7 +263,7 @@ fn first_part_size(body: [Paragraph], text: [Glyph]) -> Size {
   }
 
   claim every index, paragraph in body {
-    if has_left(paragraph) { result <= end_of(body, index + 1) }
+    if has_remaining_ink(paragraph) { result <= end_of(body, index + 1) }
   }
 
   claim if body.first() is some(first) and replacement_start(text) is none {
@@ -284,7 +284,7 @@ fn first_part_size(body: [Paragraph], text: [Glyph]) -> Size {
 
   if replacement_start(text) is some(start) {
     prove every index, paragraph in body {
-      if has_left(paragraph) { start < end_of(body, index + 1) }
+      if has_remaining_ink(paragraph) { start < end_of(body, index + 1) }
     } by {
       starts_before_end(body, index, start)
     }
@@ -341,14 +341,14 @@ fn make_card(
   // It has nothing that's highlighted after the first paragraph that has anything left, which is
   // the replacement's if there is one.
   claim every index, paragraph in body {
-    if has_left(paragraph) {
+    if has_remaining_ink(paragraph) {
       every at in end_of(body, index + 1)..result.citation.size { not is_read(result.citation[at]) }
     }
   }
 
   // All that it has after that paragraph is a second line, which is unread and in brackets.
   claim every index, paragraph in body {
-    if has_left(paragraph) {
+    if has_remaining_ink(paragraph) {
       (result.second_line_at else result.citation.size) <= end_of(body, index + 1)
     }
   }

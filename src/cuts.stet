@@ -5,7 +5,7 @@ import ./glyphs {
 }
 import ./sentences
 import ./versions {
-  Version, View, is_line_hyphen, left_positions, with_partings, with_parts_joined,
+  MappedText, View, is_line_hyphen, remaining_positions, with_partings, with_parts_joined,
   with_plain_hyphens,
 }
 import ./word_lists {
@@ -271,9 +271,9 @@ pub fn is_flagged_as_written(text: [Glyph], at: Int) -> Bool {
   word_flags(text, is_read: true).any(flag => flag.at == at)
 }
 
-// Returns a flag of a version as one of the text that it was made from.
-fn Flag.in_source(self, version: Version) -> Flag {
-  Flag { ..self, at: version.positions[@at], word: version.sources(@word) }
+// Returns a flag of mapped text as one of the text that it was made from.
+fn Flag.in_source(self, mapped: MappedText) -> Flag {
+  Flag { ..self, at: mapped.positions[@at], word: mapped.sources(@word) }
 }
 
 // Returns those of `more` that aren't in a word that's quoted for the same risk already.
@@ -353,8 +353,8 @@ fn flags_across_hyphens(text: [Glyph], is_read: Bool) -> List<Flag> {
 }
 
 fn flags_in_view(sentence: [Glyph], view: View, is_read: Bool) -> List<Flag> {
-  claim if is_read and view == :left {
-    every index, at in left_positions(sentence) {
+  claim if is_read and view == :remaining {
+    every index, at in remaining_positions(sentence) {
       every word in negations {
         if skips(sentence.filter(glyph => not glyph.is_removed), index, word) {
           any flag in result { flag.risk == :negation and flag.at == at }
@@ -363,9 +363,8 @@ fn flags_in_view(sentence: [Glyph], view: View, is_read: Bool) -> List<Flag> {
     }
   }
 
-  version = view.version_of(sentence)
-  flags_across_hyphens(version.glyphs, is_read)
-    .map(flag => Flag { ..flag.in_source(version), view })
+  mapped = view.applied_to(sentence)
+  flags_across_hyphens(mapped.glyphs, is_read).map(flag => Flag { ..flag.in_source(mapped), view })
 }
 
 fn Flag.is_negation(self) -> Bool { @risk is :negation | :passed_negation }
@@ -437,9 +436,9 @@ fn sentence_flags(sentence: [Glyph], is_passed_over: Bool) -> List<Flag> {
   if not sentence.any(glyph => glyph.is_removed) { return in_order(written) }
 
   crossed_out: List<Flag> = if is_read { crossed_out_flags(sentence, written) } else { [] }
-  left = flags_in_view(sentence, :left, is_read)
+  remaining = flags_in_view(sentence, :remaining, is_read)
   spaced = flags_in_view(sentence, :spaced, is_read).filter(flag => flag.is_negation())
-  in_order(with_new(with_new(written, crossed_out), with_new(left, spaced)))
+  in_order(with_new(with_new(written, crossed_out), with_new(remaining, spaced)))
 }
 
 // Each negation that the sentence skips has a flag.
@@ -460,8 +459,8 @@ spec fn has_negation_on(flags: [Flag], at: Int) -> Bool {
 }
 
 // So has each one that it would skip if its hidden and crossed-out text weren't there.
-spec fn flags_left_negations(flags: [Flag], sentence: [Glyph]) -> Bool {
-  every index, at in left_positions(sentence) {
+spec fn flags_remaining_negations(flags: [Flag], sentence: [Glyph]) -> Bool {
+  every index, at in remaining_positions(sentence) {
     every word in negations {
       if skips(sentence.filter(glyph => not glyph.is_removed), index, word) {
         has_negation_on(flags, at)
@@ -471,7 +470,7 @@ spec fn flags_left_negations(flags: [Flag], sentence: [Glyph]) -> Bool {
 }
 
 spec fn flags_all_negations(flags: [Flag], sentence: [Glyph]) -> Bool {
-  flags_negations(flags, sentence) and flags_left_negations(flags, sentence)
+  flags_negations(flags, sentence) and flags_remaining_negations(flags, sentence)
 }
 
 // If any of the sentence is read, either it skips no negation, or a finding flags them all.

@@ -117,8 +117,8 @@ fn Reader.add_soft_hyphen(edit self, is_removed: Bool) {
   if @gap is none { @put_soft_hyphen_after(@current.glyphs.size - 1) }
   if is_removed or @gap?.is_removed == false { return }
 
-  left = @current.glyphs.find_last_where(glyph => not glyph.is_removed) else return
-  @put_soft_hyphen_after(left)
+  last_remaining = @current.glyphs.find_last_where(glyph => not glyph.is_removed) else return
+  @put_soft_hyphen_after(last_remaining)
 }
 
 fn Reader.start(edit self, tag: Tag) {

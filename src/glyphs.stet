@@ -45,7 +45,7 @@ pub fn without_removed(glyphs: [Glyph]) -> List<Glyph> {
     }
   }
 
-  var left = List<Glyph>(), gap: Glyph? = none
+  var remaining = List<Glyph>(), gap: Glyph? = none
   for glyph in glyphs {
     invariant gap?.char.is_space() != false
 
@@ -54,12 +54,12 @@ pub fn without_removed(glyphs: [Glyph]) -> List<Glyph> {
     if glyph.char.is_space() {
       gap = glyph
     } else {
-      if gap.take() is some(space) and not left.is_empty() { left.push(space) }
-      left.push(glyph)
+      if gap.take() is some(space) and not remaining.is_empty() { remaining.push(space) }
+      remaining.push(glyph)
     }
   }
 
-  left
+  remaining
 }
 
 pub spec fn whole_line(glyphs: [Glyph]) -> [u8] {

@@ -665,15 +665,17 @@ fn as_written(edited: Edited) -> Text {
   edited.map(((fragment, removal)) => (removal?.html else "~").replace("~", fragment.html)).join("")
 }
 
-fn as_left(edited: Edited) -> Text { as_written(edited.filter(each => each.1 is none)) }
+fn as_remaining(edited: Edited) -> Text { as_written(edited.filter(each => each.1 is none)) }
 
 test "claims and citations are printed and timed as if their removed text weren't there" (
   claim_text: Edited,
   citation: Edited,
 ) {
   written = "<h4>{as_written(claim_text)}</h4><p>{as_written(citation)}<p><mark>trade works"
-  left = "<h4>{as_left(claim_text)}</h4><p>{as_left(citation)}<p><mark>trade works"
-  for part in [Part.script, :timing] { expect report_on(written, part) == report_on(left, part) }
+  remaining = "<h4>{as_remaining(claim_text)}</h4><p>{as_remaining(citation)}<p><mark>trade works"
+  for part in [Part.script, :timing] {
+    expect report_on(written, part) == report_on(remaining, part)
+  }
 }
 
 test "a claim with nothing left ends the card before it, and starts none of its own" {
@@ -1349,8 +1351,10 @@ test "speakers and speeches are named as if their removed text weren't there" (
 ) {
   for name in ["1AC", "Speaker:"] {
     written = "<h1>{as_written(before)}{name}{as_written(after)}</h1><h4>A"
-    left = "<h1>{as_left(before)}{name}{as_left(after)}</h1><h4>A"
-    for part in Part.all { expect report_on(written, part) == report_on(left, part) }
+    remaining = "<h1>{as_remaining(before)}{name}{as_remaining(after)}</h1><h4>A"
+    for part in Part.all {
+      expect report_on(written, part) == report_on(remaining, part)
+    }
   }
 }
 

@@ -116,7 +116,7 @@ fn positions_of(text: [Glyph], phrases: [Phrase]) -> List<Size> {
 // Returns the position of each character that's part of one of the phrases. Hyphens count as they
 // do for flags.
 pub fn positions_in(text: [Glyph], phrases: [Phrase], view: View = :written) -> List<Int> {
-  viewed = view.version_of(text)
+  viewed = view.applied_to(text)
   plain = with_plain_hyphens(viewed.glyphs)
   joined = with_parts_joined(plain.glyphs)
   var found = positions_of(plain.glyphs, phrases)

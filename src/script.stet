@@ -18,8 +18,8 @@ pub fn card_title(index: Size, card: Card) -> Text {
 
 // A card's own claim, then what's left of its citation, and then what's highlighted in its passage.
 spec fn entry_of(index: Int, card: Card) -> [u8] {
-  left = without_removed(card.citation)
-  citation = if left.size > 0 { "   ".bytes + whole_line(left) + "\n".bytes } else { [] }
+  remaining = without_removed(card.citation)
+  citation = if remaining.size > 0 { "   ".bytes + whole_line(remaining) + "\n".bytes } else { [] }
 
   is_read_from = any glyph in card.passage { is_read(glyph) }
   reading = if is_read_from { "   > ".bytes + spoken_line(card.passage) + "\n".bytes } else { [] }

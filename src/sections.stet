@@ -3,7 +3,7 @@
 import ./document { Paragraph }
 import ./formats { SpeechName }
 import ./glyphs { Glyph, full_text, read_glyphs, whole_line, without_removed }
-import ./speakers { Convention, is_speaker_heading, left_of, named_speaker }
+import ./speakers { Convention, is_speaker_heading, remaining_text, named_speaker }
 
 // Debate templates use Heading 4 for a claim, and the larger headings for sections.
 const usual_claim_level = 4
@@ -66,7 +66,7 @@ fn Layout.heading(self, paragraph: Paragraph) -> Heading? {
   claim if paragraph.heading_level == @claim_level
       and not without_removed(paragraph.glyphs).is_empty() {
     result is some(:card_claim(_) | :speaker(_) | :speech(_, _))
-      or (is_speaker_heading(paragraph) and left_of(paragraph).is_empty())
+      or (is_speaker_heading(paragraph) and remaining_text(paragraph).is_empty())
   }
 
   // One with nothing left names no speaker and no speech.
@@ -81,8 +81,12 @@ fn Layout.heading(self, paragraph: Paragraph) -> Heading? {
   if level > @claim_level { return none }
   if is_speaker_heading(paragraph) { return :other }
 
-  left = without_removed(paragraph.glyphs)
-  if level == @claim_level and not left.is_empty() { :card_claim(full_text(left)) } else { :other }
+  remaining = without_removed(paragraph.glyphs)
+  if level == @claim_level and not remaining.is_empty() {
+    :card_claim(full_text(remaining))
+  } else {
+    :other
+  }
 }
 
 // A heading, and the paragraphs that come before the next one.

@@ -27,9 +27,9 @@ fn without_marks(text: [Glyph]) -> List<Glyph> {
   kept
 }
 
-// Returns what's left of a speaker's heading. The second `without_removed` closes up the spaces
-// around a mark.
-pub fn left_of(heading: Paragraph) -> List<Glyph> {
+// Returns a speaker's heading without its removed text or its comments' marks. The second
+// `without_removed` closes up the spaces around a mark.
+pub fn remaining_text(heading: Paragraph) -> List<Glyph> {
   claim if without_removed(heading.glyphs).is_empty() { result.is_empty() }
 
   without_removed(without_marks(without_removed(heading.glyphs)))
@@ -39,14 +39,14 @@ pub fn left_of(heading: Paragraph) -> List<Glyph> {
 pub fn named_speaker(paragraph: Paragraph) -> Text? {
   if paragraph.heading_level is none { return none }
 
-  name_in(left_of(paragraph))
+  name_in(remaining_text(paragraph))
 }
 
 // Says whether a heading names a speaker, or would if it weren't wholly hidden or crossed out.
 pub fn is_speaker_heading(heading: Paragraph) -> Bool {
-  claim if result and named_speaker(heading) is none { left_of(heading).is_empty() }
+  claim if result and named_speaker(heading) is none { remaining_text(heading).is_empty() }
 
-  if not left_of(heading).is_empty() { return named_speaker(heading) is not none }
+  if not remaining_text(heading).is_empty() { return named_speaker(heading) is not none }
 
   // A mark may have been removed with the heading, or left behind.
   removed = heading.glyphs.filter(glyph => glyph.is_removed and not glyph.is_raised)

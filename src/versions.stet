@@ -2,16 +2,17 @@
 import unicode
 import ./glyphs { Glyph, is_hyphen }
 
-// `positions` says where each character came from. One that was added has a neighbor's.
-pub data Version { glyphs: List<Glyph> = [], positions: List<Size> = [] }
+// Text that was made from another. `positions` says where each character came from, and one that
+// was added has a neighbor's.
+pub data MappedText { glyphs: List<Glyph> = [], positions: List<Size> = [] }
 
-fn Version.push(edit self, glyph: Glyph, at: Size) {
+fn MappedText.push(edit self, glyph: Glyph, at: Size) {
   @glyphs.push(glyph)
   @positions.push(at)
 }
 
 // Returns where some of the characters came from, each once.
-pub fn Version.sources(self, positions: [Size]) -> List<Size> {
+pub fn MappedText.sources(self, positions: [Size]) -> List<Size> {
   var sources = positions.map(at => @positions[at])
   sources.dedup()
   sources
@@ -19,37 +20,37 @@ pub fn Version.sources(self, positions: [Size]) -> List<Size> {
 
 // The ways to look at hidden and crossed-out text, which is in brackets here.
 pub type View =
-  | written  // "[soon]never" is "soonnever".
-  | left     // "nev[a]er" is "never".
-  | spaced   // "will[ soon]never" is "will never".
-  | apart    // "[might]will" is "might will".
+  | written    // "[soon]never" is "soonnever".
+  | remaining  // "nev[a]er" is "never".
+  | spaced     // "will[ soon]never" is "will never".
+  | apart      // "[might]will" is "might will".
 
-pub spec fn left_positions(text: [Glyph]) -> [Int] {
+pub spec fn remaining_positions(text: [Glyph]) -> [Int] {
   claim result.size == text.filter(glyph => not glyph.is_removed).size
   claim if every glyph in text { not glyph.is_removed } { result == range_list(0, text.size) }
 
   last = text.last() else return []
-  earlier = left_positions(text[..text.size - 1])
+  earlier = remaining_positions(text[..text.size - 1])
   if last.is_removed { earlier } else { earlier + [text.size - 1] }
 }
 
-pub spec fn is_left_of(version: Version, text: [Glyph]) -> Bool {
-  version.glyphs == text.filter(glyph => not glyph.is_removed)
-    and version.positions == left_positions(text)
+pub spec fn is_remainder_of(mapped: MappedText, text: [Glyph]) -> Bool {
+  mapped.glyphs == text.filter(glyph => not glyph.is_removed)
+    and mapped.positions == remaining_positions(text)
 }
 
 fn View.keeps(self, glyph: Glyph) -> Bool {
   match self {
     :written | :apart => true
-    :left => not glyph.is_removed
+    :remaining => not glyph.is_removed
     :spaced => not (glyph.detail == :added_space or (glyph.is_removed and glyph.is_in_word()))
   }
 }
 
-fn keeping(text: [Glyph], view: View) -> Version {
-  claim if view == :left { is_left_of(result, text) }
+fn keeping(text: [Glyph], view: View) -> MappedText {
+  claim if view == :remaining { is_remainder_of(result, text) }
 
-  var kept = Version {}
+  var kept = MappedText {}
   for at, glyph in text {
     if view.keeps(glyph) { kept.push(glyph, at) }
   }
@@ -57,8 +58,8 @@ fn keeping(text: [Glyph], view: View) -> Version {
   kept
 }
 
-fn with_removed_apart(text: [Glyph]) -> Version {
-  var apart = Version {}
+fn with_removed_apart(text: [Glyph]) -> MappedText {
+  var apart = MappedText {}
   for at, glyph in text {
     if text.get(at - 1) is some(last)
         and last.is_removed != glyph.is_removed
@@ -73,16 +74,16 @@ fn with_removed_apart(text: [Glyph]) -> Version {
   apart
 }
 
-pub fn View.version_of(self, text: [Glyph]) -> Version {
-  claim if self == :left { is_left_of(result, text) }
+pub fn View.applied_to(self, text: [Glyph]) -> MappedText {
+  claim if self == :remaining { is_remainder_of(result, text) }
 
   if self == :apart { with_removed_apart(text) } else { keeping(text, self) }
 }
 
 // Every hyphen becomes the keyboard's, and so does a soft one before a space or a line's end. A
 // view can have several spaces after one, and only the first is kept.
-pub fn with_plain_hyphens(text: [Glyph]) -> Version {
-  var plain = Version {}
+pub fn with_plain_hyphens(text: [Glyph]) -> MappedText {
+  var plain = MappedText {}
   for at, glyph in text {
     if glyph.char.is_space()
         and plain.glyphs.last_items(2) is [mark, gap]
@@ -114,8 +115,8 @@ fn parts_letters(text: [Glyph], at: Int) -> Bool {
 }
 
 // Closes up each word that lines have parted, so "im- pos- sible" becomes "impossible".
-pub fn with_parts_joined(text: [Glyph]) -> Version {
-  var joined = Version {}
+pub fn with_parts_joined(text: [Glyph]) -> MappedText {
+  var joined = MappedText {}
   for at, glyph in text {
     if not parts_letters(text, at) and not parts_letters(text, at - 1) { joined.push(glyph, at) }
   }

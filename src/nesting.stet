@@ -91,6 +91,11 @@ spec fn is_hidden_in(open: [Tag], styles: Styles) -> Bool {
   own_look(open, styles)?.is_hidden == true or is_hidden_in(open[..open.size - 1], styles)
 }
 
+spec fn is_deleted_in(open: [Tag], styles: Styles) -> Bool {
+  if open.size == 0 { return false }
+  own_look(open, styles)?.is_deleted == true or is_deleted_in(open[..open.size - 1], styles)
+}
+
 pub spec fn is_raised_in(open: [Tag], styles: Styles) -> Bool {
   if open.size == 0 { return false }
   own_look(open, styles)?.is_raised == true or is_raised_in(open[..open.size - 1], styles)
@@ -104,7 +109,9 @@ spec fn visibility_in(open: [Tag], styles: Styles) -> Visibility {
 }
 
 pub spec fn is_removed_in(open: [Tag], styles: Styles) -> Bool {
-  is_hidden_in(open, styles) or visibility_in(open, styles) != :visible
+  is_hidden_in(open, styles)
+    or is_deleted_in(open, styles)
+    or visibility_in(open, styles) != :visible
 }
 
 pub spec fn is_highlighted_in(open: [Tag], styles: Styles) -> Bool {
@@ -126,6 +133,7 @@ pub type Nesting {
   claim @looks.size == @open.size and every depth, look in @looks {
     look.background == background_in(@open[..depth + 1], @styles)
       and look.is_hidden == is_hidden_in(@open[..depth + 1], @styles)
+      and look.is_deleted == is_deleted_in(@open[..depth + 1], @styles)
       and look.is_raised == is_raised_in(@open[..depth + 1], @styles)
       and look.visibility == visibility_in(@open[..depth + 1], @styles)
   }
@@ -150,7 +158,7 @@ pub fn Nesting.is_removed(self) -> Bool {
   claim result == is_removed_in(@open, @styles)
 
   look = @look()
-  look.is_hidden or look.visibility != :visible
+  look.is_hidden or look.is_deleted or look.visibility != :visible
 }
 
 pub fn Nesting.is_raised(self) -> Bool {

@@ -1,4 +1,5 @@
-// Works out from a file's CSS whether an element is highlighted or hidden.
+// Works out from its tag and the file's CSS whether an element is highlighted, hidden, struck or
+// raised.
 import colors
 import html/css_syntax
 import ./html_reader { Tag }
@@ -9,12 +10,11 @@ pub type Background = highlight | paper | clear
 // Nothing inside a hidden element is shown, but a visible one shows inside an invisible one.
 pub type Visibility = visible | invisible | inherited
 
-// Deleted text, which includes struck text, is hidden too.
 pub data Look {
   background: Background,
-  is_hidden: Bool,
+  is_hidden: Bool,  // It has the `hidden` attribute, or `display: none`.
   visibility: Visibility,
-  is_deleted: Bool = false,
+  is_deleted: Bool = false,  // It's a `<del>`, or is struck through.
   is_raised: Bool = false,
 }
 
@@ -281,6 +281,5 @@ pub fn Styles.look_of(self, tag: Tag, ancestors: [Tag]) -> Look {
 
   if tag.name == "sup" { look.is_raised = true }  // Many style sheets raise it in another way.
   if tag.name == "del" { look.is_deleted = true }
-  if look.is_deleted { look.is_hidden = true }
   look
 }

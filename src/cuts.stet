@@ -1,12 +1,14 @@
 // Finds the cuts that may change what a passage said.
 import unicode
-import ./glyphs {
-  Glyph, full_text, glyphs_at, has_spoken, is_apostrophe, is_hyphen, read_glyphs, spoken_text,
-}
+import ./glyphs { Glyph, has_spoken, is_apostrophe, is_hyphen, read_glyphs, spoken_text }
+import ./quoting { word_around, word_start }
 import ./sentences
+import ./spelling {
+  first_letters, fold, goes_on, is_folded_letter, is_raised_letter, last_letters, spells_one_of,
+}
+import ./splices { find_passed_over }
 import ./versions {
-  MappedText, View, is_line_hyphen, remaining_positions, with_partings, with_parts_joined,
-  with_plain_hyphens,
+  MappedText, View, remaining_positions, with_partings, with_parts_joined, with_plain_hyphens,
 }
 import ./word_lists {
   conditions, contraction, hedges, negations, negative_prefixes, negative_suffix,
@@ -30,32 +32,6 @@ pub data Flag {
 // `start` is the sentence's position in the text that was checked.
 pub data Finding { start: Size, sentence: List<Glyph>, flags: List<Flag> }
 
-// Gives each character one byte, so that a sentence can be compared with the listed words. A letter
-// that isn't ASCII becomes an underscore.
-fn fold(char: Char) -> u8 {
-  // Case and the style of an apostrophe don't matter, and only a letter can join two words.
-  claim if char is 'a'..='z' { result == Int(char) }
-  claim if char is 'A'..='Z' { result == Int(char) + 32 }
-  claim if char is '\'' | '’' { result == '\'' }
-  claim if is_folded_letter(result) { char is 'a'..='z' | 'A'..='Z' or unicode.is_letter(char) }
-
-  if is_apostrophe(char) { return '\'' }
-  if char is 'a'..='z' | 'A'..='Z' { return u8(Int(char)).lower_ascii() }
-  if unicode.is_letter(char) { '_' } else if char == '-' { '-' } else { ' ' }
-}
-
-// A digit isn't a letter, so a footnote's number doesn't hide the word that it follows.
-fn is_letter_at(folded: [u8], at: Int) -> Bool { folded.get(at) is some('a'..='z' | '_') }
-
-fn is_raised_letter(glyph: Glyph) -> Bool {
-  glyph.is_raised and fold(glyph.char) is 'a'..='z' | '_'
-}
-
-// Says whether a word goes on past its `edge`. A raised letter beside it may be a footnote's.
-fn goes_on(sentence: [Glyph], folded: [u8], edge: Int, beside: Int) -> Bool {
-  is_letter_at(folded, beside) and (not sentence[beside].is_raised or sentence[edge].is_raised)
-}
-
 fn is_word_at(sentence: [Glyph], folded: [u8], at: Size, word: Str) -> Bool {
   folded[at..].starts_with(word)
     and not goes_on(sentence, folded, at + word.size - 1, at + word.size)
@@ -76,8 +52,6 @@ spec fn skips(sentence: [Glyph], at: Int, word: [u8]) -> Bool {
     and (end == sentence.size or not is_joined(sentence[end - 1], sentence[end]))
     and (any k in at..end { not sentence[k].is_highlighted })
 }
-
-spec fn is_folded_letter(byte: u8) -> Bool { 'a' <= byte <= 'z' or byte == '_' }
 
 // Returns where listed words begin, if any part of them is skipped, as in "can[not]".
 fn skipped_words(sentence: [Glyph], listed: [Text]) -> List<Size> {
@@ -123,9 +97,9 @@ fn skipped_parted_words(sentence: [Glyph], listed: [Text]) -> List<Size> {
     gap = parting_size(sentence, at) else continue
     first = last_letters(sentence[..at])
     second = first_letters(sentence[at + gap..])
-    if is_listed(first + second, listed)
-        and not is_listed(first, listed)
-        and not is_listed(second, listed)
+    if spells_one_of(first + second, listed)
+        and not spells_one_of(first, listed)
+        and not spells_one_of(second, listed)
         and (first + second).any(letter => not letter.is_highlighted) {
       found.push(at - first.size)
     }
@@ -133,22 +107,6 @@ fn skipped_parted_words(sentence: [Glyph], listed: [Text]) -> List<Size> {
 
   found
 }
-
-fn are_level_letters(a: Glyph, b: Glyph) -> Bool {
-  unicode.is_letter(a.char) and unicode.is_letter(b.char) and a.is_raised == b.is_raised
-}
-
-fn first_letters(text: [Glyph]) -> [Glyph] {
-  text[..text.find_where(glyph => not are_level_letters(glyph, text[0])) else text.size]
-}
-
-fn last_letters(text: [Glyph]) -> [Glyph] {
-  before = text.find_last_where(glyph => not are_level_letters(glyph, text[text.size - 1]))
-    else return text
-  text[before + 1..]
-}
-
-fn is_listed(word: [Glyph], listed: [Text]) -> Bool { listed.has(full_text(word).lower_ascii()) }
 
 fn all_skipped(sentence: [Glyph], listed: [Text]) -> List<Size> {
   skipped_words(sentence, listed) + skipped_parted_words(sentence, listed)
@@ -211,7 +169,7 @@ fn made_negations(sentence: [Glyph]) -> List<Size> {
     if run.find_where(glyph => glyph.is_spoken()) is some(first)
         and run.any(glyph => not glyph.is_highlighted)
         and negations.has(spoken_text(run).lower_ascii())
-        and not is_listed(run, negations) {
+        and not spells_one_of(run, negations) {
       found.push(at + first)
     }
 
@@ -226,10 +184,6 @@ fn crossed_out_negations(sentence: [Glyph]) -> List<Size> {
   if not sentence.any(glyph => glyph.is_removed) { return [] }
 
   crossed_out_flags(sentence, []).filter(flag => flag.is_negation()).map(flag => flag.at)
-}
-
-fn word_start(sentence: [Glyph], at: Size) -> Int {
-  at - last_letters(sentence[..at].last_items(max_quoted_reach)).size
 }
 
 // Returns the flags of the words that have a skipped negation. One that's crossed out may only have
@@ -403,29 +357,6 @@ fn in_order(flags: [Flag]) -> List<Flag> {
   kept
 }
 
-// Says whether the reading leaves one sentence before its end and enters the other after its start,
-// so that a listener hears them as one.
-fn are_spliced(first: [Glyph], second: [Glyph]) -> Bool {
-  first.last_where(glyph => glyph.is_in_word())?.is_highlighted == false
-    and second.first_where(glyph => glyph.is_in_word())?.is_highlighted == false
-}
-
-// Says of each sentence whether it's unread, and lies between two that are spliced.
-fn find_passed_over(all_sentences: [List<Glyph>]) -> List<Bool> {
-  var is_passed = List.filled(all_sentences.size, false), last_spoken: Size? = none
-  for index, sentence in all_sentences {
-    if not has_spoken(sentence) { continue }
-
-    if last_spoken is some(last) and are_spliced(all_sentences[last], sentence) {
-      for between in last + 1..index { is_passed[between] = true }
-    }
-
-    last_spoken = index
-  }
-
-  is_passed
-}
-
 fn sentence_flags(sentence: [Glyph], is_passed_over: Bool) -> List<Flag> {
   claim if has_spoken(sentence) { flags_all_negations(result, sentence) }
 
@@ -563,55 +494,4 @@ pub fn check(passage: [Glyph]) -> List<Finding> {
   }
 
   findings
-}
-
-// Text that has lost its spaces is one long word, which would otherwise be quoted for every flag.
-const max_quoted_reach = 30
-
-// Returns the positions of the word that a flag points into. It leaves out raised letters, unless
-// it needs them.
-fn word_around(sentence: [Glyph], at: Size) -> List<Size> {
-  require at <= sentence.size
-  claim never panics
-  claim terminates
-
-  whole = letters_around(sentence, at)
-  if sentence.get(at)?.is_raised == true { return whole }
-
-  before = sentence[..at].last_items(max_quoted_reach)
-  after = sentence[at..].first_items(max_quoted_reach)
-  start = before.find_last_where(is_raised_letter).map(mark => at - before.size + mark + 1) else 0
-  end = after.find_where(is_raised_letter).map(mark => at + mark) else sentence.size
-  between_marks: List<Size> =
-    letters_around(sentence[start..end], at - start).map(each => start + each)
-  unmarked = whole.filter(each => not is_raised_letter(sentence[each]))
-  [between_marks[..], unmarked[..], whole[..]].first_where(
-    word => is_in_any_list(glyphs_at(sentence, word))
-  ) else between_marks[..]
-}
-
-fn is_in_any_list(word: [Glyph]) -> Bool {
-  is_listed(word, negations) or is_listed(word, conditions) or is_listed(word, hedges)
-}
-
-fn letters_around(sentence: [Glyph], at: Size) -> List<Size> {
-  require at <= sentence.size
-  claim never panics
-  claim terminates
-
-  first = max(at - max_quoted_reach, 0)
-  last = min(at + max_quoted_reach, sentence.size)
-  var start = at, end = at
-  while start > first and unicode.is_letter(sentence[start - 1].char) { start -= 1 }
-  while end < last and continues_word(sentence, end) { end += 1 }
-  List.filled_by(end - start, offset => start + offset)
-}
-
-fn continues_word(sentence: [Glyph], at: Size) -> Bool {
-  unicode.is_letter(sentence[at].char)
-    or (fold(sentence[at].char) == '\''
-      and sentence.get(at + 1) is some(next)
-      and unicode.is_letter(next.char))
-    or is_line_hyphen(sentence, at)
-    or is_line_hyphen(sentence, at - 1)
 }

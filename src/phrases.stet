@@ -5,10 +5,11 @@ import ./glyphs { Glyph, is_apostrophe, is_hyphen }
 import ./versions { View, is_line_hyphen, with_parts_joined, with_plain_hyphens }
 import ./word_lists { conditions, contraction, hedges, negations }
 
-// It may be a single word. The words are folded, and at least one is listed.
+// It may be a single word. The words are normalized, and at least one is listed.
 pub type Phrase { words: List<Text> }
 
-fn fold(char: Char) -> Char {
+// Case doesn't matter in a phrase, and nor does the kind of apostrophe or hyphen.
+fn normalized(char: Char) -> Char {
   if is_apostrophe(char) { '\'' } else if is_hyphen(char) { '-' } else { unicode.fold_char(char) }
 }
 
@@ -20,9 +21,9 @@ fn is_listed(word: Str) -> Bool {
   is_negation(word) or conditions.has(word) or hedges.has(word)
 }
 
-fn folded_word(typed: Str) -> Text {
+fn normalized_word(typed: Str) -> Text {
   word = unicode.trim_where(typed, char => not (is_letter(char) or unicode.is_digit(char)))
-  word.char_list().map(char => "{fold(char)}").join("")
+  word.char_list().map(char => "{normalized(char)}").join("")
 }
 
 pub Phrase is Shown {
@@ -35,7 +36,7 @@ pub Phrase is FromText {
   fn read(text: Str) -> Phrase? {
     words = unicode
       .split_where(text, char => char.is_space())
-      .map(typed => folded_word(typed))
+      .map(typed => normalized_word(typed))
       .filter(word => not word.is_empty())
     if words.any(word => is_listed(word)) { Phrase { words } } else { none }
   }
@@ -52,7 +53,7 @@ fn word_end(text: [Glyph], start: Size, word: Str, may_be_parted: Bool) -> Size?
       at += gap
     }
 
-    if fold(try text.get(at)?.char) != char { return none }
+    if normalized(try text.get(at)?.char) != char { return none }
     at += 1
   }
 
@@ -75,8 +76,9 @@ fn Phrase.end_from(self, text: [Glyph], start: Size) -> Size? {
   at
 }
 
-// A footnote's mark isn't part of a word, whether it's raised or is a number after a letter.
-fn is_joined(text: [Glyph], edge: Size, other: Int) -> Bool {
+// Says whether a word's `edge` and the `other` character could be in one word. A footnote's mark
+// isn't part of a word, whether it's raised or is a number after a letter.
+fn runs_into(text: [Glyph], edge: Size, other: Int) -> Bool {
   beside = text.get(other) else return false
   beside.is_raised == text[edge].is_raised
     and (is_letter(beside.char) or (beside.char.is_digit() and text[edge].char.is_digit()))
@@ -87,16 +89,16 @@ fn is_joined(text: [Glyph], edge: Size, other: Int) -> Bool {
 fn is_linked(text: [Glyph], edge: Size, step: Int) -> Bool {
   mark = text.get(edge + step)?.char else return false
   if is_line_hyphen(text, min(edge + step, edge + 2 * step)) {
-    return is_joined(text, edge, edge + 3 * step)
+    return runs_into(text, edge, edge + 3 * step)
   }
 
-  (fold(mark) is '\'' | '-' or (mark is ',' | '.' and text[edge].char.is_digit()))
-    and is_joined(text, edge, edge + 2 * step)
+  (normalized(mark) is '\'' | '-' or (mark is ',' | '.' and text[edge].char.is_digit()))
+    and runs_into(text, edge, edge + 2 * step)
 }
 
 // A single word is found wherever it could be flagged, but a phrase's words have to be whole.
 fn Phrase.stops_at(self, text: [Glyph], edge: Size, step: Int) -> Bool {
-  not is_joined(text, edge, edge + step) and (@words.size == 1 or not is_linked(text, edge, step))
+  not runs_into(text, edge, edge + step) and (@words.size == 1 or not is_linked(text, edge, step))
 }
 
 fn positions_of(text: [Glyph], phrases: [Phrase]) -> List<Size> {

@@ -3,7 +3,7 @@
 import ./document { Paragraph }
 import ./formats { SpeechName }
 import ./glyphs { Glyph, full_text, read_glyphs, whole_line, without_removed }
-import ./speakers { Convention, is_speaker_heading, remaining_text, named_speaker }
+import ./speakers { Convention, is_speaker_heading, named_speaker, remaining_text }
 
 // Debate templates use Heading 4 for a claim, and the larger headings for sections.
 const usual_claim_level = 4

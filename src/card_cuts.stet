@@ -6,7 +6,7 @@ import ./cuts {
 }
 import ./glyphs { Glyph, has_spoken, line_break, read_glyphs, without_removed }
 import ./sentences
-import ./versions { View }
+import ./views { View }
 
 fn opens_with_issue_number(text: [Glyph]) -> Bool {
   match text.first_items(5).map(glyph => glyph.char) {

@@ -1,15 +1,13 @@
 // Finds the cuts that may change what a passage said.
 import unicode
 import ./glyphs { Glyph, has_spoken, is_apostrophe, is_hyphen, read_glyphs, spoken_text }
+import ./mapped_text { MappedText }
+import ./partings { parting_at, with_partings, with_parts_joined, with_plain_hyphens }
 import ./quoting { word_around, word_start }
 import ./sentences
-import ./spelling {
-  first_letters, fold, goes_on, is_folded_letter, is_raised_letter, last_letters, spells_one_of,
-}
+import ./spelling { first_letters, fold, goes_on, is_folded_letter, last_letters, spells_one_of }
 import ./splices { find_passed_over }
-import ./versions {
-  MappedText, View, remaining_positions, with_partings, with_parts_joined, with_plain_hyphens,
-}
+import ./views { View, remaining_positions }
 import ./word_lists {
   conditions, contraction, hedges, negations, negative_prefixes, negative_suffix,
 }
@@ -79,24 +77,14 @@ fn skipped_words(sentence: [Glyph], listed: [Text]) -> List<Size> {
   found
 }
 
-// Returns the size of the hyphen, with any space after it, or of the footnote, that begins here.
-pub fn parting_size(sentence: [Glyph], at: Size) -> Size? {
-  if sentence[at].char == '-' {
-    return if sentence.get(at + 1)?.char is some(' ' | '\n') { 2 } else { 1 }
-  }
-
-  is_footnote = is_raised_letter(sentence[at]) and sentence.get(at - 1)?.is_raised == false
-  if is_footnote { first_letters(sentence[at..]).size } else { none }
-}
-
 // Returns where listed words begin that are in two halves, as "nev- er" from a PDF is, if any
 // letter is skipped. A half that's listed itself, as in "can- not", is left to `skipped_words`.
 fn skipped_parted_words(sentence: [Glyph], listed: [Text]) -> List<Size> {
   var found = List<Size>()
   for at in 0..sentence.size {
-    gap = parting_size(sentence, at) else continue
+    parting = parting_at(sentence, at) else continue
     first = last_letters(sentence[..at])
-    second = first_letters(sentence[at + gap..])
+    second = first_letters(sentence[at + parting.size()..])
     if spells_one_of(first + second, listed)
         and not spells_one_of(first, listed)
         and not spells_one_of(second, listed)
@@ -123,7 +111,7 @@ pub fn removes_negation(text: [Glyph]) -> Bool {
 fn is_month_at(sentence: [Glyph], start: Size) -> Bool {
   var at = start
   for char in "May".chars {
-    if sentence[at].char != char { at += (parting_size(sentence, at) else 0) }
+    if sentence[at].char != char { at += (parting_at(sentence, at)?.size() else 0) }
     if sentence.get(at)?.char != char { return false }
     at += 1
   }
@@ -131,7 +119,7 @@ fn is_month_at(sentence: [Glyph], start: Size) -> Bool {
   next = sentence.get(at) else return true
   is_apostrophe(next.char)
     or not unicode.is_letter(next.char)
-    or parting_size(sentence, at) is not none
+    or parting_at(sentence, at) is not none
 }
 
 fn is_unread(sentence: [Glyph], at: Size, size: Size) -> Bool {

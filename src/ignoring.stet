@@ -10,7 +10,7 @@ import ./cuts {
 import ./glyphs { line_break }
 import ./phrases { Phrase, positions_in }
 import ./sentences
-import ./versions { View }
+import ./views { View }
 
 pub data Sifted { shown: List<Finding>, ignored_count: Int }
 

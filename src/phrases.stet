@@ -1,8 +1,8 @@
 // The words and phrases that the coach doesn't mind being skipped, and where they stand in a text.
 import unicode
-import ./cuts { parting_size }
 import ./glyphs { Glyph, is_apostrophe, is_hyphen }
-import ./versions { View, is_line_hyphen, with_parts_joined, with_plain_hyphens }
+import ./partings { parting_at, with_parts_joined, with_plain_hyphens }
+import ./views { View }
 import ./word_lists { conditions, contraction, hedges, negations }
 
 // It may be a single word. The words are normalized, and at least one is listed.
@@ -49,8 +49,8 @@ pub fn Phrase.has_negation(self) -> Bool { @words.any(word => is_negation(word))
 fn word_end(text: [Glyph], start: Size, word: Str, may_be_parted: Bool) -> Size? {
   var at = start
   for char in word.chars {
-    if may_be_parted and start < at < text.size and parting_size(text, at) is some(gap) {
-      at += gap
+    if may_be_parted and start < at < text.size and parting_at(text, at) is some(parting) {
+      at += parting.size()
     }
 
     if normalized(try text.get(at)?.char) != char { return none }
@@ -88,7 +88,7 @@ fn runs_into(text: [Glyph], edge: Size, other: Int) -> Bool {
 // is 1 at its end, and -1 at its start.
 fn is_linked(text: [Glyph], edge: Size, step: Int) -> Bool {
   mark = text.get(edge + step)?.char else return false
-  if is_line_hyphen(text, min(edge + step, edge + 2 * step)) {
+  if parting_at(text, min(edge + step, edge + 2 * step)) == :line_hyphen {
     return runs_into(text, edge, edge + 3 * step)
   }
 

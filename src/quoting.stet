@@ -1,8 +1,8 @@
 // Finds the word that a flag's reason quotes.
 import unicode
 import ./glyphs { Glyph, glyphs_at }
+import ./partings { parting_at }
 import ./spelling { fold, is_raised_letter, last_letters, spells_one_of }
-import ./versions { is_line_hyphen }
 import ./word_lists { conditions, hedges, negations }
 
 // Text that has lost its spaces is one long word, which would otherwise be quoted for every flag.
@@ -52,8 +52,8 @@ fn continues_word(sentence: [Glyph], at: Size) -> Bool {
     or (fold(sentence[at].char) == '\''
       and sentence.get(at + 1) is some(next)
       and unicode.is_letter(next.char))
-    or is_line_hyphen(sentence, at)
-    or is_line_hyphen(sentence, at - 1)
+    or parting_at(sentence, at) == :line_hyphen
+    or parting_at(sentence, at - 1) == :line_hyphen
 }
 
 // Two flags are on the same word if this is the same for both.

@@ -2,8 +2,9 @@
 // passage, so its cuts are checked too.
 import ./cards { Card }
 import ./cuts {
-  Finding, Flag, check, has_flag_at, has_negation_at, is_covered, quotes, skips_negation_at,
+  Finding, check, has_flag_at, has_negation_at, is_covered, quotes, skips_negation_at,
 }
+import ./flags { Flag }
 import ./glyphs { Glyph, has_spoken, line_break, read_glyphs, without_removed }
 import ./sentences
 import ./views { View }

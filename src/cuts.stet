@@ -1,7 +1,7 @@
 // Finds the cuts that may change what a passage said.
 import unicode
+import ./flags { Flag, Risk, has_negation_on, in_review_order, merged, without_second_reversals }
 import ./glyphs { Glyph, has_spoken, is_apostrophe, is_hyphen, read_glyphs, spoken_text }
-import ./mapped_text { MappedText }
 import ./partings { parting_at, with_partings, with_parts_joined, with_plain_hyphens }
 import ./quoting { word_around, word_start }
 import ./sentences
@@ -10,21 +10,6 @@ import ./splices { find_passed_over }
 import ./views { View, remaining_positions }
 import ./word_lists {
   conditions, contraction, hedges, negations, negative_prefixes, negative_suffix,
-}
-
-pub type Risk =
-  | negation
-  | condition
-  | hedge
-  | reversed_word    // "[un]safe"
-  | made_negation    // "not[able]"
-  | passed_negation  // It's in an unread sentence, between two halves of a spoken one.
-
-pub data Flag {
-  risk: Risk,
-  at: Size,               // A position in the sentence, inside the word that's at fault.
-  word: List<Size>,       // The positions of the characters that its reason quotes.
-  view: View = :written,  // The view in which those make a word.
 }
 
 // `start` is the sentence's position in the text that was checked.
@@ -213,65 +198,6 @@ pub fn is_flagged_as_written(text: [Glyph], at: Int) -> Bool {
   word_flags(text, is_read: true).any(flag => flag.at == at)
 }
 
-// Returns a flag of mapped text as one of the text that it was made from.
-fn Flag.in_source(self, mapped: MappedText) -> Flag {
-  Flag { ..self, at: mapped.positions[@at], word: mapped.sources(@word) }
-}
-
-// Returns those of `more` that aren't in a word that's quoted for the same risk already.
-fn new_to(flags: [Flag], more: [Flag]) -> List<Flag> {
-  claim every flag in more {
-    if flag.risk == :negation { result.has(flag) or has_negation_on(flags, flag.at) }
-  }
-
-  quoted = Set.of(flags.flat_map(flag => flag.word.map(at => (flag.risk, at))))
-  more.filter(flag => not quoted.has((flag.risk, flag.at)))
-}
-
-spec fn keeps_negations(kept: [Flag], flags: [Flag]) -> Bool {
-  every flag in flags {
-    if flag.risk == :negation {
-      any each in kept { each.risk == :negation and each.at == flag.at }
-    }
-  }
-}
-
-// A flag on a part of a word, as on the "not" of "can- not", comes to quote all of it, if one of
-// the `others` does for the same risk.
-fn widened(flags: [Flag], others: [Flag]) -> List<Flag> {
-  claim keeps_negations(result, flags)
-
-  var indexes = Map<(Risk, Size), Size>()
-  for index, flag in others {
-    for at in flag.word { indexes[(flag.risk, at)] = index }
-  }
-
-  flags.map(flag => {
-    index = indexes.get((flag.risk, flag.at)) else return flag
-    Flag { ..flag, word: others[index].word, view: others[index].view }
-  })
-}
-
-// Adds the flags that hyphens hid, but gives no word the same one twice.
-fn merged(flags: [Flag], more: [Flag]) -> List<Flag> {
-  claim keeps_negations(result, flags)
-
-  kept = widened(flags, more)
-  kept + new_to(kept, more)
-}
-
-// Does the same for those that removed text hid. That only changes a quote if it hid the word's
-// start.
-fn with_new(flags: [Flag], more: [Flag]) -> List<Flag> {
-  claim keeps_negations(result, flags)
-  claim every flag in more {
-    if flag.risk == :negation { has_negation_on(result, flag.at) }
-  }
-
-  kept = widened(flags, new_to(flags, more))
-  kept + new_to(kept, more)
-}
-
 // Checks text as it's written, then with plain hyphens, and then with each word's parts joined.
 fn flags_across_hyphens(text: [Glyph], is_read: Bool) -> List<Flag> {
   claim if is_read { flags_negations(result, text) }
@@ -288,10 +214,10 @@ fn flags_across_hyphens(text: [Glyph], is_read: Bool) -> List<Flag> {
   of_joined = word_flags(joined.glyphs, is_read)
     .map(flag => flag.in_source(joined))
     .map(flag => Flag { ..flag, word: with_partings(plain.glyphs, flag.word) })
-  if plain.glyphs == text { return merged(flags, of_joined) }
+  if plain.glyphs == text { return merged(flags, of_joined, quote_from: :second) }
 
-  of_plain = merged(word_flags(plain.glyphs, is_read), of_joined)
-  merged(flags, of_plain.map(flag => flag.in_source(plain)))
+  of_plain = merged(word_flags(plain.glyphs, is_read), of_joined, quote_from: :second)
+  merged(flags, of_plain.map(flag => flag.in_source(plain)), quote_from: :second)
 }
 
 fn flags_in_view(sentence: [Glyph], view: View, is_read: Bool) -> List<Flag> {
@@ -309,8 +235,6 @@ fn flags_in_view(sentence: [Glyph], view: View, is_read: Bool) -> List<Flag> {
   flags_across_hyphens(mapped.glyphs, is_read).map(flag => Flag { ..flag.in_source(mapped), view })
 }
 
-fn Flag.is_negation(self) -> Bool { @risk is :negation | :passed_negation }
-
 // Flags the crossed-out words that run into other letters, as into a replacement. A negation that's
 // in a word with one of the `written` flags, as in "[non]violent", needs no other.
 fn crossed_out_flags(sentence: [Glyph], written: [Flag]) -> List<Flag> {
@@ -324,27 +248,6 @@ fn crossed_out_flags(sentence: [Glyph], written: [Flag]) -> List<Flag> {
   })
 }
 
-// Puts flags in the order of their kinds, with those of `crossed_out_flags` last. A word that's
-// reversed at both ends keeps one flag.
-fn in_order(flags: [Flag]) -> List<Flag> {
-  claim every flag in flags {
-    if flag.risk != :reversed_word { result.has(flag) }
-  }
-
-  var kept = List<Flag>(), reversed = Set<Size>()
-  for flag in flags {
-    if flag.risk == :reversed_word {
-      if reversed.has(flag.at) { continue }
-      reversed.extend(flag.word)
-    }
-
-    kept.push(flag)
-  }
-
-  kept.sort_by(flag => (flag.view == :apart, Int(flag.risk)))
-  kept
-}
-
 fn sentence_flags(sentence: [Glyph], is_passed_over: Bool) -> List<Flag> {
   claim if has_spoken(sentence) { flags_all_negations(result, sentence) }
 
@@ -352,12 +255,17 @@ fn sentence_flags(sentence: [Glyph], is_passed_over: Bool) -> List<Flag> {
   if not is_read and not is_passed_over { return [] }
 
   written = flags_across_hyphens(sentence, is_read)
-  if not sentence.any(glyph => glyph.is_removed) { return in_order(written) }
+  if not sentence.any(glyph => glyph.is_removed) {
+    return in_review_order(without_second_reversals(written))
+  }
 
   crossed_out: List<Flag> = if is_read { crossed_out_flags(sentence, written) } else { [] }
   remaining = flags_in_view(sentence, :remaining, is_read)
   spaced = flags_in_view(sentence, :spaced, is_read).filter(flag => flag.is_negation())
-  in_order(with_new(with_new(written, crossed_out), with_new(remaining, spaced)))
+  with_removed_letters = merged(written, crossed_out, quote_from: :first)
+  without_removed_letters = merged(remaining, spaced, quote_from: :first)
+  flags = merged(with_removed_letters, without_removed_letters, quote_from: :first)
+  in_review_order(without_second_reversals(flags))
 }
 
 // Each negation that the sentence skips has a flag.
@@ -368,12 +276,6 @@ spec fn flags_negations(flags: [Flag], sentence: [Glyph]) -> Bool {
         any flag in flags { flag.risk == :negation and flag.at == at }
       }
     }
-  }
-}
-
-spec fn has_negation_on(flags: [Flag], at: Int) -> Bool {
-  any flag in flags {
-    flag.risk == :negation and (flag.at == at or any each in flag.word { each == at })
   }
 }
 

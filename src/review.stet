@@ -1,6 +1,7 @@
 // Lists the cards that the coach should look at, and why.
 import ./cards { Card, has_digit }
-import ./cuts { Finding, Flag, Risk }
+import ./cuts { Finding }
+import ./flags { Flag, Risk }
 import ./glyphs {
   Glyph, full_text, glyphs_at, has_spoken, read_glyphs, spoken_line, spoken_text, whole_line,
   without_removed,

@@ -1,13 +1,13 @@
 // Groups a document's paragraphs into cards. A claim is a heading, its citation is the paragraph
 // after it, perhaps with a second line, and its passage is the rest, up to the next heading.
 import unicode
-import ./cuts
 import ./document { Paragraph }
 import ./formats { SpeechName }
 import ./glyphs {
   Glyph, full_text, has_spoken, is_read, line_break, read_glyphs, spoken_text, spoken_words,
   without_removed,
 }
+import ./listed_words { removes_negation }
 import ./second_citations { year_end }
 import ./sections { Layout, Section, read_in_section, read_outside_headings, split_sections }
 import ./word_lists { joining_words, sentence_openers }
@@ -91,8 +91,7 @@ fn is_bracketed(text: [Glyph]) -> Bool {
 // sentence.
 fn is_second_line(text: [Glyph]) -> Bool {
   not has_spoken(text)
-    and (is_bracketed(text)
-      or (is_bracketed(without_removed(text)) and not cuts.removes_negation(text)))
+    and (is_bracketed(text) or (is_bracketed(without_removed(text)) and not removes_negation(text)))
 }
 
 // Returns how much of the paragraph after a citation belongs to it: all, the first line, or none.

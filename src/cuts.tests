@@ -1,3 +1,4 @@
+import unicode
 import ./glyphs { full_text, glyphs_at }
 import ./notation { starred }
 

@@ -8,6 +8,7 @@ import ./flags { Flag }
 import ./glyphs { Glyph, has_spoken, line_break, read_glyphs, without_removed }
 import ./sentences
 import ./views { View }
+import ./word_cuts { word_flags }
 
 fn opens_with_issue_number(text: [Glyph]) -> Bool {
   match text.first_items(5).map(glyph => glyph.char) {
@@ -31,7 +32,11 @@ pub fn is_issue_number_at(citation: [Glyph], at: Int) -> Bool {
   ) else return false
   start = max(at - 1, 0)
   opens_with_issue_number(without_removed(rest[..digit + 1]))
-    and not cuts.is_flagged_as_written(citation[start..at + digit], at - start)
+    and not is_flagged_as_written(citation[start..at + digit], at - start)
+}
+
+fn is_flagged_as_written(text: [Glyph], at: Int) -> Bool {
+  word_flags(text, :read_from).any(flag => flag.at == at)
 }
 
 // Each flag, with the start of its sentence.

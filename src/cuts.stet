@@ -1,135 +1,14 @@
-// Finds the cuts that may change what a passage said.
-import ./flags { Flag, has_negation_on, in_review_order, merged, without_second_reversals }
-import ./glyphs { Glyph, has_spoken, is_hyphen, read_glyphs }
+// Finds the cuts that may change what a passage said, a sentence at a time.
+import ./flags { Flag }
+import ./glyphs { Glyph, read_glyphs }
 import ./listed_words { skips }
-import ./partings { with_partings, with_parts_joined, with_plain_hyphens }
-import ./quoting { word_start }
+import ./sentence_cuts { flags_all_negations, sentence_flags }
 import ./sentences
 import ./splices { find_passed_over }
-import ./views { View, remaining_positions }
-import ./word_cuts { SentenceRole, flags_negations, word_flags }
 import ./word_lists { negations }
 
 // `start` is the sentence's position in the text that was checked.
 pub data Finding { start: Size, sentence: List<Glyph>, flags: List<Flag> }
-
-// Returns where crossed-out negations begin, even those that run into other letters.
-fn crossed_out_negations(sentence: [Glyph]) -> List<Size> {
-  if not sentence.any(glyph => glyph.is_removed) { return [] }
-
-  crossed_out_flags(sentence, []).filter(flag => flag.is_negation()).map(flag => flag.at)
-}
-
-// Returns the flags of the words that have a skipped negation. One that's crossed out may only have
-// a flag of another kind, as in "[non]violent". The hedge in "[might]never" is another word.
-pub fn flags_on_negations(finding: Finding) -> List<Flag> {
-  claim every flag in finding.flags {
-    if flag.risk is :negation | :passed_negation { result.has(flag) }
-  }
-
-  sentence = finding.sentence
-  flagged = finding.flags.filter(flag => flag.is_negation())
-  positions = flagged.map(flag => flag.at) + crossed_out_negations(sentence)
-  words = Set.of(positions.map(at => word_start(sentence, at)))
-  finding.flags.filter(flag => {
-    flag.is_negation() or (flag.view == :written and words.has(word_start(sentence, flag.at)))
-  })
-}
-
-pub fn is_flagged_as_written(text: [Glyph], at: Int) -> Bool {
-  word_flags(text, :read_from).any(flag => flag.at == at)
-}
-
-// Checks text as it's written, then with plain hyphens, and then with each word's parts joined.
-fn flags_across_hyphens(text: [Glyph], role: SentenceRole) -> List<Flag> {
-  claim if role == :read_from { flags_negations(result, text) }
-
-  flags = word_flags(text, role)
-  if not text.any(glyph => is_hyphen(glyph.char) or glyph.detail == :before_soft_hyphen) {
-    return flags
-  }
-
-  plain = with_plain_hyphens(text)
-  joined = with_parts_joined(plain.glyphs)
-  if joined.glyphs == text { return flags }
-
-  of_joined = word_flags(joined.glyphs, role)
-    .map(flag => flag.in_source(joined))
-    .map(flag => Flag { ..flag, word: with_partings(plain.glyphs, flag.word) })
-  if plain.glyphs == text { return merged(flags, of_joined, quote_from: :second) }
-
-  of_plain = merged(word_flags(plain.glyphs, role), of_joined, quote_from: :second)
-  merged(flags, of_plain.map(flag => flag.in_source(plain)), quote_from: :second)
-}
-
-fn flags_in_view(sentence: [Glyph], view: View, role: SentenceRole) -> List<Flag> {
-  claim if role == :read_from and view == :remaining {
-    every index, at in remaining_positions(sentence) {
-      every word in negations {
-        if skips(sentence.filter(glyph => not glyph.is_removed), index, word) {
-          any flag in result { flag.risk == :negation and flag.at == at }
-        }
-      }
-    }
-  }
-
-  mapped = view.applied_to(sentence)
-  flags_across_hyphens(mapped.glyphs, role).map(flag => Flag { ..flag.in_source(mapped), view })
-}
-
-// Flags the crossed-out words that run into other letters, as into a replacement. A negation that's
-// in a word with one of the `written` flags, as in "[non]violent", needs no other.
-fn crossed_out_flags(sentence: [Glyph], written: [Flag]) -> List<Flag> {
-  flagged_words = Set.of(written.map(flag => word_start(sentence, flag.at)))
-  flags_in_view(sentence, :apart, :read_from).filter(flag => {
-    sentence[flag.at].is_removed and match flag.risk {
-      :negation => not flagged_words.has(word_start(sentence, flag.at))
-      :condition | :hedge => true
-      else => false
-    }
-  })
-}
-
-fn sentence_flags(sentence: [Glyph], is_passed_over: Bool) -> List<Flag> {
-  claim if has_spoken(sentence) { flags_all_negations(result, sentence) }
-
-  is_read_from = has_spoken(sentence)
-  if not is_read_from and not is_passed_over { return [] }
-
-  role: SentenceRole = if is_read_from { :read_from } else { :passed_over }
-  written = flags_across_hyphens(sentence, role)
-  if not sentence.any(glyph => glyph.is_removed) {
-    return in_review_order(without_second_reversals(written))
-  }
-
-  crossed_out: List<Flag> = if role == :read_from {
-    crossed_out_flags(sentence, written)
-  } else {
-    []
-  }
-
-  remaining = flags_in_view(sentence, :remaining, role)
-  spaced = flags_in_view(sentence, :spaced, role).filter(flag => flag.is_negation())
-  with_removed_letters = merged(written, crossed_out, quote_from: :first)
-  without_removed_letters = merged(remaining, spaced, quote_from: :first)
-  flags = merged(with_removed_letters, without_removed_letters, quote_from: :first)
-  in_review_order(without_second_reversals(flags))
-}
-
-// So has each one that it would skip if its hidden and crossed-out text weren't there.
-spec fn flags_remaining_negations(flags: [Flag], sentence: [Glyph]) -> Bool {
-  every index, at in remaining_positions(sentence) {
-    every word in negations {
-      if skips(sentence.filter(glyph => not glyph.is_removed), index, word) {
-        has_negation_on(flags, at)
-      }
-    }
-  }
-}
-
-spec fn flags_all_negations(flags: [Flag], sentence: [Glyph]) -> Bool {
-  flags_negations(flags, sentence) and flags_remaining_negations(flags, sentence)
-}
 
 // If any of the sentence is read, either it skips no negation, or a finding flags them all.
 pub spec fn is_covered(findings: [Finding], sentence: [Glyph]) -> Bool {

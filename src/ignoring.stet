@@ -4,11 +4,13 @@ import ./card_cuts {
 }
 import ./cards { Card }
 import ./cuts {
-  Finding, check, flags_on_negations, has_flag_at, has_negation_at, is_covered, skips_negation_at,
-  stays_covered,
+  Finding, check, has_flag_at, has_negation_at, is_covered, skips_negation_at, stays_covered,
 }
+import ./flags { Flag }
 import ./glyphs { line_break }
 import ./phrases { Phrase, positions_in }
+import ./quoting { word_start }
+import ./sentence_cuts { crossed_out_negations }
 import ./sentences
 import ./views { View }
 
@@ -22,6 +24,23 @@ fn phrase_positions(card: Card, ignored: [Phrase], view: View) -> List<Int> {
 
   positions_in(card.citation, ignored, view)
     + positions_in(card.passage, ignored, view).map(at => card.citation.size + 1 + at)
+}
+
+// Returns the flags of the words that have a skipped negation. One that's crossed out may only have
+// a flag of another kind, as in "<s>non</s>violent". The hedge in "<s>might</s>never" is another
+// word.
+fn flags_on_negations(finding: Finding) -> List<Flag> {
+  claim every flag in finding.flags {
+    if flag.risk is :negation | :passed_negation { result.has(flag) }
+  }
+
+  sentence = finding.sentence
+  flagged = finding.flags.filter(flag => flag.is_negation())
+  positions = flagged.map(flag => flag.at) + crossed_out_negations(sentence)
+  words = Set.of(positions.map(at => word_start(sentence, at)))
+  finding.flags.filter(flag => {
+    flag.is_negation() or (flag.view == :written and words.has(word_start(sentence, flag.at)))
+  })
 }
 
 fn negation_positions(findings: [Finding]) -> Set<Int> {

@@ -1,13 +1,13 @@
 // Checks the cuts of a whole card. What was taken for a citation may really be the start of the
 // passage, so its cuts are checked too.
 import ./cards { Card }
-import ./cuts {
-  Finding, check, has_flag_at, has_negation_at, is_covered, quotes, skips_negation_at,
+import ./cuts { check, is_covered, skips_negation_at }
+import ./findings {
+  Finding, flagged_positions, has_flag_at, has_negation_at, quotes, without_flags,
 }
 import ./flags { Flag }
 import ./glyphs { Glyph, has_spoken, line_break, read_glyphs, without_removed }
 import ./sentences
-import ./views { View }
 import ./word_cuts { word_flags }
 
 fn opens_with_issue_number(text: [Glyph]) -> Bool {
@@ -39,63 +39,6 @@ fn is_flagged_as_written(text: [Glyph], at: Int) -> Bool {
   word_flags(text, :read_from).any(flag => flag.at == at)
 }
 
-// Each flag, with the start of its sentence.
-pub spec fn flags_in(findings: [Finding]) -> [(Size, Flag)] {
-  findings.flat_map(finding => finding.flags.map(flag => (finding.start, flag)))
-}
-
-// Drops flags by their positions in the text that was checked, and their views.
-pub fn without_flags(findings: [Finding], is_dropped_at: fn(Int, View) -> Bool) -> List<Finding> {
-  claim flags_in(result)
-    == flags_in(findings).filter(((start, flag)) => not is_dropped_at(start + flag.at, flag.view))
-  claim every each in result { not each.flags.is_empty() }
-  claim every finding in findings {
-    every flag in finding.flags {
-      is_dropped_at(finding.start + flag.at, flag.view) or any each in result {
-        each.start == finding.start and each.sentence == finding.sentence and each.flags.has(flag)
-      }
-    }
-  }
-
-  claim every position: Int {
-    if has_flag_at(findings, position)
-        and (every view: View { not is_dropped_at(position, view) }) {
-      has_flag_at(result, position)
-    }
-  }
-
-  // What's left of a finding stays together.
-  claim every finding in findings {
-    (every flag in finding.flags { is_dropped_at(finding.start + flag.at, flag.view) })
-      or any each in result {
-        each.sentence == finding.sentence and every flag in finding.flags {
-          is_dropped_at(finding.start + flag.at, flag.view) or each.flags.has(flag)
-        }
-      }
-  }
-
-  claim every each in result {
-    any finding in findings {
-      each.start == finding.start and each.sentence == finding.sentence
-    }
-  }
-
-  var kept = List<Finding>()
-  for index, finding in findings {
-    invariant flags_in(kept) == flags_in(findings[..index])
-      .filter(((start, flag)) => not is_dropped_at(start + flag.at, flag.view))
-
-    flags = finding.flags.filter(flag => not is_dropped_at(finding.start + flag.at, flag.view))
-    prove flags.map(flag => (finding.start, flag))
-      == finding.flags
-        .map(flag => (finding.start, flag))
-        .filter(((start, flag)) => not is_dropped_at(start + flag.at, flag.view))
-    if not flags.is_empty() { kept.push(Finding { ..finding, flags }) }
-  }
-
-  kept
-}
-
 spec fn has_flag(findings: [Finding], sentence: [Glyph], flag: Flag) -> Bool {
   any finding in findings { finding.sentence == sentence and finding.flags.has(flag) }
 }
@@ -104,7 +47,7 @@ fn check_citation(citation: [Glyph]) -> List<Finding> {
   // It has every flag that the same text would have as a passage, except those on issue numbers.
   claim every finding in check(citation) {
     every flag in finding.flags {
-      is_issue_number_at(citation, finding.start + flag.at)
+      is_issue_number_at(citation, finding.place_of(flag).position)
         or has_flag(result, finding.sentence, flag)
     }
   }
@@ -117,7 +60,7 @@ fn check_citation(citation: [Glyph]) -> List<Finding> {
 
   claim every finding in result { quotes(finding, citation) }
 
-  without_flags(check(citation), (at, _) => is_issue_number_at(citation, at))
+  without_flags(check(citation), place => is_issue_number_at(citation, place.position))
 }
 
 // Returns a passage as far as the end of the first sentence that's read from.
@@ -148,20 +91,6 @@ pub fn citation_and_opening(card: Card) -> List<Glyph> {
   card.citation + [line_break] + opening_of(card.passage)
 }
 
-pub fn flagged_positions(findings: [Finding]) -> Set<Int> {
-  claim every position in result { has_flag_at(findings, position) }
-  claim every finding in findings {
-    every flag in finding.flags { result.has(finding.start + flag.at) }
-  }
-
-  var positions = Set<Int>()
-  for finding in findings {
-    for flag in finding.flags { positions.add(finding.start + flag.at) }
-  }
-
-  positions
-}
-
 // Finds the cuts that only show when a citation and its passage are taken as one text.
 fn check_across(card: Card, known: [Finding]) -> List<Finding> {
   claim every position in 0..citation_and_opening(card).size {
@@ -177,7 +106,7 @@ fn check_across(card: Card, known: [Finding]) -> List<Finding> {
   flagged = flagged_positions(known)
   without_flags(
     check(citation_and_opening(card)),
-    (at, _) => is_issue_number_at(card.citation, at) or flagged.has(at),
+    place => is_issue_number_at(card.citation, place.position) or flagged.has(place.position),
   )
 }
 

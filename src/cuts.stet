@@ -1,4 +1,5 @@
 // Finds the cuts that may change what a passage said, a sentence at a time.
+import ./findings { Finding, has_negation_at, quotes }
 import ./flags { Flag }
 import ./glyphs { Glyph, read_glyphs }
 import ./listed_words { skips }
@@ -6,9 +7,6 @@ import ./sentence_cuts { flags_all_negations, sentence_flags }
 import ./sentences
 import ./splices { find_passed_over }
 import ./word_lists { negations }
-
-// `start` is the sentence's position in the text that was checked.
-pub data Finding { start: Size, sentence: List<Glyph>, flags: List<Flag> }
 
 // If any of the sentence is read, either it skips no negation, or a finding flags them all.
 pub spec fn is_covered(findings: [Finding], sentence: [Glyph]) -> Bool {
@@ -54,26 +52,6 @@ pub spec fn skips_negation_at(all_sentences: [List<Glyph>], position: Int) -> Bo
   skips_negation_at(earlier, position)
     or (read_glyphs(last).size > 0
       and any word in negations { skips(last, position - start, word) })
-}
-
-pub spec fn has_flag_at(findings: [Finding], position: Int) -> Bool {
-  any finding in findings {
-    any flag in finding.flags { finding.start + flag.at == position }
-  }
-}
-
-pub spec fn has_negation_at(findings: [Finding], position: Int) -> Bool {
-  any finding in findings {
-    any flag in finding.flags {
-      finding.start + flag.at == position and flag.risk == :negation
-    }
-  }
-}
-
-// The finding's sentence really is at that place in the text.
-pub spec fn quotes(finding: Finding, text: [Glyph]) -> Bool {
-  end = finding.start + finding.sentence.size
-  end <= text.size and text[finding.start..end] == finding.sentence
 }
 
 pub fn check(passage: [Glyph]) -> List<Finding> {

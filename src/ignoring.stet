@@ -1,10 +1,9 @@
 // Leaves out the flags that the coach asked to ignore, and counts them.
-import ./card_cuts {
-  check_card, citation_and_opening, flagged_positions, flags_in, is_issue_number_at, without_flags,
-}
+import ./card_cuts { check_card, citation_and_opening, is_issue_number_at }
 import ./cards { Card }
-import ./cuts {
-  Finding, check, has_flag_at, has_negation_at, is_covered, skips_negation_at, stays_covered,
+import ./cuts { check, is_covered, skips_negation_at, stays_covered }
+import ./findings {
+  Finding, FlagPlace, flagged_positions, flags_in, has_flag_at, has_negation_at, without_flags,
 }
 import ./flags { Flag }
 import ./glyphs { line_break }
@@ -54,22 +53,25 @@ fn negation_positions(findings: [Finding]) -> Set<Int> {
   }))
 }
 
+spec fn is_in_phrase(card: Card, ignored: [Phrase], place: FlagPlace) -> Bool {
+  phrase_positions(card, ignored, :written).has(place.position)
+    or phrase_positions(card, ignored, place.view).has(place.position)
+}
+
 // A flag's word or phrase is looked for in the text as it's written, and in that flag's own view.
-// So "may" doesn't cover the flag on "may[be]".
-fn covered_places(card: Card, findings: [Finding], ignored: [Phrase]) -> List<(Int, View)> {
-  claim every place in result {
-    phrase_positions(card, ignored, :written).has(place.0)
-      or phrase_positions(card, ignored, place.1).has(place.0)
-  }
+// So "may" isn't found for the flag on "may<s>be</s>".
+fn phrase_places(card: Card, findings: [Finding], ignored: [Phrase]) -> List<FlagPlace> {
+  claim every place in result { is_in_phrase(card, ignored, place) }
 
   written = phrase_positions(card, ignored, :written)
-  var places = List<(Int, View)>()
+  var places = List<FlagPlace>()
   for view in View.all {
     if not findings.any(finding => finding.flags.any(flag => flag.view == view)) { continue }
 
-    places.append(written.map(position => (position, view)))
+    places.append(written.map(position => FlagPlace { position, view }))
     if view != :written {
-      places.append(phrase_positions(card, ignored, view).map(position => (position, view)))
+      places.append(phrase_positions(card, ignored, view)
+        .map(position => FlagPlace { position, view }))
     }
   }
 
@@ -77,18 +79,16 @@ fn covered_places(card: Card, findings: [Finding], ignored: [Phrase]) -> List<(I
 }
 
 // SPEC.md says that a skipped negation is always flagged, so no negation can be ignored.
-fn ignored_places(card: Card, findings: [Finding], ignored: [Phrase]) -> Set<(Int, View)> {
+fn ignored_places(card: Card, findings: [Finding], ignored: [Phrase]) -> Set<FlagPlace> {
   claim every place in result {
-    not ignored.is_empty()
-      and (phrase_positions(card, ignored, :written).has(place.0)
-        or phrase_positions(card, ignored, place.1).has(place.0))
+    not ignored.is_empty() and is_in_phrase(card, ignored, place)
   }
 
-  claim every place in result { not has_negation_at(findings, place.0) }
+  claim every place in result { not has_negation_at(findings, place.position) }
   claim if card.may_run_on() {
     every position in 0..citation_and_opening(card).size {
       if skips_negation_at(sentences.split(citation_and_opening(card)), position) {
-        every view: View { not result.has((position, view)) }
+        every view: View { not result.has(FlagPlace { position, view }) }
       }
     }
   }
@@ -98,13 +98,13 @@ fn ignored_places(card: Card, findings: [Finding], ignored: [Phrase]) -> Set<(In
   // If a negation is parted at the citation's end, `findings` may only have its first half's flag.
   across: List<Finding> = if card.may_run_on() { check(citation_and_opening(card)) } else { [] }
   negations = negation_positions(findings + across)
-  Set.of(covered_places(card, findings, ignored).filter(place => not negations.has(place.0)))
+  Set.of(phrase_places(card, findings, ignored).filter(place => not negations.has(place.position)))
 }
 
 pub fn sift(card: Card, ignored: [Phrase]) -> Sifted {
   // Each flag is either shown or counted, and never both.
-  claim flags_in(result.shown) == flags_in(check_card(card)).filter(((start, flag)) => {
-    not ignored_places(card, check_card(card), ignored).has((start + flag.at, flag.view))
+  claim flags_in(result.shown) == flags_in(check_card(card)).filter(((place, _)) => {
+    not ignored_places(card, check_card(card), ignored).has(place)
   })
 
   claim flags_in(result.shown).size + result.ignored_count == flags_in(check_card(card)).size
@@ -112,10 +112,7 @@ pub fn sift(card: Card, ignored: [Phrase]) -> Sifted {
   // One that's in no ignored word or phrase is shown, with its own sentence.
   claim every finding in check_card(card) {
     every flag in finding.flags {
-      position = finding.start + flag.at
-      if ignored.is_empty()
-          or not (phrase_positions(card, ignored, :written).has(position)
-            or phrase_positions(card, ignored, flag.view).has(position)) {
+      if ignored.is_empty() or not is_in_phrase(card, ignored, finding.place_of(flag)) {
         any each in result.shown { each.sentence == finding.sentence and each.flags.has(flag) }
       }
     }
@@ -141,10 +138,10 @@ pub fn sift(card: Card, ignored: [Phrase]) -> Sifted {
 
   findings = check_card(card)
   dropped = ignored_places(card, findings, ignored)
-  shown = without_flags(findings, (at, view) => dropped.has((at, view)))
+  shown = without_flags(findings, place => dropped.has(place))
   prove every finding in findings {
     every flag in finding.flags {
-      if flag.risk == :negation { not dropped.has((finding.start + flag.at, flag.view)) }
+      if flag.risk == :negation { not dropped.has(finding.place_of(flag)) }
     }
   }
 

@@ -1,6 +1,6 @@
 // Lists the cards that the coach should look at, and why.
 import ./cards { Card, has_digit }
-import ./cuts { Finding }
+import ./findings { Finding }
 import ./flags { Flag, Risk }
 import ./glyphs {
   Glyph, full_text, glyphs_at, has_spoken, read_glyphs, spoken_line, spoken_text, whole_line,

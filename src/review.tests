@@ -1,3 +1,4 @@
+import ./cuts
 import ./document { Paragraph }
 import ./notation { starred }
 

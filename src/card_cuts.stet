@@ -6,7 +6,7 @@ import ./findings {
   Finding, flagged_positions, has_flag_at, has_negation_at, quotes, without_flags,
 }
 import ./flags { Flag }
-import ./glyphs { Glyph, has_spoken, line_break, read_glyphs, without_removed }
+import ./glyphs { Glyph, has_spoken, read_glyphs, without_removed }
 import ./sentences
 import ./word_cuts { word_flags }
 
@@ -83,12 +83,11 @@ fn opening_of(passage: [Glyph]) -> [Glyph] {
 // What comes before the passage can't change any flag after its opening.
 pub fn citation_and_opening(card: Card) -> List<Glyph> {
   // It has the whole citation, and some of the passage that's read, unless it has all the passage.
-  claim result.size > card.citation.size
-    and result.is_prefix_of(card.citation + [line_break] + card.passage)
-  claim result[card.citation.size + 1..] == card.passage
-    or read_glyphs(result[card.citation.size + 1..]).size > 0
+  claim result.size > card.citation.size and result.is_prefix_of(card.whole_text())
+  claim result[card.passage_start()..] == card.passage
+    or read_glyphs(result[card.passage_start()..]).size > 0
 
-  card.citation + [line_break] + opening_of(card.passage)
+  card.whole_text()[..card.passage_start() + opening_of(card.passage).size]
 }
 
 // Finds the cuts that only show when a citation and its passage are taken as one text.
@@ -110,7 +109,7 @@ fn check_across(card: Card, known: [Finding]) -> List<Finding> {
   )
 }
 
-// Positions count from the start of the citation, with a line break before the passage.
+// Positions are those in the card's whole text.
 pub fn check_card(card: Card) -> List<Finding> {
   // A listed negation that's skipped in a sentence that's read from is flagged: in the passage,
   claim every sentence in sentences.split(card.passage) { is_covered(result, sentence) }
@@ -139,11 +138,11 @@ pub fn check_card(card: Card) -> List<Finding> {
     }
   }
 
-  claim every finding in result { quotes(finding, card.citation + [line_break] + card.passage) }
+  claim every finding in result { quotes(finding, card.whole_text()) }
 
   in_citation = check_citation(card.citation)
   in_passage = check(card.passage)
-    .map(finding => Finding { ..finding, start: card.citation.size + 1 + finding.start })
+    .map(finding => Finding { ..finding, start: card.passage_start() + finding.start })
   across: List<Finding> = if card.may_run_on() {
     check_across(card, in_citation + in_passage)
   } else {

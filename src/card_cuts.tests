@@ -1,3 +1,4 @@
+import ./glyphs { line_break }
 import ./notation { starred }
 
 table Word  | text: Str {

@@ -24,6 +24,20 @@ pub data Card {
   passage: List<Glyph> = [],  // There's a '\n' between its paragraphs.
 }
 
+// Returns the citation and the passage as one text, with a line break between them.
+pub fn Card.whole_text(self) -> List<Glyph> {
+  // Other claims call this, so it's spelled out once more for them.
+  claim result == @citation + [line_break] + @passage
+
+  @citation + [line_break] + @passage
+}
+
+pub fn Card.passage_start(self) -> Int {
+  claim 0 <= result <= @whole_text().size and @whole_text()[result..] == @passage
+
+  @citation.size + 1
+}
+
 pub fn has_digit(text: Str) -> Bool { text.bytes.any(byte => byte.is_digit()) }
 
 fn is_lower_case(word: Str) -> Bool {

@@ -6,7 +6,6 @@ import ./findings {
   Finding, FlagPlace, flagged_positions, flags_in, has_flag_at, has_negation_at, without_flags,
 }
 import ./flags { Flag }
-import ./glyphs { line_break }
 import ./phrases { Phrase, positions_in }
 import ./quoting { word_start }
 import ./sentence_cuts { crossed_out_negations }
@@ -15,14 +14,12 @@ import ./views { View }
 
 pub data Sifted { shown: List<Finding>, ignored_count: Int }
 
-// Positions count as they do in `check_card`.
+// Returns the positions in the card's whole text that are part of an ignored word or phrase.
 fn phrase_positions(card: Card, ignored: [Phrase], view: View) -> List<Int> {
-  if card.may_run_on() {
-    return positions_in(card.citation + [line_break] + card.passage, ignored, view)
-  }
+  if card.may_run_on() { return positions_in(card.whole_text(), ignored, view) }
 
   positions_in(card.citation, ignored, view)
-    + positions_in(card.passage, ignored, view).map(at => card.citation.size + 1 + at)
+    + positions_in(card.passage, ignored, view).map(at => card.passage_start() + at)
 }
 
 // Returns the flags of the words that have a skipped negation. One that's crossed out may only have

@@ -6,38 +6,9 @@ import ./findings {
   Finding, flagged_positions, has_flag_at, has_negation_at, quotes, without_flags,
 }
 import ./flags { Flag }
-import ./glyphs { Glyph, has_spoken, read_glyphs, without_removed }
+import ./glyphs { Glyph, has_spoken, read_glyphs }
+import ./issue_numbers { is_issue_number_at }
 import ./sentences
-import ./word_cuts { word_flags }
-
-fn opens_with_issue_number(text: [Glyph]) -> Bool {
-  match text.first_items(5).map(glyph => glyph.char) {
-    ['N' | 'n', 'o', '.', '0'..='9', ..] => true
-    ['N' | 'n', 'o', '.', gap, '0'..='9'] => gap.is_space()
-    else => false
-  }
-}
-
-// Says whether "No." or "no." stands here before a digit, as in "Vol. 10, No. 3". Removed text may
-// stand inside it, as in "No[s]. 3", unless it has a flag with that text, as "No[t]. 3" has.
-pub fn is_issue_number_at(citation: [Glyph], at: Int) -> Bool {
-  if at >= citation.size { return false }
-
-  rest = citation[at..]
-  if opens_with_issue_number(rest) { return true }
-  if rest[0].is_removed { return false }
-
-  digit = rest.find_where(
-    glyph => not glyph.is_removed and glyph.char is not ('N' | 'n' | 'o' | '.' | ' ' | '\n')
-  ) else return false
-  start = max(at - 1, 0)
-  opens_with_issue_number(without_removed(rest[..digit + 1]))
-    and not is_flagged_as_written(citation[start..at + digit], at - start)
-}
-
-fn is_flagged_as_written(text: [Glyph], at: Int) -> Bool {
-  word_flags(text, :read_from).any(flag => flag.at == at)
-}
 
 spec fn has_flag(findings: [Finding], sentence: [Glyph], flag: Flag) -> Bool {
   any finding in findings { finding.sentence == sentence and finding.flags.has(flag) }

@@ -239,29 +239,27 @@ spec fn is_line_end(text: [Glyph], at: Int) -> Bool {
   at == text.size or text.get(at)?.char == '\n'
 }
 
-fn is_remaining_ink(glyph: Glyph) -> Bool { not glyph.is_removed and not glyph.char.is_space() }
-
 // If the first lines have nothing left, and the next opens with names and a year, returns its
 // start.
 fn replacement_start(text: [Glyph]) -> Size? {
   claim if result is some(start) {
-    start < text.size and every at in 0..start { not is_remaining_ink(text[at]) }
+    start < text.size and every at in 0..start { not text[at].is_remaining_ink() }
   }
 
-  first_ink = try text.find_where(glyph => is_remaining_ink(glyph))
+  first_ink = try text.find_where(glyph => glyph.is_remaining_ink())
   start = 1 + try text[..first_ink].find_last_where(glyph => glyph.char == '\n')
   if year_end(without_removed(first_line(text[start..]))) is none { none } else { start }
 }
 
 spec fn has_remaining_ink(paragraph: Paragraph) -> Bool {
-  any glyph in paragraph.glyphs { is_remaining_ink(glyph) }
+  any glyph in paragraph.glyphs { glyph.is_remaining_ink() }
 }
 
 // A stretch with nothing left, at the start of the text, stops short of any paragraph that has
 // some.
 proof fn starts_before_end(body: [Paragraph], index: Int, start: Int) {
   require 0 <= index < body.size and 0 <= start <= text_of(body).size
-  require every at in 0..start { not is_remaining_ink(text_of(body)[at]) }
+  require every at in 0..start { not text_of(body)[at].is_remaining_ink() }
   claim if has_remaining_ink(body[index]) { start < end_of(body, index + 1) }
 
   lines_of_first(body, index + 1)

@@ -20,6 +20,8 @@ pub const line_break = Glyph { char: '\n', is_highlighted: false }
 
 pub fn Glyph.is_spoken(self) -> Bool { @is_highlighted and not @char.is_space() }
 
+pub fn Glyph.is_remaining_ink(self) -> Bool { not @is_removed and not @char.is_space() }
+
 pub fn Glyph.is_in_word(self) -> Bool { unicode.is_letter(@char) or unicode.is_digit(@char) }
 
 pub fn has_spoken(glyphs: [Glyph]) -> Bool {

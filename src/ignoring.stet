@@ -1,11 +1,12 @@
 // Leaves out the flags that the coach asked to ignore, and counts them.
-import ./card_cuts { check_card, citation_and_opening, is_issue_number_at }
+import ./card_cuts { check_card, citation_and_opening }
 import ./cards { Card }
 import ./cuts { check, is_covered, skips_negation_at, stays_covered }
 import ./findings {
   Finding, FlagPlace, flagged_positions, flags_in, has_flag_at, has_negation_at, without_flags,
 }
 import ./flags { Flag }
+import ./issue_numbers { is_issue_number_at }
 import ./phrases { Phrase, positions_in }
 import ./quoting { word_start }
 import ./sentence_cuts { crossed_out_negations }

@@ -8,6 +8,7 @@ import ./findings {
 import ./flags { Flag }
 import ./glyphs { Glyph, has_spoken, read_glyphs }
 import ./issue_numbers { is_issue_number_at }
+import ./run_on { may_run_on }
 import ./sentences
 
 spec fn has_flag(findings: [Finding], sentence: [Glyph], flag: Flag) -> Bool {
@@ -93,7 +94,7 @@ pub fn check_card(card: Card) -> List<Finding> {
   }
 
   // and in a sentence that goes on from one into the other.
-  claim if card.may_run_on() {
+  claim if may_run_on(card) {
     every position in 0..citation_and_opening(card).size {
       if skips_negation_at(sentences.split(citation_and_opening(card)), position) {
         is_issue_number_at(card.citation, position) or has_flag_at(result, position)
@@ -114,7 +115,7 @@ pub fn check_card(card: Card) -> List<Finding> {
   in_citation = check_citation(card.citation)
   in_passage = check(card.passage)
     .map(finding => Finding { ..finding, start: card.passage_start() + finding.start })
-  across: List<Finding> = if card.may_run_on() {
+  across: List<Finding> = if may_run_on(card) {
     check_across(card, in_citation + in_passage)
   } else {
     []

@@ -32,7 +32,7 @@ test "a card that runs on has each flag of its parts and of its whole text, once
   citation = starred("*in 2019* ") + glyphs_of(first_line)
   passage = starred("the ") + glyphs_of(rest)
   card = Card { citation, passage }
-  expect card.may_run_on()
+  expect may_run_on(card)
 
   expected = positions_of(check(citation))
     + positions_of(check(passage)).map(at => citation.size + 1 + at)

@@ -10,7 +10,6 @@ import ./glyphs {
 import ./listed_words { removes_negation }
 import ./second_citations { year_end }
 import ./sections { Layout, Section, read_in_section, read_outside_headings, split_sections }
-import ./word_lists { joining_words, sentence_openers }
 
 // A claim with nothing under it is the debater's own argument, which is read too.
 pub data Card {
@@ -40,7 +39,7 @@ pub fn Card.passage_start(self) -> Int {
 
 pub fn has_digit(text: Str) -> Bool { text.bytes.any(byte => byte.is_digit()) }
 
-fn is_lower_case(word: Str) -> Bool {
+pub fn is_lower_case(word: Str) -> Bool {
   word.char_list().first_items(1).any(char => unicode.is_lower(char))
 }
 
@@ -53,7 +52,7 @@ fn is_author_and_date(text: Str) -> Bool {
 }
 
 // A card may lack its citation, and a passage usually has more highlighted than an author and date.
-fn is_marked_like_citation(text: [Glyph]) -> Bool {
+pub fn is_marked_like_citation(text: [Glyph]) -> Bool {
   not has_spoken(text) or is_author_and_date(spoken_text(text))
 }
 
@@ -120,42 +119,6 @@ fn second_line_size(paragraph: [Glyph]) -> Size? {
 
   line = first_line(paragraph)
   if is_second_line(line) { line.size } else { none }
-}
-
-// Says whether text ends with a bracket, or with a name and a date, as in "of Energy 21".
-fn ends_like_citation(text: Str) -> Bool {
-  text.trim_suffix(".").bytes.last() is some(')' | ']')
-    or (spoken_words(text).last_items(2) is [name, date]
-      and not is_lower_case(name)
-      and has_digit(date))
-}
-
-// Says whether text opens as a sentence does, or breaks off in the middle of one.
-fn is_worded_like_sentence(text: Str) -> Bool {
-  words = spoken_words(text)
-  first = words.first() else return false
-  sentence_openers.has(first.trim_prefix("“").trim_prefix("\"").lower_ascii())
-    or joining_words.has(words[words.size - 1])
-}
-
-// `first` is the passage's first letter or digit.
-fn may_lead_into(citation: [Glyph], first: Char) -> Bool {
-  if is_worded_like_sentence(full_text(citation)) { return true }
-  if is_marked_like_citation(citation) { return unicode.is_lower(first) }
-
-  // Only a digit made this line the citation, so where there's doubt, it goes on.
-  not (ends_like_citation(full_text(citation)) and unicode.is_upper(first))
-}
-
-// Says whether the citation may really be the start of the passage, which goes on from it.
-pub fn Card.may_run_on(self) -> Bool {
-  if @citation.is_empty() { return false }
-
-  first = @passage.first_where(glyph => glyph.is_in_word()) else return false
-
-  // A second line may be an aside in the middle of the sentence.
-  may_lead_into(@citation, first.char)
-    or (@second_line_at is some(at) and may_lead_into(@citation[..at], first.char))
 }
 
 spec fn text_of(body: [Paragraph]) -> [Glyph] {

@@ -9,6 +9,7 @@ import ./flags { Flag }
 import ./issue_numbers { is_issue_number_at }
 import ./phrases { Phrase, positions_in }
 import ./quoting { word_start }
+import ./run_on { may_run_on }
 import ./sentence_cuts { crossed_out_negations }
 import ./sentences
 import ./views { View }
@@ -17,7 +18,7 @@ pub data Sifted { shown: List<Finding>, ignored_count: Int }
 
 // Returns the positions in the card's whole text that are part of an ignored word or phrase.
 fn phrase_positions(card: Card, ignored: [Phrase], view: View) -> List<Int> {
-  if card.may_run_on() { return positions_in(card.whole_text(), ignored, view) }
+  if may_run_on(card) { return positions_in(card.whole_text(), ignored, view) }
 
   positions_in(card.citation, ignored, view)
     + positions_in(card.passage, ignored, view).map(at => card.passage_start() + at)
@@ -83,7 +84,7 @@ fn ignored_places(card: Card, findings: [Finding], ignored: [Phrase]) -> Set<Fla
   }
 
   claim every place in result { not has_negation_at(findings, place.position) }
-  claim if card.may_run_on() {
+  claim if may_run_on(card) {
     every position in 0..citation_and_opening(card).size {
       if skips_negation_at(sentences.split(citation_and_opening(card)), position) {
         every view: View { not result.has(FlagPlace { position, view }) }
@@ -94,7 +95,7 @@ fn ignored_places(card: Card, findings: [Finding], ignored: [Phrase]) -> Set<Fla
   if findings.is_empty() or ignored.is_empty() { return Set() }
 
   // If a negation is parted at the citation's end, `findings` may only have its first half's flag.
-  across: List<Finding> = if card.may_run_on() { check(citation_and_opening(card)) } else { [] }
+  across: List<Finding> = if may_run_on(card) { check(citation_and_opening(card)) } else { [] }
   negations = negation_positions(findings + across)
   Set.of(phrase_places(card, findings, ignored).filter(place => not negations.has(place.position)))
 }
@@ -126,7 +127,7 @@ pub fn sift(card: Card, ignored: [Phrase]) -> Sifted {
     }
   }
 
-  claim if card.may_run_on() {
+  claim if may_run_on(card) {
     every position in 0..citation_and_opening(card).size {
       if skips_negation_at(sentences.split(citation_and_opening(card)), position) {
         is_issue_number_at(card.citation, position) or has_flag_at(result.shown, position)

@@ -1,5 +1,6 @@
 // Lists the cards that the coach should look at, and why.
-import ./cards { Card, has_digit }
+import ./cards { Card }
+import ./citations { has_digit }
 import ./findings { Finding }
 import ./flags { Flag, Risk }
 import ./glyphs {

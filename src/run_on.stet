@@ -1,7 +1,8 @@
 // Guesses whether what was taken for a citation is really the start of a sentence that goes on in
 // the passage. The guess only affects the flags, and never the script or the timing.
 import unicode
-import ./cards { Card, has_digit, is_lower_case, is_marked_like_citation }
+import ./cards { Card }
+import ./citations { has_digit, is_lower_case, is_marked_like_citation }
 import ./glyphs { Glyph, full_text, spoken_words }
 import ./word_lists { joining_words, sentence_openers }
 

@@ -1,6 +1,6 @@
 // Checks the cuts of a whole card. What was taken for a citation may really be the start of the
 // passage, so its cuts are checked too.
-import ./cards { Card }
+import ./cards { Card, text_of_card }
 import ./cuts { check, is_covered, skips_negation_at }
 import ./findings {
   Finding, flagged_positions, has_flag_at, has_negation_at, quotes, without_flags,
@@ -55,7 +55,7 @@ fn opening_of(passage: [Glyph]) -> [Glyph] {
 // What comes before the passage can't change any flag after its opening.
 pub fn citation_and_opening(card: Card) -> List<Glyph> {
   // It has the whole citation, and some of the passage that's read, unless it has all the passage.
-  claim result.size > card.citation.size and result.is_prefix_of(card.whole_text())
+  claim result.size > card.citation.size and result.is_prefix_of(text_of_card(card))
   claim result[card.passage_start()..] == card.passage
     or read_glyphs(result[card.passage_start()..]).size > 0
 
@@ -110,7 +110,7 @@ pub fn check_card(card: Card) -> List<Finding> {
     }
   }
 
-  claim every finding in result { quotes(finding, card.whole_text()) }
+  claim every finding in result { quotes(finding, text_of_card(card)) }
 
   in_citation = check_citation(card.citation)
   in_passage = check(card.passage)

@@ -19,16 +19,18 @@ pub data Card {
   passage: List<Glyph> = [],  // There's a '\n' between its paragraphs.
 }
 
+// Claims use this and not `whole_text`, so that one slip can't change both them and the code.
+pub spec fn text_of_card(card: Card) -> [Glyph] { card.citation + [line_break] + card.passage }
+
 // Returns the citation and the passage as one text, with a line break between them.
 pub fn Card.whole_text(self) -> List<Glyph> {
-  // Other claims call this, so it's spelled out once more for them.
-  claim result == @citation + [line_break] + @passage
+  claim result == text_of_card(self)
 
   @citation + [line_break] + @passage
 }
 
 pub fn Card.passage_start(self) -> Int {
-  claim 0 <= result <= @whole_text().size and @whole_text()[result..] == @passage
+  claim 0 <= result <= text_of_card(self).size and text_of_card(self)[result..] == @passage
 
   @citation.size + 1
 }

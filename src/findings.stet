@@ -10,7 +10,7 @@ pub data Finding { start: Size, sentence: List<Glyph>, flags: List<Flag> }
 pub data FlagPlace { position: Int, view: View }
 
 pub fn Finding.place_of(self, flag: Flag) -> FlagPlace {
-  // Other claims call this, so it's spelled out once more for them.
+  // Other claims call this function, so a slip in it would change them too.
   claim result.position == @start + flag.at and result.view == flag.view
 
   FlagPlace { position: @start + flag.at, view: flag.view }

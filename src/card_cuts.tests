@@ -1,5 +1,5 @@
 import ./glyphs { line_break }
-import ./notation { starred }
+import ./notation { marked, starred }
 
 table Word  | text: Str {
   plain     | "prices"
@@ -14,10 +14,8 @@ table Word  | text: Str {
   hedge     | "might"
 }
 
-fn glyphs_of(words: [(Word, Bool)]) -> List<Glyph> {
-  starred(
-    words.map(((word, is_read)) => if is_read { "*{word.text}*" } else { "{word.text}" }).join(" ")
-  )
+fn with_spaces(words: [(Word, Bool)]) -> Text {
+  words.map(((word, is_highlighted)) => marked(word.text, is_highlighted)).join(" ")
 }
 
 fn positions_of(findings: [Finding]) -> List<Int> {
@@ -29,8 +27,8 @@ test "a card that runs on has each flag of its parts and of its whole text, once
   first_line: List<(Word, Bool)>,
   rest: List<(Word, Bool)>,
 ) {
-  citation = starred("*in 2019* ") + glyphs_of(first_line)
-  passage = starred("the ") + glyphs_of(rest)
+  citation = starred("*in 2019* {with_spaces(first_line)}")
+  passage = starred("the {with_spaces(rest)}")
   card = Card { citation, passage }
   expect may_run_on(card)
 

@@ -1,4 +1,4 @@
-import ./notation { starred }
+import ./notation { marked, starred }
 
 // Each line is a paragraph, and a heading begins with a # for each level.
 fn cards_in(lines: [Str]) -> List<Card> {
@@ -82,13 +82,7 @@ test "a first line is the citation if it's unread, is names and a date, or has a
   sequel: Sequel,
 ) {
   written = List.filled(padding, (Piece.lower, false)) + pieces + [(Piece.author, false)]
-  line = written
-    .map(((piece, is_highlighted)) => if is_highlighted {
-      "*{piece.text}*"
-    } else {
-      "{piece.text}"
-    })
-    .join(" ")
+  line = written.map(((piece, is_highlighted)) => marked(piece.text, is_highlighted)).join(" ")
 
   highlighted = written.filter(each => each.1).map(each => each.0)
   words = written.map(each => each.0).filter(piece => piece != :symbol)

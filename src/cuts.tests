@@ -1,13 +1,15 @@
 import unicode
 import ./glyphs { full_text, glyphs_at }
-import ./notation { starred }
+import ./notation { marked, starred }
 
 // Describes each flag, as in "negation not".
-fn flagged(passage: Str) -> List<Text> {
-  check(starred(passage)).flat_map(finding => finding.flags.map(flag => {
+pub fn described(findings: [Finding]) -> List<Text> {
+  findings.flat_map(finding => finding.flags.map(flag => {
     "{flag.risk.name} {full_text(glyphs_at(finding.sentence, flag.word))}"
   }))
 }
+
+pub fn flagged(passage: Str) -> List<Text> { described(check(starred(passage))) }
 
 test "the spec's three words are flagged" {
   expect flagged("*It* might not *work* unless we pay.")
@@ -128,21 +130,22 @@ table Word | text: Str | risk: Str? {
   doubt    | "might"   | "hedge"
 }
 
-fn is_read(sentence: [(Word, Bool)]) -> Bool { sentence.any(word => word.1) }
+fn is_read_from(sentence: [(Word, Bool)]) -> Bool { sentence.any(word => word.1) }
 
 test "matches a model that works on whole words" (passage: List<List<(Word, Bool)>>) {
   var text = "", expected = List<Text>()
   for index, sentence in passage {
     // No sentence is read from its start, since "Today" isn't highlighted.
-    is_inside_splice = passage[..index].last_where(earlier => is_read(earlier)) is some(earlier)
+    is_inside_splice = passage[..index].last_where(earlier => is_read_from(earlier))
+        is some(earlier)
       and not earlier[earlier.size - 1].1
-      and passage[index..].any(later => is_read(later))
+      and passage[index..].any(later => is_read_from(later))
 
     text.add("Today")
     for (word, is_highlighted) in sentence {
-      text.add(if is_highlighted { " *{word.text}*" } else { " {word.text}" })
+      text.add(" " + marked(word.text, is_highlighted))
       risk = word.risk else continue
-      if is_read(sentence) {
+      if is_read_from(sentence) {
         if not is_highlighted { expected.push("{risk} {word.text}") }
       } else if is_inside_splice and risk == "negation" {
         expected.push("passed_negation {word.text}")

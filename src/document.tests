@@ -1,4 +1,4 @@
-import ./notation { starred }
+import ./notation { filled, starred }
 
 fn highlighting(text: [Glyph]) -> List<(Char, Bool)> {
   text.map(glyph => (glyph.char, glyph.is_highlighted))
@@ -193,18 +193,18 @@ test "an imported sheet gets a warning, and a sheet for printing isn't applied" 
   expect reads_as(`<style media=print>b{background:red}</style><b>a`, ["a"])
 }
 
-// Each `~` stands for a declaration.
+// The blank is for a declaration.
 table Placing | html: Str                                        | is_applied: Bool {
-  plain       | `<style>mark{~}</style>`                         | true
-  for_screen  | `<style media="print, Screen">mark{~}</style>`   | true
-  for_all     | `<style media=all>mark{~}</style>`               | true
-  after_fonts | `<style>@import url(https://a.example/fonts/css?kit=b);mark{~}</style>` | true
-  for_print   | `<style media=print>mark{~}</style>`             | false
-  for_phones  | `<style media="(max-width:9px)">mark{~}</style>` | false
-  at_rule     | `<style>@media screen{mark{~}}</style>`          | false
-  child       | `<style>p > mark{~}</style>`                     | false
-  nested      | `<style>p{mark{~}}</style>`                      | false
-  wrapped     | `<style><![CDATA[ mark{~} ]]></style>`           | false
+  plain       | `<style>mark{___}</style>`                       | true
+  for_screen  | `<style media="print, Screen">mark{___}</style>` | true
+  for_all     | `<style media=all>mark{___}</style>`             | true
+  after_fonts | `<style>@import url(https://a.example/fonts/css?kit=b);mark{___}</style>` | true
+  for_print   | `<style media=print>mark{___}</style>`           | false
+  for_phones  | `<style media="(max-width:9px)">mark{___}</style>` | false
+  at_rule     | `<style>@media screen{mark{___}}</style>`        | false
+  child       | `<style>p > mark{___}</style>`                   | false
+  nested      | `<style>p{mark{___}}</style>`                    | false
+  wrapped     | `<style><![CDATA[ mark{___} ]]></style>`         | false
   imported    | `<style>@import "a.css";b{color:red}</style>`    | false
   linked      | `<link rel=stylesheet href=a.css>`               | false
 }
@@ -213,7 +213,7 @@ test "CSS that would change what's read is either applied or gets a warning" {
   placing = each(Placing.all)
   declaration =
     each("background:white", "DISPLAY: none", "visibility:hidden", "text-decoration: line-through")
-  html = placing.html.replace("~", declaration) + "<p><mark>a"
+  html = filled(placing.html, declaration) + "<p><mark>a"
   expect reads_as(html, [if placing.is_applied { "a" } else { "*a*" }])
   expect parse(html).unsupported_styles.is_empty() == placing.is_applied
 }

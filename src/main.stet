@@ -29,7 +29,7 @@ data Options {
 }
 
 type Files = List<cli.File> where it.size > 0
-type Part = script | timing | speeches | review
+pub type Part = script | timing | speeches | review
 
 Options is cli.Cli {
   files as "FILE",

@@ -1,5 +1,8 @@
 // These tests run the real main, with the real Python, on a simulated machine.
 import server/scenarios { CommandResult, run_command, start_command, write_file }
+import ./notation { filled }
+import ./phrases { phrase }
+import ./sample_sentence { count_line, one_ignored, reasons_for, reasons_with }
 
 const first_file = """
   <h1>Speaker: Ana</h1>
@@ -44,6 +47,13 @@ fn expect_report(arguments: Str, html: Str, expected: Str) {
 
 fn refusal(message: Str) -> CommandResult {
   CommandResult { exit_code: 2, stderr: "cardcheck: {message}\n" }
+}
+
+// Returns one part of a file's report, without the simulated machine. That's quicker, so it suits
+// tests that try many files.
+pub fn report_on(html: Str, only: Part, ignored: [Str] = []) -> Text {
+  found = cards.find_cards("case.html", document.parse(html).paragraphs)
+  report(found, Paces { usual: 200 }, Limits {}, ignored.map(typed => phrase(typed)), only)
 }
 
 test "the script has each card's claim, citation and highlighted words" with scenarios {
@@ -388,14 +398,14 @@ test "a reader that goes away ends the tool with 141" with scenarios {
   })
 }
 
-// Each `~` stands for the word.
-table Marking  | html: Str                            | is_read: Bool {
-  plain        | "~"                                  | false
-  mark         | "<mark>~</mark>"                     | true
-  nested       | "<span class=read><b><mark>~</mark></b></span>" | true
-  white_inside | "<mark><span style='background:white'>~</span></mark>" | false
-  clear_inside | "<span class=read><i style='background:none'>~</i></span>" | true
-  hidden       | "<span hidden><mark>~</mark></span>" | false
+// The blank is for the word.
+table Marking  | html: Str                              | is_highlighted: Bool {
+  plain        | "___"                                  | false
+  mark         | "<mark>___</mark>"                     | true
+  nested       | "<span class=read><b><mark>___</mark></b></span>" | true
+  white_inside | "<mark><span style='background:white'>___</span></mark>" | false
+  clear_inside | "<span class=read><i style='background:none'>___</i></span>" | true
+  hidden       | "<span hidden><mark>___</mark></span>" | false
 }
 
 table Speaker | heading: Str            | person: Str {
@@ -439,10 +449,10 @@ test "the whole report matches a model, though every card has the same claim" (d
         ("not", sentence.negation),
         ("sink{index}", sentence.last),
       ]
-      html.add(words.map(((word, marking)) => marking.html.replace("~", word)).join(" ") + ". ")
-      read = words.filter(((_, marking)) => marking.is_read).map(((word, _)) => "{word}")
+      html.add(words.map(((word, marking)) => filled(marking.html, word)).join(" ") + ". ")
+      read = words.filter(((_, marking)) => marking.is_highlighted).map(((word, _)) => "{word}")
       spoken += read
-      if not sentence.negation.is_read {
+      if not sentence.negation.is_highlighted {
         findings.add("   - Skips the negation \"not\".\n")
         findings.add("     Source: Ships do not sink{index}.\n     Read:   {read.join(" ")}\n")
       }
@@ -636,18 +646,13 @@ test "struck words are left out of a claim, and are skipped in a passage" with s
   expect_report("case.html", html, expected)
 }
 
-fn report_on(html: Str, only: Part, ignored: [Phrase] = []) -> Text {
-  found = cards.find_cards("case.html", document.parse(html).paragraphs)
-  report(found, Paces { usual: 200 }, Limits {}, ignored, only)
-}
-
-// Each `~` stands for the text.
+// The blank is for the text.
 table Removal | html: Str {
-  deleted     | "<del>~</del>"
-  replaced    | "<del>~</del><ins></ins>"
-  struck      | "<s>~</s>"
-  hidden      | "<span hidden><mark>~</mark></span>"
-  invisible   | "<i style='visibility:hidden'>~</i>"
+  deleted     | "<del>___</del>"
+  replaced    | "<del>___</del><ins></ins>"
+  struck      | "<s>___</s>"
+  hidden      | "<span hidden><mark>___</mark></span>"
+  invisible   | "<i style='visibility:hidden'>___</i>"
 }
 
 table Fragment | html: Str {
@@ -662,7 +667,7 @@ table Fragment | html: Str {
 type Edited = List<(Fragment, Removal?)>
 
 fn as_written(edited: Edited) -> Text {
-  edited.map(((fragment, removal)) => (removal?.html else "~").replace("~", fragment.html)).join("")
+  edited.map(((fragment, removal)) => filled(removal?.html else "___", fragment.html)).join("")
 }
 
 fn as_remaining(edited: Edited) -> Text { as_written(edited.filter(each => each.1 is none)) }
@@ -680,8 +685,8 @@ test "claims and citations are printed and timed as if their removed text weren'
 
 test "a claim with nothing left ends the card before it, and starts none of its own" {
   gone = each(Removal.all).html
-  first = "<h4>A</h4><p>Li 19<p><mark>a</mark></p><h4>{gone.replace("~", "Old")}</h4>"
-  hidden_card = "<p>{gone.replace("~", "Roy 21")}<p>{gone.replace("~", "<mark>b</mark>")}"
+  first = "<h4>A</h4><p>Li 19<p><mark>a</mark></p><h4>{filled(gone, "Old")}</h4>"
+  hidden_card = "<p>{filled(gone, "Roy 21")}<p>{filled(gone, "<mark>b</mark>")}"
   start = "READING SCRIPT\n\n== case.html ==\n\n1. A\n   Li 19\n   > a\n"
   expect report_on("{first}{hidden_card}<h4>B", :script) == "{start}\n2. B\n"
   expect report_on("{first}<p>Roy 21<p><mark>b", :script)
@@ -691,11 +696,11 @@ test "a claim with nothing left ends the card before it, and starts none of its 
 test "a citation's removed text counts as skipped, and can leave it with no date, or with nothing" {
   gone = each(Removal.all).html
   (citation, text, flag) = each(
-    ("<mark>Li 19</mark> did ~ agree", "not", `Skips the negation "not".`),
-    ("Li ~", "19", "Its citation has no date."),
-    ("~", "Li 19", "It has no citation."),
+    ("<mark>Li 19</mark> did ___ agree", "not", `Skips the negation "not".`),
+    ("Li ___", "19", "Its citation has no date."),
+    ("___", "Li 19", "It has no citation."),
   )
-  html = "<h4>A</h4><p>{citation.replace("~", gone.replace("~", text))}<p><mark>Trade works"
+  html = "<h4>A</h4><p>{filled(citation, filled(gone, text))}<p><mark>Trade works"
   expect report_on(html, :review).lines().filter(line => line.starts_with("   - "))
     == ["   - {flag}"]
 }
@@ -755,15 +760,6 @@ table Cut    | html: Str               | reason: Str {
   fair       | "<mark>not</mark>"      | ""
   similar    | "notable"               | ""
   month      | "May"                   | ""
-}
-
-// Returns the reasons for the flags on a sentence that has this in its middle.
-fn reasons_for(html: Str) -> Text {
-  card = "<h4>A</h4><p>Li 19<p><mark>Aid</mark> {html} <mark>works</mark>."
-  report_on(`<style>.note{vertical-align:super}</style>` + card, :review)
-    .lines()
-    .filter_map(line => line.strip_prefix("   - "))
-    .join("\n")
 }
 
 test "a word has the same flag whatever footnotes touch it" (
@@ -906,7 +902,7 @@ test "a citation that replaces a crossed-out one is the card's citation" {
   gap = each("<p>", "<br>")
   rest =
     "{each("Li 19", "<mark>Li 19</mark>, <mark>a chemist</mark>")}{gap}(Yale){gap}<mark>Trade works"
-  written = old_lines.map(line => gone.replace("~", line) + gap).join("")
+  written = old_lines.map(line => filled(gone, line) + gap).join("")
   for part in Part.all {
     expect report_on("<h4>A</h4><p>{written}{rest}", part) == report_on("<h4>A</h4><p>{rest}", part)
   }
@@ -1546,28 +1542,12 @@ test "ignoring a negation only gets a warning" with scenarios {
   })
 }
 
-fn phrases_of(typed: [Str]) -> List<Phrase> {
-  typed.map(text => Phrase.read(text) else panic("it has a listed word"))
-}
-
-// Returns the review's first line, for a sentence that has this in its middle.
-fn count_line(html: Str, typed: Str, also: [Str] = []) -> Text {
-  card = "<h4>A</h4><p>Li 19<p><mark>Aid</mark> {html} <mark>works</mark>."
-  report_on(
-    `<style>.note{vertical-align:super}</style>` + card,
-    :review,
-    phrases_of([typed]) + phrases_of(also),
-  ).lines()[0]
-}
-
-const one_ignored = "CARDS TO REVIEW: 0 of 1 (1 flag ignored)"
-
 test "a footnote may touch an ignored word or phrase, but not stand inside a phrase" {
   (before, after) = (each(Footnote.all).html, each(Footnote.all).html)
-  expect count_line("{before}could{after}", "could") == one_ignored
-  expect count_line("{before}as if{after}", "as if") == one_ignored
+  expect count_line("{before}could{after}", ["could"]) == one_ignored
+  expect count_line("{before}as if{after}", ["as if"]) == one_ignored
   if after != "" {
-    expect count_line("as{after} if", "as if") == "CARDS TO REVIEW: 1 of 1"
+    expect count_line("as{after} if", ["as if"]) == "CARDS TO REVIEW: 1 of 1"
   }
 }
 
@@ -1577,7 +1557,7 @@ test "however an ignored word is parted or raised, it has no flag left" {
     for second in ["ld", "<sup>ld</sup>", "l<sup>d</sup>", "<sup>ld</sup>x", "ld<sup>a</sup>x"] {
       html = first + gap + second
       is_flagged = reasons_for(html) != ""
-      expect count_line(html, "could")
+      expect count_line(html, ["could"])
         == if is_flagged { one_ignored } else { "CARDS TO REVIEW: 0 of 1" }
     }
   }
@@ -1610,7 +1590,7 @@ table Choice | text: Str {
   if_only_if | "if only if"
 }
 
-data DrawnWord { before: Separator, term: Term, is_read: Bool }
+data DrawnWord { before: Separator, term: Term, is_highlighted: Bool }
 
 fn is_in_choice(words: [DrawnWord], index: Int, choice: Choice) -> Bool {
   size = choice.text.words().count()
@@ -1637,9 +1617,11 @@ test "each flag is printed or counted as ignored, as in a model that works on wh
     html.add("<h4>A</h4><p><mark>In 2019 it</mark>")
     for index, word in words {
       text = word.term.text
-      html.add(word.before.html + if word.is_read { "<mark>{text}</mark>" } else { "{text}" })
+      html.add(
+        word.before.html + if word.is_highlighted { "<mark>{text}</mark>" } else { "{text}" }
+      )
       risk = word.term.risk else continue
-      if word.is_read { continue }
+      if word.is_highlighted { continue }
 
       if risk != "negation" and choices.any(choice => is_in_choice(words, index, choice)) {
         count += 1
@@ -1649,7 +1631,7 @@ test "each flag is printed or counted as ignored, as in a model that works on wh
     }
   }
 
-  ignored = phrases_of(choices.map(choice => choice.text))
+  ignored = choices.map(choice => choice.text)
   printed = report_on(html, :review, ignored)
   reasons = printed.split_text("Skips the ").map(rest => "{rest.cut('.').0}")
   expect reasons[1..].sorted() == expected.sorted()
@@ -1736,10 +1718,10 @@ test "wherever comments stand in a speaker's heading, the report is as it is wit
   var commented = copy parts
   for (at, comment) in comments { commented[at % parts.size].add(comment.html) }
   for tag in ["h2", "h3", "h4", "h5"] {
-    file = "<h1>1AC</h1><h2>Speaker: Ana Li</h2><h3>A</h3><h2>B</h2><{tag}>~</{tag}><h3>C</h3>"
+    file = "<h1>1AC</h1><h2>Speaker: Ana Li</h2><h3>A</h3><h2>B</h2><{tag}>___</{tag}><h3>C</h3>"
     for part in Part.all {
-      expect report_on(file.replace("~", commented.join("")), part)
-        == report_on(file.replace("~", parts.join("")), part)
+      expect report_on(filled(file, commented.join("")), part)
+        == report_on(filled(file, parts.join("")), part)
     }
   }
 }
@@ -1917,14 +1899,6 @@ fn Reading.html(self, after: fn(Int) -> Text) -> Text {
   html
 }
 
-fn reasons_with(wording: Str, html: Str) -> List<Text> {
-  reasons_for(html)
-    .replace(". ", ".\n")
-    .lines()
-    .filter(line => line.starts_with(wording))
-    .map(line => "{line}")
-}
-
 test "however lines part a word, it has its flag once, which quotes every part" (
   partings: [Parting; 11],
 ) {
@@ -1932,7 +1906,7 @@ test "however lines part a word, it has its flag once, which quotes every part" 
     quote = reading.html(at => partings[at].quoted).replace("<mark>", "").replace("</mark>", "")
     html = reading.html(at => partings[at].html)
     expect reasons_with(reading.wording, html) == ["{reading.wording} \"{quote}\"."]
-    if reading is :condition | :hedge { expect count_line(html, reading.letters) == one_ignored }
+    if reading is :condition | :hedge { expect count_line(html, [reading.letters]) == one_ignored }
   }
 }
 
@@ -1943,8 +1917,8 @@ test "each kind of hyphen gives the flags that the keyboard's does" {
   }
 
   expect reasons_for("NEV&shy; ER") == reasons_for("NEV- ER")
-  expect count_line("if well{hyphen}known", "if well-known") == one_ignored
-  expect count_line("if well{hyphen}known", "if well{hyphen}known") == one_ignored
+  expect count_line("if well{hyphen}known", ["if well-known"]) == one_ignored
+  expect count_line("if well{hyphen}known", ["if well{hyphen}known"]) == one_ignored
 }
 
 test "parts are only one word if a letter, a hyphen, a space and a small letter come in a row" {
@@ -2081,7 +2055,7 @@ type Scraps = List<(u8, Scrap, Removal)>
 fn scraps_at(scraps: Scraps, at: Int, places: Int) -> Text {
   scraps
     .filter(each => each.0 % places == at)
-    .map(((_, scrap, removal)) => removal.html.replace("~", scrap.html))
+    .map(((_, scrap, removal)) => filled(removal.html, scrap.html))
     .join("")
 }
 
@@ -2103,7 +2077,7 @@ test "whatever removed text touches a word or stands in it, the word has its fla
 
     // Where "may" or "though" stands alone as it's written, the flag is that word's.
     if reading is :condition | :hedge {
-      expect count_line(html, reading.letters, also: ["may", "though"]) == one_ignored
+      expect count_line(html, [reading.letters, "may", "though"]) == one_ignored
     }
   }
 }

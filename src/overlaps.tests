@@ -1,4 +1,4 @@
-import ./notation { starred }
+import ./notation { marked, starred }
 
 // Describes each overlap, as in "1 shares 10 with 0".
 fn found(texts: [Str]) -> List<Text> {
@@ -49,15 +49,7 @@ test "excerpts of one source overlap just where their ranges do" (
 ) {
   var texts = List<Text>()
   for (start, size) in [first, second] {
-    texts.push(
-      List
-        .filled_by(size, at => if (start + at) % 2 == 0 {
-          "*w{start + at}*"
-        } else {
-          "w{start + at}"
-        })
-        .join(" ")
-    )
+    texts.push(List.filled_by(size, at => marked("w{start + at}", (start + at) % 2 == 0)).join(" "))
   }
 
   start = max(first.0, second.0)

@@ -1,7 +1,7 @@
 import ./glyphs { full_text }
 import ./notation { starred }
 
-fn phrase(typed: Str) -> Phrase { Phrase.read(typed) else panic("it has a listed word") }
+pub fn phrase(typed: Str) -> Phrase { Phrase.read(typed) else panic("it has a listed word") }
 
 // Returns the parts of the source where the phrase stands, run together.
 fn found(typed: Str, source: Str) -> Text {

@@ -1,6 +1,6 @@
 import ./cuts
 import ./document { Paragraph }
-import ./notation { starred }
+import ./notation { marked, starred }
 
 const whole = Card {
   claim_text: "Bans work",
@@ -124,22 +124,21 @@ table Start | text: Str {
   quoted    | "“Since 1945"
 }
 
-fn marked(text: Str, is_highlighted: Bool) -> Text {
-  if is_highlighted { "*{text}*" } else { text }
-}
-
 test "wherever a sentence's lines break, each negation that it skips is flagged once" (
   start: Start,
   is_start_read: Bool,
   words: List<(Gap, Word, Bool)>,
 ) {
   var body = marked(start.text, is_start_read)
-  for (gap, word, is_read) in words { body.add(gap.text + marked(word.text, is_read)) }
+  for (gap, word, is_highlighted) in words {
+    body.add(gap.text + marked(word.text, is_highlighted))
+  }
 
   // A last "3." may number a list's item, so the sentence takes in "Wages rose".
   ends_in_item = words.last() is some((_, :number, _))
-  is_read_from = is_start_read or ends_in_item or words.any(((_, _, is_read)) => is_read)
-  skipped = words.count(((_, word, is_read)) => word == :negation and not is_read)
+  is_read_from =
+    is_start_read or ends_in_item or words.any(((_, _, is_highlighted)) => is_highlighted)
+  skipped = words.count(((_, word, is_highlighted)) => word == :negation and not is_highlighted)
   expect flag_count(card_from("{body}. *Wages rose*.")) == if is_read_from { skipped } else { 0 }
 }
 

@@ -1,4 +1,4 @@
-import ./notation { starred }
+import ./notation { filled, starred }
 
 fn texts(passage: Str) -> List<Text> { split(starred(passage)).map(each => full_text(each)) }
 
@@ -82,9 +82,10 @@ test "a sentence goes on past numbers with stops between, just if each is a sing
   numbers = [first] + rest
   word = numbers.map(number => "{number}").join(".")
   for place in [
-    "; or ~.", ", ~.", " Article ~.", " “~.", " that:~.", "—~.", " (see ~.)", " “in ~.”",
+    "; or ___.", ", ___.", " Article ___.", " “___.", " that:___.", "—___.", " (see ___.)",
+    " “in ___.”",
   ] {
-    expect texts("It is not so{place.replace("~", word)} Bans work.").size
+    expect texts("It is not so{filled(place, word)} Bans work.").size
       == if numbers.all(number => number <= 9) { 1 } else { 2 }
   }
 }

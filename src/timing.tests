@@ -1,4 +1,4 @@
-import ./notation { starred }
+import ./notation { marked, starred }
 
 fn citation_word_count(citation: [Glyph]) -> Int { word_count(Card { citation }) }
 
@@ -35,11 +35,10 @@ table Gap | text: Str {
 // Each piece is highlighted or not, and has a gap after it.
 type Written = List<(Piece, Bool, Gap)>
 
-fn glyphs_of(written: Written) -> List<Glyph> {
-  written.flat_map(((piece, is_highlighted, gap)) => {
-    star = if is_highlighted { "*" } else { "" }
-    starred("{star}{piece.text}{star}{gap.text}")
-  })
+fn with_gaps(written: Written) -> Text {
+  written
+    .map(((piece, is_highlighted, gap)) => marked(piece.text, is_highlighted) + gap.text)
+    .join("")
 }
 
 test "each highlighted word is timed once, and so is the rest of a citation up to its date" (
@@ -53,7 +52,10 @@ test "each highlighted word is timed once, and so is the rest of a citation up t
   }
 
   expected += passage.count(((piece, is_highlighted, _)) => piece.is_word and is_highlighted)
-  expect word_count(Card { citation: glyphs_of(citation), passage: glyphs_of(passage) }) == expected
+  expect word_count(Card {
+    citation: starred(with_gaps(citation)),
+    passage: starred(with_gaps(passage)),
+  }) == expected
 }
 
 expect seconds_to_read(200, 200) == 60 and seconds_to_read(201, 200) == 61

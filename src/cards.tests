@@ -1,7 +1,7 @@
-import ./notation { marked, starred }
+import ./notation { starred }
 
 // Each line is a paragraph, and a heading begins with a # for each level.
-fn cards_in(lines: [Str]) -> List<Card> {
+pub fn cards_in(lines: [Str]) -> List<Card> {
   paragraphs = lines.map(line => {
     text = line.trim_start_chars("#")
     level = line.size - text.size
@@ -11,99 +11,36 @@ fn cards_in(lines: [Str]) -> List<Card> {
   find_cards("", paragraphs)
 }
 
-fn card(claim_text: Text?, citation: Text?, passage: Str) -> Card {
+pub fn card_with(claim_text: Text?, citation: Text?, passage: Str) -> Card {
   Card { claim_text, citation: starred(citation else ""), passage: starred(passage) }
+}
+
+// Makes a card from its text as a file would, with a blank line between paragraphs.
+pub fn card_from(body: Str) -> Card {
+  heading = Paragraph { heading_level: 4, glyphs: starred("Claim") }
+  paragraphs =
+    body.split_text("\n\n").map(text => Paragraph { heading_level: none, glyphs: starred(text) })
+  find_cards("", [heading] + paragraphs)[0]
 }
 
 test "a card runs from its claim to the next heading" {
   expect cards_in([
     "#Case", "notes", "####A", "Li 19", "*a*", "#####b", "###Block", "notes", "####B",
-  ]) == [card("A", "Li 19", "*a*\nb"), card("B", none, "")]
+  ]) == [card_with("A", "Li 19", "*a*\nb"), card_with("B", none, "")]
 }
 
 test "in a file with no fourth-level headings, the smallest ones are the claims" {
-  expect cards_in(["#Case", "##A", "Li 19", "*a*"]) == [card("A", "Li 19", "*a*")]
+  expect cards_in(["#Case", "##A", "Li 19", "*a*"]) == [card_with("A", "Li 19", "*a*")]
 }
 
 test "cards that share a claim stay apart" {
   expect cards_in(["####A", "Li 19", "*a*", "####A", "Li 19", "*b*"])
-    == [card("A", "Li 19", "*a*"), card("A", "Li 19", "*b*")]
+    == [card_with("A", "Li 19", "*a*"), card_with("A", "Li 19", "*b*")]
 }
 
 test "highlighted text with no claim is kept" {
   expect cards_in(["*a*", "###Block", "Li 19", "*b*", "####A"])
-    == [card(none, none, "*a*"), card(none, "Li 19", "*b*"), card("A", none, "")]
-}
-
-test "a citation's author and date may be highlighted" {
-  expect cards_in(["####A", "*Li et al. ’19*, a chemist", "*a*"])
-    == [card("A", "*Li et al. ’19*, a chemist", "*a*")]
-}
-
-test "a name may have small words in it" {
-  name = each("Li and Roy", "Li et al", "Li et al.,", "de Gaulle", "van Dam", "von Mises", "Li in")
-  expect cards_in(["####A", "*{name} 19*"]) == [card("A", "*{name} 19*", "")]
-}
-
-test "a highlighted passage isn't taken for a citation, unless it opens with a number" {
-  expect cards_in(["####A", "*China* won't", "*b*"]) == [card("A", none, "*China* won't\n*b*")]
-  expect cards_in(["####A", "*China* won't\nby 2030"])
-    == [card("A", none, "*China* won't\nby 2030")]
-  expect cards_in(["####A", "*In 2019 it did* not *rise*", "*b*"])
-    == [card("A", "*In 2019 it did* not *rise*", "*b*")]
-}
-
-test "words before a date are counted as they are for timing" {
-  tenth = "*a* b c d e f g well-known & i 19"
-  expect cards_in(["####A", tenth, "*b*"]) == [card("A", tenth, "*b*")]
-
-  eleventh = "*a* b c d e f g h—i j 19"
-  expect cards_in(["####A", eleventh, "*b*"]) == [card("A", none, "{eleventh}\n*b*")]
-}
-
-test "a line break may end a citation, or be inside it" {
-  expect cards_in(["####A", "Li 19\nnot\n*a*"]) == [card("A", "Li 19", "not\n*a*")]
-  expect cards_in(["####A", "Li 19\nNature", "*a*"]) == [card("A", "Li 19\nNature", "*a*")]
-}
-
-table Piece | text: Str {
-  author    | "Li"
-  lower     | "report"
-  year      | "’21"
-  symbol    | "&"  // It isn't a word.
-}
-
-type Sequel = nothing | next_line | next_paragraph
-type Padding = Int where 0 <= it <= 11  // It brings a date near the tenth word.
-
-test "a first line is the citation if it's unread, is names and a date, or has an early digit" (
-  padding: Padding,
-  pieces: List<(Piece, Bool)>,
-  sequel: Sequel,
-) {
-  written = List.filled(padding, (Piece.lower, false)) + pieces + [(Piece.author, false)]
-  line = written.map(((piece, is_highlighted)) => marked(piece.text, is_highlighted)).join(" ")
-
-  highlighted = written.filter(each => each.1).map(each => each.0)
-  words = written.map(each => each.0).filter(piece => piece != :symbol)
-  is_citation = highlighted.is_empty()
-    or (highlighted.has(:year) and not highlighted.has(:lower))
-    or (words.first_items(10).has(:year) and sequel != :nothing)
-
-  rest = "*trade stops war*"
-  found = match sequel {
-    :nothing => cards_in(["####A", line])
-    :next_line => cards_in(["####A", "{line}\n{rest}"])
-    :next_paragraph => cards_in(["####A", line, rest])
-  }
-
-  parts: List<Text> = if sequel == :nothing { [line] } else { [line, rest] }
-  expect found
-    == if is_citation {
-      [card("A", line, parts[1..].join("\n"))]
-    } else {
-      [card("A", none, parts.join("\n"))]
-    }
+    == [card_with(none, none, "*a*"), card_with(none, "Li 19", "*b*"), card_with("A", none, "")]
 }
 
 fn speakers_in(lines: [Str]) -> List<Text> { cards_in(lines).map(each_card => each_card.speaker) }
@@ -116,8 +53,8 @@ test "a speaker reads until the next one is named" {
 test "a speaker's heading may be of any size" {
   hashes = "#".repeat(each(1..=6))
   expect cards_in(["{hashes}Speaker: Ana", "####A", "*a*", "{hashes}Speaker: Ben", "####B"]) == [
-    Card { ..card("A", none, "*a*"), speaker: "Ana" },
-    Card { ..card("B", none, ""), speaker: "Ben" },
+    Card { ..card_with("A", none, "*a*"), speaker: "Ana" },
+    Card { ..card_with("B", none, ""), speaker: "Ben" },
   ]
 }
 
@@ -185,8 +122,8 @@ test "whatever the layout, the passages have all that's highlighted, in order" (
 
 test "a speaker's heading doesn't set the size of a claim" {
   expect cards_in(["####Speaker: Ana", "#####A", "Li 19", "*a*", "#####B", "Roy 21", "*b*"]) == [
-    Card { ..card("A", "Li 19", "*a*"), speaker: "Ana" },
-    Card { ..card("B", "Roy 21", "*b*"), speaker: "Ana" },
+    Card { ..card_with("A", "Li 19", "*a*"), speaker: "Ana" },
+    Card { ..card_with("B", "Roy 21", "*b*"), speaker: "Ana" },
   ]
 }
 
@@ -204,7 +141,7 @@ test "whatever the sizes of the headings, naming speakers changes no card's text
     }
 
     lines += ["#".repeat(claim_size) + "Same claim", "Li {index}", "*a*"]
-    expected.push(Card { ..card("Same claim", "Li {index}", "*a*"), speaker })
+    expected.push(Card { ..card_with("Same claim", "Li {index}", "*a*"), speaker })
   }
 
   expect cards_in(lines.map(line => line[..])) == expected
@@ -220,12 +157,12 @@ test "a heading with nothing left names no speaker and no speech" {
 
 test "a crossed-out speaker's heading ends a card, unless it's smaller than a claim" {
   expect cards_in(["####A", "*a*", "{each("#", "####")}~Speaker: Ben~", "*b*"])
-    == [card("A", none, "*a*"), card(none, none, "*b*")]
+    == [card_with("A", none, "*a*"), card_with(none, none, "*b*")]
   expect cards_in(["####A", "*a*", "#####~Speaker: Ben~", "*b*"])
-    == [card("A", none, "*a*\n~Speaker: Ben~\n*b*")]
+    == [card_with("A", none, "*a*\n~Speaker: Ben~\n*b*")]
 }
 
 test "crossing out a speaker's heading doesn't make it set the size of a claim" {
   expect cards_in(["{each("####", "#####")}~Speaker: Ben~", "###A", "Li 19", "*a*"])
-    == [card("A", "Li 19", "*a*")]
+    == [card_with("A", "Li 19", "*a*")]
 }

@@ -41,7 +41,7 @@ fn expect_output(arguments: Str, files: [(Str, Str)], expected: Str) {
   })
 }
 
-fn expect_report(arguments: Str, html: Str, expected: Str) {
+pub fn expect_report(arguments: Str, html: Str, expected: Str) {
   expect_output(arguments, [("case.html", html)], expected)
 }
 
@@ -119,167 +119,6 @@ test "a skipped negation is shown beside its source" with scenarios {
   with_tool(() => {
     expect run_command("--only review a.html b.html") == CommandResult { stdout: expected }
   })
-}
-
-test "a highlighted citation is printed as the citation" with scenarios {
-  html = """
-    <h4>Trade is good</h4>
-    <p><mark>Department of Energy 21</mark> (Annual Report)</p>
-    <p>Some say that <mark>trade stops war</mark>.</p>
-    """
-
-  expected = """
-    READING SCRIPT
-
-    == case.html ==
-
-    1. Trade is good
-       Department of Energy 21 (Annual Report)
-       > trade stops war
-
-    TIMING
-
-    Speaker    Cards  Words  Words/min  Time
-    case.html      1     10        200  0:03
-
-    CARDS TO REVIEW: 0 of 1
-
-    """
-
-  expect_report("case.html", html, expected)
-}
-
-test "any part of a citation may be highlighted, and is timed" with scenarios {
-  html = """
-    <h4>Trade is good</h4>
-    <p><mark>Smith 19</mark> (John Smith, <mark>professor of law</mark> at Yale)</p>
-    <p>Some say that <mark>trade stops war</mark>.</p>
-    <h4>Trade is cheap</h4>
-    <p><mark>Roy</mark> 23 (Sam Roy, economist)</p>
-    <p><mark>Prices fell</mark> last year.</p>
-    <h4>Trade is quick</h4>
-    <p><mark>Li 24</mark> (Mei Li, <mark>Yale</mark>)</p>
-    <p><mark>Ships are fast</mark> now.</p>
-    """
-
-  expected = """
-    READING SCRIPT
-
-    == case.html ==
-
-    1. Trade is good
-       Smith 19 (John Smith, professor of law at Yale)
-       > trade stops war
-
-    2. Trade is cheap
-       Roy 23 (Sam Roy, economist)
-       > Prices fell
-
-    3. Trade is quick
-       Li 24 (Mei Li, Yale)
-       > Ships are fast
-
-    TIMING
-
-    Speaker    Cards  Words  Words/min  Time
-    case.html      3     27        200  0:09
-
-    CARDS TO REVIEW: 0 of 3
-
-    """
-
-  expect_report("case.html", html, expected)
-}
-
-test "a line break ends a highlighted citation" with scenarios {
-  html = """
-    <h4>Trade is good</h4>
-    <p><mark>van der Berg 21</mark><br>Some say that <mark>trade stops war</mark>.</p>
-    <p>It <mark>also feeds people</mark>.</p>
-    """
-
-  expected = """
-    READING SCRIPT
-
-    == case.html ==
-
-    1. Trade is good
-       van der Berg 21
-       > trade stops war also feeds people
-
-    TIMING
-
-    Speaker    Cards  Words  Words/min  Time
-    case.html      1     13        200  0:04
-
-    CARDS TO REVIEW: 0 of 1
-
-    """
-
-  expect_report("case.html", html, expected)
-}
-
-test "a highlighted citation doesn't link two cards" with scenarios {
-  html = """
-    <h4>Trade is good</h4>
-    <p><mark>Center for American Progress 21</mark> (Annual Report on Trade and Security in the Pacific)</p>
-    <p>Some say that <mark>trade stops war</mark>.</p>
-    <h4>Trade is good</h4>
-    <p><mark>Center for American Progress 21</mark> (Annual Report on Trade and Security in the Pacific)</p>
-    <p><mark>Prices fell</mark> last year.</p>
-    """
-
-  expected = """
-    CARDS TO REVIEW: 0 of 2
-
-    """
-
-  expect_report("--only review case.html", html, expected)
-}
-
-test "a highlighted citation has a digit in its first ten words, and more after it" with scenarios {
-  html = """
-    <h4>Tenth word</h4>
-    <p><mark>Kim, a professor of law and politics at Yale, 2019</mark></p>
-    <p>Some say that <mark>trade stops war</mark>.</p>
-    <h4>Eleventh word</h4>
-    <p><mark>Prices fell</mark> in each of the ports that we studied 40 times.</p>
-    <p><mark>Wages rose</mark> too.</p>
-    <h4>Nothing follows</h4>
-    <p>Since 1945 <mark>ships have grown</mark>.</p>
-    """
-
-  expected = """
-    READING SCRIPT
-
-    == case.html ==
-
-    1. Tenth word
-       Kim, a professor of law and politics at Yale, 2019
-       > trade stops war
-
-    2. Eleventh word
-       > Prices fell Wages rose
-
-    3. Nothing follows
-       > ships have grown
-
-    TIMING
-
-    Speaker    Cards  Words  Words/min  Time
-    case.html      3     26        200  0:08
-
-    CARDS TO REVIEW: 2 of 3
-
-    2. Eleventh word (case.html)
-       - It has no citation.
-
-    3. Nothing follows (case.html)
-       - It has no citation.
-
-    """
-
-  expect_report("case.html", html, expected)
 }
 
 test "a passage's first line that's taken for a citation still has its cuts flagged"
@@ -787,54 +626,6 @@ test "raised letters can still spell a listed word, and no other letters count a
   expect reasons_for(
     "<sup>note</sup> not<sub>e</sub> not<i class=note style='vertical-align:top'>e</i>"
   ) == ""
-}
-
-test "a bracketed line after a citation belongs to it" with scenarios {
-  html = """
-    <h4>Trade is good</h4>
-    <p><mark>Li 19</mark></p>
-    <p>(Mei Li, professor of economics at the University of Chicago, Urban Review, Vol. 3, No. 2)</p>
-    <p><mark>Trade stops war</mark>.</p>
-    <h4>Aid is good</h4>
-    <p><mark>Li 19</mark><br>(Mei Li, professor of economics at the University of Chicago, Urban Review, Vol. 3, No. 2) //AB</p>
-    <p><mark>Aid works</mark>.</p>
-    <h4>Entry is free</h4>
-    <p>Act 52</p>
-    <p>(a) No person shall (ever) <mark>enter the port</mark>.</p>
-    """
-
-  expected = """
-    READING SCRIPT
-
-    == case.html ==
-
-    1. Trade is good
-       Li 19 (Mei Li, professor of economics at the University of Chicago, Urban Review, Vol. 3, No. 2)
-       > Trade stops war
-
-    2. Aid is good
-       Li 19 (Mei Li, professor of economics at the University of Chicago, Urban Review, Vol. 3, No. 2) //AB
-       > Aid works
-
-    3. Entry is free
-       Act 52
-       > enter the port
-
-    TIMING
-
-    Speaker    Cards  Words  Words/min  Time
-    case.html      3     23        200  0:07
-
-    CARDS TO REVIEW: 1 of 3
-
-    3. Entry is free (case.html)
-       - Skips the negation "No".
-         Source: (a) No person shall (ever) enter the port.
-         Read:   enter the port
-
-    """
-
-  expect_report("case.html", html, expected)
 }
 
 test "a line that may be a second citation is flagged, and is still read" with scenarios {

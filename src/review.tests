@@ -1,5 +1,6 @@
+import ./cards { card_from }
+import ./citations { Gap }
 import ./cuts
-import ./document { Paragraph }
 import ./notation { marked, starred }
 
 const whole = Card {
@@ -97,25 +98,11 @@ test "an issue number isn't a negation between two sentences of a citation" {
   expect lines_for(Card { ..whole, citation }) == []
 }
 
-// Makes a card from its text as a file would, with a blank line between paragraphs.
-fn card_from(body: Str) -> Card {
-  heading = Paragraph { heading_level: 4, glyphs: starred("Claim") }
-  paragraphs =
-    body.split_text("\n\n").map(text => Paragraph { heading_level: none, glyphs: starred(text) })
-  cards.find_cards("", [heading] + paragraphs)[0]
-}
-
 table Word | text: Str {
   plain    | "prices"
   name     | "Congress"
   number   | "3"
   negation | "not"
-}
-
-table Gap   | text: Str {
-  space     | " "
-  line      | "\n"
-  paragraph | "\n\n"
 }
 
 table Start | text: Str {
@@ -198,64 +185,6 @@ test "a line that breaks off at a joining word goes on, whatever is read of it" 
   first_line = each("Reports from 2019 never say {last}", "Reports from *2019* never say {last}")
   expect lines_for(card_from("{first_line}\n{each("*China*", "*3*", "*trade*")} grew."))
     .any(line => { line.contains(`Skips the negation "never"`) })
-}
-
-table NextLine | text: Str                                | is_citation: Bool {
-  round        | "(Mei Li, Vol. 3, No. 2)"                | true
-  square       | "[Mei Li, 1) chemist]"                   | true
-  nested       | "(Mei Li (Yale) in [the] Urban Review)." | true
-  signed       | "(Mei Li) // AB"                         | true
-  edited       | "~see~ (Mei Li) ~cut by~ AB"             | true
-  crossed_out  | "~(Mei Li)~"                             | true
-  two_words    | "(Mei Li) by AB"                         | false
-  subsection   | "(a) People shall (always)"              | false
-  unclosed     | "(Mei Li (Yale)"                         | false
-  mismatched   | "(Mei Li]"                               | false
-  late         | "Mei (Li)"                               | false
-  highlighted  | "(Mei *Li*)"                             | false
-  read_after   | "(a) *Trade*"                            | false
-  negated      | "(a) ~No law says~"                      | false
-}
-
-table Author | text: Str {
-  unread     | "Li 19"
-  read       | "*Li 19*"
-  long       | "*Bank of Japan 19*"
-}
-
-type Break = Gap where it != :space
-
-test "a citation takes the one line after it, just if that's unread and in brackets" (
-  author: Author,
-  first_break: Break,
-  next: NextLine,
-  later: List<NextLine>,
-  last_break: Break,
-) {
-  rest = ["*Trade works*."] + later.map(line => line.text)
-
-  // A first paragraph with only a name and a date highlighted is all citation, so that one goes on.
-  gap = if author != :long and first_break == :line { Gap.line } else { last_break }
-  card = card_from("{author.text}{first_break.text}{next.text}{gap.text}{rest.join("\n")}")
-  lines = [author.text, next.text] + rest
-  size = if next.is_citation { 2 } else { 1 }
-  expect card.citation == starred(lines[..size].join("\n"))
-  expect card.passage == starred(lines[size..].join("\n"))
-}
-
-test "a citation's second paragraph may have several lines, but there's no third" {
-  card = card_from("Li 19\n\n(Mei Li,\nYale)\n\n(Nature)\n\n*Trade works*.")
-  expect card.citation == starred("Li 19\n(Mei Li,\nYale)")
-  expect card_from("*Trade works*\n\n(a lot)").citation == []
-}
-
-test "no part of a citation links two cards" {
-  details = "(Mei Li, professor of economics at the University of Chicago, Urban Review)"
-  citation = "{each(Author.all).text}{each("\n", "\n\n")}{details}"
-  expect not write([
-    card_from("{citation}\n\n*Trade works*."),
-    card_from("{citation}\n\n*Aid works*."),
-  ]).contains("Shares")
 }
 
 test "a line in brackets doesn't stop a sentence from going on into the passage" {

@@ -1,5 +1,47 @@
+import server/scenarios
 import ./glyphs { line_break }
+import ./main { expect_report }
 import ./notation { marked, starred }
+import ./review { complete_card }
+
+test "a passage's first line that's taken for a citation still has its cuts flagged"
+    with scenarios {
+  html = """
+    <h4>Prices rose</h4>
+    <p><mark>In 2019 prices did</mark> not <mark>rise</mark>.</p>
+    <p><mark>Wages rose</mark> too.</p>
+    """
+
+  expected = """
+    READING SCRIPT
+
+    == case.html ==
+
+    1. Prices rose
+       In 2019 prices did not rise.
+       > Wages rose
+
+    TIMING
+
+    Speaker    Cards  Words  Words/min  Time
+    case.html      1      9        200  0:03
+
+    CARDS TO REVIEW: 1 of 1
+
+    1. Prices rose (case.html)
+       - Skips the negation "not".
+         Source: In 2019 prices did not rise.
+         Read:   In 2019 prices did rise
+
+    """
+
+  expect_report("case.html", html, expected)
+}
+
+test "a negation is flagged even in a passage that looks like a citation" {
+  card = Card { ..complete_card, citation: starred("*China* will not act by *2030*.") }
+  expect review.write([card]).contains("Skips the negation \"not\".")
+}
 
 table Word  | text: Str {
   plain     | "prices"

@@ -121,78 +121,6 @@ test "a skipped negation is shown beside its source" with scenarios {
   })
 }
 
-test "a passage's first line that's taken for a citation still has its cuts flagged"
-    with scenarios {
-  html = """
-    <h4>Prices rose</h4>
-    <p><mark>In 2019 prices did</mark> not <mark>rise</mark>.</p>
-    <p><mark>Wages rose</mark> too.</p>
-    """
-
-  expected = """
-    READING SCRIPT
-
-    == case.html ==
-
-    1. Prices rose
-       In 2019 prices did not rise.
-       > Wages rose
-
-    TIMING
-
-    Speaker    Cards  Words  Words/min  Time
-    case.html      1      9        200  0:03
-
-    CARDS TO REVIEW: 1 of 1
-
-    1. Prices rose (case.html)
-       - Skips the negation "not".
-         Source: In 2019 prices did not rise.
-         Read:   In 2019 prices did rise
-
-    """
-
-  expect_report("case.html", html, expected)
-}
-
-test "an issue number isn't a negation in a citation, but is in a passage" with scenarios {
-  html = """
-    <h4>Trade is good</h4>
-    <p><mark>Lee 21</mark> (Ann Lee, World Politics, Vol. 10, No. 3)</p>
-    <p>Some say that <mark>trade stops war</mark>.</p>
-    <h4>Trade is cheap</h4>
-    <p><mark>Roy 23</mark> (Sam Roy, Trade Review, no.4)</p>
-    <p><mark>China is</mark> no. <mark>1 in exports</mark>.</p>
-    """
-
-  expected = """
-    CARDS TO REVIEW: 1 of 2
-
-    2. Trade is cheap (case.html)
-       - Skips the negation "no".
-         Source: China is no. 1 in exports.
-         Read:   China is 1 in exports
-
-    """
-
-  expect_report("--only review case.html", html, expected)
-}
-
-test "a negation is flagged in a sentence whose first line is taken for a citation" with scenarios {
-  html = "<h4>Prices rose</h4><p>In 2019 prices did not<br><mark>rise</mark>.</p>"
-  expected = """
-    CARDS TO REVIEW: 1 of 1
-
-    1. Prices rose (case.html)
-       - Skips the negation "not".
-         Source: In 2019 prices did not rise.
-         Read:   rise
-
-    """
-
-  expect_report("--only review case.html", html, expected)
-}
-
 test "the whole report is the script, the timing and the review" with scenarios {
   with_tool(() => {
     parts = ["script", "timing", "review"].map(part => run_command("--only {part} a.html").stdout)

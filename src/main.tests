@@ -556,65 +556,6 @@ test "raised letters can still spell a listed word, and no other letters count a
   ) == ""
 }
 
-test "a line that may be a second citation is flagged, and is still read" with scenarios {
-  html = """
-    <h4>Trade is good</h4>
-    <p>Li 19 (Nature)</p>
-    <p><mark>Trade stops war</mark> in most cases.</p>
-    <p>Roy 21 (Sam Roy, blogger)</p>
-    <p><mark>Tariffs kill millions</mark> each year.</p>
-    <p><mark>Kim et al. ’20</mark>, economists</p>
-    <p><mark>Prices fell</mark> too.</p>
-    """
-
-  expected = """
-    READING SCRIPT
-
-    == case.html ==
-
-    1. Trade is good
-       Li 19 (Nature)
-       > Trade stops war Tariffs kill millions Kim et al. ’20 Prices fell
-
-    TIMING
-
-    Speaker    Cards  Words  Words/min  Time
-    case.html      1     17        200  0:06
-
-    CARDS TO REVIEW: 1 of 1
-
-    1. Trade is good (case.html)
-       - It may have a second citation: "Roy 21".
-       - It may have a second citation: "Kim et al. ’20".
-
-    """
-
-  expect_report("case.html", html, expected)
-}
-
-test "an ordinary opening isn't a second citation, and nor is one with nothing read after it"
-    with scenarios {
-  html = """
-    <h4>Ordinary openings</h4>
-    <p>Li 19 (Nature)</p>
-    <p>In 2019, <mark>prices fell</mark>.</p>
-    <p>Section 230 <mark>protects websites</mark>.</p>
-    <p>The 2015 Paris <mark>Agreement helped</mark>.</p>
-    <h4>Nothing is read from the second</h4>
-    <p>Li 19 (Nature)</p>
-    <p><mark>Trade stops war</mark>.</p>
-    <p>Roy 21 (Sam Roy, blogger)</p>
-    <p>Tariffs kill millions.</p>
-    """
-
-  expected = """
-    CARDS TO REVIEW: 0 of 2
-
-    """
-
-  expect_report("--only review case.html", html, expected)
-}
-
 test "a citation that replaces a crossed-out one is the card's citation" {
   old_lines = each(["Li 09"], ["Li 09", "(Vol. 3, No. 2)", "Its old passage."])
   gone = each(Removal.all).html

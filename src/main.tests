@@ -34,7 +34,7 @@ fn with_tool(scene: fn()) {
 }
 
 // Runs the tool on some files, each a name and its HTML, and checks all that it prints.
-fn expect_output(arguments: Str, files: [(Str, Str)], expected: Str) {
+pub fn expect_output(arguments: Str, files: [(Str, Str)], expected: Str) {
   with_tool(() => {
     for (name, html) in files { write_file("./{name}", html) }
     expect run_command(arguments) == CommandResult { stdout: expected }
@@ -905,26 +905,6 @@ test "speakers who share a speech's name are timed apart" with scenarios {
   )
 }
 
-test "a claim or a small heading doesn't start a speech" with scenarios {
-  html = """
-    <h1>Speaker: Ana</h1>
-    <h3>2AC</h3>
-    <h4>A diesel ban cleans the air</h4>
-    <p>Li 24 (Mei Li, Urban Review)</p>
-    <p><mark>A ban</mark> on diesel cars <mark>cut smog by a third</mark> in five years.</p>
-    <h4>1NC evidence is old</h4>
-    """
-
-  expected = """
-    SPEECHES
-
-    In no speech: 2 cards, 19 words
-
-    """
-
-  expect_output("--only speeches --limit 1AC=6:00 case.html", [("case.html", html)], expected)
-}
-
 test "a wrong limit or format is refused" with scenarios {
   (option, value) = each(
     ("--limit", "1AC=7:60"),
@@ -1330,73 +1310,6 @@ test "the month of May isn't a hedge" with scenarios {
     """
 
   expect_report("--only review case.html", html, expected)
-}
-
-test "a comment on a speaker's heading doesn't make a new speaker" with scenarios {
-  html = """
-    <h1>1AC</h1>
-    <h2>Speaker: Ana<sup><a href="#cmnt1">[a]</a></sup></h2>
-    <h4>Bans work</h4>
-    <p>Li 24</p>
-    <p><mark>A ban cuts soot by half.</mark></p>
-    <h2>Speaker: Ana</h2>
-    <h4>Fares fall</h4>
-    <p>Roy 23</p>
-    <p><mark>Bus fares fell in every city.</mark></p>
-    """
-
-  expected = """
-    SPEECHES
-
-    1AC (Ana, case.html): 0:05 of 0:04, 0:01 over
-       0:03  1. Bans work (10 words)
-       0:05  2. Fares fall (10 words)
-       Time runs out in card 2, before "fell in every city.".
-       Cut 4 words, or read at 300 words a minute.
-
-    """
-
-  expect_report("--only speeches --pace Ana=240 --limit 1AC=0:04 case.html", html, expected)
-}
-
-table Comment  | html: Str {
-  linked       | `<sup><a href="#cmnt1">[a]</a></sup>`
-  styled       | "<span style='vertical-align:super'>[12]</span>"
-  several      | "<sup>[b][c d]</sup>"
-  low_brackets | "[<sup>e</sup>]"
-  edited       | "<sup>[<del>]</del>f]</sup>"
-}
-
-test "wherever comments stand in a speaker's heading, the report is as it is without them" (
-  comments: List<(u8, Comment)>,
-  is_crossed_out: Bool,
-) {
-  parts = ["", "Speaker", ":", " ", "An", "a ", " Li", " "].map(part => {
-    if is_crossed_out { "<s>{part}</s>" } else { "{part}" }
-  })
-
-  var commented = copy parts
-  for (at, comment) in comments { commented[at % parts.size].add(comment.html) }
-  for tag in ["h2", "h3", "h4", "h5"] {
-    file = "<h1>1AC</h1><h2>Speaker: Ana Li</h2><h3>A</h3><h2>B</h2><{tag}>___</{tag}><h3>C</h3>"
-    for part in Part.all {
-      expect report_on(filled(file, commented.join("")), part)
-        == report_on(filled(file, parts.join("")), part)
-    }
-  }
-}
-
-test "a speaker keeps any other brackets or raised text, and a claim keeps a comment's mark" {
-  (html, name) = each(
-    ("Ana [B]", "Ana [B]"),
-    ("Ana<sup>2</sup>", "Ana2"),
-    ("Ana<sup>[a</sup>", "Ana[a"),
-    ("Ana [2<sup>nd</sup>]", "Ana [2nd]"),
-    ("Ana [B<sup>[a]</sup>]", "Ana [B]"),
-    ("Ana []", "Ana []"),
-  )
-  expect report_on("<h1>Speaker: {html}</h1><h4>A<sup>[b]</sup>", :script)
-    == "READING SCRIPT\n\n== {name} ==\n\n1. A[b]\n"
 }
 
 test "a list's number or an ellipsis doesn't hide a negation" with scenarios {

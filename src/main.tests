@@ -4,7 +4,7 @@ import ./notation { filled }
 import ./phrases { phrase }
 import ./sample_sentence { count_line, one_ignored, reasons_for, reasons_with }
 
-const first_file = """
+pub const first_file = """
   <h1>Speaker: Ana</h1>
   <h4>The ban works</h4>
   <p><b>Li 19</b>, a chemist</p>
@@ -18,7 +18,7 @@ const second_file = """
   <p>In Delhi, <span style="background:aqua">the air <b>cleared</b></span>.</p>
   """
 
-fn with_tool(scene: fn()) {
+pub fn with_tool(scene: fn()) {
   scenarios.run(
     main,
     autostart: false,
@@ -45,7 +45,7 @@ pub fn expect_report(arguments: Str, html: Str, expected: Str) {
   expect_output(arguments, [("case.html", html)], expected)
 }
 
-fn refusal(message: Str) -> CommandResult {
+pub fn refusal(message: Str) -> CommandResult {
   CommandResult { exit_code: 2, stderr: "cardcheck: {message}\n" }
 }
 
@@ -78,30 +78,6 @@ test "the script has each card's claim, citation and highlighted words" with sce
 
   with_tool(() => {
     expect run_command("--only script a.html b.html") == CommandResult { stdout: expected }
-  })
-}
-
-test "each speaker is timed" with scenarios {
-  expected = """
-    TIMING
-
-    Speaker  Cards  Words  Words/min  Time
-    Ana          2     14         10  1:24
-    b.html       1      8        100  0:05
-
-    """
-
-  with_tool(() => {
-    expect run_command("--only timing --wpm 100 --pace ana=10 a.html b.html")
-      == CommandResult { stdout: expected }
-  })
-}
-
-test "a pace has to be positive, and for someone who speaks" with scenarios {
-  with_tool(() => {
-    expect run_command("--pace Anna=300 a.html") == refusal("--pace: no speaker is named Anna")
-    expect run_command("--pace Ana=0 a.html").exit_code == 2
-    expect run_command("--wpm 0 a.html").exit_code == 2
   })
 }
 
@@ -585,357 +561,6 @@ test "the speeches come between the timing and the review, if any card is in one
     expect not run_command("a.html empty.html").stdout.contains("SPEECHES")
     expect run_command("--only speeches a.html empty.html")
       == CommandResult { stdout: "SPEECHES\n\nIn no speech: 3 cards, 15 words\n" }
-  })
-}
-
-test "each of a speaker's speeches is timed against its limit" with scenarios {
-  html = """
-    <h1>Speaker: Ana</h1>
-    <h2>1AC: Smog</h2>
-    <h4>A diesel ban cleans the air</h4>
-    <p>Li 24 (Mei Li, Urban Review)</p>
-    <p><mark>A ban</mark> on diesel cars <mark>cut smog by a third</mark> in five years.</p>
-    <h4>It costs no jobs</h4>
-    <p>Roy 23 (Sam Roy, economist)</p>
-    <p>In most cities, <mark>employment held steady through the first two years</mark> of the ban.</p>
-    <h1>Speaker: Ben</h1>
-    <h2>2AC</h2>
-    <h4>Children gain most</h4>
-    <p>Ng 22 (Al Ng, doctor)</p>
-    <p><mark>Asthma fell</mark> sharply <mark>in schools</mark>.</p>
-    <h1>Speaker: Ana</h1>
-    <h2>1AR</h2>
-    <h4>Extend our evidence</h4>
-    """
-
-  expected = """
-    READING SCRIPT
-
-    == Ana ==
-
-    1. A diesel ban cleans the air
-       Li 24 (Mei Li, Urban Review)
-       > A ban cut smog by a third
-
-    2. It costs no jobs
-       Roy 23 (Sam Roy, economist)
-       > employment held steady through the first two years
-
-    == Ben ==
-
-    3. Children gain most
-       Ng 22 (Al Ng, doctor)
-       > Asthma fell in schools
-
-    == Ana ==
-
-    4. Extend our evidence
-
-    TIMING
-
-    Speaker  Cards  Words  Words/min  Time
-    Ana          3     32        200  0:10
-    Ben          1      9        200  0:03
-
-    SPEECHES
-
-    1AC (Ana, aff.html): 0:09 of 8:00, 7:51 to spare
-       0:05  1. A diesel ban cleans the air (15 words)
-       0:09  2. It costs no jobs (14 words)
-       There's room for 1571 words.
-
-    2AC (Ben, aff.html): 0:03 of 8:00, 7:57 to spare
-       0:03  3. Children gain most (9 words)
-       There's room for 1591 words.
-
-    1AR (Ana, aff.html): 0:01 of 5:00, 4:59 to spare
-       0:01  4. Extend our evidence (3 words)
-       There's room for 997 words.
-
-    CARDS TO REVIEW: 0 of 4
-
-    """
-
-  expect_output("aff.html", [("aff.html", html)], expected)
-}
-
-test "a speech may have several headings, but only one file" with scenarios {
-  first = """
-    <h4>Extend our evidence</h4>
-    <h2>1ac: Smog</h2>
-    <h4>A diesel ban cleans the air</h4>
-    <p>Li 24 (Mei Li, Urban Review)</p>
-    <p><mark>A ban</mark> on diesel cars <mark>cut smog by a third</mark> in five years.</p>
-    <h2>2AC</h2>
-    <h3>1NC #3</h3>
-    <h4>It costs no jobs</h4>
-    <p>Roy 23 (Sam Roy, economist)</p>
-    <p>In most cities, <mark>employment held steady through the first two years</mark> of the ban.</p>
-    <h2>1AC: Health</h2>
-    <h4>Children gain most</h4>
-    <p>Ng 22 (Al Ng, doctor)</p>
-    <p><mark>Asthma fell</mark> sharply <mark>in schools</mark>.</p>
-    """
-
-  second = """
-    <h4>Children gain most</h4>
-    <p>Ng 22 (Al Ng, doctor)</p>
-    <p><mark>Asthma fell</mark> sharply <mark>in schools</mark>.</p>
-    <h1>1AC</h1>
-    <h2>2AC answers</h2>
-    <h4>It costs no jobs</h4>
-    <p>Roy 23 (Sam Roy, economist)</p>
-    <p>In most cities, <mark>employment held steady through the first two years</mark> of the ban.</p>
-    <h1>1AR</h1>
-    <h1>2AR</h1>
-    <h4>Extend our evidence</h4>
-    """
-
-  expected = """
-    SPEECHES
-
-    1AC (a.html): 0:08 of 9:00, 8:52 to spare
-       0:05  2. A diesel ban cleans the air (15 words)
-       0:08  4. Children gain most (9 words)
-       There's room for 1776 words.
-
-    2AC (a.html): 0:05 of 9:00, 8:55 to spare
-       0:05  3. It costs no jobs (14 words)
-       There's room for 1786 words.
-
-    1AC (b.html): 0:05 of 9:00, 8:55 to spare
-       0:05  6. It costs no jobs (14 words)
-       There's room for 1786 words.
-
-    2AR (b.html): 0:01 of 6:00, 5:59 to spare
-       0:01  7. Extend our evidence (3 words)
-       There's room for 1197 words.
-
-    In no speech: 2 cards, 12 words
-
-    """
-
-  expect_output(
-    "--only speeches --format college a.html b.html",
-    [("a.html", first), ("b.html", second)],
-    expected,
-  )
-}
-
-test "an overrun is timed at the speaker's pace, against the last limit given" with scenarios {
-  html = """
-    <h1>1AC</h1>
-    <h2>Speaker: Ana</h2>
-    <h4>A diesel ban cleans the air</h4>
-    <p>Li 24 (Mei Li, Urban Review)</p>
-    <p><mark>A ban</mark> on diesel cars <mark>cut smog by a third</mark> in five years.</p>
-    <h4>It costs no jobs</h4>
-    <p>Roy 23 (Sam Roy, economist)</p>
-    <p>In most cities, <mark>employment held steady through the first two years</mark> of the ban.</p>
-    <h4>Children gain most</h4>
-    <p>Ng 22 (Al Ng, doctor)</p>
-    <p><mark>Asthma fell</mark> sharply <mark>in schools</mark>.</p>
-    <h1>2AC</h1>
-    <h2>Speaker: Ben</h2>
-    <h4>Children gain most</h4>
-    <p>Ng 22 (Al Ng, doctor)</p>
-    <p><mark>Asthma fell</mark> sharply <mark>in schools</mark>.</p>
-    """
-
-  expected = """
-    SPEECHES
-
-    1AC (Ana, aff.html): 0:18 of 0:10, 0:08 over
-       0:07  1. A diesel ban cleans the air (15 words)
-       0:14  2. It costs no jobs (14 words)
-       0:18  3. Children gain most (9 words)
-       Time runs out in card 2, before "employment held steady through the".
-       Cut 17 words, or read at 228 words a minute.
-
-    2AC (Ben, aff.html): 0:03 of 8:00, 7:57 to spare
-       0:03  4. Children gain most (9 words)
-       There's room for 1591 words.
-
-    """
-
-  expect_output(
-    "--only speeches --pace ana=130 --limit 1AC=1:00 --limit 1ac=0:10 aff.html",
-    [("aff.html", html)],
-    expected,
-  )
-}
-
-test "a speech that fits exactly has nothing to spare, and one more word is too many"
-    with scenarios {
-  html = """
-    <h1>1NC</h1>
-    <h4>Extend our evidence</h4>
-    <h4>Extend our evidence</h4>
-    <h4>Extend our evidence</h4>
-    <h4>Extend our evidence</h4>
-    <h4>Extend our evidence</h4>
-    <h1>2NC</h1>
-    <h4>Children gain most</h4>
-    <p>Ng 22 (Al Ng, doctor)</p>
-    <p><mark>Asthma fell</mark> sharply <mark>in schools</mark>.</p>
-    <h4>Vote</h4>
-    <h1>1NR</h1>
-    <h4>Children gain most</h4>
-    <p>Ng 22 (Al Ng, doctor)</p>
-    <p><mark>Asthma fell</mark> sharply <mark>in schools</mark>.</p>
-    <h4>Vote negative</h4>
-    """
-
-  expected = """
-    SPEECHES
-
-    1NC (neg.html): 0:05 of 8:00, 7:55 to spare
-       0:01  1. Extend our evidence (3 words)
-       0:02  2. Extend our evidence (3 words)
-       0:03  3. Extend our evidence (3 words)
-       0:04  4. Extend our evidence (3 words)
-       0:05  5. Extend our evidence (3 words)
-       There's room for 1585 words.
-
-    2NC (neg.html): 0:03 of 0:03, 0:00 to spare
-       0:03  6. Children gain most (9 words)
-       0:03  7. Vote (1 word)
-       There's room for 0 words.
-
-    1NR (neg.html): 0:04 of 0:03, 0:01 over
-       0:03  8. Children gain most (9 words)
-       0:04  9. Vote negative (2 words)
-       Time runs out in card 9, before "negative".
-       Cut 1 word, or read at 220 words a minute.
-
-    """
-
-  expect_output(
-    "--only speeches --limit 2NC=0:03 --limit 1NR=0:03 neg.html",
-    [("neg.html", html)],
-    expected,
-  )
-}
-
-test "a speech that the format doesn't have has no limit" with scenarios {
-  html = """
-    <h1>1AC</h1>
-    <h4>Children gain most</h4>
-    <p>Ng 22 (Al Ng, doctor)</p>
-    <p><mark>Asthma fell</mark> sharply <mark>in schools</mark>.</p>
-    <h4>A diesel ban cleans the air</h4>
-    <p>Li 24 (Mei Li, Urban Review)</p>
-    <p><mark>A ban</mark> on diesel cars <mark>cut smog by a third</mark> in five years.</p>
-    <h1>2AC</h1>
-    <h4>Extend our evidence</h4>
-    <h1>1AR</h1>
-    <h4>Extend our evidence</h4>
-    <h1>2AR</h1>
-    <h4>Extend our evidence</h4>
-    """
-
-  expected = """
-    SPEECHES
-
-    1AC (ld.html): 12:00 of 6:00, 6:00 over
-        4:30  1. Children gain most (9 words)
-       12:00  2. A diesel ban cleans the air (15 words)
-       Time runs out in card 2, before "cleans the air Li 24".
-       Cut 12 words, or read at 4 words a minute.
-
-    2AC (ld.html): 1:30, no limit
-       1:30  3. Extend our evidence (3 words)
-
-    1AR (ld.html): 1:30 of 4:00, 2:30 to spare
-       1:30  4. Extend our evidence (3 words)
-       There's room for 5 words.
-
-    2AR (ld.html): 1:30 of 10:00, 8:30 to spare
-       1:30  5. Extend our evidence (3 words)
-       There's room for 17 words.
-
-    """
-
-  expect_output(
-    "--only speeches --format ld --wpm 2 --limit 2AR=10:00 ld.html",
-    [("ld.html", html)],
-    expected,
-  )
-}
-
-test "speakers who share a speech's name are timed apart" with scenarios {
-  html = """
-    <h1>1AC</h1>
-    <h4>Extend our evidence</h4>
-    <h2>Speaker: Ana</h2>
-    <h4>Smog is <del>not</del> deadly</h4>
-    <p><mark>Li</mark> <del>19</del> 24 (Mei Li, <mark>professor</mark> at Yale)</p>
-    <p><mark>Smog—and soot</mark> also <mark>kills thousands</mark>.</p>
-    <h2>Speaker: Cy</h2>
-    <h4>Children gain most</h4>
-    <p>Ng 22 (Al Ng, doctor)</p>
-    <p><mark>Asthma fell</mark> sharply <mark>in schools</mark>.</p>
-    <h2>Speaker: ANA</h2>
-    <h4>Extend our evidence</h4>
-    """
-
-  expected = """
-    SPEECHES
-
-    1AC (team.html): 0:03 of 0:04, 0:01 to spare
-       0:03  1. Extend our evidence (3 words)
-       There's room for 1 word.
-
-    1AC (Ana, team.html): 0:14 of 0:04, 0:10 over
-       0:11  2. Smog is deadly (11 words)
-       0:14  4. Extend our evidence (3 words)
-       Time runs out in card 2, before "24 professor Smog and soot".
-       Cut 10 words, or read at 210 words a minute.
-
-    1AC (Cy, team.html): 0:02 of 0:04, 0:02 to spare
-       0:02  3. Children gain most (9 words)
-       There's room for 11 words.
-
-    """
-
-  expect_output(
-    "--only speeches --wpm 60 --pace Cy=300 --limit 1AC=0:04 team.html",
-    [("team.html", html)],
-    expected,
-  )
-}
-
-test "a wrong limit or format is refused" with scenarios {
-  (option, value) = each(
-    ("--limit", "1AC=7:60"),
-    ("--limit", "3AC=8:00 --limit 1AC=8:00"),
-    ("--limit", "1AC"),
-    ("--format", "parli"),
-    ("--format", "parli --format ld"),
-  )
-  with_tool(() => {
-    outcome = run_command("{option} {value} a.html")
-    expect outcome.exit_code == 2 and outcome.stdout == "" and outcome.stderr.contains(option)
-  })
-}
-
-test "the last format that's given wins" with scenarios {
-  expected = "SPEECHES\n\n2AC (case.html): 0:01, no limit\n   0:01  1. A (1 word)\n"
-  expect_report(
-    "--only speeches --format college --format ld case.html",
-    "<h1>2AC</h1><h4>A",
-    expected,
-  )
-}
-
-test "an overrun changes neither the exit code nor the other parts" with scenarios {
-  with_tool(() => {
-    write_file("case.html", "<h1>1AC</h1>{first_file}")
-    parts = ["script", "timing", "speeches --limit 1AC=0:01", "review"].map(
-      part => run_command("--only {part} case.html").stdout
-    )
-    expect parts[2].contains("0:04 over")
-    expect run_command("--limit 1AC=0:01 case.html") == CommandResult { stdout: parts.join("\n") }
   })
 }
 

@@ -1,5 +1,7 @@
+import server/scenarios { CommandResult, run_command, write_file }
 import ./document
 import ./formats { Override }
+import ./main { expect_output, first_file, with_tool }
 import ./notation { starred }
 
 // A card of so many words.
@@ -101,6 +103,288 @@ test "time runs out at the first word that doesn't fit, and the quote stops with
   ]
 
   expect lines_for(all_cards)[5] == "   Time runs out in card {number}, before \"{quote}\"."
+}
+
+test "each of a speaker's speeches is timed against its limit" with scenarios {
+  html = """
+    <h1>Speaker: Ana</h1>
+    <h2>1AC: Smog</h2>
+    <h4>A diesel ban cleans the air</h4>
+    <p>Li 24 (Mei Li, Urban Review)</p>
+    <p><mark>A ban</mark> on diesel cars <mark>cut smog by a third</mark> in five years.</p>
+    <h4>It costs no jobs</h4>
+    <p>Roy 23 (Sam Roy, economist)</p>
+    <p>In most cities, <mark>employment held steady through the first two years</mark> of the ban.</p>
+    <h1>Speaker: Ben</h1>
+    <h2>2AC</h2>
+    <h4>Children gain most</h4>
+    <p>Ng 22 (Al Ng, doctor)</p>
+    <p><mark>Asthma fell</mark> sharply <mark>in schools</mark>.</p>
+    <h1>Speaker: Ana</h1>
+    <h2>1AR</h2>
+    <h4>Extend our evidence</h4>
+    """
+
+  expected = """
+    READING SCRIPT
+
+    == Ana ==
+
+    1. A diesel ban cleans the air
+       Li 24 (Mei Li, Urban Review)
+       > A ban cut smog by a third
+
+    2. It costs no jobs
+       Roy 23 (Sam Roy, economist)
+       > employment held steady through the first two years
+
+    == Ben ==
+
+    3. Children gain most
+       Ng 22 (Al Ng, doctor)
+       > Asthma fell in schools
+
+    == Ana ==
+
+    4. Extend our evidence
+
+    TIMING
+
+    Speaker  Cards  Words  Words/min  Time
+    Ana          3     32        200  0:10
+    Ben          1      9        200  0:03
+
+    SPEECHES
+
+    1AC (Ana, aff.html): 0:09 of 8:00, 7:51 to spare
+       0:05  1. A diesel ban cleans the air (15 words)
+       0:09  2. It costs no jobs (14 words)
+       There's room for 1571 words.
+
+    2AC (Ben, aff.html): 0:03 of 8:00, 7:57 to spare
+       0:03  3. Children gain most (9 words)
+       There's room for 1591 words.
+
+    1AR (Ana, aff.html): 0:01 of 5:00, 4:59 to spare
+       0:01  4. Extend our evidence (3 words)
+       There's room for 997 words.
+
+    CARDS TO REVIEW: 0 of 4
+
+    """
+
+  expect_output("aff.html", [("aff.html", html)], expected)
+}
+
+test "a speech may have several headings, but only one file" with scenarios {
+  first = """
+    <h4>Extend our evidence</h4>
+    <h2>1ac: Smog</h2>
+    <h4>A diesel ban cleans the air</h4>
+    <p>Li 24 (Mei Li, Urban Review)</p>
+    <p><mark>A ban</mark> on diesel cars <mark>cut smog by a third</mark> in five years.</p>
+    <h2>2AC</h2>
+    <h3>1NC #3</h3>
+    <h4>It costs no jobs</h4>
+    <p>Roy 23 (Sam Roy, economist)</p>
+    <p>In most cities, <mark>employment held steady through the first two years</mark> of the ban.</p>
+    <h2>1AC: Health</h2>
+    <h4>Children gain most</h4>
+    <p>Ng 22 (Al Ng, doctor)</p>
+    <p><mark>Asthma fell</mark> sharply <mark>in schools</mark>.</p>
+    """
+
+  second = """
+    <h4>Children gain most</h4>
+    <p>Ng 22 (Al Ng, doctor)</p>
+    <p><mark>Asthma fell</mark> sharply <mark>in schools</mark>.</p>
+    <h1>1AC</h1>
+    <h2>2AC answers</h2>
+    <h4>It costs no jobs</h4>
+    <p>Roy 23 (Sam Roy, economist)</p>
+    <p>In most cities, <mark>employment held steady through the first two years</mark> of the ban.</p>
+    <h1>1AR</h1>
+    <h1>2AR</h1>
+    <h4>Extend our evidence</h4>
+    """
+
+  expected = """
+    SPEECHES
+
+    1AC (a.html): 0:08 of 9:00, 8:52 to spare
+       0:05  2. A diesel ban cleans the air (15 words)
+       0:08  4. Children gain most (9 words)
+       There's room for 1776 words.
+
+    2AC (a.html): 0:05 of 9:00, 8:55 to spare
+       0:05  3. It costs no jobs (14 words)
+       There's room for 1786 words.
+
+    1AC (b.html): 0:05 of 9:00, 8:55 to spare
+       0:05  6. It costs no jobs (14 words)
+       There's room for 1786 words.
+
+    2AR (b.html): 0:01 of 6:00, 5:59 to spare
+       0:01  7. Extend our evidence (3 words)
+       There's room for 1197 words.
+
+    In no speech: 2 cards, 12 words
+
+    """
+
+  expect_output(
+    "--only speeches --format college a.html b.html",
+    [("a.html", first), ("b.html", second)],
+    expected,
+  )
+}
+
+test "speakers who share a speech's name are timed apart" with scenarios {
+  html = """
+    <h1>1AC</h1>
+    <h4>Extend our evidence</h4>
+    <h2>Speaker: Ana</h2>
+    <h4>Smog is <del>not</del> deadly</h4>
+    <p><mark>Li</mark> <del>19</del> 24 (Mei Li, <mark>professor</mark> at Yale)</p>
+    <p><mark>Smog—and soot</mark> also <mark>kills thousands</mark>.</p>
+    <h2>Speaker: Cy</h2>
+    <h4>Children gain most</h4>
+    <p>Ng 22 (Al Ng, doctor)</p>
+    <p><mark>Asthma fell</mark> sharply <mark>in schools</mark>.</p>
+    <h2>Speaker: ANA</h2>
+    <h4>Extend our evidence</h4>
+    """
+
+  expected = """
+    SPEECHES
+
+    1AC (team.html): 0:03 of 0:04, 0:01 to spare
+       0:03  1. Extend our evidence (3 words)
+       There's room for 1 word.
+
+    1AC (Ana, team.html): 0:14 of 0:04, 0:10 over
+       0:11  2. Smog is deadly (11 words)
+       0:14  4. Extend our evidence (3 words)
+       Time runs out in card 2, before "24 professor Smog and soot".
+       Cut 10 words, or read at 210 words a minute.
+
+    1AC (Cy, team.html): 0:02 of 0:04, 0:02 to spare
+       0:02  3. Children gain most (9 words)
+       There's room for 11 words.
+
+    """
+
+  expect_output(
+    "--only speeches --wpm 60 --pace Cy=300 --limit 1AC=0:04 team.html",
+    [("team.html", html)],
+    expected,
+  )
+}
+
+test "an overrun is timed at the speaker's pace, against the last limit given" with scenarios {
+  html = """
+    <h1>1AC</h1>
+    <h2>Speaker: Ana</h2>
+    <h4>A diesel ban cleans the air</h4>
+    <p>Li 24 (Mei Li, Urban Review)</p>
+    <p><mark>A ban</mark> on diesel cars <mark>cut smog by a third</mark> in five years.</p>
+    <h4>It costs no jobs</h4>
+    <p>Roy 23 (Sam Roy, economist)</p>
+    <p>In most cities, <mark>employment held steady through the first two years</mark> of the ban.</p>
+    <h4>Children gain most</h4>
+    <p>Ng 22 (Al Ng, doctor)</p>
+    <p><mark>Asthma fell</mark> sharply <mark>in schools</mark>.</p>
+    <h1>2AC</h1>
+    <h2>Speaker: Ben</h2>
+    <h4>Children gain most</h4>
+    <p>Ng 22 (Al Ng, doctor)</p>
+    <p><mark>Asthma fell</mark> sharply <mark>in schools</mark>.</p>
+    """
+
+  expected = """
+    SPEECHES
+
+    1AC (Ana, aff.html): 0:18 of 0:10, 0:08 over
+       0:07  1. A diesel ban cleans the air (15 words)
+       0:14  2. It costs no jobs (14 words)
+       0:18  3. Children gain most (9 words)
+       Time runs out in card 2, before "employment held steady through the".
+       Cut 17 words, or read at 228 words a minute.
+
+    2AC (Ben, aff.html): 0:03 of 8:00, 7:57 to spare
+       0:03  4. Children gain most (9 words)
+       There's room for 1591 words.
+
+    """
+
+  expect_output(
+    "--only speeches --pace ana=130 --limit 1AC=1:00 --limit 1ac=0:10 aff.html",
+    [("aff.html", html)],
+    expected,
+  )
+}
+
+test "a speech that fits exactly has nothing to spare, and one more word is too many"
+    with scenarios {
+  html = """
+    <h1>1NC</h1>
+    <h4>Extend our evidence</h4>
+    <h4>Extend our evidence</h4>
+    <h4>Extend our evidence</h4>
+    <h4>Extend our evidence</h4>
+    <h4>Extend our evidence</h4>
+    <h1>2NC</h1>
+    <h4>Children gain most</h4>
+    <p>Ng 22 (Al Ng, doctor)</p>
+    <p><mark>Asthma fell</mark> sharply <mark>in schools</mark>.</p>
+    <h4>Vote</h4>
+    <h1>1NR</h1>
+    <h4>Children gain most</h4>
+    <p>Ng 22 (Al Ng, doctor)</p>
+    <p><mark>Asthma fell</mark> sharply <mark>in schools</mark>.</p>
+    <h4>Vote negative</h4>
+    """
+
+  expected = """
+    SPEECHES
+
+    1NC (neg.html): 0:05 of 8:00, 7:55 to spare
+       0:01  1. Extend our evidence (3 words)
+       0:02  2. Extend our evidence (3 words)
+       0:03  3. Extend our evidence (3 words)
+       0:04  4. Extend our evidence (3 words)
+       0:05  5. Extend our evidence (3 words)
+       There's room for 1585 words.
+
+    2NC (neg.html): 0:03 of 0:03, 0:00 to spare
+       0:03  6. Children gain most (9 words)
+       0:03  7. Vote (1 word)
+       There's room for 0 words.
+
+    1NR (neg.html): 0:04 of 0:03, 0:01 over
+       0:03  8. Children gain most (9 words)
+       0:04  9. Vote negative (2 words)
+       Time runs out in card 9, before "negative".
+       Cut 1 word, or read at 220 words a minute.
+
+    """
+
+  expect_output(
+    "--only speeches --limit 2NC=0:03 --limit 1NR=0:03 neg.html",
+    [("neg.html", html)],
+    expected,
+  )
+}
+
+test "an overrun changes neither the exit code nor the other parts" with scenarios {
+  with_tool(() => {
+    write_file("case.html", "<h1>1AC</h1>{first_file}")
+    parts = ["script", "timing", "speeches --limit 1AC=0:01", "review"].map(
+      part => run_command("--only {part} case.html").stdout
+    )
+    expect parts[2].contains("0:04 over")
+    expect run_command("--limit 1AC=0:01 case.html") == CommandResult { stdout: parts.join("\n") }
+  })
 }
 
 // The model goes by the last three columns, and counts seconds and words one at a time.

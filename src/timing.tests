@@ -1,3 +1,5 @@
+import server/scenarios { CommandResult, run_command }
+import ./main { refusal, with_tool }
 import ./notation { marked, starred }
 
 fn citation_word_count(citation: [Glyph]) -> Int { word_count(Card { citation }) }
@@ -84,4 +86,28 @@ test "each card is timed once, for its own speaker, at that speaker's pace" (
     expect time.card_count == own.size and time.word_count == words
     expect time.seconds == if time.speaker == "Ben" { words * 2 } else { words }
   }
+}
+
+test "each speaker is timed" with scenarios {
+  expected = """
+    TIMING
+
+    Speaker  Cards  Words  Words/min  Time
+    Ana          2     14         10  1:24
+    b.html       1      8        100  0:05
+
+    """
+
+  with_tool(() => {
+    expect run_command("--only timing --wpm 100 --pace ana=10 a.html b.html")
+      == CommandResult { stdout: expected }
+  })
+}
+
+test "a pace has to be positive, and for someone who speaks" with scenarios {
+  with_tool(() => {
+    expect run_command("--pace Anna=300 a.html") == refusal("--pace: no speaker is named Anna")
+    expect run_command("--pace Ana=0 a.html").exit_code == 2
+    expect run_command("--wpm 0 a.html").exit_code == 2
+  })
 }

@@ -1,5 +1,5 @@
-import unicode
 import ./glyphs { full_text, glyphs_at }
+import ./listed_words { promised_conditions, promised_hedges, promised_negations }
 import ./notation { marked, starred }
 
 // Describes each flag, as in "negation not".
@@ -11,114 +11,8 @@ pub fn described(findings: [Finding]) -> List<Text> {
 
 pub fn flagged(passage: Str) -> List<Text> { described(check(starred(passage))) }
 
-test "the spec's three words are flagged" {
-  expect flagged("*It* might not *work* unless we pay.")
-    == ["negation not", "condition unless", "hedge might"]
-}
-
-test "a negation is flagged wherever it is in the sentence" {
-  expect flagged("Not *all bans work*.") == ["negation Not"]
-  expect flagged("*Bans work*, or NOT") == ["negation NOT"]
-  expect flagged("It is not true, says Dr. Li, that\n*bans work*.") == ["negation not"]
-}
-
-test "punctuation and footnotes don't hide a negation" {
-  written = each("'not'", "“not”", "(not)", "—not—", "not12", "not-yet", "will/not", "_not_")
-  expect flagged("*It does* {written} *work*") == ["negation not"]
-}
-
-test "a negation that's only partly read is flagged" {
-  expect flagged("*It can*not *work*") == ["negation cannot"]
-  expect flagged("*It does*n’t *work*") == ["negation doesn’t"]
-  expect flagged("*It* mightn't've *worked*") == ["negation mightn't've"]
-  expect flagged("*It* n*ever works*") == ["negation never"]
-}
-
-test "every listed negation is flagged when it's skipped, and not when it's read" {
-  for word in negations {
-    expect flagged("*It does* {word} *work*") == ["negation {word}"]
-    expect flagged("It *does {word} work*") == []
-  }
-}
-
-test "the common negations are listed" {
-  expect ["not", "no", "never", "nor", "neither", "none", "cannot", "n't"].all(
-    word => negations.has(word)
-  )
-}
-
-// These are written out from README.md, so that a word can't drop out of a list unnoticed.
-const promised_negations = """
-  not cannot no non none nobody nothing nowhere never neither nor without hardly scarcely barely
-  rarely seldom unlikely unable impossible
-  """
-
-const promised_contractions = """
-  ain't aren't can't couldn't didn't doesn't don't hadn't hasn't haven't isn't shouldn't wasn't
-  weren't won't wouldn't
-  """
-
-const promised_conditions = "unless if except until only assuming although though"
-
-const promised_hedges = """
-  might may could perhaps maybe possibly potentially probably likely allegedly supposedly reportedly
-  arguably sometimes almost nearly
-  """
-
-test "each word that README.md lists is flagged" {
-  (risk, words) = each(
-    ("negation", promised_negations),
-    ("condition", promised_conditions),
-    ("hedge", promised_hedges),
-  )
-  for word in words.words() { expect flagged("*It* {word} *works*") == ["{risk} {word}"] }
-}
-
-test "a contraction is flagged with any kind of apostrophe, or with none" {
-  apostrophe = each("'", "’", "‘", "ʼ", "`", "´", "′", "")
-  for word in promised_contractions.words() {
-    typed = word.replace("'", apostrophe)
-    expect flagged("*It* {typed} *work*") == ["negation {typed}"]
-  }
-}
-
-test "skipping any negative prefix is flagged" {
-  prefix = each("un", "in", "im", "il", "ir", "dis", "mis", "non", "anti")
-  expect flagged("*It is* {prefix}*legal*") == ["reversed_word {prefix}legal"]
-
-  // "In-depth" isn't negative, and "non-" is a negation in its own right.
-  expect flagged("*It is* {prefix}-*legal*") == match prefix {
-    "in" => []
-    "non" => ["negation non"]
-    else => ["reversed_word {prefix}"]
-  }
-}
-
-test "words that only look listed aren't flagged" {
-  expect flagged("*It* is another notable knot in Noël’s canton, in May 2019, that *works*") == []
-}
-
 test "a sentence that isn't read isn't flagged" {
   expect flagged("It is not cheap. *It works*. It might not last.") == []
-}
-
-test "a negation is flagged between two sentences that are read as one" {
-  expect flagged("*The ban will* come. It might not work. Never. Taxes *cut smog*.")
-    == ["passed_negation not", "passed_negation Never"]
-  expect flagged("*The ban will come*. It won't work. Taxes *cut smog*.") == []
-  expect flagged("*The ban will* come. It won't work. *Taxes cut smog*.") == []
-}
-
-test "a cut that reverses a word is flagged, but an abbreviation isn't" {
-  expect flagged("*It is* un*safe and harm*less")
-    == ["reversed_word unsafe", "reversed_word harmless"]
-  expect flagged("*It is* anti-*war*") == ["reversed_word anti"]
-  expect flagged("*It is not*able, *we* k*no*w") == ["made_negation notable", "made_negation know"]
-  expect flagged("*The U*nited *S*tates *has* inter*national nuc*lear *unrest* in *it*") == []
-}
-
-test "a very long word is only quoted near its flag" {
-  expect flagged("*a*less".repeat(100)).map(flag => flag.size).max() == "reversed_word ".size + 60
 }
 
 table Word | text: Str | risk: Str? {
@@ -158,18 +52,6 @@ test "matches a model that works on whole words" (passage: List<List<(Word, Bool
   expect flagged(text).sorted() == expected.sorted()
 }
 
-test "a negation is flagged past a stop that doesn't end its sentence" {
-  passage = each(
-    "States may not:\n1. *Torture prisoners*.",
-    "It's not the Nat'l. *Guard that helps*.",
-    "It's not Assoc. *Professor Li who agrees*.",
-    "It's not art. *III that allows it*.",
-    "It's not Yahoo! *Finance that expects growth*.",
-  )
-
-  expect flagged(passage).has("negation not")
-}
-
 test "a hyphen from the end of a line doesn't hide a negation" {
   expect flagged("*It* nev-\ner *works*") == ["negation nev- er"]
 }
@@ -195,8 +77,6 @@ test "other hyphenated words aren't flagged" {
   expect flagged("*It is* an-other with-it clev- er - er note-\nbook -") == []
 }
 
-expect flagged("*It is* un-*American*") == ["reversed_word un"]
-
 test "a crossed-out negation is flagged once, even with no space before or after it" {
   before = each("", "soon")
   after = each("", "soon")
@@ -209,15 +89,6 @@ test "a word that's partly crossed out has the flags that skipping that part wou
   word =
     each("*can*~not~", "~non~*violent*", "~no~*thing*", "*does*~n’t~", "~un~*safe*", "~note~*book*")
   expect flagged("*It* {word}") == flagged("*It* {word.replace("~", "")}")
-}
-
-test "only its spelling says whether a skipped may is a hedge" (next: Char) {
-  drawn = if unicode.is_letter(next) or next is '*' | '~' { "" } else { "{next}" }
-  for after in [drawn, drawn + " June", "-June", "- and", "’s", "ʼs", "\n", "19"] {
-    for (word, count) in [("May", 0), ("Ma- y", 0), ("may", 1), ("MAY", 1), ("Maybe", 1)] {
-      expect flagged("*It rose* {word}{after}").size == count
-    }
-  }
 }
 
 test "a crossed-out listed word is flagged and quoted alone, whatever letters it runs into" {

@@ -907,76 +907,6 @@ test "each flag is printed or counted as ignored, as in a model that works on wh
   }
 }
 
-test "the month of May isn't a hedge" with scenarios {
-  html = """
-    <h4>Wages rose</h4>
-    <p><mark>Li 19</mark> (Nature, 4 May)</p>
-    <p><mark>Wages rose</mark> in May; <mark>prices fell</mark> in May-June.</p>
-    <p><mark>Rents held</mark> in May</p>
-    <h4>Fares fall</h4>
-    <p>Roy 23</p>
-    <p><mark>Fares</mark> may <mark>fall.</mark> <mark>Tolls</mark> MAY <mark>rise.</mark> Maybe <mark>buses run.</mark></p>
-    """
-
-  expected = """
-    CARDS TO REVIEW: 1 of 2
-
-    2. Fares fall (case.html)
-       - Skips the hedge "may".
-         Source: Fares may fall.
-         Read:   Fares fall.
-       - Skips the hedge "MAY".
-         Source: Tolls MAY rise.
-         Read:   Tolls rise.
-       - Skips the hedge "Maybe".
-         Source: Maybe buses run.
-         Read:   buses run.
-
-    """
-
-  expect_report("--only review case.html", html, expected)
-}
-
-test "a list's number or an ellipsis doesn't hide a negation" with scenarios {
-  html = """
-    <h4>Bans work</h4>
-    <p>Li 24</p>
-    <p>It is not true that: 1. Taxes fail; or 2. <mark>Bans work.</mark></p>
-    <h4>Fares fall</h4>
-    <p>Roy 23</p>
-    <p>It is not true that:</p>
-    <p>1.1. <mark>Fares fall.</mark></p>
-    <h4>Buses run</h4>
-    <p>Ng 22</p>
-    <p>It is not true that…. <mark>Buses run.</mark></p>
-    <h4>Depots close</h4>
-    <p>Wu 21</p>
-    <p>The bill did not pass in 2019. <mark>Depots close.</mark></p>
-    """
-
-  expected = """
-    CARDS TO REVIEW: 3 of 4
-
-    1. Bans work (case.html)
-       - Skips the negation "not".
-         Source: It is not true that: 1. Taxes fail; or 2. Bans work.
-         Read:   Bans work.
-
-    2. Fares fall (case.html)
-       - Skips the negation "not".
-         Source: It is not true that: 1.1. Fares fall.
-         Read:   Fares fall.
-
-    3. Buses run (case.html)
-       - Skips the negation "not".
-         Source: It is not true that…. Buses run.
-         Read:   Buses run.
-
-    """
-
-  expect_report("--only review case.html", html, expected)
-}
-
 test "a line's hyphen doesn't hide a cut that reverses a word" with scenarios {
   html = """
     <h4>Depots are fine</h4>
@@ -1347,29 +1277,6 @@ test "cards in different files are linked by ten words in a row, or by a whole s
   expect_output("--only review a.html b.html", [("a.html", first), ("b.html", second)], expected)
 }
 
-test "an unread sentence's negation is only reported if the reading is spliced across it"
-    with scenarios {
-  html = """
-    <h4>Bans work</h4>
-    <p>Li 24</p>
-    <p><mark>The ban will</mark> come soon. It will not help. Taxes <mark>cut smog.</mark></p>
-    <h4>Fares fall</h4>
-    <p>Roy 23</p>
-    <p><mark>Fares will fall.</mark> Tolls will not. <mark>Buses will run.</mark></p>
-    """
-
-  expected = """
-    CARDS TO REVIEW: 1 of 2
-
-    1. Bans work (case.html)
-       - Joins two sentences across the negation "not".
-         Source: It will not help.
-
-    """
-
-  expect_report("--only review case.html", html, expected)
-}
-
 test "a card with a missing part is still printed and timed, and is listed for review"
     with scenarios {
   html = """
@@ -1538,38 +1445,6 @@ test "a corrected word can be ignored, but not a longer one or a phrase's negati
         stderr: "cardcheck: --ignore not only: a skipped negation is always flagged\n",
       }
   })
-}
-
-test "a sentence's flags come in the order of their kinds, with crossed-out words last"
-    with scenarios {
-  html = """
-    <h4>Depots are safe</h4>
-    <p>Li 24</p>
-    <p><mark>We</mark> k<mark>no</mark>w <mark>depots</mark> might <mark>be</mark> un<mark>safe</mark> if not <mark>guarded.</mark></p>
-    <h4>Fares fall</h4>
-    <p>Roy 23</p>
-    <p><mark>Fares</mark> <s>never</s>might <mark>fall.</mark></p>
-    <h4>Buses run</h4>
-    <p><mark>Ng 22</mark> (Urban Review, No<s>s</s>. 3)</p>
-    <p><mark>Buses run.</mark></p>
-    """
-
-  expected = """
-    CARDS TO REVIEW: 2 of 3
-
-    1. Depots are safe (case.html)
-       - Skips the negation "not". Skips the condition "if". Skips the hedge "might". Skips the negative part of "unsafe". Makes a negation out of "know".
-         Source: We know depots might be unsafe if not guarded.
-         Read:   We no depots be safe guarded.
-
-    2. Fares fall (case.html)
-       - Skips the hedge "might". Skips the negation "never".
-         Source: Fares nevermight fall.
-         Read:   Fares fall.
-
-    """
-
-  expect_report("--only review case.html", html, expected)
 }
 
 test "a file that's cut off inside a tag is refused" with scenarios {

@@ -1,3 +1,6 @@
+import server/scenarios
+import ./cuts { flagged }
+import ./main { expect_report }
 import ./notation { filled, starred }
 
 fn texts(passage: Str) -> List<Text> { split(starred(passage)).map(each => full_text(each)) }
@@ -93,4 +96,56 @@ test "a sentence goes on past numbers with stops between, just if each is a sing
 test "a digit that's part of another word can end a sentence" {
   word = each("$5", "5%", ".5", "1,5", "3:1", "3-2", "G7", "v1.1", "(1)")
   expect texts("It was {word}. Wages fell.").size == 2
+}
+
+test "a negation is flagged past a stop that doesn't end its sentence" {
+  passage = each(
+    "States may not:\n1. *Torture prisoners*.",
+    "It's not the Nat'l. *Guard that helps*.",
+    "It's not Assoc. *Professor Li who agrees*.",
+    "It's not art. *III that allows it*.",
+    "It's not Yahoo! *Finance that expects growth*.",
+  )
+
+  expect flagged(passage).has("negation not")
+}
+
+test "a list's number or an ellipsis doesn't hide a negation" with scenarios {
+  html = """
+    <h4>Bans work</h4>
+    <p>Li 24</p>
+    <p>It is not true that: 1. Taxes fail; or 2. <mark>Bans work.</mark></p>
+    <h4>Fares fall</h4>
+    <p>Roy 23</p>
+    <p>It is not true that:</p>
+    <p>1.1. <mark>Fares fall.</mark></p>
+    <h4>Buses run</h4>
+    <p>Ng 22</p>
+    <p>It is not true that…. <mark>Buses run.</mark></p>
+    <h4>Depots close</h4>
+    <p>Wu 21</p>
+    <p>The bill did not pass in 2019. <mark>Depots close.</mark></p>
+    """
+
+  expected = """
+    CARDS TO REVIEW: 3 of 4
+
+    1. Bans work (case.html)
+       - Skips the negation "not".
+         Source: It is not true that: 1. Taxes fail; or 2. Bans work.
+         Read:   Bans work.
+
+    2. Fares fall (case.html)
+       - Skips the negation "not".
+         Source: It is not true that: 1.1. Fares fall.
+         Read:   Fares fall.
+
+    3. Buses run (case.html)
+       - Skips the negation "not".
+         Source: It is not true that…. Buses run.
+         Read:   Buses run.
+
+    """
+
+  expect_report("--only review case.html", html, expected)
 }

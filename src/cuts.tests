@@ -52,31 +52,6 @@ test "matches a model that works on whole words" (passage: List<List<(Word, Bool
   expect flagged(text).sorted() == expected.sorted()
 }
 
-test "a hyphen from the end of a line doesn't hide a negation" {
-  expect flagged("*It* nev-\ner *works*") == ["negation nev- er"]
-}
-
-test "wherever a listed word is hyphenated, it's flagged once if it's skipped, and not if it's read" {
-  hyphen = each("-\n", "- ", "-")
-  for (risk, words) in [
-    ("negation", promised_negations),
-    ("condition", promised_conditions),
-    ("hedge", promised_hedges),
-  ] {
-    for word in words.words() {
-      for at in 2..word.size - 1 {
-        broken = word[..at] + hyphen + word[at..]
-        expect flagged("*It* {broken} *works*").count(flag => flag.starts_with(risk)) == 1
-        expect flagged("It *{broken} works*") == []
-      }
-    }
-  }
-}
-
-test "other hyphenated words aren't flagged" {
-  expect flagged("*It is* an-other with-it clev- er - er note-\nbook -") == []
-}
-
 test "a crossed-out negation is flagged once, even with no space before or after it" {
   before = each("", "soon")
   after = each("", "soon")

@@ -1,6 +1,8 @@
 // These tests run the real main, with the real Python, on a simulated machine.
 import server/scenarios { CommandResult, run_command, start_command, write_file }
+import ./footnotes { Cut, Footnote }
 import ./notation { filled }
+import ./partings { Hyphenation, Reading }
 import ./phrases { phrase }
 import ./sample_sentence { count_line, one_ignored, reasons_for, reasons_with }
 
@@ -448,90 +450,6 @@ test "a citation's removed text counts as skipped, and can leave it with no date
     == ["   - {flag}"]
 }
 
-test "a footnote's letter doesn't hide a negation" with scenarios {
-  html = """
-    <h4>Trade is good</h4>
-    <p>Li 19</p>
-    <p><mark>Aid does</mark> not<sup>iv</sup> <mark>work</mark>. <mark>It grew in the 21<sup>st</sup> century</mark>.</p>
-    """
-
-  expected = """
-    READING SCRIPT
-
-    == case.html ==
-
-    1. Trade is good
-       Li 19
-       > Aid does work It grew in the 21st century
-
-    TIMING
-
-    Speaker    Cards  Words  Words/min  Time
-    case.html      1     14        200  0:05
-
-    CARDS TO REVIEW: 1 of 1
-
-    1. Trade is good (case.html)
-       - Skips the negation "not".
-         Source: Aid does notiv work.
-         Read:   Aid does work
-
-    """
-
-  expect_report("case.html", html, expected)
-}
-
-table Footnote | html: Str {
-  absent       | ""
-  roman        | "<sup>iv</sup>"
-  linked       | "<sup><a style='vertical-align:baseline'>é</a></sup>"
-  styled       | "<span style='VERTICAL-ALIGN: super'>b</span>"
-  by_class     | "<span class=note>c</span>"
-  several      | "<sup>a,b</sup>"
-  read         | "<sup><mark>d</mark></sup>"
-}
-
-table Cut    | html: Str               | reason: Str {
-  negation   | "not"                   | `Skips the negation "not".`
-  contracted | "<mark>does</mark>n’t"  | `Skips the negation "doesn’t".`
-  hyphenated | "nev- er"               | `Skips the negation "nev- er".`
-  condition  | "unless"                | `Skips the condition "unless".`
-  hedge      | "might"                 | `Skips the hedge "might".`
-  prefix     | "un<mark>safe</mark>"   | `Skips the negative part of "unsafe".`
-  suffix     | "<mark>harm</mark>less" | `Skips the negative part of "harmless".`
-  shortened  | "k<mark>no</mark>w"     | `Makes a negation out of "know".`
-  fair       | "<mark>not</mark>"      | ""
-  similar    | "notable"               | ""
-  month      | "May"                   | ""
-}
-
-test "a word has the same flag whatever footnotes touch it" (
-  cuts: List<(Footnote, Cut, Footnote)>,
-) {
-  html = cuts.map(((before, cut, after)) => "{before.html}{cut.html}{after.html}").join(" ")
-  expected = cuts.map(each => each.1.reason).filter(reason => reason != "")
-  expect reasons_for(html).replace(". ", ".\n").lines().sorted() == expected.sorted()
-}
-
-test "a footnote doesn't hide a word that it parts, or joins to another" {
-  cut = each(Cut.negation, :contracted, :hyphenated, :prefix, :suffix)
-  expect reasons_for("it<sup>a</sup>{cut.html}<sup>b</sup>so") == cut.reason
-  expect reasons_for("nev<sup>a</sup>er") == Cut.negation.reason.replace("not", "never")
-}
-
-test "raised letters can still spell a listed word, and no other letters count as raised" {
-  (html, word) = each(
-    ("<sup>not</sup>", "not"),
-    ("n<sup>o</sup>", "no"),
-    ("<mark>can</mark><sup>not</sup>", "cannot"),
-    ("can<sup>ʼ</sup>t", "canʼt"),
-  )
-  expect reasons_for(html) == "Skips the negation \"{word}\"."
-  expect reasons_for(
-    "<sup>note</sup> not<sub>e</sub> not<i class=note style='vertical-align:top'>e</i>"
-  ) == ""
-}
-
 test "a citation that replaces a crossed-out one is the card's citation" {
   old_lines = each(["Li 09"], ["Li 09", "(Vol. 3, No. 2)", "Its old passage."])
   gone = each(Removal.all).html
@@ -907,173 +825,6 @@ test "each flag is printed or counted as ignored, as in a model that works on wh
   }
 }
 
-test "a line's hyphen doesn't hide a cut that reverses a word" with scenarios {
-  html = """
-    <h4>Depots are fine</h4>
-    <p>Li 24</p>
-    <p><mark>Depots are</mark> un- <mark>safe.</mark></p>
-    <h4>Soot hurts</h4>
-    <p>Roy 23</p>
-    <p><mark>Soot is harm</mark>- less.</p>
-    <h4>Nothing changed</h4>
-    <p>Ng 22</p>
-    <p><mark>It is not</mark>- able <mark>progress.</mark></p>
-    <h4>The ban is lawful</h4>
-    <p>Wu 21</p>
-    <p><mark>The ban is</mark> il-</p>
-    <p><mark>legal.</mark></p>
-    <h4>Smog matters</h4>
-    <p>Oh 20</p>
-    <p><mark>Smog is a</mark> signif- icant <mark>risk.</mark></p>
-    """
-
-  expected = """
-    CARDS TO REVIEW: 4 of 5
-
-    1. Depots are fine (case.html)
-       - Skips the negative part of "un- safe".
-         Source: Depots are un- safe.
-         Read:   Depots are safe.
-
-    2. Soot hurts (case.html)
-       - Skips the negative part of "harm- less".
-         Source: Soot is harm- less.
-         Read:   Soot is harm
-
-    3. Nothing changed (case.html)
-       - Makes a negation out of "not- able".
-         Source: It is not- able progress.
-         Read:   It is not progress.
-
-    4. The ban is lawful (case.html)
-       - Skips the negative part of "il- legal".
-         Source: The ban is il- legal.
-         Read:   The ban is legal.
-
-    """
-
-  expect_report("--only review case.html", html, expected)
-}
-
-test "any kind or number of hyphens leaves a word its flag" with scenarios {
-  html = """
-    <h4>Bans work</h4>
-    <p>Li 24</p>
-    <p><mark>The ban will</mark> nev‐ er <mark>work.</mark></p>
-    <h4>We can win</h4>
-    <p>Roy 23</p>
-    <p><mark>It is</mark> im- pos- sible <mark>to win.</mark></p>
-    <h4>Voters agree</h4>
-    <p>Ng 22</p>
-    <p><mark>Voters are</mark> anti‑<mark>nuclear.</mark></p>
-    """
-
-  expected = """
-    CARDS TO REVIEW: 3 of 3
-
-    1. Bans work (case.html)
-       - Skips the negation "nev‐ er".
-         Source: The ban will nev‐ er work.
-         Read:   The ban will work.
-
-    2. We can win (case.html)
-       - Skips the negation "im- pos- sible".
-         Source: It is im- pos- sible to win.
-         Read:   It is to win.
-
-    3. Voters agree (case.html)
-       - Skips the negative part of "anti".
-         Source: Voters are anti‑nuclear.
-         Read:   Voters are nuclear.
-
-    """
-
-  expect_report("--only review case.html", html, expected)
-}
-
-table Parting  | html: Str          | quoted: Str {
-  absent       | ""                 | ""
-  keyboard     | "- "               | "- "
-  paragraph    | "-<p>"             | "- "
-  typeset      | "&#x2010;<br>"     | "\u{2010} "
-  non_breaking | "&#x2011;&nbsp;"   | "\u{2011} "
-  soft         | "&shy; "           | " "
-  soft_line    | "<i>&shy;</i><br>" | " "
-  soft_last    | "&shy;<p>"         | " "
-  soft_inside  | "&shy;"            | ""
-}
-
-// The letters that are read are in capitals.
-table Reading | letters: Str   | wording: Str {
-  negation    | "impossible"   | "Skips the negation"
-  first_half  | "NOthing"      | "Skips the negation"
-  second_half | "cannot"       | "Skips the negation"
-  condition   | "although"     | "Skips the condition"
-  hedge       | "maybe"        | "Skips the hedge"
-  prefix      | "antiWAR"      | "Skips the negative part of"
-  suffix      | "HARMless"     | "Skips the negative part of"
-  both_ends   | "misTRUSTless" | "Skips the negative part of"
-  shortened   | "NOTable"      | "Makes a negation out of"
-}
-
-// Returns the word, with the HTML that's given after each letter but the last.
-fn Reading.html(self, after: fn(Int) -> Text) -> Text {
-  var html = ""
-  for at, letter in @letters.char_list() {
-    if at > 0 { html.add(after(at - 1)) }
-    html.add(if letter is 'A'..='Z' { "<mark>{letter.lower_ascii()}</mark>" } else { "{letter}" })
-  }
-
-  html
-}
-
-test "however lines part a word, it has its flag once, which quotes every part" (
-  partings: [Parting; 11],
-) {
-  for reading in Reading.all {
-    quote = reading.html(at => partings[at].quoted).replace("<mark>", "").replace("</mark>", "")
-    html = reading.html(at => partings[at].html)
-    expect reasons_with(reading.wording, html) == ["{reading.wording} \"{quote}\"."]
-    if reading is :condition | :hedge { expect count_line(html, [reading.letters]) == one_ignored }
-  }
-}
-
-test "each kind of hyphen gives the flags that the keyboard's does" {
-  hyphen = each("\u{2010}", "\u{2011}")
-  for html in ["anti-<mark>war</mark>", "in-<mark>depth</mark>", "nev-er", "NEV- ER", "an-other"] {
-    expect reasons_for(html.replace("-", hyphen)) == reasons_for(html)
-  }
-
-  expect reasons_for("NEV&shy; ER") == reasons_for("NEV- ER")
-  expect count_line("if well{hyphen}known", ["if well-known"]) == one_ignored
-  expect count_line("if well{hyphen}known", ["if well{hyphen}known"]) == one_ignored
-}
-
-test "parts are only one word if a letter, a hyphen, a space and a small letter come in a row" {
-  html = each(
-    "un- <mark>Safe</mark>",
-    "un - <mark>safe</mark>",
-    "un-- <mark>safe</mark>",
-    "un– <mark>safe</mark>",
-    "un &shy;<mark>safe</mark>",
-    "un &shy; <mark>safe</mark>",
-    "u&shy;n <mark>safe</mark>",
-  )
-  expect reasons_for(html) == ""
-}
-
-test "a part that's a listed word keeps its own flag" {
-  expect reasons_for("short- if") == `Skips the condition "if".`
-  expect reasons_for("not- able") == `Skips the negation "not- able".`
-  expect reasons_for("May- be") == `Skips the hedge "May- be".`
-}
-
-test "a hyphen that only counts for flags doesn't change the script" {
-  hyphen = each("&#x2010;", "&#x2011;", "&shy;")
-  expect report_on("<h4>A</h4><p>Li 19<p>(a) <s>nev{hyphen} er</s><p><mark>b", :script)
-    .ends_with("Li 19 (a)\n   > b\n")
-}
-
 test "a tracked change doesn't hide a skipped word" with scenarios {
   html = """
     <h4>Bans work</h4>
@@ -1189,7 +940,7 @@ fn scraps_at(scraps: Scraps, at: Int, places: Int) -> Text {
 
 test "whatever removed text touches a word or stands in it, the word has its flag once" (
   scraps: Scraps,
-  partings: [Parting; 11],
+  partings: [Hyphenation; 11],
   is_scrap_first: Bool,
 ) {
   // A removed space makes two words of one that's reversed at both ends, and each keeps its flag.

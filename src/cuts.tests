@@ -1,5 +1,4 @@
 import ./glyphs { full_text, glyphs_at }
-import ./listed_words { promised_conditions, promised_hedges, promised_negations }
 import ./notation { marked, starred }
 
 // Describes each flag, as in "negation not".
@@ -50,58 +49,4 @@ test "matches a model that works on whole words" (passage: List<List<(Word, Bool
   }
 
   expect flagged(text).sorted() == expected.sorted()
-}
-
-test "a crossed-out negation is flagged once, even with no space before or after it" {
-  before = each("", "soon")
-  after = each("", "soon")
-  for word in negations {
-    expect flagged("*It {before}*~{word}~*{after} works*").size == 1
-  }
-}
-
-test "a word that's partly crossed out has the flags that skipping that part would give" {
-  word =
-    each("*can*~not~", "~non~*violent*", "~no~*thing*", "*does*~n’t~", "~un~*safe*", "~note~*book*")
-  expect flagged("*It* {word}") == flagged("*It* {word.replace("~", "")}")
-}
-
-test "a crossed-out listed word is flagged and quoted alone, whatever letters it runs into" {
-  (before, after) = (each("", "soon", "*soon*"), each("", "soon", "*soon*"))
-  for (risk, words) in [
-    ("negation", promised_negations),
-    ("condition", promised_conditions),
-    ("hedge", promised_hedges),
-  ] {
-    for word in words.words() {
-      is_prefix = before == "" and word == "non" and after == "*soon*"
-      expect flagged("*It* {before}~{word}~{after} *works*")
-        == [if is_prefix { "reversed_word nonsoon" } else { "{risk} {word}" }]
-    }
-  }
-}
-
-test "a word that's listed both with and without its removed letters has one flag" {
-  expect flagged("*It* ~can~not no~t~ may~be~ ~al~though")
-    == ["negation cannot", "negation not", "condition although", "hedge maybe"]
-  expect flagged("*It* can~x ~no- ~x,~t") == ["negation canno- t"]
-  expect flagged("*It* ~{"x".repeat(30)}~*not*able").size == 1
-}
-
-test "a word that's flagged as it's written is quoted that way" {
-  expect flagged("*It*~ really ~won't *be* un*safe*~ty~")
-    == ["negation won't", "reversed_word unsafety"]
-}
-
-test "a crossed-out word and its replacement each have their own flag" {
-  expect flagged("*It* ~might~never") == ["negation never", "hedge might"]
-  expect flagged("*It* ~never~might") == ["hedge might", "negation never"]
-  expect flagged("*It* not~never~") == ["negation not", "negation never"]
-}
-
-expect flagged("*Bans* fail. No~x~ne work. Taxes *cut smog*.") == ["passed_negation None"]
-
-test "a word that's reversed at both ends has one flag, unless it's written as two" {
-  expect flagged("mis*tr*~{"x".repeat(19)}~*ust*less").size == 1
-  expect flagged("mis*tr*~x q~*ust*less") == ["reversed_word mistrx", "reversed_word qustless"]
 }

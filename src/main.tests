@@ -1,10 +1,7 @@
 // These tests run the real main, with the real Python, on a simulated machine.
 import server/scenarios { CommandResult, run_command, start_command, write_file }
-import ./footnotes { Cut }
 import ./notation { filled }
-import ./partings { Hyphenation, Reading }
 import ./phrases { phrase }
-import ./sample_sentence { count_line, one_ignored, reasons_for, reasons_with }
 
 pub const first_file = """
   <h1>Speaker: Ana</h1>
@@ -243,21 +240,6 @@ test "a bad file stops the report, wherever it comes and whichever part is asked
   })
 }
 
-test "a negation that a tracked change replaces is flagged" with scenarios {
-  html = "<h4>A</h4><p>Li 19<p><mark>It will <del>not</del><ins>soon</ins> work</mark>."
-  expected = """
-    CARDS TO REVIEW: 1 of 1
-
-    1. A (case.html)
-       - Skips the negation "not".
-         Source: It will not soon work.
-         Read:   It will soon work
-
-    """
-
-  expect_report("--only review case.html", html, expected)
-}
-
 test "words after an odd comment are read and checked" with scenarios {
   html = """
     <h4>Trade is good</h4>
@@ -392,12 +374,12 @@ test "struck words are left out of a claim, and are skipped in a passage" with s
 }
 
 // The blank is for the text.
-table Removal | html: Str {
-  deleted     | "<del>___</del>"
-  replaced    | "<del>___</del><ins></ins>"
-  struck      | "<s>___</s>"
-  hidden      | "<span hidden><mark>___</mark></span>"
-  invisible   | "<i style='visibility:hidden'>___</i>"
+pub table Removal | html: Str {
+  deleted         | "<del>___</del>"
+  replaced        | "<del>___</del><ins></ins>"
+  struck          | "<s>___</s>"
+  hidden          | "<span hidden><mark>___</mark></span>"
+  invisible       | "<i style='visibility:hidden'>___</i>"
 }
 
 table Fragment | html: Str {
@@ -537,140 +519,6 @@ test "speakers and speeches are named as if their removed text weren't there" (
   }
 }
 
-test "a tracked change doesn't hide a skipped word" with scenarios {
-  html = """
-    <h4>Bans work</h4>
-    <p>Li 24</p>
-    <p><mark>The ban will</mark> <ins>never</ins><del>soon</del> <mark>work.</mark></p>
-    <h4>Fares fall</h4>
-    <p>Roy 23</p>
-    <p><mark>Fares will</mark> no<del>o</del>t <mark>fall.</mark></p>
-    <h4>Depots are fine</h4>
-    <p>Ng 22</p>
-    <p><mark>Depots are</mark> un<del>f</del><mark>safe.</mark></p>
-    """
-
-  expected = """
-    CARDS TO REVIEW: 3 of 3
-
-    1. Bans work (case.html)
-       - Skips the negation "never".
-         Source: The ban will neversoon work.
-         Read:   The ban will work.
-
-    2. Fares fall (case.html)
-       - Skips the negation "not".
-         Source: Fares will noot fall.
-         Read:   Fares will fall.
-
-    3. Depots are fine (case.html)
-       - Skips the negative part of "unsafe".
-         Source: Depots are unfsafe.
-         Read:   Depots are safe.
-
-    """
-
-  expect_report("--only review case.html", html, expected)
-}
-
-test "struck text doesn't hide a word that it touches, and isn't hidden by one" with scenarios {
-  html = """
-    <h4>Bans work</h4>
-    <p>Li 24</p>
-    <p><mark>The ban will</mark> <s>soon</s>never <mark>work.</mark></p>
-    <h4>Fares fall</h4>
-    <p>Roy 23</p>
-    <p><mark>Fares</mark> <s>might</s><mark>will fall.</mark></p>
-    <h4>Buses run</h4>
-    <p>Ng 22</p>
-    <p><mark>Buses will</mark> <s>soon</s>now <mark>run.</mark></p>
-    """
-
-  expected = """
-    CARDS TO REVIEW: 2 of 3
-
-    1. Bans work (case.html)
-       - Skips the negation "never".
-         Source: The ban will soonnever work.
-         Read:   The ban will work.
-
-    2. Fares fall (case.html)
-       - Skips the hedge "might".
-         Source: Fares mightwill fall.
-         Read:   Fares will fall.
-
-    """
-
-  expect_report("--only review case.html", html, expected)
-}
-
-// None of these makes a listed word with the letters beside it.
-table Scrap | html: Str {
-  letter    | "x"
-  words     | "x q"
-  mark      | "x’q,"
-  line      | "q<br>x"
-}
-
-type Scraps = List<(u8, Scrap, Removal)>
-
-fn scraps_at(scraps: Scraps, at: Int, places: Int) -> Text {
-  scraps
-    .filter(each => each.0 % places == at)
-    .map(((_, scrap, removal)) => filled(removal.html, scrap.html))
-    .join("")
-}
-
-test "whatever removed text touches a word or stands in it, the word has its flag once" (
-  scraps: Scraps,
-  partings: [Hyphenation; 11],
-  is_scrap_first: Bool,
-) {
-  // A removed space makes two words of one that's reversed at both ends, and each keeps its flag.
-  for reading in Reading.all.filter(each => each != :both_ends) {
-    places = reading.letters.size + 1
-    word = reading.html(at => {
-      (scrap, parting) = (scraps_at(scraps, at + 1, places), partings[at].html)
-      if is_scrap_first { scrap + parting } else { parting + scrap }
-    })
-
-    html = scraps_at(scraps, 0, places) + word + scraps_at(scraps, places - 1, places)
-    expect reasons_with(reading.wording, html).size == 1
-
-    // Where "may" or "though" stands alone as it's written, the flag is that word's.
-    if reading is :condition | :hedge {
-      expect count_line(html, [reading.letters, "may", "though"]) == one_ignored
-    }
-  }
-}
-
-test "a reason quotes its word without the removed text that hid it" {
-  (html, cut) = each(
-    ("no<del>a</del><ins>t</ins>", Cut.negation),
-    ("<mark>does</mark>n<del>'</del><ins>’</ins>t", :contracted),
-    ("nev- <s>x</s> er", :hyphenated),
-    ("<s>x</s>nev<s>x</s>- er", :hyphenated),
-    ("unless<span hidden>x</span><sup>a</sup>", :condition),
-    ("<mark>harm</mark><s>ful</s>less", :suffix),
-    ("it<s> soon</s>not", :negation),
-    ("not<s>soon </s>so", :negation),
-  )
-  expect reasons_for(html) == cut.reason
-}
-
-test "removed letters don't make a listed word out of a part of another" {
-  html = each(
-    "no<s>r</s>w",
-    "not<del>i</del><ins>a</ins>ble",
-    "k<s>x</s>not",
-    "Ma<s>x</s>y",
-    "<s>May</s>June",
-    "<s>x</s><mark>not</mark>",
-    "<mark>no<s>x</s>t</mark>",
-  )
-  expect reasons_with("Skips", html) == []
-}
-
 test "cards in different files are linked by ten words in a row, or by a whole short passage"
     with scenarios {
   first = """
@@ -790,54 +638,6 @@ test "nested highlights are resolved, apart from CSS that gets a warning" with s
       stderr: "cardcheck: case.html: highlighting may be wrong, since this CSS isn't applied: p > b\n",
     }
   })
-}
-
-test "a reason quotes all of a parted word, and none of the removed text that hid one"
-    with scenarios {
-  html = """
-    <h4>Bans work</h4>
-    <p>Li 24</p>
-    <p><mark>The ban will</mark> nev&shy;<br>er <mark>work.</mark></p>
-    <h4>Fares fall</h4>
-    <p>Roy 23</p>
-    <p><mark>Fares will</mark> nev<del>a</del><ins>e</ins>r <mark>fall.</mark></p>
-    <h4>Buses run</h4>
-    <p>Ng 22</p>
-    <p><mark>Buses will</mark><s> soon</s>never <mark>run.</mark></p>
-    <h4>Tolls rise</h4>
-    <p>Wu 21</p>
-    <p><mark>Tolls</mark> no<s>r</s>w <mark>rise.</mark></p>
-    <h4>Rents hold</h4>
-    <p>Oh 20</p>
-    <p><mark>Rents</mark> can- not <mark>hold.</mark></p>
-    """
-
-  expected = """
-    CARDS TO REVIEW: 4 of 5
-
-    1. Bans work (case.html)
-       - Skips the negation "nev er".
-         Source: The ban will nev er work.
-         Read:   The ban will work.
-
-    2. Fares fall (case.html)
-       - Skips the negation "never".
-         Source: Fares will neva er fall.
-         Read:   Fares will fall.
-
-    3. Buses run (case.html)
-       - Skips the negation "never".
-         Source: Buses will soonnever run.
-         Read:   Buses will run.
-
-    5. Rents hold (case.html)
-       - Skips the negation "can- not".
-         Source: Rents can- not hold.
-         Read:   Rents hold.
-
-    """
-
-  expect_report("--only review case.html", html, expected)
 }
 
 test "a file that's cut off inside a tag is refused" with scenarios {

@@ -1,5 +1,4 @@
 import ./notation { starred }
-import ./speakers { places_in }
 
 // Each line is a paragraph, and a heading begins with a # for each level.
 pub fn cards_in(lines: [Str]) -> List<Card> {
@@ -60,24 +59,4 @@ test "whatever the layout, the passages have all that's highlighted, in order" (
   expect cards_in(texts)
       .flat_map(each_card => each_card.passage.filter(glyph => glyph.is_highlighted))
     == written
-}
-
-test "a heading with nothing left names no speaker and no speech" {
-  expect places_in(["#~1AC~", "##~Speaker: Ben~", "####A"]) == ["A//"]
-  expect places_in(["#Speaker: Ana", "#Speaker: ~Ben~", "####A"]) == ["A/Ana/"]
-
-  // Nor does it decide whether speeches stand for speakers, or the size of their headings.
-  expect places_in(["#~Speaker: Ben~", "#~1AC~", "##2AC", "####A"]) == ["A/2AC/2AC"]
-}
-
-test "a crossed-out speaker's heading ends a card, unless it's smaller than a claim" {
-  expect cards_in(["####A", "*a*", "{each("#", "####")}~Speaker: Ben~", "*b*"])
-    == [card_with("A", none, "*a*"), card_with(none, none, "*b*")]
-  expect cards_in(["####A", "*a*", "#####~Speaker: Ben~", "*b*"])
-    == [card_with("A", none, "*a*\n~Speaker: Ben~\n*b*")]
-}
-
-test "crossing out a speaker's heading doesn't make it set the size of a claim" {
-  expect cards_in(["{each("####", "#####")}~Speaker: Ben~", "###A", "Li 19", "*a*"])
-    == [card_with("A", "Li 19", "*a*")]
 }

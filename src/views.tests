@@ -3,9 +3,10 @@ import server/scenarios
 import ./cuts { flagged }
 import ./footnotes { Cut }
 import ./listed_words { promised_conditions, promised_hedges, promised_negations }
-import ./main { Removal, expect_report }
+import ./main { expect_report }
 import ./notation { filled }
 import ./partings { Hyphenation, Reading }
+import ./removed_text { Removal }
 import ./sample_sentence { count_line, one_ignored, reasons_for, reasons_with }
 import ./word_lists { negations }
 

@@ -1,3 +1,5 @@
+import server/scenarios { CommandResult, run_command, write_file }
+import ./main { with_tool }
 import ./notation { filled, starred }
 
 fn highlighting(text: [Glyph]) -> List<(Char, Bool)> {
@@ -230,4 +232,43 @@ test "a gradient gets a warning, but CSS that can't change what's read gets none
   expect parse(
     `<style>a:link,span.a{text-decoration:underline} @list l0{text-line-through:none}</style>`
   ).unsupported_styles == []
+}
+
+test "CSS that isn't applied gets a warning" with scenarios {
+  with_tool(() => {
+    outcome = run_command("linked.html")
+    expect outcome.exit_code == 0 and outcome.stdout.contains("1. A")
+    expect outcome.stderr
+      == "cardcheck: linked.html: highlighting may be wrong, since this CSS isn't applied: linked style sheet a.css\n"
+  })
+}
+
+test "nested highlights are resolved, apart from CSS that gets a warning" with scenarios {
+  html = """
+    <style>.read\{background:#ff0} .off\{background:#f8f8f8} p > b\{background:lime}</style>
+    <div style="background:tan">
+    <h4>Bans work</h4>
+    <p>Li 24</p>
+    <p><b>Today</b> <span class="read">a ban <span class="off">on <mark>diesel</mark> cars</span> <i style="background:transparent">cuts</i> <span hidden>some</span> smog</span> by half.</p>
+    </div>
+    """
+
+  expected = """
+    READING SCRIPT
+
+    == case.html ==
+
+    1. Bans work
+       Li 24
+       > a ban diesel cuts smog
+
+    """
+
+  with_tool(() => {
+    write_file("case.html", html)
+    expect run_command("--only script case.html") == CommandResult {
+      stdout: expected,
+      stderr: "cardcheck: case.html: highlighting may be wrong, since this CSS isn't applied: p > b\n",
+    }
+  })
 }

@@ -1,4 +1,6 @@
 // These tests call the real Python, in its sandbox.
+import server/scenarios
+import ./main { expect_report }
 
 fn text_of(file: [u8]) -> Text {
   var shown = ""
@@ -107,4 +109,37 @@ test "however comments end, all of the text between them is kept, and none insid
   comments: List<Comment>,
 ) {
   expect text_of(comments.map(comment => "{comment.html}x").join("")) == "x".repeat(comments.size)
+}
+
+test "words after an odd comment are read and checked" with scenarios {
+  html = """
+    <h4>Trade is good</h4>
+    <p>Li 19</p>
+    <p><mark>Trade does</mark> <!--> not <!-- a --!> <mark>stop war</mark> <!-- b --> <mark>today</mark>.</p>
+    """
+
+  expected = """
+    READING SCRIPT
+
+    == case.html ==
+
+    1. Trade is good
+       Li 19
+       > Trade does stop war today
+
+    TIMING
+
+    Speaker    Cards  Words  Words/min  Time
+    case.html      1     10        200  0:03
+
+    CARDS TO REVIEW: 1 of 1
+
+    1. Trade is good (case.html)
+       - Skips the negation "not".
+         Source: Trade does not stop war today.
+         Read:   Trade does stop war today
+
+    """
+
+  expect_report("case.html", html, expected)
 }

@@ -1,4 +1,5 @@
-// These tests run the real main, with the real Python, on a simulated machine.
+// These helpers run the real main, with the real Python, on a simulated machine. The tests here are
+// of the command as a whole. Those of one rule are beside its module, even if they run the command.
 import server/scenarios { CommandResult, run_command, start_command, write_file }
 import ./notation { filled }
 import ./phrases { phrase }
@@ -55,51 +56,24 @@ pub fn report_on(html: Str, only: Part, ignored: [Str] = []) -> Text {
   report(found, Paces { usual: 200 }, Limits {}, ignored.map(typed => phrase(typed)), only)
 }
 
-test "the script has each card's claim, citation and highlighted words" with scenarios {
-  expected = """
-    READING SCRIPT
-
-    == Ana ==
-
-    1. The ban works
-       Li 19, a chemist
-       > The ban will cut smog
-
-    2. So vote for it
-
-    == b.html ==
-
-    3. The ban works
-       Roy 21
-       > the air cleared
-
-    """
-
-  with_tool(() => {
-    expect run_command("--only script a.html b.html") == CommandResult { stdout: expected }
-  })
-}
-
-test "a skipped negation is shown beside its source" with scenarios {
-  expected = """
-    CARDS TO REVIEW: 1 of 3
-
-    1. The ban works (Ana, a.html)
-       - Skips the negation "not".
-         Source: The ban will not cut smog.
-         Read:   The ban will cut smog
-
-    """
-
-  with_tool(() => {
-    expect run_command("--only review a.html b.html") == CommandResult { stdout: expected }
-  })
-}
-
 test "the whole report is the script, the timing and the review" with scenarios {
   with_tool(() => {
     parts = ["script", "timing", "review"].map(part => run_command("--only {part} a.html").stdout)
     expect run_command("a.html") == CommandResult { stdout: parts.join("\n") }
+  })
+}
+
+test "the speeches come between the timing and the review, if any card is in one" with scenarios {
+  with_tool(() => {
+    write_file("in.html", "<h1>1AC</h1><h4>A</h4>")
+    write_file("empty.html", "<h4>A</h4><h1>1AC</h1>")
+    parts = ["script", "timing", "speeches", "review"].map(
+      part => run_command("--only {part} a.html in.html").stdout
+    )
+    expect run_command("a.html in.html") == CommandResult { stdout: parts.join("\n") }
+    expect not run_command("a.html empty.html").stdout.contains("SPEECHES")
+    expect run_command("--only speeches a.html empty.html")
+      == CommandResult { stdout: "SPEECHES\n\nIn no speech: 3 cards, 15 words\n" }
   })
 }
 
@@ -123,12 +97,35 @@ test "there's no report if Python gives up on a file" with scenarios {
   })
 }
 
-test "CSS that isn't applied gets a warning" with scenarios {
+test "a file that's cut off inside a tag is refused" with scenarios {
+  whole = """
+    <h4>Bans work</h4>
+    <p>Li 24</p>
+    <p><mark>Smog fell.</mark></p>
+    """
+
+  cut_off = """
+    <h4>Fares fall</h4>
+    <p>Roy 23</p>
+    <p><mark>Fares did</mark> <span sty
+    """
+
   with_tool(() => {
-    outcome = run_command("linked.html")
-    expect outcome.exit_code == 0 and outcome.stdout.contains("1. A")
-    expect outcome.stderr
-      == "cardcheck: linked.html: highlighting may be wrong, since this CSS isn't applied: linked style sheet a.css\n"
+    write_file("a.html", whole)
+    write_file("cut.html", cut_off)
+    expect run_command("a.html cut.html")
+      == refusal("cut.html: it ends inside a tag or a comment, so it's damaged or cut off")
+  })
+}
+
+test "a bad file stops the report, wherever it comes and whichever part is asked for"
+    with scenarios {
+  files = each("cut.html a.html", "a.html cut.html b.html", "a.html cut.html")
+  only = each("", "--only script ", "--only timing ", "--only speeches ", "--only review ")
+  with_tool(() => {
+    write_file("cut.html", "<h4>A</h4><p>Li 19<p><mark>a</mark> <span sty")
+    expect run_command(only + files)
+      == refusal("cut.html: it ends inside a tag or a comment, so it's damaged or cut off")
   })
 }
 
@@ -226,205 +223,5 @@ test "the whole report matches a model, though every card has the same claim" (d
       and printed_script == script_text
       and table_text.lines()[1..].map(row => row.words().list().join(" ")) == rows
       and printed_review == "{flagged} of {drawn.size}\n{review_text}"
-  })
-}
-
-test "a bad file stops the report, wherever it comes and whichever part is asked for"
-    with scenarios {
-  files = each("cut.html a.html", "a.html cut.html b.html", "a.html cut.html")
-  only = each("", "--only script ", "--only timing ", "--only speeches ", "--only review ")
-  with_tool(() => {
-    write_file("cut.html", "<h4>A</h4><p>Li 19<p><mark>a</mark> <span sty")
-    expect run_command(only + files)
-      == refusal("cut.html: it ends inside a tag or a comment, so it's damaged or cut off")
-  })
-}
-
-test "words after an odd comment are read and checked" with scenarios {
-  html = """
-    <h4>Trade is good</h4>
-    <p>Li 19</p>
-    <p><mark>Trade does</mark> <!--> not <!-- a --!> <mark>stop war</mark> <!-- b --> <mark>today</mark>.</p>
-    """
-
-  expected = """
-    READING SCRIPT
-
-    == case.html ==
-
-    1. Trade is good
-       Li 19
-       > Trade does stop war today
-
-    TIMING
-
-    Speaker    Cards  Words  Words/min  Time
-    case.html      1     10        200  0:03
-
-    CARDS TO REVIEW: 1 of 1
-
-    1. Trade is good (case.html)
-       - Skips the negation "not".
-         Source: Trade does not stop war today.
-         Read:   Trade does stop war today
-
-    """
-
-  expect_report("case.html", html, expected)
-}
-
-test "the speeches come between the timing and the review, if any card is in one" with scenarios {
-  with_tool(() => {
-    write_file("in.html", "<h1>1AC</h1><h4>A</h4>")
-    write_file("empty.html", "<h4>A</h4><h1>1AC</h1>")
-    parts = ["script", "timing", "speeches", "review"].map(
-      part => run_command("--only {part} a.html in.html").stdout
-    )
-    expect run_command("a.html in.html") == CommandResult { stdout: parts.join("\n") }
-    expect not run_command("a.html empty.html").stdout.contains("SPEECHES")
-    expect run_command("--only speeches a.html empty.html")
-      == CommandResult { stdout: "SPEECHES\n\nIn no speech: 3 cards, 15 words\n" }
-  })
-}
-
-test "cards in different files are linked by ten words in a row, or by a whole short passage"
-    with scenarios {
-  first = """
-    <h1>Speaker: Ana</h1>
-    <h4>Bans work</h4>
-    <p>Li 24</p>
-    <p><mark>A ban on diesel cars cut smog</mark> by a third within five years.</p>
-    <h4>Bans work</h4>
-    <p>Roy 23</p>
-    <p><mark>Asthma rates fell by half.</mark></p>
-    """
-
-  second = """
-    <h4>It acts quickly</h4>
-    <p>Li 24</p>
-    <p>We found that a ban on diesel cars <mark>cut smog</mark> by a third, <mark>within five years</mark>.</p>
-    <h4>Children gain</h4>
-    <p>Roy 23</p>
-    <p>ASTHMA rates <mark>fell</mark> by half</p>
-    <h4>Smog fell</h4>
-    <p>Ng 22</p>
-    <p>A ban on diesel cars <mark>cut smog</mark> by a tenth.</p>
-    """
-
-  expected = """
-    CARDS TO REVIEW: 2 of 5
-
-    3. It acts quickly (b.html)
-       - Shares 13 words with the passage of card 1 (Ana, a.html).
-       - Reads 2 words that card 1 has already read.
-
-    4. Children gain (b.html)
-       - Shares 5 words with the passage of card 2 (Ana, a.html).
-       - Reads 1 word that card 2 has already read.
-
-    """
-
-  expect_output("--only review a.html b.html", [("a.html", first), ("b.html", second)], expected)
-}
-
-test "a card with a missing part is still printed and timed, and is listed for review"
-    with scenarios {
-  html = """
-    <p>Li 24</p>
-    <p><mark>Smog fell.</mark></p>
-    <h4>Fares fall</h4>
-    <p>Roy 23</p>
-    <h4>Buses run</h4>
-    <p>Ng 22</p>
-    <p>Buses do not run.</p>
-    <h4>So vote for us</h4>
-    """
-
-  expected = """
-    READING SCRIPT
-
-    == case.html ==
-
-    1. (no claim)
-       Li 24
-       > Smog fell.
-
-    2. Fares fall
-       Roy 23
-
-    3. Buses run
-       Ng 22
-
-    4. So vote for us
-
-    TIMING
-
-    Speaker    Cards  Words  Words/min  Time
-    case.html      4     16        200  0:05
-
-    CARDS TO REVIEW: 3 of 4
-
-    1. (no claim) (case.html)
-       - It has no claim.
-
-    2. Fares fall (case.html)
-       - It has no passage.
-
-    3. Buses run (case.html)
-       - Nothing in its passage is highlighted.
-
-    """
-
-  expect_report("case.html", html, expected)
-}
-
-test "nested highlights are resolved, apart from CSS that gets a warning" with scenarios {
-  html = """
-    <style>.read\{background:#ff0} .off\{background:#f8f8f8} p > b\{background:lime}</style>
-    <div style="background:tan">
-    <h4>Bans work</h4>
-    <p>Li 24</p>
-    <p><b>Today</b> <span class="read">a ban <span class="off">on <mark>diesel</mark> cars</span> <i style="background:transparent">cuts</i> <span hidden>some</span> smog</span> by half.</p>
-    </div>
-    """
-
-  expected = """
-    READING SCRIPT
-
-    == case.html ==
-
-    1. Bans work
-       Li 24
-       > a ban diesel cuts smog
-
-    """
-
-  with_tool(() => {
-    write_file("case.html", html)
-    expect run_command("--only script case.html") == CommandResult {
-      stdout: expected,
-      stderr: "cardcheck: case.html: highlighting may be wrong, since this CSS isn't applied: p > b\n",
-    }
-  })
-}
-
-test "a file that's cut off inside a tag is refused" with scenarios {
-  whole = """
-    <h4>Bans work</h4>
-    <p>Li 24</p>
-    <p><mark>Smog fell.</mark></p>
-    """
-
-  cut_off = """
-    <h4>Fares fall</h4>
-    <p>Roy 23</p>
-    <p><mark>Fares did</mark> <span sty
-    """
-
-  with_tool(() => {
-    write_file("a.html", whole)
-    write_file("cut.html", cut_off)
-    expect run_command("a.html cut.html")
-      == refusal("cut.html: it ends inside a tag or a comment, so it's damaged or cut off")
   })
 }

@@ -1,3 +1,5 @@
+import server/scenarios
+import ./main { expect_output }
 import ./notation { marked, starred }
 
 // Describes each overlap, as in "1 shares 10 with 0".
@@ -89,4 +91,44 @@ test "however a passage is typed, each of its words is counted once" (words: Lis
   second = "*It " + words.map(word => word.second).join(" ")
   count = 1 + words.sum(word => word.word_count)
   expect found([first, second]) == ["1 shares {count} with 0", "1 rereads {count} of 0"]
+}
+
+test "cards in different files are linked by ten words in a row, or by a whole short passage"
+    with scenarios {
+  first = """
+    <h1>Speaker: Ana</h1>
+    <h4>Bans work</h4>
+    <p>Li 24</p>
+    <p><mark>A ban on diesel cars cut smog</mark> by a third within five years.</p>
+    <h4>Bans work</h4>
+    <p>Roy 23</p>
+    <p><mark>Asthma rates fell by half.</mark></p>
+    """
+
+  second = """
+    <h4>It acts quickly</h4>
+    <p>Li 24</p>
+    <p>We found that a ban on diesel cars <mark>cut smog</mark> by a third, <mark>within five years</mark>.</p>
+    <h4>Children gain</h4>
+    <p>Roy 23</p>
+    <p>ASTHMA rates <mark>fell</mark> by half</p>
+    <h4>Smog fell</h4>
+    <p>Ng 22</p>
+    <p>A ban on diesel cars <mark>cut smog</mark> by a tenth.</p>
+    """
+
+  expected = """
+    CARDS TO REVIEW: 2 of 5
+
+    3. It acts quickly (b.html)
+       - Shares 13 words with the passage of card 1 (Ana, a.html).
+       - Reads 2 words that card 1 has already read.
+
+    4. Children gain (b.html)
+       - Shares 5 words with the passage of card 2 (Ana, a.html).
+       - Reads 1 word that card 2 has already read.
+
+    """
+
+  expect_output("--only review a.html b.html", [("a.html", first), ("b.html", second)], expected)
 }

@@ -1,4 +1,6 @@
+import server/scenarios { CommandResult, run_command }
 import ./cuts
+import ./main { expect_report, with_tool }
 import ./notation { starred }
 
 pub const complete_card = Card {
@@ -81,3 +83,70 @@ test "a second citation comes after a card's other flags" {
 }
 
 expect ignored_note(1200) == " (1200 flags ignored)"
+
+test "a skipped negation is shown beside its source" with scenarios {
+  expected = """
+    CARDS TO REVIEW: 1 of 3
+
+    1. The ban works (Ana, a.html)
+       - Skips the negation "not".
+         Source: The ban will not cut smog.
+         Read:   The ban will cut smog
+
+    """
+
+  with_tool(() => {
+    expect run_command("--only review a.html b.html") == CommandResult { stdout: expected }
+  })
+}
+
+test "a card with a missing part is still printed and timed, and is listed for review"
+    with scenarios {
+  html = """
+    <p>Li 24</p>
+    <p><mark>Smog fell.</mark></p>
+    <h4>Fares fall</h4>
+    <p>Roy 23</p>
+    <h4>Buses run</h4>
+    <p>Ng 22</p>
+    <p>Buses do not run.</p>
+    <h4>So vote for us</h4>
+    """
+
+  expected = """
+    READING SCRIPT
+
+    == case.html ==
+
+    1. (no claim)
+       Li 24
+       > Smog fell.
+
+    2. Fares fall
+       Roy 23
+
+    3. Buses run
+       Ng 22
+
+    4. So vote for us
+
+    TIMING
+
+    Speaker    Cards  Words  Words/min  Time
+    case.html      4     16        200  0:05
+
+    CARDS TO REVIEW: 3 of 4
+
+    1. (no claim) (case.html)
+       - It has no claim.
+
+    2. Fares fall (case.html)
+       - It has no passage.
+
+    3. Buses run (case.html)
+       - Nothing in its passage is highlighted.
+
+    """
+
+  expect_report("case.html", html, expected)
+}

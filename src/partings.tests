@@ -2,7 +2,21 @@ import server/scenarios
 import ./cuts { flagged }
 import ./listed_words { promised_conditions, promised_hedges, promised_negations }
 import ./main { expect_report, report_on }
+import ./notation { starred }
 import ./sample_sentence { count_line, one_ignored, reasons_for, reasons_with }
+
+test "a hyphen's kind of parting depends on what follows it" {
+  (text, parting) = each(
+    ("nev-er", Parting.bare_hyphen),
+    ("nev-", :bare_hyphen),
+    ("nev- er", :line_hyphen),
+    ("nev-\ner", :line_hyphen),
+    ("NEV- ER", :spaced_hyphen),
+    ("nev- ", :spaced_hyphen),
+  )
+  expect parting_at(starred(text), 3) == parting
+  expect parting_at(starred(text), each(-1, 2, text.size)) is none
+}
 
 test "a hyphen from the end of a line doesn't hide a negation" {
   expect flagged("*It* nev-\ner *works*") == ["negation nev- er"]

@@ -45,6 +45,8 @@ fn flags_across_views(sentence: [Glyph], role: SentenceRole) -> List<Flag> {
 
   apart: List<Flag> = if role == :read_from { crossed_out_flags(sentence, written) } else { [] }
   remaining = flags_in_view(sentence, :remaining, role)
+
+  // Only a negation has to be found where nothing but a removed space parts it from its neighbor.
   spaced = flags_in_view(sentence, :spaced, role).filter(flag => flag.is_negation())
 
   with_removed_letters = merged(written, apart, quote_from: :first)

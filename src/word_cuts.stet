@@ -1,4 +1,5 @@
-// The checks on single words, one for each risk. They take a sentence's text as they're given it.
+// The checks on single words, one for each risk. They only see the one form of a sentence that
+// they're given, and sentence_cuts.stet chooses the forms.
 import unicode
 import ./flags { Flag, Risk }
 import ./glyphs { Glyph, has_spoken, is_apostrophe, spoken_text }

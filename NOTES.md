@@ -25,7 +25,7 @@ Here, as in README.md, "removed" means hidden, deleted or struck.
 
 ### Headings
 - Highlighted text with no claim above it makes a card, shown as "(no claim)". A heading that's smaller than a claim and names no speaker is part of the card's text. Highlighting in any other is ignored.
-- A heading that's wholly removed is no claim, speaker or speech, but still ends the card before it, unless it's smaller than a claim. So a wholly hidden card isn't listed, numbered or timed.
+- A heading or a citation is read as if its removed text weren't there, with single spaces. A heading that's wholly removed is no claim, speaker or speech, but still ends the card before it, unless it's smaller than a claim. So a wholly hidden card isn't listed, numbered or timed.
 - A speaker's heading doesn't set the size of a claim, even if it's wholly removed.
 - The square brackets of a comment's mark needn't be raised, if all that's between them is. A removed speaker's heading with only such a mark remaining counts as wholly removed. If it's smaller than a claim, the mark is text of the card above.
 - If a Heading 1 begins with a speech, no Heading 2 in that file stands for one. In a file with `Speaker:` headings, nor does a heading of a claim's size.
